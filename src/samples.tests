@@ -1,0 +1,41 @@
+// Short ways to write a week in a test.
+
+import ./span { Span }
+import ./week { Person, PersonId, RoleId, Shift, Week }
+
+pub const cook = 0
+pub const server = 1
+pub const bar = 2
+
+pub const ann = 0
+pub const bo = 1
+pub const cy = 2
+
+// Hours count from the week's start, so 26 is two o'clock on the second morning.
+pub fn hours(from: Int, to: Int) -> Span { Span { start: from * 60, end: to * 60 } }
+
+pub fn able(take skills: List<RoleId>) -> Person { Person { skills } }
+
+pub fn works(
+  person: PersonId,
+  from: Int,
+  to: Int,
+  take breaks: List<Span> = [],
+  role: RoleId? = none,
+) -> Shift {
+  Shift { person, span: hours(from, to), breaks, role }
+}
+
+// Each need is for one more person. The table runs a day past the week's end.
+pub fn week_of(
+  take staff: List<Person>,
+  take shifts: List<Shift>,
+  needs: [(RoleId, Span)] = [],
+) -> Week {
+  var needed = List.filled(8 * 96, List.filled(3, Size(0)))
+  for (role, span) in needs {
+    for quarter in span.start / 15..span.end / 15 { needed[quarter][role] += 1 }
+  }
+
+  Week { role_count: 3, needed, staff, shifts }
+}

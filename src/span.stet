@@ -1,0 +1,39 @@
+// Time is one line of minutes, on which midnight is no different from any other minute.
+
+pub const quarter_hour = 15
+pub const day_minutes = 24 * 60
+const year_minutes = 366 * day_minutes
+
+// The minutes that have passed since the week began, so a time in last week is negative. The range
+// refuses a timestamp that was passed by mistake, and keeps wages from overflowing.
+pub type Minute = Int where -year_minutes <= it <= year_minutes
+
+// A stretch of time, which includes its start and not its end.
+pub data Span { start: Minute, end: Minute } where start < end, "a span has to end after it starts"
+
+// A day, counted from 0 for the week's first. The weeks on either side have days too.
+pub type Day = Int where -7 <= it < 14
+
+pub data TimeOfDay { hour: u8, minute: u8 } where hour < 24 and minute < 60
+
+// Returns the span between two times on the clock. If `to` isn't later than `from`, it's on the
+// next day. This takes each day to have 24 hours, so it doesn't suit a week when the clocks change.
+export fn clock_span(day: Day, from: TimeOfDay, to: TimeOfDay) -> Span {
+  claim result.start == day * 1440 + from.hour * 60 + from.minute
+  claim result.end.floor_mod(1440) == to.hour * 60 + to.minute
+  claim result.end - result.start <= 1440
+
+  start = day * day_minutes + from.since_midnight()
+  end = day * day_minutes + to.since_midnight()
+  Span { start, end: if end > start { end } else { end + day_minutes } }
+}
+
+fn TimeOfDay.since_midnight(self) -> Int { Int(@hour) * 60 + @minute }
+
+pub fn Span.length(self) -> Int { @end - @start }
+
+pub fn Span.has(self, minute: Int) -> Bool { @start <= minute < @end }
+
+pub fn Span.contains(self, inner: Span) -> Bool { @start <= inner.start and inner.end <= @end }
+
+pub fn Span.overlaps(self, other: Span) -> Bool { @start < other.end and other.start < @end }

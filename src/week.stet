@@ -1,0 +1,125 @@
+// What the caller says about a week, and the test that it makes sense.
+
+import ./span { Minute, Span, day_minutes, quarter_hour }
+
+// A column of `Week.needed`. When spare people can't fill every gap, earlier roles get them first.
+pub type RoleId = Size
+
+// A position in `Week.staff`.
+pub type PersonId = Size
+
+// A position in `Week.shifts`.
+pub type ShiftId = Size
+
+pub data Person {
+  // The roles that they can fill.
+  skills: List<RoleId>,
+}
+
+pub data Shift {
+  person: PersonId,
+  span: Span,
+  // The role that the shift is planned for. Its holder leaves it only if that fills more places.
+  role: RoleId? = none,
+  // Unpaid breaks, in any order.
+  breaks: List<Span> = [],
+}
+
+pub data Week {
+  role_count: Size,
+  // The people needed, with a row for each quarter hour from the week's start and a column for each
+  // role. It has to reach the end of the week's last shift, even if that's in the next week.
+  needed: List<List<Size>>,
+  staff: List<Person>,
+  // Include the nearest shifts of the weeks before and after, which count for rest and coverage.
+  shifts: List<Shift>,
+  // When the next week begins, which differs if the clocks change.
+  end: Minute = 7 * day_minutes,
+} where end > 0, "a week has to end after it starts"
+
+// Why a week makes no sense.
+pub type Problem =
+  | wrong_row_size(quarter: Size)
+  | unknown_skill(person: PersonId)
+  | unknown_person(shift: ShiftId)
+  | unknown_role(shift: ShiftId)
+  | needs_end_early(shift: ShiftId)
+  | misplaced_break(shift: ShiftId)
+  | double_booked(first: ShiftId, second: ShiftId)
+
+Problem is Shown {
+  fn text(self) -> Text {
+    match self {
+      :wrong_row_size(quarter) => "quarter hour {quarter} doesn't have one need for each role"
+      :unknown_skill(person) => "person {person} has a skill that isn't a role"
+      :unknown_person(shift) => "shift {shift} belongs to nobody on the staff"
+      :unknown_role(shift) => "shift {shift} is planned for a role that doesn't exist"
+      :needs_end_early(shift) => "the table of needs ends before shift {shift} does"
+      :misplaced_break(shift) => "a break is outside shift {shift}, or overlaps another"
+      :double_booked(first, second) => "one person has shifts {first} and {second} at the same time"
+    }
+  }
+}
+
+// Whether the shift is this week's. All of a shift belongs to the week in which it starts.
+pub fn Week.owns(self, shift: Shift) -> Bool { 0 <= shift.span.start < @end }
+
+// The first minute that the table of needs says nothing about.
+pub fn Week.horizon(self) -> Int { @needed.size * quarter_hour }
+
+pub fn Shift.has_sound_breaks(self) -> Bool {
+  every i, pause in @breaks {
+    @span.contains(pause) and every j in 0..i { not @breaks[j].overlaps(pause) }
+  }
+}
+
+pub fn Shift.clashes_with(self, other: Shift) -> Bool {
+  @person == other.person and @span.overlaps(other.span)
+}
+
+pub spec fn Week.is_valid(self) -> Bool {
+  (every row in @needed { row.size == @role_count })
+    and (every person in @staff {
+      every skill in person.skills { skill < @role_count }
+    })
+    and every id in 0..@shifts.size { @is_valid_shift(id) }
+}
+
+pub spec fn Week.is_valid_shift(self, id: Int) -> Bool {
+  shift = @shifts.get(id) else return false
+  shift.person < @staff.size
+    and (if shift.role is some(role) { role < @role_count } else { true })
+    and (not @owns(shift) or shift.span.end <= @horizon())
+    and shift.has_sound_breaks()
+    and every earlier in 0..id { not @shifts[earlier].clashes_with(shift) }
+}
+
+pub fn Week.validate(self) fails Problem {
+  claim succeeds == @is_valid()
+
+  for quarter, row in @needed {
+    if row.size != @role_count { fail :wrong_row_size(quarter) }
+  }
+
+  for id, person in @staff {
+    if person.skills.any(skill => skill >= @role_count) { fail :unknown_skill(id) }
+  }
+
+  for id in 0..@shifts.size { @validate_shift(id) }
+}
+
+fn Week.validate_shift(self, id: ShiftId) fails Problem {
+  require id < @shifts.size
+  claim succeeds == @is_valid_shift(id)
+
+  shift = @shifts[id]
+  if shift.person >= @staff.size { fail :unknown_person(id) }
+  if shift.role is some(role) and role >= @role_count { fail :unknown_role(id) }
+
+  // If unknown needs were taken as none, any swap or break late on Sunday night would look safe.
+  if @owns(shift) and shift.span.end > @horizon() { fail :needs_end_early(id) }
+  if not shift.has_sound_breaks() { fail :misplaced_break(id) }
+  for earlier in 0..id {
+    if @shifts[earlier].clashes_with(shift) { fail :double_booked(earlier, id) }
+  }
+}
