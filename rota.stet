@@ -1,5 +1,6 @@
 // A restaurant's week: who covers which role, where it's short, and how it can safely change.
 
+import ./src/coverage { Cover, Shortage, covers_of, is_true_cover, run_until, shortages_in }
 import ./src/week { Problem, Week }
 
 // A week that's known to make sense.
@@ -17,3 +18,15 @@ export fn Rota.new(take week: Week) -> Rota fails Problem {
 
 // Returns the week as it now stands, to show or to save.
 export fn Rota.to_week(self) -> Week { @week }
+
+// Returns who fills which role, in order of time, for all of the table of needs. A quarter hour is
+// split wherever someone starts or stops work.
+export fn Rota.coverage(self) -> List<Cover> {
+  claim run_until(result, @week.needed.size * 15)
+  claim every cover in result { is_true_cover(@week, cover) }
+
+  covers_of(@week)
+}
+
+// Returns each unbroken time for which a role lacks the same number of people, earliest first.
+export fn Rota.shortages(self) -> List<Shortage> { shortages_in(@coverage()) }

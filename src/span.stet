@@ -2,7 +2,7 @@
 
 pub const quarter_hour = 15
 pub const day_minutes = 24 * 60
-const year_minutes = 366 * day_minutes
+pub const year_minutes = 366 * day_minutes
 
 // The minutes that have passed since the week began, so a time in last week is negative. The range
 // refuses a timestamp that was passed by mistake, and keeps wages from overflowing.
@@ -37,3 +37,19 @@ pub fn Span.has(self, minute: Int) -> Bool { @start <= minute < @end }
 pub fn Span.contains(self, inner: Span) -> Bool { @start <= inner.start and inner.end <= @end }
 
 pub fn Span.overlaps(self, other: Span) -> Bool { @start < other.end and other.start < @end }
+
+// Neither end of the span is strictly between the two minutes.
+pub spec fn Span.is_steady(self, from: Int, to: Int) -> Bool {
+  not from < @start < to and not from < @end < to
+}
+
+// Returns the span's first end after `minute`, or `limit` if that comes sooner.
+pub fn Span.next_change(self, minute: Int, limit: Int) -> Int {
+  if minute < @start {
+    min(@start, limit)
+  } else if minute < @end {
+    min(@end, limit)
+  } else {
+    limit
+  }
+}

@@ -1,6 +1,6 @@
 // What the caller says about a week, and the test that it makes sense.
 
-import ./span { Minute, Span, day_minutes, quarter_hour }
+import ./span { Minute, Span, day_minutes, quarter_hour, year_minutes }
 
 // A column of `Week.needed`. When spare people can't fill every gap, earlier roles get them first.
 pub type RoleId = Size
@@ -25,11 +25,14 @@ pub data Shift {
   breaks: List<Span> = [],
 }
 
+pub type Needs = List<List<Size>>
+  where it.size <= year_minutes / quarter_hour, "the table of needs runs for over a year"
+
 pub data Week {
   role_count: Size,
   // The people needed, with a row for each quarter hour from the week's start and a column for each
   // role. It has to reach the end of the week's last shift, even if that's in the next week.
-  needed: List<List<Size>>,
+  needed: Needs,
   staff: List<Person>,
   // Include the nearest shifts of the weeks before and after, which count for rest and coverage.
   shifts: List<Shift>,
@@ -66,6 +69,25 @@ pub fn Week.owns(self, shift: Shift) -> Bool { 0 <= shift.span.start < @end }
 
 // The first minute that the table of needs says nothing about.
 pub fn Week.horizon(self) -> Int { @needed.size * quarter_hour }
+
+pub fn Shift.is_worked_at(self, minute: Int) -> Bool {
+  @span.has(minute) and not @breaks.any(pause => pause.has(minute))
+}
+
+// Its holder neither starts nor stops work strictly between the two minutes.
+pub spec fn Shift.is_steady(self, from: Int, to: Int) -> Bool {
+  @span.is_steady(from, to) and every pause in @breaks { pause.is_steady(from, to) }
+}
+
+// Returns when its holder next starts or stops work after `minute`, or `limit` if that's sooner.
+pub fn Shift.next_change(self, minute: Int, limit: Int) -> Int {
+  require minute < limit
+  claim minute < result <= limit and @is_steady(minute, result)
+
+  var next = @span.next_change(minute, limit)
+  for pause in @breaks { next = pause.next_change(minute, next) }
+  next
+}
 
 pub fn Shift.has_sound_breaks(self) -> Bool {
   every i, pause in @breaks {
