@@ -1,0 +1,81 @@
+//! A small scheduling program's side of the work: its week, its names and its wording.
+
+use stet_rota::{clock_span, Person, Shift, Shortage, Span, TimeOfDay, Week};
+
+pub const ROLES: [&str; 3] = ["cook", "server", "bartender"];
+pub const COOK: usize = 0;
+pub const SERVER: usize = 1;
+pub const BAR: usize = 2;
+
+pub const NAMES: [&str; 6] = ["Ana", "Ben", "Cleo", "Dev", "Eli", "Fay"];
+pub const ANA: usize = 0;
+pub const BEN: usize = 1;
+pub const CLEO: usize = 2;
+pub const DEV: usize = 3;
+pub const ELI: usize = 4;
+pub const FAY: usize = 5;
+
+const DAYS: [&str; 7] = ["Mon", "Tue", "Wed", "Thu", "Fri", "Sat", "Sun"];
+pub const FRI: i64 = 4;
+pub const SAT: i64 = 5;
+pub const SUN: i64 = 6;
+
+/// From one hour on the clock to another, which may be after midnight.
+pub fn hours(day: i64, from: u8, to: u8) -> Span {
+    let at = |hour| TimeOfDay { hour, minute: 0 };
+    clock_span(day, &at(from), &at(to)).expect("a day of the week, and hours below 24")
+}
+
+/// A bistro that opens on three nights, the last of which runs into next week.
+pub fn sample_week() -> Week {
+    let mut needed = vec![vec![0; ROLES.len()]; 8 * 96];
+    for day in [FRI, SAT, SUN] {
+        for (role, from, to) in [(COOK, 17, 23), (SERVER, 17, 23), (BAR, 19, 1)] {
+            let span = hours(day, from, to);
+            for quarter in span.start / 15..span.end / 15 {
+                needed[quarter as usize][role] += 1;
+            }
+        }
+    }
+
+    let person = |skills: &[usize]| Person { skills: skills.to_vec() };
+    let staff = vec![
+        person(&[SERVER]),
+        person(&[COOK]),
+        person(&[SERVER, BAR]),
+        person(&[COOK, SERVER]),
+        person(&[SERVER]),
+        person(&[SERVER, BAR]),
+    ];
+
+    let shift = |person, role, span| Shift { person, span, role: Some(role), breaks: vec![] };
+    let shifts = vec![
+        shift(ANA, SERVER, hours(FRI, 17, 23)),
+        shift(BEN, COOK, hours(FRI, 17, 23)),
+        shift(CLEO, BAR, hours(FRI, 19, 1)),
+        shift(BEN, COOK, hours(SAT, 17, 23)),
+        shift(DEV, SERVER, hours(SAT, 17, 23)),
+        shift(CLEO, BAR, hours(SAT, 19, 1)),
+        shift(ANA, SERVER, hours(SAT, 19, 21)),
+        shift(BEN, COOK, hours(SUN, 17, 23)),
+        shift(ELI, SERVER, hours(SUN, 16, 23)),
+        shift(FAY, BAR, hours(SUN, 19, 23)),
+    ];
+
+    Week::with_defaults(ROLES.len(), needed, staff, shifts)
+}
+
+pub fn show_time(minute: i64) -> String {
+    let day = DAYS[minute.div_euclid(1440).rem_euclid(7) as usize];
+    let of_day = minute.rem_euclid(1440);
+    format!("{day} {:02}:{:02}", of_day / 60, of_day % 60)
+}
+
+pub fn show_span(span: &Span) -> String {
+    format!("{} to {}", show_time(span.start), show_time(span.end))
+}
+
+pub fn show_shortage(shortage: &Shortage) -> String {
+    let Shortage { role, span, missing } = shortage;
+    format!("{missing} {}, {}", ROLES[*role], show_span(span))
+}

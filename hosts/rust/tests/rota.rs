@@ -1,0 +1,41 @@
+use bistro::*;
+use stet_rota::{stet, Problem, Rota, Span};
+
+fn sample_rota() -> Rota {
+    Rota::new(&sample_week()).unwrap()
+}
+
+#[test]
+fn a_shortage_runs_over_midnight_into_next_week() {
+    let shown: Vec<_> = sample_rota().shortages().unwrap().iter().map(show_shortage).collect();
+    assert_eq!(shown, ["1 bartender, Sun 23:00 to Mon 01:00"]);
+}
+
+#[test]
+fn coverage_says_who_fills_each_role() {
+    let covers = sample_rota().coverage().unwrap();
+    let cover = covers.iter().find(|cover| cover.span.start == hours(SAT, 20, 21).start).unwrap();
+    let posts: Vec<_> = cover.posts.iter().map(|post| (post.person, post.role)).collect();
+    assert_eq!(posts, [(BEN, Some(COOK)), (DEV, Some(SERVER)), (CLEO, Some(BAR)), (ANA, None)]);
+    assert_eq!(cover.missing, [0, 0, 0]);
+}
+
+#[test]
+fn a_double_booking_is_a_failure_that_names_both_shifts() {
+    let mut week = sample_week();
+    week.shifts[2].person = ANA;
+    assert!(matches!(
+        Rota::new(&week),
+        Err(stet::Error::Failed(Problem::DoubleBooked { first: 0, second: 2 }))
+    ));
+}
+
+#[test]
+fn a_backward_span_or_a_timestamp_is_rejected() {
+    for (start, end) in [(22 * 60, 2 * 60), (0, 0), (1_800_000_000, 1_800_003_600)] {
+        let mut week = sample_week();
+        week.shifts[0].span = Span { start, end };
+        let Err(stet::Error::Call(error)) = Rota::new(&week) else { panic!("accepted {start}") };
+        assert_eq!(error.kind, stet::ErrorKind::InvalidArgument);
+    }
+}
