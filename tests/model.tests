@@ -1,0 +1,38 @@
+// A slow, plain version of the rules, which looks at every minute and tries every way to share out
+// the roles. It uses the library's records and must never call its functions.
+
+import /src/span { Span }
+import /src/week { Shift, Week }
+
+fn is_in(spans: [Span], minute: Int) -> Bool { spans.any(span => span.start <= minute < span.end) }
+
+fn is_working(shift: Shift, minute: Int) -> Bool {
+  is_in([shift.span], minute) and not is_in(shift.breaks, minute)
+}
+
+// Of the ways that honor the plan, the best fills the most places, and then favors earlier roles.
+pub fn missing_at(week: Week, minute: Int) -> List<Int> {
+  needed = week.needed[minute / 15]
+  var planned = List.filled(needed.size, 0)
+  var ways: List<List<Int>> = [planned]
+  for shift in week.shifts {
+    if not is_working(shift, minute) { continue }
+    skills = week.staff[shift.person].skills
+    if shift.role is some(role) and skills.has(role) and planned[role] < needed[role] {
+      planned[role] += 1
+    }
+
+    for way in copy ways {
+      for role in skills {
+        var more = copy way
+        more[role] += 1
+        if more[role] <= needed[role] { ways.push_unique(more) }
+      }
+    }
+  }
+
+  most = ways.map(way => way.sum()).max()
+  ways.retain(way => way.sum() == most and every role, count in way { count >= planned[role] })
+  best = ways.max() else panic("the plan never costs a place")
+  List.filled_by(needed.size, role => needed[role] - best[role])
+}

@@ -1,0 +1,53 @@
+// Makes small, crowded weeks. Each lasts five hours, so that many shifts cross one of its ends.
+
+import random
+import /src/span { Span }
+import /src/week { Person, RoleId, Shift, Week }
+
+pub fn random_week(seed: u64) -> Week {
+  var rng = random.new(seed)
+  var week = Week { role_count: 3, needed: [], staff: [], shifts: [], end: 300 }
+  var row: List<Size> = [1, 1, 0]
+  for _ in 0..28 {
+    if rng.below(3) == 0 { row[rng.below(3)] = rng.below(5) / 2 }
+    week.needed.push(row)
+  }
+
+  for _ in 0..2 + rng.below(4) { week.staff.push(random_person(edit rng)) }
+  for _ in 0..rng.below(20) {
+    shift = random_shift(edit rng, week.staff.size)
+    if not week.shifts.any(other => other.clashes_with(shift)) { week.shifts.push(shift) }
+  }
+
+  week
+}
+
+// Mostly whole quarter hours, so that times often tie, and sometimes a minute more.
+fn random_minutes(edit rng: random.Rng, below: Int) -> Int {
+  rng.below(below / 15) * 15 + Int(rng.below(5) == 0)
+}
+
+fn random_span(edit rng: random.Rng, from: Int, to: Int, longest: Int) -> Span {
+  start = from + random_minutes(edit rng, to - from)
+  Span { start, end: start + 15 + random_minutes(edit rng, longest) }
+}
+
+fn random_person(edit rng: random.Rng) -> Person {
+  var skills = List<RoleId>()
+  for _ in 0..1 + rng.below(3) { skills.push(rng.below(3)) }
+  Person { skills }
+}
+
+fn random_shift(edit rng: random.Rng, staff_size: Size) -> Shift {
+  span = random_span(edit rng, -60, 360, 120)
+  var shift = Shift { person: rng.below(staff_size), span }
+  if rng.below(2) == 0 { shift.role = rng.below(3) }
+  for _ in 0..rng.below(4) {
+    pause = random_span(edit rng, span.start, span.end, 30)
+    if span.contains(pause) and not shift.breaks.any(other => other.overlaps(pause)) {
+      shift.breaks.push(pause)
+    }
+  }
+
+  shift
+}
