@@ -1,6 +1,7 @@
 // A restaurant's week: who covers which role, where it's short, and how it can safely change.
 
 import ./src/coverage { Cover, Shortage, covers_of, is_true_cover, run_until, shortages_in }
+import ./src/hours { Timesheet, counted_minutes, timesheet_of }
 import ./src/week { Problem, Week }
 
 // A week that's known to make sense.
@@ -30,3 +31,13 @@ export fn Rota.coverage(self) -> List<Cover> {
 
 // Returns each unbroken time for which a role lacks the same number of people, earliest first.
 export fn Rota.shortages(self) -> List<Shortage> { shortages_in(@coverage()) }
+
+// Returns each person's minutes and pay for the shifts that start this week, less their breaks.
+export fn Rota.timesheets(self) -> List<Timesheet> {
+  claim result.size == @week.staff.size
+  claim every person, sheet in result {
+    sheet.minutes == counted_minutes(@week, person, @week.horizon())
+  }
+
+  List.filled_by(@week.staff.size, person => timesheet_of(@week, person))
+}

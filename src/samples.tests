@@ -1,7 +1,7 @@
 // Short ways to write a week in a test.
 
 import ./span { Span }
-import ./week { Person, PersonId, RoleId, Shift, Week }
+import ./week { Person, PersonId, RoleId, Shift, Wage, Week }
 
 pub const cook = 0
 pub const server = 1
@@ -14,7 +14,9 @@ pub const cy = 2
 // Hours count from the week's start, so 26 is two o'clock on the second morning.
 pub fn hours(from: Int, to: Int) -> Span { Span { start: from * 60, end: to * 60 } }
 
-pub fn able(take skills: List<RoleId>) -> Person { Person { skills } }
+pub fn able(take skills: List<RoleId>, hourly_cents: u32 = 1200) -> Person {
+  Person { skills, wage: Wage { hourly_cents } }
+}
 
 pub fn works(
   person: PersonId,

@@ -11,9 +11,15 @@ pub type PersonId = Size
 // A position in `Week.shifts`.
 pub type ShiftId = Size
 
+// The rate for each minute of the week's work beyond `after_minutes`.
+pub data Overtime { after_minutes: u32, hourly_cents: u32 }
+
+pub data Wage { hourly_cents: u32, overtime: Overtime? = none }
+
 pub data Person {
   // The roles that they can fill.
   skills: List<RoleId>,
+  wage: Wage,
 }
 
 pub data Shift {

@@ -15,3 +15,10 @@ test "each minute's shortages are the model's, and are listed once" (seed: u64) 
 
   expect shortages.map(each => (each.span.start, each.role)).is_sorted()
 }
+
+test "minutes and pay are the model's" (seed: u64) {
+  week = random_week(seed)
+  for person, sheet in Rota(week).timesheets() {
+    expect (sheet.minutes, sheet.cents) == model.timesheet(week, person)
+  }
+}

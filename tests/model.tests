@@ -36,3 +36,20 @@ pub fn missing_at(week: Week, minute: Int) -> List<Int> {
   best = ways.max() else panic("the plan never costs a place")
   List.filled_by(needed.size, role => needed[role] - best[role])
 }
+
+// Returns the person's minutes of work, and their pay in cents.
+pub fn timesheet(week: Week, person: Int) -> (Int, Int) {
+  own = week.shifts.filter(shift => shift.person == person and 0 <= shift.span.start < week.end)
+  wage = week.staff[person].wage
+  var minutes = 0, sixtieths = 0
+  for minute in 0..week.needed.size * 15 {
+    if not own.any(shift => is_working(shift, minute)) { continue }
+    minutes += 1
+    sixtieths += match wage.overtime {
+      some(overtime) if minutes > overtime.after_minutes => overtime.hourly_cents
+      else => wage.hourly_cents
+    }
+  }
+
+  (minutes, sixtieths / 60 + Int(sixtieths % 60 >= 30))
+}

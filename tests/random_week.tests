@@ -2,7 +2,7 @@
 
 import random
 import /src/span { Span }
-import /src/week { Person, RoleId, Shift, Week }
+import /src/week { Overtime, Person, RoleId, Shift, Wage, Week }
 
 pub fn random_week(seed: u64) -> Week {
   var rng = random.new(seed)
@@ -35,7 +35,12 @@ fn random_span(edit rng: random.Rng, from: Int, to: Int, longest: Int) -> Span {
 fn random_person(edit rng: random.Rng) -> Person {
   var skills = List<RoleId>()
   for _ in 0..1 + rng.below(3) { skills.push(rng.below(3)) }
-  Person { skills }
+  var wage = Wage { hourly_cents: u32(1000 + 123 * rng.below(4)) }
+  if rng.below(2) == 0 {
+    wage.overtime = Overtime { after_minutes: u32(rng.below(150)), hourly_cents: 1999 }
+  }
+
+  Person { skills, wage }
 }
 
 fn random_shift(edit rng: random.Rng, staff_size: Size) -> Shift {

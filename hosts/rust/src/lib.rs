@@ -1,6 +1,6 @@
 //! A small scheduling program's side of the work: its week, its names and its wording.
 
-use stet_rota::{clock_span, Person, Shift, Shortage, Span, TimeOfDay, Week};
+use stet_rota::*;
 
 pub const ROLES: [&str; 3] = ["cook", "server", "bartender"];
 pub const COOK: usize = 0;
@@ -26,6 +26,12 @@ pub fn hours(day: i64, from: u8, to: u8) -> Span {
     clock_span(day, &at(from), &at(to)).expect("a day of the week, and hours below 24")
 }
 
+/// Someone who is paid time and a half after 40 hours.
+pub fn person(skills: &[usize], hourly_cents: u32) -> Person {
+    let overtime = Overtime { after_minutes: 40 * 60, hourly_cents: hourly_cents * 3 / 2 };
+    Person { skills: skills.to_vec(), wage: Wage { hourly_cents, overtime: Some(overtime) } }
+}
+
 /// A bistro that opens on three nights, the last of which runs into next week.
 pub fn sample_week() -> Week {
     let mut needed = vec![vec![0; ROLES.len()]; 8 * 96];
@@ -38,14 +44,13 @@ pub fn sample_week() -> Week {
         }
     }
 
-    let person = |skills: &[usize]| Person { skills: skills.to_vec() };
     let staff = vec![
-        person(&[SERVER]),
-        person(&[COOK]),
-        person(&[SERVER, BAR]),
-        person(&[COOK, SERVER]),
-        person(&[SERVER]),
-        person(&[SERVER, BAR]),
+        person(&[SERVER], 1500),
+        person(&[COOK], 2200),
+        person(&[SERVER, BAR], 1800),
+        person(&[COOK, SERVER], 2000),
+        person(&[SERVER], 1400),
+        person(&[SERVER, BAR], 1700),
     ];
 
     let shift = |person, role, span| Shift { person, span, role: Some(role), breaks: vec![] };

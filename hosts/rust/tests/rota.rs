@@ -39,3 +39,9 @@ fn a_backward_span_or_a_timestamp_is_rejected() {
         assert_eq!(error.kind, stet::ErrorKind::InvalidArgument);
     }
 }
+
+#[test]
+fn two_overnight_shifts_are_paid_once_each() {
+    let sheet = sample_rota().timesheets().unwrap()[CLEO];
+    assert_eq!((sheet.minutes, sheet.cents), (12 * 60, 12 * 1800));
+}
