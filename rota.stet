@@ -1,8 +1,11 @@
 // A restaurant's week: who covers which role, where it's short, and how it can safely change.
 
+import ./src/breaks { BreakRefusal, BreakTime, safe_breaks, with_break }
+import ./src/compare { is_no_shorter }
 import ./src/coverage { Cover, Shortage, covers_of, is_true_cover, run_until, shortages_in }
 import ./src/hours { Timesheet, counted_minutes, timesheet_of }
-import ./src/week { Problem, Week }
+import ./src/span { Span }
+import ./src/week { Problem, ShiftId, Week }
 
 // A week that's known to make sense.
 pub type Rota { week: Week }
@@ -40,4 +43,25 @@ export fn Rota.timesheets(self) -> List<Timesheet> {
   }
 
   List.filled_by(@week.staff.size, person => timesheet_of(@week, person))
+}
+
+// Returns each break of this length that starts on a quarter hour and that `add_break` would
+// accept. Those that leave the shortest stretch of work come first, and ties are in order of time.
+export fn Rota.break_times(self, shift: ShiftId, minutes: u32) -> List<BreakTime>
+    fails BreakRefusal {
+  require minutes > 0, "a break has to last at least a minute"
+  claim if succeeds {
+    every time in result { is_no_shorter(@week, with_break(@week, shift, time.span)) }
+  }
+
+  safe_breaks(@week, shift, minutes)
+}
+
+// Adds a break, unless it leaves a role shorter. Two breaks that were each offered may not be safe
+// together, so this tests it again.
+export fn Rota.add_break(edit self, shift: ShiftId, pause: Span) fails BreakRefusal {
+  claim if succeeds { @week == with_break(old @week, shift, pause) } else { @week == old @week }
+  claim is_no_shorter(old @week, @week)
+
+  @week = with_break(@week, shift, pause)
 }

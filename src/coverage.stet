@@ -2,7 +2,7 @@
 
 import ./posts { Post, assign, filled, is_qualified }
 import ./span { Minute, Span, quarter_hour }
-import ./week { PersonId, RoleId, Shift, Week }
+import ./week { Person, PersonId, RoleId, Shift, Week }
 
 // A quarter hour, or a part of one, during which nobody starts or stops work.
 pub data Cover {
@@ -14,6 +14,12 @@ pub data Cover {
 }
 
 pub data Shortage { role: RoleId, span: Span, missing: Int }
+
+Shortage is Shown {
+  fn text(self) -> Text {
+    "role {@role} is {@missing} short from minute {@span.start} to {@span.end}"
+  }
+}
 
 // The person is in one of their shifts, and in none of their breaks.
 spec fn is_at_work(shifts: [Shift], person: PersonId, minute: Int) -> Bool {
@@ -40,6 +46,7 @@ pub spec fn are_sound(week: Week, posts: [Post], minute: Int) -> Bool {
 pub spec fn is_true_cover(week: Week, cover: Cover) -> Bool {
   every minute in cover.span.start..cover.span.end {
     are_sound(week, cover.posts, minute)
+      and missing_at(week, minute) == cover.missing
       and week.needed.get(minute / 15) is some(needed)
       and is_unfilled(cover.missing, needed, cover.posts)
   }
@@ -51,16 +58,25 @@ spec fn is_unfilled(missing: [Int], needed: [Size], posts: [Post]) -> Bool {
   }
 }
 
+fn planned_post(shift: Shift) -> Post { Post { person: shift.person, role: shift.role } }
+
 fn planned_posts(shifts: [Shift], minute: Int) -> List<Post> {
-  shifts
-    .filter(shift => shift.is_worked_at(minute))
-    .map(shift => Post { person: shift.person, role: shift.role })
+  shifts.filter(shift => shift.is_worked_at(minute)).map(planned_post)
 }
 
 fn unfilled(needed: [Size], posts: [Post]) -> List<Int> {
   claim is_unfilled(result, needed, posts)
 
   List.filled_by(needed.size, role => needed[role] - filled(posts, role))
+}
+
+// How many people each role lacks at one minute. Only claims use this.
+pub fn missing_at(week: Week, minute: Minute) -> List<Int>? {
+  missing_with(week.staff, planned_posts(week.shifts, minute), try week.needed.get(minute / 15))
+}
+
+fn missing_with(staff: [Person], planned: [Post], needed: [Size]) -> List<Int>? {
+  unfilled(needed, assign(staff, planned, needed))
 }
 
 // Returns the next minute at which a quarter hour begins, or someone starts or stops work.
@@ -75,7 +91,7 @@ fn next_change(shifts: [Shift], minute: Minute) -> Int {
 }
 
 // Returns the cover from this minute until the next change.
-fn cover_from(week: Week, minute: Minute) -> Cover {
+pub fn cover_from(week: Week, minute: Minute) -> Cover {
   require 0 <= minute < week.horizon()
   proved require week.is_valid()
   claim result.span.start == minute and result.span.end <= week.horizon()
@@ -83,11 +99,12 @@ fn cover_from(week: Week, minute: Minute) -> Cover {
 
   needed = week.needed[minute / quarter_hour]
   posts = assign(week.staff, planned_posts(week.shifts, minute), needed)
-  Cover {
-    span: Span { start: minute, end: next_change(week.shifts, minute) },
-    missing: unfilled(needed, posts),
-    posts,
+  span = Span { start: minute, end: next_change(week.shifts, minute) }
+  prove every later in minute..span.end { missing_at(week, later) == missing_at(week, minute) } by {
+    same_crew_same_gaps(week, later, week, minute)
   }
+
+  Cover { span, missing: unfilled(needed, posts), posts }
 }
 
 // The covers follow one another from minute 0 to `end`, so each minute is in exactly one.
@@ -133,4 +150,30 @@ pub fn shortages_in(covers: [Cover]) -> List<Shortage> {
   }
 
   shortages
+}
+
+// The same people are at work, with the same planned roles, at a minute of each list of shifts.
+pub spec fn has_same_crew(a: [Shift], in_a: Minute, b: [Shift], in_b: Minute) -> Bool {
+  a.size == b.size and every id, shift in a {
+    shift.is_worked_at(in_a) == b[id].is_worked_at(in_b)
+      and (not shift.is_worked_at(in_a) or planned_post(shift) == planned_post(b[id]))
+  }
+}
+
+pub proof fn same_crew_same_gaps(a: Week, in_a: Minute, b: Week, in_b: Minute) {
+  require a.staff == b.staff, a.needed == b.needed, in_a / 15 == in_b / 15
+  require has_same_crew(a.shifts, in_a, b.shifts, in_b)
+  claim missing_at(a, in_a) == missing_at(b, in_b)
+
+  same_crew_same_plan(a.shifts, in_a, b.shifts, in_b)
+}
+
+proof fn same_crew_same_plan(a: [Shift], in_a: Minute, b: [Shift], in_b: Minute) {
+  require has_same_crew(a, in_a, b, in_b)
+  claim a.filter(shift => shift.is_worked_at(in_a)).map(planned_post)
+    == b.filter(shift => shift.is_worked_at(in_b)).map(planned_post)
+
+  if a.size > 0 {
+    same_crew_same_plan(a[..a.size - 1], in_a, b[..b.size - 1], in_b)
+  }
 }

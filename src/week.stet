@@ -73,6 +73,8 @@ Problem is Shown {
 // Whether the shift is this week's. All of a shift belongs to the week in which it starts.
 pub fn Week.owns(self, shift: Shift) -> Bool { 0 <= shift.span.start < @end }
 
+pub fn Week.has_own_shift(self, id: ShiftId) -> Bool { id < @shifts.size and @owns(@shifts[id]) }
+
 // The first minute that the table of needs says nothing about.
 pub fn Week.horizon(self) -> Int { @needed.size * quarter_hour }
 
@@ -93,6 +95,16 @@ pub fn Shift.next_change(self, minute: Int, limit: Int) -> Int {
   var next = @span.next_change(minute, limit)
   for pause in @breaks { next = pause.next_change(minute, next) }
   next
+}
+
+pub fn Shift.longest_stretch(self) -> Int {
+  var longest = 0, since = @span.start
+  for pause in @breaks.sorted_by(each => each.start) {
+    longest = max(longest, pause.start - since)
+    since = pause.end
+  }
+
+  max(longest, @span.end - since)
 }
 
 pub fn Shift.has_sound_breaks(self) -> Bool {

@@ -22,3 +22,19 @@ test "minutes and pay are the model's" (seed: u64) {
     expect (sheet.minutes, sheet.cents) == model.timesheet(week, person)
   }
 }
+
+test "the safe break times are the model's" (seed: u64) {
+  week = random_week(seed)
+  rota = Rota(week)
+  minutes = u32(10 + seed % 5 * 5)
+  for id in 0..week.shifts.size {
+    if model.is_this_week(week, id) {
+      times = rota.break_times(id, minutes)
+      expect times.map(time => (time.longest_stretch, Int(time.span.start)))
+        == model.break_times(week, id, minutes)
+      expect times.all(time => time.span.end - time.span.start == minutes)
+    } else {
+      expect rota.break_times(id, minutes) fails :not_this_week(_)
+    }
+  }
+}

@@ -53,3 +53,47 @@ pub fn timesheet(week: Week, person: Int) -> (Int, Int) {
 
   (minutes, sixtieths / 60 + Int(sixtieths % 60 >= 30))
 }
+
+// Whether some role is shorter at some minute of these spans, outside which the weeks don't differ.
+fn is_shorter(before: Week, after: Week, spans: [Span]) -> Bool {
+  for span in spans {
+    for minute in span.start..span.end {
+      was = missing_at(before, minute)
+      for role, missing in missing_at(after, minute) {
+        if missing > was[role] { return true }
+      }
+    }
+  }
+
+  false
+}
+
+pub fn is_this_week(week: Week, id: Int) -> Bool { 0 <= week.shifts[id].span.start < week.end }
+
+fn longest_stretch(shift: Shift) -> Int {
+  var longest = 0, run = 0
+  for minute in shift.span.start..shift.span.end {
+    run = if is_working(shift, minute) { run + 1 } else { 0 }
+    longest = max(longest, run)
+  }
+
+  longest
+}
+
+// Returns the longest stretch and the start of each safe break, in order.
+pub fn break_times(week: Week, id: Int, minutes: Int) -> List<(Int, Int)> {
+  shift = week.shifts[id]
+  var times = List<(Int, Int)>()
+  for start in shift.span.start + 1..shift.span.end {
+    pause = Span { start, end: start + minutes }
+    if start % 15 != 0 or pause.end >= shift.span.end { continue }
+    if any minute in start..pause.end { not is_working(shift, minute) } { continue }
+    var after = copy week
+    after.shifts[id].breaks.push(pause)
+    if not is_shorter(week, after, [pause]) {
+      times.push((longest_stretch(after.shifts[id]), start))
+    }
+  }
+
+  times.sorted()
+}

@@ -4,11 +4,22 @@ use bistro::*;
 use stet_rota::Rota;
 
 fn main() -> Result<(), Box<dyn std::error::Error>> {
-    let rota = Rota::new(&sample_week())?;
+    let mut rota = Rota::new(&sample_week())?;
 
     println!("Short this week:");
     for shortage in rota.shortages()? {
         println!("  {}", show_shortage(&shortage));
+    }
+
+    // Ben is the only planned cook, but Dev can step in while Ana is there to serve.
+    let bens_saturday = 3;
+    let times = rota.break_times(bens_saturday, 30)?;
+    println!("The best of Ben's {} safe break times:", times.len());
+    for time in times.iter().take(3) {
+        println!("  {}", show_span(&time.span));
+    }
+    if let Some(best) = times.first() {
+        rota.add_break(bens_saturday, &best.span)?;
     }
 
     Ok(())

@@ -1,5 +1,5 @@
 use bistro::*;
-use stet_rota::{stet, Problem, Rota, Span};
+use stet_rota::*;
 
 fn sample_rota() -> Rota {
     Rota::new(&sample_week()).unwrap()
@@ -44,4 +44,20 @@ fn a_backward_span_or_a_timestamp_is_rejected() {
 fn two_overnight_shifts_are_paid_once_each() {
     let sheet = sample_rota().timesheets().unwrap()[CLEO];
     assert_eq!((sheet.minutes, sheet.cents), (12 * 60, 12 * 1800));
+}
+
+#[test]
+fn two_breaks_that_need_the_same_spare_person_are_not_both_accepted() {
+    let mut rota = sample_rota();
+    let (bens, devs) = (3, 4);
+    let pause = rota.break_times(bens, 30).unwrap()[0].span;
+    assert_eq!(show_span(&pause), "Sat 19:45 to Sat 20:15");
+    assert_eq!(rota.break_times(devs, 30).unwrap()[0].span, pause);
+
+    rota.add_break(bens, &pause).unwrap();
+    assert!(matches!(
+        rota.add_break(devs, &pause),
+        Err(stet::Error::Failed(BreakRefusal::NewShortage(_)))
+    ));
+    assert_eq!(rota.shortages().unwrap(), sample_rota().shortages().unwrap());
 }
