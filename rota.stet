@@ -4,6 +4,7 @@ import ./src/breaks { BreakRefusal, BreakTime, safe_breaks, with_break }
 import ./src/compare { is_no_shorter }
 import ./src/coverage { Cover, Shortage, covers_of, is_true_cover, run_until, shortages_in }
 import ./src/hours { Timesheet, counted_minutes, timesheet_of }
+import ./src/rules { Breach, breaches_in }
 import ./src/span { Span }
 import ./src/week { Problem, ShiftId, Week }
 
@@ -44,6 +45,10 @@ export fn Rota.timesheets(self) -> List<Timesheet> {
 
   List.filled_by(@week.staff.size, person => timesheet_of(@week, person))
 }
+
+// Returns this week's shifts that break their holders' rules, as one does after a night off is
+// booked.
+export fn Rota.breaches(self) -> List<Breach> { breaches_in(@week) }
 
 // Returns each break of this length that starts on a quarter hour and that `add_break` would
 // accept. Those that leave the shortest stretch of work come first, and ties are in order of time.

@@ -7,7 +7,7 @@ import ./week { Shift, ShiftId, Week }
 
 pub data BreakTime {
   span: Span,
-  // The most minutes that the person would then work without stopping.
+  // The most minutes that the person would then work without a break that's long enough.
   longest_stretch: Int,
 }
 
@@ -56,12 +56,14 @@ pub fn safe_breaks(week: Week, id: ShiftId, minutes: u32) -> List<BreakTime> fai
     every time in result { with_break(week, id, time.span) returns _ }
   }
 
-  span = shift_of(week, id).span
+  Shift { person, span, .. } = shift_of(week, id)
+  shortest_break = week.staff[person].rest.shortest_break
   var times = List<BreakTime>()
   for start in span.start.round_up(quarter_hour)..span.end - minutes by quarter_hour {
     pause = Span { start, end: start + minutes }
     after = with_break(week, id, pause) catch _ { continue }
-    times.push(BreakTime { span: pause, longest_stretch: after.shifts[id].longest_stretch() })
+    longest_stretch = after.shifts[id].longest_stretch(shortest_break)
+    times.push(BreakTime { span: pause, longest_stretch })
   }
 
   times.sort_by_int(time => time.longest_stretch)

@@ -1,7 +1,7 @@
 // Short ways to write a week in a test.
 
 import ./span { Span }
-import ./week { Person, PersonId, RoleId, Shift, Wage, Week }
+import ./week { Person, PersonId, RestRules, RoleId, Shift, Wage, Week }
 
 pub const cook = 0
 pub const server = 1
@@ -14,8 +14,15 @@ pub const cy = 2
 // Hours count from the week's start, so 26 is two o'clock on the second morning.
 pub fn hours(from: Int, to: Int) -> Span { Span { start: from * 60, end: to * 60 } }
 
+// Someone who is always available, and whose rules allow anything.
 pub fn able(take skills: List<RoleId>, hourly_cents: u32 = 1200) -> Person {
-  Person { skills, wage: Wage { hourly_cents } }
+  Person {
+    skills,
+    wage: Wage { hourly_cents },
+    rest: RestRules { between_shifts: 0 },
+    weekly_limit: u32.max_value(),
+    available: [hours(0, 192)],
+  }
 }
 
 pub fn works(

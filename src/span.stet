@@ -38,6 +38,9 @@ pub fn Span.contains(self, inner: Span) -> Bool { @start <= inner.start and inne
 
 pub fn Span.overlaps(self, other: Span) -> Bool { @start < other.end and other.start < @end }
 
+// The minutes between two spans, in either order. It's negative if they overlap.
+pub fn Span.gap_to(self, other: Span) -> Int { max(other.start - @end, @start - other.end) }
+
 // Neither end of the span is strictly between the two minutes.
 pub spec fn Span.is_steady(self, from: Int, to: Int) -> Bool {
   not from < @start < to and not from < @end < to

@@ -16,10 +16,27 @@ pub data Overtime { after_minutes: u32, hourly_cents: u32 }
 
 pub data Wage { hourly_cents: u32, overtime: Overtime? = none }
 
+// All of these are in minutes.
+pub data RestRules {
+  // The least time from the end of one shift to the start of the next.
+  between_shifts: u32,
+  // The longest time that may be worked without a break.
+  longest_stretch: u32? = none,
+  // A break that's shorter than this doesn't end a stretch.
+  shortest_break: u32 = 0,
+}
+
 pub data Person {
   // The roles that they can fill.
   skills: List<RoleId>,
   wage: Wage,
+  rest: RestRules,
+  // The most minutes that they may work in the week.
+  weekly_limit: u32,
+  // When they can work. The spans may meet or overlap.
+  available: List<Span>,
+  // When they can't work, whatever `available` says.
+  time_off: List<Span> = [],
 }
 
 pub data Shift {
@@ -97,9 +114,10 @@ pub fn Shift.next_change(self, minute: Int, limit: Int) -> Int {
   next
 }
 
-pub fn Shift.longest_stretch(self) -> Int {
+pub fn Shift.longest_stretch(self, shortest_break: u32) -> Int {
   var longest = 0, since = @span.start
   for pause in @breaks.sorted_by(each => each.start) {
+    if pause.length() < shortest_break { continue }
     longest = max(longest, pause.start - since)
     since = pause.end
   }

@@ -38,3 +38,11 @@ test "the safe break times are the model's" (seed: u64) {
     }
   }
 }
+
+test "the shifts that break a rule are the model's" (seed: u64) {
+  week = random_week(seed)
+  listed = Rota(week).breaches().map(breach => breach.shift)
+  for id in 0..week.shifts.size {
+    expect listed.has(id) == (model.is_this_week(week, id) and not model.suits_holder(week, id))
+  }
+}

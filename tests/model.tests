@@ -70,10 +70,13 @@ fn is_shorter(before: Week, after: Week, spans: [Span]) -> Bool {
 
 pub fn is_this_week(week: Week, id: Int) -> Bool { 0 <= week.shifts[id].span.start < week.end }
 
-fn longest_stretch(shift: Shift) -> Int {
+fn longest_stretch(week: Week, id: Int) -> Int {
+  shift = week.shifts[id]
+  least = week.staff[shift.person].rest.shortest_break
+  proper = shift.breaks.filter(pause => pause.end - pause.start >= least)
   var longest = 0, run = 0
   for minute in shift.span.start..shift.span.end {
-    run = if is_working(shift, minute) { run + 1 } else { 0 }
+    run = if is_in(proper, minute) { 0 } else { run + 1 }
     longest = max(longest, run)
   }
 
@@ -90,10 +93,30 @@ pub fn break_times(week: Week, id: Int, minutes: Int) -> List<(Int, Int)> {
     if any minute in start..pause.end { not is_working(shift, minute) } { continue }
     var after = copy week
     after.shifts[id].breaks.push(pause)
-    if not is_shorter(week, after, [pause]) {
-      times.push((longest_stretch(after.shifts[id]), start))
-    }
+    if not is_shorter(week, after, [pause]) { times.push((longest_stretch(after, id), start)) }
   }
 
   times.sorted()
+}
+
+pub fn suits_holder(week: Week, id: Int) -> Bool {
+  shift = week.shifts[id]
+  person = week.staff[shift.person]
+  for minute in shift.span.start..shift.span.end {
+    if not is_in(person.available, minute) or is_in(person.time_off, minute) { return false }
+  }
+
+  rest = person.rest.between_shifts
+  for other_id, other in week.shifts {
+    if other_id == id or other.person != shift.person { continue }
+    for minute in shift.span.start - rest..shift.span.end + rest {
+      if is_in([other.span], minute) { return false }
+    }
+  }
+
+  if person.rest.longest_stretch is some(limit) and longest_stretch(week, id) > limit {
+    return false
+  }
+
+  timesheet(week, shift.person).0 <= person.weekly_limit
 }

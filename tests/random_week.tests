@@ -2,7 +2,7 @@
 
 import random
 import /src/span { Span }
-import /src/week { Overtime, Person, RoleId, Shift, Wage, Week }
+import /src/week { Overtime, Person, RestRules, RoleId, Shift, Wage, Week }
 
 pub fn random_week(seed: u64) -> Week {
   var rng = random.new(seed)
@@ -40,7 +40,21 @@ fn random_person(edit rng: random.Rng) -> Person {
     wage.overtime = Overtime { after_minutes: u32(rng.below(150)), hourly_cents: 1999 }
   }
 
-  Person { skills, wage }
+  var rest = RestRules { between_shifts: u32(random_minutes(edit rng, 45)) }
+  if rng.below(3) == 0 {
+    rest.longest_stretch = u32(45 + random_minutes(edit rng, 60))
+    rest.shortest_break = u32(random_minutes(edit rng, 45))
+  }
+
+  var available: List<Span> = [Span { start: 0, end: 420 }], time_off = List<Span>()
+  if rng.below(3) == 0 {
+    available.clear()
+    for _ in 0..6 { available.push(random_span(edit rng, -60, 360, 240)) }
+  }
+
+  if rng.below(4) == 0 { time_off.push(random_span(edit rng, 0, 360, 60)) }
+  weekly_limit = u32(90 + random_minutes(edit rng, 240))
+  Person { skills, wage, rest, weekly_limit, available, time_off }
 }
 
 fn random_shift(edit rng: random.Rng, staff_size: Size) -> Shift {

@@ -26,10 +26,21 @@ pub fn hours(day: i64, from: u8, to: u8) -> Span {
     clock_span(day, &at(from), &at(to)).expect("a day of the week, and hours below 24")
 }
 
-/// Someone who is paid time and a half after 40 hours.
+/// Someone on the bistro's usual contract, who can work any afternoon or night.
 pub fn person(skills: &[usize], hourly_cents: u32) -> Person {
     let overtime = Overtime { after_minutes: 40 * 60, hourly_cents: hourly_cents * 3 / 2 };
-    Person { skills: skills.to_vec(), wage: Wage { hourly_cents, overtime: Some(overtime) } }
+    Person {
+        skills: skills.to_vec(),
+        wage: Wage { hourly_cents, overtime: Some(overtime) },
+        rest: RestRules {
+            between_shifts: 11 * 60,
+            longest_stretch: Some(7 * 60),
+            shortest_break: 20,
+        },
+        weekly_limit: 48 * 60,
+        available: (0..7).map(|day| hours(day, 12, 2)).collect(),
+        time_off: vec![],
+    }
 }
 
 /// A bistro that opens on three nights, the last of which runs into next week.

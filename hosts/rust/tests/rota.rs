@@ -5,6 +5,12 @@ fn sample_rota() -> Rota {
     Rota::new(&sample_week()).unwrap()
 }
 
+fn ana_wants_friday_off() -> Rota {
+    let mut week = sample_week();
+    week.staff[ANA].time_off.push(hours(FRI, 17, 2));
+    Rota::new(&week).unwrap()
+}
+
 #[test]
 fn a_shortage_runs_over_midnight_into_next_week() {
     let shown: Vec<_> = sample_rota().shortages().unwrap().iter().map(show_shortage).collect();
@@ -60,4 +66,13 @@ fn two_breaks_that_need_the_same_spare_person_are_not_both_accepted() {
         Err(stet::Error::Failed(BreakRefusal::NewShortage(_)))
     ));
     assert_eq!(rota.shortages().unwrap(), sample_rota().shortages().unwrap());
+}
+
+#[test]
+fn a_night_off_shows_which_shift_has_to_move() {
+    assert_eq!(sample_rota().breaches().unwrap(), []);
+    assert_eq!(
+        ana_wants_friday_off().breaches().unwrap(),
+        [Breach { shift: 0, reason: Reason::TimeOff }]
+    );
 }
