@@ -1,6 +1,7 @@
 // A restaurant's week: who covers which role, where it's short, and how it can safely change.
 
 import ./src/breaks { BreakRefusal, BreakTime, safe_breaks, with_break }
+import ./src/changes { Change, ChangeRefusal, is_safely_made, with_change }
 import ./src/compare { is_no_shorter }
 import ./src/coverage { Cover, Shortage, covers_of, is_true_cover, run_until, shortages_in }
 import ./src/hours { Timesheet, counted_minutes, timesheet_of }
@@ -69,4 +70,12 @@ export fn Rota.add_break(edit self, shift: ShiftId, pause: Span) fails BreakRefu
   claim is_no_shorter(old @week, @week)
 
   @week = with_break(@week, shift, pause)
+}
+
+// Makes a substitution or a swap, or says why it doesn't work. Two changes that were each suggested
+// may not work together, so this tests it again.
+export fn Rota.apply(edit self, change: Change) fails ChangeRefusal {
+  claim if succeeds { is_safely_made(change, old @week, @week) } else { @week == old @week }
+
+  @week = with_change(@week, change)
 }

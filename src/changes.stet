@@ -1,0 +1,100 @@
+// Hands a shift to someone else, if that works for both people and for the restaurant.
+
+import ./compare { first_new_shortage, is_no_shorter }
+import ./coverage { Shortage }
+import ./rules { Breach, breach_of, suits_holder }
+import ./week { PersonId, Shift, ShiftId, Week }
+
+// A substitution or a swap. It names both people, so that it's refused if a shift has since moved.
+pub data Change {
+  shift: ShiftId,
+  from: PersonId,
+  to: PersonId,
+  // In a swap, the shift that goes the other way.
+  in_return: ShiftId? = none,
+}
+
+// Why a change doesn't work. The last three describe the week as it would be after the change.
+pub type ChangeRefusal =
+  | not_this_week(shift: ShiftId)
+  | wrong_holder(shift: ShiftId)
+  | not_a_colleague
+  | double_booked(first: ShiftId, second: ShiftId)
+  | breach(Breach)
+  | new_shortage(Shortage)
+
+ChangeRefusal is Shown {
+  fn text(self) -> Text {
+    match self {
+      :not_this_week(shift) => "this week has no shift {shift}"
+      :wrong_holder(shift) => "shift {shift} belongs to someone else"
+      :not_a_colleague => "the shift has to go to another member of staff"
+      :double_booked(first, second) => "one person has shifts {first} and {second} at the same time"
+      :breach(breach) => "{breach}"
+      :new_shortage(shortage) => "{shortage}"
+    }
+  }
+}
+
+spec fn Change.holder_after(self, id: Int, shift: Shift) -> PersonId {
+  if id == @shift {
+    @to
+  } else if @in_return is some(other) and id == other {
+    @from
+  } else {
+    shift.person
+  }
+}
+
+// The shifts have changed hands, and nothing else is different.
+spec fn is_made(change: Change, before: Week, after: Week) -> Bool {
+  after == Week { ..before, shifts: after.shifts }
+    and after.shifts.size == before.shifts.size
+    and every id, shift in before.shifts {
+      after.shifts[id] == Shift { ..shift, person: change.holder_after(id, shift) }
+    }
+}
+
+// The change has been made, each shift that moved suits its new holder, and no role is shorter.
+pub spec fn is_safely_made(change: Change, before: Week, after: Week) -> Bool {
+  is_made(change, before, after)
+    and suits_holder(after, change.shift)
+    and (if change.in_return is some(other) { suits_holder(after, other) } else { true })
+    and is_no_shorter(before, after)
+}
+
+fn check_holder(week: Week, id: ShiftId, person: PersonId) fails ChangeRefusal {
+  if not week.has_own_shift(id) { fail :not_this_week(id) }
+  if week.shifts[id].person != person { fail :wrong_holder(id) }
+}
+
+// Returns the week as it is after the change, if that works.
+pub fn with_change(week: Week, change: Change) -> Week fails ChangeRefusal {
+  proved require week.is_valid()
+  claim if succeeds { result.is_valid() and is_safely_made(change, week, result) }
+
+  if change.to == change.from or change.to >= week.staff.size { fail :not_a_colleague }
+  check_holder(week, change.shift, change.from)
+  var after = copy week, moved: List<ShiftId> = [change.shift]
+  after.shifts[change.shift].person = change.to
+  if change.in_return is some(other) {
+    check_holder(week, other, change.to)
+    after.shifts[other].person = change.from
+    moved.push(other)
+  }
+
+  for id in moved {
+    for other, shift in after.shifts {
+      if other != id and shift.clashes_with(after.shifts[id]) { fail :double_booked(id, other) }
+    }
+  }
+
+  prove after.is_valid()
+  for id in moved {
+    if breach_of(after, id) is some(breach) { fail :breach(breach) }
+  }
+
+  changed = moved.map(id => week.shifts[id].span)
+  if first_new_shortage(week, after, changed) is some(shortage) { fail :new_shortage(shortage) }
+  after
+}
