@@ -7,6 +7,7 @@ import ./src/coverage { Cover, Shortage, covers_of, is_true_cover, run_until, sh
 import ./src/hours { Timesheet, counted_minutes, timesheet_of }
 import ./src/rules { Breach, breaches_in }
 import ./src/span { Span }
+import ./src/suggestions { Suggestion, is_cheapest_first, suggestions_for }
 import ./src/week { Problem, ShiftId, Week }
 
 // A week that's known to make sense.
@@ -70,6 +71,18 @@ export fn Rota.add_break(edit self, shift: ShiftId, pause: Span) fails BreakRefu
   claim is_no_shorter(old @week, @week)
 
   @week = with_break(@week, shift, pause)
+}
+
+// Returns every substitute and swap for a shift that `apply` would accept, cheapest first.
+export fn Rota.suggestions(self, shift: ShiftId) -> List<Suggestion> fails ChangeRefusal {
+  claim if succeeds {
+    is_cheapest_first(result) and every offer in result {
+      offer.change.shift == shift
+        and is_safely_made(offer.change, @week, with_change(@week, offer.change))
+    }
+  }
+
+  suggestions_for(@week, shift)
 }
 
 // Makes a substitution or a swap, or says why it doesn't work. Two changes that were each suggested

@@ -1,4 +1,5 @@
 import /rota { Rota }
+import /src/suggestions { Suggestion }
 import ./model
 import ./random_week { random_week }
 
@@ -45,4 +46,34 @@ test "the shifts that break a rule are the model's" (seed: u64) {
   for id in 0..week.shifts.size {
     expect listed.has(id) == (model.is_this_week(week, id) and not model.suits_holder(week, id))
   }
+}
+
+// Asks about each shift in turn and takes one of the offers. Returns all that were offered.
+fn rearrange(seed: u64) -> List<Suggestion> {
+  var week = random_week(seed), rota = Rota(week), offered = List<Suggestion>()
+  for id in 0..week.shifts.size {
+    if not model.is_this_week(week, id) { continue }
+    offers = rota.suggestions(id)
+    expect offers == model.suggestions(week, id)
+    if offers.is_empty() { continue }
+
+    change = offers[id % offers.size].change
+    rota.apply(change)
+    week = model.changed(week, change)
+    expect rota.to_week() == week
+    offered.extend(offers)
+  }
+
+  offered
+}
+
+test "the suggestions are the model's, as one change follows another" (seed: u64) {
+  _ = rearrange(seed)
+}
+
+test "the random weeks have plenty of workable substitutes and swaps to compare" {
+  var offered = List<Suggestion>()
+  for seed in 0..60 { offered.extend(rearrange(u64(seed))) }
+  expect offered.count(offer => offer.change.in_return is none) >= 30
+  expect offered.count(offer => offer.change.in_return is not none) >= 30
 }

@@ -1,7 +1,9 @@
 // A slow, plain version of the rules, which looks at every minute and tries every way to share out
 // the roles. It uses the library's records and must never call its functions.
 
+import /src/changes { Change }
 import /src/span { Span }
+import /src/suggestions { Suggestion }
 import /src/week { Shift, Week }
 
 fn is_in(spans: [Span], minute: Int) -> Bool { spans.any(span => span.start <= minute < span.end) }
@@ -119,4 +121,45 @@ pub fn suits_holder(week: Week, id: Int) -> Bool {
   }
 
   timesheet(week, shift.person).0 <= person.weekly_limit
+}
+
+pub fn changed(week: Week, change: Change) -> Week {
+  var after = copy week
+  after.shifts[change.shift].person = change.to
+  if change.in_return is some(other) { after.shifts[other].person = change.from }
+  after
+}
+
+fn wage_bill(week: Week) -> Int {
+  List.filled_by(week.staff.size, person => timesheet(week, person).1).sum()
+}
+
+pub fn suggestions(week: Week, id: Size) -> List<Suggestion> {
+  from = week.shifts[id].person
+  var changes = List<Change>(), offers = List<Suggestion>()
+  for to in 0..week.staff.size {
+    if to == from { continue }
+    changes.push(Change { shift: id, from, to })
+    for other, shift in week.shifts {
+      if shift.person == to and is_this_week(week, other) {
+        changes.push(Change { shift: id, from, to, in_return: other })
+      }
+    }
+  }
+
+  for change in changes {
+    after = changed(week, change)
+    moved: List<Size> = if change.in_return is some(other) { [id, other] } else { [id] }
+    if not moved.all(each => suits_holder(after, each)) { continue }
+    if is_shorter(week, after, moved.map(each => week.shifts[each].span)) { continue }
+    offers.push(Suggestion { change, added_cents: wage_bill(after) - wage_bill(week) })
+  }
+
+  offers.sorted_by(offer => {
+    (
+      offer.added_cents,
+      offer.change.in_return is not none,
+      offer.change.in_return else offer.change.to,
+    )
+  })
 }

@@ -95,3 +95,14 @@ pub fn show_shortage(shortage: &Shortage) -> String {
     let Shortage { role, span, missing } = shortage;
     format!("{missing} {}, {}", ROLES[*role], show_span(span))
 }
+
+pub fn show_suggestion(week: &Week, suggestion: &Suggestion) -> String {
+    let sign = if suggestion.added_cents < 0 { '-' } else { '+' };
+    let cents = suggestion.added_cents.abs();
+    let name = NAMES[suggestion.change.to];
+    let offer = match suggestion.change.in_return {
+        None => format!("{name} takes it"),
+        Some(shift) => format!("swap for {name}'s {}", show_span(&week.shifts[shift].span)),
+    };
+    format!("{sign}${}.{:02} {offer}", cents / 100, cents % 100)
+}

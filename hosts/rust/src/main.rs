@@ -22,5 +22,19 @@ fn main() -> Result<(), Box<dyn std::error::Error>> {
         rota.add_break(bens_saturday, &best.span)?;
     }
 
+    let mut week = rota.to_week()?;
+    week.staff[ANA].time_off.push(hours(FRI, 17, 2));
+    rota = Rota::new(&week)?;
+    while let Some(breach) = rota.breaches()?.first() {
+        let week = rota.to_week()?;
+        let shift = &week.shifts[breach.shift];
+        println!("{} can't work {}:", NAMES[shift.person], show_span(&shift.span));
+        let suggestions = rota.suggestions(breach.shift)?;
+        for suggestion in &suggestions {
+            println!("  {}", show_suggestion(&week, suggestion));
+        }
+        rota.apply(&suggestions.first().ok_or("nobody can take that shift")?.change)?;
+    }
+
     Ok(())
 }

@@ -76,3 +76,38 @@ fn a_night_off_shows_which_shift_has_to_move() {
         [Breach { shift: 0, reason: Reason::TimeOff }]
     );
 }
+
+#[test]
+fn every_suggestion_frees_the_night_at_the_cost_that_it_gives() {
+    let wages =
+        |rota: &Rota| rota.timesheets().unwrap().iter().map(|sheet| sheet.cents).sum::<i64>();
+    let before = ana_wants_friday_off();
+    let suggestions = before.suggestions(0).unwrap();
+    let costs: Vec<_> = suggestions.iter().map(|suggestion| suggestion.added_cents).collect();
+    assert_eq!(costs, [-600, 100, 1200, 3000]);
+
+    for suggestion in suggestions {
+        let mut after = ana_wants_friday_off();
+        after.apply(&suggestion.change).unwrap();
+        assert_eq!(after.breaches().unwrap(), []);
+        assert_eq!(after.shortages().unwrap(), before.shortages().unwrap());
+        assert_eq!(wages(&after) - wages(&before), suggestion.added_cents);
+    }
+}
+
+#[test]
+fn when_everyone_says_yes_at_once_only_one_gets_the_shift() {
+    let rota = ana_wants_friday_off();
+    let suggestions = rota.suggestions(0).unwrap();
+    let rota = std::sync::Mutex::new(rota);
+    let accepted: Vec<_> = std::thread::scope(|scope| {
+        let replies: Vec<_> = suggestions
+            .iter()
+            .map(|offer| {
+                scope.spawn(|| rota.lock().unwrap().apply(&offer.change).map(|_| offer.change.to))
+            })
+            .collect();
+        replies.into_iter().filter_map(|reply| reply.join().unwrap().ok()).collect()
+    });
+    assert_eq!(accepted, [rota.lock().unwrap().to_week().unwrap().shifts[0].person]);
+}

@@ -1,0 +1,60 @@
+// Every way to take a shift off its holder, cheapest first.
+
+import ./changes { Change, ChangeRefusal, with_change }
+import ./hours { timesheet_of }
+import ./week { ShiftId, Week }
+
+pub data Suggestion {
+  change: Change,
+  // How much the week's wages rise. It's negative for a saving.
+  added_cents: Int,
+}
+
+pub fn suggestions_for(week: Week, id: ShiftId) -> List<Suggestion> fails ChangeRefusal {
+  proved require week.is_valid()
+  claim succeeds == week.has_own_shift(id)
+  claim if succeeds {
+    every offer in result {
+      offer.change.shift == id and with_change(week, offer.change) returns _
+    }
+  }
+
+  claim if succeeds { is_cheapest_first(result) }
+
+  if not week.has_own_shift(id) { fail :not_this_week(id) }
+
+  var offers = List<Suggestion>()
+  for change in candidates(week, id) {
+    after = with_change(week, change) catch _ { continue }
+    offers.push(Suggestion {
+      change,
+      added_cents: pay_of_both(after, change) - pay_of_both(week, change),
+    })
+  }
+
+  offers.sort_by_int(offer => offer.added_cents)
+  offers
+}
+
+pub spec fn is_cheapest_first(offers: [Suggestion]) -> Bool {
+  every i in 1..offers.size { offers[i - 1].added_cents <= offers[i].added_cents }
+}
+
+// Lists each person as a substitute and then each shift as a swap, which is the order for ties.
+fn candidates(week: Week, id: ShiftId) -> List<Change> {
+  claim every change in result { change.shift == id }
+
+  from = week.shifts[id].person
+  var changes = List.filled_by(week.staff.size, to => Change { shift: id, from, to })
+  for other, shift in week.shifts {
+    changes.push(Change { shift: id, from, to: shift.person, in_return: other })
+  }
+
+  changes
+}
+
+fn pay_of_both(week: Week, change: Change) -> Int {
+  proved require week.is_valid()
+
+  timesheet_of(week, change.from).cents + timesheet_of(week, change.to).cents
+}
