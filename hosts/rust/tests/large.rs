@@ -1,0 +1,93 @@
+//! Runs each call on large weeks. With `--nocapture` it prints how long each took.
+
+use bistro::person;
+use stet_rota::*;
+
+const ROLE_COUNT: usize = 10;
+
+/// A place that never closes. Everyone has three skills and five shifts, which start at odd minutes.
+fn busy_week(staff_size: usize, days_of_needs: usize) -> Week {
+    let (mut staff, mut shifts) = (vec![], vec![]);
+    for id in 0..staff_size {
+        let skills = [id, id + 1, id + 4].map(|role| role % ROLE_COUNT);
+        let available = vec![Span { start: 0, end: 8 * 1440 }];
+        staff.push(Person { available, ..person(&skills, 1400 + id as u32) });
+        for day in id..id + 5 {
+            let start = (day % 7 * 1440 + id * 437 % 1440) as i64;
+            shifts.push(Shift {
+                person: id,
+                span: Span { start, end: start + 480 },
+                role: Some(skills[0]),
+                breaks: vec![Span { start: start + 230, end: start + 260 }],
+            });
+        }
+    }
+
+    let needed = vec![vec![staff_size / 50; ROLE_COUNT]; days_of_needs * 96];
+    Week::with_defaults(ROLE_COUNT, needed, staff, shifts)
+}
+
+fn timed<T>(name: &str, call: impl FnOnce() -> T) -> T {
+    let start = std::time::Instant::now();
+    let result = call();
+    println!("{name}: {:?}", start.elapsed());
+    result
+}
+
+fn run_every_call(week: &Week) {
+    let mut rota = timed("new", || Rota::new(week).unwrap());
+    let covers = timed("coverage", || rota.coverage().unwrap());
+    let sheets = timed("timesheets", || rota.timesheets().unwrap());
+    assert!(sheets.iter().all(|sheet| sheet.minutes == 5 * 450));
+    let on_duty = |cover: &Cover| (cover.span.end - cover.span.start) as usize * cover.posts.len();
+    assert_eq!(covers.iter().map(on_duty).sum::<usize>(), week.staff.len() * 5 * 450);
+
+    assert_eq!(timed("breaches", || rota.breaches().unwrap()), []);
+    let lacking = |shortages: Vec<Shortage>| -> i64 {
+        shortages.iter().map(|each| each.missing * (each.span.end - each.span.start)).sum()
+    };
+    let before = lacking(timed("shortages", || rota.shortages().unwrap()));
+    let suggestions = timed("suggestions", || rota.suggestions(0).unwrap());
+    timed("apply", || rota.apply(&suggestions[0].change).unwrap());
+
+    // Nobody can be spared early on Monday, since no shift carries over from the week before.
+    let (monday, wednesday) = (0, 2);
+    assert_eq!(rota.break_times(monday, 15).unwrap(), []);
+    let times = timed("break_times", || rota.break_times(wednesday, 15).unwrap());
+    timed("add_break", || rota.add_break(wednesday, &times[0].span).unwrap());
+    assert!(lacking(rota.shortages().unwrap()) <= before);
+}
+
+#[test]
+fn a_hundred_staff() {
+    run_every_call(&busy_week(100, 8));
+}
+
+#[test]
+fn the_longest_table_of_needs() {
+    run_every_call(&busy_week(100, 366));
+}
+
+#[test]
+fn the_largest_numbers_do_not_overflow() {
+    let year = Span { start: 0, end: 366 * 1440 };
+    let tireless = |hourly_cents| Person {
+        skills: vec![0],
+        wage: Wage::with_defaults(hourly_cents),
+        rest: RestRules::with_defaults(u32::MAX),
+        weekly_limit: u32::MAX,
+        available: vec![year],
+        time_off: vec![],
+    };
+    let needed = vec![vec![1 << 56]; 366 * 96];
+    let staff = vec![tireless(0), tireless(u32::MAX)];
+    let rota =
+        Rota::new(&Week::with_defaults(1, needed, staff, vec![Shift::with_defaults(0, year)]))
+            .unwrap();
+    assert_eq!(
+        rota.shortages().unwrap(),
+        [Shortage { role: 0, span: year, missing: (1 << 56) - 1 }]
+    );
+    assert_eq!(rota.suggestions(0).unwrap()[0].added_cents, 366 * 24 * i64::from(u32::MAX));
+    assert_eq!(rota.break_times(0, 365 * 1440).unwrap(), []);
+}
