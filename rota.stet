@@ -1,8 +1,7 @@
 // A restaurant's week: who covers which role, where it's short, and how it can safely change.
 
-import ./src/breaks { BreakRefusal, BreakTime, safe_breaks, with_break }
+import ./src/breaks { BreakRefusal, BreakTime, is_safely_added, safe_breaks, with_break }
 import ./src/changes { Change, ChangeRefusal, is_safely_made, with_change }
-import ./src/compare { is_no_shorter }
 import ./src/coverage { Cover, Shortage, covers_of, is_true_cover, run_until, shortages_in }
 import ./src/hours { Timesheet, counted_minutes, timesheet_of }
 import ./src/rules { Breach, breaches_in }
@@ -58,7 +57,9 @@ export fn Rota.break_times(self, shift: ShiftId, minutes: u32) -> List<BreakTime
     fails BreakRefusal {
   require minutes > 0, "a break has to last at least a minute"
   claim if succeeds {
-    every time in result { is_no_shorter(@week, with_break(@week, shift, time.span)) }
+    every time in result {
+      is_safely_added(shift, time.span, @week, with_break(@week, shift, time.span))
+    }
   }
 
   safe_breaks(@week, shift, minutes)
@@ -67,8 +68,7 @@ export fn Rota.break_times(self, shift: ShiftId, minutes: u32) -> List<BreakTime
 // Adds a break, unless it leaves a role shorter. Two breaks that were each offered may not be safe
 // together, so this tests it again.
 export fn Rota.add_break(edit self, shift: ShiftId, pause: Span) fails BreakRefusal {
-  claim if succeeds { @week == with_break(old @week, shift, pause) } else { @week == old @week }
-  claim is_no_shorter(old @week, @week)
+  claim if succeeds { is_safely_added(shift, pause, old @week, @week) } else { @week == old @week }
 
   @week = with_break(@week, shift, pause)
 }

@@ -34,10 +34,23 @@ fn shift_of(week: Week, id: ShiftId) -> Shift fails BreakRefusal {
   week.shifts[id]
 }
 
+// The shift has the break, nothing else is different, and no role is shorter.
+pub spec fn is_safely_added(id: ShiftId, pause: Span, before: Week, after: Week) -> Bool {
+  was = before.shifts.get(id) else return false
+  now = after.shifts.get(id) else return false
+  now.breaks == was.breaks + [pause]
+    and now == Shift { ..was, breaks: now.breaks }
+    and after.shifts == before.shifts.with_item_at(id, now)
+    and after == Week { ..before, shifts: after.shifts }
+    and is_no_shorter(before, after)
+}
+
 // Returns the week with one more break, if that's safe.
 pub fn with_break(week: Week, id: ShiftId, pause: Span) -> Week fails BreakRefusal {
   proved require week.is_valid()
-  claim if succeeds { result.is_valid() and is_no_shorter(week, result) }
+  claim if succeeds {
+    result.is_valid() and is_safely_added(id, pause, week, result)
+  }
 
   shift = shift_of(week, id)
   if pause.start <= shift.span.start or pause.end >= shift.span.end { fail :outside_shift }
