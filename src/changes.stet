@@ -89,7 +89,9 @@ pub fn with_change(week: Week, change: Change) -> Week fails ChangeRefusal {
     }
   }
 
+  // Only a shift that moved could have come to clash with another.
   prove after.is_valid()
+
   for id in moved {
     if breach_of(after, id) is some(breach) { fail :breach(breach) }
   }

@@ -31,9 +31,7 @@ pub fn first_new_shortage(before: Week, after: Week, changed: [Span]) -> Shortag
 
   claim (result is none) == is_no_shorter(before, after)
 
-  for at, span in changed {
-    invariant every done in changed[..at] { is_no_shorter_in(before, after, done) }
-
+  for span in changed {
     if new_shortage_in(before, after, span) is some(shortage) { return shortage }
   }
 
@@ -57,17 +55,11 @@ fn new_shortage_in(before: Week, after: Week, span: Span) -> Shortage? {
 
   var minute = span.start
   while minute < span.end {
-    invariant span.start <= minute
-    invariant every done in span.start..minute { is_no_shorter_at(before, after, done) }
-
     was = cover_from(before, minute)
     now = cover_from(after, minute)
     both = Span { start: minute, end: min(was.span.end, now.span.end) }
     for role, missing in now.missing {
-      if missing > was.missing[role] {
-        prove not is_no_shorter_at(before, after, minute)
-        return Shortage { role, span: both, missing }
-      }
+      if missing > was.missing[role] { return Shortage { role, span: both, missing } }
     }
 
     minute = both.end

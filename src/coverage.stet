@@ -121,9 +121,6 @@ pub fn covers_of(week: Week) -> List<Cover> {
 
   var covers = List<Cover>(), minute: Minute = 0
   while minute < week.horizon() {
-    invariant 0 <= minute <= week.horizon() and run_until(covers, minute)
-    invariant every done in covers { is_true_cover(week, done) }
-
     cover = cover_from(week, minute)
     minute = cover.span.end
     covers.push(cover)

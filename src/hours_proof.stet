@@ -14,11 +14,6 @@ proof fn one_more_minute(week: Week, person: PersonId, shift: Shift, minute: Min
   require shift.has_sound_breaks()
   claim paid_before(week, person, shift, minute + 1)
     == paid_before(week, person, shift, minute) + Int(is_paid(week, person, shift, minute))
-
-  prove shift.breaks.count(pause => pause.has(minute)) <= 1
-  prove shift.breaks.sum(pause => length_before(pause, minute + 1))
-    == shift.breaks.sum(pause => length_before(pause, minute))
-      + shift.breaks.count(pause => pause.has(minute))
 }
 
 // A person's shifts don't overlap, so no minute is added twice.

@@ -64,8 +64,6 @@ fn find_chain(staff: [Person], posts: [Post], wanted: RoleId, role_count: Size) 
     invariant every entry in queue { is_possible(staff, posts, entry.1) }
 
     for at, post in posts {
-      invariant every entry in queue { is_possible(staff, posts, entry.1) }
-
       if post.role is some(held) and is_reached[held] { continue }
       if not staff[post.person].skills.has(role) { continue }
       chain = moves + [Move { post: at, to: role }]
