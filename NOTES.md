@@ -14,3 +14,21 @@
 5. Every minute of an overnight shift is counted exactly once.
 6. I'm never told that we're short when the people on duty could cover it by changing roles.
 7. Every workable substitute and swap is offered, cheapest first.
+
+## Other rules that a user would notice
+- People stay in their shift's planned role unless moving fills more places. Those who are left go to the earliest role that they can help, which decides which role is reported short.
+- So a substitute with more skills can be refused if a shift has no planned role, when they'd be drawn to an earlier role that's already short and leave the shift's own role empty.
+- A substitute needn't have the shift's skill if a colleague can move over, or if the shift isn't needed.
+- Only whole shifts that start this week change hands, and they keep their breaks and planned role.
+- A swap may offer someone a shift that overlaps the one they give up. Time off is what keeps a night free.
+- Only the shifts that move are judged, so a breach on another of someone's shifts doesn't block a change.
+- A shift that goes too long without a break for someone isn't offered to them until it has its break.
+- A person has to be available for all of a shift, including its breaks. Someone who lists no availability has none.
+- Rest applies between any two of a person's shifts, so a split day is entered as one shift with a long break.
+- A safe break is one that leaves no role shorter. It may still leave too long a stretch, which its `longest_stretch` shows, since a long shift can need two.
+- Break times are offered on quarter hours, though one can be added at any minute. A new break can't touch either end of its shift.
+- Breaks that meet are each judged by their own length.
+- A shift that breaks several rules is reported for the first of availability, time off, rest, the weekly limit and breaks.
+- At the same cost, substitutes come first, in staff order, and then swaps, in shift order.
+- Each person's pay is rounded once for the week, to the nearest cent, with a half rounded up.
+- Shortages are reported for all of the table of needs, including any part that runs into next week.

@@ -1,3 +1,107 @@
 # Restaurant shift rota
 
-A library that a Rust scheduling program calls. SPEC.md says what it's for.
+A library for a scheduling program in Rust. Give it a week's staff, rules and shifts, and the people needed each quarter hour. It returns shortages, safe break times, and the substitutes and swaps that work for both people, cheapest first. Names, messages and display stay in your program.
+
+## Build it and try it
+
+```sh
+stet release rota.stet --lib rust -o dist/rust
+cargo run --manifest-path hosts/rust/Cargo.toml
+```
+
+That runs the small caller in hosts/rust, which takes a manager through a week at a bistro:
+
+```text
+Short this week:
+  1 bartender, Sun 23:00 to Mon 01:00
+The best of Ben's 7 safe break times:
+  Sat 19:45 to Sat 20:15
+  Sat 19:30 to Sat 20:00
+  Sat 20:00 to Sat 20:30
+Ana can't work Fri 17:00 to Fri 23:00:
+  -$6.00 Eli takes it
+  +$1.00 swap for Eli's Sun 16:00 to Sun 23:00
+  +$12.00 Fay takes it
+  +$30.00 Dev takes it
+```
+
+`test/hosts.sh` runs the caller's tests.
+
+## Use it
+
+Add `stet_rota = { path = "dist/rust" }` to your dependencies.
+
+```rust
+use stet_rota::*;
+
+fn main() -> Result<(), Box<dyn std::error::Error>> {
+    // One bartender (role 0) is needed on Friday, from 20:00 until 02:00.
+    let at = |hour| TimeOfDay { hour, minute: 0 };
+    let friday_night = clock_span(4, &at(20), &at(2))?;
+    let mut needed = vec![vec![0]; 8 * 96];
+    for quarter in friday_night.start / 15..friday_night.end / 15 {
+        needed[quarter as usize][0] = 1;
+    }
+
+    let bartender = |hourly_cents, time_off| Person {
+        skills: vec![0],
+        wage: Wage::with_defaults(hourly_cents),
+        rest: RestRules::with_defaults(11 * 60),
+        weekly_limit: 40 * 60,
+        available: vec![Span { start: 0, end: 8 * 24 * 60 }],
+        time_off,
+    };
+
+    // Person 0 has the shift, and has asked for the night off.
+    let staff = vec![bartender(1500, vec![friday_night]), bartender(1600, vec![])];
+    let shifts = vec![Shift { person: 0, span: friday_night, role: Some(0), breaks: vec![] }];
+    let mut rota = Rota::new(&Week::with_defaults(1, needed, staff, shifts))?;
+
+    let offers = rota.suggestions(0)?;
+    assert_eq!((offers[0].change.to, offers[0].added_cents), (1, 600));
+    rota.apply(&offers[0].change)?;
+    assert!(rota.breaches()?.is_empty() && rota.shortages()?.is_empty());
+    Ok(())
+}
+```
+
+| Call | What it gives |
+|-|-|
+| `Rota::new(&week)` | A rota, or why the week makes no sense, such as a double booking |
+| `coverage()` | Who fills which role in each quarter hour, who is spare and how many are missing |
+| `shortages()` | Each unbroken time for which a role is short |
+| `timesheets()` | Each person's minutes and pay |
+| `breaches()` | The shifts that break their holders' rules |
+| `break_times(shift, minutes)` | The safe breaks, starting with those that split the work most evenly |
+| `suggestions(shift)` | The workable substitutes and swaps, by added cost |
+| `add_break(shift, &span)`, `apply(&change)` | Tests the break or the change again, and makes it or says why not |
+| `to_week()` | The week as it stands. For any other change, edit that and make a new rota |
+
+- **Ids are positions** in your own lists of roles, staff and shifts.
+- **Times are minutes since the week began,** up to 366 days either way. `clock_span` works them out from the clock. In a week when the clocks change, pass the minutes that really elapse instead, and set `Week::end`.
+- **Pass the nearest shifts of the weeks before and after,** or rest can't be checked against them.
+- **The table of needs has to reach the end of Sunday night's shifts,** which is why the example has eight days.
+
+With 100 staff, 10 roles and 500 shifts, coverage takes about 25 ms, and a shift's suggestions about 0.1 s. Keep one rota for each restaurant, since with 1,000 staff the suggestions take nearly a minute.
+
+## What's proved
+
+These hold for every week, in any call that returns.
+
+- In `coverage`, nobody counts toward two roles at once, toward a role that they can't do, or toward any role while on a break or off shift. What's missing is what's needed less who is counted.
+- Each minute of the table of needs is in exactly one piece of `coverage`. A timesheet counts each working minute of this week's shifts exactly once, overnight or not.
+- In a change that's suggested or applied, whoever gets a shift is available for all of it and has no time off in it, has their rest between it and their other shifts, and is within their weekly limit.
+- No change or break that's offered or accepted leaves any role shorter in `coverage` at any minute. It alters nothing else, and one that's refused alters nothing.
+- Suggestions are in order of their `added_cents`.
+
+## What's only tested
+
+These are checked by examples, and on random weeks against a slow model that goes minute by minute.
+
+- Coverage fills as many places as the people on duty could, and no more than are needed.
+- `shortages` lists exactly the gaps in `coverage`, and `breaches` exactly the shifts that break a rule.
+- No workable substitute, swap or break time is left out, and break times are in order.
+- Pay and added cost are right.
+- Nobody is given a shift that goes too long without a break.
+
+The Rust caller is only tested too. Arguments' ranges are checked as they come in, and some indexes and sums are checked at run time.

@@ -2,6 +2,10 @@
 
 use stet_rota::*;
 
+#[cfg(doctest)]
+#[doc = include_str!("../../../README.md")]
+struct ReadmeExample;
+
 pub const ROLES: [&str; 3] = ["cook", "server", "bartender"];
 pub const COOK: usize = 0;
 pub const SERVER: usize = 1;

@@ -111,3 +111,11 @@ fn when_everyone_says_yes_at_once_only_one_gets_the_shift() {
     });
     assert_eq!(accepted, [rota.lock().unwrap().to_week().unwrap().shifts[0].person]);
 }
+
+#[test]
+fn the_demo_prints_what_the_readme_shows() {
+    let output = std::process::Command::new(env!("CARGO_BIN_EXE_bistro")).output().unwrap();
+    let printed = String::from_utf8(output.stdout).unwrap();
+    assert!(output.status.success());
+    assert!(include_str!("../../../README.md").contains(&format!("```text\n{printed}```")));
+}
