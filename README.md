@@ -80,6 +80,7 @@ fn main() -> Result<(), Box<dyn std::error::Error>> {
 - **Ids are positions** in your own lists of roles, staff and shifts.
 - **Times are minutes since the week began,** up to 366 days either way. `clock_span` works them out from the clock. In a week when the clocks change, pass the minutes that really elapse instead, and set `Week::end`.
 - **Pass the nearest shifts of the weeks before and after,** or rest can't be checked against them.
+- **Give each shift its planned role** if it has one. That keeps an existing shortage from moving to another role, and ruling out a substitute, when someone with several skills steps in.
 - **The table of needs has to reach the end of Sunday night's shifts,** which is why the example has eight days.
 
 With 100 staff, 10 roles and 500 shifts, coverage takes about 25 ms, and a shift's suggestions about 0.1 s. Keep one rota for each restaurant, since with 1,000 staff the suggestions take nearly a minute.
