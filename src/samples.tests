@@ -6,6 +6,7 @@ import ./week { Person, PersonId, RestRules, RoleId, Shift, Wage, Week }
 pub const cook = 0
 pub const server = 1
 pub const bar = 2
+pub const host = 3
 
 pub const ann = 0
 pub const bo = 1
@@ -40,11 +41,12 @@ pub fn week_of(
   take staff: List<Person>,
   take shifts: List<Shift>,
   needs: [(RoleId, Span)] = [],
+  role_count: Size = 3,
 ) -> Week {
-  var needed = List.filled(8 * 96, List.filled(3, Size(0)))
+  var needed = List.filled(8 * 96, List.filled(role_count, Size(0)))
   for (role, span) in needs {
     for quarter in span.start / 15..span.end / 15 { needed[quarter][role] += 1 }
   }
 
-  Week { role_count: 3, needed, staff, shifts }
+  Week { role_count, needed, staff, shifts }
 }

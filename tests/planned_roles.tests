@@ -1,0 +1,86 @@
+// How planned roles decide who does what on a Friday night, and so who can stand in.
+
+import /rota { Rota }
+import /src/changes { Change }
+import /src/coverage { Shortage }
+import /src/samples { able, bar, cook, host, hours, server, week_of }
+import /src/span { Span }
+import /src/suggestions { Suggestion }
+import /src/week { Person, PersonId, RoleId, Shift, Week }
+
+const night = hours(4 * 24 + 17, 4 * 24 + 23)
+
+// Bo earns a dollar an hour more than the others.
+fn bo(take skills: List<RoleId>) -> Person { able(skills, 1600) }
+
+fn colleague(take skills: List<RoleId>) -> Person { able(skills, 1500) }
+
+// The first of the staff each have a shift, with the role in `plan`. Each need is for one person.
+fn friday(take staff: List<Person>, plan: [RoleId?], needs: [RoleId]) -> Week {
+  shifts = List.filled_by(plan.size, person => Shift { person, span: night, role: plan[person] })
+  week_of(staff, shifts, needs.map(role => (role, night)), role_count: 4)
+}
+
+fn expect_roles(rota: Rota, roles: [RoleId?]) {
+  covers = rota.coverage().filter(cover => night.contains(cover.span))
+  expect covers.size == 24
+  for cover in covers { expect cover.posts.map(post => post.role) == roles }
+}
+
+fn one_short(role: RoleId, span: Span = night) -> Shortage { Shortage { role, span, missing: 1 } }
+
+fn hand_to(to: PersonId) -> Change { Change { shift: 0, from: 0, to } }
+
+test "nobody leaves their planned role just to fill an earlier one" {
+  staff = [bo([cook, server]), colleague([server])]
+  rota = Rota(friday(staff, plan: [server, none], needs: [cook, server, server]))
+  expect_roles(rota, [server, server])
+  expect rota.shortages() == [one_short(cook)]
+}
+
+test "a substitute who could fill an earlier role is offered, and keeps to the shift's plan" {
+  staff = [colleague([server]), colleague([server, bar]), bo([cook, server])]
+  var rota = Rota(friday(staff, plan: [server, bar], needs: [cook, server, server]))
+  expect rota.suggestions(0) == [
+    Suggestion { change: Change { ..hand_to(1), in_return: 1 }, added_cents: 0 },
+    Suggestion { change: hand_to(2), added_cents: 600 },
+  ]
+
+  rota.apply(hand_to(2))
+  expect rota.shortages() == [one_short(cook)]
+}
+
+test "someone leaves their planned role if that fills another place" {
+  staff = [bo([cook, server]), colleague([server])]
+  rota = Rota(friday(staff, plan: [server, none], needs: [cook, server]))
+  expect_roles(rota, [cook, server])
+  expect rota.shortages() == []
+}
+
+test "with no plan, the earlier role is filled first" {
+  staff = [bo([cook, server]), colleague([server])]
+  rota = Rota(friday(staff, plan: [none, none], needs: [cook, server, server]))
+  expect_roles(rota, [cook, server])
+  expect rota.shortages() == [one_short(server)]
+}
+
+test "two people aren't moved when moving one fills as many places" {
+  staff = [bo([cook, server]), colleague([server, bar, host]), colleague([host])]
+  rota = Rota(friday(staff, plan: [server, host, none], needs: [cook, server, bar, host]))
+  expect_roles(rota, [server, bar, host])
+  expect rota.shortages() == [one_short(cook)]
+}
+
+test "those with no planned role move before anyone who has one" {
+  staff = [bo([server, bar]), colleague([cook, server]), colleague([cook]), colleague([bar])]
+  rota = Rota(friday(staff, plan: [bar, none, none, none], needs: [cook, server, bar]))
+  expect_roles(rota, [bar, server, cook, none])
+  expect rota.shortages() == []
+}
+
+test "a substitute is refused if a shift has no plan, and they'd be drawn to an earlier role" {
+  staff = [colleague([server]), bo([cook, server])]
+  expect Rota(friday(staff, plan: [none], needs: [cook, server])).suggestions(0) == []
+  expect Rota(friday(staff, plan: [server], needs: [cook, server])).suggestions(0)
+    == [Suggestion { change: hand_to(1), added_cents: 600 }]
+}
