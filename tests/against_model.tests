@@ -1,7 +1,25 @@
+import random
 import /rota { Rota }
 import /src/suggestions { Suggestion }
+import /src/week { Week }
 import ./model
-import ./random_week { random_week }
+import ./random_week { random_rush, random_week }
+
+fn expect_best_coverage(week: Week) {
+  for cover in Rota(week).coverage() {
+    minute = cover.span.start
+    expect model.outcome_of(week, minute, cover.posts) == model.best_outcome(week, minute)
+  }
+}
+
+test "coverage goes by places, then planned roles, then earlier roles, all week" (seed: u64) {
+  expect_best_coverage(random_week(seed))
+}
+
+test "no way to share out the roles in a rush is better than coverage's" (seed: u64) {
+  var rng = random.new(seed)
+  for _ in 0..100 { expect_best_coverage(random_rush(edit rng)) }
+}
 
 test "each minute's shortages are the model's, and are listed once" (seed: u64) {
   week = random_week(seed)

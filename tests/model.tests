@@ -2,6 +2,7 @@
 // the roles. It uses the library's records and must never call its functions.
 
 import /src/changes { Change }
+import /src/posts { Post }
 import /src/span { Span }
 import /src/suggestions { Suggestion }
 import /src/week { Shift, Week }
@@ -12,31 +13,49 @@ fn is_working(shift: Shift, minute: Int) -> Bool {
   is_in([shift.span], minute) and not is_in(shift.breaks, minute)
 }
 
-// Of the ways that honor the plan, the best fills the most places, and then favors earlier roles.
-pub fn missing_at(week: Week, minute: Int) -> List<Int> {
+// What comes of one way to share out the roles. The greatest is the best, so the fields are in
+// order of importance.
+pub data Outcome { places: Int, in_planned_role: Int, places_by_role: List<Int> }
+
+Outcome is Ordered
+
+pub fn best_outcome(week: Week, minute: Int) -> Outcome {
   needed = week.needed[minute / 15]
-  var planned = List.filled(needed.size, 0)
-  var ways: List<List<Int>> = [planned]
+  idle = Outcome { places: 0, in_planned_role: 0, places_by_role: List.filled(needed.size, 0) }
+  var outcomes = Set.of([idle])
   for shift in week.shifts {
     if not is_working(shift, minute) { continue }
-    skills = week.staff[shift.person].skills
-    if shift.role is some(role) and skills.has(role) and planned[role] < needed[role] {
-      planned[role] += 1
-    }
-
-    for way in copy ways {
-      for role in skills {
-        var more = copy way
-        more[role] += 1
-        if more[role] <= needed[role] { ways.push_unique(more) }
+    for outcome in outcomes.keys() {
+      for role in week.staff[shift.person].skills {
+        if outcome.places_by_role[role] == needed[role] { continue }
+        var more = copy outcome
+        more.places += 1
+        more.in_planned_role += Int(shift.role == role)
+        more.places_by_role[role] += 1
+        outcomes.add(more)
       }
     }
   }
 
-  most = ways.map(way => way.sum()).max()
-  ways.retain(way => way.sum() == most and every role, count in way { count >= planned[role] })
-  best = ways.max() else panic("the plan never costs a place")
-  List.filled_by(needed.size, role => needed[role] - best[role])
+  outcomes.keys().max() else panic("leaving everyone spare is always a way")
+}
+
+pub fn missing_at(week: Week, minute: Int) -> List<Int> {
+  needed = week.needed[minute / 15]
+  best = best_outcome(week, minute)
+  List.filled_by(needed.size, role => needed[role] - best.places_by_role[role])
+}
+
+pub fn outcome_of(week: Week, minute: Int, posts: [Post]) -> Outcome {
+  counted = posts.filter(post => post.role is not none)
+  worked = week.shifts.filter(shift => is_working(shift, minute))
+  Outcome {
+    places: counted.size,
+    in_planned_role: counted.count(post => {
+      worked.any(shift => shift.person == post.person and shift.role == post.role)
+    }),
+    places_by_role: List.filled_by(week.role_count, role => posts.count(post => post.role == role)),
+  }
 }
 
 // Returns the person's minutes of work, and their pay in cents.

@@ -1,9 +1,11 @@
-// Makes small, crowded weeks. Each lasts five hours, so that many shifts cross one of its ends.
+// Makes small, crowded weeks.
 
 import random
+import /src/samples { able }
 import /src/span { Span }
 import /src/week { Overtime, Person, RestRules, RoleId, Shift, Wage, Week }
 
+// It lasts five hours, so that many shifts cross one of its ends.
 pub fn random_week(seed: u64) -> Week {
   var rng = random.new(seed)
   var week = Week { role_count: 3, needed: [], staff: [], shifts: [], end: 300 }
@@ -17,6 +19,32 @@ pub fn random_week(seed: u64) -> Week {
   for _ in 0..rng.below(20) {
     shift = random_shift(edit rng, week.staff.size)
     if not week.shifts.any(other => other.clashes_with(shift)) { week.shifts.push(shift) }
+  }
+
+  week
+}
+
+// One quarter hour that everyone works, with about as many places as people, so that there are many
+// ways to share out the roles. A planned role may be one that isn't needed, or that they can't do.
+pub fn random_rush(edit rng: random.Rng) -> Week {
+  role_count = 2 + rng.below(5)
+  crew_size = 1 + rng.below(10)
+  var needed = List.filled(role_count, Size(0))
+  for _ in 0..crew_size - 2 + rng.below(5) { needed[rng.below(role_count)] += 1 }
+
+  var week = Week { role_count, needed: [needed], staff: [], shifts: [] }
+  for person in 0..crew_size {
+    var skills = List<RoleId>()
+    for _ in 0..1 + rng.below(3) { skills.push(rng.below(role_count)) }
+    role: RoleId? = match rng.below(6) {
+      0 => none
+      1 => rng.below(role_count)
+      else => skills[0]
+    }
+
+    week.staff.push(able(skills))
+    shift = Shift { person, span: Span { start: 0, end: 15 }, role }
+    week.shifts.insert(rng.below(person + 1), shift)
   }
 
   week
