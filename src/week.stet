@@ -2,7 +2,7 @@
 
 import ./span { Minute, Span, day_minutes, quarter_hour, year_minutes }
 
-// A column of `Week.needed`. When spare people can't fill every gap, earlier roles get them first.
+// A column of `Week.needed`. Where the plan doesn't settle someone's role, the earlier gets them.
 pub type RoleId = Size
 
 // A position in `Week.staff`.
