@@ -50,9 +50,11 @@ fn run_every_call(week: &Week) {
     let suggestions = timed("suggestions", || rota.suggestions(0).unwrap());
     timed("apply", || rota.apply(&suggestions[0].change).unwrap());
 
-    // Nobody can be spared early on Monday, since no shift carries over from the week before.
+    // No shift carries over from the week before, so Monday's first has no safe break until 05:15.
     let (monday, wednesday) = (0, 2);
-    assert_eq!(rota.break_times(monday, 15).unwrap(), []);
+    let starts: Vec<_> =
+        rota.break_times(monday, 15).unwrap().iter().map(|time| time.span.start).collect();
+    assert_eq!(starts, [315, 360, 375, 390, 405, 420, 435, 450]);
     let times = timed("break_times", || rota.break_times(wednesday, 15).unwrap());
     timed("add_break", || rota.add_break(wednesday, &times[0].span).unwrap());
     assert!(lacking(rota.shortages().unwrap()) <= before);
