@@ -14,11 +14,11 @@
 5. Every minute of an overnight shift is counted exactly once.
 6. I'm never told that we're short when the people on duty could cover it by changing roles.
 7. Every workable substitute and swap is offered, cheapest first.
+8. Nobody is taken off their planned role when as many places could be filled with more people in theirs.
+9. Keeping to the plan never leaves a place empty that moving people could fill without emptying another.
 
 ## Other rules that a user would notice
-- People stay in their shift's planned role unless moving fills more places. Those who are left go to the earliest role that they can help, which decides which role is reported short.
-- So a substitute with more skills can be refused if a shift has no planned role, when they'd be drawn to an earlier role that's already short and leave the shift's own role empty.
-- A substitute needn't have the shift's skill if a colleague can move over, or if the shift isn't needed.
+- A substitute needn't have the shift's skill if a colleague moves over and no role ends up shorter, or if the shift isn't needed.
 - Only whole shifts that start this week change hands, and they keep their breaks and planned role.
 - A swap may offer someone a shift that overlaps the one they give up. Time off is what keeps a night free.
 - Only the shifts that move are judged, so a breach on another of someone's shifts doesn't block a change.

@@ -80,10 +80,28 @@ fn main() -> Result<(), Box<dyn std::error::Error>> {
 - **Ids are positions** in your own lists of roles, staff and shifts.
 - **Times are minutes since the week began,** up to 366 days either way. `clock_span` works them out from the clock. In a week when the clocks change, pass the minutes that really elapse instead, and set `Week::end`.
 - **Pass the nearest shifts of the weeks before and after,** or rest can't be checked against them.
-- **Give each shift its planned role** if it has one. That keeps an existing shortage from moving to another role, and ruling out a substitute, when someone with several skills steps in.
+- **Give each shift its planned role** if it has one. It helps decide which role is reported short, and so who can stand in (see below).
 - **The table of needs has to reach the end of Sunday night's shifts,** which is why the example has eight days.
 
-With 100 staff, 10 roles and 500 shifts, coverage takes about 25 ms, and a shift's suggestions about 0.1 s. Keep one rota for each restaurant, since with 1,000 staff the suggestions take nearly a minute.
+With 100 staff, 10 roles and 500 shifts, coverage takes about 25 ms, and a shift's suggestions about 0.1 s. Keep one rota for each restaurant, since with 1,000 staff the suggestions take about half a minute.
+
+## Who fills which role
+
+At each minute, coverage goes by these, in order:
+
+1. Fill as many places as the people at work can.
+2. Of the ways that do, have the most people in their own shift's planned role.
+3. Of those, fill the earliest role as far as possible, then the next, and so on.
+
+A tie that's left may go either way, but the same week always gives the same answer. Shortages, break times, suggestions and refusals all follow from this coverage.
+
+**A substitute is refused if a shortage would move to another role,** even when they can do all that the shift's holder can. Where the plan doesn't settle their role, an earlier role that's already short gets them, which can leave the holder's place empty. Giving every shift a planned role doesn't always prevent that. It can happen when:
+
+- the shift has no planned role
+- its planned role isn't needed for part of the shift, or for all of it
+- a colleague can fill its planned role, which frees the substitute for another
+
+A substitute who can't do the planned role can move a shortage too, since no colleague is taken off their own planned role just to keep a shortage where it was.
 
 ## What's proved
 
@@ -99,7 +117,7 @@ These hold for every week, in any call that returns.
 
 These are checked by examples, and on random weeks against a slow model that goes minute by minute.
 
-- Coverage fills as many places as the people on duty could, and no more than are needed.
+- Coverage fills as many places as the people on duty could, and no more than are needed. Of the ways to do that, it keeps the most people in their planned roles, and then favors earlier roles.
 - `shortages` lists exactly the gaps in `coverage`, and `breaches` exactly the shifts that break a rule.
 - No workable substitute, swap or break time is left out, and break times are in order.
 - Pay and added cost are right.

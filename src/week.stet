@@ -42,7 +42,7 @@ pub data Person {
 pub data Shift {
   person: PersonId,
   span: Span,
-  // The role that the shift is planned for. Its holder leaves it only if that fills more places.
+  // The role that the shift is planned for. Only filling more places outranks keeping to the plan.
   role: RoleId? = none,
   // Unpaid breaks, in any order.
   breaks: List<Span> = [],

@@ -84,3 +84,35 @@ test "a substitute is refused if a shift has no plan, and they'd be drawn to an 
   expect Rota(friday(staff, plan: [server], needs: [cook, server])).suggestions(0)
     == [Suggestion { change: hand_to(1), added_cents: 600 }]
 }
+
+fn expect_moved_shortage(week: Week, substitute: PersonId, role: RoleId, from: Int) {
+  var rota = Rota(week)
+  expect not rota.suggestions(0).any(offer => offer.change == hand_to(substitute))
+  rota.apply(hand_to(substitute)) catch refusal {
+    expect refusal == :new_shortage(one_short(role, Span { start: from, end: from + 15 }))
+  }
+
+  expect rota.to_week() == week
+}
+
+test "a substitute can move a shortage while the planned role isn't needed" {
+  staff = [colleague([server, bar]), bo([cook, server, bar])]
+  var week = friday(staff, plan: [bar], needs: [cook, server, bar])
+  expect Rota(week).suggestions(0) == [Suggestion { change: hand_to(1), added_cents: 600 }]
+
+  bar_closes = night.end - 60
+  for quarter in bar_closes / 15..night.end / 15 { week.needed[quarter][bar] = 0 }
+  expect_moved_shortage(week, substitute: 1, role: server, from: bar_closes)
+}
+
+test "a substitute can move a shortage while a colleague can fill the planned role" {
+  staff = [colleague([server, bar]), colleague([bar]), bo([cook, server, bar])]
+  week = friday(staff, plan: [bar, bar], needs: [cook, server, bar])
+  expect_moved_shortage(week, substitute: 2, role: server, from: night.start)
+}
+
+test "a colleague doesn't leave their planned role just to keep a shortage where it was" {
+  staff = [colleague([cook]), bo([cook, server]), colleague([server])]
+  week = friday(staff, plan: [cook, server], needs: [cook, server, server])
+  expect_moved_shortage(week, substitute: 2, role: cook, from: night.start)
+}
