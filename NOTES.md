@@ -1,10 +1,7 @@
 # Notes
 
 ## Open questions
-- **Which week does a Sunday night shift belong to?** For hours, limits and pay, all of it belongs to the week in which it starts. A payroll that splits it at midnight would need that changed.
-- **Is a shortage that moves to another role a new one?** Here it is. A change that mends a cook's gap by opening a server's is refused, though no more people are missing than before.
-- **May someone who is over their weekly limit swap to a shorter shift?** Only if that brings them within the limit. They can always hand a shift to a substitute.
-- **What is cost?** Wages, with an optional overtime rate for each person. Breaks are unpaid, and don't count toward the weekly limit.
+None.
 
 ## Rules that must always hold
 1. Nobody counts toward two roles at the same moment, or toward a role that they can't do.
@@ -18,6 +15,10 @@
 9. Keeping to the plan never leaves a place empty that moving people could fill without emptying another.
 
 ## Other rules that a user would notice
+- For hours, limits and pay, all of a Sunday night shift belongs to the week in which it starts.
+- A shortage that moves to another role is a new one. A change that mends a cook's gap by opening a server's is refused, though no more people are missing than before.
+- Someone who is over their weekly limit may swap to a shorter shift only if that brings them within it. Being over doesn't stop them from handing a shift to a substitute.
+- Cost is wages, with an optional overtime rate for each person. Breaks are unpaid, and don't count toward the weekly limit.
 - A substitute needn't have the shift's skill if a colleague moves over and no role ends up shorter, or if the shift isn't needed.
 - Only whole shifts that start this week change hands, and they keep their breaks and planned role.
 - A swap may offer someone a shift that overlaps the one they give up. Time off is what keeps a night free.
