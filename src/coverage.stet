@@ -1,6 +1,6 @@
 // Who counts toward which role at each minute, and where that leaves the restaurant short.
 
-import ./posts { Post, assign, filled, is_qualified }
+import ./posts { Post, assign, filled, headcount, is_qualified }
 import ./span { Minute, Span, quarter_hour }
 import ./week { Person, PersonId, RoleId, Shift, Week }
 
@@ -42,10 +42,20 @@ pub spec fn are_sound(week: Week, posts: [Post], minute: Int) -> Bool {
     }
 }
 
-// At each of its minutes the cover's posts are sound, and what they leave unfilled is missing.
+spec fn leaves_nobody_out(week: Week, posts: [Post], minute: Int) -> Bool {
+  every person: PersonId {
+    if is_at_work(week.shifts, person, minute) {
+      any post in posts { post.person == person }
+    }
+  }
+}
+
+// At each of its minutes the cover has a sound post for everyone at work. No role has more people
+// than it needs, and what's left unfilled is missing.
 pub spec fn is_true_cover(week: Week, cover: Cover) -> Bool {
   every minute in cover.span.start..cover.span.end {
     are_sound(week, cover.posts, minute)
+      and leaves_nobody_out(week, cover.posts, minute)
       and missing_at(week, minute) == cover.missing
       and week.needed.get(minute / 15) is some(needed)
       and is_unfilled(cover.missing, needed, cover.posts)
@@ -54,7 +64,7 @@ pub spec fn is_true_cover(week: Week, cover: Cover) -> Bool {
 
 spec fn is_unfilled(missing: [Int], needed: [Size], posts: [Post]) -> Bool {
   missing.size == needed.size and every role, places in needed {
-    missing[role] == places - posts.count(post => post.role == role)
+    missing[role] >= 0 and missing[role] == places - headcount(posts, role)
   }
 }
 
@@ -65,7 +75,8 @@ fn planned_posts(shifts: [Shift], minute: Int) -> List<Post> {
 }
 
 fn unfilled(needed: [Size], posts: [Post]) -> List<Int> {
-  claim is_unfilled(result, needed, posts)
+  claim result.size == needed.size
+  claim every role, places in needed { result[role] == places - headcount(posts, role) }
 
   List.filled_by(needed.size, role => needed[role] - filled(posts, role))
 }

@@ -1,5 +1,7 @@
 // Shares the people who are on duty at one moment among the roles.
 
+part chains_proof
+
 import ./week { Person, PersonId, RoleId }
 
 // What one person on duty counts toward. Someone with no role is spare.
@@ -14,52 +16,104 @@ pub spec fn is_qualified(staff: [Person], post: Post) -> Bool {
   has_skill(staff, post.person, role)
 }
 
+pub spec fn headcount(posts: [Post], role: Int) -> Int {
+  posts.count(post => post.role is some(held) and held == role)
+}
+
+// Each of the crew has one post, which they can do, and no role has more people than it needs.
+pub spec fn is_sharing(staff: [Person], planned: [Post], needed: [Size], posts: [Post]) -> Bool {
+  posts.size == planned.size
+    and (every at, post in posts {
+      post.person == planned[at].person
+        and is_qualified(staff, post)
+        and if post.role is some(role) { role < needed.size } else { true }
+    })
+    and every role, places in needed { headcount(posts, role) <= places }
+}
+
 // Returns posts that fill as many places as possible. Of the ways to do that, they keep the most
 // people in their planned roles, and of those, they favor earlier roles.
 pub fn assign(staff: [Person], planned: [Post], needed: [Size]) -> List<Post> {
-  claim result.size == planned.size
-  claim every i, post in result {
-    post.person == planned[i].person and is_qualified(staff, post)
-  }
+  claim is_sharing(staff, planned, needed, result)
 
   // The chains below rely on starting with as many people as possible in their planned roles.
-  var posts = planned.map(post => Post { ..post, role: none })
-  for at, post in planned {
-    role = post.role else continue
-    if staff[post.person].skills.has(role) and filled(posts, role) < needed[role] {
-      posts[at].role = role
-    }
-  }
+  var posts = keep_to_plan(staff, planned, needed)
 
   // Each place is filled by the cheapest chain of moves to any role that's short, with ties going
   // to the earlier role. That keeps the posts the best for their number, as in a minimum-cost flow.
   // Filling a place never makes another cheaper, so one round fills all that have the lowest cost.
   var short_roles = List.filled_by(needed.size, role => RoleId(role))
   loop {
+    invariant is_sharing(staff, planned, needed, posts)
+
     short_roles.retain(role => filled(posts, role) < needed[role])
     if short_roles.is_empty() { break }
     costs = lowest_costs(staff, planned, posts, needed.size)
     lowest = short_roles.filter_map(role => costs[role]).min() else break
-    for role in short_roles {
-      if costs[role] != lowest { continue }
-      for _ in filled(posts, role)..needed[role] {
-        chain = find_chain(staff, planned, posts, costs, role) else break
-        for move in chain { posts[move.post].role = move.to }
-      }
+    for role in 0..needed.size {
+      invariant is_sharing(staff, planned, needed, posts)
+
+      if costs[role] == lowest { fill_role(staff, planned, needed, edit posts, costs, role) }
     }
   }
 
   posts
 }
 
-pub fn filled(posts: [Post], role: RoleId) -> Size { posts.count(post => post.role == role) }
+// Gives people their planned roles while there are places, and leaves the rest spare.
+fn keep_to_plan(staff: [Person], planned: [Post], needed: [Size]) -> List<Post> {
+  claim is_sharing(staff, planned, needed, result)
+
+  var posts = planned.map(post => Post { ..post, role: none })
+  for at, post in planned {
+    invariant is_sharing(staff, planned, needed, posts)
+
+    role = post.role else continue
+    if staff[post.person].skills.has(role) and filled(posts, role) < needed[role] {
+      posts[at].role = role
+    }
+  }
+
+  posts
+}
+
+// Brings people to a role until it's full, or no chain has the cost in `costs`.
+fn fill_role(
+  staff: [Person],
+  planned: [Post],
+  needed: [Size],
+  edit posts: List<Post>,
+  costs: [Cost?],
+  role: RoleId,
+) {
+  proved require is_sharing(staff, planned, needed, posts) and costs.size == needed.size
+  claim is_sharing(staff, planned, needed, posts)
+
+  for count in filled(posts, role)..needed[role] {
+    invariant is_sharing(staff, planned, needed, posts) and headcount(posts, role) == count
+
+    chain = find_chain(staff, planned, posts, costs, role) else break
+    proof chain_fills_one_place(staff, planned, posts, costs, role, chain, none)
+    make_moves(edit posts, chain)
+  }
+}
+
+pub fn filled(posts: [Post], role: RoleId) -> Size {
+  claim result == headcount(posts, role)
+
+  posts.count(post => post.role == role)
+}
 
 // The holder of a post, given by its position, changes to another role.
 type Move { post: Size, to: RoleId }
 
-spec fn is_possible(staff: [Person], posts: [Post], moves: [Move]) -> Bool {
-  every move in moves {
-    posts.get(move.post) is some(post) and has_skill(staff, post.person, move.to)
+fn make_moves(edit posts: List<Post>, moves: [Move]) {
+  claim posts == after_moves(old posts, moves)
+
+  for done, move in moves {
+    invariant posts == after_moves(old posts, moves[..done])
+
+    posts[move.post].role = move.to
   }
 }
 
@@ -75,6 +129,8 @@ fn cost_of_move(plan: RoleId?, from: RoleId?, to: RoleId, costs: [Cost?]) -> Cos
 // Returns the lowest cost of bringing one more person to each role, or none if no chain can. This
 // is Bellman-Ford, which ends because no circle of moves can improve on the best posts.
 fn lowest_costs(staff: [Person], planned: [Post], posts: [Post], role_count: Size) -> List<Cost?> {
+  claim result.size == role_count
+
   var costs = List<Cost?>.filled(role_count, none), is_settled = false
   while not is_settled {
     is_settled = true
@@ -101,20 +157,31 @@ fn find_chain(
   costs: [Cost?],
   wanted: RoleId,
 ) -> List<Move>? {
-  claim if result is some(chain) { is_possible(staff, posts, chain) }
+  claim if result is some(chain) { is_chain(staff, planned, posts, costs, wanted, chain, none) }
 
   // Each entry is a role with a place to fill, and the moves that would leave that place empty.
   var queue = Deque<(RoleId, List<Move>)>(), is_reached = List.filled(costs.size, false)
   queue.push_back((wanted, []))
   is_reached[wanted] = true
   while queue.pop_front() is some((role, moves)) {
-    invariant every entry in queue { is_possible(staff, posts, entry.1) }
+    invariant every entry in queue {
+      is_chain(staff, planned, posts, costs, wanted, entry.1, entry.0)
+        and leave_only(posts, entry.1, is_reached)
+    }
 
     for at, post in posts {
+      invariant leave_only(posts, moves, is_reached)
+      invariant every entry in queue {
+        is_chain(staff, planned, posts, costs, wanted, entry.1, entry.0)
+          and leave_only(posts, entry.1, is_reached)
+      }
+
       if post.role is some(held) and is_reached[held] { continue }
       if not staff[post.person].skills.has(role) { continue }
       if cost_of_move(planned[at].role, post.role, role, costs) != costs[role] { continue }
       chain = moves + [Move { post: at, to: role }]
+      prove chain[..chain.size - 1] == moves
+      prove is_chain(staff, planned, posts, costs, wanted, chain, post.role)
       vacated = post.role else return chain
       is_reached[vacated] = true
       queue.push_back((vacated, chain))

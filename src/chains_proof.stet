@@ -1,0 +1,77 @@
+// Why a chain of moves fills one more place in its role, and leaves the others no emptier.
+
+part of posts
+
+spec fn after_moves(posts: [Post], moves: [Move]) -> [Post] {
+  claim result.size == posts.size
+
+  last = moves.last() else return posts
+  earlier = after_moves(posts, moves[..moves.size - 1])
+  post = posts.get(last.post) else return earlier
+  earlier.with_item_at(last.post, Post { person: post.person, role: last.to })
+}
+
+// The first move is to `wanted`, each later one is to the role that was just left, and the last
+// leaves `vacated`. Nobody moves twice, and each move has just the cost in `costs`.
+spec fn is_chain(
+  staff: [Person],
+  planned: [Post],
+  posts: [Post],
+  costs: [Cost?],
+  wanted: RoleId,
+  moves: [Move],
+  vacated: RoleId?,
+) -> Bool {
+  last = moves.last() else return vacated == wanted
+  earlier = moves[..moves.size - 1]
+  post = posts.get(last.post) else return false
+  post.role == vacated
+    and last.to < costs.size
+    and has_skill(staff, post.person, last.to)
+    and (every move in earlier { move.post != last.post })
+    and is_chain(staff, planned, posts, costs, wanted, earlier, last.to)
+}
+
+// Everyone who moves leaves one of the marked roles.
+spec fn leave_only(posts: [Post], moves: [Move], is_marked: [Bool]) -> Bool {
+  every move in moves {
+    posts.get(move.post) is some(post) and is_among(post.role, is_marked)
+  }
+}
+
+spec fn is_among(role: RoleId?, is_marked: [Bool]) -> Bool {
+  role is some(held) and held < is_marked.size and is_marked[held]
+}
+
+proof fn chain_fills_one_place(
+  staff: [Person],
+  planned: [Post],
+  posts: [Post],
+  costs: [Cost?],
+  wanted: RoleId,
+  moves: [Move],
+  vacated: RoleId?,
+) {
+  require is_chain(staff, planned, posts, costs, wanted, moves, vacated)
+
+  spec after = after_moves(posts, moves)
+  claim every at, post in after {
+    post == posts[at]
+      or (post.person == posts[at].person
+        and is_qualified(staff, post)
+        and post.role is some(role)
+        and role < costs.size
+        and any move in moves { move.post == at })
+  }
+
+  claim every role in 0..costs.size {
+    headcount(after, role)
+      == headcount(posts, role) + Int(role == wanted) - Int(vacated is some(left) and left == role)
+  }
+
+  if moves.last() is some(last) {
+    earlier = moves[..moves.size - 1]
+    chain_fills_one_place(staff, planned, posts, costs, wanted, earlier, last.to)
+    prove after_moves(posts, earlier)[last.post] == posts[last.post]
+  }
+}
