@@ -1,6 +1,6 @@
 // Who counts toward which role at each minute, and where that leaves the restaurant short.
 
-import ./posts { Post, assign, filled, headcount, is_qualified }
+import ./posts { Post, assign, filled, headcount, is_best, is_qualified, is_sharing }
 import ./span { Minute, Span, quarter_hour }
 import ./week { Person, PersonId, RoleId, Shift, Week }
 
@@ -50,14 +50,25 @@ spec fn leaves_nobody_out(week: Week, posts: [Post], minute: Int) -> Bool {
   }
 }
 
-// At each of its minutes the cover has a sound post for everyone at work. No role has more people
-// than it needs, and what's left unfilled is missing.
+// Who is at work, each with their shift's planned role. The code works this out separately.
+spec fn crew_at(shifts: [Shift], minute: Int) -> [Post] {
+  shifts
+    .filter(shift => {
+      shift.span.start <= minute < shift.span.end
+        and every pause in shift.breaks { minute < pause.start or pause.end <= minute }
+    })
+    .map(shift => Post { person: shift.person, role: shift.role })
+}
+
+// At each of its minutes the cover has a sound post for everyone at work, and no way to share them
+// out is better. No role has more people than it needs, and what's left unfilled is missing.
 pub spec fn is_true_cover(week: Week, cover: Cover) -> Bool {
   every minute in cover.span.start..cover.span.end {
     are_sound(week, cover.posts, minute)
       and leaves_nobody_out(week, cover.posts, minute)
       and missing_at(week, minute) == cover.missing
       and week.needed.get(minute / 15) is some(needed)
+      and is_best(week.staff, crew_at(week.shifts, minute), needed, cover.posts)
       and is_unfilled(cover.missing, needed, cover.posts)
   }
 }
@@ -71,6 +82,8 @@ spec fn is_unfilled(missing: [Int], needed: [Size], posts: [Post]) -> Bool {
 fn planned_post(shift: Shift) -> Post { Post { person: shift.person, role: shift.role } }
 
 fn planned_posts(shifts: [Shift], minute: Int) -> List<Post> {
+  claim result == crew_at(shifts, minute)
+
   shifts.filter(shift => shift.is_worked_at(minute)).map(planned_post)
 }
 
@@ -113,6 +126,16 @@ pub fn cover_from(week: Week, minute: Minute) -> Cover {
   span = Span { start: minute, end: next_change(week.shifts, minute) }
   prove every later in minute..span.end { missing_at(week, later) == missing_at(week, minute) } by {
     same_crew_same_gaps(week, later, week, minute)
+  }
+
+  // The same people are at work all through the span, so the same posts are right for all of it.
+  prove every later in minute..span.end {
+    is_best(week.staff, crew_at(week.shifts, later), needed, posts)
+      and are_sound(week, posts, later)
+      and leaves_nobody_out(week, posts, later)
+  } by {
+    same_crew_same_plan(week.shifts, later, week.shifts, minute)
+    crew_is_everyone_at_work(week, later, needed, posts)
   }
 
   Cover { span, missing: unfilled(needed, posts), posts }
@@ -178,10 +201,15 @@ pub proof fn same_crew_same_gaps(a: Week, in_a: Minute, b: Week, in_b: Minute) {
 
 proof fn same_crew_same_plan(a: [Shift], in_a: Minute, b: [Shift], in_b: Minute) {
   require has_same_crew(a, in_a, b, in_b)
-  claim a.filter(shift => shift.is_worked_at(in_a)).map(planned_post)
-    == b.filter(shift => shift.is_worked_at(in_b)).map(planned_post)
+  claim crew_at(a, in_a) == crew_at(b, in_b)
 
   if a.size > 0 {
     same_crew_same_plan(a[..a.size - 1], in_a, b[..b.size - 1], in_b)
   }
+}
+
+proof fn crew_is_everyone_at_work(week: Week, minute: Minute, needed: [Size], posts: [Post]) {
+  require week.is_valid(), is_sharing(week.staff, crew_at(week.shifts, minute), needed, posts)
+  claim are_sound(week, posts, minute)
+  claim leaves_nobody_out(week, posts, minute)
 }

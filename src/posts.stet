@@ -1,6 +1,6 @@
 // Shares the people who are on duty at one moment among the roles.
 
-part chains_proof
+part chains_proof, places_proof
 
 import ./week { Person, PersonId, RoleId }
 
@@ -31,10 +31,25 @@ pub spec fn is_sharing(staff: [Person], planned: [Post], needed: [Size], posts: 
     and every role, places in needed { headcount(posts, role) <= places }
 }
 
+spec fn places_filled(posts: [Post]) -> Int { posts.count(post => post.role is not none) }
+
+spec fn is_as_good(posts: [Post], rival: [Post]) -> Bool {
+  places_filled(posts) >= places_filled(rival)
+}
+
+// The posts are one way to share out the crew, and no other way is better.
+pub spec fn is_best(staff: [Person], planned: [Post], needed: [Size], posts: [Post]) -> Bool {
+  opaque
+  is_sharing(staff, planned, needed, posts) and every rival: List<Post> {
+    if is_sharing(staff, planned, needed, rival) { is_as_good(posts, rival) }
+  }
+}
+
 // Returns posts that fill as many places as possible. Of the ways to do that, they keep the most
 // people in their planned roles, and of those, they favor earlier roles.
 pub fn assign(staff: [Person], planned: [Post], needed: [Size]) -> List<Post> {
   claim is_sharing(staff, planned, needed, result)
+  claim is_best(staff, planned, needed, result)
 
   // The chains below rely on starting with as many people as possible in their planned roles.
   var posts = keep_to_plan(staff, planned, needed)
@@ -45,13 +60,27 @@ pub fn assign(staff: [Person], planned: [Post], needed: [Size]) -> List<Post> {
   var short_roles = List.filled_by(needed.size, role => RoleId(role))
   loop {
     invariant is_sharing(staff, planned, needed, posts)
+    invariant every role in 0..needed.size {
+      short_roles.has(role) or headcount(posts, role) == needed[role]
+    }
 
     short_roles.retain(role => filled(posts, role) < needed[role])
-    if short_roles.is_empty() { break }
+    if short_roles.is_empty() {
+      proof no_rival_fills_more(staff, planned, needed, posts, needed.map(_ => true))
+      break
+    }
+
     costs = lowest_costs(staff, planned, posts, needed.size)
-    lowest = short_roles.filter_map(role => costs[role]).min() else break
+    lowest = short_roles.filter_map(role => costs[role]).min() else {
+      proof no_rival_fills_more(staff, planned, needed, posts, costs.map(cost => cost is not none))
+      break
+    }
+
     for role in 0..needed.size {
       invariant is_sharing(staff, planned, needed, posts)
+      invariant every each in 0..needed.size {
+        short_roles.has(each) or headcount(posts, each) == needed[each]
+      }
 
       if costs[role] == lowest { fill_role(staff, planned, needed, edit posts, costs, role) }
     }
@@ -88,9 +117,13 @@ fn fill_role(
 ) {
   proved require is_sharing(staff, planned, needed, posts) and costs.size == needed.size
   claim is_sharing(staff, planned, needed, posts)
+  claim every other in 0..needed.size { headcount(posts, other) >= headcount(old posts, other) }
 
   for count in filled(posts, role)..needed[role] {
     invariant is_sharing(staff, planned, needed, posts) and headcount(posts, role) == count
+    invariant every other in 0..needed.size {
+      headcount(posts, other) >= headcount(old posts, other)
+    }
 
     chain = find_chain(staff, planned, posts, costs, role) else break
     proof chain_fills_one_place(staff, planned, posts, costs, role, chain, none)
@@ -129,13 +162,28 @@ fn cost_of_move(plan: RoleId?, from: RoleId?, to: RoleId, costs: [Cost?]) -> Cos
 // Returns the lowest cost of bringing one more person to each role, or none if no chain can. This
 // is Bellman-Ford, which ends because no circle of moves can improve on the best posts.
 fn lowest_costs(staff: [Person], planned: [Post], posts: [Post], role_count: Size) -> List<Cost?> {
-  claim result.size == role_count
+  claim result.size == role_count and are_lowest(staff, planned, posts, result)
 
   var costs = List<Cost?>.filled(role_count, none), is_settled = false
   while not is_settled {
+    invariant costs.size == role_count
+      and if is_settled { are_lowest(staff, planned, posts, costs) }
+
     is_settled = true
     for at, post in posts {
-      for role in staff[post.person].skills {
+      invariant if is_settled {
+        every done in 0..at {
+          has_no_shortcut(staff, plan_at(planned, done), posts[done], costs)
+        }
+      }
+
+      for tried, role in staff[post.person].skills {
+        invariant if is_settled {
+          every done in 0..tried {
+            is_no_shortcut(costs, plan_at(planned, at), post.role, staff[post.person].skills[done])
+          }
+        }
+
         cost = cost_of_move(planned[at].role, post.role, role, costs) else continue
         if costs[role] is some(known) and known <= cost { continue }
         costs[role] = cost
