@@ -1,7 +1,9 @@
 // A restaurant's week: who covers which role, where it's short, and how it can safely change.
 
-import ./src/breaks { BreakRefusal, BreakTime, is_safely_added, safe_breaks, with_break }
-import ./src/changes { Change, ChangeRefusal, is_safely_made, with_change }
+import ./src/breaks {
+  BreakRefusal, BreakTime, is_safe_break, is_safely_added, safe_breaks, with_break,
+}
+import ./src/changes { Change, ChangeRefusal, is_safely_made, is_workable, with_change }
 import ./src/coverage { Cover, Shortage, covers_of, is_true_cover, run_until, shortages_in }
 import ./src/hours { Timesheet, counted_minutes, timesheet_of }
 import ./src/rules { Breach, breaches_in }
@@ -57,9 +59,7 @@ export fn Rota.break_times(self, shift: ShiftId, minutes: u32) -> List<BreakTime
     fails BreakRefusal {
   require minutes > 0, "a break has to last at least a minute"
   claim if succeeds {
-    every time in result {
-      is_safely_added(shift, time.span, @week, with_break(@week, shift, time.span))
-    }
+    every time in result { is_safe_break(@week, shift, time.span) }
   }
 
   safe_breaks(@week, shift, minutes)
@@ -77,8 +77,7 @@ export fn Rota.add_break(edit self, shift: ShiftId, pause: Span) fails BreakRefu
 export fn Rota.suggestions(self, shift: ShiftId) -> List<Suggestion> fails ChangeRefusal {
   claim if succeeds {
     is_cheapest_first(result) and every offer in result {
-      offer.change.shift == shift
-        and is_safely_made(offer.change, @week, with_change(@week, offer.change))
+      offer.change.shift == shift and is_workable(@week, offer.change)
     }
   }
 

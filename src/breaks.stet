@@ -45,12 +45,19 @@ pub spec fn is_safely_added(id: ShiftId, pause: Span, before: Week, after: Week)
     and is_no_shorter(before, after)
 }
 
+pub spec fn is_safe_break(week: Week, id: ShiftId, pause: Span) -> Bool {
+  opaque
+  any after: Week { is_safely_added(id, pause, week, after) }
+}
+
 // Returns the week with one more break, if that's safe.
 pub fn with_break(week: Week, id: ShiftId, pause: Span) -> Week fails BreakRefusal {
   proved require week.is_valid()
   claim if succeeds {
     result.is_valid() and is_safely_added(id, pause, week, result)
   }
+
+  claim if succeeds { is_safe_break(week, id, pause) }
 
   shift = shift_of(week, id)
   if pause.start <= shift.span.start or pause.end >= shift.span.end { fail :outside_shift }
@@ -66,7 +73,7 @@ pub fn safe_breaks(week: Week, id: ShiftId, minutes: u32) -> List<BreakTime> fai
   require minutes > 0
   proved require week.is_valid()
   claim if succeeds {
-    every time in result { with_break(week, id, time.span) returns _ }
+    every time in result { is_safe_break(week, id, time.span) }
   }
 
   Shift { person, span, .. } = shift_of(week, id)

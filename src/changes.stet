@@ -63,6 +63,11 @@ pub spec fn is_safely_made(change: Change, before: Week, after: Week) -> Bool {
     and is_no_shorter(before, after)
 }
 
+pub spec fn is_workable(week: Week, change: Change) -> Bool {
+  opaque
+  any after: Week { is_safely_made(change, week, after) }
+}
+
 fn check_holder(week: Week, id: ShiftId, person: PersonId) fails ChangeRefusal {
   if not week.has_own_shift(id) { fail :not_this_week(id) }
   if week.shifts[id].person != person { fail :wrong_holder(id) }
@@ -72,6 +77,7 @@ fn check_holder(week: Week, id: ShiftId, person: PersonId) fails ChangeRefusal {
 pub fn with_change(week: Week, change: Change) -> Week fails ChangeRefusal {
   proved require week.is_valid()
   claim if succeeds { result.is_valid() and is_safely_made(change, week, result) }
+  claim if succeeds { is_workable(week, change) }
 
   if change.to == change.from or change.to >= week.staff.size { fail :not_a_colleague }
   check_holder(week, change.shift, change.from)

@@ -1,17 +1,23 @@
 // Whether a change to the week leaves any role shorter than it was.
 
-import ./coverage { Shortage, cover_from, has_same_crew, missing_at, same_crew_same_gaps }
+import ./coverage {
+  Cover, Shortage, cover_from, crew_at, has_same_crew, is_best_at, is_true_cover,
+  same_crew_same_plan,
+}
+import ./posts { Post, best_ways_agree, headcount }
 import ./span { Minute, Span }
 import ./week { Week }
 
+// The best way to share out the crew has as many people in each role as the best way had before.
 spec fn is_no_shorter_at(before: Week, after: Week, minute: Minute) -> Bool {
-  was = missing_at(before, minute)
-  now = missing_at(after, minute)
-  now == was or (was is some(limits) and now is some(counts) and are_within(counts, limits))
-}
-
-spec fn are_within(counts: [Int], limits: [Int]) -> Bool {
-  counts.size == limits.size and every role, count in counts { count <= limits[role] }
+  opaque
+  every was: List<Post> {
+    every now: List<Post> {
+      if is_best_at(before, minute, was) and is_best_at(after, minute, now) {
+        every role in 0..before.role_count { headcount(now, role) >= headcount(was, role) }
+      }
+    }
+  }
 }
 
 // At no minute does any role lack more people than it did before.
@@ -22,7 +28,7 @@ pub spec fn is_no_shorter(before: Week, after: Week) -> Bool {
 // Finds a role that's shorter after a change, which only affects the times in `changed`.
 pub fn first_new_shortage(before: Week, after: Week, changed: [Span]) -> Shortage? {
   proved require before.is_valid() and after.is_valid()
-  proved require before.staff == after.staff and before.needed == after.needed
+  proved require after == Week { ..before, shifts: after.shifts }
   proved require every span in changed { 0 <= span.start and span.end <= before.horizon() }
   proved require every minute in 0..before.horizon() {
     changed.any(span => span.has(minute))
@@ -37,7 +43,7 @@ pub fn first_new_shortage(before: Week, after: Week, changed: [Span]) -> Shortag
 
   prove every minute in 0..before.horizon() { is_no_shorter_at(before, after, minute) } by {
     if has_same_crew(before.shifts, minute, after.shifts, minute) {
-      same_crew_same_gaps(before, minute, after, minute)
+      same_crew_is_no_shorter(before, after, minute)
     }
   }
 
@@ -49,7 +55,8 @@ spec fn is_no_shorter_in(before: Week, after: Week, span: Span) -> Bool {
 }
 
 fn new_shortage_in(before: Week, after: Week, span: Span) -> Shortage? {
-  proved require before.is_valid() and after.is_valid() and before.needed == after.needed
+  proved require before.is_valid() and after.is_valid()
+  proved require after == Week { ..before, shifts: after.shifts }
   proved require 0 <= span.start and span.end <= before.horizon()
   claim (result is none) == is_no_shorter_in(before, after, span)
 
@@ -58,6 +65,13 @@ fn new_shortage_in(before: Week, after: Week, span: Span) -> Shortage? {
     was = cover_from(before, minute)
     now = cover_from(after, minute)
     both = Span { start: minute, end: min(was.span.end, now.span.end) }
+    prove every each in minute..both.end {
+      is_no_shorter_at(before, after, each) == are_within(now.missing, was.missing)
+    } by {
+      covers_decide(before, after, was, now, each)
+    }
+
+    prove is_no_shorter_at(before, after, minute) == are_within(now.missing, was.missing)
     for role, missing in now.missing {
       if missing > was.missing[role] { return Shortage { role, span: both, missing } }
     }
@@ -66,4 +80,54 @@ fn new_shortage_in(before: Week, after: Week, span: Span) -> Shortage? {
   }
 
   none
+}
+
+spec fn are_within(counts: [Int], limits: [Int]) -> Bool {
+  counts.size == limits.size and every role, count in counts { count <= limits[role] }
+}
+
+proof fn same_crew_is_no_shorter(before: Week, after: Week, minute: Minute) {
+  require before.is_valid(), after == Week { ..before, shifts: after.shifts }
+  require has_same_crew(before.shifts, minute, after.shifts, minute)
+  claim is_no_shorter_at(before, after, minute)
+
+  prove every was: List<Post> {
+    if is_best_at(before, minute, was) { has_headcounts(after, minute, was) }
+  } by {
+    same_crew_same_plan(before.shifts, minute, after.shifts, minute)
+    one_best_way_decides(after, minute, was)
+  }
+}
+
+proof fn covers_decide(before: Week, after: Week, was: Cover, now: Cover, minute: Minute) {
+  require before.is_valid(), after.is_valid(), after == Week { ..before, shifts: after.shifts }
+  require is_true_cover(before, was), was.span.has(minute)
+  require is_true_cover(after, now), now.span.has(minute)
+  claim is_no_shorter_at(before, after, minute) == are_within(now.missing, was.missing)
+
+  one_best_way_decides(before, minute, was.posts)
+  one_best_way_decides(after, minute, now.posts)
+}
+
+// Every best way to share out the crew has as many people in each role as these posts do.
+spec fn has_headcounts(week: Week, minute: Minute, posts: [Post]) -> Bool {
+  every best: List<Post> {
+    if is_best_at(week, minute, best) {
+      every role in 0..week.role_count { headcount(best, role) == headcount(posts, role) }
+    }
+  }
+}
+
+proof fn one_best_way_decides(week: Week, minute: Minute, posts: [Post]) {
+  require every row in week.needed { row.size == week.role_count }
+  require is_best_at(week, minute, posts)
+  claim has_headcounts(week, minute, posts)
+
+  prove every best: List<Post> {
+    if is_best_at(week, minute, best) {
+      every role in 0..week.role_count { headcount(best, role) == headcount(posts, role) }
+    }
+  } by {
+    best_ways_agree(week.staff, crew_at(week.shifts, minute), week.needed[minute / 15], best, posts)
+  }
 }

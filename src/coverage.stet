@@ -51,7 +51,7 @@ spec fn leaves_nobody_out(week: Week, posts: [Post], minute: Int) -> Bool {
 }
 
 // Who is at work, each with their shift's planned role. The code works this out separately.
-spec fn crew_at(shifts: [Shift], minute: Int) -> [Post] {
+pub spec fn crew_at(shifts: [Shift], minute: Int) -> [Post] {
   shifts
     .filter(shift => {
       shift.span.start <= minute < shift.span.end
@@ -60,15 +60,19 @@ spec fn crew_at(shifts: [Shift], minute: Int) -> [Post] {
     .map(shift => Post { person: shift.person, role: shift.role })
 }
 
+pub spec fn is_best_at(week: Week, minute: Int, posts: [Post]) -> Bool {
+  week.needed.get(minute / 15) is some(needed)
+    and is_best(week.staff, crew_at(week.shifts, minute), needed, posts)
+}
+
 // At each of its minutes the cover has a sound post for everyone at work, and no way to share them
 // out is better. No role has more people than it needs, and what's left unfilled is missing.
 pub spec fn is_true_cover(week: Week, cover: Cover) -> Bool {
   every minute in cover.span.start..cover.span.end {
     are_sound(week, cover.posts, minute)
       and leaves_nobody_out(week, cover.posts, minute)
-      and missing_at(week, minute) == cover.missing
+      and is_best_at(week, minute, cover.posts)
       and week.needed.get(minute / 15) is some(needed)
-      and is_best(week.staff, crew_at(week.shifts, minute), needed, cover.posts)
       and is_unfilled(cover.missing, needed, cover.posts)
   }
 }
@@ -94,15 +98,6 @@ fn unfilled(needed: [Size], posts: [Post]) -> List<Int> {
   List.filled_by(needed.size, role => needed[role] - filled(posts, role))
 }
 
-// How many people each role lacks at one minute. Only claims use this.
-pub fn missing_at(week: Week, minute: Minute) -> List<Int>? {
-  missing_with(week.staff, planned_posts(week.shifts, minute), try week.needed.get(minute / 15))
-}
-
-fn missing_with(staff: [Person], planned: [Post], needed: [Size]) -> List<Int>? {
-  unfilled(needed, assign(staff, planned, needed))
-}
-
 // Returns the next minute at which a quarter hour begins, or someone starts or stops work.
 fn next_change(shifts: [Shift], minute: Minute) -> Int {
   require minute >= 0
@@ -124,13 +119,10 @@ pub fn cover_from(week: Week, minute: Minute) -> Cover {
   needed = week.needed[minute / quarter_hour]
   posts = assign(week.staff, planned_posts(week.shifts, minute), needed)
   span = Span { start: minute, end: next_change(week.shifts, minute) }
-  prove every later in minute..span.end { missing_at(week, later) == missing_at(week, minute) } by {
-    same_crew_same_gaps(week, later, week, minute)
-  }
 
   // The same people are at work all through the span, so the same posts are right for all of it.
   prove every later in minute..span.end {
-    is_best(week.staff, crew_at(week.shifts, later), needed, posts)
+    is_best_at(week, later, posts)
       and are_sound(week, posts, later)
       and leaves_nobody_out(week, posts, later)
   } by {
@@ -191,15 +183,7 @@ pub spec fn has_same_crew(a: [Shift], in_a: Minute, b: [Shift], in_b: Minute) ->
   }
 }
 
-pub proof fn same_crew_same_gaps(a: Week, in_a: Minute, b: Week, in_b: Minute) {
-  require a.staff == b.staff, a.needed == b.needed, in_a / 15 == in_b / 15
-  require has_same_crew(a.shifts, in_a, b.shifts, in_b)
-  claim missing_at(a, in_a) == missing_at(b, in_b)
-
-  same_crew_same_plan(a.shifts, in_a, b.shifts, in_b)
-}
-
-proof fn same_crew_same_plan(a: [Shift], in_a: Minute, b: [Shift], in_b: Minute) {
+pub proof fn same_crew_same_plan(a: [Shift], in_a: Minute, b: [Shift], in_b: Minute) {
   require has_same_crew(a, in_a, b, in_b)
   claim crew_at(a, in_a) == crew_at(b, in_b)
 

@@ -1,6 +1,6 @@
 // Shares the people who are on duty at one moment among the roles.
 
-part chains_proof, places_proof
+part chains_proof, places_proof, prices_proof
 
 import ./week { Person, PersonId, RoleId }
 
@@ -33,16 +33,46 @@ pub spec fn is_sharing(staff: [Person], planned: [Post], needed: [Size], posts: 
 
 spec fn places_filled(posts: [Post]) -> Int { posts.count(post => post.role is not none) }
 
-spec fn is_as_good(posts: [Post], rival: [Post]) -> Bool {
-  places_filled(posts) >= places_filled(rival)
+spec fn in_planned_role(planned: [Post], posts: [Post]) -> Int {
+  range_list(0, planned.size).count(at => {
+    posts.get(at)?.role is some(role) and planned.get(at)?.role == role
+  })
+}
+
+// More places come first, and then more people in their planned roles. If those tie, the rival can
+// only have more people in a role by having fewer in an earlier one.
+spec fn is_as_good(planned: [Post], role_count: Int, posts: [Post], rival: [Post]) -> Bool {
+  more_places = places_filled(posts) - places_filled(rival)
+  more_on_plan = in_planned_role(planned, posts) - in_planned_role(planned, rival)
+  if more_places != 0 { return more_places > 0 }
+  if more_on_plan != 0 { return more_on_plan > 0 }
+  every role in 0..role_count {
+    headcount(posts, role) >= headcount(rival, role)
+      or any earlier in 0..role { headcount(posts, earlier) > headcount(rival, earlier) }
+  }
 }
 
 // The posts are one way to share out the crew, and no other way is better.
 pub spec fn is_best(staff: [Person], planned: [Post], needed: [Size], posts: [Post]) -> Bool {
   opaque
   is_sharing(staff, planned, needed, posts) and every rival: List<Post> {
-    if is_sharing(staff, planned, needed, rival) { is_as_good(posts, rival) }
+    if is_sharing(staff, planned, needed, rival) { is_as_good(planned, needed.size, posts, rival) }
   }
+}
+
+// However the last ties are broken, each role gets the same number of people.
+pub proof fn best_ways_agree(
+  staff: [Person],
+  planned: [Post],
+  needed: [Size],
+  a: List<Post>,
+  b: List<Post>,
+) {
+  require is_best(staff, planned, needed, a), is_best(staff, planned, needed, b)
+  claim every role in 0..needed.size { headcount(a, role) == headcount(b, role) }
+
+  prove is_as_good(planned, needed.size, a, b) and is_as_good(planned, needed.size, b, a)
+  prove every role in 0..needed.size { headcount(a, role) == headcount(b, role) }
 }
 
 // Returns posts that fill as many places as possible. Of the ways to do that, they keep the most
@@ -53,12 +83,14 @@ pub fn assign(staff: [Person], planned: [Post], needed: [Size]) -> List<Post> {
 
   // The chains below rely on starting with as many people as possible in their planned roles.
   var posts = keep_to_plan(staff, planned, needed)
+  spec var prices = first_prices(needed, posts)
 
   // Each place is filled by the cheapest chain of moves to any role that's short, with ties going
   // to the earlier role. That keeps the posts the best for their number, as in a minimum-cost flow.
   // Filling a place never makes another cheaper, so one round fills all that have the lowest cost.
   var short_roles = List.filled_by(needed.size, role => RoleId(role))
   loop {
+    invariant is_priced(staff, planned, needed, posts, prices) and prices.turn == needed.size
     invariant is_sharing(staff, planned, needed, posts)
     invariant every role in 0..needed.size {
       short_roles.has(role) or headcount(posts, role) == needed[role]
@@ -76,26 +108,41 @@ pub fn assign(staff: [Person], planned: [Post], needed: [Size]) -> List<Post> {
       break
     }
 
+    proof round_begins(staff, planned, needed, posts, costs, prices, lowest)
+    spec prices = for_round(prices, costs, lowest)
     for role in 0..needed.size {
+      invariant is_in_round(staff, planned, needed, posts, costs, prices)
+      invariant prices.round == lowest and prices.turn == role
       invariant is_sharing(staff, planned, needed, posts)
       invariant every each in 0..needed.size {
         short_roles.has(each) or headcount(posts, each) == needed[each]
       }
 
-      if costs[role] == lowest { fill_role(staff, planned, needed, edit posts, costs, role) }
+      if costs[role] == lowest {
+        fill_role(staff, planned, needed, edit posts, costs, role, proof_only(prices))
+      }
+
+      proof turn_passes(staff, planned, needed, posts, costs, prices)
+      spec prices = for_next_turn(staff, planned, posts, costs, prices)
     }
   }
 
+  proof priced_posts_are_best(staff, planned, needed, posts, prices)
   posts
 }
 
 // Gives people their planned roles while there are places, and leaves the rest spare.
 fn keep_to_plan(staff: [Person], planned: [Post], needed: [Size]) -> List<Post> {
   claim is_sharing(staff, planned, needed, result)
+  claim is_priced(staff, planned, needed, result, first_prices(needed, result))
 
   var posts = planned.map(post => Post { ..post, role: none })
   for at, post in planned {
     invariant is_sharing(staff, planned, needed, posts)
+    invariant every later in at..posts.size { posts[later].role is none }
+    invariant every done in 0..at {
+      is_on_plan_if_possible(staff, needed, posts, planned[done], posts[done])
+    }
 
     role = post.role else continue
     if staff[post.person].skills.has(role) and filled(posts, role) < needed[role] {
@@ -114,19 +161,28 @@ fn fill_role(
   edit posts: List<Post>,
   costs: [Cost?],
   role: RoleId,
+  prices: ProofOnly<Prices>,
 ) {
-  proved require is_sharing(staff, planned, needed, posts) and costs.size == needed.size
+  proved require is_sharing(staff, planned, needed, posts)
+  proved require is_in_round(staff, planned, needed, posts, costs, prices)
+  proved require prices.turn == role
+    and has_cost(costs, role)
+    and cost_at(costs, role) == prices.round
+  claim is_in_round(staff, planned, needed, posts, costs, prices)
+  claim headcount(posts, role) == needed[role] or is_cut_off(staff, planned, posts, costs, role)
   claim is_sharing(staff, planned, needed, posts)
   claim every other in 0..needed.size { headcount(posts, other) >= headcount(old posts, other) }
 
   for count in filled(posts, role)..needed[role] {
     invariant is_sharing(staff, planned, needed, posts) and headcount(posts, role) == count
+    invariant is_in_round(staff, planned, needed, posts, costs, prices)
     invariant every other in 0..needed.size {
       headcount(posts, other) >= headcount(old posts, other)
     }
 
     chain = find_chain(staff, planned, posts, costs, role) else break
     proof chain_fills_one_place(staff, planned, posts, costs, role, chain, none)
+    proof chain_keeps_prices(staff, planned, needed, posts, costs, prices, role, chain)
     make_moves(edit posts, chain)
   }
 }
@@ -163,14 +219,17 @@ fn cost_of_move(plan: RoleId?, from: RoleId?, to: RoleId, costs: [Cost?]) -> Cos
 // is Bellman-Ford, which ends because no circle of moves can improve on the best posts.
 fn lowest_costs(staff: [Person], planned: [Post], posts: [Post], role_count: Size) -> List<Cost?> {
   claim result.size == role_count and are_lowest(staff, planned, posts, result)
+  claim are_real(staff, planned, posts, result)
 
   var costs = List<Cost?>.filled(role_count, none), is_settled = false
   while not is_settled {
+    invariant are_real(staff, planned, posts, costs)
     invariant costs.size == role_count
       and if is_settled { are_lowest(staff, planned, posts, costs) }
 
     is_settled = true
     for at, post in posts {
+      invariant are_real(staff, planned, posts, costs)
       invariant if is_settled {
         every done in 0..at {
           has_no_shortcut(staff, plan_at(planned, done), posts[done], costs)
@@ -178,6 +237,7 @@ fn lowest_costs(staff: [Person], planned: [Post], posts: [Post], role_count: Siz
       }
 
       for tried, role in staff[post.person].skills {
+        invariant are_real(staff, planned, posts, costs)
         invariant if is_settled {
           every done in 0..tried {
             is_no_shortcut(costs, plan_at(planned, at), post.role, staff[post.person].skills[done])
@@ -205,6 +265,8 @@ fn find_chain(
   costs: [Cost?],
   wanted: RoleId,
 ) -> List<Move>? {
+  proved require has_cost(costs, wanted)
+  claim if result is none { is_cut_off(staff, planned, posts, costs, wanted) }
   claim if result is some(chain) { is_chain(staff, planned, posts, costs, wanted, chain, none) }
 
   // Each entry is a role with a place to fill, and the moves that would leave that place empty.
@@ -212,6 +274,14 @@ fn find_chain(
   queue.push_back((wanted, []))
   is_reached[wanted] = true
   while queue.pop_front() is some((role, moves)) {
+    invariant is_reached.size == costs.size and is_reached[wanted]
+    invariant every each in 0..costs.size {
+      if is_reached[each] {
+        (any entry in queue { entry.0 == each })
+          or draws_only_on(staff, planned, posts, costs, each, is_reached)
+      }
+    }
+
     invariant every entry in queue {
       is_chain(staff, planned, posts, costs, wanted, entry.1, entry.0)
         and leave_only(posts, entry.1, is_reached)
@@ -219,6 +289,15 @@ fn find_chain(
 
     for at, post in posts {
       invariant leave_only(posts, moves, is_reached)
+      invariant is_reached.size == costs.size and is_reached[wanted]
+      invariant draws_only_on(staff, planned, posts[..at], costs, role, is_reached)
+      invariant every each in 0..costs.size {
+        if is_reached[each] and each != role {
+          (any entry in queue { entry.0 == each })
+            or draws_only_on(staff, planned, posts, costs, each, is_reached)
+        }
+      }
+
       invariant every entry in queue {
         is_chain(staff, planned, posts, costs, wanted, entry.1, entry.0)
           and leave_only(posts, entry.1, is_reached)
@@ -236,5 +315,6 @@ fn find_chain(
     }
   }
 
+  prove is_closed(staff, planned, posts, costs, is_reached)
   none
 }

@@ -1,6 +1,6 @@
 // Every way to take a shift off its holder, cheapest first.
 
-import ./changes { Change, ChangeRefusal, with_change }
+import ./changes { Change, ChangeRefusal, is_workable, with_change }
 import ./hours { timesheet_of }
 import ./week { ShiftId, Week }
 
@@ -14,9 +14,7 @@ pub fn suggestions_for(week: Week, id: ShiftId) -> List<Suggestion> fails Change
   proved require week.is_valid()
   claim succeeds == week.has_own_shift(id)
   claim if succeeds {
-    every offer in result {
-      offer.change.shift == id and with_change(week, offer.change) returns _
-    }
+    every offer in result { offer.change.shift == id and is_workable(week, offer.change) }
   }
 
   claim if succeeds { is_cheapest_first(result) }
