@@ -4,9 +4,10 @@ import ./src/breaks {
   BreakRefusal, BreakTime, is_safe_break, is_safely_added, safe_breaks, with_break,
 }
 import ./src/changes { Change, ChangeRefusal, is_safely_made, is_workable, with_change }
-import ./src/coverage { Cover, Shortage, covers_of, is_true_cover, run_until, shortages_in }
+import ./src/coverage { Cover, covers_of, is_true_coverage }
 import ./src/hours { Timesheet, counted_minutes, timesheet_of }
 import ./src/rules { Breach, breaches_in }
+import ./src/shortages { Shortage, lists_each_gap, shortages_in }
 import ./src/span { Span }
 import ./src/suggestions { Suggestion, is_cheapest_first, suggestions_for }
 import ./src/week { Problem, ShiftId, Week }
@@ -30,14 +31,20 @@ export fn Rota.to_week(self) -> Week { @week }
 // Returns who fills which role, in order of time, for all of the table of needs. A quarter hour is
 // split wherever someone starts or stops work.
 export fn Rota.coverage(self) -> List<Cover> {
-  claim run_until(result, @week.needed.size * 15)
-  claim every cover in result { is_true_cover(@week, cover) }
+  claim is_true_coverage(@week, result)
 
   covers_of(@week)
 }
 
 // Returns each unbroken time for which a role lacks the same number of people, earliest first.
-export fn Rota.shortages(self) -> List<Shortage> { shortages_in(@coverage()) }
+export fn Rota.shortages(self) -> List<Shortage> {
+  // Every true coverage has the same gaps, as `posts.best_ways_agree` shows.
+  claim any covers: List<Cover> {
+    is_true_coverage(@week, covers) and lists_each_gap(covers, result)
+  }
+
+  shortages_in(@coverage())
+}
 
 // Returns each person's minutes and pay for the shifts that start this week, less their breaks.
 export fn Rota.timesheets(self) -> List<Timesheet> {

@@ -1,7 +1,7 @@
 // When someone can take a break without leaving the restaurant shorter than it was.
 
 import ./compare { first_new_shortage, is_no_shorter }
-import ./coverage { Shortage }
+import ./shortages { Shortage }
 import ./span { Span, quarter_hour }
 import ./week { Shift, ShiftId, Week }
 

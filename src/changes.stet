@@ -1,7 +1,7 @@
 // Hands a shift to someone else, if that works for both people and for the restaurant.
 
 import ./compare { first_new_shortage, is_no_shorter }
-import ./coverage { Shortage }
+import ./shortages { Shortage }
 import ./rules { Breach, breach_of, suits_holder }
 import ./week { PersonId, Shift, ShiftId, Week }
 

@@ -1,10 +1,10 @@
 // Whether a change to the week leaves any role shorter than it was.
 
 import ./coverage {
-  Cover, Shortage, cover_from, crew_at, has_same_crew, is_best_at, is_true_cover,
-  same_crew_same_plan,
+  Cover, cover_from, crew_at, has_same_crew, is_best_at, is_true_cover, same_crew_same_plan,
 }
 import ./posts { Post, best_ways_agree, headcount }
+import ./shortages { Shortage }
 import ./span { Minute, Span }
 import ./week { Week }
 

@@ -2,7 +2,7 @@
 
 import ./posts { Post, assign, filled, headcount, is_best, is_qualified, is_sharing }
 import ./span { Minute, Span, quarter_hour }
-import ./week { Person, PersonId, RoleId, Shift, Week }
+import ./week { PersonId, Shift, Week }
 
 // A quarter hour, or a part of one, during which nobody starts or stops work.
 pub data Cover {
@@ -11,14 +11,6 @@ pub data Cover {
   posts: List<Post>,
   // How many more people each role needs.
   missing: List<Int>,
-}
-
-pub data Shortage { role: RoleId, span: Span, missing: Int }
-
-Shortage is Shown {
-  fn text(self) -> Text {
-    "role {@role} is {@missing} short from minute {@span.start} to {@span.end}"
-  }
 }
 
 // The person is in one of their shifts, and in none of their breaks.
@@ -137,13 +129,20 @@ pub fn cover_from(week: Week, minute: Minute) -> Cover {
 pub spec fn run_until(covers: [Cover], end: Int) -> Bool {
   (every i, cover in covers {
     cover.span.start == if i == 0 { 0 } else { covers[i - 1].span.end }
-  }) and end == if covers.last() is some(last) { last.span.end } else { 0 }
+  }) and end == end_of(covers)
+}
+
+pub spec fn end_of(covers: [Cover]) -> Int {
+  if covers.last() is some(last) { last.span.end } else { 0 }
+}
+
+pub spec fn is_true_coverage(week: Week, covers: [Cover]) -> Bool {
+  run_until(covers, week.needed.size * 15) and every cover in covers { is_true_cover(week, cover) }
 }
 
 pub fn covers_of(week: Week) -> List<Cover> {
   proved require week.is_valid()
-  claim run_until(result, week.horizon())
-  claim every cover in result { is_true_cover(week, cover) }
+  claim is_true_coverage(week, result)
 
   var covers = List<Cover>(), minute: Minute = 0
   while minute < week.horizon() {
@@ -153,26 +152,6 @@ pub fn covers_of(week: Week) -> List<Cover> {
   }
 
   covers
-}
-
-// Joins each run of covers in which a role lacks the same number of people.
-pub fn shortages_in(covers: [Cover]) -> List<Shortage> {
-  var shortages = List<Shortage>(), latest = Map<RoleId, Size>()
-  for cover in covers {
-    for role, missing in cover.missing {
-      if missing == 0 { continue }
-      if latest.get(role) is some(at)
-          and shortages[at].span.end == cover.span.start
-          and shortages[at].missing == missing {
-        shortages[at].span = Span { start: shortages[at].span.start, end: cover.span.end }
-      } else {
-        latest[role] = shortages.size
-        shortages.push(Shortage { role, span: cover.span, missing })
-      }
-    }
-  }
-
-  shortages
 }
 
 // The same people are at work, with the same planned roles, at a minute of each list of shifts.

@@ -2,7 +2,7 @@
 
 import /rota { Rota }
 import /src/changes { Change }
-import /src/coverage { Shortage }
+import /src/shortages { Shortage }
 import /src/samples { able, bar, cook, host, hours, server, week_of }
 import /src/span { Span }
 import /src/suggestions { Suggestion }

@@ -1,4 +1,6 @@
+import ./coverage { covers_of }
 import ./samples { able, ann, bo, cook, hours, server, week_of, works }
+import ./week { Shift, Week }
 
 fn shortages_of(week: Week) -> List<Shortage> {
   week.validate() catch problem { panic("{problem}") }
