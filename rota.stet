@@ -6,7 +6,7 @@ import ./src/breaks {
 import ./src/changes { Change, ChangeRefusal, is_safely_made, is_workable, with_change }
 import ./src/coverage { Cover, covers_of, is_true_coverage }
 import ./src/hours { Timesheet, counted_minutes, timesheet_of }
-import ./src/rules { Breach, breaches_in }
+import ./src/rules { Breach, breaches_in, lists_each_breach }
 import ./src/shortages { Shortage, lists_each_gap, shortages_in }
 import ./src/span { Span }
 import ./src/suggestions { Suggestion, is_cheapest_first, suggestions_for }
@@ -58,7 +58,11 @@ export fn Rota.timesheets(self) -> List<Timesheet> {
 
 // Returns this week's shifts that break their holders' rules, as one does after a night off is
 // booked.
-export fn Rota.breaches(self) -> List<Breach> { breaches_in(@week) }
+export fn Rota.breaches(self) -> List<Breach> {
+  claim lists_each_breach(@week, result)
+
+  breaches_in(@week)
+}
 
 // Returns each break of this length that starts on a quarter hour and that `add_break` would
 // accept. Those that leave the shortest stretch of work come first, and ties are in order of time.

@@ -27,22 +27,67 @@ Breach is Shown {
   }
 }
 
-// The shift's holder is free for every minute of it, is rested before and after it, and is within
-// their weekly limit.
+// The shift's holder is free for every minute of it, is rested before and after it, is within their
+// weekly limit, and doesn't go too long without a break.
 pub spec fn suits_holder(week: Week, id: ShiftId) -> Bool {
   shift = week.shifts.get(id) else return false
   person = week.staff.get(shift.person) else return false
   is_covered(shift.span, person.available)
-    and (every off in person.time_off {
-      off.end <= shift.span.start or shift.span.end <= off.start
-    })
-    and (every other_id, other in week.shifts {
-      other_id == id
-        or other.person != shift.person
-        or other.span.end + person.rest.between_shifts <= shift.span.start
-        or shift.span.end + person.rest.between_shifts <= other.span.start
-    })
+    and is_clear_of(shift.span, person.time_off)
+    and is_rested(week.shifts, id, shift, person.rest)
     and counted_minutes(week, shift.person, week.horizon()) <= person.weekly_limit
+    and has_enough_breaks(shift, person.rest)
+}
+
+// The reason is the first rule that the shift breaks, and what it says of that rule is true.
+pub spec fn is_true_breach(week: Week, breach: Breach) -> Bool {
+  Breach { shift: id, reason } = breach
+  shift = week.shifts.get(id) else return false
+  person = week.staff.get(shift.person) else return false
+  excess = counted_minutes(week, shift.person, week.horizon()) - person.weekly_limit
+  if not is_covered(shift.span, person.available) { return reason is :unavailable }
+  if not is_clear_of(shift.span, person.time_off) { return reason is :time_off }
+  if not is_rested(week.shifts, id, shift, person.rest) {
+    return reason is :short_rest(other_id)
+      and other_id != id
+      and week.shifts.get(other_id) is some(other)
+      and not leaves_rest(shift, other, person.rest)
+  }
+
+  if excess > 0 {
+    return reason is :over_weekly_limit(minutes) and minutes == excess
+  }
+
+  reason is :needs_break and not has_enough_breaks(shift, person.rest)
+}
+
+// Each of this week's shifts that doesn't suit its holder is listed once, in order.
+pub spec fn lists_each_breach(week: Week, breaches: [Breach]) -> Bool {
+  (every breach in breaches { is_true_breach(week, breach) })
+    and (every i in 1..breaches.size { breaches[i - 1].shift < breaches[i].shift })
+    and every id: ShiftId {
+      (any breach in breaches { breach.shift == id })
+        == (week.has_own_shift(id) and not suits_holder(week, id))
+    }
+}
+
+spec fn is_clear_of(span: Span, time_off: [Span]) -> Bool {
+  every off in time_off { off.end <= span.start or span.end <= off.start }
+}
+
+spec fn is_rested(shifts: [Shift], id: ShiftId, shift: Shift, rest: RestRules) -> Bool {
+  every other_id, other in shifts { other_id == id or leaves_rest(shift, other, rest) }
+}
+
+spec fn leaves_rest(shift: Shift, other: Shift, rest: RestRules) -> Bool {
+  other.person != shift.person
+    or other.span.end + rest.between_shifts <= shift.span.start
+    or shift.span.end + rest.between_shifts <= other.span.start
+}
+
+spec fn has_enough_breaks(shift: Shift, rest: RestRules) -> Bool {
+  limit = rest.longest_stretch else return true
+  shift.has_no_stretch_over(rest.shortest_break, limit)
 }
 
 spec fn is_covered(span: Span, windows: [Span]) -> Bool {
@@ -55,7 +100,8 @@ spec fn is_covered(span: Span, windows: [Span]) -> Bool {
 pub fn breach_of(week: Week, id: ShiftId) -> Breach? {
   require id < week.shifts.size
   proved require week.is_valid()
-  claim suits_holder(week, id) == (result is none or result?.reason == :needs_break)
+  claim suits_holder(week, id) == (result is none)
+  claim if result is some(breach) { breach.shift == id and is_true_breach(week, breach) }
 
   shift = week.shifts[id]
   person = week.staff[shift.person]
@@ -101,14 +147,32 @@ fn shift_too_near(shifts: [Shift], id: ShiftId, rest: RestRules) -> ShiftId? {
 }
 
 fn needs_break(shift: Shift, rest: RestRules) -> Bool {
+  proved require shift.has_sound_breaks()
+  claim result == not has_enough_breaks(shift, rest)
+
   rest.longest_stretch is some(limit) and shift.longest_stretch(rest.shortest_break) > limit
 }
 
 pub fn breaches_in(week: Week) -> List<Breach> {
   proved require week.is_valid()
+  claim lists_each_breach(week, result)
 
   var breaches = List<Breach>()
   for id, shift in week.shifts {
+    invariant every breach in breaches {
+      breach.shift < id
+        and week.has_own_shift(breach.shift)
+        and not suits_holder(week, breach.shift)
+        and is_true_breach(week, breach)
+    }
+
+    invariant every i in 1..breaches.size { breaches[i - 1].shift < breaches[i].shift }
+    invariant every done in 0..id {
+      not week.has_own_shift(done)
+        or suits_holder(week, done)
+        or any breach in breaches { breach.shift == done }
+    }
+
     if week.owns(shift) and breach_of(week, id) is some(breach) { breaches.push(breach) }
   }
 
