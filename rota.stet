@@ -1,9 +1,10 @@
 // A restaurant's week: who covers which role, where it's short, and how it can safely change.
 
 import ./src/breaks {
-  BreakRefusal, BreakTime, is_safe_break, is_safely_added, safe_breaks, with_break,
+  BreakRefusal, BreakTime, is_added, is_safe_break, lists_each_safe_break, safe_breaks, with_break,
 }
 import ./src/changes { Change, ChangeRefusal, is_safely_made, is_workable, with_change }
+import ./src/compare { is_no_shorter }
 import ./src/coverage { Cover, covers_of, is_true_coverage }
 import ./src/hours { Timesheet, counted_minutes, timesheet_of }
 import ./src/rules { Breach, breaches_in, lists_each_breach }
@@ -69,9 +70,8 @@ export fn Rota.breaches(self) -> List<Breach> {
 export fn Rota.break_times(self, shift: ShiftId, minutes: u32) -> List<BreakTime>
     fails BreakRefusal {
   require minutes > 0, "a break has to last at least a minute"
-  claim if succeeds {
-    every time in result { is_safe_break(@week, shift, time.span) }
-  }
+  claim succeeds == @week.has_own_shift(shift)
+  claim if succeeds { lists_each_safe_break(@week, shift, minutes, result) }
 
   safe_breaks(@week, shift, minutes)
 }
@@ -79,7 +79,9 @@ export fn Rota.break_times(self, shift: ShiftId, minutes: u32) -> List<BreakTime
 // Adds a break, unless it leaves a role shorter. Two breaks that were each offered may not be safe
 // together, so this tests it again.
 export fn Rota.add_break(edit self, shift: ShiftId, pause: Span) fails BreakRefusal {
-  claim if succeeds { is_safely_added(shift, pause, old @week, @week) } else { @week == old @week }
+  claim succeeds == is_safe_break(old @week, shift, pause)
+  claim if succeeds { is_added(shift, pause, old @week, @week) } else { @week == old @week }
+  claim if succeeds { is_no_shorter(old @week, @week) }
 
   @week = with_break(@week, shift, pause)
 }

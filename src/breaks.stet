@@ -34,30 +34,74 @@ fn shift_of(week: Week, id: ShiftId) -> Shift fails BreakRefusal {
   week.shifts[id]
 }
 
-// The shift has the break, nothing else is different, and no role is shorter.
-pub spec fn is_safely_added(id: ShiftId, pause: Span, before: Week, after: Week) -> Bool {
+// The shift has the break, and nothing else is different.
+pub spec fn is_added(id: ShiftId, pause: Span, before: Week, after: Week) -> Bool {
   was = before.shifts.get(id) else return false
   now = after.shifts.get(id) else return false
   now.breaks == was.breaks + [pause]
     and now == Shift { ..was, breaks: now.breaks }
     and after.shifts == before.shifts.with_item_at(id, now)
     and after == Week { ..before, shifts: after.shifts }
-    and is_no_shorter(before, after)
 }
 
+// The break is strictly inside one of this week's shifts, is clear of that shift's other breaks,
+// and leaves no role shorter.
 pub spec fn is_safe_break(week: Week, id: ShiftId, pause: Span) -> Bool {
   opaque
-  any after: Week { is_safely_added(id, pause, week, after) }
+  shift = week.shifts.get(id) else return false
+  0 <= shift.span.start < week.end
+    and shift.span.start < pause.start < pause.end < shift.span.end
+    and (every other in shift.breaks { other.end <= pause.start or pause.end <= other.start })
+    and any after: Week {
+      is_added(id, pause, week, after) and is_no_shorter(week, after)
+    }
+}
+
+// The times are exactly the safe breaks of this length that start on a quarter hour. They go by the
+// longest stretch that they leave, and then by time.
+pub spec fn lists_each_safe_break(
+  week: Week,
+  id: ShiftId,
+  minutes: Int,
+  times: [BreakTime],
+) -> Bool {
+  (every time in times {
+    is_wanted(week, id, minutes, time.span) and has_true_stretch(week, id, time)
+  })
+    and (every pause: Span {
+      if is_wanted(week, id, minutes, pause) {
+        any time in times { time.span == pause }
+      }
+    })
+    and every i in 1..times.size { is_better(times[i - 1], times[i]) }
+}
+
+spec fn is_wanted(week: Week, id: ShiftId, minutes: Int, pause: Span) -> Bool {
+  pause.end - pause.start == minutes and pause.start % 15 == 0 and is_safe_break(week, id, pause)
+}
+
+spec fn has_true_stretch(week: Week, id: ShiftId, time: BreakTime) -> Bool {
+  opaque
+  any after: Week {
+    is_added(id, time.span, week, after)
+      and after.shifts.get(id) is some(shift)
+      and week.staff.get(shift.person) is some(person)
+      and shift.has_longest_stretch(person.rest.shortest_break, time.longest_stretch)
+  }
+}
+
+spec fn is_better(a: BreakTime, b: BreakTime) -> Bool {
+  a.longest_stretch < b.longest_stretch
+    or (a.longest_stretch == b.longest_stretch and a.span.start < b.span.start)
 }
 
 // Returns the week with one more break, if that's safe.
 pub fn with_break(week: Week, id: ShiftId, pause: Span) -> Week fails BreakRefusal {
   proved require week.is_valid()
+  claim succeeds == is_safe_break(week, id, pause)
   claim if succeeds {
-    result.is_valid() and is_safely_added(id, pause, week, result)
+    result.is_valid() and is_added(id, pause, week, result) and is_no_shorter(week, result)
   }
-
-  claim if succeeds { is_safe_break(week, id, pause) }
 
   shift = shift_of(week, id)
   if pause.start <= shift.span.start or pause.end >= shift.span.end { fail :outside_shift }
@@ -65,6 +109,10 @@ pub fn with_break(week: Week, id: ShiftId, pause: Span) -> Week fails BreakRefus
 
   var after = copy week
   after.shifts[id].breaks.push(pause)
+  prove every other: Week {
+    if is_added(id, pause, week, other) { other == after }
+  }
+
   if first_new_shortage(week, after, [pause]) is some(shortage) { fail :new_shortage(shortage) }
   after
 }
@@ -72,14 +120,29 @@ pub fn with_break(week: Week, id: ShiftId, pause: Span) -> Week fails BreakRefus
 pub fn safe_breaks(week: Week, id: ShiftId, minutes: u32) -> List<BreakTime> fails BreakRefusal {
   require minutes > 0
   proved require week.is_valid()
-  claim if succeeds {
-    every time in result { is_safe_break(week, id, time.span) }
-  }
+  claim succeeds == week.has_own_shift(id)
+  claim if succeeds { lists_each_safe_break(week, id, minutes, result) }
 
   Shift { person, span, .. } = shift_of(week, id)
   shortest_break = week.staff[person].rest.shortest_break
   var times = List<BreakTime>()
   for start in span.start.round_up(quarter_hour)..span.end - minutes by quarter_hour {
+    invariant every time in times {
+      time.span.start < start
+        and is_wanted(week, id, minutes, time.span)
+        and has_true_stretch(week, id, time)
+    }
+
+    invariant every i, time in times {
+      every j in 0..i { times[j].span.start < time.span.start }
+    }
+
+    invariant every each: Span {
+      if each.start < start and is_wanted(week, id, minutes, each) {
+        any time in times { time.span == each }
+      }
+    }
+
     pause = Span { start, end: start + minutes }
     after = with_break(week, id, pause) catch _ { continue }
     longest_stretch = after.shifts[id].longest_stretch(shortest_break)
