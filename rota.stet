@@ -100,6 +100,7 @@ export fn Rota.suggestions(self, shift: ShiftId) -> List<Suggestion> fails Chang
 // Makes a substitution or a swap, or says why it doesn't work. Two changes that were each suggested
 // may not work together, so this tests it again.
 export fn Rota.apply(edit self, change: Change) fails ChangeRefusal {
+  claim succeeds == is_workable(old @week, change)
   claim if succeeds { is_safely_made(change, old @week, @week) } else { @week == old @week }
 
   @week = with_change(@week, change)

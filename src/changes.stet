@@ -63,9 +63,20 @@ pub spec fn is_safely_made(change: Change, before: Week, after: Week) -> Bool {
     and is_no_shorter(before, after)
 }
 
+spec fn holds_this_week(week: Week, person: PersonId, id: ShiftId) -> Bool {
+  week.shifts.get(id) is some(shift) and shift.person == person and 0 <= shift.span.start < week.end
+}
+
+// The change is between two people, and each gives up only a shift of their own, from this week.
+pub spec fn is_between_holders(week: Week, change: Change) -> Bool {
+  change.from != change.to
+    and holds_this_week(week, change.from, change.shift)
+    and if change.in_return is some(other) { holds_this_week(week, change.to, other) } else { true }
+}
+
 pub spec fn is_workable(week: Week, change: Change) -> Bool {
   opaque
-  any after: Week { is_safely_made(change, week, after) }
+  is_between_holders(week, change) and any after: Week { is_safely_made(change, week, after) }
 }
 
 fn check_holder(week: Week, id: ShiftId, person: PersonId) fails ChangeRefusal {
@@ -77,7 +88,7 @@ fn check_holder(week: Week, id: ShiftId, person: PersonId) fails ChangeRefusal {
 pub fn with_change(week: Week, change: Change) -> Week fails ChangeRefusal {
   proved require week.is_valid()
   claim if succeeds { result.is_valid() and is_safely_made(change, week, result) }
-  claim if succeeds { is_workable(week, change) }
+  claim succeeds == is_workable(week, change)
 
   if change.to == change.from or change.to >= week.staff.size { fail :not_a_colleague }
   check_holder(week, change.shift, change.from)
@@ -87,6 +98,11 @@ pub fn with_change(week: Week, change: Change) -> Week fails ChangeRefusal {
     check_holder(week, other, change.to)
     after.shifts[other].person = change.from
     moved.push(other)
+  }
+
+  prove is_made(change, week, after)
+  prove every other: Week {
+    if is_made(change, week, other) { other == after }
   }
 
   for id in moved {
