@@ -6,11 +6,11 @@ import ./src/breaks {
 import ./src/changes { Change, ChangeRefusal, is_safely_made, is_workable, with_change }
 import ./src/compare { is_no_shorter }
 import ./src/coverage { Cover, covers_of, is_true_coverage }
-import ./src/hours { Timesheet, counted_minutes, timesheet_of }
+import ./src/hours { Timesheet, counted_minutes, pay_due, timesheet_of }
 import ./src/rules { Breach, breaches_in, lists_each_breach }
 import ./src/shortages { Shortage, lists_each_gap, shortages_in }
 import ./src/span { Span }
-import ./src/suggestions { Suggestion, is_cheapest_first, suggestions_for }
+import ./src/suggestions { Suggestion, has_true_cost, is_cheapest_first, suggestions_for }
 import ./src/week { Problem, ShiftId, Week }
 
 // A week that's known to make sense.
@@ -52,6 +52,7 @@ export fn Rota.timesheets(self) -> List<Timesheet> {
   claim result.size == @week.staff.size
   claim every person, sheet in result {
     sheet.minutes == counted_minutes(@week, person, @week.horizon())
+      and sheet.cents == pay_due(@week, person)
   }
 
   List.filled_by(@week.staff.size, person => timesheet_of(@week, person))
@@ -90,7 +91,9 @@ export fn Rota.add_break(edit self, shift: ShiftId, pause: Span) fails BreakRefu
 export fn Rota.suggestions(self, shift: ShiftId) -> List<Suggestion> fails ChangeRefusal {
   claim if succeeds {
     is_cheapest_first(result) and every offer in result {
-      offer.change.shift == shift and is_workable(@week, offer.change)
+      offer.change.shift == shift
+        and is_workable(@week, offer.change)
+        and has_true_cost(@week, offer)
     }
   }
 

@@ -47,7 +47,7 @@ spec fn Change.holder_after(self, id: Int, shift: Shift) -> PersonId {
 }
 
 // The shifts have changed hands, and nothing else is different.
-spec fn is_made(change: Change, before: Week, after: Week) -> Bool {
+pub spec fn is_made(change: Change, before: Week, after: Week) -> Bool {
   after == Week { ..before, shifts: after.shifts }
     and after.shifts.size == before.shifts.size
     and every id, shift in before.shifts {

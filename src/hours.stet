@@ -3,7 +3,7 @@
 part hours_proof
 
 import ./span { Minute, Span }
-import ./week { PersonId, Shift, Wage, Week }
+import ./week { Overtime, PersonId, Shift, Wage, Week }
 
 pub data Timesheet { minutes: Int, cents: Int }
 
@@ -14,6 +14,8 @@ spec fn is_paid(week: Week, person: PersonId, shift: Shift, minute: Minute) -> B
 
 // Goes through the minutes before `end` one at a time, and counts those that the person works.
 pub spec fn counted_minutes(week: Week, person: PersonId, end: Minute) -> Int {
+  claim result >= 0
+
   if end <= 0 { return 0 }
   counted_minutes(week, person, end - 1)
     + Int(any shift in week.shifts { is_paid(week, person, shift, end - 1) })
@@ -30,8 +32,37 @@ pub fn minutes_worked(week: Week, person: PersonId) -> Int {
   })
 }
 
+// Goes through the minutes of work one at a time, and adds up each one's hourly rate.
+spec fn sixtieths_earned(wage: Wage, minutes: Int) -> Int {
+  if minutes <= 0 { return 0 }
+  sixtieths_earned(wage, minutes - 1) + match wage.overtime {
+    some(overtime) if minutes > overtime.after_minutes => overtime.hourly_cents
+    else => wage.hourly_cents
+  }
+}
+
+spec fn cents_earned(wage: Wage, minutes: Int) -> Int {
+  sixtieths = sixtieths_earned(wage, minutes)
+  sixtieths / 60 + Int(sixtieths % 60 >= 30)
+}
+
+pub spec fn pay_due(week: Week, person: Int) -> Int {
+  opaque
+  if not 0 <= person < week.staff.size { return 0 }
+  cents_earned(week.staff[person].wage, counted_minutes(week, person, week.horizon()))
+}
+
+// What all of the timesheets come to.
+pub spec fn wage_bill(week: Week) -> Int {
+  range_list(0, week.staff.size).sum(person => pay_due(week, person))
+}
+
 // Pay is rounded once for the week, to the nearest cent, with a half going to the worker.
 fn cents_for(wage: Wage, minutes: Int) -> Int {
+  proved require minutes >= 0
+  claim result == cents_earned(wage, minutes)
+
+  proof rates_add_up(wage, minutes)
   var sixtieths = minutes * wage.hourly_cents
   if wage.overtime is some(overtime) and minutes > overtime.after_minutes {
     extra = minutes - overtime.after_minutes
@@ -43,6 +74,8 @@ fn cents_for(wage: Wage, minutes: Int) -> Int {
 
 pub fn timesheet_of(week: Week, person: PersonId) -> Timesheet {
   proved require week.is_valid()
+  claim result.minutes == counted_minutes(week, person, week.horizon())
+  claim result.cents == pay_due(week, person)
 
   minutes = minutes_worked(week, person)
   Timesheet { minutes, cents: cents_for(week.staff[person].wage, minutes) }

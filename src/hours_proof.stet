@@ -1,4 +1,4 @@
-// Why adding up the lengths of shifts and breaks is the same as counting each minute once.
+// Why adding up the lengths of shifts and breaks is the same as counting and paying each minute.
 
 part of hours
 
@@ -33,4 +33,15 @@ proof fn lengths_count_each_minute(week: Week, person: PersonId, end: Minute) {
       one_more_minute(week, person, shift, minute)
     }
   }
+}
+
+proof fn rates_add_up(wage: Wage, minutes: Int) {
+  require minutes >= 0
+  claim sixtieths_earned(wage, minutes) == match wage.overtime {
+    some(Overtime { after_minutes, hourly_cents }) if minutes > after_minutes =>
+      Int(after_minutes) * wage.hourly_cents + (minutes - after_minutes) * hourly_cents
+    else => minutes * wage.hourly_cents
+  }
+
+  if minutes > 0 { rates_add_up(wage, minutes - 1) }
 }
