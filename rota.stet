@@ -10,7 +10,7 @@ import ./src/hours { Timesheet, counted_minutes, pay_due, timesheet_of }
 import ./src/rules { Breach, breaches_in, lists_each_breach }
 import ./src/shortages { Shortage, lists_each_gap, shortages_in }
 import ./src/span { Span }
-import ./src/suggestions { Suggestion, has_true_cost, is_cheapest_first, suggestions_for }
+import ./src/suggestions { Suggestion, lists_each_workable_change, suggestions_for }
 import ./src/week { Problem, ShiftId, Week }
 
 // A week that's known to make sense.
@@ -89,13 +89,8 @@ export fn Rota.add_break(edit self, shift: ShiftId, pause: Span) fails BreakRefu
 
 // Returns every substitute and swap for a shift that `apply` would accept, cheapest first.
 export fn Rota.suggestions(self, shift: ShiftId) -> List<Suggestion> fails ChangeRefusal {
-  claim if succeeds {
-    is_cheapest_first(result) and every offer in result {
-      offer.change.shift == shift
-        and is_workable(@week, offer.change)
-        and has_true_cost(@week, offer)
-    }
-  }
+  claim succeeds == @week.has_own_shift(shift)
+  claim if succeeds { lists_each_workable_change(@week, shift, result) }
 
   suggestions_for(@week, shift)
 }

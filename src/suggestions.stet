@@ -13,23 +13,73 @@ pub data Suggestion {
   added_cents: Int,
 }
 
+// The offers are exactly the workable changes for the shift, once each and with their true costs.
+pub spec fn lists_each_workable_change(week: Week, id: ShiftId, offers: [Suggestion]) -> Bool {
+  (every offer in offers {
+    is_wanted(week, id, offer.change) and has_true_cost(week, offer)
+  })
+    and (every change: Change {
+      if is_wanted(week, id, change) {
+        any offer in offers { offer.change == change }
+      }
+    })
+    and every i, later in offers {
+      every j in 0..i {
+        offers[j].change != later.change and comes_before(offers[j], later)
+      }
+    }
+}
+
+spec fn is_wanted(week: Week, id: ShiftId, change: Change) -> Bool {
+  change.shift == id and is_workable(week, change)
+}
+
+// The cost is how much the change adds to the total of everyone's timesheets.
+spec fn has_true_cost(week: Week, offer: Suggestion) -> Bool {
+  opaque
+  any after: Week {
+    is_made(offer.change, week, after) and offer.added_cents == wage_bill(after) - wage_bill(week)
+  }
+}
+
+// The cheaper comes first. At the same cost, substitutes do in staff order, and then swaps in shift
+// order.
+spec fn comes_before(a: Suggestion, b: Suggestion) -> Bool {
+  if a.added_cents != b.added_cents { return a.added_cents < b.added_cents }
+  match (a.change.in_return, b.change.in_return) {
+    (none, none) => a.change.to < b.change.to
+    (none, some(_)) => true
+    (some(_), none) => false
+    (some(first), some(second)) => first < second
+  }
+}
+
 pub fn suggestions_for(week: Week, id: ShiftId) -> List<Suggestion> fails ChangeRefusal {
   proved require week.is_valid()
   claim succeeds == week.has_own_shift(id)
-  claim if succeeds {
-    every offer in result { offer.change.shift == id and is_workable(week, offer.change) }
-  }
-
-  claim if succeeds { is_cheapest_first(result) }
-  claim if succeeds {
-    every offer in result { has_true_cost(week, offer) }
-  }
+  claim if succeeds { lists_each_workable_change(week, id, result) }
 
   if not week.has_own_shift(id) { fail :not_this_week(id) }
 
   var offers = List<Suggestion>()
-  for change in candidates(week, id) {
-    invariant every offer in offers { has_true_cost(week, offer) }
+  for tried, change in candidates(week, id) {
+    invariant every offer in offers {
+      position_of(week, offer.change) < tried
+        and is_wanted(week, id, offer.change)
+        and has_true_cost(week, offer)
+    }
+
+    invariant every i, later in offers {
+      every j in 0..i {
+        position_of(week, offers[j].change) < position_of(week, later.change)
+      }
+    }
+
+    invariant every each: Change {
+      if position_of(week, each) < tried and is_wanted(week, id, each) {
+        any offer in offers { offer.change == each }
+      }
+    }
 
     after = with_change(week, change) catch _ { continue }
     proof only_two_wages_change(change, week, after)
@@ -43,21 +93,17 @@ pub fn suggestions_for(week: Week, id: ShiftId) -> List<Suggestion> fails Change
   offers
 }
 
-// The cost is how much the change adds to the total of everyone's timesheets.
-pub spec fn has_true_cost(week: Week, offer: Suggestion) -> Bool {
-  opaque
-  any after: Week {
-    is_made(offer.change, week, after) and offer.added_cents == wage_bill(after) - wage_bill(week)
-  }
-}
-
-pub spec fn is_cheapest_first(offers: [Suggestion]) -> Bool {
-  every i in 1..offers.size { offers[i - 1].added_cents <= offers[i].added_cents }
+// Where a change is among the candidates.
+spec fn position_of(week: Week, change: Change) -> Int {
+  if change.in_return is some(other) { week.staff.size + other } else { change.to }
 }
 
 // Lists each person as a substitute and then each shift as a swap, which is the order for ties.
 fn candidates(week: Week, id: ShiftId) -> List<Change> {
-  claim every change in result { change.shift == id }
+  claim every at, change in result { change.shift == id and position_of(week, change) == at }
+  claim every change: Change {
+    if is_wanted(week, id, change) { result.get(position_of(week, change)) == change }
+  }
 
   from = week.shifts[id].person
   var changes = List.filled_by(week.staff.size, to => Change { shift: id, from, to })
