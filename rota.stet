@@ -27,7 +27,11 @@ export fn Rota.new(take week: Week) -> Rota fails Problem {
 }
 
 // Returns the week as it now stands, to show or to save.
-export fn Rota.to_week(self) -> Week { @week }
+export fn Rota.to_week(self) -> Week {
+  claim result == @week
+
+  @week
+}
 
 // Returns who fills which role, in order of time, for all of the table of needs. A quarter hour is
 // split wherever someone starts or stops work.

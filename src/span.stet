@@ -34,9 +34,17 @@ pub fn Span.length(self) -> Int { @end - @start }
 
 pub fn Span.has(self, minute: Int) -> Bool { @start <= minute < @end }
 
-pub fn Span.contains(self, inner: Span) -> Bool { @start <= inner.start and inner.end <= @end }
+pub fn Span.contains(self, inner: Span) -> Bool {
+  claim result == every minute in inner.start..inner.end { @start <= minute < @end }
 
-pub fn Span.overlaps(self, other: Span) -> Bool { @start < other.end and other.start < @end }
+  @start <= inner.start and inner.end <= @end
+}
+
+pub fn Span.overlaps(self, other: Span) -> Bool {
+  claim result == any minute in @start..@end { other.start <= minute < other.end }
+
+  @start < other.end and other.start < @end
+}
 
 // The minutes between two spans, in either order. It's negative if they overlap.
 pub fn Span.gap_to(self, other: Span) -> Int { max(other.start - @end, @start - other.end) }

@@ -90,7 +90,11 @@ Problem is Shown {
 // Whether the shift is this week's. All of a shift belongs to the week in which it starts.
 pub fn Week.owns(self, shift: Shift) -> Bool { 0 <= shift.span.start < @end }
 
-pub fn Week.has_own_shift(self, id: ShiftId) -> Bool { id < @shifts.size and @owns(@shifts[id]) }
+pub fn Week.has_own_shift(self, id: ShiftId) -> Bool {
+  claim result == (@shifts.get(id) is some(shift) and 0 <= shift.span.start < @end)
+
+  id < @shifts.size and @owns(@shifts[id])
+}
 
 // The first minute that the table of needs says nothing about.
 pub fn Week.horizon(self) -> Int { @needed.size * quarter_hour }
