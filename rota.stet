@@ -85,6 +85,7 @@ export fn Rota.break_times(self, shift: ShiftId, minutes: u32) -> List<BreakTime
 // together, so this tests it again.
 export fn Rota.add_break(edit self, shift: ShiftId, pause: Span) fails BreakRefusal {
   claim succeeds == is_safe_break(old @week, shift, pause)
+  claim if fails refusal { refusal.is_true_of(old @week, shift, pause) }
   claim if succeeds { is_added(shift, pause, old @week, @week) } else { @week == old @week }
   claim if succeeds { is_no_shorter(old @week, @week) }
 
@@ -103,6 +104,7 @@ export fn Rota.suggestions(self, shift: ShiftId) -> List<Suggestion> fails Chang
 // may not work together, so this tests it again.
 export fn Rota.apply(edit self, change: Change) fails ChangeRefusal {
   claim succeeds == is_workable(old @week, change)
+  claim if fails refusal { refusal.is_true_of(old @week, change) }
   claim if succeeds { is_safely_made(change, old @week, @week) } else { @week == old @week }
 
   @week = with_change(@week, change)

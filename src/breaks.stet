@@ -1,6 +1,6 @@
 // When someone can take a break without leaving the restaurant shorter than it was.
 
-import ./compare { first_new_shortage, is_no_shorter }
+import ./compare { first_new_shortage, is_new_shortage, is_no_shorter }
 import ./shortages { Shortage }
 import ./span { Span, quarter_hour }
 import ./week { Shift, ShiftId, Week }
@@ -95,10 +95,24 @@ spec fn is_better(a: BreakTime, b: BreakTime) -> Bool {
     or (a.longest_stretch == b.longest_stretch and a.span.start < b.span.start)
 }
 
+pub spec fn BreakRefusal.is_true_of(self, week: Week, id: ShiftId, pause: Span) -> Bool {
+  match self {
+    :not_this_week(named) => named == id and not week.has_own_shift(id)
+    :outside_shift => week.shifts.get(id) is some(shift)
+      and not shift.span.start < pause.start < pause.end < shift.span.end
+    :overlaps_break => week.shifts.get(id) is some(shift)
+      and any other in shift.breaks { other.overlaps(pause) }
+    :new_shortage(shortage) => any after: Week {
+      is_added(id, pause, week, after) and is_new_shortage(week, after, shortage)
+    }
+  }
+}
+
 // Returns the week with one more break, if that's safe.
 pub fn with_break(week: Week, id: ShiftId, pause: Span) -> Week fails BreakRefusal {
   proved require week.is_valid()
   claim succeeds == is_safe_break(week, id, pause)
+  claim if fails refusal { refusal.is_true_of(week, id, pause) }
   claim if succeeds {
     result.is_valid() and is_added(id, pause, week, result) and is_no_shorter(week, result)
   }

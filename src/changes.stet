@@ -1,8 +1,8 @@
 // Hands a shift to someone else, if that works for both people and for the restaurant.
 
-import ./compare { first_new_shortage, is_no_shorter }
+import ./compare { first_new_shortage, is_new_shortage, is_no_shorter }
 import ./shortages { Shortage }
-import ./rules { Breach, breach_of, suits_holder }
+import ./rules { Breach, breach_of, is_true_breach, suits_holder }
 import ./week { PersonId, Shift, ShiftId, Week }
 
 // A substitution or a swap. It names both people, so that it's refused if a shift has since moved.
@@ -79,6 +79,30 @@ pub spec fn is_workable(week: Week, change: Change) -> Bool {
   is_between_holders(week, change) and any after: Week { is_safely_made(change, week, after) }
 }
 
+pub spec fn ChangeRefusal.is_true_of(self, week: Week, change: Change) -> Bool {
+  match self {
+    :not_this_week(id) => change.moves(id) and not week.has_own_shift(id)
+    :wrong_holder(id) => week.shifts.get(id) is some(shift)
+      and ((id == change.shift and shift.person != change.from)
+        or (change.in_return == id and shift.person != change.to))
+    :not_a_colleague => change.to == change.from or change.to >= week.staff.size
+    :double_booked(first, second) => change.moves(first) and first != second and any after: Week {
+      is_made(change, week, after)
+        and after.shifts.get(first) is some(a)
+        and after.shifts.get(second) is some(b)
+        and a.clashes_with(b)
+    }
+    :breach(breach) => change.moves(breach.shift) and any after: Week {
+      is_made(change, week, after) and is_true_breach(after, breach)
+    }
+    :new_shortage(shortage) => any after: Week {
+      is_made(change, week, after) and is_new_shortage(week, after, shortage)
+    }
+  }
+}
+
+spec fn Change.moves(self, id: ShiftId) -> Bool { @shift == id or @in_return == id }
+
 fn check_holder(week: Week, id: ShiftId, person: PersonId) fails ChangeRefusal {
   if not week.has_own_shift(id) { fail :not_this_week(id) }
   if week.shifts[id].person != person { fail :wrong_holder(id) }
@@ -89,6 +113,7 @@ pub fn with_change(week: Week, change: Change) -> Week fails ChangeRefusal {
   proved require week.is_valid()
   claim if succeeds { result.is_valid() and is_safely_made(change, week, result) }
   claim succeeds == is_workable(week, change)
+  claim if fails refusal { refusal.is_true_of(week, change) }
 
   if change.to == change.from or change.to >= week.staff.size { fail :not_a_colleague }
   check_holder(week, change.shift, change.from)

@@ -25,6 +25,20 @@ pub spec fn is_no_shorter(before: Week, after: Week) -> Bool {
   every minute in 0..before.horizon() { is_no_shorter_at(before, after, minute) }
 }
 
+// All through the shortage, its role lacks that many people afterward, and lacked fewer before.
+pub spec fn is_new_shortage(before: Week, after: Week, shortage: Shortage) -> Bool {
+  opaque
+  (any now: Cover { gap_in(after, now, shortage) == shortage.missing }) and any was: Cover {
+    gap_in(before, was, shortage) is some(gap) and gap < shortage.missing
+  }
+}
+
+// What the shortage's role lacks in the cover, if that's a true one of all of the shortage's time.
+spec fn gap_in(week: Week, cover: Cover, shortage: Shortage) -> Int? {
+  if not is_true_cover(week, cover) or not cover.span.contains(shortage.span) { return none }
+  cover.missing.get(shortage.role)
+}
+
 // Finds a role that's shorter after a change, which only affects the times in `changed`.
 pub fn first_new_shortage(before: Week, after: Week, changed: [Span]) -> Shortage? {
   proved require before.is_valid() and after.is_valid()
@@ -36,6 +50,7 @@ pub fn first_new_shortage(before: Week, after: Week, changed: [Span]) -> Shortag
   }
 
   claim (result is none) == is_no_shorter(before, after)
+  claim if result is some(shortage) { is_new_shortage(before, after, shortage) }
 
   for span in changed {
     if new_shortage_in(before, after, span) is some(shortage) { return shortage }
@@ -59,6 +74,7 @@ fn new_shortage_in(before: Week, after: Week, span: Span) -> Shortage? {
   proved require after == Week { ..before, shifts: after.shifts }
   proved require 0 <= span.start and span.end <= before.horizon()
   claim (result is none) == is_no_shorter_in(before, after, span)
+  claim if result is some(shortage) { is_new_shortage(before, after, shortage) }
 
   var minute = span.start
   while minute < span.end {
@@ -73,7 +89,11 @@ fn new_shortage_in(before: Week, after: Week, span: Span) -> Shortage? {
 
     prove is_no_shorter_at(before, after, minute) == are_within(now.missing, was.missing)
     for role, missing in now.missing {
-      if missing > was.missing[role] { return Shortage { role, span: both, missing } }
+      if missing <= was.missing[role] { continue }
+      shortage = Shortage { role, span: both, missing }
+      prove gap_in(after, now, shortage) == missing
+        and gap_in(before, was, shortage) == was.missing[role]
+      return shortage
     }
 
     minute = both.end
