@@ -26,9 +26,9 @@ pub fn random_week(seed: u64) -> Week {
 
 // One quarter hour that everyone works, with about as many places as people, so that there are many
 // ways to share out the roles. A planned role may be one that isn't needed, or that they can't do.
-pub fn random_rush(edit rng: random.Rng) -> Week {
-  role_count = 2 + rng.below(5)
-  crew_size = 1 + rng.below(10)
+pub fn random_rush(edit rng: random.Rng, most_roles: Size = 6, most_people: Size = 10) -> Week {
+  role_count = 2 + rng.below(most_roles - 1)
+  crew_size = 1 + rng.below(most_people)
   var needed = List.filled(role_count, Size(0))
   for _ in 0..crew_size - 2 + rng.below(5) { needed[rng.below(role_count)] += 1 }
 
