@@ -1,5 +1,7 @@
 import random
 import /rota { Rota }
+import /src/changes { Change }
+import /src/span { Span }
 import /src/suggestions { Suggestion }
 import /src/week { Week }
 import ./model
@@ -94,4 +96,40 @@ test "the random weeks have plenty of workable substitutes and swaps to compare"
   for seed in 0..60 { offered.extend(rearrange(u64(seed))) }
   expect offered.count(offer => offer.change.in_return is none) >= 30
   expect offered.count(offer => offer.change.in_return is not none) >= 30
+}
+
+fn accepts_change(edit rota: Rota, change: Change) -> Bool {
+  rota.apply(change) catch _ { return false }
+  true
+}
+
+test "any change is answered as the model says, even one that names nobody" (seed: u64) {
+  var rng = random.new(seed), week = random_week(seed), rota = Rota(week)
+  for _ in 0..200 {
+    (people, shifts) = (week.staff.size + 1, week.shifts.size + 1)
+    var change = Change { shift: rng.below(shifts), from: rng.below(people), to: rng.below(people) }
+    if rng.below(2) == 0 { change.in_return = rng.below(shifts) }
+    is_workable = model.is_workable(week, change)
+    expect accepts_change(edit rota, change) == is_workable
+    if is_workable { week = model.changed(week, change) }
+    expect rota.to_week() == week
+  }
+}
+
+fn accepts_break(edit rota: Rota, id: Size, pause: Span) -> Bool {
+  rota.add_break(id, pause) catch _ { return false }
+  true
+}
+
+test "a break at any minute is answered as the model says, as one follows another" (seed: u64) {
+  var rng = random.new(seed), week = random_week(seed), rota = Rota(week)
+  for _ in 0..200 {
+    id = rng.below(week.shifts.size + 1)
+    start = rng.below(540) - 60
+    pause = Span { start, end: start + 1 + rng.below(30) }
+    is_safe = model.is_safe_break(week, id, pause)
+    expect accepts_break(edit rota, id, pause) == is_safe
+    if is_safe { week.shifts[id].breaks.push(pause) }
+    expect rota.to_week() == week
+  }
 }

@@ -89,7 +89,9 @@ fn is_shorter(before: Week, after: Week, spans: [Span]) -> Bool {
   false
 }
 
-pub fn is_this_week(week: Week, id: Int) -> Bool { 0 <= week.shifts[id].span.start < week.end }
+pub fn is_this_week(week: Week, id: Int) -> Bool {
+  id < week.shifts.size and 0 <= week.shifts[id].span.start < week.end
+}
 
 fn longest_stretch(week: Week, id: Int) -> Int {
   shift = week.shifts[id]
@@ -104,17 +106,26 @@ fn longest_stretch(week: Week, id: Int) -> Int {
   longest
 }
 
+pub fn is_safe_break(week: Week, id: Int, pause: Span) -> Bool {
+  if not is_this_week(week, id) { return false }
+  shift = week.shifts[id]
+  if pause.start <= shift.span.start or pause.end >= shift.span.end { return false }
+  if any minute in pause.start..pause.end { not is_working(shift, minute) } { return false }
+  var after = copy week
+  after.shifts[id].breaks.push(pause)
+  not is_shorter(week, after, [pause])
+}
+
 // Returns the longest stretch and the start of each safe break, in order.
 pub fn break_times(week: Week, id: Int, minutes: Int) -> List<(Int, Int)> {
   shift = week.shifts[id]
   var times = List<(Int, Int)>()
   for start in shift.span.start + 1..shift.span.end {
     pause = Span { start, end: start + minutes }
-    if start % 15 != 0 or pause.end >= shift.span.end { continue }
-    if any minute in start..pause.end { not is_working(shift, minute) } { continue }
+    if start % 15 != 0 or not is_safe_break(week, id, pause) { continue }
     var after = copy week
     after.shifts[id].breaks.push(pause)
-    if not is_shorter(week, after, [pause]) { times.push((longest_stretch(after, id), start)) }
+    times.push((longest_stretch(after, id), start))
   }
 
   times.sorted()
@@ -149,6 +160,24 @@ pub fn changed(week: Week, change: Change) -> Week {
   after
 }
 
+pub fn is_workable(week: Week, change: Change) -> Bool {
+  moved: List<Size> = if change.in_return is some(other) {
+    [change.shift, other]
+  } else {
+    [change.shift]
+  }
+
+  if change.to == change.from or change.to >= week.staff.size { return false }
+  for at, id in moved {
+    holder = if at == 0 { change.from } else { change.to }
+    if not is_this_week(week, id) or week.shifts[id].person != holder { return false }
+  }
+
+  after = changed(week, change)
+  moved.all(id => suits_holder(after, id))
+    and not is_shorter(week, after, moved.map(id => week.shifts[id].span))
+}
+
 fn wage_bill(week: Week) -> Int {
   List.filled_by(week.staff.size, person => timesheet(week, person).1).sum()
 }
@@ -167,10 +196,8 @@ pub fn suggestions(week: Week, id: Size) -> List<Suggestion> {
   }
 
   for change in changes {
+    if not is_workable(week, change) { continue }
     after = changed(week, change)
-    moved: List<Size> = if change.in_return is some(other) { [id, other] } else { [id] }
-    if not moved.all(each => suits_holder(after, each)) { continue }
-    if is_shorter(week, after, moved.map(each => week.shifts[each].span)) { continue }
     offers.push(Suggestion { change, added_cents: wage_bill(after) - wage_bill(week) })
   }
 
