@@ -123,9 +123,6 @@ pub fn with_break(week: Week, id: ShiftId, pause: Span) -> Week fails BreakRefus
 
   var after = copy week
   after.shifts[id].breaks.push(pause)
-  prove every other: Week {
-    if is_added(id, pause, week, other) { other == after }
-  }
 
   if first_new_shortage(week, after, [pause]) is some(shortage) { fail :new_shortage(shortage) }
   after

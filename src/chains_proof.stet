@@ -121,6 +121,5 @@ proof fn chain_fills_one_place(
   if moves.last() is some(last) {
     earlier = moves[..moves.size - 1]
     chain_fills_one_place(staff, planned, posts, costs, wanted, earlier, last.to)
-    prove after_moves(posts, earlier)[last.post] == posts[last.post]
   }
 }

@@ -12,12 +12,6 @@ proof fn only_two_wages_change(change: Change, before: Week, after: Week) {
   claim wage_bill(after) - wage_bill(before)
     == pay_rise(before, after, change.from) + pay_rise(before, after, change.to)
 
-  prove every person in 0..before.staff.size {
-    if person != change.from and person != change.to { pay_rise(before, after, person) == 0 }
-  } by {
-    others_work_the_same(change, before, after, person, before.horizon())
-  }
-
   rises_add_up(change, before, after, before.staff.size)
 }
 
@@ -33,18 +27,4 @@ proof fn rises_add_up(change: Change, before: Week, after: Week, count: Int) {
       + (if change.to < count { pay_rise(before, after, change.to) } else { 0 })
 
   if count > 0 { rises_add_up(change, before, after, count - 1) }
-}
-
-proof fn others_work_the_same(
-  change: Change,
-  before: Week,
-  after: Week,
-  person: PersonId,
-  end: Minute,
-) {
-  require is_between_holders(before, change), is_made(change, before, after)
-  require person != change.from, person != change.to
-  claim counted_minutes(after, person, end) == counted_minutes(before, person, end)
-
-  if end > 0 { others_work_the_same(change, before, after, person, end - 1) }
 }

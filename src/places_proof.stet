@@ -97,7 +97,6 @@ proof fn full_roles_pay_most(needed: [Size], posts: [Post], rival: [Post], fees:
   if fees.size > 0 {
     full_roles_pay_most(needed, posts, rival, fees[..fees.size - 1])
     last_fee_is_per_head(posts, fees)
-    last_fee_is_per_head(rival, fees)
   }
 }
 

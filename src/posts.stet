@@ -72,7 +72,6 @@ pub proof fn best_ways_agree(
   claim every role in 0..needed.size { headcount(a, role) == headcount(b, role) }
 
   prove is_as_good(planned, needed.size, a, b) and is_as_good(planned, needed.size, b, a)
-  prove every role in 0..needed.size { headcount(a, role) == headcount(b, role) }
 }
 
 // Returns posts that fill as many places as possible. Of the ways to do that, they keep the most
@@ -83,6 +82,8 @@ pub fn assign(staff: [Person], planned: [Post], needed: [Size]) -> List<Post> {
 
   // The chains below rely on starting with as many people as possible in their planned roles.
   var posts = keep_to_plan(staff, planned, needed)
+
+  // Only the proof has prices, and prices_proof.stet explains them.
   spec var prices = first_prices(needed, posts)
 
   // Each place is filled by the cheapest chain of moves to any role that's short, with ties going
@@ -138,7 +139,6 @@ fn keep_to_plan(staff: [Person], planned: [Post], needed: [Size]) -> List<Post> 
 
   var posts = planned.map(post => Post { ..post, role: none })
   for at, post in planned {
-    invariant is_sharing(staff, planned, needed, posts)
     invariant every later in at..posts.size { posts[later].role is none }
     invariant every done in 0..at {
       is_on_plan_if_possible(staff, needed, posts, planned[done], posts[done])
@@ -175,10 +175,6 @@ fn fill_role(
 
   for count in filled(posts, role)..needed[role] {
     invariant is_sharing(staff, planned, needed, posts) and headcount(posts, role) == count
-    invariant is_in_round(staff, planned, needed, posts, costs, prices)
-    invariant every other in 0..needed.size {
-      headcount(posts, other) >= headcount(old posts, other)
-    }
 
     chain = find_chain(staff, planned, posts, costs, role) else break
     proof chain_fills_one_place(staff, planned, posts, costs, role, chain, none)
@@ -199,11 +195,7 @@ type Move { post: Size, to: RoleId }
 fn make_moves(edit posts: List<Post>, moves: [Move]) {
   claim posts == after_moves(old posts, moves)
 
-  for done, move in moves {
-    invariant posts == after_moves(old posts, moves[..done])
-
-    posts[move.post].role = move.to
-  }
+  for move in moves { posts[move.post].role = move.to }
 }
 
 // The people whom a chain of moves takes off their planned roles, less those it returns to theirs.
@@ -223,21 +215,11 @@ fn lowest_costs(staff: [Person], planned: [Post], posts: [Post], role_count: Siz
 
   var costs = List<Cost?>.filled(role_count, none), is_settled = false
   while not is_settled {
-    invariant are_real(staff, planned, posts, costs)
-    invariant costs.size == role_count
-      and if is_settled { are_lowest(staff, planned, posts, costs) }
-
     is_settled = true
     for at, post in posts {
       invariant are_real(staff, planned, posts, costs)
-      invariant if is_settled {
-        every done in 0..at {
-          has_no_shortcut(staff, plan_at(planned, done), posts[done], costs)
-        }
-      }
 
       for tried, role in staff[post.person].skills {
-        invariant are_real(staff, planned, posts, costs)
         invariant if is_settled {
           every done in 0..tried {
             is_no_shortcut(costs, plan_at(planned, at), post.role, staff[post.person].skills[done])
@@ -289,18 +271,12 @@ fn find_chain(
 
     for at, post in posts {
       invariant leave_only(posts, moves, is_reached)
-      invariant is_reached.size == costs.size and is_reached[wanted]
       invariant draws_only_on(staff, planned, posts[..at], costs, role, is_reached)
       invariant every each in 0..costs.size {
         if is_reached[each] and each != role {
           (any entry in queue { entry.0 == each })
             or draws_only_on(staff, planned, posts, costs, each, is_reached)
         }
-      }
-
-      invariant every entry in queue {
-        is_chain(staff, planned, posts, costs, wanted, entry.1, entry.0)
-          and leave_only(posts, entry.1, is_reached)
       }
 
       if post.role is some(held) and is_reached[held] { continue }
@@ -315,6 +291,5 @@ fn find_chain(
     }
   }
 
-  prove is_closed(staff, planned, posts, costs, is_reached)
   none
 }

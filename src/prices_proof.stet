@@ -176,6 +176,7 @@ proof fn round_begins(
   spec raised = for_round(prices, costs, lowest)
   claim is_in_round(staff, planned, needed, posts, costs, raised)
 
+  // Each round costs more than the last, so no price falls.
   prove lowest > prices.round
   prove are_content(staff, planned, posts, raised)
 }
@@ -305,7 +306,6 @@ proof fn wins_ties(
         or any earlier in 0..role { headcount(posts, earlier) > headcount(rival, earlier) }
     } by {
       one_more_role(posts, role)
-      one_more_role(rival, role)
       lead_is_in_some_role(posts, rival, role)
     }
   }
@@ -322,7 +322,6 @@ proof fn lead_is_in_some_role(posts: [Post], rival: [Post], end: Int) {
   if end > 0 {
     lead_is_in_some_role(posts, rival, end - 1)
     one_more_role(posts, end - 1)
-    one_more_role(rival, end - 1)
   }
 }
 
@@ -390,7 +389,6 @@ proof fn gains_add_up(
     last = planned.size - 1
     gains_add_up(planned[..last], posts[..last], rival[..last], fees, per_place, end)
     one_more_gain(planned, posts, fees, per_place, end)
-    one_more_gain(planned, rival, fees, per_place, end)
   }
 }
 

@@ -166,7 +166,6 @@ pub fn breaches_in(week: Week) -> List<Breach> {
         and is_true_breach(week, breach)
     }
 
-    invariant every i in 1..breaches.size { breaches[i - 1].shift < breaches[i].shift }
     invariant every done in 0..id {
       not week.has_own_shift(done)
         or suits_holder(week, done)

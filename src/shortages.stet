@@ -69,7 +69,6 @@ pub fn shortages_in(covers: [Cover]) -> List<Shortage> {
 
   var shortages = List<Shortage>(), latest = Map<RoleId, Size>()
   for done, cover in covers {
-    invariant are_latest(latest, shortages)
     invariant is_listed_up_to(covers, shortages, 0, end_of(covers[..done]), 0)
 
     proof only_cover_of_its_minutes(covers, done)

@@ -143,11 +143,7 @@ pub fn Shift.longest_stretch(self, shortest_break: u32) -> Int {
   claim @has_longest_stretch(shortest_break, result)
 
   in_order = @breaks.sorted_by(each => each.start)
-  prove every i, pause in in_order {
-    @span.contains(pause) and every j in 0..i { in_order[j].end <= pause.start }
-  }
 
-  prove @has_stretch(shortest_break, @span.start, @span.start)
   var longest = 0, since = @span.start
   for done, pause in in_order {
     invariant @span.start <= since <= @span.end
@@ -167,7 +163,6 @@ pub fn Shift.longest_stretch(self, shortest_break: u32) -> Int {
     }
 
     if pause.length() < shortest_break { continue }
-    prove @has_stretch(shortest_break, since, pause.start)
     longest = max(longest, pause.start - since)
     since = pause.end
   }

@@ -1,0 +1,53 @@
+// Why comparing one cover from each week settles whether any role is shorter.
+
+part of compare
+
+spec fn are_within(counts: [Int], limits: [Int]) -> Bool {
+  counts.size == limits.size and every role, count in counts { count <= limits[role] }
+}
+
+proof fn same_crew_is_no_shorter(before: Week, after: Week, minute: Minute) {
+  require before.is_valid(), after == Week { ..before, shifts: after.shifts }
+  require has_same_crew(before.shifts, minute, after.shifts, minute)
+  claim is_no_shorter_at(before, after, minute)
+
+  prove every was: List<Post> {
+    if is_best_at(before, minute, was) { has_headcounts(after, minute, was) }
+  } by {
+    same_crew_same_plan(before.shifts, minute, after.shifts, minute)
+    one_best_way_decides(after, minute, was)
+  }
+}
+
+proof fn covers_decide(before: Week, after: Week, was: Cover, now: Cover, minute: Minute) {
+  require before.is_valid(), after.is_valid(), after == Week { ..before, shifts: after.shifts }
+  require is_true_cover(before, was), was.span.has(minute)
+  require is_true_cover(after, now), now.span.has(minute)
+  claim is_no_shorter_at(before, after, minute) == are_within(now.missing, was.missing)
+
+  one_best_way_decides(before, minute, was.posts)
+  one_best_way_decides(after, minute, now.posts)
+}
+
+// Every best way to share out the crew has as many people in each role as these posts do.
+spec fn has_headcounts(week: Week, minute: Minute, posts: [Post]) -> Bool {
+  every best: List<Post> {
+    if is_best_at(week, minute, best) {
+      every role in 0..week.role_count { headcount(best, role) == headcount(posts, role) }
+    }
+  }
+}
+
+proof fn one_best_way_decides(week: Week, minute: Minute, posts: [Post]) {
+  require every row in week.needed { row.size == week.role_count }
+  require is_best_at(week, minute, posts)
+  claim has_headcounts(week, minute, posts)
+
+  prove every best: List<Post> {
+    if is_best_at(week, minute, best) {
+      every role in 0..week.role_count { headcount(best, role) == headcount(posts, role) }
+    }
+  } by {
+    best_ways_agree(week.staff, crew_at(week.shifts, minute), week.needed[minute / 15], best, posts)
+  }
+}
