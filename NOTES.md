@@ -13,6 +13,12 @@ None.
 7. Every workable substitute and swap is offered, cheapest first.
 8. Nobody is taken off their planned role when as many places could be filled with more people in theirs.
 9. Keeping to the plan never leaves a place empty that moving people could fill without emptying another.
+10. Coverage shows everyone who is at work, and puts no more people in a role than it needs.
+11. The shortages that I'm shown are exactly the gaps in the coverage, and the breaches are exactly this week's shifts that break a rule.
+12. A workable change or a safe break is never refused, and the reason for a refusal is true.
+13. A change only moves shifts that the two people held.
+14. A suggestion's added cost is what it adds to the timesheets.
+15. Every safe break that starts on a quarter hour is offered, and each is as long as I asked for.
 
 ## Other rules that a user would notice
 - For hours, limits and pay, all of a Sunday night shift belongs to the week in which it starts.

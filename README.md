@@ -105,22 +105,27 @@ A substitute who can't do the planned role can move a shortage too, since no col
 
 ## What's proved
 
-These hold for every week, in any call that returns.
+These hold for every week and any number of staff, in any call that returns. The claims are on the calls in rota.stet.
 
-- In `coverage`, nobody counts toward two roles at once, toward a role that they can't do, or toward any role while on a break or off shift. What's missing is what's needed less who is counted.
-- Each minute of the table of needs is in exactly one piece of `coverage`. A timesheet counts each working minute of this week's shifts exactly once, overnight or not.
-- In a change that's suggested or applied, whoever gets a shift is available for all of it and has no time off in it, has their rest between it and their other shifts, and is within their weekly limit.
-- No change or break that's offered or accepted leaves any role shorter in `coverage` at any minute. It alters nothing else, and one that's refused alters nothing.
-- Suggestions are in order of their `added_cents`.
+- **Coverage** has one post for each person at work, and none for anyone who is on a break or off shift. Nobody counts toward two roles at once or toward one that they can't do, and no role has more people than it needs. What's missing is what's needed less who is counted. Each minute of the table of needs is in exactly one piece.
+- **No other way to share out the people at work is better** by the three rules above, at any minute. Those rules settle how many people each role gets.
+- **Shortages** are exactly the gaps in that coverage. Each is listed once, for the whole of the time that the same number are missing, in order of time and then of role.
+- **Timesheets** count each working minute of this week's shifts exactly once, overnight or not. Each minute is paid at the ordinary rate, or past the threshold at the overtime rate, and the total is rounded once, with a half going up.
+- **Breaches** are exactly this week's shifts that break their holders' availability, time off, rest, weekly limit or longest stretch without a break. Each gives the first of those that it breaks.
+- **A change is accepted if it's workable, and only then.** That means that it's between two people, who held the shifts that move, and those shifts are this week's. Each shift that moves keeps all five of its new holder's rules, and no role is left shorter at any minute.
+- **Suggestions** are exactly the workable changes for the shift, once each, cheapest first. At the same cost, substitutes come first in staff order, and then swaps in shift order. `added_cents` is what the change adds to the total of everyone's timesheets.
+- **A break is accepted if it's safe, and only then.** That means that it's inside one of this week's shifts without touching either end, overlaps none of that shift's breaks, and leaves no role shorter at any minute.
+- **Break times** are exactly the safe breaks of the length that you asked for that start on a quarter hour. Each has its true `longest_stretch`, and they're in order of that and then of time.
+- **A change or a break alters nothing else.** One that's refused alters nothing, and the reason given is true. `suggestions` and `break_times` only refuse a shift that isn't this week's.
+- **`Rota::new` accepts exactly the weeks that make sense,** and no change or break spoils that. Ids name something, the table of needs has every role and reaches the end of this week's shifts, breaks are inside their shifts and don't overlap, and nobody is double booked.
+
+The proofs stop at the week that you pass in. They know nothing of a neighboring week's shift that you leave out, or of needs past the end of the table.
 
 ## What's only tested
 
-These are checked by examples, and on random weeks against a slow model that goes minute by minute.
+- **That each call returns,** without a panic or an endless loop. The calls are compared with a slow model on small random weeks, and run from Rust with 100 staff. Coverage is also checked by another method on crews of up to 300. The times given above are only measured.
+- Which problem `Rota::new` names when it refuses a week.
+- That `coverage` doesn't split a quarter hour for nothing.
+- The Rust caller, and passing values to and from it.
 
-- Coverage fills as many places as the people on duty could, and no more than are needed. Of the ways to do that, it keeps the most people in their planned roles, and then favors earlier roles.
-- `shortages` lists exactly the gaps in `coverage`, and `breaches` exactly the shifts that break a rule.
-- No workable substitute, swap or break time is left out, and break times are in order.
-- Pay and added cost are right.
-- Nobody is given a shift that goes too long without a break.
-
-The Rust caller is only tested too. Arguments' ranges are checked as they come in, and some indexes and sums are checked at run time.
+Arguments' ranges are checked as they come in, and some indexes and sums are checked at run time. No proof covers the wording of error messages.
