@@ -125,7 +125,7 @@ The proofs stop at the week that you pass in. They know nothing of a neighboring
 
 - **That each call returns,** without a panic or an endless loop. The calls are compared with a slow model on small random weeks, and run from Rust with 100 staff. Coverage is also checked by another method on crews of up to 300. The times given above are only measured.
 - Which problem `Rota::new` names when it refuses a week.
-- That `coverage` doesn't split a quarter hour for nothing.
+- That `coverage` gives a quarter hour as one piece if no shift or break starts or ends inside it.
 - The Rust caller, and passing values to and from it.
 
 Arguments' ranges are checked as they come in, and some indexes and sums are checked at run time. No proof covers the wording of error messages.

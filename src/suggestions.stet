@@ -3,9 +3,8 @@
 part costs_proof
 
 import ./changes { Change, ChangeRefusal, is_between_holders, is_made, is_workable, with_change }
-import ./hours { counted_minutes, pay_due, timesheet_of, wage_bill }
-import ./span { Minute }
-import ./week { PersonId, ShiftId, Week }
+import ./hours { pay_due, timesheet_of, wage_bill }
+import ./week { ShiftId, Week }
 
 pub data Suggestion {
   change: Change,
@@ -42,8 +41,7 @@ spec fn has_true_cost(week: Week, offer: Suggestion) -> Bool {
   }
 }
 
-// The cheaper comes first. At the same cost, substitutes do in staff order, and then swaps in shift
-// order.
+// The cheaper comes first. Ties go to substitutes in staff order, and then to swaps in shift order.
 spec fn comes_before(a: Suggestion, b: Suggestion) -> Bool {
   if a.added_cents != b.added_cents { return a.added_cents < b.added_cents }
   match (a.change.in_return, b.change.in_return) {

@@ -10,8 +10,7 @@ import /src/week { RoleId, Shift, Week }
 import ./random_week { random_rush }
 
 // A way to share out the roles is the best just if no circle of moves improves it. This looks for
-// one by Floyd-Warshall. Its nodes are the roles and `outside`, where spare people and open places
-// are.
+// one by Floyd-Warshall. Its nodes are the roles and `outside`, which stands for being spare.
 fn can_be_improved(week: Week, posts: [Post]) -> Bool {
   (per_place, per_planned_role, no_move) = (1 << 30, 1 << 15, -(1 << 50))
   outside = week.role_count
