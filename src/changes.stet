@@ -108,6 +108,20 @@ fn check_holder(week: Week, id: ShiftId, person: PersonId) fails ChangeRefusal {
   if week.shifts[id].person != person { fail :wrong_holder(id) }
 }
 
+spec fn clashes_with_none(shifts: [Shift], id: ShiftId) -> Bool {
+  id < shifts.size
+    and every other, shift in shifts { other == id or not shift.clashes_with(shifts[id]) }
+}
+
+fn check_not_double_booked(shifts: [Shift], id: ShiftId) fails ChangeRefusal {
+  require id < shifts.size
+  claim succeeds == clashes_with_none(shifts, id)
+
+  for other, shift in shifts {
+    if other != id and shift.clashes_with(shifts[id]) { fail :double_booked(id, other) }
+  }
+}
+
 // Returns the week as it is after the change, if that works.
 pub fn with_change(week: Week, change: Change) -> Week fails ChangeRefusal {
   proved require week.is_valid()
@@ -130,14 +144,8 @@ pub fn with_change(week: Week, change: Change) -> Week fails ChangeRefusal {
     if is_made(change, week, other) { other == after }
   }
 
-  for id in moved {
-    for other, shift in after.shifts {
-      if other != id and shift.clashes_with(after.shifts[id]) { fail :double_booked(id, other) }
-    }
-  }
-
-  // Only a shift that moved could have come to clash with another.
-  prove after.is_valid()
+  for id in moved { check_not_double_booked(after.shifts, id) }
+  proof stays_valid(change, week, after)
 
   for id in moved {
     if breach_of(after, id) is some(breach) { fail :breach(breach) }
@@ -146,4 +154,19 @@ pub fn with_change(week: Week, change: Change) -> Week fails ChangeRefusal {
   changed = moved.map(id => week.shifts[id].span)
   if first_new_shortage(week, after, changed) is some(shortage) { fail :new_shortage(shortage) }
   after
+}
+
+// Only a shift that moved could have come to clash with another.
+proof fn stays_valid(change: Change, before: Week, after: Week) {
+  require before.is_valid(), is_made(change, before, after)
+  require change.from < before.staff.size, change.to < before.staff.size
+  require clashes_with_none(after.shifts, change.shift)
+  require if change.in_return is some(other) { clashes_with_none(after.shifts, other) }
+  claim after.is_valid()
+
+  // Taking one shift at a time keeps the search short.
+  prove every id in 0..after.shifts.size { after.is_valid_shift(id) } by {
+    prove before.is_valid_shift(id)
+    prove every earlier in 0..id { not after.shifts[earlier].clashes_with(after.shifts[id]) }
+  }
 }

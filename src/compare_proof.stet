@@ -40,7 +40,7 @@ spec fn has_headcounts(week: Week, minute: Minute, posts: [Post]) -> Bool {
 
 proof fn one_best_way_decides(week: Week, minute: Minute, posts: [Post]) {
   require every row in week.needed { row.size == week.role_count }
-  require is_best_at(week, minute, posts)
+  require is_best_at(week, minute, posts), posts.size <= Size.max_items()
   claim has_headcounts(week, minute, posts)
 
   prove every best: List<Post> {

@@ -69,9 +69,24 @@ pub proof fn best_ways_agree(
   b: List<Post>,
 ) {
   require is_best(staff, planned, needed, a), is_best(staff, planned, needed, b)
+  require a.size <= Size.max_items(), b.size <= Size.max_items()
   claim every role in 0..needed.size { headcount(a, role) == headcount(b, role) }
 
-  prove is_as_good(planned, needed.size, a, b) and is_as_good(planned, needed.size, b, a)
+  // Each is one of the other's rivals.
+  best_is_as_good(staff, planned, needed, a, b)
+  best_is_as_good(staff, planned, needed, b, a)
+}
+
+proof fn best_is_as_good(
+  staff: [Person],
+  planned: [Post],
+  needed: [Size],
+  best: [Post],
+  rival: List<Post>,
+) {
+  require is_best(staff, planned, needed, best), is_sharing(staff, planned, needed, rival)
+  require rival.size <= Size.max_items()
+  claim is_as_good(planned, needed.size, best, rival)
 }
 
 // Returns posts that fill as many places as possible. Of the ways to do that, they keep the most
