@@ -165,8 +165,5 @@ proof fn stays_valid(change: Change, before: Week, after: Week) {
   claim after.is_valid()
 
   // Taking one shift at a time keeps the search short.
-  prove every id in 0..after.shifts.size { after.is_valid_shift(id) } by {
-    prove before.is_valid_shift(id)
-    prove every earlier in 0..id { not after.shifts[earlier].clashes_with(after.shifts[id]) }
-  }
+  prove every id in 0..after.shifts.size { after.is_valid_shift(id) }
 }

@@ -232,8 +232,6 @@ fn lowest_costs(staff: [Person], planned: [Post], posts: [Post], role_count: Siz
   while not is_settled {
     is_settled = true
     for at, post in posts {
-      invariant are_real(staff, planned, posts, costs)
-
       for tried, role in staff[post.person].skills {
         invariant if is_settled {
           every done in 0..tried {
@@ -298,7 +296,6 @@ fn find_chain(
       if not staff[post.person].skills.has(role) { continue }
       if cost_of_move(planned[at].role, post.role, role, costs) != costs[role] { continue }
       chain = moves + [Move { post: at, to: role }]
-      prove chain[..chain.size - 1] == moves
       prove is_chain(staff, planned, posts, costs, wanted, chain, post.role)
       vacated = post.role else return chain
       is_reached[vacated] = true

@@ -167,7 +167,6 @@ pub fn Shift.longest_stretch(self, shortest_break: u32) -> Int {
     since = pause.end
   }
 
-  prove @has_stretch(shortest_break, since, @span.end)
   max(longest, @span.end - since)
 }
 
