@@ -1,0 +1,50 @@
+// How long someone works without a break, however their time is divided into shifts and breaks.
+
+import /rota { Rota }
+import /src/changes { Change }
+import /src/rules { Breach }
+import /src/samples { able, ann, bo, cy, hours, week_of, works }
+import /src/span { Span }
+import /src/week { Person, RestRules, Shift }
+
+// Everyone may work doubles, but needs half an hour off after six hours.
+fn rota_of(take shifts: List<Shift>) -> Rota {
+  rest = RestRules { between_shifts: 0, longest_stretch: 6 * 60, shortest_break: 30 }
+  Rota(week_of(List.filled(3, Person { ..able([]), rest }), shifts))
+}
+
+fn needs_break(shift: Size) -> Breach { Breach { shift, reason: :needs_break } }
+
+fn offered(rota: Rota) -> List<Change> { rota.suggestions(0).map(offer => offer.change) }
+
+fn hand_to(to: Size) -> Change { Change { shift: 0, from: ann, to } }
+
+test "nobody is offered a shift that would have them work twelve hours without a break" {
+  var rota = rota_of([works(ann, 17, 23), each(works(bo, 11, 17), works(bo, 23, 29))])
+  expect offered(rota) == [hand_to(cy), Change { ..hand_to(bo), in_return: 1 }]
+  expect rota.apply(hand_to(bo)) fails :breach(Breach { shift: 0, reason: :needs_break })
+}
+
+test "a swap can't give the one who asked for it twelve hours without a break" {
+  var rota = rota_of([works(ann, 41, 47), works(bo, 17, 23), works(ann, 11, 17)])
+  swap = Change { ..hand_to(bo), in_return: 1 }
+  expect not offered(rota).has(swap)
+  expect rota.apply(swap) fails :breach(Breach { shift: 1, reason: :needs_break })
+}
+
+test "the time between two shifts is a break only if it's long enough" {
+  gap = each(0, 29, 30)
+  dinner = Shift { person: ann, span: Span { start: 17 * 60 + gap, end: 23 * 60 } }
+  breaches = rota_of([works(ann, 11, 17), dinner]).breaches()
+  expect breaches == if gap < 30 { [needs_break(0), needs_break(1)] } else { [] }
+}
+
+test "a stretch runs on from last week, and into the next" {
+  expect rota_of([works(ann, 0, 4), works(ann, -4, 0)]).breaches() == [needs_break(0)]
+  expect rota_of([works(ann, 164, 168), works(ann, 168, 172)]).breaches() == [needs_break(0)]
+}
+
+test "the best break in a double is in the middle of both shifts" {
+  best = rota_of([works(ann, 15, 23), works(ann, 11, 15)]).break_times(0, 30)[0]
+  expect (best.span.start, best.longest_stretch) == (16 * 60 + 45, 345)
+}
