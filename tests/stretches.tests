@@ -48,3 +48,32 @@ test "the best break in a double is in the middle of both shifts" {
   best = rota_of([works(ann, 15, 23), works(ann, 11, 15)]).break_times(0, 30)[0]
   expect (best.span.start, best.longest_stretch) == (16 * 60 + 45, 345)
 }
+
+const first_quarter = Span { start: 13 * 60, end: 13 * 60 + 15 }
+const second_quarter = Span { start: 13 * 60 + 15, end: 13 * 60 + 30 }
+
+test "two quarter hours off in a row are half an hour's break" {
+  rota = rota_of([works(ann, 9, 17, [second_quarter, first_quarter])])
+  expect rota.breaches() == []
+  expect offered(rota) == [hand_to(bo), hand_to(cy)]
+}
+
+test "a break that's too short can be made long enough" {
+  var rota = rota_of([works(ann, 9, 17, [first_quarter])])
+  expect rota.breaches() == [needs_break(0)]
+  best = rota.break_times(0, 15)[0]
+  expect (best.span.end, best.longest_stretch) == (first_quarter.start, 225)
+  rota.add_break(0, best.span)
+  expect rota.breaches() == []
+}
+
+test "two short breaks with a minute's work between them aren't a long one" {
+  later = Span { start: second_quarter.start + 1, end: second_quarter.end + 1 }
+  expect rota_of([works(ann, 9, 17, [first_quarter, later])]).breaches() == [needs_break(0)]
+}
+
+test "a break at the end of one shift runs on into the time before the next" {
+  lunch = Shift { person: ann, span: Span { start: 9 * 60, end: 795 }, breaks: [first_quarter] }
+  dinner = Shift { person: ann, span: Span { start: second_quarter.end, end: 19 * 60 } }
+  expect rota_of([lunch, dinner]).breaches() == []
+}
