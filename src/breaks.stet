@@ -3,6 +3,7 @@
 import ./compare { first_new_shortage, is_new_shortage, is_no_shorter }
 import ./shortages { Shortage }
 import ./span { Span, quarter_hour }
+import ./stretches { has_longest_stretch }
 import ./week { Shift, ShiftId, Week }
 
 pub data BreakTime {
@@ -83,10 +84,7 @@ spec fn is_wanted(week: Week, id: ShiftId, minutes: Int, pause: Span) -> Bool {
 spec fn has_true_stretch(week: Week, id: ShiftId, time: BreakTime) -> Bool {
   opaque
   any after: Week {
-    is_added(id, time.span, week, after)
-      and after.shifts.get(id) is some(shift)
-      and week.staff.get(shift.person) is some(person)
-      and shift.has_longest_stretch(person.rest.shortest_break, time.longest_stretch)
+    is_added(id, time.span, week, after) and has_longest_stretch(after, id, time.longest_stretch)
   }
 }
 

@@ -14,7 +14,7 @@ pub data Cover {
 }
 
 // The person is in one of their shifts, and in none of their breaks.
-spec fn is_at_work(shifts: [Shift], person: PersonId, minute: Int) -> Bool {
+pub spec fn is_at_work(shifts: [Shift], person: PersonId, minute: Int) -> Bool {
   (any shift in shifts {
     shift.person == person and shift.span.start <= minute < shift.span.end
   })

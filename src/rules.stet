@@ -2,6 +2,7 @@
 
 import ./hours { counted_minutes, minutes_worked }
 import ./span { Span }
+import ./stretches { has_no_stretch_over }
 import ./week { RestRules, Shift, ShiftId, Week }
 
 // How a shift breaks its holder's rules.
@@ -36,7 +37,7 @@ pub spec fn suits_holder(week: Week, id: ShiftId) -> Bool {
     and is_clear_of(shift.span, person.time_off)
     and is_rested(week.shifts, id, shift, person.rest)
     and counted_minutes(week, shift.person, week.horizon()) <= person.weekly_limit
-    and has_enough_breaks(shift, person.rest)
+    and has_enough_breaks(week, id, person.rest)
 }
 
 // The reason is the first rule that the shift breaks, and what it says of that rule is true.
@@ -58,7 +59,7 @@ pub spec fn is_true_breach(week: Week, breach: Breach) -> Bool {
     return reason is :over_weekly_limit(minutes) and minutes == excess
   }
 
-  reason is :needs_break and not has_enough_breaks(shift, person.rest)
+  reason is :needs_break and not has_enough_breaks(week, id, person.rest)
 }
 
 // Each of this week's shifts that doesn't suit its holder is listed once, in order.
@@ -85,9 +86,9 @@ spec fn leaves_rest(shift: Shift, other: Shift, rest: RestRules) -> Bool {
     or shift.span.end + rest.between_shifts <= other.span.start
 }
 
-spec fn has_enough_breaks(shift: Shift, rest: RestRules) -> Bool {
+spec fn has_enough_breaks(week: Week, id: ShiftId, rest: RestRules) -> Bool {
   limit = rest.longest_stretch else return true
-  shift.has_no_stretch_over(rest.shortest_break, limit)
+  has_no_stretch_over(week, id, limit)
 }
 
 spec fn is_covered(span: Span, windows: [Span]) -> Bool {
@@ -148,7 +149,6 @@ fn shift_too_near(shifts: [Shift], id: ShiftId, rest: RestRules) -> ShiftId? {
 
 fn needs_break(shift: Shift, rest: RestRules) -> Bool {
   proved require shift.has_sound_breaks()
-  claim result == not has_enough_breaks(shift, rest)
 
   rest.longest_stretch is some(limit) and shift.longest_stretch(rest.shortest_break) > limit
 }

@@ -93,14 +93,26 @@ pub fn is_this_week(week: Week, id: Int) -> Bool {
   id < week.shifts.size and 0 <= week.shifts[id].span.start < week.end
 }
 
+// Follows the holder through all of their shifts with a stopwatch, which a proper break resets.
 fn longest_stretch(week: Week, id: Int) -> Int {
   shift = week.shifts[id]
   least = week.staff[shift.person].rest.shortest_break
-  proper = shift.breaks.filter(pause => pause.end - pause.start >= least)
-  var longest = 0, run = 0
-  for minute in shift.span.start..shift.span.end {
-    run = if is_in(proper, minute) { 0 } else { run + 1 }
-    longest = max(longest, run)
+  own = week.shifts.filter(other => other.person == shift.person)
+  first = own.map(other => other.span.start).min() else panic("they have this shift")
+  last = own.map(other => other.span.end).max() else panic("they have this shift")
+  var longest = 0, began: Int? = none, minutes_off = 0
+  for minute in first..last {
+    if not own.any(other => is_working(other, minute)) {
+      minutes_off += 1
+      if minutes_off >= least { began = none }
+      continue
+    }
+
+    since = began else minute
+    (began, minutes_off) = (since, 0)
+    if since < shift.span.end and minute >= shift.span.start {
+      longest = max(longest, minute + 1 - since)
+    }
   }
 
   longest
