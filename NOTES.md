@@ -19,6 +19,7 @@ None.
 13. A change only moves shifts that the two people held.
 14. A suggestion's added cost is what it adds to the timesheets.
 15. Every safe break that starts on a quarter hour is offered, and each is as long as I asked for.
+16. Nobody is offered a shift that has them go too long without a break, even together with another of their shifts.
 
 ## Other rules that a user would notice
 - For hours, limits and pay, all of a Sunday night shift belongs to the week in which it starts.
@@ -34,7 +35,7 @@ None.
 - Rest applies between any two of a person's shifts, so a split day is entered as one shift with a long break.
 - A safe break is one that leaves no role shorter. It may still leave too long a stretch, which its `longest_stretch` shows, since a long shift can need two.
 - Break times are offered on quarter hours, though one can be added at any minute. A new break can't touch either end of its shift.
-- Breaks that meet are each judged by their own length.
+- A break that's too short to end a stretch counts toward that stretch's length, though it's still unpaid.
 - A shift that breaks several rules is reported for the first of availability, time off, rest, the weekly limit and breaks.
 - At the same cost, substitutes come first, in staff order, and then swaps, in shift order.
 - Each person's pay is rounded once for the week, to the nearest cent, with a half rounded up.

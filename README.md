@@ -112,6 +112,7 @@ These hold for every week and any number of staff, in any call that returns. The
 - **Shortages** are exactly the gaps in that coverage. Each is listed once, for the whole of the time that the same number are missing, in order of time and then of role.
 - **Timesheets** count each working minute of this week's shifts exactly once, overnight or not. Each minute is paid at the ordinary rate, or past the threshold at the overtime rate, and the total is rounded once, with a half going up.
 - **Breaches** are exactly this week's shifts that break their holders' availability, time off, rest, weekly limit or longest stretch without a break. Each gives the first of those that it breaks.
+- **A stretch goes by the minutes that someone works.** Only `shortest_break` minutes off in a row end it, so shifts that meet run together, and so do breaks. A shift is judged by each stretch that it's part of.
 - **A change is accepted if it's workable, and only then.** That means that it's between two people, who held the shifts that move, and those shifts are this week's. Each shift that moves keeps all five of its new holder's rules, and no role is left shorter at any minute.
 - **Suggestions** are exactly the workable changes for the shift, once each, cheapest first. At the same cost, substitutes come first in staff order, and then swaps in shift order. `added_cents` is what the change adds to the total of everyone's timesheets.
 - **A break is accepted if it's safe, and only then.** That means that it's inside one of this week's shifts without touching either end, overlaps none of that shift's breaks, and leaves no role shorter at any minute.

@@ -3,12 +3,13 @@
 import ./compare { first_new_shortage, is_new_shortage, is_no_shorter }
 import ./shortages { Shortage }
 import ./span { Span, quarter_hour }
-import ./stretches { has_longest_stretch }
+import ./stretches { has_longest_stretch, longest_stretch }
 import ./week { Shift, ShiftId, Week }
 
 pub data BreakTime {
   span: Span,
-  // The most minutes that the person would then work without a break that's long enough.
+  // The most minutes that the person would then go without a break that's long enough. That takes
+  // in any shift of theirs that runs on from this one, or into it.
   longest_stretch: Int,
 }
 
@@ -132,8 +133,7 @@ pub fn safe_breaks(week: Week, id: ShiftId, minutes: u32) -> List<BreakTime> fai
   claim succeeds == week.has_own_shift(id)
   claim if succeeds { lists_each_safe_break(week, id, minutes, result) }
 
-  Shift { person, span, .. } = shift_of(week, id)
-  shortest_break = week.staff[person].rest.shortest_break
+  span = shift_of(week, id).span
   var times = List<BreakTime>()
   for start in span.start.round_up(quarter_hour)..span.end - minutes by quarter_hour {
     invariant every time in times {
@@ -154,8 +154,7 @@ pub fn safe_breaks(week: Week, id: ShiftId, minutes: u32) -> List<BreakTime> fai
 
     pause = Span { start, end: start + minutes }
     after = with_break(week, id, pause) catch _ { continue }
-    longest_stretch = after.shifts[id].longest_stretch(shortest_break)
-    times.push(BreakTime { span: pause, longest_stretch })
+    times.push(BreakTime { span: pause, longest_stretch: longest_stretch(after, id) })
   }
 
   times.sort_by_int(time => time.longest_stretch)

@@ -2,7 +2,7 @@
 
 import ./hours { counted_minutes, minutes_worked }
 import ./span { Span }
-import ./stretches { has_no_stretch_over }
+import ./stretches { has_no_stretch_over, longest_stretch }
 import ./week { RestRules, Shift, ShiftId, Week }
 
 // How a shift breaks its holder's rules.
@@ -115,7 +115,7 @@ pub fn breach_of(week: Week, id: ShiftId) -> Breach? {
     :short_rest(other)
   } else if excess > 0 {
     :over_weekly_limit(excess)
-  } else if needs_break(shift, person.rest) {
+  } else if person.rest.longest_stretch is some(limit) and longest_stretch(week, id) > limit {
     :needs_break
   } else {
     return none
@@ -145,12 +145,6 @@ fn shift_too_near(shifts: [Shift], id: ShiftId, rest: RestRules) -> ShiftId? {
   }
 
   none
-}
-
-fn needs_break(shift: Shift, rest: RestRules) -> Bool {
-  proved require shift.has_sound_breaks()
-
-  rest.longest_stretch is some(limit) and shift.longest_stretch(rest.shortest_break) > limit
 }
 
 pub fn breaches_in(week: Week) -> List<Breach> {

@@ -2,8 +2,8 @@
 // so shifts that meet run together, and so do breaks.
 
 import ./coverage { is_at_work }
-import ./span { Minute }
-import ./week { PersonId, ShiftId, Week }
+import ./span { Minute, Span }
+import ./week { PersonId, Shift, ShiftId, Week }
 
 // The person works the first minute and the last, and is never off for `shortest_break` minutes in
 // a row between them. A break lasts at least a minute.
@@ -35,4 +35,148 @@ pub spec fn has_longest_stretch(week: Week, id: ShiftId, minutes: Int) -> Bool {
   minutes >= 0
     and has_no_stretch_over(week, id, minutes)
     and (minutes == 0 or not has_no_stretch_over(week, id, minutes - 1))
+}
+
+// Returns the parts of the shift that are outside its breaks.
+fn worked_parts(shift: Shift) -> List<Span> {
+  proved require shift.has_sound_breaks()
+  claim every minute: Minute { is_in_any(result, minute) == shift.is_worked_at(minute) }
+
+  in_order = shift.breaks.sorted_by(pause => pause.start)
+
+  var parts = List<Span>(), since = shift.span.start
+  for done, pause in in_order {
+    invariant shift.span.start <= since <= shift.span.end
+    invariant every i, each in in_order {
+      if i < done { each.end <= since } else { since <= each.start }
+    }
+
+    invariant every minute: Minute {
+      is_in_any(parts, minute) == (minute < since and shift.is_worked_at(minute))
+    }
+
+    if since < pause.start { parts.push(Span { start: since, end: pause.start }) }
+    since = pause.end
+  }
+
+  if since < shift.span.end { parts.push(Span { start: since, end: shift.span.end }) }
+  parts
+}
+
+spec fn is_in_any(spans: [Span], minute: Int) -> Bool {
+  any span in spans { span.start <= minute < span.end }
+}
+
+// Returns the times at which the person is at work, earliest first.
+fn work_of(week: Week, person: PersonId) -> List<Span> {
+  proved require week.is_valid()
+  claim every minute: Minute {
+    is_in_any(result, minute) == is_at_work(week.shifts, person, minute)
+  }
+
+  claim every i, later in result {
+    every j in 0..i { result[j].start <= later.start }
+  }
+
+  var work = List<Span>()
+  for done, shift in week.shifts {
+    invariant every minute: Minute {
+      is_in_any(work, minute)
+        == any each in week.shifts[..done] { each.person == person and each.is_worked_at(minute) }
+    }
+
+    if shift.person == person { work.append(worked_parts(shift)) }
+  }
+
+  work.sorted_by(span => span.start)
+}
+
+// The span is a stretch, and a proper break follows it.
+spec fn is_finished(week: Week, person: PersonId, shortest_break: Int, span: Span) -> Bool {
+  is_stretch(week, person, shortest_break, span.start, span.end)
+    and every minute in span.end..span.end + max(1, shortest_break) {
+      not is_at_work(week.shifts, person, minute)
+    }
+}
+
+// Joins the person's work into stretches, across each gap that's too short to be a break.
+fn stretches_of(week: Week, person: PersonId, shortest_break: u32) -> List<Span> {
+  proved require week.is_valid()
+  claim every stretch in result { is_finished(week, person, shortest_break, stretch) }
+  claim every minute: Minute {
+    if is_at_work(week.shifts, person, minute) { is_in_any(result, minute) }
+  }
+
+  work = work_of(week, person)
+  var stretches = List<Span>(), current = work.first() else return []
+  for done, next in work {
+    invariant every stretch in stretches { is_finished(week, person, shortest_break, stretch) }
+    invariant is_stretch(week, person, shortest_break, current.start, current.end)
+    invariant every i, each in work {
+      if i < done { each.end <= current.end } else { current.start <= each.start }
+    }
+
+    invariant every minute: Minute {
+      if is_in_any(work[..done], minute) { current.has(minute) or is_in_any(stretches, minute) }
+    }
+
+    if next.start - current.end >= max(1, shortest_break) {
+      stretches.push(current)
+      current = next
+    } else {
+      current = Span { start: current.start, end: max(current.end, next.end) }
+    }
+  }
+
+  stretches.push(current)
+  stretches
+}
+
+// Returns the longest of its holder's stretches that takes in any of the shift.
+pub fn longest_stretch(week: Week, id: ShiftId) -> Int {
+  require id < week.shifts.size
+  proved require week.is_valid()
+  claim has_longest_stretch(week, id, result)
+
+  Shift { person, span, .. } = week.shifts[id]
+  shortest_break = week.staff[person].rest.shortest_break
+  stretches = stretches_of(week, person, shortest_break)
+  var longest = 0
+  for done, stretch in stretches {
+    invariant longest == 0 or not has_no_stretch_over(week, id, longest - 1)
+    invariant every each in stretches[..done] {
+      not each.overlaps(span) or each.length() <= longest
+    }
+
+    if stretch.overlaps(span) { longest = max(longest, stretch.length()) }
+  }
+
+  // Any stretch at all is a part of one of those.
+  prove every from: Minute {
+    every to: Minute {
+      if is_stretch(week, person, shortest_break, from, to) {
+        any stretch in stretches { stretch.start <= from and to <= stretch.end }
+      }
+    }
+  } by {
+    if stretches.first_where(each => each.has(from)) is some(whole) {
+      ends_by_the_break(week, person, shortest_break, whole, from, to)
+    }
+  }
+
+  longest
+}
+
+// A stretch that starts inside a finished one can't run on through the break that follows it.
+proof fn ends_by_the_break(
+  week: Week,
+  person: PersonId,
+  shortest_break: Int,
+  whole: Span,
+  from: Int,
+  to: Int,
+) {
+  require is_finished(week, person, shortest_break, whole), whole.start <= from < whole.end
+  require is_stretch(week, person, shortest_break, from, to)
+  claim to <= whole.end
 }

@@ -20,9 +20,9 @@ pub data Wage { hourly_cents: u32, overtime: Overtime? = none }
 pub data RestRules {
   // The least time from the end of one shift to the start of the next.
   between_shifts: u32,
-  // The longest time that may be worked without a break.
+  // The longest time that may be worked without a break, even if it takes in several shifts.
   longest_stretch: u32? = none,
-  // A break that's shorter than this doesn't end a stretch.
+  // Less time off than this, in a shift or between two, doesn't end a stretch and is part of it.
   shortest_break: u32 = 0,
 }
 
@@ -116,58 +116,6 @@ pub fn Shift.next_change(self, minute: Int, limit: Int) -> Int {
   var next = @span.next_change(minute, limit)
   for pause in @breaks { next = pause.next_change(minute, next) }
   next
-}
-
-// The time from `from` to `to` is in the shift, and has no part of a break that's long enough.
-pub spec fn Shift.has_stretch(self, shortest_break: Int, from: Int, to: Int) -> Bool {
-  @span.start <= from <= to <= @span.end and every pause in @breaks {
-    pause.end - pause.start < shortest_break or pause.end <= from or to <= pause.start
-  }
-}
-
-pub spec fn Shift.has_no_stretch_over(self, shortest_break: Int, limit: Int) -> Bool {
-  every from: Minute {
-    every to: Minute {
-      if @has_stretch(shortest_break, from, to) { to - from <= limit }
-    }
-  }
-}
-
-pub spec fn Shift.has_longest_stretch(self, shortest_break: Int, minutes: Int) -> Bool {
-  @has_no_stretch_over(shortest_break, minutes)
-    and not @has_no_stretch_over(shortest_break, minutes - 1)
-}
-
-pub fn Shift.longest_stretch(self, shortest_break: u32) -> Int {
-  proved require @has_sound_breaks()
-  claim @has_longest_stretch(shortest_break, result)
-
-  in_order = @breaks.sorted_by(each => each.start)
-
-  var longest = 0, since = @span.start
-  for done, pause in in_order {
-    invariant @span.start <= since <= @span.end
-    invariant every i, each in in_order {
-      if i < done {
-        each.length() < shortest_break or each.end <= since
-      } else {
-        since <= each.start
-      }
-    }
-
-    invariant not @has_no_stretch_over(shortest_break, longest - 1)
-    invariant every from: Minute {
-      every to: Minute {
-        if from < since and @has_stretch(shortest_break, from, to) { to - from <= longest }
-      }
-    }
-
-    if pause.length() < shortest_break { continue }
-    longest = max(longest, pause.start - since)
-    since = pause.end
-  }
-
-  max(longest, @span.end - since)
 }
 
 pub fn Shift.has_sound_breaks(self) -> Bool {
