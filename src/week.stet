@@ -124,6 +124,15 @@ pub fn Shift.has_sound_breaks(self) -> Bool {
   }
 }
 
+// `is_valid` shares that test with the code, so this says what it means: no minute is in two
+// breaks, or in a break and outside the shift.
+pub proof fn sound_breaks_fit_their_shift(shift: Shift) {
+  claim shift.has_sound_breaks() == every minute: Minute {
+    shift.breaks.count(pause => pause.start <= minute < pause.end)
+      <= Int(shift.span.start <= minute < shift.span.end)
+  }
+}
+
 pub fn Shift.clashes_with(self, other: Shift) -> Bool {
   @person == other.person and @span.overlaps(other.span)
 }
