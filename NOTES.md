@@ -39,4 +39,5 @@ None.
 - A shift that breaks several rules is reported for the first of availability, time off, rest, the weekly limit and breaks.
 - At the same cost, substitutes come first, in staff order, and then swaps, in shift order.
 - Each person's pay is rounded once for the week, to the nearest cent, with a half rounded up.
+- A refusal for a new shortage shows one piece of it, of a quarter hour at most, with all who would then be missing.
 - Shortages are reported for all of the table of needs, including any part that runs into next week.

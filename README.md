@@ -118,14 +118,13 @@ These hold for every week and any number of staff, in any call that returns. The
 - **A break is accepted if it's safe, and only then.** That means that it's inside one of this week's shifts without touching either end, overlaps none of that shift's breaks, and leaves no role shorter at any minute.
 - **Break times** are exactly the safe breaks of the length that you asked for that start on a quarter hour. Each has its true `longest_stretch`, and they're in order of that and then of time.
 - **A change or a break alters nothing else.** One that's refused alters nothing, and the reason given is true. `suggestions` and `break_times` only refuse a shift that isn't this week's.
-- **`Rota::new` accepts exactly the weeks that make sense,** and no change or break spoils that. Ids name something, the table of needs has every role and reaches the end of this week's shifts, breaks are inside their shifts and don't overlap, and nobody is double booked.
+- **`Rota::new` accepts exactly the weeks that make sense,** and no change or break spoils that. Ids name something, the table of needs has every role and reaches the end of this week's shifts, breaks are inside their shifts and don't overlap, and nobody is double booked. When it refuses a week, the problem that it names is a real one.
 
 The proofs stop at the week that you pass in. They know nothing of a neighboring week's shift that you leave out, or of needs past the end of the table.
 
 ## What's only tested
 
 - **That each call returns,** without a panic or an endless loop. The calls are compared with a slow model on small random weeks, and run from Rust with 100 staff. Coverage is also checked by another method on crews of up to 300. The times given above are only measured.
-- Which problem `Rota::new` names when it refuses a week.
 - That `coverage` gives a quarter hour as one piece if no shift or break starts or ends inside it.
 - The Rust caller, and passing values to and from it.
 

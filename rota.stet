@@ -20,6 +20,7 @@ pub type Rota { week: Week }
 // Accepts any week that makes sense, even one that's short of people or breaks someone's rules.
 export fn Rota.new(take week: Week) -> Rota fails Problem {
   claim succeeds == week.is_valid()
+  claim if fails problem { problem.is_true_of(week) }
   claim if succeeds { result.week == week }
 
   week.validate()

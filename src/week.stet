@@ -154,8 +154,26 @@ pub spec fn Week.is_valid_shift(self, id: Int) -> Bool {
     and every earlier in 0..id { not @shifts[earlier].clashes_with(shift) }
 }
 
+pub spec fn Problem.is_true_of(self, week: Week) -> Bool {
+  match self {
+    :wrong_row_size(quarter) =>
+      week.needed.get(quarter) is some(row) and row.size != week.role_count
+    :unknown_skill(id) => week.staff.get(id) is some(person)
+      and any skill in person.skills { skill >= week.role_count }
+    :unknown_person(id) => week.shifts.get(id) is some(shift) and shift.person >= week.staff.size
+    :unknown_role(id) => week.shifts.get(id)?.role is some(role) and role >= week.role_count
+    :needs_end_early(id) =>
+      week.has_own_shift(id) and week.shifts[id].span.end > week.needed.size * 15
+    :misplaced_break(id) => week.shifts.get(id) is some(shift) and not shift.has_sound_breaks()
+    :double_booked(first, second) => first < second < week.shifts.size
+      and week.shifts[first].person == week.shifts[second].person
+      and week.shifts[first].span.overlaps(week.shifts[second].span)
+  }
+}
+
 pub fn Week.validate(self) fails Problem {
   claim succeeds == @is_valid()
+  claim if fails problem { problem.is_true_of(self) }
 
   for quarter, row in @needed {
     if row.size != @role_count { fail :wrong_row_size(quarter) }
@@ -171,6 +189,7 @@ pub fn Week.validate(self) fails Problem {
 fn Week.validate_shift(self, id: ShiftId) fails Problem {
   require id < @shifts.size
   claim succeeds == @is_valid_shift(id)
+  claim if fails problem { problem.is_true_of(self) }
 
   shift = @shifts[id]
   if shift.person >= @staff.size { fail :unknown_person(id) }
