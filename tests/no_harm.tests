@@ -1,0 +1,32 @@
+// Only the shifts that move are judged, and the model does the same. This looks at the whole week
+// afterward, as a manager would.
+
+import random
+import /rota { Rota }
+import /src/week { ShiftId }
+import ./model
+import ./random_week { random_week }
+
+fn in_breach(rota: Rota) -> Set<ShiftId> { Set.of(rota.breaches().map(breach => breach.shift)) }
+
+test "no offer puts any shift in breach, as changes and breaks follow one another" (seed: u64) {
+  var rng = random.new(seed), week = random_week(seed)
+
+  // Doubles are allowed, so that one shift often runs on into another.
+  for edit person in week.staff {
+    person.rest.between_shifts = 0
+    person.rest.longest_stretch = u32(60 + rng.below(90))
+  }
+
+  var rota = Rota(week)
+  for id in 0..week.shifts.size {
+    if not model.is_this_week(week, id) { continue }
+    before_change = in_breach(rota)
+    if rng.choice(rota.suggestions(id)) is some(offer) { rota.apply(offer.change) }
+    before_break = in_breach(rota)
+    expect before_change.has_all(before_break)
+
+    if rng.choice(rota.break_times(id, 15)) is some(time) { rota.add_break(id, time.span) }
+    expect before_break.has_all(in_breach(rota))
+  }
+}
