@@ -1,7 +1,11 @@
 # Notes
 
 ## Open questions
-None.
+- **How should a split day be entered for someone who isn't free in between?** If they can work 11:00 to 14:00 and 18:00 to 22:00, one shift with a long break is reported as outside their availability, and two shifts as too little rest. They aren't offered such a day either. Availability could be asked only of the minutes that are worked.
+- **Should a substitute have to have the shift's planned skill?** Today they needn't, so long as no role ends up shorter. For a shift that's spare, someone with no skills at all is offered, and comes first if they're cheapest.
+- **Which of a long shift's second breaks should come first?** With a break in the middle of 09:00 to 21:00, every second break leaves the same longest stretch, so 09:15 comes first. Ties could go by the next longest stretch instead.
+- **Should the table of needs have to cover the whole week?** It only has to reach the end of the week's last shift, so one that stops on Monday is accepted if the shifts do too, and shows no shortage after that.
+- **Does one rota ever have several hundred staff?** The suggestions would then need to be made faster. README.md has the times.
 
 ## Rules that must always hold
 1. Nobody counts toward two roles at the same moment, or toward a role that they can't do.

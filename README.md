@@ -72,7 +72,7 @@ fn main() -> Result<(), Box<dyn std::error::Error>> {
 | `shortages()` | Each unbroken time for which a role is short |
 | `timesheets()` | Each person's minutes and pay |
 | `breaches()` | The shifts that break their holders' rules |
-| `break_times(shift, minutes)` | The safe breaks, starting with those that split the work most evenly |
+| `break_times(shift, minutes)` | The safe breaks, starting with those that leave the shortest stretch without a break |
 | `suggestions(shift)` | The workable substitutes and swaps, by added cost |
 | `add_break(shift, &span)`, `apply(&change)` | Tests the break or the change again, and makes it or says why not |
 | `to_week()` | The week as it stands. For any other change, edit that and make a new rota |
@@ -83,7 +83,7 @@ fn main() -> Result<(), Box<dyn std::error::Error>> {
 - **Give each shift its planned role** if it has one. It helps decide which role is reported short, and so who can stand in (see below).
 - **The table of needs has to reach the end of Sunday night's shifts,** which is why the example has eight days.
 
-With 100 staff, 10 roles and 500 shifts, coverage takes about 25 ms, and a shift's suggestions about 0.1 s. Keep one rota for each restaurant, since with 1,000 staff the suggestions take about half a minute.
+With 100 staff, 10 roles and 500 shifts, coverage takes about 25 ms, and a shift's suggestions about 0.1 s. Keep one rota for each restaurant, since the suggestions slow down steeply. They take from 2 to 12 s with 400 staff, and from 20 s to two and a half minutes with 1,000, depending on the shift.
 
 ## Who fills which role
 
@@ -125,6 +125,7 @@ The proofs stop at the week that you pass in. They know nothing of a neighboring
 ## What's only tested
 
 - **That each call returns,** without a panic or an endless loop. The calls are compared with a slow model on small random weeks, and run from Rust with 100 staff. Coverage is also checked by another method on crews of up to 300. The times given above are only measured.
+- That a change or a break never puts a shift that didn't move in breach.
 - That `coverage` gives a quarter hour as one piece if no shift or break starts or ends inside it.
 - The Rust caller, and passing values to and from it.
 
