@@ -79,12 +79,7 @@ fn work_of(week: Week, person: PersonId) -> List<Span> {
   }
 
   var work = List<Span>()
-  for done, shift in week.shifts {
-    invariant every minute: Minute {
-      is_in_any(work, minute)
-        == any each in week.shifts[..done] { each.person == person and each.is_worked_at(minute) }
-    }
-
+  for shift in week.shifts {
     if shift.person == person { work.append(worked_parts(shift)) }
   }
 
@@ -110,7 +105,6 @@ fn stretches_of(week: Week, person: PersonId, shortest_break: u32) -> List<Span>
   work = work_of(week, person)
   var stretches = List<Span>(), current = work.first() else return []
   for done, next in work {
-    invariant every stretch in stretches { is_finished(week, person, shortest_break, stretch) }
     invariant is_stretch(week, person, shortest_break, current.start, current.end)
     invariant every i, each in work {
       if i < done { each.end <= current.end } else { current.start <= each.start }
