@@ -1,0 +1,99 @@
+// A split day is one shift with a long break, during which its holder needn't be free.
+
+import /rota { Rota }
+import /src/changes { Change }
+import /src/rules { Breach }
+import /src/samples { able, ann, bo, cook, hours, week_of, works }
+import /src/span { Span }
+import /src/suggestions { Suggestion }
+import /src/week { Person, RestRules, RoleId, Shift, Week }
+
+const lunch = hours(11, 14)
+const afternoon = hours(14, 18)
+const dinner = hours(18, 22)
+const wednesday = hours(48 + 11, 48 + 18)
+
+const substitute = Change { shift: 0, from: ann, to: bo }
+const trade = Change { ..substitute, in_return: 1 }
+
+fn earning(hourly_cents: u32) -> Person {
+  Person { ..able([cook], hourly_cents), rest: RestRules { between_shifts: 11 * 60 } }
+}
+
+// Ann works lunch and dinner, and Bo may have shifts too. One cook is needed whenever either works.
+fn split_day(bo_works: [Span] = []) -> Week {
+  var shifts: List<Shift> = [works(ann, 11, 22, [afternoon], role: cook)]
+  var needs: List<(RoleId, Span)> = [(cook, lunch), (cook, dinner)]
+  for span in bo_works {
+    shifts.push(Shift { person: bo, span, role: cook })
+    needs.push((cook, span))
+  }
+
+  week_of([earning(1500), earning(1600)], shifts, needs, role_count: 1)
+}
+
+test "someone has to be available for each minute of lunch and dinner, and not in between" {
+  var week = split_day()
+  week.staff[ann].available = [lunch, dinner]
+  expect Rota(week).breaches() == []
+
+  week.staff[ann].available = [Span { ..lunch, end: lunch.end - 1 }, dinner]
+  expect Rota(week).breaches() == [Breach { shift: 0, reason: :unavailable }]
+}
+
+test "time off is no breach if all of it is in a break" {
+  var week = split_day()
+  week.staff[ann].time_off = [afternoon]
+  expect Rota(week).breaches() == []
+
+  week.staff[ann].time_off = [Span { ..afternoon, end: afternoon.end + 1 }]
+  expect Rota(week).breaches() == [Breach { shift: 0, reason: :time_off }]
+}
+
+test "a split day is offered to someone who isn't free in between" {
+  var week = split_day(bo_works: [wednesday])
+  week.staff[bo].available = [lunch, dinner, wednesday]
+  var rota = Rota(week)
+  expect rota.suggestions(0) == [
+    Suggestion { change: trade, added_cents: 0 },
+    Suggestion { change: substitute, added_cents: 700 },
+  ]
+
+  rota.apply(each(trade, substitute))
+  expect rota.breaches() == []
+}
+
+test "a refusal doesn't blame someone for being away during the break" {
+  var week = split_day()
+  week.staff[bo].available = [lunch, dinner]
+  week.staff[bo].time_off = [afternoon]
+  week.staff[bo].weekly_limit = 6 * 60
+  var rota = Rota(week)
+  expect rota.apply(substitute) fails :breach(Breach { shift: 0, reason: :over_weekly_limit(60) })
+}
+
+test "breaks can make room for time off, even if they're too short to end a stretch" {
+  var week = week_of([earning(1500)], [works(ann, 9, 17)])
+  week.staff[ann].rest.shortest_break = 30
+  week.staff[ann].time_off = [Span { start: 720, end: 722 }]
+  var rota = Rota(week)
+  rota.add_break(0, Span { start: 721, end: 722 })
+  expect rota.breaches() == [Breach { shift: 0, reason: :time_off }]
+  rota.add_break(0, Span { start: 720, end: 721 })
+  expect rota.breaches() == []
+}
+
+test "a shift inside a split day's break is still a double booking" {
+  var week = split_day(bo_works: [hours(15, 17)])
+  week.staff[bo].rest.between_shifts = 0
+  var rota = Rota(week)
+  expect rota.suggestions(0) == [Suggestion { change: trade, added_cents: 500 }]
+  expect rota.apply(substitute) fails :double_booked(0, 1)
+}
+
+test "rest runs from the end of a shift, even one that ends in a break" {
+  var week = split_day(bo_works: [hours(24 + 8, 24 + 12)])
+  week.shifts[0].breaks.push(hours(21, 22))
+  var rota = Rota(week)
+  expect rota.apply(substitute) fails :breach(Breach { shift: 0, reason: :short_rest(1) })
+}
