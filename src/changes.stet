@@ -1,8 +1,10 @@
 // Hands a shift to someone else, if that works for both people and for the restaurant.
 
 import ./compare { first_new_shortage, is_new_shortage, is_no_shorter }
+import ./coverage { is_at_work }
 import ./shortages { Shortage }
-import ./rules { Breach, breach_of, is_true_breach, suits_holder }
+import ./rules { Breach, breach_of, is_free, is_true_breach, suits_holder }
+import ./span { Minute }
 import ./week { PersonId, Shift, ShiftId, Week }
 
 // A substitution or a swap. It names both people, so that it's refused if a shift has since moved.
@@ -61,6 +63,18 @@ pub spec fn is_safely_made(change: Change, before: Week, after: Week) -> Bool {
     and suits_holder(after, change.shift)
     and (if change.in_return is some(other) { suits_holder(after, other) } else { true })
     and is_no_shorter(before, after)
+}
+
+// No change gives anyone a minute of work for which they aren't free.
+pub proof fn new_work_is_in_free_time(change: Change, before: Week, after: Week) {
+  require before.is_valid(), is_safely_made(change, before, after)
+  claim every id, person in before.staff {
+    every minute: Minute {
+      if is_at_work(after.shifts, id, minute) and not is_at_work(before.shifts, id, minute) {
+        is_free(person, minute)
+      }
+    }
+  }
 }
 
 spec fn holds_this_week(week: Week, person: PersonId, id: ShiftId) -> Bool {

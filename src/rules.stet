@@ -1,9 +1,10 @@
 // Whether a shift suits the person who has it.
 
+import ./coverage { is_at_work }
 import ./hours { counted_minutes, minutes_worked }
-import ./span { Span }
+import ./span { Minute, Span, is_in_any }
 import ./stretches { has_no_stretch_over, longest_stretch }
-import ./week { RestRules, Shift, ShiftId, Week }
+import ./week { Person, RestRules, Shift, ShiftId, Week }
 
 // How a shift breaks its holder's rules.
 pub type Reason =
@@ -28,13 +29,13 @@ Breach is Shown {
   }
 }
 
-// The shift's holder is free for every minute of it, is rested before and after it, is within their
-// weekly limit, and doesn't go too long without a break.
+// The shift's holder is free for every minute of it that they work, is rested before and after it,
+// is within their weekly limit, and doesn't go too long without a break.
 pub spec fn suits_holder(week: Week, id: ShiftId) -> Bool {
   shift = week.shifts.get(id) else return false
   person = week.staff.get(shift.person) else return false
-  is_covered(shift.span, person.available)
-    and is_clear_of(shift.span, person.time_off)
+  is_available_for(shift, person.available)
+    and is_clear_of(shift, person.time_off)
     and is_rested(week.shifts, id, shift, person.rest)
     and counted_minutes(week, shift.person, week.horizon()) <= person.weekly_limit
     and has_enough_breaks(week, id, person.rest)
@@ -46,8 +47,8 @@ pub spec fn is_true_breach(week: Week, breach: Breach) -> Bool {
   shift = week.shifts.get(id) else return false
   person = week.staff.get(shift.person) else return false
   excess = counted_minutes(week, shift.person, week.horizon()) - person.weekly_limit
-  if not is_covered(shift.span, person.available) { return reason is :unavailable }
-  if not is_clear_of(shift.span, person.time_off) { return reason is :time_off }
+  if not is_available_for(shift, person.available) { return reason is :unavailable }
+  if not is_clear_of(shift, person.time_off) { return reason is :time_off }
   if not is_rested(week.shifts, id, shift, person.rest) {
     return reason is :short_rest(other_id)
       and other_id != id
@@ -72,8 +73,33 @@ pub spec fn lists_each_breach(week: Week, breaches: [Breach]) -> Bool {
     }
 }
 
-spec fn is_clear_of(span: Span, time_off: [Span]) -> Bool {
-  every off in time_off { off.end <= span.start or span.end <= off.start }
+// The person is available at that minute, and hasn't booked it off.
+pub spec fn is_free(person: Person, minute: Int) -> Bool {
+  is_in_any(person.available, minute) and not is_in_any(person.time_off, minute)
+}
+
+// Nobody is blamed for being away during a break. If a breach or a refusal says that someone isn't
+// free, there's a minute at which they're at work and aren't.
+pub proof fn only_work_needs_free_time(week: Week, breach: Breach) {
+  require week.is_valid(), is_true_breach(week, breach)
+  require breach.reason is :unavailable | :time_off
+
+  spec shift = week.shifts[breach.shift]
+  claim any minute in shift.span.start..shift.span.end {
+    is_at_work(week.shifts, shift.person, minute) and not is_free(week.staff[shift.person], minute)
+  }
+}
+
+spec fn is_available_for(shift: Shift, available: [Span]) -> Bool {
+  every minute: Minute {
+    if shift.is_worked_at(minute) { is_in_any(available, minute) }
+  }
+}
+
+spec fn is_clear_of(shift: Shift, time_off: [Span]) -> Bool {
+  every minute: Minute {
+    if shift.is_worked_at(minute) { not is_in_any(time_off, minute) }
+  }
 }
 
 spec fn is_rested(shifts: [Shift], id: ShiftId, shift: Shift, rest: RestRules) -> Bool {

@@ -34,6 +34,10 @@ pub fn Span.length(self) -> Int { @end - @start }
 
 pub fn Span.has(self, minute: Int) -> Bool { @start <= minute < @end }
 
+pub spec fn is_in_any(spans: [Span], minute: Int) -> Bool {
+  any span in spans { span.start <= minute < span.end }
+}
+
 pub fn Span.contains(self, inner: Span) -> Bool {
   claim result == every minute in inner.start..inner.end { @start <= minute < @end }
 

@@ -2,7 +2,7 @@
 // so shifts that meet run together, and so do breaks.
 
 import ./coverage { is_at_work }
-import ./span { Minute, Span }
+import ./span { Minute, Span, is_in_any }
 import ./week { PersonId, Shift, ShiftId, Week }
 
 // The person works the first minute and the last, and is never off for `shortest_break` minutes in
@@ -61,10 +61,6 @@ fn worked_parts(shift: Shift) -> List<Span> {
 
   if since < shift.span.end { parts.push(Span { start: since, end: shift.span.end }) }
   parts
-}
-
-spec fn is_in_any(spans: [Span], minute: Int) -> Bool {
-  any span in spans { span.start <= minute < span.end }
 }
 
 // Returns the times at which the person is at work, earliest first.

@@ -147,6 +147,7 @@ pub fn suits_holder(week: Week, id: Int) -> Bool {
   shift = week.shifts[id]
   person = week.staff[shift.person]
   for minute in shift.span.start..shift.span.end {
+    if not is_working(shift, minute) { continue }
     if not is_in(person.available, minute) or is_in(person.time_off, minute) { return false }
   }
 
