@@ -1,7 +1,6 @@
 # Notes
 
 ## Open questions
-- **How should a split day be entered for someone who isn't free in between?** If they can work 11:00 to 14:00 and 18:00 to 22:00, one shift with a long break is reported as outside their availability, and two shifts as too little rest. They aren't offered such a day either. Availability could be asked only of the minutes that are worked.
 - **Should a substitute have to have the shift's planned skill?** Today they needn't, so long as no role ends up shorter. For a shift that's spare, someone with no skills at all is offered, and comes first if they're cheapest.
 - **Which of a long shift's second breaks should come first?** With a break in the middle of 09:00 to 21:00, every second break leaves the same longest stretch, so 09:15 comes first. Ties could go by the next longest stretch instead.
 - **Should the table of needs have to cover the whole week?** It only has to reach the end of the week's last shift, so one that stops on Monday is accepted if the shifts do too, and shows no shortage after that.
@@ -10,7 +9,7 @@
 ## Rules that must always hold
 1. Nobody counts toward two roles at the same moment, or toward a role that they can't do.
 2. Nobody counts toward any role while they're on a break or off shift.
-3. A suggested swap or substitute never gives anyone a shift that they aren't available for, that cuts into their rest, or that takes them over their weekly limit.
+3. A suggested swap or substitute never gives anyone a minute of work for which they aren't free, or a shift that cuts into their rest or takes them over their weekly limit.
 4. A suggested swap, substitute or break never leaves any role shorter than it was, at any moment.
 5. Every minute of an overnight shift is counted exactly once.
 6. I'm never told that we're short when the people on duty could cover it by changing roles.
@@ -24,6 +23,7 @@
 14. A suggestion's added cost is what it adds to the timesheets.
 15. Every safe break that starts on a quarter hour is offered, and each is as long as I asked for.
 16. Nobody is offered a shift that has them go too long without a break, even together with another of their shifts.
+17. Nobody is refused or shown in breach just for not being free during a break.
 
 ## Other rules that a user would notice
 - For hours, limits and pay, all of a Sunday night shift belongs to the week in which it starts.
@@ -35,8 +35,8 @@
 - A swap may offer someone a shift that overlaps the one they give up. Time off is what keeps a night free.
 - Only the shifts that move are judged, so a breach on another of someone's shifts doesn't block a change.
 - A shift that goes too long without a break for someone isn't offered to them until it has its break.
-- A person has to be available for all of a shift, including its breaks. Someone who lists no availability has none.
-- Rest applies between any two of a person's shifts, so a split day is entered as one shift with a long break.
+- Availability and time off go by the minutes that are worked, so a person needn't be free during a break of any length. Someone who lists no availability has none.
+- Rest and double booking go by the whole of each of a person's shifts, from its start to its end, so a split day is entered as one shift with a long break.
 - A safe break is one that leaves no role shorter. It may still leave too long a stretch, which its `longest_stretch` shows, since a long shift can need two.
 - Break times are offered on quarter hours, though one can be added at any minute. A new break can't touch either end of its shift.
 - A break that's too short to end a stretch counts toward that stretch's length, though it's still unpaid.

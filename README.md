@@ -80,6 +80,7 @@ fn main() -> Result<(), Box<dyn std::error::Error>> {
 - **Ids are positions** in your own lists of roles, staff and shifts.
 - **Times are minutes since the week began,** up to 366 days either way. `clock_span` works them out from the clock. In a week when the clocks change, pass the minutes that really elapse instead, and set `Week::end`.
 - **Pass the nearest shifts of the weeks before and after,** or rest can't be checked against them.
+- **Enter a split day as one shift with a long break.** Availability and time off go by the minutes that are worked, so the person needn't be free in between. Rest and double booking go by the whole shift, from its start to its end. So two shifts would need a full rest between them, and nobody can work another shift during a break.
 - **Give each shift its planned role** if it has one. It helps decide which role is reported short, and so who can stand in (see below).
 - **The table of needs has to reach the end of Sunday night's shifts,** which is why the example has eight days.
 
@@ -112,6 +113,7 @@ These hold for every week and any number of staff, in any call that returns. The
 - **Shortages** are exactly the gaps in that coverage. Each is listed once, for the whole of the time that the same number are missing, in order of time and then of role.
 - **Timesheets** count each working minute of this week's shifts exactly once, overnight or not. Each minute is paid at the ordinary rate, or past the threshold at the overtime rate, and the total is rounded once, with a half going up.
 - **Breaches** are exactly this week's shifts that break their holders' availability, time off, rest, weekly limit or longest stretch without a break. Each gives the first of those that it breaks.
+- **Availability and time off go by the minutes that someone works.** No change gives anyone a minute of work for which they aren't free. If a breach or a refusal says that they aren't free, that's so at a minute when they'd be working, and not just during a break.
 - **A stretch goes by the minutes that someone works.** Only `shortest_break` minutes off in a row end it, so shifts that meet run together, and so do breaks. A shift is judged by each stretch that it's part of.
 - **A change is accepted if it's workable, and only then.** That means that it's between two people, who held the shifts that move, and those shifts are this week's. Each shift that moves keeps all five of its new holder's rules, and no role is left shorter at any minute.
 - **Suggestions** are exactly the workable changes for the shift, once each, cheapest first. At the same cost, substitutes come first in staff order, and then swaps in shift order. `added_cents` is what the change adds to the total of everyone's timesheets.

@@ -117,12 +117,6 @@ spec fn has_enough_breaks(week: Week, id: ShiftId, rest: RestRules) -> Bool {
   has_no_stretch_over(week, id, limit)
 }
 
-spec fn is_covered(span: Span, windows: [Span]) -> Bool {
-  every minute in span.start..span.end {
-    any window in windows { window.has(minute) }
-  }
-}
-
 // Returns the first of its holder's rules that the shift breaks.
 pub fn breach_of(week: Week, id: ShiftId) -> Breach? {
   require id < week.shifts.size
@@ -133,9 +127,10 @@ pub fn breach_of(week: Week, id: ShiftId) -> Breach? {
   shift = week.shifts[id]
   person = week.staff[shift.person]
   excess = minutes_worked(week, shift.person) - person.weekly_limit
-  reason: Reason = if not is_within(shift.span, person.available) {
+  work = shift.worked_parts()
+  reason: Reason = if not work.all(span => is_within(span, person.available)) {
     :unavailable
-  } else if person.time_off.any(off => off.overlaps(shift.span)) {
+  } else if person.time_off.any(off => work.any(span => span.overlaps(off))) {
     :time_off
   } else if shift_too_near(week.shifts, id, person.rest) is some(other) {
     :short_rest(other)
@@ -152,7 +147,7 @@ pub fn breach_of(week: Week, id: ShiftId) -> Breach? {
 
 // Windows may meet or overlap, so an evening and the next morning together allow a night shift.
 fn is_within(span: Span, windows: [Span]) -> Bool {
-  claim result == is_covered(span, windows)
+  claim result == every minute in span.start..span.end { is_in_any(windows, minute) }
 
   var reached = span.start
   while reached < span.end {

@@ -37,32 +37,6 @@ pub spec fn has_longest_stretch(week: Week, id: ShiftId, minutes: Int) -> Bool {
     and (minutes == 0 or not has_no_stretch_over(week, id, minutes - 1))
 }
 
-// Returns the parts of the shift that are outside its breaks.
-fn worked_parts(shift: Shift) -> List<Span> {
-  proved require shift.has_sound_breaks()
-  claim every minute: Minute { is_in_any(result, minute) == shift.is_worked_at(minute) }
-
-  in_order = shift.breaks.sorted_by(pause => pause.start)
-
-  var parts = List<Span>(), since = shift.span.start
-  for done, pause in in_order {
-    invariant shift.span.start <= since <= shift.span.end
-    invariant every i, each in in_order {
-      if i < done { each.end <= since } else { since <= each.start }
-    }
-
-    invariant every minute: Minute {
-      is_in_any(parts, minute) == (minute < since and shift.is_worked_at(minute))
-    }
-
-    if since < pause.start { parts.push(Span { start: since, end: pause.start }) }
-    since = pause.end
-  }
-
-  if since < shift.span.end { parts.push(Span { start: since, end: shift.span.end }) }
-  parts
-}
-
 // Returns the times at which the person is at work, earliest first.
 fn work_of(week: Week, person: PersonId) -> List<Span> {
   proved require week.is_valid()
@@ -76,7 +50,7 @@ fn work_of(week: Week, person: PersonId) -> List<Span> {
 
   var work = List<Span>()
   for shift in week.shifts {
-    if shift.person == person { work.append(worked_parts(shift)) }
+    if shift.person == person { work.append(shift.worked_parts()) }
   }
 
   work.sorted_by(span => span.start)

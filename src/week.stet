@@ -1,6 +1,6 @@
 // What the caller says about a week, and the test that it makes sense.
 
-import ./span { Minute, Span, day_minutes, quarter_hour, year_minutes }
+import ./span { Minute, Span, day_minutes, is_in_any, quarter_hour, year_minutes }
 
 // A column of `Week.needed`. Where the plan doesn't settle someone's role, the earlier gets them.
 pub type RoleId = Size
@@ -101,6 +101,32 @@ pub fn Week.horizon(self) -> Int { @needed.size * quarter_hour }
 
 pub fn Shift.is_worked_at(self, minute: Int) -> Bool {
   @span.has(minute) and not @breaks.any(pause => pause.has(minute))
+}
+
+// Returns the parts of the shift that are outside its breaks.
+pub fn Shift.worked_parts(self) -> List<Span> {
+  proved require @has_sound_breaks()
+  claim every minute: Minute { is_in_any(result, minute) == @is_worked_at(minute) }
+
+  in_order = @breaks.sorted_by(pause => pause.start)
+
+  var parts = List<Span>(), since = @span.start
+  for done, pause in in_order {
+    invariant @span.start <= since <= @span.end
+    invariant every i, each in in_order {
+      if i < done { each.end <= since } else { since <= each.start }
+    }
+
+    invariant every minute: Minute {
+      is_in_any(parts, minute) == (minute < since and @is_worked_at(minute))
+    }
+
+    if since < pause.start { parts.push(Span { start: since, end: pause.start }) }
+    since = pause.end
+  }
+
+  if since < @span.end { parts.push(Span { start: since, end: @span.end }) }
+  parts
 }
 
 // Its holder neither starts nor stops work strictly between the two minutes.
