@@ -3,7 +3,7 @@
 import ./compare { first_new_shortage, is_new_shortage, is_no_shorter }
 import ./shortages { Shortage }
 import ./span { Span, quarter_hour }
-import ./stretches { has_longest_stretch, longest_stretch }
+import ./stretches { has_longest_stretch, has_stretch_lengths, longest_stretch }
 import ./week { Shift, ShiftId, Week }
 
 pub data BreakTime {
@@ -59,8 +59,8 @@ pub spec fn is_safe_break(week: Week, id: ShiftId, pause: Span) -> Bool {
     }
 }
 
-// The times are exactly the safe breaks of this length that start on a quarter hour. They go by the
-// longest stretch that they leave, and then by time.
+// The times are exactly the safe breaks of this length that start on a quarter hour, once each.
+// They go by the longest stretch that they leave, then by the other stretches, and then by time.
 pub spec fn lists_each_safe_break(
   week: Week,
   id: ShiftId,
@@ -75,7 +75,13 @@ pub spec fn lists_each_safe_break(
         any time in times { time.span == pause }
       }
     })
-    and every i in 1..times.size { is_better(times[i - 1], times[i]) }
+    and every i, later in times {
+      every j in 0..i {
+        times[j].span != later.span
+          and times[j].longest_stretch <= later.longest_stretch
+          and is_better(week, id, times[j].span, later.span)
+      }
+    }
 }
 
 spec fn is_wanted(week: Week, id: ShiftId, minutes: Int, pause: Span) -> Bool {
@@ -89,9 +95,31 @@ spec fn has_true_stretch(week: Week, id: ShiftId, time: BreakTime) -> Bool {
   }
 }
 
-spec fn is_better(a: BreakTime, b: BreakTime) -> Bool {
-  a.longest_stretch < b.longest_stretch
-    or (a.longest_stretch == b.longest_stretch and a.span.start < b.span.start)
+// The break `a` splits the work better than `b` does, or just as well and earlier.
+spec fn is_better(week: Week, id: ShiftId, a: Span, b: Span) -> Bool {
+  opaque
+  any with_a: List<Int> {
+    any with_b: List<Int> {
+      leaves_stretches(week, id, a, with_a)
+        and leaves_stretches(week, id, b, with_b)
+        and (are_shorter(with_a, with_b) or (with_a == with_b and a.start < b.start))
+    }
+  }
+}
+
+// With the break, the shift would be part of stretches of just these lengths, longest first.
+spec fn leaves_stretches(week: Week, id: ShiftId, pause: Span, lengths: [Int]) -> Bool {
+  opaque
+  any after: Week {
+    is_added(id, pause, week, after) and has_stretch_lengths(after, id, lengths)
+  }
+}
+
+// Where the two first differ, `a` has the shorter stretch. One that isn't there counts as zero.
+spec fn are_shorter(a: [Int], b: [Int]) -> Bool {
+  any at in 0..b.size {
+    (a.get(at) else 0) < b[at] and every i in 0..at { (a.get(i) else 0) == b[i] }
+  }
 }
 
 pub spec fn BreakRefusal.is_true_of(self, week: Week, id: ShiftId, pause: Span) -> Bool {

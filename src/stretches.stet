@@ -37,6 +37,40 @@ pub spec fn has_longest_stretch(week: Week, id: ShiftId, minutes: Int) -> Bool {
     and (minutes == 0 or not has_no_stretch_over(week, id, minutes - 1))
 }
 
+// The span is a stretch, with a proper break on each side of it.
+spec fn is_whole(week: Week, person: PersonId, shortest_break: Int, span: Span) -> Bool {
+  off = max(1, shortest_break)
+  is_stretch(week, person, shortest_break, span.start, span.end)
+    and (every minute in span.start - off..span.start {
+      not is_at_work(week.shifts, person, minute)
+    })
+    and every minute in span.end..span.end + off { not is_at_work(week.shifts, person, minute) }
+}
+
+// These are its holder's whole stretches that take in any of the shift, once each, longest first.
+spec fn lists_each_stretch(week: Week, id: ShiftId, stretches: [Span]) -> Bool {
+  shift = week.shifts.get(id) else return false
+  person = week.staff.get(shift.person) else return false
+  (every span: Span {
+    stretches.has(span)
+      == (span.overlaps(shift.span)
+        and is_whole(week, shift.person, person.rest.shortest_break, span))
+  })
+    and every i, later in stretches {
+      every j in 0..i {
+        stretches[j] != later and stretches[j].length() >= later.length()
+      }
+    }
+}
+
+pub spec fn has_stretch_lengths(week: Week, id: ShiftId, lengths: [Int]) -> Bool {
+  opaque
+  any stretches: List<Span> {
+    lists_each_stretch(week, id, stretches)
+      and lengths == stretches.map(span => span.end - span.start)
+  }
+}
+
 // Returns the times at which the person is at work, earliest first.
 fn work_of(week: Week, person: PersonId) -> List<Span> {
   proved require week.is_valid()

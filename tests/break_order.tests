@@ -1,20 +1,25 @@
 // Which break times come first, when several leave the same longest stretch.
 
+import random
 import /rota { Rota }
 import /src/breaks { BreakTime }
 import /src/samples { able, ann, cook, week_of, works }
 import /src/span { Span }
-import /src/week { Person, RestRules, Shift }
+import /src/week { Person, RestRules, Shift, Week }
+import ./model
 
 fn at(hour: Int, minute: Int) -> Int { hour * 60 + minute }
 
 fn half_hour_from(start: Int) -> Span { Span { start, end: start + 30 } }
 
-// The times for a break in the first of Ann's shifts. It takes half an hour off to end her stretch.
-fn times_in(take shifts: List<Shift>, minutes: u32 = 30) -> List<BreakTime> {
+// Nobody is needed, and it takes half an hour off to end one of Ann's stretches.
+fn quiet_week(take shifts: List<Shift>) -> Week {
   rest = RestRules { between_shifts: 11 * 60, shortest_break: 30 }
-  week = week_of([Person { ..able([cook], 1500), rest }], shifts, role_count: 1)
-  Rota(week).break_times(0, minutes)
+  week_of([Person { ..able([cook], 1500), rest }], shifts, role_count: 1)
+}
+
+fn times_in(take shifts: List<Shift>, minutes: u32 = 30) -> List<BreakTime> {
+  Rota(quiet_week(shifts)).break_times(0, minutes)
 }
 
 fn starts(times: [BreakTime]) -> List<Int> { times.map(time => Int(time.span.start)) }
@@ -48,4 +53,20 @@ test "the shorter stretches run on into the next shift too" {
 
 test "breaks that are too short to end a stretch are in order of time" {
   expect starts(times_in([works(ann, 9, 10)], minutes: 10)) == [at(9, 15), at(9, 30), at(9, 45)]
+}
+
+// The random weeks' shifts are too short to have many stretches.
+test "the times in a long day with many breaks are in the model's order" (seed: u64) {
+  var rng = random.new(seed)
+  var shifts: List<Shift> = [works(ann, 3, 9), works(ann, 1, 3), works(ann, 9, 11)]
+  for _ in 0..rng.below(12) {
+    start = rng.below(44) * 15 + Int(rng.below(5) == 0)
+    pause = Span { start, end: start + 15 + rng.below(3) * 15 }
+    edit shift = shifts.first_where(each => each.span.contains(pause)) else continue
+    if not shift.breaks.any(other => other.overlaps(pause)) { shift.breaks.push(pause) }
+  }
+
+  minutes = u32(15 + rng.below(3) * 15)
+  expect times_in(shifts, minutes).map(time => (time.longest_stretch, Int(time.span.start)))
+    == model.break_times(quiet_week(shifts), 0, minutes)
 }

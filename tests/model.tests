@@ -94,13 +94,14 @@ pub fn is_this_week(week: Week, id: Int) -> Bool {
 }
 
 // Follows the holder through all of their shifts with a stopwatch, which a proper break resets.
-fn longest_stretch(week: Week, id: Int) -> Int {
+// Returns the lengths of the stretches that the shift is part of, longest first.
+fn stretches(week: Week, id: Int) -> List<Int> {
   shift = week.shifts[id]
   least = week.staff[shift.person].rest.shortest_break
   own = week.shifts.filter(other => other.person == shift.person)
   first = own.map(other => other.span.start).min() else panic("they have this shift")
   last = own.map(other => other.span.end).max() else panic("they have this shift")
-  var longest = 0, began: Int? = none, minutes_off = 0
+  var lengths_by_start = Map<Int, Int>(), began: Int? = none, minutes_off = 0
   for minute in first..last {
     if not own.any(other => is_working(other, minute)) {
       minutes_off += 1
@@ -111,11 +112,11 @@ fn longest_stretch(week: Week, id: Int) -> Int {
     since = began else minute
     (began, minutes_off) = (since, 0)
     if since < shift.span.end and minute >= shift.span.start {
-      longest = max(longest, minute + 1 - since)
+      lengths_by_start[since] = minute + 1 - since
     }
   }
 
-  longest
+  lengths_by_start.values().sorted().reversed()
 }
 
 pub fn is_safe_break(week: Week, id: Int, pause: Span) -> Bool {
@@ -131,16 +132,20 @@ pub fn is_safe_break(week: Week, id: Int, pause: Span) -> Bool {
 // Returns the longest stretch and the start of each safe break, in order.
 pub fn break_times(week: Week, id: Int, minutes: Int) -> List<(Int, Int)> {
   shift = week.shifts[id]
-  var times = List<(Int, Int)>()
+  var times = List<(List<Int>, Int)>()
   for start in shift.span.start + 1..shift.span.end {
     pause = Span { start, end: start + minutes }
     if start % 15 != 0 or not is_safe_break(week, id, pause) { continue }
     var after = copy week
     after.shifts[id].breaks.push(pause)
-    times.push((longest_stretch(after, id), start))
+
+    // A stretch that isn't there counts as zero, and a shift has no more of them than minutes.
+    var lengths = stretches(after, id)
+    lengths.grow_to(shift.span.end - shift.span.start, 0)
+    times.push((lengths, start))
   }
 
-  times.sorted()
+  times.sorted().map(((lengths, start)) => (lengths[0], start))
 }
 
 pub fn suits_holder(week: Week, id: Int) -> Bool {
@@ -159,7 +164,8 @@ pub fn suits_holder(week: Week, id: Int) -> Bool {
     }
   }
 
-  if person.rest.longest_stretch is some(limit) and longest_stretch(week, id) > limit {
+  if person.rest.longest_stretch is some(limit)
+      and stretches(week, id).any(length => length > limit) {
     return false
   }
 
