@@ -2,7 +2,6 @@
 
 ## Open questions
 - **Should a substitute have to have the shift's planned skill?** Today they needn't, so long as no role ends up shorter. For a shift that's spare, someone with no skills at all is offered, and comes first if they're cheapest.
-- **Which of a long shift's second breaks should come first?** With a break in the middle of 09:00 to 21:00, every second break leaves the same longest stretch, so 09:15 comes first. Ties could go by the next longest stretch instead.
 - **Should the table of needs have to cover the whole week?** It only has to reach the end of the week's last shift, so one that stops on Monday is accepted if the shifts do too, and shows no shortage after that.
 - **Does one rota ever have several hundred staff?** The suggestions would then need to be made faster. README.md has the times.
 
@@ -24,6 +23,7 @@
 15. Every safe break that starts on a quarter hour is offered, and each is as long as I asked for.
 16. Nobody is offered a shift that has them go too long without a break, even together with another of their shifts.
 17. Nobody is refused or shown in breach just for not being free during a break.
+18. No break time comes before one that splits the work better. Take all of the stretches that the shift would then be part of, longest first, with any that isn't there as zero. The time with the shorter stretch at the first difference comes first, and if there's no difference, the earlier.
 
 ## Other rules that a user would notice
 - For hours, limits and pay, all of a Sunday night shift belongs to the week in which it starts.

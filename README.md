@@ -72,7 +72,7 @@ fn main() -> Result<(), Box<dyn std::error::Error>> {
 | `shortages()` | Each unbroken time for which a role is short |
 | `timesheets()` | Each person's minutes and pay |
 | `breaches()` | The shifts that break their holders' rules |
-| `break_times(shift, minutes)` | The safe breaks, starting with those that leave the shortest stretch without a break |
+| `break_times(shift, minutes)` | The safe breaks, starting with those that split the work best |
 | `suggestions(shift)` | The workable substitutes and swaps, by added cost |
 | `add_break(shift, &span)`, `apply(&change)` | Tests the break or the change again, and makes it or says why not |
 | `to_week()` | The week as it stands. For any other change, edit that and make a new rota |
@@ -118,7 +118,7 @@ These hold for every week and any number of staff, in any call that returns. The
 - **A change is accepted if it's workable, and only then.** That means that it's between two people, who held the shifts that move, and those shifts are this week's. Each shift that moves keeps all five of its new holder's rules, and no role is left shorter at any minute.
 - **Suggestions** are exactly the workable changes for the shift, once each, cheapest first. At the same cost, substitutes come first in staff order, and then swaps in shift order. `added_cents` is what the change adds to the total of everyone's timesheets.
 - **A break is accepted if it's safe, and only then.** That means that it's inside one of this week's shifts without touching either end, overlaps none of that shift's breaks, and leaves no role shorter at any minute.
-- **Break times** are exactly the safe breaks of the length that you asked for that start on a quarter hour. Each has its true `longest_stretch`, and they're in order of that and then of time.
+- **Break times** are exactly the safe breaks of the length that you asked for that start on a quarter hour. Each is listed once, with its true `longest_stretch`. They go by all of the stretches that the shift would then be part of. The time whose longest is shorter comes first, then the one whose second longest is, and so on, with a stretch that isn't there as zero. If all are equal, the earlier comes first.
 - **A change or a break alters nothing else.** One that's refused alters nothing, and the reason given is true. `suggestions` and `break_times` only refuse a shift that isn't this week's.
 - **`Rota::new` accepts exactly the weeks that make sense,** and no change or break spoils that. Ids name something, the table of needs has every role and reaches the end of this week's shifts, breaks are inside their shifts and don't overlap, and nobody is double booked. When it refuses a week, the problem that it names is a real one.
 

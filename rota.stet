@@ -72,7 +72,8 @@ export fn Rota.breaches(self) -> List<Breach> {
 }
 
 // Returns each break of this length that starts on a quarter hour and that `add_break` would
-// accept. Those that leave the shortest stretch of work come first, and ties are in order of time.
+// accept. They go by the longest stretch of work that they leave, shortest first, then by the
+// second longest, and so on. Ties are in order of time.
 export fn Rota.break_times(self, shift: ShiftId, minutes: u32) -> List<BreakTime>
     fails BreakRefusal {
   require minutes > 0, "a break has to last at least a minute"

@@ -1,9 +1,11 @@
 // When someone can take a break without leaving the restaurant shorter than it was.
 
+part breaks_proof
+
 import ./compare { first_new_shortage, is_new_shortage, is_no_shorter }
 import ./shortages { Shortage }
 import ./span { Span, quarter_hour }
-import ./stretches { has_longest_stretch, has_stretch_lengths, longest_stretch }
+import ./stretches { has_longest_stretch, has_stretch_lengths, stretch_lengths }
 import ./week { Shift, ShiftId, Week }
 
 pub data BreakTime {
@@ -75,13 +77,18 @@ pub spec fn lists_each_safe_break(
         any time in times { time.span == pause }
       }
     })
-    and every i, later in times {
-      every j in 0..i {
-        times[j].span != later.span
-          and times[j].longest_stretch <= later.longest_stretch
-          and is_better(week, id, times[j].span, later.span)
-      }
+    and are_best_first(week, id, times)
+}
+
+spec fn are_best_first(week: Week, id: ShiftId, times: [BreakTime]) -> Bool {
+  opaque
+  every i, later in times {
+    every j in 0..i {
+      times[j].span != later.span
+        and times[j].longest_stretch <= later.longest_stretch
+        and is_better(week, id, times[j].span, later.span)
     }
+  }
 }
 
 spec fn is_wanted(week: Week, id: ShiftId, minutes: Int, pause: Span) -> Bool {
@@ -155,6 +162,21 @@ pub fn with_break(week: Week, id: ShiftId, pause: Span) -> Week fails BreakRefus
   after
 }
 
+// A safe break, and the lengths of the stretches that it would leave, longest first.
+data Choice { time: BreakTime, stretches: List<Int> }
+
+spec fn Choice.is_true_of(self, week: Week, id: ShiftId) -> Bool {
+  has_true_stretch(week, id, @time)
+    and leaves_stretches(week, id, @time.span, @stretches)
+    and @time.longest_stretch == (@stretches.first() else 0)
+    and every length in @stretches { length > 0 }
+}
+
+spec fn Choice.sorts_before(self, other: Choice) -> Bool {
+  @stretches < other.stretches
+    or (@stretches == other.stretches and @time.span.start < other.time.span.start)
+}
+
 pub fn safe_breaks(week: Week, id: ShiftId, minutes: u32) -> List<BreakTime> fails BreakRefusal {
   require minutes > 0
   proved require week.is_valid()
@@ -162,29 +184,48 @@ pub fn safe_breaks(week: Week, id: ShiftId, minutes: u32) -> List<BreakTime> fai
   claim if succeeds { lists_each_safe_break(week, id, minutes, result) }
 
   span = shift_of(week, id).span
-  var times = List<BreakTime>()
+  var choices = List<Choice>()
   for start in span.start.round_up(quarter_hour)..span.end - minutes by quarter_hour {
-    invariant every time in times {
-      time.span.start < start
-        and is_wanted(week, id, minutes, time.span)
-        and has_true_stretch(week, id, time)
+    invariant every choice in choices {
+      choice.time.span.start < start
+        and is_wanted(week, id, minutes, choice.time.span)
+        and choice.is_true_of(week, id)
     }
 
-    invariant every i, time in times {
-      every j in 0..i { times[j].span.start < time.span.start }
+    invariant every i, choice in choices {
+      every j in 0..i { choices[j].time.span.start < choice.time.span.start }
     }
 
     invariant every each: Span {
       if each.start < start and is_wanted(week, id, minutes, each) {
-        any time in times { time.span == each }
+        any choice in choices { choice.time.span == each }
       }
     }
 
     pause = Span { start, end: start + minutes }
     after = with_break(week, id, pause) catch _ { continue }
-    times.push(BreakTime { span: pause, longest_stretch: longest_stretch(after, id) })
+    stretches = stretch_lengths(after, id)
+    time = BreakTime { span: pause, longest_stretch: stretches.first() else 0 }
+    choices.push(Choice { time, stretches })
   }
 
-  times.sort_by_int(time => time.longest_stretch)
-  times
+  ranked = sorted_by_stretches(choices)
+  proof sorted_is_best_first(week, id, ranked)
+  ranked.map(choice => choice.time)
+}
+
+// Lists are compared item by item, and the sort is stable, so ties stay in order of time.
+fn sorted_by_stretches(choices: [Choice]) -> List<Choice> {
+  proved require every i, later in choices {
+    every j in 0..i { choices[j].time.span.start < later.time.span.start }
+  }
+
+  claim is_permutation(result, choices)
+  claim every i, later in result {
+    every j in 0..i {
+      result[j].sorts_before(later) and result[j].time.span != later.time.span
+    }
+  }
+
+  choices.sorted_by(choice => choice.stretches[..])
 }

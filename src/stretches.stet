@@ -1,6 +1,8 @@
 // How long someone works without a proper break. That depends only on the minutes that they work,
 // so shifts that meet run together, and so do breaks.
 
+part stretches_proof
+
 import ./coverage { is_at_work }
 import ./span { Minute, Span, is_in_any }
 import ./week { PersonId, Shift, ShiftId, Week }
@@ -90,26 +92,30 @@ fn work_of(week: Week, person: PersonId) -> List<Span> {
   work.sorted_by(span => span.start)
 }
 
-// The span is a stretch, and a proper break follows it.
-spec fn is_finished(week: Week, person: PersonId, shortest_break: Int, span: Span) -> Bool {
-  is_stretch(week, person, shortest_break, span.start, span.end)
-    and every minute in span.end..span.end + max(1, shortest_break) {
-      not is_at_work(week.shifts, person, minute)
-    }
-}
-
 // Joins the person's work into stretches, across each gap that's too short to be a break.
 fn stretches_of(week: Week, person: PersonId, shortest_break: u32) -> List<Span> {
   proved require week.is_valid()
-  claim every stretch in result { is_finished(week, person, shortest_break, stretch) }
+  claim every stretch in result { is_whole(week, person, shortest_break, stretch) }
   claim every minute: Minute {
     if is_at_work(week.shifts, person, minute) { is_in_any(result, minute) }
+  }
+
+  claim every i, later in result {
+    every j in 0..i { result[j].start < later.start }
   }
 
   work = work_of(week, person)
   var stretches = List<Span>(), current = work.first() else return []
   for done, next in work {
     invariant is_stretch(week, person, shortest_break, current.start, current.end)
+    invariant every minute in current.start - max(1, shortest_break)..current.start {
+      not is_at_work(week.shifts, person, minute)
+    }
+
+    invariant every i, later in stretches {
+      later.start < current.start and every j in 0..i { stretches[j].start < later.start }
+    }
+
     invariant every i, each in work {
       if i < done { each.end <= current.end } else { current.start <= each.start }
     }
@@ -136,45 +142,29 @@ pub fn longest_stretch(week: Week, id: ShiftId) -> Int {
   proved require week.is_valid()
   claim has_longest_stretch(week, id, result)
 
+  stretch_lengths(week, id).first() else 0
+}
+
+// Returns the lengths of its holder's stretches that take in any of the shift, longest first.
+pub fn stretch_lengths(week: Week, id: ShiftId) -> List<Int> {
+  require id < week.shifts.size
+  proved require week.is_valid()
+  claim has_stretch_lengths(week, id, result)
+  claim has_longest_stretch(week, id, result.first() else 0)
+  claim every length in result { length > 0 }
+
+  stretches_in(week, id).map(span => span.end - span.start)
+}
+
+fn stretches_in(week: Week, id: ShiftId) -> List<Span> {
+  require id < week.shifts.size
+  proved require week.is_valid()
+  claim lists_each_stretch(week, id, result)
+  claim has_longest_stretch(week, id, result.first()?.length() else 0)
+
   Shift { person, span, .. } = week.shifts[id]
   shortest_break = week.staff[person].rest.shortest_break
   stretches = stretches_of(week, person, shortest_break)
-  var longest = 0
-  for done, stretch in stretches {
-    invariant longest == 0 or not has_no_stretch_over(week, id, longest - 1)
-    invariant every each in stretches[..done] {
-      not each.overlaps(span) or each.length() <= longest
-    }
-
-    if stretch.overlaps(span) { longest = max(longest, stretch.length()) }
-  }
-
-  // Any stretch at all is a part of one of those.
-  prove every from: Minute {
-    every to: Minute {
-      if is_stretch(week, person, shortest_break, from, to) {
-        any stretch in stretches { stretch.start <= from and to <= stretch.end }
-      }
-    }
-  } by {
-    if stretches.first_where(each => each.has(from)) is some(whole) {
-      ends_by_the_break(week, person, shortest_break, whole, from, to)
-    }
-  }
-
-  longest
-}
-
-// A stretch that starts inside a finished one can't run on through the break that follows it.
-proof fn ends_by_the_break(
-  week: Week,
-  person: PersonId,
-  shortest_break: Int,
-  whole: Span,
-  from: Int,
-  to: Int,
-) {
-  require is_finished(week, person, shortest_break, whole), whole.start <= from < whole.end
-  require is_stretch(week, person, shortest_break, from, to)
-  claim to <= whole.end
+  proof no_stretch_is_missed(week, person, shortest_break, stretches)
+  stretches.filter(each => each.overlaps(span)).sorted_by(each => -each.length())
 }

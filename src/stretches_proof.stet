@@ -1,0 +1,85 @@
+// Why the stretches that were found are all that there are.
+
+part of stretches
+
+// If whole stretches take in all of the person's work, any stretch at all is a part of one of them,
+// and there's no other whole one.
+proof fn no_stretch_is_missed(
+  week: Week,
+  person: PersonId,
+  shortest_break: Int,
+  stretches: [Span],
+) {
+  require every stretch in stretches { is_whole(week, person, shortest_break, stretch) }
+  require every minute: Minute {
+    if is_at_work(week.shifts, person, minute) { is_in_any(stretches, minute) }
+  }
+
+  claim every from: Minute {
+    every to: Minute {
+      if is_stretch(week, person, shortest_break, from, to) {
+        any stretch in stretches { stretch.start <= from and to <= stretch.end }
+      }
+    }
+  } by {
+    if stretches.first_where(each => each.has(from)) is some(whole) {
+      ends_by_the_break(week, person, shortest_break, whole, from, to)
+    }
+  }
+
+  claim every whole: Span {
+    if is_whole(week, person, shortest_break, whole) { stretches.has(whole) }
+  } by {
+    if stretches.first_where(each => each.has(whole.start)) is some(found) {
+      whole_stretches_are_apart(week, person, shortest_break, found, whole)
+    }
+  }
+}
+
+// A whole stretch can't start inside another.
+proof fn whole_stretches_are_apart(
+  week: Week,
+  person: PersonId,
+  shortest_break: Int,
+  a: Span,
+  b: Span,
+) {
+  require is_whole(week, person, shortest_break, a), is_whole(week, person, shortest_break, b)
+  require a.start <= b.start < a.end
+  claim a == b
+
+  off = max(1, shortest_break)
+  prove if a.start <= b.start - off {
+    any soon in b.start - off..b.start { is_at_work(week.shifts, person, soon) }
+  } by {
+    work_comes_soon(week, person, shortest_break, a, b.start - off)
+  }
+}
+
+// A stretch that starts inside a whole one can't run on through the break that follows it.
+proof fn ends_by_the_break(
+  week: Week,
+  person: PersonId,
+  shortest_break: Int,
+  whole: Span,
+  from: Int,
+  to: Int,
+) {
+  require is_whole(week, person, shortest_break, whole), whole.start <= from < whole.end
+  require is_stretch(week, person, shortest_break, from, to)
+  claim to <= whole.end
+}
+
+proof fn work_comes_soon(
+  week: Week,
+  person: PersonId,
+  shortest_break: Int,
+  stretch: Span,
+  minute: Int,
+) {
+  require is_stretch(week, person, shortest_break, stretch.start, stretch.end)
+  require stretch.start <= minute < stretch.end
+  claim any soon in minute..minute + max(1, shortest_break) {
+    is_at_work(week.shifts, person, soon)
+  }
+}
