@@ -5,7 +5,7 @@ import ./src/breaks {
 }
 import ./src/changes { Change, ChangeRefusal, is_safely_made, is_workable, with_change }
 import ./src/compare { is_no_shorter }
-import ./src/coverage { Cover, covers_of, is_true_coverage }
+import ./src/coverage { Cover, covers_of, is_fully_staffed, is_true_coverage }
 import ./src/hours { Timesheet, counted_minutes, pay_due, timesheet_of }
 import ./src/rules { Breach, breaches_in, lists_each_breach }
 import ./src/shortages { Shortage, lists_each_gap, shortages_in }
@@ -47,6 +47,11 @@ export fn Rota.shortages(self) -> List<Shortage> {
   // Every true coverage has the same gaps, as `posts.best_ways_agree` shows.
   claim any covers: List<Cover> {
     is_true_coverage(@week, covers) and lists_each_gap(covers, result)
+  }
+
+  // If no shortage is shown, no minute of the week is short.
+  claim if result.is_empty() {
+    every minute in 0..@week.end { is_fully_staffed(@week, minute) }
   }
 
   shortages_in(@coverage())

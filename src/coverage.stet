@@ -34,6 +34,15 @@ pub spec fn are_sound(week: Week, posts: [Post], minute: Int) -> Bool {
     }
 }
 
+// The table says who is needed at that minute, and the people at work can fill every place.
+pub spec fn is_fully_staffed(week: Week, minute: Int) -> Bool {
+  needed = week.needed.get(minute / 15) else return false
+  any posts: List<Post> {
+    are_sound(week, posts, minute)
+      and every role, places in needed { headcount(posts, role) == places }
+  }
+}
+
 spec fn leaves_nobody_out(week: Week, posts: [Post], minute: Int) -> Bool {
   every person: PersonId {
     if is_at_work(week.shifts, person, minute) {
