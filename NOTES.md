@@ -2,7 +2,6 @@
 
 ## Open questions
 - **Should a substitute have to have the shift's planned skill?** Today they needn't, so long as no role ends up shorter. For a shift that's spare, someone with no skills at all is offered, and comes first if they're cheapest.
-- **Should the table of needs have to cover the whole week?** It only has to reach the end of the week's last shift, so one that stops on Monday is accepted if the shifts do too, and shows no shortage after that.
 - **Does one rota ever have several hundred staff?** The suggestions would then need to be made faster. README.md has the times.
 
 ## Rules that must always hold
@@ -24,6 +23,7 @@
 16. Nobody is offered a shift that has them go too long without a break, even together with another of their shifts.
 17. Nobody is refused or shown in breach just for not being free during a break.
 18. No break time comes before one that splits the work better. Take all of the stretches that the shift would then be part of, longest first, with any that isn't there as zero. The time with the shorter stretch at the first difference comes first, and if there's no difference, the earlier.
+19. If I'm shown no shortages, no minute of the week is short.
 
 ## Other rules that a user would notice
 - For hours, limits and pay, all of a Sunday night shift belongs to the week in which it starts.
@@ -44,4 +44,5 @@
 - At the same cost, substitutes come first, in staff order, and then swaps, in shift order.
 - Each person's pay is rounded once for the week, to the nearest cent, with a half rounded up.
 - A refusal for a new shortage shows one piece of it, of a quarter hour at most, with all who would then be missing.
+- A week is refused unless its table of needs takes in every minute up to the week's own end, and up to the end of its last shift. If a week has several problems, any real one may be named.
 - Shortages are reported for all of the table of needs, including any part that runs into next week.

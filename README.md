@@ -82,7 +82,7 @@ fn main() -> Result<(), Box<dyn std::error::Error>> {
 - **Pass the nearest shifts of the weeks before and after,** or rest can't be checked against them.
 - **Enter a split day as one shift with a long break.** Availability and time off go by the minutes that are worked, so the person needn't be free in between. Rest and double booking go by the whole shift, from its start to its end. So two shifts would need a full rest between them, and nobody can work another shift during a break.
 - **Give each shift its planned role** if it has one. It helps decide which role is reported short, and so who can stand in (see below).
-- **The table of needs has to reach the end of Sunday night's shifts,** which is why the example has eight days.
+- **The table of needs has to reach the end of the week, and of Sunday night's shifts,** which is why the example has eight days. Otherwise `Rota::new` fails with `NeedsEndBeforeWeek` or `NeedsEndEarly`.
 
 With 100 staff, 10 roles and 500 shifts, coverage takes about 25 ms, and a shift's suggestions about 0.1 s. Keep one rota for each restaurant, since the suggestions slow down steeply. They take from 2 to 12 s with 400 staff, and from 20 s to two and a half minutes with 1,000, depending on the shift.
 
@@ -110,7 +110,7 @@ These hold for every week and any number of staff, in any call that returns. The
 
 - **Coverage** has one post for each person at work, and none for anyone who is on a break or off shift. Nobody counts toward two roles at once or toward one that they can't do, and no role has more people than it needs. What's missing is what's needed less who is counted. Each minute of the table of needs is in exactly one piece.
 - **No other way to share out the people at work is better** by the three rules above, at any minute. Those rules settle how many people each role gets.
-- **Shortages** are exactly the gaps in that coverage. Each is listed once, for the whole of the time that the same number are missing, in order of time and then of role.
+- **Shortages** are exactly the gaps in that coverage. Each is listed once, for the whole of the time that the same number are missing, in order of time and then of role. If there are none, the people at work can fill every place at every minute of the week.
 - **Timesheets** count each working minute of this week's shifts exactly once, overnight or not. Each minute is paid at the ordinary rate, or past the threshold at the overtime rate, and the total is rounded once, with a half going up.
 - **Breaches** are exactly this week's shifts that break their holders' availability, time off, rest, weekly limit or longest stretch without a break. Each gives the first of those that it breaks.
 - **Availability and time off go by the minutes that someone works.** No change gives anyone a minute of work for which they aren't free. If a breach or a refusal says that they aren't free, that's so at a minute when they'd be working, and not just during a break.
@@ -120,9 +120,9 @@ These hold for every week and any number of staff, in any call that returns. The
 - **A break is accepted if it's safe, and only then.** That means that it's inside one of this week's shifts without touching either end, overlaps none of that shift's breaks, and leaves no role shorter at any minute.
 - **Break times** are exactly the safe breaks of the length that you asked for that start on a quarter hour. Each is listed once, with its true `longest_stretch`. They go by all of the stretches that the shift would then be part of. The time whose longest is shorter comes first, then the one whose second longest is, and so on, with a stretch that isn't there as zero. If all are equal, the earlier comes first.
 - **A change or a break alters nothing else.** One that's refused alters nothing, and the reason given is true. `suggestions` and `break_times` only refuse a shift that isn't this week's.
-- **`Rota::new` accepts exactly the weeks that make sense,** and no change or break spoils that. Ids name something, the table of needs has every role and reaches the end of this week's shifts, breaks are inside their shifts and don't overlap, and nobody is double booked. When it refuses a week, the problem that it names is a real one.
+- **`Rota::new` accepts exactly the weeks that make sense,** and no change or break spoils that. Ids name something, the table of needs has every role and reaches the end of the week and of its shifts, breaks are inside their shifts and don't overlap, and nobody is double booked. When it refuses a week, the problem that it names is a real one.
 
-The proofs stop at the week that you pass in. They know nothing of a neighboring week's shift that you leave out, or of needs past the end of the table.
+The proofs stop at the week that you pass in. They know nothing of a neighboring week's shift that you leave out, or of next week's needs past the end of the table.
 
 ## What's only tested
 

@@ -8,7 +8,7 @@ import ./src/compare { is_no_shorter }
 import ./src/coverage { Cover, covers_of, is_fully_staffed, is_true_coverage }
 import ./src/hours { Timesheet, counted_minutes, pay_due, timesheet_of }
 import ./src/rules { Breach, breaches_in, lists_each_breach }
-import ./src/shortages { Shortage, lists_each_gap, shortages_in }
+import ./src/shortages { Shortage, lists_each_gap, no_gaps_is_fully_staffed, shortages_in }
 import ./src/span { Span }
 import ./src/suggestions { Suggestion, lists_each_workable_change, suggestions_for }
 import ./src/week { Problem, ShiftId, Week }
@@ -54,7 +54,10 @@ export fn Rota.shortages(self) -> List<Shortage> {
     every minute in 0..@week.end { is_fully_staffed(@week, minute) }
   }
 
-  shortages_in(@coverage())
+  covers = @coverage()
+  shortages = shortages_in(covers)
+  proof no_gaps_is_fully_staffed(@week, covers, shortages)
+  shortages
 }
 
 // Returns each person's minutes and pay for the shifts that start this week, less their breaks.

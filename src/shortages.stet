@@ -1,8 +1,8 @@
 // Turns the gaps in the coverage into a list of shortages.
 
-import ./coverage { Cover, end_of, run_until }
+import ./coverage { Cover, end_of, is_fully_staffed, is_true_coverage, run_until }
 import ./span { Span }
-import ./week { RoleId }
+import ./week { RoleId, Week }
 
 pub data Shortage { role: RoleId, span: Span, missing: Int }
 
@@ -117,6 +117,22 @@ spec fn is_listed_up_to(
 spec fn are_latest(latest: Map<RoleId, Size>, shortages: [Shortage]) -> Bool {
   (every role, at in latest { at < shortages.size and shortages[at].role == role })
     and every i, each in shortages { latest.get(each.role) is some(at) and i <= at }
+}
+
+pub proof fn no_gaps_is_fully_staffed(week: Week, covers: [Cover], shortages: [Shortage]) {
+  require is_true_coverage(week, covers), lists_each_gap(covers, shortages)
+  claim every minute in 0..week.horizon() {
+    if shortages.is_empty() { is_fully_staffed(week, minute) }
+  } by {
+    prove covers.size > 0 and minute < covers[covers.size - 1].span.end
+    if covers.find_where(cover => minute < cover.span.end) is some(at) {
+      only_cover_of_its_minutes(covers, at)
+      prove covers[at].span.has(minute)
+      prove every role, missing in covers[at].missing {
+        gap_at(covers, role, minute) == missing == 0
+      }
+    }
+  }
 }
 
 proof fn only_cover_of_its_minutes(covers: [Cover], at: Int) {

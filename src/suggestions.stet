@@ -88,6 +88,15 @@ pub fn suggestions_for(week: Week, id: ShiftId) -> List<Suggestion> fails Change
   }
 
   offers.sort_by_int(offer => offer.added_cents)
+
+  // The sort is stable. Saying so here keeps the search short.
+  prove every i, later in offers {
+    every j in 0..i {
+      offers[j].added_cents != later.added_cents
+        or position_of(week, offers[j].change) < position_of(week, later.change)
+    }
+  }
+
   offers
 }
 

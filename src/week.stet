@@ -54,7 +54,7 @@ pub type Needs = List<List<Size>>
 pub data Week {
   role_count: Size,
   // The people needed, with a row for each quarter hour from the week's start and a column for each
-  // role. It has to reach the end of the week's last shift, even if that's in the next week.
+  // role. It has to reach the week's end, and its last shift's, even if that's in the next week.
   needed: Needs,
   staff: List<Person>,
   // Include the nearest shifts of the weeks before and after, which count for rest and coverage.
@@ -72,6 +72,7 @@ pub type Problem =
   | needs_end_early(shift: ShiftId)
   | misplaced_break(shift: ShiftId)
   | double_booked(first: ShiftId, second: ShiftId)
+  | needs_end_before_week
 
 Problem is Shown {
   fn text(self) -> Text {
@@ -83,6 +84,7 @@ Problem is Shown {
       :needs_end_early(shift) => "the table of needs ends before shift {shift} does"
       :misplaced_break(shift) => "a break is outside shift {shift}, or overlaps another"
       :double_booked(first, second) => "one person has shifts {first} and {second} at the same time"
+      :needs_end_before_week => "the table of needs ends before the week does"
     }
   }
 }
@@ -165,6 +167,7 @@ pub fn Shift.clashes_with(self, other: Shift) -> Bool {
 
 pub spec fn Week.is_valid(self) -> Bool {
   (every row in @needed { row.size == @role_count })
+    and @end <= @needed.size * 15
     and (every person in @staff {
       every skill in person.skills { skill < @role_count }
     })
@@ -194,6 +197,7 @@ pub spec fn Problem.is_true_of(self, week: Week) -> Bool {
     :double_booked(first, second) => first < second < week.shifts.size
       and week.shifts[first].person == week.shifts[second].person
       and week.shifts[first].span.overlaps(week.shifts[second].span)
+    :needs_end_before_week => week.needed.size * 15 < week.end
   }
 }
 
@@ -210,6 +214,9 @@ pub fn Week.validate(self) fails Problem {
   }
 
   for id in 0..@shifts.size { @validate_shift(id) }
+
+  // No shortage is shown past the table's end, so the rest of the week would look covered.
+  if @horizon() < @end { fail :needs_end_before_week }
 }
 
 fn Week.validate_shift(self, id: ShiftId) fails Problem {

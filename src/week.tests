@@ -2,8 +2,11 @@ import ./samples { able, ann, bo, cook, hours, week_of, works }
 
 fn validate(take shifts: List<Shift>) { week_of([able([cook]), able([])], shifts).validate() }
 
-test "an empty week makes sense" {
-  Week { role_count: 0, needed: [], staff: [], shifts: [] }.validate()
+test "an empty week makes sense, so long as it has its table of needs" {
+  var week = Week { role_count: 0, needed: [], staff: [], shifts: [] }
+  expect week.validate() fails :needs_end_before_week
+  week.needed.grow_to(7 * 96, [])
+  week.validate()
 }
 
 test "every id has to name something" {

@@ -52,7 +52,8 @@ fn rush(crew: [(List<RoleId>, RoleId?)], needed: [Size]) -> Week {
     Shift { person, span: Span { start: 0, end: 15 }, role: crew[person].1 }
   })
 
-  Week { role_count: needed.size, needed: [needed], staff: crew.map(each => able(each.0)), shifts }
+  staff = crew.map(each => able(each.0))
+  Week { role_count: needed.size, needed: [needed], staff, shifts, end: 15 }
 }
 
 test "no circle of moves improves the coverage of up to 300 people" (seed: u64) {

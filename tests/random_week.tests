@@ -32,7 +32,7 @@ pub fn random_rush(edit rng: random.Rng, most_roles: Size = 6, most_people: Size
   var needed = List.filled(role_count, Size(0))
   for _ in 0..crew_size - 2 + rng.below(5) { needed[rng.below(role_count)] += 1 }
 
-  var week = Week { role_count, needed: [needed], staff: [], shifts: [] }
+  var week = Week { role_count, needed: [needed], staff: [], shifts: [], end: 15 }
   for person in 0..crew_size {
     var skills = List<RoleId>()
     for _ in 0..1 + rng.below(3) { skills.push(rng.below(role_count)) }

@@ -37,6 +37,16 @@ fn a_double_booking_is_a_failure_that_names_both_shifts() {
 }
 
 #[test]
+fn a_table_of_needs_that_stops_early_is_a_failure_that_says_so() {
+    let mut week = sample_week();
+    week.shifts.truncate(3);
+    week.needed.truncate(6 * 96);
+    let Err(error) = Rota::new(&week) else { panic!("accepted six days of needs") };
+    assert!(matches!(error, stet::Error::Failed(Problem::NeedsEndBeforeWeek)));
+    assert_eq!(error.to_string(), "the table of needs ends before the week does");
+}
+
+#[test]
 fn a_backward_span_or_a_timestamp_is_rejected() {
     for (start, end) in [(22 * 60, 2 * 60), (0, 0), (1_800_000_000, 1_800_003_600)] {
         let mut week = sample_week();
