@@ -1,8 +1,7 @@
 # Notes
 
 ## Open questions
-- **Should a substitute have to have the shift's planned skill?** Today they needn't, so long as no role ends up shorter. For a shift that's spare, someone with no skills at all is offered, and comes first if they're cheapest.
-- **Does one rota ever have several hundred staff?** The suggestions would then need to be made faster. README.md has the times.
+None.
 
 ## Rules that must always hold
 1. Nobody counts toward two roles at the same moment, or toward a role that they can't do.
@@ -30,7 +29,7 @@
 - A shortage that moves to another role is a new one. A change that mends a cook's gap by opening a server's is refused, though no more people are missing than before.
 - Someone who is over their weekly limit may swap to a shorter shift only if that brings them within it. Being over doesn't stop them from handing a shift to a substitute.
 - Cost is wages, with an optional overtime rate for each person. Breaks are unpaid, and don't count toward the weekly limit.
-- A substitute needn't have the shift's skill if a colleague moves over and no role ends up shorter, or if the shift isn't needed.
+- A substitute needn't have the shift's planned skill, so long as no role ends up shorter. The cheapest offer may then lack that skill.
 - Only whole shifts that start this week change hands, and they keep their breaks and planned role.
 - A swap may offer someone a shift that overlaps the one they give up. Time off is what keeps a night free.
 - Only the shifts that move are judged, so a breach on another of someone's shifts doesn't block a change.
@@ -46,3 +45,4 @@
 - A refusal for a new shortage shows one piece of it, of a quarter hour at most, with all who would then be missing.
 - A week is refused unless its table of needs takes in every minute up to the week's own end, and up to the end of its last shift. If a week has several problems, any real one may be named.
 - Shortages are reported for all of the table of needs, including any part that runs into next week.
+- One rota is one restaurant, of up to about 100 staff. Suggestions have to stay about as quick as README.md says at that size, and needn't be quick beyond it.

@@ -84,7 +84,7 @@ fn main() -> Result<(), Box<dyn std::error::Error>> {
 - **Give each shift its planned role** if it has one. It helps decide which role is reported short, and so who can stand in (see below).
 - **The table of needs has to reach the end of the week, and of Sunday night's shifts,** which is why the example has eight days. Otherwise `Rota::new` fails with `NeedsEndBeforeWeek` or `NeedsEndEarly`.
 
-With 100 staff, 10 roles and 500 shifts, coverage takes about 25 ms, and a shift's suggestions about 0.1 s. Keep one rota for each restaurant, since the suggestions slow down steeply. They take from 2 to 12 s with 400 staff, and from 20 s to two and a half minutes with 1,000, depending on the shift.
+With 100 staff, 10 roles and 500 shifts, coverage takes about 25 ms, and a shift's suggestions about 0.1 s. One rota is for one restaurant, of up to about 100 staff, and the suggestions slow down steeply beyond that. They take from 2 to 12 s with 400 staff, and from 20 s to two and a half minutes with 1,000, depending on the shift.
 
 ## Who fills which role
 
@@ -95,6 +95,8 @@ At each minute, coverage goes by these, in order:
 3. Of those, fill the earliest role as far as possible, then the next, and so on.
 
 A tie that's left may go either way, but the same week always gives the same answer. Shortages, break times, suggestions and refusals all follow from this coverage.
+
+**The cheapest offer may be someone who lacks the shift's planned skill.** A substitute needn't have it, so long as no role ends up shorter, as when a colleague can move over or the shift is spare. The same goes for a swap. If the skill matters anyway, look at the person's `skills` before you take an offer.
 
 **A substitute is refused if a shortage would move to another role,** even when they can do all that the shift's holder can. Where the plan doesn't settle their role, an earlier role that's already short gets them, which can leave the holder's place empty. Giving every shift a planned role doesn't always prevent that. It can happen when:
 

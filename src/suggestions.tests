@@ -28,3 +28,9 @@ test "nothing is suggested when nobody else can do the job" {
   expect offers(week) == []
   expect suggestions_for(week, 1) fails :not_this_week(1)
 }
+
+test "the cheapest offer for a spare shift may lack its planned skill" {
+  staff = [able([cook], 1500), able([cook], 1600), able([], 1400)]
+  week = week_of(staff, [works(ann, 9, 12, role: cook)])
+  expect offers(week) == [(cy, none, -300), (bo, none, 300)]
+}
