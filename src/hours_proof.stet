@@ -25,6 +25,8 @@ proof fn lengths_count_each_minute(week: Week, person: PersonId, end: Minute) {
   if end > 0 {
     minute = end - 1
     lengths_count_each_minute(week, person, minute)
+
+    // Nobody is double booked, so at most one shift pays for the minute.
     prove week.shifts.count(shift => is_paid(week, person, shift, minute)) <= 1
     prove every shift in week.shifts {
       paid_before(week, person, shift, end)

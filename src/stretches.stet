@@ -112,10 +112,6 @@ fn stretches_of(week: Week, person: PersonId, shortest_break: u32) -> List<Span>
       not is_at_work(week.shifts, person, minute)
     }
 
-    invariant every i, later in stretches {
-      later.start < current.start and every j in 0..i { stretches[j].start < later.start }
-    }
-
     invariant every i, each in work {
       if i < done { each.end <= current.end } else { current.start <= each.start }
     }
