@@ -23,6 +23,10 @@ None.
 17. Nobody is refused or shown in breach just for not being free during a break.
 18. No break time comes before one that splits the work better. Take all of the stretches that the shift would then be part of, longest first, with any that isn't there as zero. The time with the shorter stretch at the first difference comes first, and if there's no difference, the earlier.
 19. If I'm shown no shortages, no minute of the week is short.
+20. Extra work never breaks its person's availability, time off, rest, weekly limit or longest stretch, and never leaves any role shorter.
+21. I never pay for extra work that mends nothing.
+22. Everyone who could help within my limits is offered, and each offer would be accepted, mending and costing exactly what it says.
+23. Taking extra work alters nothing else. A refusal alters nothing, and gives a true reason.
 
 ## Other rules that a user would notice
 - For hours, limits and pay, all of a Sunday night shift belongs to the week in which it starts.
@@ -45,4 +49,9 @@ None.
 - A refusal for a new shortage shows one piece of it, of a quarter hour at most, with all who would then be missing.
 - A week is refused unless its table of needs takes in every minute up to the week's own end, and up to the end of its last shift. If a week has several problems, any real one may be named.
 - Shortages are reported for all of the table of needs, including any part that runs into next week.
-- One rota is one restaurant, of up to about 100 staff. Suggestions have to stay about as quick as README.md says at that size, and needn't be quick beyond it.
+- A lengthened shift is judged as a whole, so one that's already in breach can't be lengthened.
+- Extra work that's wrong in several ways is refused for the first of its person, its role, the shift that it lengthens, the week's bounds, double booking, its holder's rules and mending nothing.
+- A request with an unknown role and a shortest call-in above its longest shift is refused for the role.
+- The shortest call-in and the longest shift can be any number of minutes, even zero. They only limit what's offered, and not what can be taken.
+- The longest shift goes by one shift, breaks included. Someone who needs no rest may be offered a call-in that meets a shift of theirs, however long the two are together, if their longest stretch allows it.
+- One rota is one restaurant, of up to about 100 staff. Suggestions and offers of extra work have to stay about as quick as README.md says at that size, and needn't be quick beyond it.
