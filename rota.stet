@@ -6,6 +6,7 @@ import ./src/breaks {
 import ./src/changes { Change, ChangeRefusal, is_safely_made, is_workable, with_change }
 import ./src/compare { is_no_shorter }
 import ./src/coverage { Cover, covers_of, is_fully_staffed, is_true_coverage }
+import ./src/extra_work { ExtraWork, ExtraWorkRefusal, with_extra_work }
 import ./src/hours { Timesheet, counted_minutes, pay_due, timesheet_of }
 import ./src/rules { Breach, breaches_in, lists_each_breach }
 import ./src/shortages { Shortage, lists_each_gap, no_gaps_is_fully_staffed, shortages_in }
@@ -118,4 +119,10 @@ export fn Rota.apply(edit self, change: Change) fails ChangeRefusal {
   claim if succeeds { is_safely_made(change, old @week, @week) } else { @week == old @week }
 
   @week = with_change(@week, change)
+}
+
+// Has someone come early, stay on or be called in, or says why not. The work can start and end at
+// any minute. Taking one offer can leave another with nothing to mend, so this tests it again.
+export fn Rota.add_extra_work(edit self, work: ExtraWork) fails ExtraWorkRefusal {
+  @week = with_extra_work(@week, work)
 }

@@ -84,9 +84,9 @@ spec fn is_unfilled(missing: [Int], needed: [Size], posts: [Post]) -> Bool {
   }
 }
 
-fn planned_post(shift: Shift) -> Post { Post { person: shift.person, role: shift.role } }
+pub fn planned_post(shift: Shift) -> Post { Post { person: shift.person, role: shift.role } }
 
-fn planned_posts(shifts: [Shift], minute: Int) -> List<Post> {
+pub fn planned_posts(shifts: [Shift], minute: Int) -> List<Post> {
   claim result == crew_at(shifts, minute)
 
   shifts.filter(shift => shift.is_worked_at(minute)).map(planned_post)
