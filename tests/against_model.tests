@@ -1,11 +1,12 @@
 import random
 import /rota { Rota }
 import /src/changes { Change }
+import /src/extra_work { ExtraWork }
 import /src/span { Span }
 import /src/suggestions { Suggestion }
 import /src/week { Week }
 import ./model
-import ./random_week { random_rush, random_week }
+import ./random_week { random_extra_work, random_rush, random_week }
 
 fn expect_best_coverage(week: Week) {
   for cover in Rota(week).coverage() {
@@ -130,6 +131,22 @@ test "a break at any minute is answered as the model says, as one follows anothe
     is_safe = model.is_safe_break(week, id, pause)
     expect accepts_break(edit rota, id, pause) == is_safe
     if is_safe { week.shifts[id].breaks.push(pause) }
+    expect rota.to_week() == week
+  }
+}
+
+fn accepts_extra_work(edit rota: Rota, work: ExtraWork) -> Bool {
+  rota.add_extra_work(work) catch _ { return false }
+  true
+}
+
+test "extra work at any minute is answered as the model says, as one follows another" (seed: u64) {
+  var rng = random.new(seed), week = random_week(seed), rota = Rota(week)
+  for _ in 0..100 {
+    work = random_extra_work(edit rng, week)
+    after = model.with_extra_work(week, work)
+    expect accepts_extra_work(edit rota, work) == (after is not none)
+    week = after else week
     expect rota.to_week() == week
   }
 }

@@ -2,6 +2,7 @@
 // the roles. It uses the library's records and must never call its functions.
 
 import /src/changes { Change }
+import /src/extra_work { ExtraWork }
 import /src/posts { Post }
 import /src/span { Span }
 import /src/suggestions { Suggestion }
@@ -227,4 +228,43 @@ pub fn suggestions(week: Week, id: Size) -> List<Suggestion> {
       offer.change.in_return else offer.change.to,
     )
   })
+}
+
+// The shift that the work lengthens or adds, if it names things that exist and meets its shift.
+fn resulting_shift(week: Week, work: ExtraWork) -> Shift? {
+  if work.person >= week.staff.size or work.role >= week.role_count { return none }
+  id = work.lengthens else {
+    role = week.staff[work.person].skills.first_where(skill => skill == work.role)
+    return Shift { person: work.person, span: work.span, role }
+  }
+
+  if not is_this_week(week, id) or week.shifts[id].person != work.person { return none }
+  var shift = copy week.shifts[id]
+  if work.span.end == shift.span.start {
+    shift.span.start = work.span.start
+  } else if work.span.start == shift.span.end {
+    shift.span.end = work.span.end
+  } else {
+    return none
+  }
+
+  shift
+}
+
+fn mended_minutes(before: Week, after: Week, work: ExtraWork) -> List<Int> {
+  List
+    .filled_by(work.span.end - work.span.start, i => work.span.start + i)
+    .filter(minute => missing_at(after, minute)[work.role] < missing_at(before, minute)[work.role])
+}
+
+// Returns the week with the extra work, if that's accepted.
+pub fn with_extra_work(week: Week, work: ExtraWork) -> Week? {
+  shift = try resulting_shift(week, work)
+  if not 0 <= shift.span.start < week.end or shift.span.end > week.needed.size * 15 { return none }
+  var after = copy week
+  if work.lengthens is some(id) { after.shifts[id] = shift } else { after.shifts.push(shift) }
+  if not suits_holder(after, work.lengthens else week.shifts.size) { return none }
+  if mended_minutes(week, after, work).is_empty() { return none }
+  if is_shorter(week, after, [work.span]) { return none }
+  after
 }

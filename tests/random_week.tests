@@ -1,6 +1,7 @@
 // Makes small, crowded weeks.
 
 import random
+import /src/extra_work { ExtraWork }
 import /src/samples { able }
 import /src/span { Span }
 import /src/week { Overtime, Person, RestRules, RoleId, Shift, Wage, Week }
@@ -97,4 +98,24 @@ fn random_shift(edit rng: random.Rng, staff_size: Size) -> Shift {
   }
 
   shift
+}
+
+// It mostly names things that exist and meets its shift, but not always.
+pub fn random_extra_work(edit rng: random.Rng, week: Week) -> ExtraWork {
+  span = random_span(edit rng, -30, 360, 120)
+  var work = ExtraWork { person: rng.below(week.staff.size + 1), role: rng.below(4), span }
+  if rng.below(3) == 0 { return work }
+
+  id = rng.below(week.shifts.size + 1)
+  work.lengthens = id
+  shift = week.shifts.get(id) else return work
+  if rng.below(8) > 0 { work.person = shift.person }
+  minutes = 1 + rng.below(90)
+  work.span = match rng.below(7) {
+    0 => span
+    1..=3 => Span { start: shift.span.start - minutes, end: shift.span.start }
+    else => Span { start: shift.span.end, end: shift.span.end + minutes }
+  }
+
+  work
 }
