@@ -3,6 +3,7 @@
 import ./coverage { cover_from, planned_posts }
 import ./posts { Post, assign, filled }
 import ./span { Span, quarter_hour }
+import ./tally { Tally }
 import ./week { RoleId, Week }
 
 // A quarter hour, or a part of one, during which a role is short and the same crew is at work.
@@ -36,4 +37,19 @@ pub fn Gap.is_mended_by(self, week: Week, newcomer: Post) -> Bool {
   if @crew.any(post => post.person == newcomer.person) { return false }
   posts = assign(week.staff, @crew + [newcomer], week.needed[@span.start / quarter_hour])
   filled(posts, @role) > @filled
+}
+
+// Marks the minutes between two times that are in a gap which the newcomer would mend.
+pub fn mendable_minutes(week: Week, gaps: [Gap], newcomer: Post, from: Int, to: Int) -> Tally {
+  require from <= to
+
+  var marks = List.filled(to - from, false)
+  for gap in gaps {
+    (start, end) = (max(gap.span.start, from), min(gap.span.end, to))
+    if start < end and gap.is_mended_by(week, newcomer) {
+      for minute in start..end { marks[minute - from] = true }
+    }
+  }
+
+  Tally(from, marks)
 }
