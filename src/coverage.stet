@@ -84,7 +84,7 @@ spec fn is_unfilled(missing: [Int], needed: [Size], posts: [Post]) -> Bool {
   }
 }
 
-pub fn planned_post(shift: Shift) -> Post { Post { person: shift.person, role: shift.role } }
+fn planned_post(shift: Shift) -> Post { Post { person: shift.person, role: shift.role } }
 
 pub fn planned_posts(shifts: [Shift], minute: Int) -> List<Post> {
   claim result == crew_at(shifts, minute)

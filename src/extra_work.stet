@@ -1,7 +1,7 @@
 // Has someone come early, stay on or be called in, if that suits them and mends a shortage.
 
-import ./coverage { planned_post }
 import ./gaps { gaps_in }
+import ./posts { Post }
 import ./rules { Breach, breach_of }
 import ./span { Span }
 import ./week { PersonId, RoleId, Shift, ShiftId, Week }
@@ -58,7 +58,7 @@ pub fn with_extra_work(week: Week, work: ExtraWork) -> Week fails ExtraWorkRefus
   id = put_work(edit after, work)
   check_rules(after, id)
 
-  newcomer = planned_post(after.shifts[id])
+  newcomer = newcomer_for(week, work.person, work.role, work.lengthens)
   if not gaps_in(week, work.role, work.span).any(gap => gap.is_mended_by(week, newcomer)) {
     fail :mends_nothing
   }
@@ -80,13 +80,16 @@ fn check_fit(week: Week, work: ExtraWork) fails ExtraWorkRefusal {
   if shift.span.end > week.horizon() { fail :ends_after_needs }
 }
 
+// Who joins the crew during extra work for a role, and the role that they're planned for.
+pub fn newcomer_for(week: Week, person: PersonId, role: RoleId, lengthens: ShiftId?) -> Post {
+  if lengthens is some(id) { return Post { person, role: week.shifts[id].role } }
+  Post { person, role: if week.staff[person].skills.has(role) { role } else { none } }
+}
+
 fn shift_with(week: Week, work: ExtraWork) -> Shift {
   ExtraWork { person, role, span, lengthens } = work
-  id = lengthens else {
-    has_skill = week.staff[person].skills.has(role)
-    return Shift { person, span, role: if has_skill { role } else { none } }
-  }
-
+  id = lengthens
+    else return Shift { person, span, role: newcomer_for(week, person, role, none).role }
   was = week.shifts[id]
   Shift {
     ..was,
@@ -112,4 +115,14 @@ fn check_rules(after: Week, id: ShiftId) fails ExtraWorkRefusal {
   }
 
   if breach_of(after, id) is some(breach) { fail :breach(breach) }
+}
+
+// Tries the work out and takes it back, since a copy of the week would cost far more than the test.
+pub fn keeps_rules(edit week: Week, work: ExtraWork) -> Bool {
+  old_span = work.lengthens.map(id => week.shifts[id].span)
+  id = put_work(edit week, work)
+  var is_kept = true
+  check_rules(week, id) catch _ { is_kept = false }
+  if old_span is some(span) { week.shifts[id].span = span } else { week.shifts.truncate(id) }
+  is_kept
 }
