@@ -8,6 +8,8 @@ import ./src/compare { is_no_shorter }
 import ./src/coverage { Cover, covers_of, is_fully_staffed, is_true_coverage }
 import ./src/extra_work { ExtraWork, ExtraWorkRefusal, with_extra_work }
 import ./src/hours { Timesheet, counted_minutes, pay_due, timesheet_of }
+import ./src/offers { Offer, OfferRefusal, offers_for }
+import ./src/openings { OfferRequest }
 import ./src/rules { Breach, breaches_in, lists_each_breach }
 import ./src/shortages { Shortage, lists_each_gap, no_gaps_is_fully_staffed, shortages_in }
 import ./src/span { Span }
@@ -119,6 +121,13 @@ export fn Rota.apply(edit self, change: Change) fails ChangeRefusal {
   claim if succeeds { is_safely_made(change, old @week, @week) } else { @week == old @week }
 
   @week = with_change(@week, change)
+}
+
+// Returns the best early start and late finish for each shift, and the best call-in for each
+// person, of those that would mend some of the span. Those that mend more come first, and then the
+// cheaper.
+export fn Rota.offers(self, request: OfferRequest) -> List<Offer> fails OfferRefusal {
+  offers_for(@week, request)
 }
 
 // Has someone come early, stay on or be called in, or says why not. The work can start and end at

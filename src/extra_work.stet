@@ -98,7 +98,7 @@ fn shift_with(week: Week, work: ExtraWork) -> Shift {
 }
 
 // Returns the shift that was lengthened or added.
-fn put_work(edit week: Week, work: ExtraWork) -> ShiftId {
+pub fn put_work(edit week: Week, work: ExtraWork) -> ShiftId {
   shift = shift_with(week, work)
   if work.lengthens is some(id) {
     week.shifts[id] = shift

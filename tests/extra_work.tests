@@ -1,0 +1,220 @@
+// A manager asks who could fill a gap, and takes the offers.
+
+import /rota { Rota }
+import /src/changes { Change }
+import /src/extra_work { ExtraWork }
+import /src/offers { Offer }
+import /src/openings { OfferRequest }
+import /src/samples { able, ann, bo, cook, cy, hours, server, week_of, works }
+import /src/span { Span }
+import /src/week { Overtime, Person, PersonId, RestRules, ShiftId, Week }
+
+const sunday = 6 * 24
+const wages: List<u32> = [1500, 1600, 2000]
+
+// The first few of Ann, Bo and Cy.
+fn cooks(count: Size) -> List<Person> {
+  wages[..count].map(wage => Person {
+    ..able([cook], wage),
+    rest: RestRules { between_shifts: 11 * 60 },
+    weekly_limit: 48 * 60,
+  })
+}
+
+// Times on Monday, with half past three as 1530.
+fn clock(from: Int, to: Int) -> Span {
+  Span { start: from / 100 * 60 + from % 100, end: to / 100 * 60 + to % 100 }
+}
+
+fn about(span: Span) -> OfferRequest {
+  OfferRequest { role: cook, span, shortest_call_in: 180, longest_shift: 720 }
+}
+
+fn longer(person: PersonId, id: ShiftId, span: Span, minutes: Int, cents: Int) -> Offer {
+  work = ExtraWork { person, role: cook, span, lengthens: id }
+  Offer { work, mended_minutes: minutes, added_cents: cents }
+}
+
+fn call_in(person: PersonId, span: Span, minutes: Int, cents: Int) -> Offer {
+  work = ExtraWork { person, role: cook, span }
+  Offer { work, mended_minutes: minutes, added_cents: cents }
+}
+
+const afternoon = about(hours(15, 17))
+const ann_stays = longer(ann, 0, hours(15, 17), 120, 3000)
+const bo_comes_early = longer(bo, 1, hours(15, 17), 120, 3200)
+const cy_comes_in = call_in(cy, hours(14, 17), 120, 6000)
+
+fn afternoon_gap() -> Week {
+  week_of(
+    cooks(3),
+    [works(ann, 9, 15, role: cook), works(bo, 17, 23, role: cook)],
+    [(cook, hours(9, 23))],
+    role_count: 2,
+  )
+}
+
+test "a gap can be filled by staying on, coming early or a call-in, and overtime counts" {
+  var week = afternoon_gap()
+  expect Rota(week).offers(afternoon) == [ann_stays, bo_comes_early, cy_comes_in]
+
+  week.staff[ann].wage.overtime = Overtime { after_minutes: 420, hourly_cents: 2250 }
+  expect Rota(week).offers(afternoon)
+    == [bo_comes_early, Offer { ..ann_stays, added_cents: 3750 }, cy_comes_in]
+}
+
+test "each person is offered as much of the gap as their rules allow" {
+  var week = afternoon_gap()
+  week.staff[ann].rest.longest_stretch = 420
+  week.staff[bo].weekly_limit = 450
+  week.staff[cy].time_off = [clock(0, 1630)]
+  expect Rota(week).offers(afternoon) == [
+    longer(bo, 1, clock(1530, 1700), 90, 2400),
+    longer(ann, 0, hours(15, 16), 60, 1500),
+    call_in(cy, clock(1630, 1930), 30, 6000),
+  ]
+}
+
+test "the longest shift limits the whole of a lengthened one" {
+  expect Rota(afternoon_gap()).offers(OfferRequest { ..afternoon, longest_shift: 390 }) == [
+    cy_comes_in,
+    longer(ann, 0, clock(1500, 1530), 30, 750),
+    longer(bo, 1, clock(1630, 1700), 30, 800),
+  ]
+}
+
+test "once an offer has filled the gap, the old offers are refused" {
+  var rota = Rota(afternoon_gap())
+  rota.add_extra_work(ann_stays.work)
+  expect rota.to_week().shifts[0] == works(ann, 9, 17, role: cook)
+  sheet = rota.timesheets()[ann]
+  expect (sheet.minutes, sheet.cents) == (480, 12000)
+  expect rota.shortages() == [] and rota.offers(afternoon) == []
+
+  expect rota.add_extra_work(bo_comes_early.work) fails :mends_nothing
+  expect rota.add_extra_work(cy_comes_in.work) fails :mends_nothing
+  expect rota.add_extra_work(ann_stays.work) fails :does_not_meet(0)
+}
+
+test "an offer is refused if its shift has changed hands" {
+  var rota = Rota(afternoon_gap())
+  rota.apply(Change { shift: 0, from: ann, to: cy })
+  expect rota.add_extra_work(ann_stays.work) fails :wrong_holder(0)
+}
+
+test "someone who has stayed a few minutes is offered the rest of the gap" {
+  var rota = Rota(afternoon_gap())
+  rota.add_extra_work(ExtraWork { ..ann_stays.work, span: clock(1500, 1510) })
+  expect rota.offers(afternoon)[0] == longer(ann, 0, clock(1510, 1700), 110, 2750)
+}
+
+test "nobody is called in while we're shut, if they can come while we're open" {
+  week = week_of(cooks(2), [works(ann, 10, 17, role: cook)], [(cook, hours(9, 17))], role_count: 2)
+  expect Rota(week).offers(about(hours(9, 10)))
+    == [longer(ann, 0, hours(9, 10), 60, 1500), call_in(bo, hours(9, 12), 60, 4800)]
+}
+
+test "a server is called in so that a colleague can cook" {
+  var week = week_of(
+    cooks(2),
+    [works(ann, 17, 23, role: server)],
+    [(server, hours(17, 23)), (cook, hours(18, 21))],
+    role_count: 2,
+  )
+
+  week.staff[ann].skills = [cook, server]
+  week.staff[bo].skills = [server]
+  var rota = Rota(week)
+  (request, offer) = (about(hours(18, 21)), call_in(bo, hours(18, 21), 180, 4800))
+  expect rota.offers(request) == [offer]
+  expect rota.offers(OfferRequest { ..request, role: server }) == []
+  expect rota.offers(OfferRequest { ..request, role: 2 }) fails :unknown_role
+
+  rota.add_extra_work(offer.work)
+  expect rota.to_week().shifts == week.shifts + [works(bo, 18, 21, role: none)]
+  expect rota.shortages() == []
+}
+
+test "work on Sunday night leaves rest before next week's shift, and has to start this week" {
+  var rota = Rota(
+    week_of(
+      cooks(2),
+      [
+        works(ann, sunday + 17, sunday + 23, role: cook),
+        works(ann, sunday + 36, sunday + 42, role: cook),
+      ],
+      [(cook, hours(sunday + 17, sunday + 26))],
+      role_count: 2,
+    )
+  )
+
+  night = hours(sunday + 23, sunday + 26)
+  until_one = longer(ann, 0, hours(sunday + 23, sunday + 25), 120, 3000)
+  expect rota.offers(about(night)) == [call_in(bo, night, 180, 4800), until_one]
+  rota.add_extra_work(until_one.work)
+  sheet = rota.timesheets()[ann]
+  expect (sheet.minutes, sheet.cents) == (480, 12000)
+
+  last_hour = OfferRequest { ..about(hours(sunday + 25, sunday + 26)), shortest_call_in: 60 }
+  expect rota.offers(last_hour)
+    == [call_in(bo, Span { ..night, start: night.start + 45 }, 60, 3600)]
+}
+
+test "last week's shift isn't lengthened, and no work starts before the week does" {
+  week = week_of(
+    cooks(3),
+    [works(ann, -6, 0, role: cook), works(bo, 2, 8, role: cook)],
+    [(cook, hours(0, 8))],
+    role_count: 2,
+  )
+
+  expect Rota(week).offers(about(hours(-1, 2)))
+    == [longer(bo, 1, hours(0, 2), 120, 3200), call_in(cy, hours(0, 3), 120, 6000)]
+}
+
+test "two call-ins cover a sick call that nobody can take whole" {
+  evening = hours(15, 23)
+  var week = week_of(cooks(3), [works(ann, 15, 23, role: cook)], [(cook, evening)], role_count: 2)
+  week.staff[ann].time_off = [hours(0, 24)]
+  for person in [bo, cy] { week.staff[person].rest.longest_stretch = 360 }
+  expect Rota(week).suggestions(0) == []
+
+  week.shifts.clear()
+  var rota = Rota(week)
+  (first, second) = (call_in(bo, hours(15, 21), 360, 9600), call_in(cy, hours(20, 23), 120, 6000))
+  expect rota.offers(about(evening)) == [first, call_in(cy, hours(15, 21), 360, 12000)]
+  rota.add_extra_work(first.work)
+  expect rota.offers(about(evening)) == [second]
+  rota.add_extra_work(second.work)
+  expect rota.shortages() == [] and rota.breaches() == []
+}
+
+test "ties go by shift, with coming early first, and then to call-ins in staff order" {
+  week = week_of(
+    List.filled(4, able([cook])),
+    [works(3, 10, 12), works(1, 10, 12)],
+    [(cook, hours(9, 13))],
+  )
+
+  offers = Rota(week)
+    .offers(OfferRequest { ..about(hours(9, 13)), shortest_call_in: 60, longest_shift: 180 })
+  expect offers.all(offer => offer.mended_minutes == 60 and offer.added_cents == 1200)
+  expect offers.map(offer => (Int(offer.work.person), offer.work.span.start / 60))
+    == [(3, 9), (3, 12), (1, 9), (1, 12), (0, 9), (1, 9), (2, 9), (3, 9)]
+}
+
+test "the shortest call-in can equal the longest shift, but can't be above it" {
+  rota = Rota(afternoon_gap())
+  expect rota.offers(OfferRequest { ..afternoon, longest_shift: 180 }) == [cy_comes_in]
+  expect rota.offers(OfferRequest { ..afternoon, longest_shift: 179 }) fails :shortest_above_longest
+}
+
+test "any span may be asked about, and nothing is mended outside the table of needs" {
+  rota = Rota(afternoon_gap())
+  year = 366 * 24
+  expect rota.offers(about(each(hours(-year, 0), hours(8 * 24, year)))) == []
+  everything = OfferRequest { ..about(hours(-year, year)), longest_shift: u32.max_value() }
+  expect rota.offers(everything) == [ann_stays, bo_comes_early, cy_comes_in]
+  expect rota.offers(OfferRequest { ..everything, shortest_call_in: u32.max_value() })
+    == [ann_stays, bo_comes_early]
+}
