@@ -2,11 +2,12 @@ import random
 import /rota { Rota }
 import /src/changes { Change }
 import /src/extra_work { ExtraWork }
+import /src/offers { Offer }
 import /src/span { Span }
 import /src/suggestions { Suggestion }
 import /src/week { Week }
 import ./model
-import ./random_week { random_extra_work, random_rush, random_week }
+import ./random_week { random_extra_work, random_request, random_rush, random_week }
 
 fn expect_best_coverage(week: Week) {
   for cover in Rota(week).coverage() {
@@ -149,4 +150,32 @@ test "extra work at any minute is answered as the model says, as one follows ano
     week = after else week
     expect rota.to_week() == week
   }
+}
+
+// Asks for offers a few times, and takes one each time. Returns all that were offered.
+fn fill_gaps(seed: u64) -> List<Offer> {
+  var rng = random.new(seed), rota = Rota(random_week(seed)), offered = List<Offer>()
+  for _ in 0..3 {
+    (week, request) = (rota.to_week(), random_request(edit rng))
+    offers = rota.offers(request)
+    expect offers == model.offers(week, request)
+
+    offer = rng.choice(offers) else continue
+    rota.add_extra_work(offer.work)
+    expect rota.to_week() == model.with_extra_work(week, offer.work)
+    offered.extend(offers)
+  }
+
+  offered
+}
+
+test "the offers of extra work are the model's, as one follows another" (seed: u64) {
+  _ = fill_gaps(seed)
+}
+
+test "the random weeks have plenty of lengthened shifts and call-ins to compare" {
+  var offered = List<Offer>()
+  for seed in 0..60 { offered.extend(fill_gaps(u64(seed))) }
+  expect offered.count(offer => offer.work.lengthens is none) >= 30
+  expect offered.count(offer => offer.work.lengthens is not none) >= 30
 }

@@ -3,6 +3,8 @@
 
 import /src/changes { Change }
 import /src/extra_work { ExtraWork }
+import /src/offers { Offer }
+import /src/openings { OfferRequest }
 import /src/posts { Post }
 import /src/span { Span }
 import /src/suggestions { Suggestion }
@@ -251,10 +253,14 @@ fn resulting_shift(week: Week, work: ExtraWork) -> Shift? {
   shift
 }
 
+fn minutes_of(span: Span) -> List<Int> {
+  List.filled_by(span.end - span.start, i => span.start + i)
+}
+
 fn mended_minutes(before: Week, after: Week, work: ExtraWork) -> List<Int> {
-  List
-    .filled_by(work.span.end - work.span.start, i => work.span.start + i)
-    .filter(minute => missing_at(after, minute)[work.role] < missing_at(before, minute)[work.role])
+  minutes_of(work.span).filter(minute => {
+    missing_at(after, minute)[work.role] < missing_at(before, minute)[work.role]
+  })
 }
 
 // Returns the week with the extra work, if that's accepted.
@@ -267,4 +273,52 @@ pub fn with_extra_work(week: Week, work: ExtraWork) -> Week? {
   if mended_minutes(week, after, work).is_empty() { return none }
   if is_shorter(week, after, [work.span]) { return none }
   after
+}
+
+// Tries every span between two times at which the work might start or end.
+fn best_offer(
+  week: Week,
+  request: OfferRequest,
+  person: Size,
+  lengthens: Size?,
+  starts: [Int],
+  ends: [Int],
+) -> Offer? {
+  var offers = List<Offer>()
+  for start in starts {
+    for end in ends {
+      if end <= start or (lengthens is none and end - start < request.shortest_call_in) { continue }
+      work = ExtraWork { person, role: request.role, span: Span { start, end }, lengthens }
+      shift = resulting_shift(week, work) else continue
+      if shift.span.end - shift.span.start > request.longest_shift { continue }
+      if end <= request.span.start or start >= request.span.end { continue }
+      after = with_extra_work(week, work) else continue
+      mended = mended_minutes(week, after, work).count(minute => is_in([request.span], minute))
+      added_cents = wage_bill(after) - wage_bill(week)
+      if mended > 0 {
+        offers.push(Offer { work, mended_minutes: mended, added_cents })
+      }
+    }
+  }
+
+  offers.min_by(offer => {
+    minutes = minutes_of(offer.work.span)
+    shut = minutes.count(minute => week.needed[minute / 15].sum() == 0)
+    (-offer.mended_minutes, minutes.size, shut, minutes[0])
+  })
+}
+
+pub fn offers(week: Week, request: OfferRequest) -> List<Offer> {
+  quarters = List.filled_by(week.needed.size + 3, i => (i - 1) * 15)
+  var best = List<Offer?>()
+  for id, shift in week.shifts {
+    best.push(best_offer(week, request, shift.person, id, quarters, [shift.span.start]))
+    best.push(best_offer(week, request, shift.person, id, [shift.span.end], quarters))
+  }
+
+  for person in 0..week.staff.size {
+    best.push(best_offer(week, request, person, none, quarters, quarters))
+  }
+
+  best.filter_map(offer => offer).sorted_by(offer => (-offer.mended_minutes, offer.added_cents))
 }

@@ -5,7 +5,7 @@ import random
 import /rota { Rota }
 import /src/week { ShiftId }
 import ./model
-import ./random_week { random_week }
+import ./random_week { random_request, random_week }
 
 fn in_breach(rota: Rota) -> Set<ShiftId> { Set.of(rota.breaches().map(breach => breach.shift)) }
 
@@ -28,5 +28,21 @@ test "no offer puts any shift in breach, as changes and breaks follow one anothe
 
     if rng.choice(rota.break_times(id, 15)) is some(time) { rota.add_break(id, time.span) }
     expect before_break.has_all(in_breach(rota))
+  }
+}
+
+test "extra work puts no shift in breach, even one that it runs into" (seed: u64) {
+  var rng = random.new(seed), week = random_week(seed)
+  for edit person in week.staff {
+    person.rest.between_shifts = 0
+    person.rest.longest_stretch = u32(60 + rng.below(90))
+  }
+
+  var rota = Rota(week)
+  for _ in 0..20 {
+    before = in_breach(rota)
+    offer = rng.choice(rota.offers(random_request(edit rng))) else continue
+    rota.add_extra_work(offer.work)
+    expect before.has_all(in_breach(rota))
   }
 }

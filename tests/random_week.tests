@@ -2,6 +2,7 @@
 
 import random
 import /src/extra_work { ExtraWork }
+import /src/openings { OfferRequest }
 import /src/samples { able }
 import /src/span { Span }
 import /src/week { Overtime, Person, RestRules, RoleId, Shift, Wage, Week }
@@ -118,4 +119,15 @@ pub fn random_extra_work(edit rng: random.Rng, week: Week) -> ExtraWork {
   }
 
   work
+}
+
+// Its span may run past either end of the table of needs.
+pub fn random_request(edit rng: random.Rng) -> OfferRequest {
+  shortest = random_minutes(edit rng, 90)
+  OfferRequest {
+    role: rng.below(3),
+    span: random_span(edit rng, -45, 390, 240),
+    shortest_call_in: u32(shortest),
+    longest_shift: u32(shortest + random_minutes(edit rng, 210)),
+  }
 }
