@@ -9,7 +9,7 @@ stet release rota.stet --lib rust -o dist/rust
 cargo run --manifest-path hosts/rust/Cargo.toml
 ```
 
-That runs the small caller in hosts/rust, which takes a manager through a week at a bistro:
+That runs the small caller in hosts/rust, which takes a manager through a week at a bistro, and then a sick call:
 
 ```text
 Short this week:
@@ -23,6 +23,14 @@ Ana can't work Fri 17:00 to Fri 23:00:
   +$1.00 swap for Eli's Sun 16:00 to Sun 23:00
   +$12.00 Fay takes it
   +$30.00 Dev takes it
+Another week, Ana is sick for Mon 15:00 to Mon 23:00.
+Her shift has 0 suggestions.
+Extra work, of which we take the first:
+  +$96.00 Ben is called in, Mon 15:00 to Mon 21:00, mending 360 minutes
+  +$120.00 Cleo is called in, Mon 15:00 to Mon 21:00, mending 360 minutes
+Extra work, of which we take the first:
+  +$60.00 Cleo is called in, Mon 20:00 to Mon 23:00, mending 120 minutes
+That leaves 0 shortages and 0 breaches.
 ```
 
 `test/hosts.sh` runs the caller's tests.
@@ -74,7 +82,8 @@ fn main() -> Result<(), Box<dyn std::error::Error>> {
 | `breaches()` | The shifts that break their holders' rules |
 | `break_times(shift, minutes)` | The safe breaks, starting with those that split the work best |
 | `suggestions(shift)` | The workable substitutes and swaps, by added cost |
-| `add_break(shift, &span)`, `apply(&change)` | Tests the break or the change again, and makes it or says why not |
+| `offers(&request)` | Who can come early, stay on or be called in for a shortage, starting with those who mend the most |
+| `add_break(shift, &span)`, `apply(&change)`, `add_extra_work(&work)` | Tests the break, the change or the work again, and makes it or says why not |
 | `to_week()` | The week as it stands. For any other change, edit that and make a new rota |
 
 - **Ids are positions** in your own lists of roles, staff and shifts.
@@ -85,6 +94,15 @@ fn main() -> Result<(), Box<dyn std::error::Error>> {
 - **The table of needs has to reach the end of the week, and of Sunday night's shifts,** which is why the example has eight days. Otherwise `Rota::new` fails with `NeedsEndBeforeWeek` or `NeedsEndEarly`.
 
 With 100 staff, 10 roles and 500 shifts, coverage takes about 25 ms, and a shift's suggestions about 0.1 s. One rota is for one restaurant, of up to about 100 staff, and the suggestions slow down steeply beyond that. They take from 2 to 12 s with 400 staff, and from 20 s to two and a half minutes with 1,000, depending on the shift.
+
+## Extra work
+
+An `ExtraWork` names a person, the role that it's for, the span that's added, and any shift that it `lengthens`. That shift starts sooner or ends later, and keeps its position, breaks and planned role. With no shift it's a call-in: a new last shift with no breaks, planned for the role if the person has that skill. Work *mends* a minute if its role then has fewer people missing, which may be because a colleague moves over.
+
+An `OfferRequest` gives a role, a span, the shortest call-in and the longest shift. `offers` returns the best early start and late finish for each shift, and the best call-in for each person, with new starts and ends on quarter hours. The best mends the most minutes of your span, and then adds the fewest. A tie goes to the fewest minutes at which nobody is needed, and then to the earliest start.
+
+- **To cover a sick call,** give the person time off, and try `suggestions`. If there are none, remove the shift from the week, make a new rota and ask for offers, as `cover_a_sick_call` does in hosts/rust/src/main.rs. A shift counts toward coverage until it's removed, even if it's in breach, and without the time off they'd be offered their own hours.
+- **Ask again after you take an offer.** Each is worked out as if it were the only one, so the others may then mend less, or be refused.
 
 ## Who fills which role
 

@@ -20,6 +20,7 @@ pub const ELI: usize = 4;
 pub const FAY: usize = 5;
 
 const DAYS: [&str; 7] = ["Mon", "Tue", "Wed", "Thu", "Fri", "Sat", "Sun"];
+pub const MON: i64 = 0;
 pub const FRI: i64 = 4;
 pub const SAT: i64 = 5;
 pub const SUN: i64 = 6;
@@ -85,6 +86,33 @@ pub fn sample_week() -> Week {
     Week::with_defaults(ROLES.len(), needed, staff, shifts)
 }
 
+/// A week with three cooks and one long shift, which only Ana may work without a break.
+pub fn kitchen_week() -> Week {
+    let evening = hours(MON, 15, 23);
+    let mut needed = vec![vec![0; ROLES.len()]; 8 * 96];
+    for quarter in evening.start / 15..evening.end / 15 {
+        needed[quarter as usize][COOK] = 1;
+    }
+
+    let cook = |hourly_cents, longest_stretch| Person {
+        skills: vec![COOK],
+        wage: Wage::with_defaults(hourly_cents),
+        rest: RestRules { longest_stretch, ..RestRules::with_defaults(11 * 60) },
+        weekly_limit: 48 * 60,
+        available: vec![Span { start: 0, end: 8 * 1440 }],
+        time_off: vec![],
+    };
+
+    let staff = vec![cook(1500, None), cook(1600, Some(6 * 60)), cook(2000, Some(6 * 60))];
+    let shifts = vec![Shift { person: ANA, span: evening, role: Some(COOK), breaks: vec![] }];
+    Week::with_defaults(ROLES.len(), needed, staff, shifts)
+}
+
+/// The bistro calls nobody in for under three hours, and has no shift of over twelve.
+pub fn request(role: usize, span: Span) -> OfferRequest {
+    OfferRequest { role, span, shortest_call_in: 3 * 60, longest_shift: 12 * 60 }
+}
+
 pub fn show_time(minute: i64) -> String {
     let day = DAYS[minute.div_euclid(1440).rem_euclid(7) as usize];
     let of_day = minute.rem_euclid(1440);
@@ -109,4 +137,17 @@ pub fn show_suggestion(week: &Week, suggestion: &Suggestion) -> String {
         Some(shift) => format!("swap for {name}'s {}", show_span(&week.shifts[shift].span)),
     };
     format!("{sign}${}.{:02} {offer}", cents / 100, cents % 100)
+}
+
+pub fn show_offer(week: &Week, offer: &Offer) -> String {
+    let Offer { work, mended_minutes, added_cents: cents } = offer;
+    let what = match work.lengthens {
+        None => format!("is called in, {}", show_span(&work.span)),
+        Some(shift) if work.span.end == week.shifts[shift].span.start => {
+            format!("comes early, at {}", show_time(work.span.start))
+        }
+        Some(_) => format!("stays on until {}", show_time(work.span.end)),
+    };
+    let name = NAMES[work.person];
+    format!("+${}.{:02} {name} {what}, mending {mended_minutes} minutes", cents / 100, cents % 100)
 }

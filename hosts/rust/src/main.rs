@@ -1,4 +1,4 @@
-//! Takes a manager through one week at a bistro.
+//! Takes a manager through one week at a bistro, and then a sick call.
 
 use bistro::*;
 use stet_rota::Rota;
@@ -36,5 +36,31 @@ fn main() -> Result<(), Box<dyn std::error::Error>> {
         rota.apply(&suggestions.first().ok_or("nobody can take that shift")?.change)?;
     }
 
+    cover_a_sick_call()
+}
+
+fn cover_a_sick_call() -> Result<(), Box<dyn std::error::Error>> {
+    let (mut week, anas_shift) = (kitchen_week(), 0);
+    week.staff[ANA].time_off.push(hours(MON, 0, 0));
+    let suggestions = Rota::new(&week)?.suggestions(anas_shift)?;
+
+    // Her shift counts toward the coverage until it's taken out of the week.
+    let gap = week.shifts.remove(anas_shift).span;
+    let mut rota = Rota::new(&week)?;
+    println!("Another week, Ana is sick for {}.", show_span(&gap));
+    println!("Her shift has {} suggestions.", suggestions.len());
+    loop {
+        let offers = rota.offers(&request(COOK, gap))?;
+        let Some(best) = offers.first() else { break };
+        let week = rota.to_week()?;
+        println!("Extra work, of which we take the first:");
+        for offer in &offers {
+            println!("  {}", show_offer(&week, offer));
+        }
+        rota.add_extra_work(&best.work)?;
+    }
+
+    let (shortages, breaches) = (rota.shortages()?.len(), rota.breaches()?.len());
+    println!("That leaves {shortages} shortages and {breaches} breaches.");
     Ok(())
 }

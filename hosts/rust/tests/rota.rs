@@ -123,6 +123,54 @@ fn when_everyone_says_yes_at_once_only_one_gets_the_shift() {
 }
 
 #[test]
+fn each_kind_of_extra_work_is_offered_and_fills_the_gap() {
+    let mut week = kitchen_week();
+    week.shifts[0].span = hours(MON, 15, 18);
+    week.shifts.push(Shift::with_defaults(BEN, hours(MON, 20, 23)));
+    let offers = Rota::new(&week).unwrap().offers(&request(COOK, hours(MON, 18, 20))).unwrap();
+    let shown: Vec<_> = offers.iter().map(|offer| show_offer(&week, offer)).collect();
+    assert_eq!(
+        shown,
+        [
+            "+$30.00 Ana stays on until Mon 20:00, mending 120 minutes",
+            "+$32.00 Ben comes early, at Mon 18:00, mending 120 minutes",
+            "+$60.00 Cleo is called in, Mon 17:00 to Mon 20:00, mending 120 minutes",
+        ]
+    );
+
+    for offer in &offers {
+        let mut rota = Rota::new(&week).unwrap();
+        rota.add_extra_work(&offer.work).unwrap();
+        assert_eq!(rota.shortages().unwrap(), []);
+    }
+}
+
+#[test]
+fn when_two_people_answer_a_call_at_once_only_one_is_paid() {
+    let mut week = kitchen_week();
+    week.shifts.clear();
+    let rota = Rota::new(&week).unwrap();
+    let offers = rota.offers(&request(COOK, hours(MON, 15, 21))).unwrap();
+    let rota = std::sync::Mutex::new(rota);
+    let refusals: Vec<_> = std::thread::scope(|scope| {
+        let replies: Vec<_> = offers[..2]
+            .iter()
+            .map(|offer| scope.spawn(|| rota.lock().unwrap().add_extra_work(&offer.work)))
+            .collect();
+        replies.into_iter().filter_map(|reply| reply.join().unwrap().err()).collect()
+    });
+    assert!(matches!(refusals[..], [stet::Error::Failed(ExtraWorkRefusal::MendsNothing)]));
+    assert_eq!(rota.lock().unwrap().to_week().unwrap().shifts.len(), 1);
+}
+
+#[test]
+fn a_request_for_an_unknown_role_is_a_failure_that_says_so() {
+    let error = sample_rota().offers(&request(ROLES.len(), hours(SUN, 23, 1))).unwrap_err();
+    assert!(matches!(error, stet::Error::Failed(OfferRefusal::UnknownRole)));
+    assert_eq!(error.to_string(), "the request is for a role that doesn't exist");
+}
+
+#[test]
 fn the_demo_prints_what_the_readme_shows() {
     let output = std::process::Command::new(env!("CARGO_BIN_EXE_bistro")).output().unwrap();
     let printed = String::from_utf8(output.stdout).unwrap();
