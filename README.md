@@ -95,6 +95,8 @@ fn main() -> Result<(), Box<dyn std::error::Error>> {
 
 With 100 staff, 10 roles and 500 shifts, coverage takes about 25 ms, and a shift's suggestions about 0.1 s. One rota is for one restaurant, of up to about 100 staff, and the suggestions slow down steeply beyond that. They take from 2 to 12 s with 400 staff, and from 20 s to two and a half minutes with 1,000, depending on the shift.
 
+With 100 staff, the offers for eight hours, with a longest shift of twelve, take about 0.2 s, or 0.4 s if most of the staff are in at once. Asking about a whole week that's short throughout takes about 2.5 s, or 10 s with no limit on the longest shift.
+
 ## Extra work
 
 An `ExtraWork` names a person, the role that it's for, the span that's added, and any shift that it `lengthens`. That shift starts sooner or ends later, and keeps its position, breaks and planned role. With no shift it's a call-in: a new last shift with no breaks, planned for the role if the person has that skill. Work *mends* a minute if its role then has fewer people missing, which may be because a colleague moves over.

@@ -1,6 +1,6 @@
 //! Runs each call on large weeks. With `--nocapture` it prints how long each took.
 
-use bistro::person;
+use bistro::{person, request};
 use stet_rota::*;
 
 const ROLE_COUNT: usize = 10;
@@ -70,6 +70,46 @@ fn the_longest_table_of_needs() {
     run_every_call(&busy_week(100, 366));
 }
 
+/// Makes the last role short all week, and takes the first offer for eight hours of Wednesday.
+fn fill_a_gap(name: &str, mut week: Week) {
+    let (role, span) = (ROLE_COUNT - 1, bistro::hours(2, 12, 20));
+    for row in &mut week.needed {
+        row[role] = week.staff.len();
+    }
+
+    let mut rota = Rota::new(&week).unwrap();
+    let totals = |rota: &Rota| -> (i64, i64) {
+        let inside = |gap: Span| (gap.end.min(span.end) - gap.start.max(span.start)).max(0);
+        let shortages = rota.shortages().unwrap().into_iter().filter(|each| each.role == role);
+        let wages = rota.timesheets().unwrap().iter().map(|sheet| sheet.cents).sum();
+        (shortages.map(|each| each.missing * inside(each.span)).sum(), wages)
+    };
+    let (lacking, wages) = totals(&rota);
+    let offers = timed(name, || rota.offers(&request(role, span)).unwrap());
+    timed("add_extra_work", || rota.add_extra_work(&offers[0].work).unwrap());
+    assert_eq!(totals(&rota), (lacking - offers[0].mended_minutes, wages + offers[0].added_cents));
+    assert_eq!(rota.breaches().unwrap(), []);
+}
+
+#[test]
+fn offers_for_a_hundred_staff() {
+    fill_a_gap("offers", busy_week(100, 8));
+}
+
+/// Sharing out the roles is slowest when most of the staff are in at once, with no planned roles.
+#[test]
+fn offers_when_everyone_works_days() {
+    let mut week = busy_week(100, 8);
+    week.needed.fill(vec![5; ROLE_COUNT]);
+    for shift in &mut week.shifts {
+        let start = shift.span.start / 1440 * 1440 + 600 + shift.span.start % 240;
+        shift.span = Span { start, end: start + 480 };
+        shift.breaks = vec![Span { start: start + 230, end: start + 260 }];
+        shift.role = None;
+    }
+    fill_a_gap("offers, with large crews", week);
+}
+
 #[test]
 fn the_largest_numbers_do_not_overflow() {
     let year = Span { start: 0, end: 366 * 1440 };
@@ -92,4 +132,10 @@ fn the_largest_numbers_do_not_overflow() {
     );
     assert_eq!(rota.suggestions(0).unwrap()[0].added_cents, 366 * 24 * i64::from(u32::MAX));
     assert_eq!(rota.break_times(0, 365 * 1440).unwrap(), []);
+
+    let work = ExtraWork::with_defaults(1, 0, year);
+    assert_eq!(
+        rota.offers(&OfferRequest { longest_shift: u32::MAX, ..request(0, year) }).unwrap(),
+        [Offer { work, mended_minutes: year.end, added_cents: 366 * 24 * i64::from(u32::MAX) }]
+    );
 }
