@@ -116,6 +116,9 @@ pub fn cover_from(week: Week, minute: Minute) -> Cover {
   proved require week.is_valid()
   claim result.span.start == minute and result.span.end <= week.horizon()
   claim is_true_cover(week, result)
+  claim every later in minute..result.span.end {
+    later / 15 == minute / 15 and has_same_crew(week.shifts, later, week.shifts, minute)
+  }
 
   needed = week.needed[minute / quarter_hour]
   posts = assign(week.staff, planned_posts(week.shifts, minute), needed)

@@ -60,6 +60,42 @@ pub spec fn is_best(staff: [Person], planned: [Post], needed: [Size], posts: [Po
   }
 }
 
+// The best way to share out the crew has this many people in the role.
+pub spec fn is_best_headcount(
+  staff: [Person],
+  planned: [Post],
+  needed: [Size],
+  role: RoleId,
+  count: Int,
+) -> Bool {
+  opaque
+  role < needed.size and any posts: List<Post> {
+    is_best(staff, planned, needed, posts) and headcount(posts, role) == count
+  }
+}
+
+pub proof fn best_headcounts_agree(staff: [Person], planned: [Post], needed: [Size], role: RoleId) {
+  require role < needed.size
+  claim every a: Int {
+    every b: Int {
+      if is_best_headcount(staff, planned, needed, role, a)
+          and is_best_headcount(staff, planned, needed, role, b) {
+        a == b <= needed[role]
+      }
+    }
+  }
+
+  prove every first: List<Post> {
+    every second: List<Post> {
+      if is_best(staff, planned, needed, first) and is_best(staff, planned, needed, second) {
+        headcount(first, role) == headcount(second, role) <= needed[role]
+      }
+    }
+  } by {
+    best_ways_agree(staff, planned, needed, first, second)
+  }
+}
+
 // However the last ties are broken, each role gets the same number of people.
 pub proof fn best_ways_agree(
   staff: [Person],

@@ -2,9 +2,18 @@
 
 // `totals[n]` is how many of the n minutes from `start` are marked.
 pub type Tally { start: Int, totals: List<Int> } where totals.size > 0
+  claim every n in 1..@totals.size { 0 <= @totals[n] - @totals[n - 1] <= 1 }
+
+pub spec fn Tally.has(self, minute: Int) -> Bool {
+  opaque
+  at = minute - @start
+  0 <= at < @totals.size - 1 and @totals[at] < @totals[at + 1]
+}
 
 // There's one mark for each minute from `start`. No minute outside them is marked.
 pub fn Tally.new(start: Int, marks: [Bool]) -> Tally {
+  claim every minute: Int { result.has(minute) == (marks.get(minute - start) == true) }
+
   var totals: List<Int> = [0]
   for done, is_marked in marks { totals.push(totals[done] + Int(is_marked)) }
   Tally { start, totals }
@@ -12,8 +21,22 @@ pub fn Tally.new(start: Int, marks: [Bool]) -> Tally {
 
 pub fn Tally.between(self, from: Int, to: Int) -> Int {
   require from <= to
+  claim result == range_list(from, to).count(minute => @has(minute))
 
+  proof totals_count_marks(self, from, to)
   @before(to) - @before(from)
 }
 
 fn Tally.before(self, minute: Int) -> Int { @totals[(minute - @start).clamp(0, @totals.size - 1)] }
+
+proof fn totals_count_marks(tally: Tally, from: Int, to: Int) {
+  require from <= to
+  decreases to - from
+
+  spec last = tally.totals.size - 1
+  claim range_list(from, to).count(minute => tally.has(minute))
+    == tally.totals[max(0, min(to - tally.start, last))]
+      - tally.totals[max(0, min(from - tally.start, last))]
+
+  if from < to { totals_count_marks(tally, from, to - 1) }
+}
