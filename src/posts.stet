@@ -1,6 +1,6 @@
 // Shares the people who are on duty at one moment among the roles.
 
-part chains_proof, newcomer_proof, places_proof, prices_proof
+part chains_proof, newcomer_proof, order_proof, places_proof, prices_proof
 
 import ./week { Person, PersonId, RoleId }
 
