@@ -6,7 +6,7 @@ import ./src/breaks {
 import ./src/changes { Change, ChangeRefusal, is_safely_made, is_workable, with_change }
 import ./src/compare { is_no_shorter }
 import ./src/coverage { Cover, covers_of, is_fully_staffed, is_true_coverage }
-import ./src/extra_work { ExtraWork, ExtraWorkRefusal, with_extra_work }
+import ./src/extra_work { ExtraWork, ExtraWorkRefusal, is_safely_taken, with_extra_work }
 import ./src/hours { Timesheet, counted_minutes, pay_due, timesheet_of }
 import ./src/offers { Offer, OfferRefusal, offers_for }
 import ./src/openings { OfferRequest }
@@ -133,5 +133,9 @@ export fn Rota.offers(self, request: OfferRequest) -> List<Offer> fails OfferRef
 // Has someone come early, stay on or be called in, or says why not. The work can start and end at
 // any minute. Taking one offer can leave another with nothing to mend, so this tests it again.
 export fn Rota.add_extra_work(edit self, work: ExtraWork) fails ExtraWorkRefusal {
+  claim succeeds == work.is_acceptable(old @week)
+  claim if fails refusal { refusal.is_true_of(old @week, work) }
+  claim if succeeds { is_safely_taken(work, old @week, @week) } else { @week == old @week }
+
   @week = with_extra_work(@week, work)
 }

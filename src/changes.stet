@@ -122,7 +122,7 @@ fn check_holder(week: Week, id: ShiftId, person: PersonId) fails ChangeRefusal {
   if week.shifts[id].person != person { fail :wrong_holder(id) }
 }
 
-spec fn clashes_with_none(shifts: [Shift], id: ShiftId) -> Bool {
+pub spec fn clashes_with_none(shifts: [Shift], id: ShiftId) -> Bool {
   id < shifts.size
     and every other, shift in shifts { other == id or not shift.clashes_with(shifts[id]) }
 }

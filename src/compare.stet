@@ -5,7 +5,7 @@ part compare_proof
 import ./coverage {
   Cover, cover_from, crew_at, has_same_crew, is_best_at, is_true_cover, same_crew_same_plan,
 }
-import ./posts { Post, best_ways_agree, headcount }
+import ./posts { Post, best_ways_agree, has_joined, headcount, joining_empties_no_place }
 import ./shortages { Shortage }
 import ./span { Minute, Span }
 import ./week { Week }

@@ -51,3 +51,44 @@ proof fn one_best_way_decides(week: Week, minute: Minute, posts: [Post]) {
     best_ways_agree(week.staff, crew_at(week.shifts, minute), week.needed[minute / 15], best, posts)
   }
 }
+
+pub proof fn one_more_is_no_shorter(before: Week, after: Week, newcomer: Post) {
+  require before.is_valid(), after == Week { ..before, shifts: after.shifts }
+  require every minute in 0..before.horizon() {
+    crew_at(after.shifts, minute) == crew_at(before.shifts, minute)
+      or has_joined(newcomer, crew_at(before.shifts, minute), crew_at(after.shifts, minute))
+  }
+
+  claim is_no_shorter(before, after)
+
+  prove every minute in 0..before.horizon() { is_no_shorter_at(before, after, minute) } by {
+    one_more_is_no_shorter_at(before, after, newcomer, minute)
+  }
+}
+
+proof fn one_more_is_no_shorter_at(before: Week, after: Week, newcomer: Post, minute: Minute) {
+  spec crew = crew_at(before.shifts, minute)
+  spec new_crew = crew_at(after.shifts, minute)
+
+  require before.is_valid(), after == Week { ..before, shifts: after.shifts }
+  require 0 <= minute < before.horizon(), new_crew == crew or has_joined(newcomer, crew, new_crew)
+
+  claim is_no_shorter_at(before, after, minute)
+
+  spec needed = before.needed[minute / 15]
+  prove every was: List<Post> {
+    every now: List<Post> {
+      if is_best_at(before, minute, was) and is_best_at(after, minute, now) {
+        every role in 0..before.role_count { headcount(now, role) >= headcount(was, role) }
+      }
+    }
+  } by {
+    if new_crew == crew {
+      best_ways_agree(before.staff, crew, needed, was, now)
+    } else {
+      prove every role in 0..before.role_count { headcount(now, role) >= headcount(was, role) } by {
+        joining_empties_no_place(before.staff, newcomer, crew, new_crew, needed, was, now, role)
+      }
+    }
+  }
+}

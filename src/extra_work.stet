@@ -1,9 +1,16 @@
 // Has someone come early, stay on or be called in, if that suits them and mends a shortage.
 
-import ./gaps { gaps_in }
-import ./posts { Post }
-import ./rules { Breach, breach_of }
-import ./span { Span }
+part extra_work_proof
+
+import ./changes { clashes_with_none }
+import ./compare { is_no_shorter, one_more_is_no_shorter }
+import ./coverage { Cover, crew_at, is_at_work, is_best_at, is_true_cover }
+import ./gaps { fills_more, gaps_in, would_mend }
+import ./posts {
+  Post, best_headcounts_agree, has_joined, headcount, is_best_headcount, joins_as_if_last,
+}
+import ./rules { Breach, breach_of, is_free, is_true_breach, suits_holder }
+import ./span { Minute, Span }
 import ./week { PersonId, RoleId, Shift, ShiftId, Week }
 
 // It names the person even if it names a shift, so that it's refused if the shift has since moved.
@@ -48,16 +55,144 @@ ExtraWorkRefusal is Shown {
   }
 }
 
+// The position of the shift that the work lengthens or adds.
+spec fn ExtraWork.shift_id(self, week: Week) -> ShiftId { @lengthens else week.shifts.size }
+
+// The shift that the work lengthens or adds, as it would then be.
+pub spec fn ExtraWork.shift_in(self, week: Week) -> Shift {
+  if @lengthens is some(id) and week.shifts.get(id) is some(was) {
+    span = Span { start: min(@span.start, was.span.start), end: max(@span.end, was.span.end) }
+    return Shift { ..was, span }
+  }
+
+  has_skill = week.staff.get(@person) is some(person) and person.skills.has(@role)
+  Shift { person: @person, span: @span, role: if has_skill { @role } else { none }, breaks: [] }
+}
+
+spec fn ExtraWork.shifts_after(self, week: Week) -> [Shift] {
+  id = @shift_id(week)
+  shift = @shift_in(week)
+  if id < week.shifts.size { week.shifts.with_item_at(id, shift) } else { week.shifts + [shift] }
+}
+
+// The work has been added, and nothing else is different.
+pub spec fn is_taken(work: ExtraWork, before: Week, after: Week) -> Bool {
+  after == Week { ..before, shifts: after.shifts } and after.shifts == work.shifts_after(before)
+}
+
+// The work has been added, its whole shift suits its holder, and no role is shorter.
+pub spec fn is_safely_taken(work: ExtraWork, before: Week, after: Week) -> Bool {
+  is_taken(work, before, after)
+    and after.is_valid()
+    and suits_holder(after, work.shift_id(before))
+    and is_no_shorter(before, after)
+}
+
+spec fn ExtraWork.meets(self, shift: Shift) -> Bool {
+  @span.end == shift.span.start or @span.start == shift.span.end
+}
+
+// It names a person and a role, and meets any shift that it lengthens, which is theirs and this
+// week's. The resulting shift starts this week, and ends within the table of needs.
+pub spec fn ExtraWork.fits(self, week: Week) -> Bool {
+  if @lengthens is some(id) {
+    shift = week.shifts.get(id) else return false
+    if shift.person != @person or not 0 <= shift.span.start < week.end or not @meets(shift) {
+      return false
+    }
+  }
+
+  span = @shift_in(week).span
+  @person < week.staff.size
+    and @role < week.role_count
+    and 0 <= span.start < week.end
+    and span.end <= week.needed.size * 15
+}
+
+// With the work, its role has fewer people missing at that minute.
+pub spec fn ExtraWork.mends(self, week: Week, minute: Int) -> Bool {
+  opaque
+  fills_more(week, crew_at(@shifts_after(week), minute), @role, minute)
+}
+
+// Nobody is paid for work that mends nothing: a minute counts as mended just when the coverage that
+// the manager is shown has fewer people missing than it had.
+pub proof fn mending_shows_in_coverage(
+  work: ExtraWork,
+  before: Week,
+  after: Week,
+  was: Cover,
+  now: Cover,
+  minute: Minute,
+) {
+  require before.is_valid(), work.fits(before), is_taken(work, before, after), minute >= 0
+  require is_true_cover(before, was), was.span.has(minute)
+  require is_true_cover(after, now), now.span.has(minute)
+  claim work.mends(before, minute) == (now.missing[work.role] < was.missing[work.role])
+
+  cover_has_best_headcount(before, was, work.role, minute)
+  cover_has_best_headcount(after, now, work.role, minute)
+}
+
+// Extra work changes nobody else's hours, and gives its person no minute for which they aren't
+// free.
+pub proof fn extra_work_is_in_free_time(work: ExtraWork, before: Week, after: Week) {
+  require before.is_valid(), work.fits(before), is_safely_taken(work, before, after)
+  claim every id, person in before.staff {
+    every minute: Minute {
+      if is_at_work(after.shifts, id, minute) != is_at_work(before.shifts, id, minute) {
+        id == work.person and work.span.has(minute) and is_free(person, minute)
+      }
+    }
+  }
+}
+
+pub spec fn ExtraWork.is_safe(self, week: Week) -> Bool {
+  opaque
+  any after: Week { is_safely_taken(self, week, after) }
+}
+
+pub spec fn ExtraWork.is_acceptable(self, week: Week) -> Bool {
+  @fits(week) and @is_safe(week) and any minute: Minute { @mends(week, minute) }
+}
+
+pub spec fn ExtraWorkRefusal.is_true_of(self, week: Week, work: ExtraWork) -> Bool {
+  match self {
+    :unknown_person => work.person >= week.staff.size
+    :unknown_role => work.role >= week.role_count
+    :not_this_week(id) => work.lengthens == id and not week.has_own_shift(id)
+    :wrong_holder(id) =>
+      work.lengthens == id and week.shifts.get(id) is some(shift) and shift.person != work.person
+    :does_not_meet(id) =>
+      work.lengthens == id and week.shifts.get(id) is some(shift) and not work.meets(shift)
+    :starts_outside_week => not 0 <= work.shift_in(week).span.start < week.end
+    :ends_after_needs => work.shift_in(week).span.end > week.needed.size * 15
+    :double_booked(first, second) => first == work.shift_id(week)
+      and first != second
+      and week.shifts.get(second) is some(other)
+      and other.clashes_with(work.shift_in(week))
+    :breach(breach) => breach.shift == work.shift_id(week) and any after: Week {
+      is_taken(work, week, after) and is_true_breach(after, breach)
+    }
+    :mends_nothing => every minute: Minute { not work.mends(week, minute) }
+  }
+}
+
 // Returns the week as it is with the extra work, if that can be taken. It can't leave a role
 // shorter, as newcomer_proof.stet shows.
 pub fn with_extra_work(week: Week, work: ExtraWork) -> Week fails ExtraWorkRefusal {
   proved require week.is_valid()
+  claim succeeds == work.is_acceptable(week)
+  claim if succeeds { is_safely_taken(work, week, result) }
+  claim if fails refusal { refusal.is_true_of(week, work) }
 
   check_fit(week, work)
   var after = copy week
   id = put_work(edit after, work)
+  proof rules_decide_safety(work, week, after)
   check_rules(after, id)
 
+  proof mends_by_joining(work, week)
   newcomer = newcomer_for(week, work.person, work.role, work.lengthens)
   if not gaps_in(week, work.role, work.span).any(gap => gap.is_mended_by(week, newcomer)) {
     fail :mends_nothing
@@ -67,6 +202,9 @@ pub fn with_extra_work(week: Week, work: ExtraWork) -> Week fails ExtraWorkRefus
 }
 
 fn check_fit(week: Week, work: ExtraWork) fails ExtraWorkRefusal {
+  claim succeeds == work.fits(week)
+  claim if fails refusal { refusal.is_true_of(week, work) }
+
   if work.person >= week.staff.size { fail :unknown_person }
   if work.role >= week.role_count { fail :unknown_role }
   if work.lengthens is some(id) {
@@ -99,6 +237,9 @@ fn shift_with(week: Week, work: ExtraWork) -> Shift {
 
 // Returns the shift that was lengthened or added.
 pub fn put_work(edit week: Week, work: ExtraWork) -> ShiftId {
+  proved require work.fits(week)
+  claim is_taken(work, old week, week) and result == work.shift_id(old week)
+
   shift = shift_with(week, work)
   if work.lengthens is some(id) {
     week.shifts[id] = shift
@@ -110,6 +251,9 @@ pub fn put_work(edit week: Week, work: ExtraWork) -> ShiftId {
 }
 
 fn check_rules(after: Week, id: ShiftId) fails ExtraWorkRefusal {
+  proved require id < after.shifts.size and after.is_valid() == clashes_with_none(after.shifts, id)
+  claim succeeds == (after.is_valid() and suits_holder(after, id))
+
   for other, shift in after.shifts {
     if other != id and shift.clashes_with(after.shifts[id]) { fail :double_booked(id, other) }
   }
@@ -119,8 +263,13 @@ fn check_rules(after: Week, id: ShiftId) fails ExtraWorkRefusal {
 
 // Tries the work out and takes it back, since a copy of the week would cost far more than the test.
 pub fn keeps_rules(edit week: Week, work: ExtraWork) -> Bool {
+  proved require week.is_valid() and work.fits(week)
+  claim week == old week and result == work.is_safe(old week)
+
+  spec before = week
   old_span = work.lengthens.map(id => week.shifts[id].span)
   id = put_work(edit week, work)
+  proof rules_decide_safety(work, before, week)
   var is_kept = true
   check_rules(week, id) catch _ { is_kept = false }
   if old_span is some(span) { week.shifts[id].span = span } else { week.shifts.truncate(id) }

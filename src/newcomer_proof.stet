@@ -6,7 +6,35 @@
 
 part of posts
 
-pub proof fn newcomer_empties_no_place(
+pub proof fn joining_empties_no_place(
+  staff: [Person],
+  newcomer: Post,
+  before: [Post],
+  after: [Post],
+  needed: [Size],
+  was: List<Post>,
+  now: List<Post>,
+  role: RoleId,
+) {
+  require has_joined(newcomer, before, after), role < needed.size
+  require was.size <= Size.max_items(), now.size <= Size.max_items()
+  require is_best(staff, before, needed, was), is_best(staff, after, needed, now)
+  claim headcount(now, role) >= headcount(was, role)
+
+  prove is_best_headcount(staff, after, needed, role, headcount(now, role))
+
+  joins_as_if_last(staff, newcomer, before, after, needed, role)
+  prove is_best_headcount(staff, before + [newcomer], needed, role, headcount(now, role))
+  prove every posts: List<Post> {
+    if is_best(staff, before + [newcomer], needed, posts) {
+      headcount(posts, role) >= headcount(was, role)
+    }
+  } by {
+    newcomer_empties_no_place(staff, before, newcomer, needed, was, posts, role)
+  }
+}
+
+proof fn newcomer_empties_no_place(
   staff: [Person],
   planned: [Post],
   newcomer: Post,

@@ -2,7 +2,30 @@
 
 part of posts
 
-pub proof fn newcomer_can_go_last(
+pub proof fn joins_as_if_last(
+  staff: [Person],
+  newcomer: Post,
+  before: [Post],
+  after: [Post],
+  needed: [Size],
+  role: RoleId,
+) {
+  require has_joined(newcomer, before, after)
+  claim every count: Int {
+    is_best_headcount(staff, after, needed, role, count)
+      == is_best_headcount(staff, before + [newcomer], needed, role, count)
+  } by {
+    prove every at in 0..before.size + 1 {
+      is_best_headcount(staff, before[..at] + [newcomer] + before[at..], needed, role, count)
+        == is_best_headcount(staff, before + [newcomer], needed, role, count)
+    } by {
+      newcomer_can_go_last(staff, before[..at], newcomer, before[at..], needed, role, count)
+      prove before[..at] + before[at..] == before
+    }
+  }
+}
+
+proof fn newcomer_can_go_last(
   staff: [Person],
   front: [Post],
   newcomer: Post,

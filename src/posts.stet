@@ -96,6 +96,13 @@ pub proof fn best_headcounts_agree(staff: [Person], planned: [Post], needed: [Si
   }
 }
 
+// The second crew is the first with the newcomer somewhere in it.
+pub spec fn has_joined(newcomer: Post, before: [Post], after: [Post]) -> Bool {
+  opaque
+  before.size < Size.max_items()
+    and any at in 0..before.size + 1 { after == before[..at] + [newcomer] + before[at..] }
+}
+
 // However the last ties are broken, each role gets the same number of people.
 pub proof fn best_ways_agree(
   staff: [Person],
