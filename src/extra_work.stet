@@ -9,7 +9,7 @@ import ./gaps { fills_more, gaps_in, would_mend }
 import ./posts {
   Post, best_headcounts_agree, has_joined, headcount, is_best_headcount, joins_as_if_last,
 }
-import ./rules { Breach, breach_of, is_free, is_true_breach, suits_holder }
+import ./rules { Breach, breach_of, is_free, is_true_breach, shorter_shift_suits, suits_holder }
 import ./span { Minute, Span }
 import ./week { PersonId, RoleId, Shift, ShiftId, Week }
 

@@ -145,3 +145,24 @@ proof fn cover_has_best_headcount(week: Week, cover: Cover, role: RoleId, minute
   prove is_best_headcount(week.staff, crew, needed, role, headcount(cover.posts, role))
   best_headcounts_agree(week.staff, crew, needed, role)
 }
+
+pub proof fn shorter_work_is_safe(short: ExtraWork, long: ExtraWork, week: Week) {
+  require week.is_valid(), short.fits(week), long.fits(week), short.ends_sooner(long)
+  claim if long.is_safe(week) { short.is_safe(week) }
+
+  prove every after: Week {
+    if is_safely_taken(long, week, after) { short.is_safe(week) }
+  } by {
+    spec id = long.shift_id(week)
+    spec sooner = Week { ..after, shifts: after.shifts.with_item_at(id, short.shift_in(week)) }
+    prove is_taken(short, week, sooner)
+    shorter_shift_suits(sooner, after, id)
+    rules_decide_safety(short, week, sooner)
+  }
+}
+
+spec fn ExtraWork.ends_sooner(self, other: ExtraWork) -> Bool {
+  self == ExtraWork { ..other, span: @span }
+    and @span.start == other.span.start
+    and @span.end <= other.span.end
+}

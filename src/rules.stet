@@ -1,9 +1,9 @@
 // Whether a shift suits the person who has it.
 
 import ./coverage { is_at_work }
-import ./hours { counted_minutes, minutes_worked }
+import ./hours { counted_minutes, minutes_worked, shorter_shift_counts_no_more }
 import ./span { Minute, Span, is_in_any }
-import ./stretches { has_no_stretch_over, longest_stretch }
+import ./stretches { has_no_stretch_over, longest_stretch, shorter_shift_stretches_no_more }
 import ./week { Person, RestRules, Shift, ShiftId, Week }
 
 // How a shift breaks its holder's rules.
@@ -87,6 +87,18 @@ pub proof fn only_work_needs_free_time(week: Week, breach: Breach) {
   spec shift = week.shifts[breach.shift]
   claim any minute in shift.span.start..shift.span.end {
     is_at_work(week.shifts, shift.person, minute) and not is_free(week.staff[shift.person], minute)
+  }
+}
+
+// A shift that suits its holder would still suit them if it ended sooner.
+pub proof fn shorter_shift_suits(short: Week, long: Week, id: ShiftId) {
+  require short.ends_sooner(long, id), suits_holder(long, id)
+  claim suits_holder(short, id)
+
+  spec holder = long.shifts[id].person
+  shorter_shift_counts_no_more(short, long, id, holder, long.horizon())
+  if long.staff[holder].rest.longest_stretch is some(limit) {
+    shorter_shift_stretches_no_more(short, long, id, limit)
   }
 }
 

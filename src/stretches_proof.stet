@@ -83,3 +83,13 @@ proof fn work_comes_soon(
     is_at_work(week.shifts, person, soon)
   }
 }
+
+pub proof fn shorter_shift_stretches_no_more(short: Week, long: Week, id: ShiftId, limit: Int) {
+  require short.ends_sooner(long, id), has_no_stretch_over(long, id, limit)
+  claim has_no_stretch_over(short, id, limit)
+
+  spec person = long.shifts[id].person
+  prove every minute: Int {
+    if is_at_work(short.shifts, person, minute) { is_at_work(long.shifts, person, minute) }
+  }
+}

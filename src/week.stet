@@ -165,6 +165,17 @@ pub fn Shift.clashes_with(self, other: Shift) -> Bool {
   @person == other.person and @span.overlaps(other.span)
 }
 
+// The weeks are the same, except that one shift may end sooner in this one.
+pub spec fn Week.ends_sooner(self, other: Week, id: ShiftId) -> Bool {
+  short = @shifts.get(id) else return false
+  long = other.shifts.get(id) else return false
+  short == Shift { ..long, span: short.span }
+    and short.span.start == long.span.start
+    and short.span.end <= long.span.end
+    and @shifts == other.shifts.with_item_at(id, short)
+    and self == Week { ..other, shifts: @shifts }
+}
+
 pub spec fn Week.is_valid(self) -> Bool {
   (every row in @needed { row.size == @role_count })
     and @end <= @needed.size * 15
