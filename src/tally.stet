@@ -10,6 +10,14 @@ pub spec fn Tally.has(self, minute: Int) -> Bool {
   0 <= at < @totals.size - 1 and @totals[at] < @totals[at + 1]
 }
 
+pub spec fn Tally.count(self, from: Int, to: Int) -> Int {
+  opaque
+
+  claim result >= 0
+
+  range_list(from, to).count(minute => @has(minute))
+}
+
 // There's one mark for each minute from `start`. No minute outside them is marked.
 pub fn Tally.new(start: Int, marks: [Bool]) -> Tally {
   claim every minute: Int { result.has(minute) == (marks.get(minute - start) == true) }
@@ -21,7 +29,7 @@ pub fn Tally.new(start: Int, marks: [Bool]) -> Tally {
 
 pub fn Tally.between(self, from: Int, to: Int) -> Int {
   require from <= to
-  claim result == range_list(from, to).count(minute => @has(minute))
+  claim result == @count(from, to)
 
   proof totals_count_marks(self, from, to)
   @before(to) - @before(from)
@@ -39,4 +47,9 @@ proof fn totals_count_marks(tally: Tally, from: Int, to: Int) {
       - tally.totals[max(0, min(from - tally.start, last))]
 
   if from < to { totals_count_marks(tally, from, to - 1) }
+}
+
+pub proof fn counts_add_up(tally: Tally, from: Int, middle: Int, to: Int) {
+  require from <= middle <= to
+  claim tally.count(from, to) == tally.count(from, middle) + tally.count(middle, to)
 }
