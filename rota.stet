@@ -8,7 +8,7 @@ import ./src/compare { is_no_shorter }
 import ./src/coverage { Cover, covers_of, is_fully_staffed, is_true_coverage }
 import ./src/extra_work { ExtraWork, ExtraWorkRefusal, is_safely_taken, with_extra_work }
 import ./src/hours { Timesheet, counted_minutes, pay_due, timesheet_of }
-import ./src/offers { Offer, OfferRefusal, offers_for }
+import ./src/offers { Offer, OfferRefusal, lists_each_offer, offers_for }
 import ./src/openings { OfferRequest }
 import ./src/rules { Breach, breaches_in, lists_each_breach }
 import ./src/shortages { Shortage, lists_each_gap, no_gaps_is_fully_staffed, shortages_in }
@@ -127,6 +127,11 @@ export fn Rota.apply(edit self, change: Change) fails ChangeRefusal {
 // person, of those that would mend some of the span. Those that mend more come first, and then the
 // cheaper.
 export fn Rota.offers(self, request: OfferRequest) -> List<Offer> fails OfferRefusal {
+  claim succeeds
+    == (request.role < @week.role_count and request.shortest_call_in <= request.longest_shift)
+  claim if fails refusal { refusal.is_true_of(@week, request) }
+  claim if succeeds { lists_each_offer(@week, request, result) }
+
   offers_for(@week, request)
 }
 
