@@ -6,11 +6,13 @@ import ./changes { clashes_with_none }
 import ./compare { is_no_shorter, one_more_is_no_shorter }
 import ./coverage { Cover, crew_at, is_at_work, is_best_at, is_true_cover }
 import ./gaps { fills_more, gaps_in, would_mend }
+import ./hours { counted_minutes }
 import ./posts {
   Post, best_headcounts_agree, has_joined, headcount, is_best_headcount, joins_as_if_last,
 }
 import ./rules { Breach, breach_of, is_free, is_true_breach, shorter_shift_suits, suits_holder }
 import ./span { Minute, Span }
+import ./stretches { new_stretches_touch_the_change }
 import ./week { PersonId, RoleId, Shift, ShiftId, Week }
 
 // It names the person even if it names a shift, so that it's refused if the shift has since moved.
@@ -115,6 +117,37 @@ pub spec fn ExtraWork.mends(self, week: Week, minute: Int) -> Bool {
   fills_more(week, crew_at(@shifts_after(week), minute), @role, minute)
 }
 
+pub spec fn ExtraWork.is_safe(self, week: Week) -> Bool {
+  opaque
+  any after: Week { is_safely_taken(self, week, after) }
+}
+
+pub spec fn ExtraWork.is_acceptable(self, week: Week) -> Bool {
+  @fits(week) and @is_safe(week) and any minute: Minute { @mends(week, minute) }
+}
+
+pub spec fn ExtraWorkRefusal.is_true_of(self, week: Week, work: ExtraWork) -> Bool {
+  match self {
+    :unknown_person => work.person >= week.staff.size
+    :unknown_role => work.role >= week.role_count
+    :not_this_week(id) => work.lengthens == id and not week.has_own_shift(id)
+    :wrong_holder(id) =>
+      work.lengthens == id and week.shifts.get(id) is some(shift) and shift.person != work.person
+    :does_not_meet(id) =>
+      work.lengthens == id and week.shifts.get(id) is some(shift) and not work.meets(shift)
+    :starts_outside_week => not 0 <= work.shift_in(week).span.start < week.end
+    :ends_after_needs => work.shift_in(week).span.end > week.needed.size * 15
+    :double_booked(first, second) => first == work.shift_id(week)
+      and first != second
+      and week.shifts.get(second) is some(other)
+      and other.clashes_with(work.shift_in(week))
+    :breach(breach) => breach.shift == work.shift_id(week) and any after: Week {
+      is_taken(work, week, after) and is_true_breach(after, breach)
+    }
+    :mends_nothing => every minute: Minute { not work.mends(week, minute) }
+  }
+}
+
 // Nobody is paid for work that mends nothing: a minute counts as mended just when the coverage that
 // the manager is shown has fewer people missing than it had.
 pub proof fn mending_shows_in_coverage(
@@ -147,34 +180,18 @@ pub proof fn extra_work_is_in_free_time(work: ExtraWork, before: Week, after: We
   }
 }
 
-pub spec fn ExtraWork.is_safe(self, week: Week) -> Bool {
-  opaque
-  any after: Week { is_safely_taken(self, week, after) }
-}
+// Only one shift is judged, but extra work puts no other shift in breach either.
+pub proof fn extra_work_breaches_no_shift(work: ExtraWork, before: Week, after: Week, id: ShiftId) {
+  require before.is_valid(), work.fits(before), is_safely_taken(work, before, after)
+  require suits_holder(before, id)
+  claim suits_holder(after, id)
 
-pub spec fn ExtraWork.is_acceptable(self, week: Week) -> Bool {
-  @fits(week) and @is_safe(week) and any minute: Minute { @mends(week, minute) }
-}
-
-pub spec fn ExtraWorkRefusal.is_true_of(self, week: Week, work: ExtraWork) -> Bool {
-  match self {
-    :unknown_person => work.person >= week.staff.size
-    :unknown_role => work.role >= week.role_count
-    :not_this_week(id) => work.lengthens == id and not week.has_own_shift(id)
-    :wrong_holder(id) =>
-      work.lengthens == id and week.shifts.get(id) is some(shift) and shift.person != work.person
-    :does_not_meet(id) =>
-      work.lengthens == id and week.shifts.get(id) is some(shift) and not work.meets(shift)
-    :starts_outside_week => not 0 <= work.shift_in(week).span.start < week.end
-    :ends_after_needs => work.shift_in(week).span.end > week.needed.size * 15
-    :double_booked(first, second) => first == work.shift_id(week)
-      and first != second
-      and week.shifts.get(second) is some(other)
-      and other.clashes_with(work.shift_in(week))
-    :breach(breach) => breach.shift == work.shift_id(week) and any after: Week {
-      is_taken(work, week, after) and is_true_breach(after, breach)
-    }
-    :mends_nothing => every minute: Minute { not work.mends(week, minute) }
+  spec holder = before.shifts[id].person
+  prove holder == work.person
+    or counted_minutes(after, holder, after.horizon())
+      == counted_minutes(before, holder, before.horizon())
+  if id != work.shift_id(before) and before.staff[holder].rest.longest_stretch is some(limit) {
+    new_stretches_touch_the_change(before, after, work.shift_id(before), id, limit)
   }
 }
 

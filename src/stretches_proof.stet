@@ -93,3 +93,39 @@ pub proof fn shorter_shift_stretches_no_more(short: Week, long: Week, id: ShiftI
     if is_at_work(short.shifts, person, minute) { is_at_work(long.shifts, person, minute) }
   }
 }
+
+// If someone's work only changes inside the shift `changed`, a stretch that's new takes in some of
+// that shift.
+pub proof fn new_stretches_touch_the_change(
+  before: Week,
+  after: Week,
+  changed: ShiftId,
+  id: ShiftId,
+  limit: Int,
+) {
+  require after.staff == before.staff,
+    changed < after.shifts.size,
+    after.shifts.get(id) == before.shifts.get(id)
+  require has_no_stretch_over(before, id, limit)
+
+  spec shift = after.shifts[changed]
+  spec person = before.shifts[id].person
+
+  require person != shift.person or has_no_stretch_over(after, changed, limit)
+  require every minute: Int {
+    (person == shift.person and shift.span.has(minute))
+      or is_at_work(after.shifts, person, minute) == is_at_work(before.shifts, person, minute)
+  }
+
+  claim has_no_stretch_over(after, id, limit)
+
+  spec shortest_break = before.staff[person].rest.shortest_break
+  prove every from: Minute {
+    every to: Minute {
+      if is_stretch(after, person, shortest_break, from, to)
+          and (person != shift.person or to <= shift.span.start or shift.span.end <= from) {
+        is_stretch(before, person, shortest_break, from, to)
+      }
+    }
+  }
+}
