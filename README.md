@@ -1,6 +1,6 @@
 # Restaurant shift rota
 
-A library for a scheduling program in Rust. Give it a week's staff, rules and shifts, and the people needed each quarter hour. It returns shortages, safe break times, and the substitutes and swaps that work for both people, cheapest first. Names, messages and display stay in your program.
+A library for a scheduling program in Rust. Give it a week's staff, rules and shifts, and the people needed each quarter hour. It returns shortages, safe break times, and the substitutes and swaps that work for both people, cheapest first. For a shortage, it finds who can come early, stay on or be called in. Names, messages and display stay in your program.
 
 ## Build it and try it
 
@@ -142,7 +142,10 @@ These hold for every week and any number of staff, in any call that returns. The
 - **A break is accepted if it's safe, and only then.** That means that it's inside one of this week's shifts without touching either end, overlaps none of that shift's breaks, and leaves no role shorter at any minute.
 - **Break times** are exactly the safe breaks of the length that you asked for that start on a quarter hour. Each is listed once, with its true `longest_stretch`. They go by all of the stretches that the shift would then be part of. The time whose longest is shorter comes first, then the one whose second longest is, and so on, with a stretch that isn't there as zero. If all are equal, the earlier comes first.
 - **A change or a break alters nothing else.** One that's refused alters nothing, and the reason given is true. `suggestions` and `break_times` only refuse a shift that isn't this week's.
-- **`Rota::new` accepts exactly the weeks that make sense,** and no change or break spoils that. Ids name something, the table of needs has every role and reaches the end of the week and of its shifts, breaks are inside their shifts and don't overlap, and nobody is double booked. When it refuses a week, the problem that it names is a real one.
+- **Extra work is accepted just when** it names a person and a role, and meets any shift that it lengthens, which is theirs and this week's; the resulting shift starts this week, ends within the table of needs, double books nobody and keeps all five of its holder's rules; and it mends a minute. Mending means that the coverage shows fewer people missing from its role.
+- **Extra work alters nothing else,** leaves no role shorter at any minute, and puts no shift in breach. A refusal alters nothing, and the reason given is true.
+- **Offers** are exactly the best early start and late finish for each shift, and the best call-in for each person, of all the work that would be accepted, keeps to your lengths and to quarter hours, and mends a minute of your span. `mended_minutes` is how many of those it mends, and `added_cents` is what it adds to the total of everyone's timesheets. Those that mend more come first, and then the cheaper. At a tie, lengthened shifts go in shift order, with coming early before staying on, and then call-ins in staff order. `offers` only refuses an unknown role, or a shortest call-in that's above the longest shift.
+- **`Rota::new` accepts exactly the weeks that make sense,** and no change, break or extra work spoils that. Ids name something, the table of needs has every role and reaches the end of the week and of its shifts, breaks are inside their shifts and don't overlap, and nobody is double booked. When it refuses a week, the problem that it names is a real one.
 
 The proofs stop at the week that you pass in. They know nothing of a neighboring week's shift that you leave out, or of next week's needs past the end of the table.
 
