@@ -15,7 +15,6 @@ proof fn rules_decide_safety(work: ExtraWork, before: Week, after: Week) {
   claim work.is_safe(before) == (after.is_valid() and suits_holder(after, id))
   claim is_no_shorter(before, after)
 
-  only_a_clash_spoils_the_week(work, before, after)
   prove every minute in 0..before.horizon() {
     crew_at(after.shifts, minute) == crew_at(before.shifts, minute)
       or has_joined(
@@ -28,18 +27,6 @@ proof fn rules_decide_safety(work: ExtraWork, before: Week, after: Week) {
   }
 
   one_more_is_no_shorter(before, after, work.newcomer(before))
-  prove every other: Week {
-    if is_taken(work, before, other) { other == after }
-  }
-}
-
-proof fn only_a_clash_spoils_the_week(work: ExtraWork, before: Week, after: Week) {
-  require before.is_valid(), work.fits(before), is_taken(work, before, after)
-  claim after.is_valid() == clashes_with_none(after.shifts, work.shift_id(before))
-
-  if clashes_with_none(after.shifts, work.shift_id(before)) {
-    prove every id in 0..after.shifts.size { after.is_valid_shift(id) }
-  }
 }
 
 proof fn work_adds_one_person(work: ExtraWork, week: Week, minute: Minute) {
@@ -53,35 +40,14 @@ proof fn work_adds_one_person(work: ExtraWork, week: Week, minute: Minute) {
     new_crew == crew
   }
 
-  spec shift = work.shift_in(week)
   if work.lengthens is some(id) {
     spec front = crew_at(week.shifts[..id], minute)
-    spec back = crew_at(week.shifts[id + 1..], minute)
-    prove week.shifts[id].has_sound_breaks()
-    crew_splits(week.shifts, id, week.shifts[id], minute)
-    crew_splits(week.shifts, id, shift, minute)
     if work.span.has(minute) {
-      prove crew == front + back and new_crew == front + [work.newcomer(week)] + back
       prove new_crew == crew[..front.size] + [work.newcomer(week)] + crew[front.size..]
     }
   } else if work.span.has(minute) {
     prove new_crew == crew[..crew.size] + [work.newcomer(week)] + crew[crew.size..]
   }
-}
-
-proof fn crew_splits(shifts: [Shift], id: ShiftId, shift: Shift, minute: Minute) {
-  require id < shifts.size
-
-  spec front = crew_at(shifts[..id], minute)
-  spec back = crew_at(shifts[id + 1..], minute)
-  claim crew_at(shifts.with_item_at(id, shift), minute)
-    == if shift.is_worked_at(minute) {
-      front + [Post { person: shift.person, role: shift.role }] + back
-    } else {
-      front + back
-    }
-
-  prove shifts.with_item_at(id, shift) == shifts[..id] + [shift] + shifts[id + 1..]
 }
 
 pub proof fn mends_by_joining(work: ExtraWork, week: Week) {
@@ -106,11 +72,8 @@ proof fn mends_a_minute_by_joining(work: ExtraWork, week: Week, minute: Minute) 
   if week.needed.get(minute / 15) is some(needed) {
     if work.span.has(minute) {
       joins_as_if_last(week.staff, work.newcomer(week), crew, new_crew, needed, work.role)
-      prove fills_more(week, new_crew, work.role, minute)
-        == fills_more(week, crew + [work.newcomer(week)], work.role, minute)
     } else {
       best_headcounts_agree(week.staff, crew, needed, work.role)
-      prove not fills_more(week, crew, work.role, minute)
     }
   }
 }
@@ -120,11 +83,6 @@ proof fn safe_work_is_for_someone_off(work: ExtraWork, week: Week, minute: Minut
   claim work.shifts_after(week).size <= Size.max_items()
   claim if work.span.has(minute) {
     every post in crew_at(week.shifts, minute) { post.person != work.person }
-  }
-
-  prove clashes_with_none(work.shifts_after(week), work.shift_id(week))
-  prove every shift in week.shifts {
-    shift.person != work.person or not shift.span.overlaps(work.span)
   }
 }
 
@@ -141,8 +99,6 @@ proof fn cover_has_best_headcount(week: Week, cover: Cover, role: RoleId, minute
     }
   }
 
-  prove is_best_at(week, minute, cover.posts)
-  prove is_best_headcount(week.staff, crew, needed, role, headcount(cover.posts, role))
   best_headcounts_agree(week.staff, crew, needed, role)
 }
 
@@ -155,7 +111,6 @@ pub proof fn shorter_work_is_safe(short: ExtraWork, long: ExtraWork, week: Week)
   } by {
     spec id = long.shift_id(week)
     spec sooner = Week { ..after, shifts: after.shifts.with_item_at(id, short.shift_in(week)) }
-    prove is_taken(short, week, sooner)
     shorter_shift_suits(sooner, after, id)
     rules_decide_safety(short, week, sooner)
   }

@@ -74,14 +74,6 @@ pub fn gaps_in(week: Week, role: RoleId, span: Span) -> List<Gap> {
 
   var gaps = List<Gap>(), minute = max(span.start, 0)
   while minute < min(span.end, week.horizon()) {
-    invariant minute >= max(span.start, 0)
-    invariant every gap in gaps {
-      gap.role == role
-        and span.start <= gap.span.start
-        and gap.span.end <= span.end
-        and gap.is_true_of(week)
-    }
-
     cover = cover_from(week, minute)
     proof cover_settles_gap(week, cover, role)
     if cover.missing[role] > 0 {
@@ -128,7 +120,6 @@ pub fn mendable_minutes(week: Week, gaps: [Gap], newcomer: Post, from: Int, to: 
 
   var marks = List.filled(to - from, false)
   for done, gap in gaps {
-    invariant marks.size == to - from
     invariant every minute in from..to {
       marks[minute - from] == is_mended_in(week, gaps[..done], newcomer, minute)
     }

@@ -24,14 +24,6 @@ proof fn cover_settles_gap(week: Week, cover: Cover, role: RoleId) {
     cover.missing[role] > 0 or has_nothing_to_mend(week, role, minute)
   }
 
-  prove is_best_at(week, start, cover.posts)
-  prove is_best_headcount(
-    week.staff,
-    crew,
-    week.needed[start / 15],
-    role,
-    headcount(cover.posts, role),
-  )
   prove every minute in start..cover.span.end { crew_at(week.shifts, minute) == crew } by {
     same_crew_same_plan(week.shifts, minute, week.shifts, start)
   }

@@ -3,7 +3,7 @@
 part hours_proof
 
 import ./span { Minute, Span }
-import ./week { Overtime, PersonId, Shift, ShiftId, Wage, Week }
+import ./week { Overtime, PersonId, Shift, Wage, Week }
 
 pub data Timesheet { minutes: Int, cents: Int }
 

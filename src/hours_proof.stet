@@ -47,18 +47,3 @@ proof fn rates_add_up(wage: Wage, minutes: Int) {
 
   if minutes > 0 { rates_add_up(wage, minutes - 1) }
 }
-
-pub proof fn shorter_shift_counts_no_more(
-  short: Week,
-  long: Week,
-  id: ShiftId,
-  person: PersonId,
-  end: Minute,
-) {
-  require short.ends_sooner(long, id)
-  claim counted_minutes(short, person, end) <= counted_minutes(long, person, end)
-
-  if end > 0 {
-    shorter_shift_counts_no_more(short, long, id, person, end - 1)
-  }
-}

@@ -24,7 +24,6 @@ pub proof fn joining_empties_no_place(
   prove is_best_headcount(staff, after, needed, role, headcount(now, role))
 
   joins_as_if_last(staff, newcomer, before, after, needed, role)
-  prove is_best_headcount(staff, before + [newcomer], needed, role, headcount(now, role))
   prove every posts: List<Post> {
     if is_best(staff, before + [newcomer], needed, posts) {
       headcount(posts, role) >= headcount(was, role)
@@ -46,9 +45,6 @@ proof fn newcomer_empties_no_place(
   require planned.size < Size.max_items(), role < needed.size
   require is_best(staff, planned, needed, was), is_best(staff, planned + [newcomer], needed, now)
   claim headcount(now, role) >= headcount(was, role)
-
-  prove is_sharing(staff, planned, needed, was)
-  prove is_sharing(staff, planned + [newcomer], needed, now)
 
   if headcount(now, role) < headcount(was, role) {
     trading_finds_better(staff, planned, newcomer, needed, was, now, role, was, now, role)

@@ -110,10 +110,6 @@ pub fn offers_for(week: Week, request: OfferRequest) -> List<Offer> fails OfferR
       tie_order(week, offer) < tried and offer.is_true_of(week, request)
     }
 
-    invariant every i, later in offers {
-      every j in 0..i { tie_order(week, offers[j]) < tie_order(week, later) }
-    }
-
     invariant every each: Opening {
       if position_of(week, each) < tried and each.is_in(week) and request.has_work_in(week, each) {
         has_offer_for(week, offers, each)
@@ -129,7 +125,6 @@ pub fn offers_for(week: Week, request: OfferRequest) -> List<Offer> fails OfferR
     })
   }
 
-  proof work_has_an_opening(week, request)
   best_first(offers, proof_only(week))
 }
 

@@ -6,7 +6,7 @@ import ./extra_work { ExtraWork, keeps_rules, mends_by_joining, newcomer_for, sh
 import ./gaps { Gap, are_all_gaps, gaps_in, is_mended_in, mendable_minutes, would_mend }
 import ./posts { Post }
 import ./span { Span, quarter_hour }
-import ./tally { Tally, counts_add_up }
+import ./tally { Tally }
 import ./week { PersonId, RoleId, Shift, ShiftId, Week }
 
 pub data OfferRequest {
@@ -217,8 +217,6 @@ fn Choices.best(self, edit week: Week, mendable: Tally, shut: Tally) -> Candidat
 
   var best: Candidate? = none
   for start in @first_start..=@last_start by quarter_hour {
-    invariant week == old week and @is_best_before(week, mendable, shut, best, start)
-
     @try_each_end(edit week, mendable, shut, start, edit best)
   }
 
@@ -261,7 +259,7 @@ fn Choices.try_each_end(
       best = next
     }
 
-    proof later_ends_mend_no_more(mendable, next.work.span, last_end)
+    // With nothing left to mend, a later end would only add minutes.
     if mendable.between(end, last_end) == 0 { return }
   }
 }

@@ -82,19 +82,6 @@ proof fn later_ends_are_no_safer(choices: Choices, week: Week, span: Span) {
   }
 }
 
-proof fn later_ends_mend_no_more(mendable: Tally, span: Span, last_end: Int) {
-  claim every long: Span {
-    if long.start == span.start
-        and span.end <= long.end <= last_end
-        and mendable.count(span.end, last_end) == 0 {
-      mendable.count(long.start, long.end) == mendable.count(span.start, span.end)
-    }
-  } by {
-    counts_add_up(mendable, span.start, span.end, long.end)
-    counts_add_up(mendable, span.end, long.end, last_end)
-  }
-}
-
 // The choices are just the opening's work that fits the week and that the request allows.
 spec fn Choices.are_all_of(self, week: Week, opening: Opening) -> Bool {
   (every span: Span {
@@ -180,13 +167,6 @@ proof fn work_is_tallied(search: Search, week: Week, mendable: Tally, work: Extr
     work.span.end,
     minute => mendable.has(minute),
   )
-  count_same(
-    range_list(work.span.start, work.span.end),
-    minute => is_shut(week, minute),
-    minute => search.shut.has(minute),
-  )
-  prove search.request.minutes_mended(week, work) == mendable.count(work.span.start, work.span.end)
-  prove minutes_shut(week, work.span) == search.shut.count(work.span.start, work.span.end)
 }
 
 proof fn same_minutes_same_count(
@@ -229,8 +209,5 @@ proof fn best_by_tallies_is_best(
     if choices.request.considers(week, rival) and opening_of(week, rival) == opening {
       best is some(known) and choices.request.is_as_good(week, known.work, rival)
     }
-  } by {
-    prove choices.has(rival.span) and rival == choices.work(rival.span) and rival.is_safe(week)
-    prove is_ruled_out(week, mendable, shut, best, rival)
   }
 }

@@ -20,7 +20,6 @@ pub proof fn joins_as_if_last(
         == is_best_headcount(staff, before + [newcomer], needed, role, count)
     } by {
       newcomer_can_go_last(staff, before[..at], newcomer, before[at..], needed, role, count)
-      prove before[..at] + before[at..] == before
     }
   }
 }
@@ -46,7 +45,6 @@ proof fn newcomer_can_go_last(
     swap_keeps_headcount(staff, crew, needed, front.size, role, count)
     swap_keeps_headcount(staff, moved, needed, front.size, role, count)
     newcomer_can_go_last(staff, front + [back[0]], newcomer, back[1..], needed, role, count)
-    prove front + [back[0]] + back[1..] + [newcomer] == front + back + [newcomer]
   }
 }
 
@@ -75,7 +73,6 @@ proof fn swap_keeps_headcount(
     }
   } by {
     swap_keeps_best(staff, planned, needed, posts, at)
-    swap_keeps_totals(staff, planned, needed, posts, at)
   }
 }
 
@@ -112,6 +109,7 @@ proof fn swap_keeps_totals(
   claim places_filled(swapped(posts, at)) == places_filled(posts)
   claim in_planned_role(swapped(planned, at), swapped(posts, at)) == in_planned_role(planned, posts)
 
+  // A swap is two changes of one post each.
   one_post_changes(planned, posts, at, planned[at + 1], posts[at + 1])
   one_post_changes(
     planned.with_item_at(at, planned[at + 1]),

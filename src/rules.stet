@@ -1,7 +1,7 @@
 // Whether a shift suits the person who has it.
 
 import ./coverage { is_at_work }
-import ./hours { counted_minutes, minutes_worked, shorter_shift_counts_no_more }
+import ./hours { counted_minutes, minutes_worked }
 import ./span { Minute, Span, is_in_any }
 import ./stretches { has_no_stretch_over, longest_stretch, shorter_shift_stretches_no_more }
 import ./week { Person, RestRules, Shift, ShiftId, Week }
@@ -96,7 +96,6 @@ pub proof fn shorter_shift_suits(short: Week, long: Week, id: ShiftId) {
   claim suits_holder(short, id)
 
   spec holder = long.shifts[id].person
-  shorter_shift_counts_no_more(short, long, id, holder, long.horizon())
   if long.staff[holder].rest.longest_stretch is some(limit) {
     shorter_shift_stretches_no_more(short, long, id, limit)
   }

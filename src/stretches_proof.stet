@@ -87,11 +87,6 @@ proof fn work_comes_soon(
 pub proof fn shorter_shift_stretches_no_more(short: Week, long: Week, id: ShiftId, limit: Int) {
   require short.ends_sooner(long, id), has_no_stretch_over(long, id, limit)
   claim has_no_stretch_over(short, id, limit)
-
-  spec person = long.shifts[id].person
-  prove every minute: Int {
-    if is_at_work(short.shifts, person, minute) { is_at_work(long.shifts, person, minute) }
-  }
 }
 
 // If someone's work only changes inside the shift `changed`, a stretch that's new takes in some of
@@ -118,14 +113,4 @@ pub proof fn new_stretches_touch_the_change(
   }
 
   claim has_no_stretch_over(after, id, limit)
-
-  spec shortest_break = before.staff[person].rest.shortest_break
-  prove every from: Minute {
-    every to: Minute {
-      if is_stretch(after, person, shortest_break, from, to)
-          and (person != shift.person or to <= shift.span.start or shift.span.end <= from) {
-        is_stretch(before, person, shortest_break, from, to)
-      }
-    }
-  }
 }

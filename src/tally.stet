@@ -48,8 +48,3 @@ proof fn totals_count_marks(tally: Tally, from: Int, to: Int) {
 
   if from < to { totals_count_marks(tally, from, to - 1) }
 }
-
-pub proof fn counts_add_up(tally: Tally, from: Int, middle: Int, to: Int) {
-  require from <= middle <= to
-  claim tally.count(from, to) == tally.count(from, middle) + tally.count(middle, to)
-}
