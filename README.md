@@ -105,6 +105,7 @@ An `OfferRequest` gives a role, a span, the shortest call-in and the longest shi
 
 - **To cover a sick call,** give the person time off, and try `suggestions`. If there are none, remove the shift from the week, make a new rota and ask for offers, as `cover_a_sick_call` does in hosts/rust/src/main.rs. A shift counts toward coverage until it's removed, even if it's in breach, and without the time off they'd be offered their own hours.
 - **Ask again after you take an offer.** Each is worked out as if it were the only one, so the others may then mend less, or be refused.
+- **The rota doesn't know the time of day,** so an offer may start at a time that has already passed.
 
 ## Who fills which role
 
