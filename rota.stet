@@ -8,6 +8,7 @@ import ./src/compare { is_no_shorter }
 import ./src/coverage { Cover, covers_of, is_fully_staffed, is_true_coverage }
 import ./src/extra_work { ExtraWork, ExtraWorkRefusal, is_safely_taken, with_extra_work }
 import ./src/hours { Timesheet, counted_minutes, pay_due, timesheet_of }
+import ./src/needed_breaks { BreakReport, with_needed_breaks }
 import ./src/offers { Offer, OfferRefusal, lists_each_offer, offers_for }
 import ./src/openings { OfferRequest }
 import ./src/rules { Breach, breaches_in, lists_each_breach }
@@ -103,6 +104,17 @@ export fn Rota.add_break(edit self, shift: ShiftId, pause: Span) fails BreakRefu
   claim if succeeds { is_no_shorter(old @week, @week) }
 
   @week = with_break(@week, shift, pause)
+}
+
+// Gives each shift that goes too long the first of the break times that it had before the call, if
+// that puts it right. The shifts go in order, and one gets no break if an earlier shift's break has
+// put it right, or has made its time unsafe.
+export fn Rota.add_needed_breaks(edit self, minutes: u32) -> BreakReport {
+  require minutes > 0, "a break has to last at least a minute"
+
+  (week, report) = with_needed_breaks(@week, minutes)
+  @week = week
+  report
 }
 
 // Returns every substitute and swap for a shift that `apply` would accept, cheapest first.

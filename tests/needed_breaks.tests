@@ -1,0 +1,157 @@
+// A manager puts in the week's breaks in one go.
+
+import /rota { Rota }
+import /src/needed_breaks { AddedBreak, BreakReport }
+import /src/rules { Breach }
+import /src/samples { able, ann, bo, cook, cy, hours, week_of, works }
+import /src/span { Span }
+import /src/week { Person, RestRules, Shift, ShiftId, Week }
+
+const tuesday = 24
+const wednesday = 2 * 24
+const sunday = 6 * 24
+
+// Hours and minutes from the week's start, with half past three on Monday as 1530.
+fn clock(from: Int, to: Int) -> Span {
+  Span { start: from / 100 * 60 + from % 100, end: to / 100 * 60 + to % 100 }
+}
+
+// Everyone cooks, and needs twenty minutes off after six hours. Each need is for one more cook.
+fn kitchen(staff_size: Size, shifts: [Shift], needs: [Span] = []) -> Week {
+  rest = RestRules { between_shifts: 11 * 60, longest_stretch: 360, shortest_break: 20 }
+  week_of(
+    List.filled(staff_size, Person { ..able([cook], 1500), rest, weekly_limit: 48 * 60 }),
+    shifts.map(shift => Shift { ..shift, role: cook }),
+    needs.map(span => (Size(cook), span)),
+    role_count: 2,
+  )
+}
+
+// Ann has all of the shifts, and needs no rest between them.
+fn doubles(shifts: [Shift], needs: [Span] = []) -> Week {
+  var week = kitchen(1, shifts, needs)
+  week.staff[ann].rest.between_shifts = 0
+  week
+}
+
+fn gets(shift: ShiftId, from: Int, to: Int, day: Int = 0) -> AddedBreak {
+  AddedBreak { shift, span: clock(day * 100 + from, day * 100 + to) }
+}
+
+fn anns_timesheet(rota: Rota) -> (Int, Int) {
+  sheet = rota.timesheets()[ann]
+  (sheet.minutes, sheet.cents)
+}
+
+// Checks the answer, and that those breaks are all that's new in the week.
+fn expect_breaks(
+  edit rota: Rota,
+  added: [AddedBreak],
+  still_too_long: [ShiftId] = [],
+  minutes: u32 = 30,
+) {
+  var week = rota.to_week()
+  expect rota.add_needed_breaks(minutes) == BreakReport { added, still_too_long }
+  for pause in added { week.shifts[pause.shift].breaks.push(pause.span) }
+  expect rota.to_week() == week
+}
+
+test "a shift that goes too long gets its first break time, and only once" {
+  var rota = Rota(kitchen(1, [works(ann, 9, 17)], [hours(9, 11), hours(15, 17)]))
+  expect_breaks(edit rota, [gets(0, 1245, 1315)])
+  expect anns_timesheet(rota) == (450, 11250)
+  expect rota.breaches() == []
+  expect_breaks(edit rota, [])
+}
+
+test "a break waits until the cook isn't needed, and may leave exactly the longest stretch" {
+  (until, end) = each((1430, 1500), (1500, 1530))
+  var rota = Rota(kitchen(1, [works(ann, 9, 17)], [clock(900, until)]))
+  expect_breaks(edit rota, [gets(0, until, end)])
+}
+
+test "a shift is listed if its first time is too late, or it has none" {
+  var rota = Rota(kitchen(1, [works(ann, 9, 17)], [clock(900, each(1515, 1700))]))
+  expect_breaks(edit rota, [], still_too_long: [0])
+}
+
+test "only the shifts that go too long get breaks, which are listed in shift order" {
+  var week = kitchen(3, [
+    works(bo, wednesday + 16, wednesday + 23),
+    works(ann, 9, 15),
+    works(cy, tuesday + 9, tuesday + 21),
+    works(ann, tuesday + 9, tuesday + 17),
+  ])
+  week.staff[cy].rest.longest_stretch = none
+  var rota = Rota(week)
+  expect_breaks(edit rota, [gets(0, 1915, 1945, wednesday), gets(3, 1245, 1315, tuesday)])
+}
+
+test "Sunday night's shift gets a break, and other weeks' shifts are left out" {
+  shifts = [works(bo, -4, 4), works(bo, 177, 185), works(ann, sunday + 20, sunday + 28)]
+  var rota = Rota(kitchen(2, shifts))
+  expect_breaks(edit rota, [gets(2, 2345, 2415, sunday)])
+  expect anns_timesheet(rota) == (450, 11250)
+}
+
+test "a shift gets its break even if its breach shows another rule" {
+  var week = kitchen(1, [works(ann, 9, 17)])
+  week.staff[ann].weekly_limit = 420
+  var rota = Rota(week)
+  expect rota.breaches() == [Breach { shift: 0, reason: :over_weekly_limit(60) }]
+  expect_breaks(edit rota, [gets(0, 1245, 1315)])
+  expect rota.breaches() == [Breach { shift: 0, reason: :over_weekly_limit(30) }]
+}
+
+test "a shift that needs two breaks gets none, unless it already has one" {
+  var rota = Rota(kitchen(1, [works(ann, 8, 22)]))
+  expect_breaks(edit rota, [], still_too_long: [0])
+
+  rota = Rota(kitchen(1, [works(ann, 8, 22, [clock(1200, 1230)])]))
+  expect_breaks(edit rota, [gets(0, 1700, 1730)])
+}
+
+test "a break that's too short to end a stretch isn't given" {
+  var rota = Rota(kitchen(1, [works(ann, 9, 17)]))
+  expect_breaks(edit rota, [], still_too_long: [0], minutes: 15)
+  expect anns_timesheet(rota) == (480, 12000)
+}
+
+test "a break that's longer than the shift isn't given" {
+  var rota = Rota(kitchen(1, [works(ann, 9, 17)]))
+  expect_breaks(edit rota, [], still_too_long: [0], minutes: each(480, u32.max_value()))
+}
+
+test "a shift that an earlier shift's break has put right gets none" {
+  var rota = Rota(doubles([works(ann, 9, 13), works(ann, 13, 17)]))
+  expect_breaks(edit rota, [gets(0, 1215, 1245)])
+}
+
+test "a shift that a later shift's break has put right isn't listed" {
+  var rota = Rota(doubles([works(ann, 9, 13), works(ann, 13, 21)]))
+  expect_breaks(edit rota, [gets(1, 1445, 1515)])
+}
+
+test "two cooks who cover for each other aren't sent on a break together" {
+  shifts = [works(ann, 9, 17), works(bo, 9, 17), works(cy, tuesday + 9, tuesday + 17)]
+  var rota = Rota(kitchen(3, shifts, [hours(9, 17)]))
+  expect rota.break_times(each(0, 1), 30)[0].span == clock(1245, 1315)
+  expect_breaks(edit rota, [gets(0, 1245, 1315), gets(2, 1245, 1315, tuesday)], still_too_long: [1])
+  expect rota.shortages() == []
+
+  // Bo's first time is now one at which Ann is there.
+  expect_breaks(edit rota, [gets(1, 1215, 1245)])
+  expect rota.shortages() == []
+}
+
+test "breaks share a time for as long as there are people to spare" {
+  shifts = [works(ann, 9, 17), works(bo, 9, 17), works(cy, 9, 17)]
+  var rota = Rota(kitchen(3, shifts, [hours(9, 17)]))
+  expect_breaks(edit rota, [gets(0, 1245, 1315), gets(1, 1245, 1315)], still_too_long: [2])
+}
+
+test "a break that isn't given doesn't use up another's cover" {
+  var rota = Rota(kitchen(2, [works(ann, 6, 20), works(bo, 9, 17)], [hours(9, 17)]))
+  expect rota.break_times(0, 30)[0].span == clock(1245, 1315)
+  expect_breaks(edit rota, [gets(1, 1245, 1315)], still_too_long: [0])
+}
