@@ -7,7 +7,9 @@ import /src/span { Span }
 import /src/suggestions { Suggestion }
 import /src/week { Week }
 import ./model
-import ./random_week { random_extra_work, random_request, random_rush, random_week }
+import ./random_week {
+  random_extra_work, random_request, random_rush, random_tiring_week, random_week,
+}
 
 fn expect_best_coverage(week: Week) {
   for cover in Rota(week).coverage() {
@@ -134,6 +136,39 @@ test "a break at any minute is answered as the model says, as one follows anothe
     if is_safe { week.shifts[id].breaks.push(pause) }
     expect rota.to_week() == week
   }
+}
+
+test "the week's breaks are the model's, as one call follows another" (seed: u64) {
+  var week = random_tiring_week(seed), rota = Rota(week)
+  for minutes in [u32(10 + seed % 5 * 5), 30] {
+    (after, report) = model.with_needed_breaks(week, minutes)
+    expect rota.add_needed_breaks(minutes) == report
+    expect rota.to_week() == after
+    week = after
+  }
+}
+
+test "the tiring weeks have plenty of breaks, clashes and shifts that another's break puts right" {
+  var added = 0, clashes = 0, put_right = 0
+  for seed in 0..200 {
+    week = random_tiring_week(u64(seed))
+    var rota = Rota(week)
+    report = rota.add_needed_breaks(30)
+    added += report.added.size
+    for id in 0..week.shifts.size {
+      if not model.goes_too_long(week, id) or report.added.any(each => each.shift == id) {
+        continue
+      }
+
+      if not report.still_too_long.has(id) {
+        put_right += 1
+      } else if Rota(week).break_times(id, 30).first() is some(time) {
+        clashes += Int(not model.is_safe_break(rota.to_week(), id, time.span))
+      }
+    }
+  }
+
+  expect added >= 100 and clashes >= 10 and put_right >= 10
 }
 
 fn accepts_extra_work(edit rota: Rota, work: ExtraWork) -> Bool {

@@ -3,6 +3,7 @@
 
 import /src/changes { Change }
 import /src/extra_work { ExtraWork }
+import /src/needed_breaks { AddedBreak, BreakReport }
 import /src/offers { Offer }
 import /src/openings { OfferRequest }
 import /src/posts { Post }
@@ -149,6 +150,37 @@ pub fn break_times(week: Week, id: Int, minutes: Int) -> List<(Int, Int)> {
   }
 
   times.sorted().map(((lengths, start)) => (lengths[0], start))
+}
+
+pub fn goes_too_long(week: Week, id: Int) -> Bool {
+  limit = week.staff[week.shifts[id].person].rest.longest_stretch else return false
+  is_this_week(week, id) and stretches(week, id).any(length => length > limit)
+}
+
+// Looks up every shift's first break time, and only then starts to add them.
+pub fn with_needed_breaks(before: Week, minutes: Int) -> (Week, BreakReport) {
+  var wanted = List<AddedBreak>()
+  for shift in 0..before.shifts.size {
+    if goes_too_long(before, shift) and break_times(before, shift, minutes) is [(_, start), ..] {
+      wanted.push(AddedBreak { shift, span: Span { start, end: start + minutes } })
+    }
+  }
+
+  var week = copy before, report = BreakReport { added: [], still_too_long: [] }
+  for pause in wanted {
+    var after = copy week
+    after.shifts[pause.shift].breaks.push(pause.span)
+    if not goes_too_long(week, pause.shift) or goes_too_long(after, pause.shift) { continue }
+    if is_shorter(before, after, [pause.span]) { continue }
+    week = after
+    report.added.push(pause)
+  }
+
+  for id in 0..week.shifts.size {
+    if goes_too_long(week, id) { report.still_too_long.push(id) }
+  }
+
+  (week, report)
 }
 
 pub fn suits_holder(week: Week, id: Int) -> Bool {

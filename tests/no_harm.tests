@@ -5,7 +5,7 @@ import random
 import /rota { Rota }
 import /src/week { ShiftId }
 import ./model
-import ./random_week { random_request, random_week }
+import ./random_week { random_request, random_tiring_week, random_week }
 
 fn in_breach(rota: Rota) -> Set<ShiftId> { Set.of(rota.breaches().map(breach => breach.shift)) }
 
@@ -45,4 +45,12 @@ test "extra work puts no shift in breach, even one that it runs into" (seed: u64
     rota.add_extra_work(offer.work)
     expect before.has_all(in_breach(rota))
   }
+}
+
+test "the week's breaks leave no role shorter, and put no shift in breach" (seed: u64) {
+  before = Rota(random_tiring_week(seed))
+  var after = copy before
+  _ = after.add_needed_breaks(30)
+  expect after.shortages() == before.shortages()
+  expect in_breach(before).has_all(in_breach(after))
 }

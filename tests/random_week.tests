@@ -26,6 +26,32 @@ pub fn random_week(seed: u64) -> Week {
   week
 }
 
+// Many shifts go too long, some run on into another, and some are worked side by side, so that
+// their breaks compete for the same cover.
+pub fn random_tiring_week(seed: u64) -> Week {
+  var rng = random.new(~seed), week = random_week(seed)
+  for edit person in week.staff {
+    person.rest.longest_stretch = u32(45 + random_minutes(edit rng, 45))
+    person.rest.shortest_break = u32(random_minutes(edit rng, 45))
+  }
+
+  for _ in 0..10 {
+    other = rng.choice(week.shifts) else break
+    shift = if rng.below(3) == 0 {
+      start = other.span.end
+      Shift { person: other.person, span: Span { start, end: start + 30 + rng.below(60) } }
+    } else {
+      Shift { ..other, person: rng.below(week.staff.size) }
+    }
+
+    if shift.span.end > week.needed.size * 15 { continue }
+    if week.shifts.any(each => each.clashes_with(shift)) { continue }
+    week.shifts.insert(rng.below(week.shifts.size + 1), shift)
+  }
+
+  week
+}
+
 // One quarter hour that everyone works, with about as many places as people, so that there are many
 // ways to share out the roles. A planned role may be one that isn't needed, or that they can't do.
 pub fn random_rush(edit rng: random.Rng, most_roles: Size = 6, most_people: Size = 10) -> Week {
