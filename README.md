@@ -1,6 +1,6 @@
 # Restaurant shift rota
 
-A library for a scheduling program in Rust. Give it a week's staff, rules and shifts, and the people needed each quarter hour. It returns shortages, safe break times, and the substitutes and swaps that work for both people, cheapest first. For a shortage, it finds who can come early, stay on or be called in. Names, messages and display stay in your program.
+A library for a scheduling program in Rust. Give it a week's staff, rules and shifts, and the people needed each quarter hour. It returns shortages, safe break times, and the substitutes and swaps that work for both people, cheapest first. It can put in the week's breaks in one go. For a shortage, it finds who can come early, stay on or be called in. Names, messages and display stay in your program.
 
 ## Build it and try it
 
@@ -9,7 +9,7 @@ stet release rota.stet --lib rust -o dist/rust
 cargo run --manifest-path hosts/rust/Cargo.toml
 ```
 
-That runs the small caller in hosts/rust, which takes a manager through a week at a bistro, and then a sick call:
+That runs the small caller in hosts/rust, which takes a manager through a week at a bistro, and then a sick call and a week's breaks:
 
 ```text
 Short this week:
@@ -31,6 +31,11 @@ Extra work, of which we take the first:
 Extra work, of which we take the first:
   +$60.00 Cleo is called in, Mon 20:00 to Mon 23:00, mending 120 minutes
 That leaves 0 shortages and 0 breaches.
+A third week's breaks, in one go:
+  Ben gets Mon 16:45 to Mon 17:15
+  Cleo gets Mon 18:45 to Mon 19:15
+Still going too long:
+  Ben's Fri 15:00 to Fri 23:00
 ```
 
 `test/hosts.sh` runs the caller's tests.
@@ -81,6 +86,7 @@ fn main() -> Result<(), Box<dyn std::error::Error>> {
 | `timesheets()` | Each person's minutes and pay |
 | `breaches()` | The shifts that break their holders' rules |
 | `break_times(shift, minutes)` | The safe breaks, starting with those that split the work best |
+| `add_needed_breaks(minutes)` | Gives a break to each shift that goes too long, and lists those breaks and the shifts that still do |
 | `suggestions(shift)` | The workable substitutes and swaps, by added cost |
 | `offers(&request)` | Who can come early, stay on or be called in for a shortage, starting with those who mend the most |
 | `add_break(shift, &span)`, `apply(&change)`, `add_extra_work(&work)` | Tests the break, the change or the work again, and makes it or says why not |
@@ -96,6 +102,16 @@ fn main() -> Result<(), Box<dyn std::error::Error>> {
 With 100 staff, 10 roles and 500 shifts, coverage takes about 25 ms, and a shift's suggestions about 0.1 s. One rota is for one restaurant, of up to about 100 staff, and the suggestions slow down steeply beyond that. They take from 2 to 12 s with 400 staff, and from 20 s to two and a half minutes with 1,000, depending on the shift.
 
 With 100 staff, the offers for eight hours, with a longest shift of twelve, take about 0.2 s, or 0.4 s if most of the staff are in at once. Asking about a whole week that's short throughout takes about 2.5 s, or 10 s with no limit on the longest shift.
+
+## The week's breaks in one go
+
+A shift *goes too long* if it's this week's, and is part of a stretch that's longer than its holder's longest, even if its breach shows another rule. `add_needed_breaks(minutes)` goes through those shifts in order, and gives each the first of the `break_times` that it had just before the call. It returns the breaks that were `added`, and the shifts that are `still_too_long`, both in shift order. Like `break_times`, it refuses zero minutes.
+
+A shift gets no break if:
+
+- **an earlier shift's break has put it right,** as can happen when two shifts meet.
+- **it has no safe time, or would still go too long with its first.** Breaks are unpaid, so it's left for you to see to.
+- **its first time is no longer safe,** because an earlier shift's break has used up the cover. Two cooks with the same hours are shown the same time, and if one is needed, only the first gets it. Call again to give the other their new first time. Where many people have the same hours, keep calling until nothing is added.
 
 ## Extra work
 

@@ -108,6 +108,21 @@ pub fn kitchen_week() -> Week {
     Week::with_defaults(ROLES.len(), needed, staff, shifts)
 }
 
+/// The same cooks, on shifts that go too long. Ben and Cleo cover for each other on Monday, but
+/// Ben is alone on Friday.
+pub fn tiring_week() -> Week {
+    let mut week = kitchen_week();
+    let friday = hours(FRI, 15, 23);
+    for quarter in friday.start / 15..friday.end / 15 {
+        week.needed[quarter as usize][COOK] = 1;
+    }
+
+    let shift = |person, span| Shift { person, span, role: Some(COOK), breaks: vec![] };
+    week.shifts =
+        vec![shift(BEN, hours(MON, 13, 21)), shift(CLEO, hours(MON, 15, 23)), shift(BEN, friday)];
+    week
+}
+
 /// The bistro calls nobody in for under three hours, and has no shift of over twelve.
 pub fn request(role: usize, span: Span) -> OfferRequest {
     OfferRequest { role, span, shortest_call_in: 3 * 60, longest_shift: 12 * 60 }

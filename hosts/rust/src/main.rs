@@ -1,4 +1,4 @@
-//! Takes a manager through one week at a bistro, and then a sick call.
+//! Takes a manager through one week at a bistro, and then a sick call and a week's breaks.
 
 use bistro::*;
 use stet_rota::Rota;
@@ -36,7 +36,8 @@ fn main() -> Result<(), Box<dyn std::error::Error>> {
         rota.apply(&suggestions.first().ok_or("nobody can take that shift")?.change)?;
     }
 
-    cover_a_sick_call()
+    cover_a_sick_call()?;
+    put_in_the_breaks()
 }
 
 fn cover_a_sick_call() -> Result<(), Box<dyn std::error::Error>> {
@@ -62,5 +63,22 @@ fn cover_a_sick_call() -> Result<(), Box<dyn std::error::Error>> {
 
     let (shortages, breaches) = (rota.shortages()?.len(), rota.breaches()?.len());
     println!("That leaves {shortages} shortages and {breaches} breaches.");
+    Ok(())
+}
+
+fn put_in_the_breaks() -> Result<(), Box<dyn std::error::Error>> {
+    let week = tiring_week();
+    let mut rota = Rota::new(&week)?;
+    let report = rota.add_needed_breaks(30)?;
+
+    println!("A third week's breaks, in one go:");
+    for added in &report.added {
+        println!("  {} gets {}", NAMES[week.shifts[added.shift].person], show_span(&added.span));
+    }
+    println!("Still going too long:");
+    for &id in &report.still_too_long {
+        let shift = &week.shifts[id];
+        println!("  {}'s {}", NAMES[shift.person], show_span(&shift.span));
+    }
     Ok(())
 }

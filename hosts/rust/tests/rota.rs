@@ -79,6 +79,27 @@ fn two_breaks_that_need_the_same_spare_person_are_not_both_accepted() {
 }
 
 #[test]
+fn breaks_of_no_minutes_are_refused_as_break_times_are_and_alter_nothing() {
+    let mut rota = Rota::new(&tiring_week()).unwrap();
+    let error = rota.add_needed_breaks(0).unwrap_err();
+    assert_eq!(error.kind, stet::ErrorKind::InvalidArgument);
+    assert!(error.to_string().contains("a break has to last at least a minute"));
+    assert_eq!(rota.to_week().unwrap(), tiring_week());
+}
+
+#[test]
+fn when_two_managers_put_in_the_breaks_at_once_each_shift_gets_one() {
+    let rota = std::sync::Mutex::new(Rota::new(&tiring_week()).unwrap());
+    let reports = std::thread::scope(|scope| {
+        let calls = [(); 2].map(|_| scope.spawn(|| rota.lock().unwrap().add_needed_breaks(30)));
+        calls.map(|call| call.join().unwrap().unwrap())
+    });
+    let added = reports.iter().flat_map(|report| &report.added).map(|added| added.shift);
+    assert_eq!(added.collect::<Vec<_>>(), [0, 1]);
+    assert!(reports.iter().all(|report| report.still_too_long == [2]));
+}
+
+#[test]
 fn a_night_off_shows_which_shift_has_to_move() {
     assert_eq!(sample_rota().breaches().unwrap(), []);
     assert_eq!(
