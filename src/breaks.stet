@@ -142,6 +142,13 @@ pub spec fn BreakRefusal.is_true_of(self, week: Week, id: ShiftId, pause: Span) 
   }
 }
 
+// Returns why the shift has no room for the break, if it hasn't.
+fn misfit(shift: Shift, pause: Span) -> BreakRefusal? {
+  if pause.start <= shift.span.start or pause.end >= shift.span.end { return :outside_shift }
+  if shift.breaks.any(other => other.overlaps(pause)) { return :overlaps_break }
+  none
+}
+
 // Returns the week with one more break, if that's safe.
 pub fn with_break(week: Week, id: ShiftId, pause: Span) -> Week fails BreakRefusal {
   proved require week.is_valid()
@@ -151,9 +158,7 @@ pub fn with_break(week: Week, id: ShiftId, pause: Span) -> Week fails BreakRefus
     result.is_valid() and is_added(id, pause, week, result) and is_no_shorter(week, result)
   }
 
-  shift = shift_of(week, id)
-  if pause.start <= shift.span.start or pause.end >= shift.span.end { fail :outside_shift }
-  if shift.breaks.any(other => other.overlaps(pause)) { fail :overlaps_break }
+  if misfit(shift_of(week, id), pause) is some(refusal) { fail refusal }
 
   var after = copy week
   after.shifts[id].breaks.push(pause)
@@ -162,7 +167,7 @@ pub fn with_break(week: Week, id: ShiftId, pause: Span) -> Week fails BreakRefus
   after
 }
 
-// A safe break, and the lengths of the stretches that it would leave, longest first.
+// A break, and the lengths of the stretches that it would leave, longest first.
 data Choice { time: BreakTime, stretches: List<Int> }
 
 spec fn Choice.is_true_of(self, week: Week, id: ShiftId) -> Bool {
@@ -183,34 +188,67 @@ pub fn safe_breaks(week: Week, id: ShiftId, minutes: u32) -> List<BreakTime> fai
   claim succeeds == week.has_own_shift(id)
   claim if succeeds { lists_each_safe_break(week, id, minutes, result) }
 
-  span = shift_of(week, id).span
+  if not week.has_own_shift(id) { fail :not_this_week(id) }
+  var trial = copy week, safe = List<BreakTime>()
+  for time in ranked_times(edit trial, id, minutes) {
+    if keeps_cover(week, edit trial, id, time.span) { safe.push(time) }
+  }
+
+  safe
+}
+
+// Returns the first of `safe_breaks`, without testing the times that come after it.
+pub fn first_safe_break(week: Week, id: ShiftId, minutes: u32) -> Span? {
+  require minutes > 0
+  proved require week.is_valid() and week.has_own_shift(id)
+
+  var trial = copy week
+  for time in ranked_times(edit trial, id, minutes) {
+    if keeps_cover(week, edit trial, id, time.span) { return time.span }
+  }
+
+  none
+}
+
+// A week is slow to copy, so each break is put into the one copy, `trial`, and taken out again.
+fn keeps_cover(week: Week, edit trial: Week, id: ShiftId, pause: Span) -> Bool {
+  proved require week.is_valid() and week.has_own_shift(id) and trial == week
+  proved require misfit(week.shifts[id], pause) is none
+  claim trial == week
+  claim result == is_safe_break(week, id, pause)
+
+  trial.shifts[id].breaks.push(pause)
+  shortage = first_new_shortage(week, trial, [pause])
+  _ = trial.shifts[id].breaks.pop()
+  shortage is none
+}
+
+fn choice_of(edit trial: Week, id: ShiftId, pause: Span) -> Choice {
+  proved require trial.is_valid() and trial.has_own_shift(id)
+  proved require misfit(trial.shifts[id], pause) is none
+  claim trial == old trial
+  claim result.time.span == pause and result.is_true_of(trial, id)
+
+  trial.shifts[id].breaks.push(pause)
+  stretches = stretch_lengths(trial, id)
+  _ = trial.shifts[id].breaks.pop()
+  Choice { time: BreakTime { span: pause, longest_stretch: stretches.first() else 0 }, stretches }
+}
+
+// Returns each break that starts on a quarter hour and fits in the shift, safe or not, best first.
+fn ranked_times(edit trial: Week, id: ShiftId, minutes: u32) -> List<BreakTime> {
+  require minutes > 0
+  proved require trial.is_valid() and trial.has_own_shift(id)
+
+  span = trial.shifts[id].span
   var choices = List<Choice>()
   for start in span.start.round_up(quarter_hour)..span.end - minutes by quarter_hour {
-    invariant every choice in choices {
-      choice.time.span.start < start
-        and is_wanted(week, id, minutes, choice.time.span)
-        and choice.is_true_of(week, id)
-    }
-
-    invariant every i, choice in choices {
-      every j in 0..i { choices[j].time.span.start < choice.time.span.start }
-    }
-
-    invariant every each: Span {
-      if each.start < start and is_wanted(week, id, minutes, each) {
-        any choice in choices { choice.time.span == each }
-      }
-    }
-
     pause = Span { start, end: start + minutes }
-    after = with_break(week, id, pause) catch _ { continue }
-    stretches = stretch_lengths(after, id)
-    time = BreakTime { span: pause, longest_stretch: stretches.first() else 0 }
-    choices.push(Choice { time, stretches })
+    if misfit(trial.shifts[id], pause) is none { choices.push(choice_of(edit trial, id, pause)) }
   }
 
   ranked = sorted_by_stretches(choices)
-  proof sorted_is_best_first(week, id, ranked)
+  proof sorted_is_best_first(trial, id, ranked)
   ranked.map(choice => choice.time)
 }
 

@@ -47,3 +47,8 @@ test "arriving late or leaving early isn't a break" {
 test "only this week's shifts get breaks" {
   expect safe_breaks(night(), each(3, 4), 30) fails :not_this_week(_)
 }
+
+test "the first safe break is the first of the list, or none if that's empty" {
+  (id, minutes) = (each(0, 1, 2), u32(each(15, 90, 121)))
+  expect first_safe_break(night(), id, minutes) == safe_breaks(night(), id, minutes).first()?.span
+}

@@ -1,6 +1,6 @@
 // Gives a break to each shift that goes too long without one.
 
-import ./breaks { safe_breaks, with_break }
+import ./breaks { first_safe_break, with_break }
 import ./span { Span }
 import ./stretches { longest_stretch }
 import ./week { ShiftId, Week }
@@ -33,8 +33,7 @@ pub fn with_needed_breaks(before: Week, minutes: u32) -> (Week, BreakReport) {
   var week = copy before, added = List<AddedBreak>()
   for id in 0..before.shifts.size {
     if not goes_too_long(week, id) { continue }
-    times = safe_breaks(before, id, minutes) catch _ { panic("the shift is this week's") }
-    pause = times.first()?.span else continue
+    pause = first_safe_break(before, id, minutes) else continue
 
     // The time was safe before the call, but an earlier shift's break may have used up its cover.
     after = with_break(week, id, pause) catch _ { continue }
