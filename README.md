@@ -103,6 +103,8 @@ With 100 staff, 10 roles and 500 shifts, coverage takes about 25 ms, and a shift
 
 With 100 staff, the offers for eight hours, with a longest shift of twelve, take about 0.2 s, or 0.4 s if most of the staff are in at once. Asking about a whole week that's short throughout takes about 2.5 s, or 10 s with no limit on the longest shift.
 
+With 100 staff and 500 shifts that all need a break, putting them in takes about 0.2 s. It's slowest when nobody can be spared, since every time is then tested, and that takes up to about 3 s.
+
 ## The week's breaks in one go
 
 A shift *goes too long* if it's this week's, and is part of a stretch that's longer than its holder's longest, even if its breach shows another rule. `add_needed_breaks(minutes)` goes through those shifts in order, and gives each the first of the `break_times` that it had just before the call. It returns the breaks that were `added`, and the shifts that are `still_too_long`, both in shift order. Like `break_times`, it refuses zero minutes.

@@ -97,8 +97,7 @@ fn offers_for_a_hundred_staff() {
 }
 
 /// Sharing out the roles is slowest when most of the staff are in at once, with no planned roles.
-#[test]
-fn offers_when_everyone_works_days() {
+fn everyone_works_days() -> Week {
     let mut week = busy_week(100, 8);
     week.needed.fill(vec![5; ROLE_COUNT]);
     for shift in &mut week.shifts {
@@ -107,7 +106,62 @@ fn offers_when_everyone_works_days() {
         shift.breaks = vec![Span { start: start + 230, end: start + 260 }];
         shift.role = None;
     }
-    fill_a_gap("offers, with large crews", week);
+    week
+}
+
+#[test]
+fn offers_when_everyone_works_days() {
+    fill_a_gap("offers, with large crews", everyone_works_days());
+}
+
+/// Takes out the week's breaks, so that all 500 shifts need one. Returns how many then get one.
+fn put_in_breaks(name: &str, mut week: Week) -> usize {
+    for shift in &mut week.shifts {
+        shift.breaks.clear();
+    }
+
+    let mut rota = Rota::new(&week).unwrap();
+    let shortages = rota.shortages().unwrap();
+    assert_eq!(rota.breaches().unwrap().len(), 500);
+    let report = timed(name, || rota.add_needed_breaks(30).unwrap());
+    for added in &report.added {
+        week.shifts[added.shift].breaks.push(added.span);
+    }
+    assert_eq!(rota.to_week().unwrap(), week);
+    assert_eq!(rota.shortages().unwrap(), shortages);
+    let in_breach: Vec<_> = rota.breaches().unwrap().iter().map(|breach| breach.shift).collect();
+    assert_eq!(report.still_too_long, in_breach);
+    assert_eq!(report.added.len() + in_breach.len(), 500);
+    report.added.len()
+}
+
+#[test]
+fn breaks_for_a_hundred_staff() {
+    assert_eq!(put_in_breaks("breaks", busy_week(100, 8)), 488);
+}
+
+#[test]
+fn breaks_with_the_longest_table_of_needs() {
+    assert_eq!(put_in_breaks("breaks, with a year's table", busy_week(100, 366)), 488);
+}
+
+#[test]
+fn breaks_when_everyone_works_days() {
+    assert_eq!(put_in_breaks("breaks, with large crews", everyone_works_days()), 500);
+}
+
+/// Each quarter hour needs all who work the whole of it, so every time is tested and none is safe.
+#[test]
+fn breaks_when_nobody_can_be_spared() {
+    let mut week = everyone_works_days();
+    for (quarter, row) in week.needed.iter_mut().enumerate() {
+        let start = quarter as i64 * 15;
+        row.fill(0);
+        for Shift { person, span, .. } in &week.shifts {
+            row[person % ROLE_COUNT] += usize::from(span.start <= start && start + 15 <= span.end);
+        }
+    }
+    assert_eq!(put_in_breaks("breaks, with nobody to spare", week), 0);
 }
 
 #[test]
