@@ -5,7 +5,9 @@ part breaks_proof
 import ./compare { first_new_shortage, is_new_shortage, is_no_shorter }
 import ./shortages { Shortage }
 import ./span { Span, quarter_hour }
-import ./stretches { has_longest_stretch, has_stretch_lengths, stretch_lengths }
+import ./stretches {
+  has_longest_stretch, has_stretch_lengths, stretch_lengths, stretch_lengths_agree,
+}
 import ./week { Shift, ShiftId, Week }
 
 pub data BreakTime {
@@ -53,12 +55,14 @@ pub spec fn is_added(id: ShiftId, pause: Span, before: Week, after: Week) -> Boo
 pub spec fn is_safe_break(week: Week, id: ShiftId, pause: Span) -> Bool {
   opaque
   shift = week.shifts.get(id) else return false
-  0 <= shift.span.start < week.end
-    and shift.span.start < pause.start < pause.end < shift.span.end
-    and (every other in shift.breaks { other.end <= pause.start or pause.end <= other.start })
-    and any after: Week {
-      is_added(id, pause, week, after) and is_no_shorter(week, after)
-    }
+  0 <= shift.span.start < week.end and has_room(shift, pause) and any after: Week {
+    is_added(id, pause, week, after) and is_no_shorter(week, after)
+  }
+}
+
+spec fn has_room(shift: Shift, pause: Span) -> Bool {
+  shift.span.start < pause.start < pause.end < shift.span.end
+    and every other in shift.breaks { other.end <= pause.start or pause.end <= other.start }
 }
 
 // The times are exactly the safe breaks of this length that start on a quarter hour, once each.
@@ -78,6 +82,14 @@ pub spec fn lists_each_safe_break(
       }
     })
     and are_best_first(week, id, times)
+}
+
+// The break is safe, is of this length and on a quarter hour, and is better than any other that is.
+pub spec fn is_first_break_time(week: Week, id: ShiftId, minutes: Int, pause: Span) -> Bool {
+  opaque
+  is_wanted(week, id, minutes, pause) and every other: Span {
+    if other != pause and is_wanted(week, id, minutes, other) { is_better(week, id, pause, other) }
+  }
 }
 
 spec fn are_best_first(week: Week, id: ShiftId, times: [BreakTime]) -> Bool {
@@ -182,6 +194,10 @@ spec fn Choice.sorts_before(self, other: Choice) -> Bool {
     or (@stretches == other.stretches and @time.span.start < other.time.span.start)
 }
 
+spec fn is_candidate(shift: Shift, minutes: Int, pause: Span) -> Bool {
+  pause.end - pause.start == minutes and pause.start % 15 == 0 and has_room(shift, pause)
+}
+
 pub fn safe_breaks(week: Week, id: ShiftId, minutes: u32) -> List<BreakTime> fails BreakRefusal {
   require minutes > 0
   proved require week.is_valid()
@@ -190,10 +206,15 @@ pub fn safe_breaks(week: Week, id: ShiftId, minutes: u32) -> List<BreakTime> fai
 
   if not week.has_own_shift(id) { fail :not_this_week(id) }
   var trial = copy week, safe = List<BreakTime>()
-  for time in ranked_times(edit trial, id, minutes) {
+  times = ranked_times(edit trial, id, minutes)
+  for done, time in times {
+    invariant trial == week
+    invariant safe == times[..done].filter(each => is_safe_break(week, id, each.span))
+
     if keeps_cover(week, edit trial, id, time.span) { safe.push(time) }
   }
 
+  proof safe_times_stay_in_order(week, id, times)
   safe
 }
 
@@ -201,10 +222,21 @@ pub fn safe_breaks(week: Week, id: ShiftId, minutes: u32) -> List<BreakTime> fai
 pub fn first_safe_break(week: Week, id: ShiftId, minutes: u32) -> Span? {
   require minutes > 0
   proved require week.is_valid() and week.has_own_shift(id)
+  claim every pause: Span {
+    is_first_break_time(week, id, minutes, pause) == (result == pause)
+  }
 
   var trial = copy week
-  for time in ranked_times(edit trial, id, minutes) {
-    if keeps_cover(week, edit trial, id, time.span) { return time.span }
+  times = ranked_times(edit trial, id, minutes)
+  for done, time in times {
+    invariant trial == week
+    invariant every i in 0..done { not is_safe_break(week, id, times[i].span) }
+
+    if keeps_cover(week, edit trial, id, time.span) {
+      prove is_first_break_time(week, id, minutes, time.span)
+      proof only_one_is_first(week, id, minutes, time.span)
+      return time.span
+    }
   }
 
   none
@@ -213,7 +245,7 @@ pub fn first_safe_break(week: Week, id: ShiftId, minutes: u32) -> Span? {
 // A week is slow to copy, so each break is put into the one copy, `trial`, and taken out again.
 fn keeps_cover(week: Week, edit trial: Week, id: ShiftId, pause: Span) -> Bool {
   proved require week.is_valid() and week.has_own_shift(id) and trial == week
-  proved require misfit(week.shifts[id], pause) is none
+  proved require has_room(week.shifts[id], pause)
   claim trial == week
   claim result == is_safe_break(week, id, pause)
 
@@ -225,7 +257,7 @@ fn keeps_cover(week: Week, edit trial: Week, id: ShiftId, pause: Span) -> Bool {
 
 fn choice_of(edit trial: Week, id: ShiftId, pause: Span) -> Choice {
   proved require trial.is_valid() and trial.has_own_shift(id)
-  proved require misfit(trial.shifts[id], pause) is none
+  proved require has_room(trial.shifts[id], pause)
   claim trial == old trial
   claim result.time.span == pause and result.is_true_of(trial, id)
 
@@ -239,10 +271,40 @@ fn choice_of(edit trial: Week, id: ShiftId, pause: Span) -> Choice {
 fn ranked_times(edit trial: Week, id: ShiftId, minutes: u32) -> List<BreakTime> {
   require minutes > 0
   proved require trial.is_valid() and trial.has_own_shift(id)
+  claim trial == old trial
+  claim every time in result {
+    is_candidate(trial.shifts[id], minutes, time.span) and has_true_stretch(trial, id, time)
+  }
 
+  claim every pause: Span {
+    if is_candidate(trial.shifts[id], minutes, pause) {
+      any time in result { time.span == pause }
+    }
+  }
+
+  claim are_best_first(trial, id, result)
+
+  spec week = trial
   span = trial.shifts[id].span
   var choices = List<Choice>()
   for start in span.start.round_up(quarter_hour)..span.end - minutes by quarter_hour {
+    invariant trial == week
+    invariant every choice in choices {
+      choice.time.span.start < start
+        and is_candidate(week.shifts[id], minutes, choice.time.span)
+        and choice.is_true_of(week, id)
+    }
+
+    invariant every i, choice in choices {
+      every j in 0..i { choices[j].time.span.start < choice.time.span.start }
+    }
+
+    invariant every each: Span {
+      if each.start < start and is_candidate(week.shifts[id], minutes, each) {
+        any choice in choices { choice.time.span == each }
+      }
+    }
+
     pause = Span { start, end: start + minutes }
     if misfit(trial.shifts[id], pause) is none { choices.push(choice_of(edit trial, id, pause)) }
   }

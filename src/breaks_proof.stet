@@ -30,3 +30,55 @@ proof fn sorts_before_is_better(week: Week, id: ShiftId, a: Choice, b: Choice) {
 
   prove a.stretches == b.stretches or are_shorter(a.stretches, b.stretches)
 }
+
+proof fn safe_times_stay_in_order(week: Week, id: ShiftId, times: [BreakTime]) {
+  require are_best_first(week, id, times)
+  claim are_best_first(week, id, times.filter(time => is_safe_break(week, id, time.span)))
+}
+
+// The first break time is the one that `Rota.break_times` shows first, if it shows any.
+pub proof fn first_time_is_shown_first(week: Week, id: ShiftId, minutes: Int, times: [BreakTime]) {
+  require lists_each_safe_break(week, id, minutes, times)
+  claim every pause: Span {
+    is_first_break_time(week, id, minutes, pause) == (times.first()?.span == pause)
+  }
+
+  if times.first() is some(first) {
+    prove is_first_break_time(week, id, minutes, first.span)
+    only_one_is_first(week, id, minutes, first.span)
+  }
+}
+
+proof fn only_one_is_first(week: Week, id: ShiftId, minutes: Int, first: Span) {
+  require is_first_break_time(week, id, minutes, first)
+  claim every other: Span {
+    if is_first_break_time(week, id, minutes, other) { other == first }
+  } by {
+    better_goes_one_way(week, id, first, other)
+  }
+}
+
+proof fn better_goes_one_way(week: Week, id: ShiftId, a: Span, b: Span) {
+  claim not (is_better(week, id, a, b) and is_better(week, id, b, a))
+
+  stretches_left_agree(week, id, a)
+  stretches_left_agree(week, id, b)
+}
+
+proof fn stretches_left_agree(week: Week, id: ShiftId, pause: Span) {
+  claim every a: List<Int> {
+    every b: List<Int> {
+      if leaves_stretches(week, id, pause, a) and leaves_stretches(week, id, pause, b) { a == b }
+    }
+  }
+
+  prove every after: Week {
+    every a: List<Int> {
+      every b: List<Int> {
+        if has_stretch_lengths(after, id, a) and has_stretch_lengths(after, id, b) { a == b }
+      }
+    }
+  } by {
+    stretch_lengths_agree(after, id, a, b)
+  }
+}

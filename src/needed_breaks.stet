@@ -29,6 +29,7 @@ fn shifts_going_too_long(week: Week) -> List<ShiftId> {
 pub fn with_needed_breaks(before: Week, minutes: u32) -> (Week, BreakReport) {
   require minutes > 0
   proved require before.is_valid()
+  claim result.0.is_valid()
 
   var week = copy before, added = List<AddedBreak>()
   for id in 0..before.shifts.size {

@@ -114,3 +114,40 @@ pub proof fn new_stretches_touch_the_change(
 
   claim has_no_stretch_over(after, id, limit)
 }
+
+// Stretches of the same length may be listed in either order, but the lengths come out the same.
+pub proof fn stretch_lengths_agree(week: Week, id: ShiftId, a: [Int], b: [Int]) {
+  require has_stretch_lengths(week, id, a), has_stretch_lengths(week, id, b)
+  claim a == b
+
+  prove every first: List<Span> {
+    every second: List<Span> {
+      if lists_each_stretch(week, id, first) and lists_each_stretch(week, id, second) {
+        first.map(span => span.end - span.start) == second.map(span => span.end - span.start)
+      }
+    }
+  } by {
+    same_spans_same_lengths(first, second)
+  }
+}
+
+spec fn are_longest_first(spans: [Span]) -> Bool {
+  every i, later in spans {
+    every j in 0..i { spans[j] != later and spans[j].length() >= later.length() }
+  }
+}
+
+proof fn same_spans_same_lengths(a: [Span], b: [Span]) {
+  require are_longest_first(a), are_longest_first(b)
+  require every span: Span { a.has(span) == b.has(span) }
+  claim a.map(span => span.end - span.start) == b.map(span => span.end - span.start)
+
+  prove is_permutation(a, b)
+
+  permutation_map(a, b, span => span.end - span.start)
+  permutation_sorted(
+    a.map(span => span.end - span.start),
+    b.map(span => span.end - span.start),
+    (x, y) => x > y,
+  )
+}
