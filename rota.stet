@@ -8,7 +8,9 @@ import ./src/compare { is_no_shorter }
 import ./src/coverage { Cover, covers_of, is_fully_staffed, is_true_coverage }
 import ./src/extra_work { ExtraWork, ExtraWorkRefusal, is_safely_taken, with_extra_work }
 import ./src/hours { Timesheet, counted_minutes, pay_due, timesheet_of }
-import ./src/needed_breaks { BreakReport, with_needed_breaks }
+import ./src/needed_breaks {
+  BreakReport, lists_each_added, lists_each_too_long, with_needed_breaks,
+}
 import ./src/offers { Offer, OfferRefusal, lists_each_offer, offers_for }
 import ./src/openings { OfferRequest }
 import ./src/rules { Breach, breaches_in, lists_each_breach }
@@ -111,6 +113,9 @@ export fn Rota.add_break(edit self, shift: ShiftId, pause: Span) fails BreakRefu
 // put it right, or has made its time unsafe.
 export fn Rota.add_needed_breaks(edit self, minutes: u32) -> BreakReport {
   require minutes > 0, "a break has to last at least a minute"
+  claim lists_each_added(old @week, @week, result.added)
+  claim lists_each_too_long(@week, result.still_too_long)
+  claim is_no_shorter(old @week, @week)
 
   (week, report) = with_needed_breaks(@week, minutes)
   @week = week

@@ -2,7 +2,7 @@
 
 part breaks_proof
 
-import ./compare { first_new_shortage, is_new_shortage, is_no_shorter }
+import ./compare { first_new_shortage, has_best_where_changed, is_new_shortage, is_no_shorter }
 import ./shortages { Shortage }
 import ./span { Span, quarter_hour }
 import ./stretches {
@@ -169,6 +169,8 @@ pub fn with_break(week: Week, id: ShiftId, pause: Span) -> Week fails BreakRefus
   claim if succeeds {
     result.is_valid() and is_added(id, pause, week, result) and is_no_shorter(week, result)
   }
+
+  claim if succeeds { has_best_where_changed(week, result) }
 
   if misfit(shift_of(week, id), pause) is some(refusal) { fail refusal }
 

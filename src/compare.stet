@@ -27,6 +27,20 @@ pub spec fn is_no_shorter(before: Week, after: Week) -> Bool {
   every minute in 0..before.horizon() { is_no_shorter_at(before, after, minute) }
 }
 
+// Wherever the crews differ, there's a best way to share out the one before. `is_no_shorter` says
+// nothing of a minute with none, so a proof needs this to go from one comparison to the next.
+pub spec fn has_best_where_changed(before: Week, after: Week) -> Bool {
+  opaque
+  every minute in 0..before.horizon() {
+    has_same_crew(before.shifts, minute, after.shifts, minute) or has_best_at(before, minute)
+  }
+}
+
+spec fn has_best_at(week: Week, minute: Minute) -> Bool {
+  opaque
+  any posts: List<Post> { is_best_at(week, minute, posts) }
+}
+
 // All through the shortage, its role lacks that many people afterward, and lacked fewer before.
 pub spec fn is_new_shortage(before: Week, after: Week, shortage: Shortage) -> Bool {
   opaque
@@ -52,6 +66,7 @@ pub fn first_new_shortage(before: Week, after: Week, changed: [Span]) -> Shortag
   }
 
   claim (result is none) == is_no_shorter(before, after)
+  claim if result is none { has_best_where_changed(before, after) }
   claim if result is some(shortage) { is_new_shortage(before, after, shortage) }
 
   for span in changed {
@@ -76,6 +91,10 @@ fn new_shortage_in(before: Week, after: Week, span: Span) -> Shortage? {
   proved require after == Week { ..before, shifts: after.shifts }
   proved require 0 <= span.start and span.end <= before.horizon()
   claim (result is none) == is_no_shorter_in(before, after, span)
+  claim if result is none {
+    every minute in span.start..span.end { has_best_at(before, minute) }
+  }
+
   claim if result is some(shortage) { is_new_shortage(before, after, shortage) }
 
   var minute = span.start
@@ -83,6 +102,7 @@ fn new_shortage_in(before: Week, after: Week, span: Span) -> Shortage? {
     was = cover_from(before, minute)
     now = cover_from(after, minute)
     both = Span { start: minute, end: min(was.span.end, now.span.end) }
+    prove every each in minute..both.end { has_best_at(before, each) }
     prove every each in minute..both.end {
       is_no_shorter_at(before, after, each) == are_within(now.missing, was.missing)
     } by {

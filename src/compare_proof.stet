@@ -92,3 +92,29 @@ proof fn one_more_is_no_shorter_at(before: Week, after: Week, newcomer: Post, mi
     }
   }
 }
+
+pub proof fn same_week_is_no_shorter(week: Week) {
+  require week.is_valid()
+  claim is_no_shorter(week, week)
+
+  prove every minute in 0..week.horizon() { is_no_shorter_at(week, week, minute) } by {
+    same_crew_is_no_shorter(week, week, minute)
+  }
+}
+
+pub proof fn no_shorter_in_two_steps(first: Week, middle: Week, last: Week) {
+  require middle == Week { ..first, shifts: middle.shifts }
+  require last == Week { ..first, shifts: last.shifts }
+  require is_no_shorter(first, middle), is_no_shorter(middle, last)
+  require has_best_where_changed(middle, last)
+  claim is_no_shorter(first, last)
+
+  prove every minute in 0..first.horizon() { is_no_shorter_at(first, last, minute) } by {
+    prove is_no_shorter_at(first, middle, minute) and is_no_shorter_at(middle, last, minute)
+    if has_same_crew(middle.shifts, minute, last.shifts, minute) {
+      same_crew_same_plan(middle.shifts, minute, last.shifts, minute)
+    } else {
+      prove has_best_at(middle, minute)
+    }
+  }
+}
