@@ -9,7 +9,8 @@ import ./src/coverage { Cover, covers_of, is_fully_staffed, is_true_coverage }
 import ./src/extra_work { ExtraWork, ExtraWorkRefusal, is_safely_taken, with_extra_work }
 import ./src/hours { Timesheet, counted_minutes, pay_due, timesheet_of }
 import ./src/needed_breaks {
-  BreakReport, lists_each_added, lists_each_too_long, with_needed_breaks,
+  BreakReport, gives_each_its_due, lists_each_added, lists_each_too_long, puts_each_right,
+  with_needed_breaks,
 }
 import ./src/offers { Offer, OfferRefusal, lists_each_offer, offers_for }
 import ./src/openings { OfferRequest }
@@ -113,6 +114,8 @@ export fn Rota.add_break(edit self, shift: ShiftId, pause: Span) fails BreakRefu
 // put it right, or has made its time unsafe.
 export fn Rota.add_needed_breaks(edit self, minutes: u32) -> BreakReport {
   require minutes > 0, "a break has to last at least a minute"
+  claim gives_each_its_due(old @week, @week, minutes, result.added)
+  claim puts_each_right(old @week, @week, result.added)
   claim lists_each_added(old @week, @week, result.added)
   claim lists_each_too_long(@week, result.still_too_long)
   claim is_no_shorter(old @week, @week)

@@ -1,7 +1,11 @@
 // Gives a break to each shift that goes too long without one.
 
-import ./breaks { first_safe_break, with_break }
-import ./compare { is_no_shorter, no_shorter_in_two_steps, same_week_is_no_shorter }
+part needed_breaks_proof
+
+import ./breaks { first_safe_break, is_added, is_first_break_time, is_safe_break, with_break }
+import ./compare {
+  has_best_where_changed, is_no_shorter, no_shorter_in_two_steps, same_week_is_no_shorter,
+}
 import ./span { Span }
 import ./stretches { has_no_stretch_over, longest_stretch }
 import ./week { Shift, ShiftId, Week }
@@ -46,6 +50,53 @@ pub spec fn lists_each_too_long(week: Week, ids: [ShiftId]) -> Bool {
     and every id: ShiftId { ids.has(id) == is_too_long(week, id) }
 }
 
+// Each shift that got a break went too long before, and doesn't now.
+pub spec fn puts_each_right(before: Week, after: Week, added: [AddedBreak]) -> Bool {
+  every pause in added {
+    is_too_long(before, pause.shift) and not is_too_long(after, pause.shift)
+  }
+}
+
+// The shifts take their turns in order, and each gets a break just if it's then due.
+pub spec fn gives_each_its_due(
+  before: Week,
+  after: Week,
+  minutes: Int,
+  added: [AddedBreak],
+) -> Bool {
+  every id in 0..before.shifts.size { has_had_turn(before, after, minutes, added, id) }
+}
+
+// At a shift's turn, the earlier shifts are as they end up, and the rest are as they were.
+spec fn has_had_turn(
+  before: Week,
+  after: Week,
+  minutes: Int,
+  added: [AddedBreak],
+  id: ShiftId,
+) -> Bool {
+  opaque
+  id <= before.shifts.size == after.shifts.size and any turn: Week {
+    turn == Week { ..before, shifts: turn.shifts }
+      and turn.shifts == after.shifts[..id] + before.shifts[id..]
+      and every span: Span {
+        added.has(AddedBreak { shift: id, span }) == is_due(before, turn, id, minutes, span)
+      }
+  }
+}
+
+// The break was the shift's first time before the call. At its turn, the shift still goes too long,
+// and the break is still safe and puts it right.
+spec fn is_due(before: Week, turn: Week, id: ShiftId, minutes: Int, pause: Span) -> Bool {
+  opaque
+  is_first_break_time(before, id, minutes, pause)
+    and is_too_long(turn, id)
+    and is_safe_break(turn, id, pause)
+    and any next: Week {
+      is_added(id, pause, turn, next) and not is_too_long(next, id)
+    }
+}
+
 // A breach only shows the first rule that a shift breaks, so this can't go by the breaches.
 fn goes_too_long(week: Week, id: ShiftId) -> Bool {
   proved require week.is_valid()
@@ -63,6 +114,33 @@ fn shifts_going_too_long(week: Week) -> List<ShiftId> {
   List.filled_by(week.shifts.size, id => ShiftId(id)).filter(id => goes_too_long(week, id))
 }
 
+// Returns the break that the shift gets at its turn, if any, and the week with that break in it.
+fn due_break(before: Week, week: Week, id: ShiftId, minutes: u32) -> (Span, Week)? {
+  require minutes > 0
+  proved require before.is_valid() and week.is_valid()
+  proved require week.has_own_shift(id) == before.has_own_shift(id)
+  claim every pause: Span {
+    is_due(before, week, id, minutes, pause) == (result?.0 == pause)
+  }
+
+  claim if result is some((pause, after)) {
+    after.is_valid()
+      and is_added(id, pause, week, after)
+      and is_no_shorter(week, after)
+      and has_best_where_changed(week, after)
+      and is_too_long(week, id)
+      and not is_too_long(after, id)
+  }
+
+  if not goes_too_long(week, id) { return none }
+  pause = try first_safe_break(before, id, minutes)
+
+  // The time was safe before the call, but an earlier shift's break may have used up its cover.
+  after = with_break(week, id, pause) catch _ { return none }
+  if goes_too_long(after, id) { return none }
+  (pause, after)
+}
+
 // Returns the week with the breaks, and what was done.
 pub fn with_needed_breaks(before: Week, minutes: u32) -> (Week, BreakReport) {
   require minutes > 0
@@ -70,20 +148,29 @@ pub fn with_needed_breaks(before: Week, minutes: u32) -> (Week, BreakReport) {
   claim result.0.is_valid() and is_no_shorter(before, result.0)
   claim lists_each_added(before, result.0, result.1.added)
   claim lists_each_too_long(result.0, result.1.still_too_long)
+  claim puts_each_right(before, result.0, result.1.added)
+  claim gives_each_its_due(before, result.0, minutes, result.1.added)
 
   var week = copy before, added = List<AddedBreak>()
   proof same_week_is_no_shorter(before)
   for id in 0..before.shifts.size {
     invariant week.is_valid() and is_no_shorter(before, week)
     invariant lists_each_added(before, week, added) and every each in added { each.shift < id }
+    invariant puts_each_right(before, week, added)
+    invariant every each: ShiftId {
+      if is_too_long(week, each) { is_too_long(before, each) }
+    }
 
-    if not goes_too_long(week, id) { continue }
-    pause = first_safe_break(before, id, minutes) else continue
+    invariant every done in 0..id { has_had_turn(before, week, minutes, added, done) }
 
-    // The time was safe before the call, but an earlier shift's break may have used up its cover.
-    after = with_break(week, id, pause) catch _ { continue }
-    if goes_too_long(after, id) { continue }
+    (pause, after) = due_break(before, week, id, minutes) else {
+      proof turn_without_break(before, week, minutes, added, id)
+      continue
+    }
+
     proof no_shorter_in_two_steps(before, week, after)
+    proof break_makes_none_too_long(week, after, id, pause)
+    proof turn_with_break(before, week, after, minutes, added, id, pause)
     week = after
     added.push(AddedBreak { shift: id, span: pause })
   }
