@@ -2,6 +2,7 @@
 
 ## Open questions
 1. **When the week's breaks go in at once and two of them clash, should the later shift get another time?** The ticket gives each shift the first time that was shown before the call, but two such times may not be safe together. If two cooks work 09:00 to 17:00 and one is needed, both are shown 12:45, and giving it to both would empty the kitchen. Rule 4 forbids that. For now the earlier shift in the list gets its break, and the later is left as it is and listed, like any shift that can't be given its break. Calling again tries its new first time.
+2. **Should a break be held back if a later shift's break would do for both?** The ticket only lets off a shift that an earlier one's break has put right, so a break counts as needed if its shift goes too long at its turn. Someone who works 09:00 to 13:00, with a break already from 12:45 to 13:00, and then 13:00 to 20:00, gets both 12:15 and 14:15, though 14:15 alone would do. It takes two shifts that run together, and a break that's already at the very start or end of one.
 
 ## Rules that must always hold
 1. Nobody counts toward two roles at the same moment, or toward a role that they can't do.

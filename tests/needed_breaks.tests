@@ -28,8 +28,8 @@ fn kitchen(staff_size: Size, shifts: [Shift], needs: [Span] = []) -> Week {
 }
 
 // Ann has all of the shifts, and needs no rest between them.
-fn doubles(shifts: [Shift], needs: [Span] = []) -> Week {
-  var week = kitchen(1, shifts, needs)
+fn doubles(shifts: [Shift]) -> Week {
+  var week = kitchen(1, shifts)
   week.staff[ann].rest.between_shifts = 0
   week
 }
@@ -130,6 +130,12 @@ test "a shift that an earlier shift's break has put right gets none" {
 test "a shift that a later shift's break has put right isn't listed" {
   var rota = Rota(doubles([works(ann, 9, 13), works(ann, 13, 21)]))
   expect_breaks(edit rota, [gets(1, 1445, 1515)])
+}
+
+// This is the second open question in NOTES.md.
+test "a break that was needed at its turn stays, though a later one would have done for both" {
+  var rota = Rota(doubles([works(ann, 9, 13, [clock(1245, 1300)]), works(ann, 13, 20)]))
+  expect_breaks(edit rota, [gets(0, 1215, 1245), gets(1, 1415, 1445)])
 }
 
 test "two cooks who cover for each other aren't sent on a break together" {
