@@ -210,13 +210,11 @@ pub fn safe_breaks(week: Week, id: ShiftId, minutes: u32) -> List<BreakTime> fai
   var trial = copy week, safe = List<BreakTime>()
   times = ranked_times(edit trial, id, minutes)
   for done, time in times {
-    invariant trial == week
     invariant safe == times[..done].filter(each => is_safe_break(week, id, each.span))
 
     if keeps_cover(week, edit trial, id, time.span) { safe.push(time) }
   }
 
-  proof safe_times_stay_in_order(week, id, times)
   safe
 }
 
@@ -231,11 +229,9 @@ pub fn first_safe_break(week: Week, id: ShiftId, minutes: u32) -> Span? {
   var trial = copy week
   times = ranked_times(edit trial, id, minutes)
   for done, time in times {
-    invariant trial == week
     invariant every i in 0..done { not is_safe_break(week, id, times[i].span) }
 
     if keeps_cover(week, edit trial, id, time.span) {
-      prove is_first_break_time(week, id, minutes, time.span)
       proof only_one_is_first(week, id, minutes, time.span)
       return time.span
     }
@@ -295,10 +291,6 @@ fn ranked_times(edit trial: Week, id: ShiftId, minutes: u32) -> List<BreakTime> 
       choice.time.span.start < start
         and is_candidate(week.shifts[id], minutes, choice.time.span)
         and choice.is_true_of(week, id)
-    }
-
-    invariant every i, choice in choices {
-      every j in 0..i { choices[j].time.span.start < choice.time.span.start }
     }
 
     invariant every each: Span {

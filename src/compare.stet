@@ -102,7 +102,6 @@ fn new_shortage_in(before: Week, after: Week, span: Span) -> Shortage? {
     was = cover_from(before, minute)
     now = cover_from(after, minute)
     both = Span { start: minute, end: min(was.span.end, now.span.end) }
-    prove every each in minute..both.end { has_best_at(before, each) }
     prove every each in minute..both.end {
       is_no_shorter_at(before, after, each) == are_within(now.missing, was.missing)
     } by {

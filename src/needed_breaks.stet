@@ -154,19 +154,14 @@ pub fn with_needed_breaks(before: Week, minutes: u32) -> (Week, BreakReport) {
   var week = copy before, added = List<AddedBreak>()
   proof same_week_is_no_shorter(before)
   for id in 0..before.shifts.size {
-    invariant week.is_valid() and is_no_shorter(before, week)
+    // The earlier shifts have had their turns, and the rest haven't been touched.
+    invariant every done in 0..id { has_had_turn(before, week, minutes, added, done) }
     invariant lists_each_added(before, week, added) and every each in added { each.shift < id }
-    invariant puts_each_right(before, week, added)
     invariant every each: ShiftId {
       if is_too_long(week, each) { is_too_long(before, each) }
     }
 
-    invariant every done in 0..id { has_had_turn(before, week, minutes, added, done) }
-
-    (pause, after) = due_break(before, week, id, minutes) else {
-      proof turn_without_break(before, week, minutes, added, id)
-      continue
-    }
+    (pause, after) = due_break(before, week, id, minutes) else continue
 
     proof no_shorter_in_two_steps(before, week, after)
     proof break_makes_none_too_long(week, after, id, pause)

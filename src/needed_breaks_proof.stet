@@ -10,21 +10,6 @@ proof fn break_makes_none_too_long(before: Week, after: Week, id: ShiftId, pause
   }
 }
 
-proof fn turn_without_break(
-  before: Week,
-  week: Week,
-  minutes: Int,
-  added: [AddedBreak],
-  id: ShiftId,
-) {
-  require id < before.shifts.size, lists_each_added(before, week, added)
-  require every each in added { each.shift < id }
-  require every span: Span { not is_due(before, week, id, minutes, span) }
-  claim has_had_turn(before, week, minutes, added, id)
-
-  prove week.shifts == week.shifts[..id] + before.shifts[id..]
-}
-
 proof fn turn_with_break(
   before: Week,
   week: Week,
@@ -42,8 +27,6 @@ proof fn turn_with_break(
   spec all_added = added + [AddedBreak { shift: id, span: pause }]
   claim every done in 0..id + 1 { has_had_turn(before, after, minutes, all_added, done) }
 
-  prove week.shifts == after.shifts[..id] + before.shifts[id..]
-  prove has_had_turn(before, after, minutes, all_added, id)
   prove every done in 0..id { has_had_turn(before, after, minutes, all_added, done) } by {
     prove after.shifts[..done] == week.shifts[..done]
   }

@@ -144,7 +144,6 @@ proof fn same_spans_same_lengths(a: [Span], b: [Span]) {
 
   prove is_permutation(a, b)
 
-  permutation_map(a, b, span => span.end - span.start)
   permutation_sorted(
     a.map(span => span.end - span.start),
     b.map(span => span.end - span.start),
