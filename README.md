@@ -161,6 +161,9 @@ These hold for every week and any number of staff, in any call that returns. The
 - **A break is accepted if it's safe, and only then.** That means that it's inside one of this week's shifts without touching either end, overlaps none of that shift's breaks, and leaves no role shorter at any minute.
 - **Break times** are exactly the safe breaks of the length that you asked for that start on a quarter hour. Each is listed once, with its true `longest_stretch`. They go by all of the stretches that the shift would then be part of. The time whose longest is shorter comes first, then the one whose second longest is, and so on, with a stretch that isn't there as zero. If all are equal, the earlier comes first.
 - **A change or a break alters nothing else.** One that's refused alters nothing, and the reason given is true. `suggestions` and `break_times` only refuse a shift that isn't this week's.
+- **When the week's breaks go in at once,** the shifts take their turns in order. A shift gets a break just when, at its turn, it goes too long, and the first of the break times that it had before the call is still safe and would put it right. That time is the break that it gets.
+- **Each shift that gets one of those breaks** went too long before the call, and doesn't afterward. Together they leave no role shorter at any minute.
+- **The answer lists exactly the breaks that were added, and exactly the shifts that still go too long,** once each and in shift order. Nothing else about the week alters.
 - **Extra work is accepted just when** it names a person and a role, and meets any shift that it lengthens, which is theirs and this week's; the resulting shift starts this week, ends within the table of needs, double books nobody and keeps all five of its holder's rules; and it mends a minute. Mending means that the coverage shows fewer people missing from its role.
 - **Extra work alters nothing else,** leaves no role shorter at any minute, and puts no shift in breach. A refusal alters nothing, and the reason given is true.
 - **Offers** are exactly the best early start and late finish for each shift, and the best call-in for each person, of all the work that would be accepted, keeps to your lengths and to quarter hours, and mends a minute of your span. `mended_minutes` is how many of those it mends, and `added_cents` is what it adds to the total of everyone's timesheets. Those that mend more come first, and then the cheaper. At a tie, lengthened shifts go in shift order, with coming early before staying on, and then call-ins in staff order. `offers` only refuses an unknown role, or a shortest call-in that's above the longest shift.
@@ -172,6 +175,7 @@ The proofs stop at the week that you pass in. They know nothing of a neighboring
 
 - **That each call returns,** without a panic or an endless loop. The calls are compared with a slow model on small random weeks, and run from Rust with 100 staff. Coverage is also checked by another method on crews of up to 300. The times given above are only measured.
 - That a change or a break never puts a shift that didn't move in breach.
+- That `add_needed_breaks` refuses zero minutes, and then alters nothing.
 - That `coverage` gives a quarter hour as one piece if no shift or break starts or ends inside it.
 - The Rust caller, and passing values to and from it.
 
