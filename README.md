@@ -147,29 +147,56 @@ A substitute who can't do the planned role can move a shortage too, since no col
 
 ## What's proved
 
-These hold for every week and any number of staff, in any call that returns. The claims are on the calls in rota.stet.
+These hold for every week and any number of staff, in any call that returns. The claims are on the calls in rota.stet, with a few more in src/.
 
-- **Coverage** has one post for each person at work, and none for anyone who is on a break or off shift. Nobody counts toward two roles at once or toward one that they can't do, and no role has more people than it needs. What's missing is what's needed less who is counted. Each minute of the table of needs is in exactly one piece.
-- **No other way to share out the people at work is better** by the three rules above, at any minute. Those rules settle how many people each role gets.
-- **Shortages** are exactly the gaps in that coverage. Each is listed once, for the whole of the time that the same number are missing, in order of time and then of role. If there are none, the people at work can fill every place at every minute of the week.
-- **Timesheets** count each working minute of this week's shifts exactly once, overnight or not. Each minute is paid at the ordinary rate, or past the threshold at the overtime rate, and the total is rounded once, with a half going up.
-- **Breaches** are exactly this week's shifts that break their holders' availability, time off, rest, weekly limit or longest stretch without a break. Each gives the first of those that it breaks.
-- **Availability and time off go by the minutes that someone works.** No change gives anyone a minute of work for which they aren't free. If a breach or a refusal says that they aren't free, that's so at a minute when they'd be working, and not just during a break.
-- **A stretch goes by the minutes that someone works.** Only `shortest_break` minutes off in a row end it, so shifts that meet run together, and so do breaks. A shift is judged by each stretch that it's part of.
-- **A change is accepted if it's workable, and only then.** That means that it's between two people, who held the shifts that move, and those shifts are this week's. Each shift that moves keeps all five of its new holder's rules, and no role is left shorter at any minute.
-- **Suggestions** are exactly the workable changes for the shift, once each, cheapest first. At the same cost, substitutes come first in staff order, and then swaps in shift order. `added_cents` is what the change adds to the total of everyone's timesheets.
-- **A break is accepted if it's safe, and only then.** That means that it's inside one of this week's shifts without touching either end, overlaps none of that shift's breaks, and leaves no role shorter at any minute.
-- **Break times** are exactly the safe breaks of the length that you asked for that start on a quarter hour. Each is listed once, with its true `longest_stretch`. They go by all of the stretches that the shift would then be part of. The time whose longest is shorter comes first, then the one whose second longest is, and so on, with a stretch that isn't there as zero. If all are equal, the earlier comes first.
-- **A change or a break alters nothing else.** One that's refused alters nothing, and the reason given is true. `suggestions` and `break_times` only refuse a shift that isn't this week's.
-- **When the week's breaks go in at once,** the shifts take their turns in order. A shift gets a break just when, at its turn, it goes too long, and the first of the break times that it had before the call is still safe and would put it right. That time is the break that it gets.
-- **Each shift that gets one of those breaks** went too long before the call, and doesn't afterward. Together they leave no role shorter at any minute.
-- **The answer lists exactly the breaks that were added, and exactly the shifts that still go too long,** once each and in shift order. Nothing else about the week alters.
-- **Extra work is accepted just when** it names a person and a role, and meets any shift that it lengthens, which is theirs and this week's; the resulting shift starts this week, ends within the table of needs, double books nobody and keeps all five of its holder's rules; and it mends a minute. Mending means that the coverage shows fewer people missing from its role.
-- **Extra work alters nothing else,** leaves no role shorter at any minute, and puts no shift in breach. A refusal alters nothing, and the reason given is true.
-- **Offers** are exactly the best early start and late finish for each shift, and the best call-in for each person, of all the work that would be accepted, keeps to your lengths and to quarter hours, and mends a minute of your span. `mended_minutes` is how many of those it mends, and `added_cents` is what it adds to the total of everyone's timesheets. Those that mend more come first, and then the cheaper. At a tie, lengthened shifts go in shift order, with coming early before staying on, and then call-ins in staff order. `offers` only refuses an unknown role, or a shortest call-in that's above the longest shift.
-- **`Rota::new` accepts exactly the weeks that make sense,** and no change, break or extra work spoils that. Ids name something, the table of needs has every role and reaches the end of the week and of its shifts, breaks are inside their shifts and don't overlap, and nobody is double booked. When it refuses a week, the problem that it names is a real one.
+The proofs only know the week that you pass in:
 
-The proofs stop at the week that you pass in. They know nothing of a neighboring week's shift that you leave out, or of next week's needs past the end of the table.
+- **They take it that every shift is worked.** Someone is *at work* when they're on shift and not on a break, even if they've booked that time off. They count as cover for shortages, breaks, changes and extra work until their shift is moved or removed, so look at `breaches` first.
+- **They know nothing of what you leave out,** such as a neighboring week's shift, or next week's needs past the end of the table.
+
+Each person has *five rules*: availability, time off, rest, weekly limit, and longest stretch without a break. A role is *left shorter* if it lacks more people than it did, at any minute.
+
+### The week
+
+- **`Rota::new` accepts exactly the weeks that make sense,** and no later call spoils that. Ids name something, the table of needs has every role and reaches the end of the week and of its shifts, breaks are inside their shifts and don't overlap, and nobody is double booked. The week may still be short of people, or break someone's rules.
+- **Coverage** shows everyone who is at work, and nobody else, for each minute of the table of needs. Nobody counts toward two roles at once, or toward one that they can't do. No role has more people than it needs, and the places that are left are shown as missing.
+- **No other way to share out the people at work is better,** as "Who fills which role" ranks them. That settles how many people each role gets.
+- **Shortages** are exactly the gaps in that coverage, in order of time and then of role. Each is listed once, for as long as the same number are missing. If there are none, the people at work can fill every place all week.
+- **Timesheets** count each working minute of this week's shifts exactly once, overnight or not. Each minute is paid at the ordinary rate, or past the threshold at the overtime rate. Each person's total is rounded once, with half a cent going up.
+- **Breaches** are exactly this week's shifts that break one of their holders' five rules. Each names the first that it breaks, in the order above.
+- **Availability and time off go by the minutes that someone works.** No change or extra work gives anyone a minute for which they aren't free, and nobody has to be free during a break.
+- **A stretch only ends with `shortest_break` minutes off in a row.** So shifts that meet run together, and so do breaks. If you leave `shortest_break` at zero, one minute off is enough. A shift is judged by each stretch that it's part of.
+
+### Substitutes and swaps
+
+- **A change is accepted just when it's workable.** It's between two people, and each gives up only a shift of their own, from this week. Each shift that moves keeps its new holder's five rules, and no role is left shorter.
+- **Suggestions** are exactly the workable changes for the shift, once each, cheapest first. At the same cost, substitutes come first in staff order, and then swaps in shift order.
+
+### Breaks
+
+- **A break is accepted just when it's safe.** It's inside one of this week's shifts without touching either end, overlaps none of that shift's breaks, and leaves no role shorter. A safe break may still leave the shift going too long.
+- **Break times** are exactly the safe breaks of your length that start on a quarter hour, once each, with their true `longest_stretch`. The one that leaves the shortest such stretch comes first. A tie goes by the second longest stretch, then the third and so on, with a missing one as zero, and last by the earlier time.
+- **`add_needed_breaks` takes the shifts in order, and only tries the first break time that each had before the call.** A shift gets that break just when, at its turn, it still goes too long, and the break is still safe and puts it right. Together the breaks leave no role shorter.
+- **Nobody should get a break that they don't need, and only part of that is proved.** Each shift that gets one went too long at its turn, and doesn't after the call. But where two of someone's shifts run together, the later one's break may turn out to be enough for both (NOTES.md, question 2).
+- **The answer lists exactly the breaks that were added, and exactly the shifts that still go too long,** once each and in shift order.
+
+### Extra work
+
+- **Extra work is accepted just when all of these hold:**
+  - Its person and its role exist.
+  - Any shift that it lengthens is theirs and this week's, and the work meets its start or its end.
+  - The whole shift then starts this week, ends within the table of needs, double books nobody and keeps its holder's five rules.
+  - It mends a minute: the coverage then shows fewer people missing from its role.
+- **Extra work leaves no role shorter, and puts no shift in breach.**
+- **Offers** are exactly the best early start and late finish for each shift, and the best call-in for each person. Each is the best of all the work that would be accepted, keeps to your lengths and to quarter hours, and mends a minute of your span. `mended_minutes` is how many minutes of your span it mends.
+- **Offers that mend more come first, and then the cheaper.** At a tie, lengthened shifts go in shift order, with coming early before staying on, and then call-ins in staff order.
+
+### Costs and refusals
+
+- **`added_cents`** is what a suggestion or an offer adds to the total of this week's timesheets.
+- **A change, a break or extra work alters nothing else,** and nor does `add_needed_breaks`.
+- **A refused change, break or piece of extra work alters nothing, and the reason given is true.** So is the reason for a refused week.
+- **`suggestions` and `break_times` only refuse a shift that isn't this week's.** `offers` only refuses an unknown role, or a shortest call-in that's above the longest shift. That's once the arguments are in range: a break of zero minutes, or a span that doesn't end after it starts, is turned away before the call begins.
 
 ## What's only tested
 
