@@ -7,7 +7,8 @@ import /src/offers { Offer }
 import /src/openings { OfferRequest }
 import /src/samples { able, ann, bo, cook, cy, hours, server, week_of, works }
 import /src/span { Span }
-import /src/week { Overtime, Person, PersonId, RestRules, ShiftId, Week }
+import /src/week { Overtime, Person, RestRules, Week }
+import ./kitchen { about, call_in, clock, longer }
 
 const sunday = 6 * 24
 const wages: List<u32> = [1500, 1600, 2000]
@@ -19,25 +20,6 @@ fn cooks(count: Size) -> List<Person> {
     rest: RestRules { between_shifts: 11 * 60 },
     weekly_limit: 48 * 60,
   })
-}
-
-// Times on Monday, with half past three as 1530.
-fn clock(from: Int, to: Int) -> Span {
-  Span { start: from / 100 * 60 + from % 100, end: to / 100 * 60 + to % 100 }
-}
-
-fn about(span: Span) -> OfferRequest {
-  OfferRequest { role: cook, span, shortest_call_in: 180, longest_shift: 720 }
-}
-
-fn longer(person: PersonId, id: ShiftId, span: Span, minutes: Int, cents: Int) -> Offer {
-  work = ExtraWork { person, role: cook, span, lengthens: id }
-  Offer { work, mended_minutes: minutes, added_cents: cents }
-}
-
-fn call_in(person: PersonId, span: Span, minutes: Int, cents: Int) -> Offer {
-  work = ExtraWork { person, role: cook, span }
-  Offer { work, mended_minutes: minutes, added_cents: cents }
 }
 
 const afternoon = about(hours(15, 17))

@@ -1,31 +1,14 @@
 // A manager puts in the week's breaks in one go.
 
 import /rota { Rota }
-import /src/needed_breaks { AddedBreak, BreakReport }
 import /src/rules { Breach }
-import /src/samples { able, ann, bo, cook, cy, hours, week_of, works }
-import /src/span { Span }
-import /src/week { Person, RestRules, Shift, ShiftId, Week }
+import /src/samples { ann, bo, cook, cy, hours, works }
+import /src/week { Shift, Week }
+import ./kitchen { clock, expect_breaks, gets, kitchen }
 
 const tuesday = 24
 const wednesday = 2 * 24
 const sunday = 6 * 24
-
-// Hours and minutes from the week's start, with half past three on Monday as 1530.
-fn clock(from: Int, to: Int) -> Span {
-  Span { start: from / 100 * 60 + from % 100, end: to / 100 * 60 + to % 100 }
-}
-
-// Everyone cooks, and needs twenty minutes off after six hours. Each need is for one more cook.
-fn kitchen(staff_size: Size, shifts: [Shift], needs: [Span] = []) -> Week {
-  rest = RestRules { between_shifts: 11 * 60, longest_stretch: 360, shortest_break: 20 }
-  week_of(
-    List.filled(staff_size, Person { ..able([cook], 1500), rest, weekly_limit: 48 * 60 }),
-    shifts.map(shift => Shift { ..shift, role: cook }),
-    needs.map(span => (Size(cook), span)),
-    role_count: 2,
-  )
-}
 
 // Ann has all of the shifts, and needs no rest between them.
 fn doubles(shifts: [Shift]) -> Week {
@@ -34,26 +17,9 @@ fn doubles(shifts: [Shift]) -> Week {
   week
 }
 
-fn gets(shift: ShiftId, from: Int, to: Int, day: Int = 0) -> AddedBreak {
-  AddedBreak { shift, span: clock(day * 100 + from, day * 100 + to) }
-}
-
 fn anns_timesheet(rota: Rota) -> (Int, Int) {
   sheet = rota.timesheets()[ann]
   (sheet.minutes, sheet.cents)
-}
-
-// Checks the answer, and that those breaks are all that's new in the week.
-fn expect_breaks(
-  edit rota: Rota,
-  added: [AddedBreak],
-  still_too_long: [ShiftId] = [],
-  minutes: u32 = 30,
-) {
-  var week = rota.to_week()
-  expect rota.add_needed_breaks(minutes) == BreakReport { added, still_too_long }
-  for pause in added { week.shifts[pause.shift].breaks.push(pause.span) }
-  expect rota.to_week() == week
 }
 
 test "a shift that goes too long gets its first break time, and only once" {

@@ -1,0 +1,60 @@
+// Short ways to write a kitchen's week, and the breaks and offers that a test expects of it.
+
+import /rota { Rota }
+import /src/extra_work { ExtraWork }
+import /src/needed_breaks { AddedBreak, BreakReport }
+import /src/offers { Offer }
+import /src/openings { OfferRequest }
+import /src/samples { able, cook, week_of }
+import /src/span { Span }
+import /src/week { Person, PersonId, RestRules, Shift, ShiftId, Week }
+
+// Hours and minutes from the week's start, with half past three on Monday as 1530.
+pub fn clock(from: Int, to: Int) -> Span {
+  Span { start: from / 100 * 60 + from % 100, end: to / 100 * 60 + to % 100 }
+}
+
+// Everyone cooks, and needs twenty minutes off after six hours. Ann earns $15 an hour, Bo $16, and
+// so on. Each need is for one more cook.
+pub fn kitchen(staff_size: Size, shifts: [Shift], needs: [Span] = []) -> Week {
+  rest = RestRules { between_shifts: 11 * 60, longest_stretch: 360, shortest_break: 20 }
+  week_of(
+    List.filled_by(staff_size, id => {
+      Person { ..able([cook], u32(1500 + 100 * id)), rest, weekly_limit: 48 * 60 }
+    }),
+    shifts.map(shift => Shift { ..shift, role: cook }),
+    needs.map(span => (Size(cook), span)),
+    role_count: 2,
+  )
+}
+
+pub fn gets(shift: ShiftId, from: Int, to: Int, day: Int = 0) -> AddedBreak {
+  AddedBreak { shift, span: clock(day * 100 + from, day * 100 + to) }
+}
+
+// Checks the answer, and that those breaks are all that's new in the week.
+pub fn expect_breaks(
+  edit rota: Rota,
+  added: [AddedBreak],
+  still_too_long: [ShiftId] = [],
+  minutes: u32 = 30,
+) {
+  var week = rota.to_week()
+  expect rota.add_needed_breaks(minutes) == BreakReport { added, still_too_long }
+  for pause in added { week.shifts[pause.shift].breaks.push(pause.span) }
+  expect rota.to_week() == week
+}
+
+pub fn about(span: Span) -> OfferRequest {
+  OfferRequest { role: cook, span, shortest_call_in: 180, longest_shift: 720 }
+}
+
+pub fn longer(person: PersonId, id: ShiftId, span: Span, minutes: Int, cents: Int) -> Offer {
+  work = ExtraWork { person, role: cook, span, lengthens: id }
+  Offer { work, mended_minutes: minutes, added_cents: cents }
+}
+
+pub fn call_in(person: PersonId, span: Span, minutes: Int, cents: Int) -> Offer {
+  work = ExtraWork { person, role: cook, span }
+  Offer { work, mended_minutes: minutes, added_cents: cents }
+}
