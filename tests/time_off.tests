@@ -1,0 +1,111 @@
+// Someone is off sick, and their shift is still in the week.
+
+import /rota { Rota }
+import /src/posts { Post }
+import /src/rules { Breach }
+import /src/samples { ann, bo, cook, cy, hours, server, works }
+import /src/shortages { Shortage }
+import /src/span { Span }
+import /src/week { Week }
+import ./kitchen { about, call_in, clock, expect_breaks, gets, kitchen }
+
+const monday = hours(0, 24)
+
+fn one_cook_short(span: Span) -> Shortage { Shortage { role: cook, span, missing: 1 } }
+
+// One cook is needed, and Bo never needs a break.
+fn two_cooks(take bos_time_off: List<Span>) -> Week {
+  var week = kitchen(2, [works(ann, 9, 17), works(bo, 9, 17)], [hours(9, 17)])
+  week.staff[bo].rest.longest_stretch = none
+  week.staff[bo].time_off = bos_time_off
+  week
+}
+
+test "a cook who is off doesn't cover a break, but is still paid and in breach" {
+  var rota = Rota(two_cooks([monday]))
+  for cover in rota.coverage() {
+    expect cover.posts
+      == if hours(9, 17).contains(cover.span) { [Post { person: ann, role: cook }] } else { [] }
+  }
+
+  expect rota.shortages() == [] and rota.break_times(0, 30) == []
+  expect_breaks(edit rota, [], still_too_long: [0])
+  expect rota.breaches()
+    == [Breach { shift: 0, reason: :needs_break }, Breach { shift: 1, reason: :time_off }]
+  sheet = rota.timesheets()[bo]
+  expect (sheet.minutes, sheet.cents) == (480, 12800)
+}
+
+test "a cook counts again from the minute that their time off ends" {
+  var rota = Rota(two_cooks([clock(0, 1310)]))
+  expect_breaks(edit rota, [gets(0, 1315, 1345)])
+  expect rota.add_break(0, clock(1309, 1315)) fails :new_shortage(_)
+  rota.add_break(0, clock(1310, 1315))
+}
+
+test "a cook who is only outside their availability still counts" {
+  var week = two_cooks([])
+  week.staff[bo].available = []
+  var rota = Rota(week)
+  expect_breaks(edit rota, [gets(0, 1245, 1315)])
+}
+
+// Ann is the only cook on shift, and is off from 12:10. Cy can only serve.
+fn gone_home_sick() -> Week {
+  var week = kitchen(3, [works(ann, 9, 15)], [hours(9, 15)])
+  week.staff[ann].time_off = [clock(1210, 2400)]
+  week.staff[cy].skills = [server]
+  week
+}
+
+test "a cook who goes home leaves a shortage, which extra work can mend" {
+  rota = Rota(gone_home_sick())
+  expect rota.shortages() == [one_cook_short(clock(1210, 1500))]
+  expect rota.offers(about(hours(9, 15))) == [call_in(bo, hours(12, 15), 170, 4800)]
+}
+
+test "a sick cook's own shift counts as worked in judging its breaks and its substitutes" {
+  var week = gone_home_sick()
+  week.staff[ann].time_off = [each(clock(1210, 2400), monday)]
+  rota = Rota(week)
+  expect rota.break_times(0, 30) == []
+  expect rota.suggestions(0).map(offer => (offer.change.to, offer.added_cents)) == [(bo, 600)]
+}
+
+test "a second sick cook doesn't cover for the first" {
+  var week = gone_home_sick()
+  week.shifts.push(works(bo, 9, 15, role: cook))
+  week.staff[bo].time_off = [monday]
+  rota = Rota(week)
+  expect rota.shortages() == [one_cook_short(clock(1210, 1500))]
+  expect rota.suggestions(0) == []
+}
+
+test "both shifts of a swap count as worked, so neither can go to someone who can't cook" {
+  var week = kitchen(2, [works(ann, 9, 15), works(bo, 33, 39)], [hours(33, 39)])
+  week.staff[ann].skills = [server]
+  week.staff[bo].time_off = [hours(24, 48)]
+  expect Rota(week).suggestions(0).map(offer => offer.change.in_return is none) == [true]
+}
+
+test "last week's shift is no cover while its holder is off" {
+  var week = kitchen(2, [works(ann, -2, 6)], [hours(0, 6)])
+  week.staff[ann].time_off = [monday]
+  rota = Rota(week)
+  expect rota.shortages() == [one_cook_short(hours(0, 6))] and rota.breaches() == []
+  expect rota.offers(about(hours(0, 6))) == [call_in(bo, hours(0, 6), 360, 9600)]
+}
+
+test "next week's shift is no cover while its holder is off" {
+  var week = kitchen(2, [works(bo, 166, 174), works(ann, 168, 174)], [hours(166, 174)])
+  week.staff[ann].time_off = [hours(168, 192)]
+  var rota = Rota(week)
+  expect_breaks(edit rota, [], still_too_long: [0])
+}
+
+test "time off only splits a quarter hour if it starts or ends during that person's work" {
+  var week = gone_home_sick()
+  week.staff[bo].time_off = [clock(1005, 1105)]
+  starts = Rota(week).coverage().map(cover => cover.span.start)
+  expect starts.filter(start => start % 15 != 0) == [12 * 60 + 10]
+}
