@@ -46,6 +46,13 @@ export fn Rota.to_week(self) -> Week {
 export fn Rota.coverage(self) -> List<Cover> {
   claim is_true_coverage(@week, result)
 
+  // No place is ever shown as filled by someone who has that time off.
+  claim every cover in result {
+    every post in cover.posts {
+      every off in @week.staff[post.person].time_off { not off.overlaps(cover.span) }
+    }
+  }
+
   covers_of(@week)
 }
 

@@ -17,18 +17,26 @@ fn is_working(shift: Shift, minute: Int) -> Bool {
   is_in([shift.span], minute) and not is_in(shift.breaks, minute)
 }
 
+// A shift is no cover during its holder's time off, unless it's one of those that are being
+// altered.
+fn is_cover(week: Week, id: Size, minute: Int, altered: [Size]) -> Bool {
+  shift = week.shifts[id]
+  is_working(shift, minute)
+    and (altered.has(id) or not is_in(week.staff[shift.person].time_off, minute))
+}
+
 // What comes of one way to share out the roles. The greatest is the best, so the fields are in
 // order of importance.
 pub data Outcome { places: Int, in_planned_role: Int, places_by_role: List<Int> }
 
 Outcome is Ordered
 
-pub fn best_outcome(week: Week, minute: Int) -> Outcome {
+pub fn best_outcome(week: Week, minute: Int, altered: [Size] = []) -> Outcome {
   needed = week.needed[minute / 15]
   idle = Outcome { places: 0, in_planned_role: 0, places_by_role: List.filled(needed.size, 0) }
   var outcomes = Set.of([idle])
-  for shift in week.shifts {
-    if not is_working(shift, minute) { continue }
+  for id, shift in week.shifts {
+    if not is_cover(week, id, minute, altered) { continue }
     for outcome in outcomes.keys() {
       for role in week.staff[shift.person].skills {
         if outcome.places_by_role[role] == needed[role] { continue }
@@ -44,9 +52,9 @@ pub fn best_outcome(week: Week, minute: Int) -> Outcome {
   outcomes.keys().max() else panic("leaving everyone spare is always a way")
 }
 
-pub fn missing_at(week: Week, minute: Int) -> List<Int> {
+pub fn missing_at(week: Week, minute: Int, altered: [Size] = []) -> List<Int> {
   needed = week.needed[minute / 15]
-  best = best_outcome(week, minute)
+  best = best_outcome(week, minute, altered)
   List.filled_by(needed.size, role => needed[role] - best.places_by_role[role])
 }
 
@@ -80,11 +88,11 @@ pub fn timesheet(week: Week, person: Int) -> (Int, Int) {
 }
 
 // Whether some role is shorter at some minute of these spans, outside which the weeks don't differ.
-fn is_shorter(before: Week, after: Week, spans: [Span]) -> Bool {
+fn is_shorter(before: Week, after: Week, spans: [Span], altered: [Size] = []) -> Bool {
   for span in spans {
     for minute in span.start..span.end {
-      was = missing_at(before, minute)
-      for role, missing in missing_at(after, minute) {
+      was = missing_at(before, minute, altered)
+      for role, missing in missing_at(after, minute, altered) {
         if missing > was[role] { return true }
       }
     }
@@ -130,7 +138,7 @@ pub fn is_safe_break(week: Week, id: Int, pause: Span) -> Bool {
   if any minute in pause.start..pause.end { not is_working(shift, minute) } { return false }
   var after = copy week
   after.shifts[id].breaks.push(pause)
-  not is_shorter(week, after, [pause])
+  not is_shorter(week, after, [pause], altered: [id])
 }
 
 // Returns the longest stretch and the start of each safe break, in order.
@@ -171,7 +179,7 @@ pub fn with_needed_breaks(before: Week, minutes: Int) -> (Week, BreakReport) {
     var after = copy week
     after.shifts[pause.shift].breaks.push(pause.span)
     if not goes_too_long(week, pause.shift) or goes_too_long(after, pause.shift) { continue }
-    if is_shorter(before, after, [pause.span]) { continue }
+    if is_shorter(week, after, [pause.span], altered: [pause.shift]) { continue }
     week = after
     report.added.push(pause)
   }
@@ -229,7 +237,7 @@ pub fn is_workable(week: Week, change: Change) -> Bool {
 
   after = changed(week, change)
   moved.all(id => suits_holder(after, id))
-    and not is_shorter(week, after, moved.map(id => week.shifts[id].span))
+    and not is_shorter(week, after, moved.map(id => week.shifts[id].span), altered: moved)
 }
 
 fn wage_bill(week: Week) -> Int {

@@ -23,6 +23,12 @@ pub fn random_week(seed: u64) -> Week {
     if not week.shifts.any(other => other.clashes_with(shift)) { week.shifts.push(shift) }
   }
 
+  // Someone is often off sick for a shift that they still hold, or for a part of it.
+  if rng.below(2) == 0 and rng.choice(week.shifts) is some(shift) {
+    off = random_span(edit rng, shift.span.start - 30, shift.span.end, 120)
+    week.staff[shift.person].time_off.push(off)
+  }
+
   week
 }
 
