@@ -6,7 +6,7 @@
 
 ## Rules that must always hold
 1. Nobody counts toward two roles at the same moment, or toward a role that they can't do.
-2. Nobody counts toward any role while they're on a break or off shift.
+2. Nobody counts toward any role while they're on a break or off shift. I'm never told that a place is filled by someone who has that time off.
 3. A suggested swap or substitute never gives anyone a minute of work for which they aren't free, or a shift that cuts into their rest or takes them over their weekly limit.
 4. A suggested swap, substitute or break never leaves any role shorter than it was, at any moment.
 5. Every minute of an overnight shift is counted exactly once.
@@ -14,7 +14,7 @@
 7. Every workable substitute and swap is offered, cheapest first.
 8. Nobody is taken off their planned role when as many places could be filled with more people in theirs.
 9. Keeping to the plan never leaves a place empty that moving people could fill without emptying another.
-10. Coverage shows everyone who is at work, and puts no more people in a role than it needs.
+10. Coverage shows everyone who is at work and doesn't have that minute off, and puts no more people in a role than it needs.
 11. The shortages that I'm shown are exactly the gaps in the coverage, and the breaches are exactly this week's shifts that break a rule.
 12. A workable change or a safe break is never refused, and the reason for a refusal is true.
 13. A change only moves shifts that the two people held.
@@ -33,6 +33,7 @@
 
 ## Other rules that a user would notice
 - For hours, limits and pay, all of a Sunday night shift belongs to the week in which it starts.
+- In judging a break or a change, the shifts that it alters count as worked in spite of time off. So a refusal for a new shortage may name one that the time off has already caused.
 - A shortage that moves to another role is a new one. A change that mends a cook's gap by opening a server's is refused, though no more people are missing than before.
 - Someone who is over their weekly limit may swap to a shorter shift only if that brings them within it. Being over doesn't stop them from handing a shift to a substitute.
 - Cost is wages, with an optional overtime rate for each person. Breaks are unpaid, and don't count toward the weekly limit.

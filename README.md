@@ -95,6 +95,7 @@ fn main() -> Result<(), Box<dyn std::error::Error>> {
 - **Ids are positions** in your own lists of roles, staff and shifts.
 - **Times are minutes since the week began,** up to 366 days either way. `clock_span` works them out from the clock. In a week when the clocks change, pass the minutes that really elapse instead, and set `Week::end`.
 - **Pass the nearest shifts of the weeks before and after,** or rest can't be checked against them.
+- **Someone on time off is no cover,** for just those minutes, whichever week their shift belongs to. The shift is still paid, and in breach if it's this week's. Someone who is only outside their availability still counts.
 - **Enter a split day as one shift with a long break.** Availability and time off go by the minutes that are worked, so the person needn't be free in between. Rest and double booking go by the whole shift, from its start to its end. So two shifts would need a full rest between them, and nobody can work another shift during a break.
 - **Give each shift its planned role** if it has one. It helps decide which role is reported short, and so who can stand in (see below).
 - **The table of needs has to reach the end of the week, and of Sunday night's shifts,** which is why the example has eight days. Otherwise `Rota::new` fails with `NeedsEndBeforeWeek` or `NeedsEndEarly`.
@@ -121,7 +122,7 @@ An `ExtraWork` names a person, the role that it's for, the span that's added, an
 
 An `OfferRequest` gives a role, a span, the shortest call-in and the longest shift. `offers` returns the best early start and late finish for each shift, and the best call-in for each person, with new starts and ends on quarter hours. The best mends the most minutes of your span, and then adds the fewest. A tie goes to the fewest minutes at which nobody is needed, and then to the earliest start.
 
-- **To cover a sick call,** give the person time off, and try `suggestions`. If there are none, remove the shift from the week, make a new rota and ask for offers, as `cover_a_sick_call` does in hosts/rust/src/main.rs. A shift counts toward coverage until it's removed, even if it's in breach, and without the time off they'd be offered their own hours.
+- **To cover a sick call,** give the person time off, and try `suggestions`. If there are none, ask for offers for the shortage that the time off leaves. Their shift is paid and in breach until you remove it from the week, as `cover_a_sick_call` does in hosts/rust/src/main.rs.
 - **Ask again after you take an offer.** Each is worked out as if it were the only one, so the others may then mend less, or be refused.
 - **The rota doesn't know the time of day,** so an offer may start at a time that has already passed.
 
@@ -129,11 +130,13 @@ An `OfferRequest` gives a role, a span, the shortest call-in and the longest shi
 
 At each minute, coverage goes by these, in order:
 
-1. Fill as many places as the people at work can.
+1. Fill as many places as the people on duty can.
 2. Of the ways that do, have the most people in their own shift's planned role.
 3. Of those, fill the earliest role as far as possible, then the next, and so on.
 
 A tie that's left may go either way, but the same week always gives the same answer. Shortages, break times, suggestions and refusals all follow from this coverage.
+
+**In judging a break or a change, the shifts that it alters count as worked,** even in their holders' time off. So a sick cook's substitute still has to keep the kitchen covered.
 
 **The cheapest offer may be someone who lacks the shift's planned skill.** A substitute needn't have it, so long as no role ends up shorter, as when a colleague can move over or the shift is spare. The same goes for a swap. If the skill matters anyway, look at the person's `skills` before you take an offer.
 
@@ -149,19 +152,18 @@ A substitute who can't do the planned role can move a shortage too, since no col
 
 These hold for every week and any number of staff, in any call that returns. The claims are on the calls in rota.stet, with a few more in src/.
 
-The proofs only know the week that you pass in:
+The proofs only know the week that you pass in. They know nothing of what you leave out, such as a neighboring week's shift, or next week's needs past the end of the table.
 
-- **They take it that every shift is worked.** Someone is *at work* when they're on shift and not on a break, even if they've booked that time off. They count as cover for shortages, breaks, changes and extra work until their shift is moved or removed, so look at `breaches` first.
-- **They know nothing of what you leave out,** such as a neighboring week's shift, or next week's needs past the end of the table.
+Someone is *at work* when they're on shift and not on a break, which is what pay and breaches go by. They're *on duty* when they're at work and don't have that minute off.
 
 Each person has *five rules*: availability, time off, rest, weekly limit, and longest stretch without a break. A role is *left shorter* if it lacks more people than it did, at any minute.
 
 ### The week
 
 - **`Rota::new` accepts exactly the weeks that make sense,** and no later call spoils that. Ids name something, the table of needs has every role and reaches the end of the week and of its shifts, breaks are inside their shifts and don't overlap, and nobody is double booked. The week may still be short of people, or break someone's rules.
-- **Coverage** shows everyone who is at work, and nobody else, for each minute of the table of needs. Nobody counts toward two roles at once, or toward one that they can't do. No role has more people than it needs, and the places that are left are shown as missing.
-- **No other way to share out the people at work is better,** as "Who fills which role" ranks them. That settles how many people each role gets.
-- **Shortages** are exactly the gaps in that coverage, in order of time and then of role. Each is listed once, for as long as the same number are missing. If there are none, the people at work can fill every place all week.
+- **Coverage** shows everyone who is on duty, and nobody else, for each minute of the table of needs. So no place is shown as filled by someone who has that time off. Nobody counts toward two roles at once, or toward one that they can't do. No role has more people than it needs, and the places that are left are shown as missing.
+- **No other way to share out the people on duty is better,** as "Who fills which role" ranks them. That settles how many people each role gets.
+- **Shortages** are exactly the gaps in that coverage, in order of time and then of role. Each is listed once, for as long as the same number are missing. If there are none, the people on duty can fill every place all week.
 - **Timesheets** count each working minute of this week's shifts exactly once, overnight or not. Each minute is paid at the ordinary rate, or past the threshold at the overtime rate. Each person's total is rounded once, with half a cent going up.
 - **Breaches** are exactly this week's shifts that break one of their holders' five rules. Each names the first that it breaks, in the order above.
 - **Availability and time off go by the minutes that someone works.** No change or extra work gives anyone a minute for which they aren't free, and nobody has to be free during a break.
@@ -169,12 +171,12 @@ Each person has *five rules*: availability, time off, rest, weekly limit, and lo
 
 ### Substitutes and swaps
 
-- **A change is accepted just when it's workable.** It's between two people, and each gives up only a shift of their own, from this week. Each shift that moves keeps its new holder's five rules, and no role is left shorter.
+- **A change is accepted just when it's workable.** It's between two people, and each gives up only a shift of their own, from this week. Each shift that moves keeps its new holder's five rules, and no role is left shorter than if those shifts had been worked. An accepted change leaves no role shorter in the coverage that you're shown, either.
 - **Suggestions** are exactly the workable changes for the shift, once each, cheapest first. At the same cost, substitutes come first in staff order, and then swaps in shift order.
 
 ### Breaks
 
-- **A break is accepted just when it's safe.** It's inside one of this week's shifts without touching either end, overlaps none of that shift's breaks, and leaves no role shorter. A safe break may still leave the shift going too long.
+- **A break is accepted just when it's safe.** It's inside one of this week's shifts without touching either end, overlaps none of that shift's breaks, and leaves no role shorter with that shift counted as worked. An accepted break leaves no role shorter in the coverage that you're shown, either. A safe break may still leave the shift going too long.
 - **Break times** are exactly the safe breaks of your length that start on a quarter hour, once each, with their true `longest_stretch`. The one that leaves the shortest such stretch comes first. A tie goes by the second longest stretch, then the third and so on, with a missing one as zero, and last by the earlier time.
 - **`add_needed_breaks` takes the shifts in order, and only tries the first break time that each had before the call.** A shift gets that break just when, at its turn, it still goes too long, and the break is still safe and puts it right. Together the breaks leave no role shorter.
 - **Nobody should get a break that they don't need, and only part of that is proved.** Each shift that gets one went too long at its turn, and doesn't after the call. But where two of someone's shifts run together, the later one's break may turn out to be enough for both (NOTES.md, question 2).
@@ -203,7 +205,7 @@ Each person has *five rules*: availability, time off, rest, weekly limit, and lo
 - **That each call returns,** without a panic or an endless loop. The calls are compared with a slow model on small random weeks, and run from Rust with 100 staff. Coverage is also checked by another method on crews of up to 300. The times given above are only measured.
 - That a change or a break never puts a shift that didn't move in breach.
 - That `add_needed_breaks` refuses zero minutes, and then alters nothing.
-- That `coverage` gives a quarter hour as one piece if no shift or break starts or ends inside it.
+- That `coverage` gives a quarter hour as one piece if no shift or break starts or ends inside it, nor the time off of anyone who is at work.
 - The Rust caller, and passing values to and from it.
 
 Arguments' ranges are checked as they come in, and some indexes and sums are checked at run time. No proof covers the wording of error messages.

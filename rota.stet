@@ -42,7 +42,7 @@ export fn Rota.to_week(self) -> Week {
 }
 
 // Returns who fills which role, in order of time, for all of the table of needs. A quarter hour is
-// split wherever someone starts or stops work.
+// split wherever someone starts or stops work. Nobody is shown during their time off.
 export fn Rota.coverage(self) -> List<Cover> {
   claim is_true_coverage(@week, result)
 
@@ -146,6 +146,7 @@ export fn Rota.apply(edit self, change: Change) fails ChangeRefusal {
   claim succeeds == is_workable(old @week, change)
   claim if fails refusal { refusal.is_true_of(old @week, change) }
   claim if succeeds { is_safely_made(change, old @week, @week) } else { @week == old @week }
+  claim if succeeds { is_no_shorter(old @week, @week) }
 
   @week = with_change(@week, change)
 }

@@ -2,7 +2,10 @@
 
 part breaks_proof
 
-import ./compare { first_new_shortage, has_best_where_changed, is_new_shortage, is_no_shorter }
+import ./compare {
+  counting_hides_no_best, counting_hides_no_shortage, first_new_shortage, has_best_where_changed,
+  is_new_shortage, is_no_shorter, is_no_shorter_counting,
+}
 import ./shortages { Shortage }
 import ./span { Span, quarter_hour }
 import ./stretches {
@@ -51,12 +54,12 @@ pub spec fn is_added(id: ShiftId, pause: Span, before: Week, after: Week) -> Boo
 }
 
 // The break is strictly inside one of this week's shifts, is clear of that shift's other breaks,
-// and leaves no role shorter.
+// and leaves no role shorter. The shift counts as worked, even in its holder's time off.
 pub spec fn is_safe_break(week: Week, id: ShiftId, pause: Span) -> Bool {
   opaque
   shift = week.shifts.get(id) else return false
   0 <= shift.span.start < week.end and has_room(shift, pause) and any after: Week {
-    is_added(id, pause, week, after) and is_no_shorter(week, after)
+    is_added(id, pause, week, after) and is_no_shorter_counting(week, after, [shift.person])
   }
 }
 
@@ -148,8 +151,8 @@ pub spec fn BreakRefusal.is_true_of(self, week: Week, id: ShiftId, pause: Span) 
       and not shift.span.start < pause.start < pause.end < shift.span.end
     :overlaps_break => week.shifts.get(id) is some(shift)
       and any other in shift.breaks { other.overlaps(pause) }
-    :new_shortage(shortage) => any after: Week {
-      is_added(id, pause, week, after) and is_new_shortage(week, after, shortage)
+    :new_shortage(shortage) => week.shifts.get(id) is some(shift) and any after: Week {
+      is_added(id, pause, week, after) and is_new_shortage(week, after, shortage, [shift.person])
     }
   }
 }
@@ -170,14 +173,20 @@ pub fn with_break(week: Week, id: ShiftId, pause: Span) -> Week fails BreakRefus
     result.is_valid() and is_added(id, pause, week, result) and is_no_shorter(week, result)
   }
 
-  claim if succeeds { has_best_where_changed(week, result) }
+  claim if succeeds { has_best_where_changed(week, result, []) }
 
   if misfit(shift_of(week, id), pause) is some(refusal) { fail refusal }
 
   var after = copy week
   after.shifts[id].breaks.push(pause)
 
-  if first_new_shortage(week, after, [pause]) is some(shortage) { fail :new_shortage(shortage) }
+  holder = week.shifts[id].person
+  if first_new_shortage(week, after, [pause], counted: [holder]) is some(shortage) {
+    fail :new_shortage(shortage)
+  }
+
+  proof counting_hides_no_shortage(week, after, [holder], [id])
+  proof counting_hides_no_best(week, after, [holder])
   after
 }
 
@@ -248,7 +257,7 @@ fn keeps_cover(week: Week, edit trial: Week, id: ShiftId, pause: Span) -> Bool {
   claim result == is_safe_break(week, id, pause)
 
   trial.shifts[id].breaks.push(pause)
-  shortage = first_new_shortage(week, trial, [pause])
+  shortage = first_new_shortage(week, trial, [pause], counted: [week.shifts[id].person])
   _ = trial.shifts[id].breaks.pop()
   shortage is none
 }

@@ -1,6 +1,9 @@
 // Hands a shift to someone else, if that works for both people and for the restaurant.
 
-import ./compare { first_new_shortage, is_new_shortage, is_no_shorter }
+import ./compare {
+  counting_hides_no_shortage, first_new_shortage, is_new_shortage, is_no_shorter,
+  is_no_shorter_counting,
+}
 import ./coverage { is_at_work }
 import ./shortages { Shortage }
 import ./rules { Breach, breach_of, is_free, is_true_breach, suits_holder }
@@ -57,12 +60,13 @@ pub spec fn is_made(change: Change, before: Week, after: Week) -> Bool {
     }
 }
 
-// The change has been made, each shift that moved suits its new holder, and no role is shorter.
+// The change has been made, each shift that moved suits its new holder, and no role is shorter than
+// if those shifts had been worked, even in their old holders' time off.
 pub spec fn is_safely_made(change: Change, before: Week, after: Week) -> Bool {
   is_made(change, before, after)
     and suits_holder(after, change.shift)
     and (if change.in_return is some(other) { suits_holder(after, other) } else { true })
-    and is_no_shorter(before, after)
+    and is_no_shorter_counting(before, after, [change.from, change.to])
 }
 
 // No change gives anyone a minute of work for which they aren't free.
@@ -110,7 +114,8 @@ pub spec fn ChangeRefusal.is_true_of(self, week: Week, change: Change) -> Bool {
       is_made(change, week, after) and is_true_breach(after, breach)
     }
     :new_shortage(shortage) => any after: Week {
-      is_made(change, week, after) and is_new_shortage(week, after, shortage)
+      is_made(change, week, after)
+        and is_new_shortage(week, after, shortage, [change.from, change.to])
     }
   }
 }
@@ -140,6 +145,7 @@ fn check_not_double_booked(shifts: [Shift], id: ShiftId) fails ChangeRefusal {
 pub fn with_change(week: Week, change: Change) -> Week fails ChangeRefusal {
   proved require week.is_valid()
   claim if succeeds { result.is_valid() and is_safely_made(change, week, result) }
+  claim if succeeds { is_no_shorter(week, result) }
   claim succeeds == is_workable(week, change)
   claim if fails refusal { refusal.is_true_of(week, change) }
 
@@ -165,8 +171,13 @@ pub fn with_change(week: Week, change: Change) -> Week fails ChangeRefusal {
     if breach_of(after, id) is some(breach) { fail :breach(breach) }
   }
 
+  // Neither person is double booked, so counting them at these times only counts these shifts.
   changed = moved.map(id => week.shifts[id].span)
-  if first_new_shortage(week, after, changed) is some(shortage) { fail :new_shortage(shortage) }
+  if first_new_shortage(week, after, changed, counted: [change.from, change.to]) is some(shortage) {
+    fail :new_shortage(shortage)
+  }
+
+  proof counting_hides_no_shortage(week, after, [change.from, change.to], moved)
   after
 }
 

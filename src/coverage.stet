@@ -1,13 +1,16 @@
 // Who counts toward which role at each minute, and where that leaves the restaurant short.
+//
+// Nobody counts during their time off, except for any people in `counted`. That's only for judging
+// a break or a change, in which the shifts that it alters count as worked.
 
 import ./posts { Post, assign, filled, headcount, is_best, is_qualified, is_sharing }
-import ./span { Minute, Span, quarter_hour }
-import ./week { PersonId, Shift, Week }
+import ./span { Minute, Span, are_steady, is_in_any, next_change_in, quarter_hour }
+import ./week { Person, PersonId, Shift, Week }
 
 // A quarter hour, or a part of one, during which nobody starts or stops work.
 pub data Cover {
   span: Span,
-  // One post for each person who is on shift and not on a break.
+  // One post for each person who is on shift, and not on a break or on time off.
   posts: List<Post>,
   // How many more people each role needs.
   missing: List<Int>,
@@ -24,55 +27,71 @@ pub spec fn is_at_work(shifts: [Shift], person: PersonId, minute: Int) -> Bool {
     }
 }
 
-// Nobody has two posts, a role that they can't do, or any post while they aren't at work.
-pub spec fn are_sound(week: Week, posts: [Post], minute: Int) -> Bool {
+// The person has that minute off, and so is left out of the coverage.
+pub spec fn is_away(staff: [Person], id: PersonId, minute: Int, counted: [PersonId]) -> Bool {
+  staff.get(id) is some(person) and is_in_any(person.time_off, minute) and not counted.has(id)
+}
+
+spec fn is_on_duty(week: Week, person: PersonId, minute: Int, counted: [PersonId]) -> Bool {
+  is_at_work(week.shifts, person, minute) and not is_away(week.staff, person, minute, counted)
+}
+
+// Nobody has two posts, a role that they can't do, or any post while they aren't on duty.
+pub spec fn are_sound(week: Week, posts: [Post], minute: Int, counted: [PersonId]) -> Bool {
   (every i, post in posts {
     every j in 0..i { posts[j].person != post.person }
   })
     and every post in posts {
-      is_qualified(week.staff, post) and is_at_work(week.shifts, post.person, minute)
+      is_qualified(week.staff, post) and is_on_duty(week, post.person, minute, counted)
     }
 }
 
-// The table says who is needed at that minute, and the people at work can fill every place.
+// The table says who is needed at that minute, and the people on duty can fill every place.
 pub spec fn is_fully_staffed(week: Week, minute: Int) -> Bool {
   needed = week.needed.get(minute / 15) else return false
   any posts: List<Post> {
-    are_sound(week, posts, minute)
+    are_sound(week, posts, minute, [])
       and every role, places in needed { headcount(posts, role) == places }
   }
 }
 
-spec fn leaves_nobody_out(week: Week, posts: [Post], minute: Int) -> Bool {
+spec fn leaves_nobody_out(week: Week, posts: [Post], minute: Int, counted: [PersonId]) -> Bool {
   every person: PersonId {
-    if is_at_work(week.shifts, person, minute) {
+    if is_on_duty(week, person, minute, counted) {
       any post in posts { post.person == person }
     }
   }
 }
 
-// Who is at work, each with their shift's planned role. The code works this out separately.
-pub spec fn crew_at(shifts: [Shift], minute: Int) -> [Post] {
+// Who is on duty, each with their shift's planned role. The code works this out separately.
+pub spec fn crew_at(week: Week, minute: Int) -> [Post] {
+  crew_of(week.staff, week.shifts, minute, [])
+}
+
+pub spec fn crew_of(staff: [Person], shifts: [Shift], minute: Int, counted: [PersonId]) -> [Post] {
   shifts
-    .filter(shift => {
-      shift.span.start <= minute < shift.span.end
-        and every pause in shift.breaks { minute < pause.start or pause.end <= minute }
-    })
+    .filter(shift => is_in_crew(staff, shift, minute, counted))
     .map(shift => Post { person: shift.person, role: shift.role })
 }
 
-pub spec fn is_best_at(week: Week, minute: Int, posts: [Post]) -> Bool {
-  week.needed.get(minute / 15) is some(needed)
-    and is_best(week.staff, crew_at(week.shifts, minute), needed, posts)
+spec fn is_in_crew(staff: [Person], shift: Shift, minute: Int, counted: [PersonId]) -> Bool {
+  shift.span.start <= minute < shift.span.end
+    and (every pause in shift.breaks { minute < pause.start or pause.end <= minute })
+    and not is_away(staff, shift.person, minute, counted)
 }
 
-// At each of its minutes the cover has a sound post for everyone at work, and no way to share them
+pub spec fn is_best_at(week: Week, minute: Int, posts: [Post], counted: [PersonId]) -> Bool {
+  week.needed.get(minute / 15) is some(needed)
+    and is_best(week.staff, crew_of(week.staff, week.shifts, minute, counted), needed, posts)
+}
+
+// At each of its minutes the cover has a sound post for everyone on duty, and no way to share them
 // out is better. No role has more people than it needs, and what's left unfilled is missing.
-pub spec fn is_true_cover(week: Week, cover: Cover) -> Bool {
+pub spec fn is_true_cover(week: Week, cover: Cover, counted: [PersonId]) -> Bool {
   every minute in cover.span.start..cover.span.end {
-    are_sound(week, cover.posts, minute)
-      and leaves_nobody_out(week, cover.posts, minute)
-      and is_best_at(week, minute, cover.posts)
+    are_sound(week, cover.posts, minute, counted)
+      and leaves_nobody_out(week, cover.posts, minute, counted)
+      and is_best_at(week, minute, cover.posts, counted)
       and week.needed.get(minute / 15) is some(needed)
       and is_unfilled(cover.missing, needed, cover.posts)
   }
@@ -86,10 +105,18 @@ spec fn is_unfilled(missing: [Int], needed: [Size], posts: [Post]) -> Bool {
 
 fn planned_post(shift: Shift) -> Post { Post { person: shift.person, role: shift.role } }
 
-pub fn planned_posts(shifts: [Shift], minute: Int) -> List<Post> {
-  claim result == crew_at(shifts, minute)
+fn gives_cover(staff: [Person], shift: Shift, minute: Int, counted: [PersonId]) -> Bool {
+  claim result == is_in_crew(staff, shift, minute, counted)
 
-  shifts.filter(shift => shift.is_worked_at(minute)).map(planned_post)
+  shift.is_worked_at(minute)
+    and (counted.has(shift.person) or not staff[shift.person].time_off.any(off => off.has(minute)))
+}
+
+pub fn planned_posts(week: Week, minute: Int, counted: [PersonId] = []) -> List<Post> {
+  proved require week.is_valid()
+  claim result == crew_of(week.staff, week.shifts, minute, counted)
+
+  week.shifts.filter(shift => gives_cover(week.staff, shift, minute, counted)).map(planned_post)
 }
 
 fn unfilled(needed: [Size], posts: [Post]) -> List<Int> {
@@ -99,39 +126,56 @@ fn unfilled(needed: [Size], posts: [Post]) -> List<Int> {
   List.filled_by(needed.size, role => needed[role] - filled(posts, role))
 }
 
-// Returns the next minute at which a quarter hour begins, or someone starts or stops work.
-fn next_change(shifts: [Shift], minute: Minute) -> Int {
+// Returns the next minute at which a quarter hour begins, someone starts or stops work, or
+// someone who is at work starts or ends their time off.
+fn next_change(week: Week, minute: Minute) -> Int {
   require minute >= 0
+  proved require week.is_valid()
   claim minute < result <= (minute / 15 + 1) * 15
-  claim every shift in shifts { shift.is_steady(minute, result) }
+  claim every shift in week.shifts { shift.is_steady(minute, result) }
+  claim every shift in week.shifts {
+    if shift.is_worked_at(minute) {
+      are_steady(week.staff[shift.person].time_off, minute, result)
+    }
+  }
 
   var next = (minute / quarter_hour + 1) * quarter_hour
-  for shift in shifts { next = shift.next_change(minute, next) }
+  for shift in week.shifts {
+    next = shift.next_change(minute, next)
+    if shift.is_worked_at(minute) {
+      next = next_change_in(week.staff[shift.person].time_off, minute, next)
+    }
+  }
+
   next
 }
 
 // Returns the cover from this minute until the next change.
-pub fn cover_from(week: Week, minute: Minute) -> Cover {
+pub fn cover_from(week: Week, minute: Minute, counted: [PersonId] = []) -> Cover {
   require 0 <= minute < week.horizon()
   proved require week.is_valid()
   claim result.span.start == minute and result.span.end <= week.horizon()
-  claim is_true_cover(week, result)
+  claim is_true_cover(week, result, counted)
   claim every later in minute..result.span.end {
-    later / 15 == minute / 15 and has_same_crew(week.shifts, later, week.shifts, minute)
+    later / 15 == minute / 15
+      and crew_of(week.staff, week.shifts, later, counted)
+        == crew_of(week.staff, week.shifts, minute, counted)
   }
 
   needed = week.needed[minute / quarter_hour]
-  posts = assign(week.staff, planned_posts(week.shifts, minute), needed)
-  span = Span { start: minute, end: next_change(week.shifts, minute) }
+  posts = assign(week.staff, planned_posts(week, minute, counted), needed)
+  span = Span { start: minute, end: next_change(week, minute) }
 
-  // The same people are at work all through the span, so the same posts are right for all of it.
+  // The same people are on duty all through the span, so the same posts are right for all of it.
   prove every later in minute..span.end {
-    is_best_at(week, later, posts)
-      and are_sound(week, posts, later)
-      and leaves_nobody_out(week, posts, later)
+    crew_of(week.staff, week.shifts, later, counted)
+        == crew_of(week.staff, week.shifts, minute, counted)
+      and is_best_at(week, later, posts, counted)
+      and are_sound(week, posts, later, counted)
+      and leaves_nobody_out(week, posts, later, counted)
   } by {
-    same_crew_same_plan(week.shifts, later, week.shifts, minute)
-    crew_is_everyone_at_work(week, later, needed, posts)
+    same_crew_same_plan(week.staff, week.shifts, later, counted, week.shifts, minute, counted)
+    crew_is_everyone_on_duty(week, later, needed, posts, counted)
   }
 
   Cover { span, missing: unfilled(needed, posts), posts }
@@ -149,7 +193,8 @@ pub spec fn end_of(covers: [Cover]) -> Int {
 }
 
 pub spec fn is_true_coverage(week: Week, covers: [Cover]) -> Bool {
-  run_until(covers, week.needed.size * 15) and every cover in covers { is_true_cover(week, cover) }
+  run_until(covers, week.needed.size * 15)
+    and every cover in covers { is_true_cover(week, cover, []) }
 }
 
 pub fn covers_of(week: Week) -> List<Cover> {
@@ -166,25 +211,49 @@ pub fn covers_of(week: Week) -> List<Cover> {
   covers
 }
 
-// The same people are at work, with the same planned roles, at a minute of each list of shifts.
-pub spec fn has_same_crew(a: [Shift], in_a: Minute, b: [Shift], in_b: Minute) -> Bool {
-  a.size == b.size and every id, shift in a {
-    shift.is_worked_at(in_a) == b[id].is_worked_at(in_b)
-      and (not shift.is_worked_at(in_a) or planned_post(shift) == planned_post(b[id]))
-  }
+// What the shift adds to the crew at that minute.
+pub spec fn post_at(staff: [Person], shift: Shift, minute: Int, counted: [PersonId]) -> Post? {
+  if not is_in_crew(staff, shift, minute, counted) { return none }
+  Post { person: shift.person, role: shift.role }
 }
 
-pub proof fn same_crew_same_plan(a: [Shift], in_a: Minute, b: [Shift], in_b: Minute) {
-  require has_same_crew(a, in_a, b, in_b)
-  claim crew_at(a, in_a) == crew_at(b, in_b)
+pub proof fn same_crew_same_plan(
+  staff: [Person],
+  a: [Shift],
+  in_a: Minute,
+  counted_in_a: [PersonId],
+  b: [Shift],
+  in_b: Minute,
+  counted_in_b: [PersonId],
+) {
+  require a.size == b.size and every id, shift in a {
+    post_at(staff, shift, in_a, counted_in_a) == post_at(staff, b[id], in_b, counted_in_b)
+  }
+
+  claim crew_of(staff, a, in_a, counted_in_a) == crew_of(staff, b, in_b, counted_in_b)
 
   if a.size > 0 {
-    same_crew_same_plan(a[..a.size - 1], in_a, b[..b.size - 1], in_b)
+    same_crew_same_plan(
+      staff,
+      a[..a.size - 1],
+      in_a,
+      counted_in_a,
+      b[..b.size - 1],
+      in_b,
+      counted_in_b,
+    )
   }
 }
 
-proof fn crew_is_everyone_at_work(week: Week, minute: Minute, needed: [Size], posts: [Post]) {
-  require week.is_valid(), is_sharing(week.staff, crew_at(week.shifts, minute), needed, posts)
-  claim are_sound(week, posts, minute)
-  claim leaves_nobody_out(week, posts, minute)
+proof fn crew_is_everyone_on_duty(
+  week: Week,
+  minute: Minute,
+  needed: [Size],
+  posts: [Post],
+  counted: [PersonId],
+) {
+  require week.is_valid(),
+    is_sharing(week.staff, crew_of(week.staff, week.shifts, minute, counted), needed, posts)
+  claim are_sound(week, posts, minute, counted)
+  claim leaves_nobody_out(week, posts, minute, counted)
 }

@@ -4,7 +4,7 @@ part extra_work_proof
 
 import ./changes { clashes_with_none }
 import ./compare { is_no_shorter, one_more_is_no_shorter }
-import ./coverage { Cover, crew_at, is_at_work, is_best_at, is_true_cover }
+import ./coverage { Cover, crew_at, crew_of, is_at_work, is_away, is_best_at, is_true_cover }
 import ./gaps { fills_more, gaps_in, would_mend }
 import ./hours { counted_minutes }
 import ./posts {
@@ -114,7 +114,7 @@ pub spec fn ExtraWork.fits(self, week: Week) -> Bool {
 // With the work, its role has fewer people missing at that minute.
 pub spec fn ExtraWork.mends(self, week: Week, minute: Int) -> Bool {
   opaque
-  fills_more(week, crew_at(@shifts_after(week), minute), @role, minute)
+  fills_more(week, crew_of(week.staff, @shifts_after(week), minute, []), @role, minute)
 }
 
 pub spec fn ExtraWork.is_safe(self, week: Week) -> Bool {
@@ -159,8 +159,8 @@ pub proof fn mending_shows_in_coverage(
   minute: Minute,
 ) {
   require before.is_valid(), work.fits(before), is_taken(work, before, after), minute >= 0
-  require is_true_cover(before, was), was.span.has(minute)
-  require is_true_cover(after, now), now.span.has(minute)
+  require is_true_cover(before, was, []), was.span.has(minute)
+  require is_true_cover(after, now, []), now.span.has(minute)
   claim work.mends(before, minute) == (now.missing[work.role] < was.missing[work.role])
 
   cover_has_best_headcount(before, was, work.role, minute)

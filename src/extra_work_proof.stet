@@ -16,12 +16,8 @@ proof fn rules_decide_safety(work: ExtraWork, before: Week, after: Week) {
   claim is_no_shorter(before, after)
 
   prove every minute in 0..before.horizon() {
-    crew_at(after.shifts, minute) == crew_at(before.shifts, minute)
-      or has_joined(
-        work.newcomer(before),
-        crew_at(before.shifts, minute),
-        crew_at(after.shifts, minute),
-      )
+    crew_at(after, minute) == crew_at(before, minute)
+      or has_joined(work.newcomer(before), crew_at(before, minute), crew_at(after, minute))
   } by {
     work_adds_one_person(work, before, minute)
   }
@@ -32,20 +28,17 @@ proof fn rules_decide_safety(work: ExtraWork, before: Week, after: Week) {
 proof fn work_adds_one_person(work: ExtraWork, week: Week, minute: Minute) {
   require week.is_valid(), work.fits(week), work.shifts_after(week).size <= Size.max_items()
 
-  spec crew = crew_at(week.shifts, minute)
-  spec new_crew = crew_at(work.shifts_after(week), minute)
-  claim if work.span.has(minute) {
-    has_joined(work.newcomer(week), crew, new_crew)
-  } else {
-    new_crew == crew
-  }
+  spec crew = crew_at(week, minute)
+  spec new_crew = crew_of(week.staff, work.shifts_after(week), minute, [])
+  spec joins = work.span.has(minute) and not is_away(week.staff, work.person, minute, [])
+  claim if joins { has_joined(work.newcomer(week), crew, new_crew) } else { new_crew == crew }
 
   if work.lengthens is some(id) {
-    spec front = crew_at(week.shifts[..id], minute)
-    if work.span.has(minute) {
+    spec front = crew_of(week.staff, week.shifts[..id], minute, [])
+    if joins {
       prove new_crew == crew[..front.size] + [work.newcomer(week)] + crew[front.size..]
     }
-  } else if work.span.has(minute) {
+  } else if joins {
     prove new_crew == crew[..crew.size] + [work.newcomer(week)] + crew[crew.size..]
   }
 }
@@ -65,8 +58,8 @@ proof fn mends_a_minute_by_joining(work: ExtraWork, week: Week, minute: Minute) 
   claim work.mends(week, minute)
     == (work.span.has(minute) and would_mend(week, work.newcomer(week), work.role, minute))
 
-  spec crew = crew_at(week.shifts, minute)
-  spec new_crew = crew_at(work.shifts_after(week), minute)
+  spec crew = crew_at(week, minute)
+  spec new_crew = crew_of(week.staff, work.shifts_after(week), minute, [])
   safe_work_is_for_someone_off(work, week, minute)
   work_adds_one_person(work, week, minute)
   if week.needed.get(minute / 15) is some(needed) {
@@ -79,19 +72,22 @@ proof fn mends_a_minute_by_joining(work: ExtraWork, week: Week, minute: Minute) 
 }
 
 proof fn safe_work_is_for_someone_off(work: ExtraWork, week: Week, minute: Minute) {
-  require work.fits(week), work.is_safe(week)
+  require week.is_valid(), work.fits(week), work.is_safe(week)
   claim work.shifts_after(week).size <= Size.max_items()
   claim if work.span.has(minute) {
-    every post in crew_at(week.shifts, minute) { post.person != work.person }
+    not is_away(week.staff, work.person, minute, [])
+      and every post in crew_at(week, minute) { post.person != work.person }
   }
+
+  prove if work.span.has(minute) { work.shift_in(week).is_worked_at(minute) }
 }
 
 proof fn cover_has_best_headcount(week: Week, cover: Cover, role: RoleId, minute: Minute) {
-  require is_true_cover(week, cover), cover.span.has(minute)
+  require is_true_cover(week, cover, []), cover.span.has(minute)
   require week.needed.get(minute / 15) is some(row) and role < row.size
 
   spec needed = week.needed[minute / 15]
-  spec crew = crew_at(week.shifts, minute)
+  spec crew = crew_at(week, minute)
   claim is_best_headcount(week.staff, crew, needed, role, needed[role] - cover.missing[role])
   claim every count: Int {
     if is_best_headcount(week.staff, crew, needed, role, count) {

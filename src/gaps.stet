@@ -1,17 +1,14 @@
-// When a role is short, and whether one more person at work would mend that.
+// When a role is short, and whether one more person on duty would mend that.
 
 part gaps_proof
 
-import ./coverage {
-  Cover, cover_from, crew_at, has_same_crew, is_best_at, is_true_cover, planned_posts,
-  same_crew_same_plan,
-}
+import ./coverage { Cover, cover_from, crew_at, is_best_at, is_true_cover, planned_posts }
 import ./posts { Post, assign, best_headcounts_agree, filled, headcount, is_best_headcount }
 import ./span { Minute, Span, quarter_hour }
 import ./tally { Tally }
 import ./week { RoleId, Week }
 
-// A quarter hour, or a part of one, during which a role is short and the same crew is at work.
+// A quarter hour, or a part of one, during which a role is short and the same crew is on duty.
 pub type Gap { pub readonly span: Span, role: RoleId, crew: List<Post>, filled: Size }
 
 // With this crew in place of the week's, the role has more people at that minute.
@@ -20,17 +17,17 @@ pub spec fn fills_more(week: Week, crew: [Post], role: RoleId, minute: Int) -> B
   needed = week.needed.get(minute / 15) else return false
   minute >= 0 and any was: Int {
     any now: Int {
-      is_best_headcount(week.staff, crew_at(week.shifts, minute), needed, role, was)
+      is_best_headcount(week.staff, crew_at(week, minute), needed, role, was)
         and is_best_headcount(week.staff, crew, needed, role, now)
         and now > was
     }
   }
 }
 
-// The newcomer isn't at work at that minute, and the role would have more people if they were.
+// The newcomer isn't on duty at that minute, and the role would have more people if they were.
 pub spec fn would_mend(week: Week, newcomer: Post, role: RoleId, minute: Int) -> Bool {
   opaque
-  crew = crew_at(week.shifts, minute)
+  crew = crew_at(week, minute)
   (every post in crew { post.person != newcomer.person })
     and fills_more(week, crew + [newcomer], role, minute)
 }
@@ -41,7 +38,7 @@ spec fn Gap.is_true_of(self, week: Week) -> Bool {
   @span.start >= 0
     and is_best_headcount(week.staff, @crew, needed, @role, @filled)
     and every minute in @span.start..@span.end {
-      minute / 15 == @span.start / 15 and crew_at(week.shifts, minute) == @crew
+      minute / 15 == @span.start / 15 and crew_at(week, minute) == @crew
     }
 }
 
@@ -80,7 +77,7 @@ pub fn gaps_in(week: Week, role: RoleId, span: Span) -> List<Gap> {
       gaps.push(Gap {
         span: Span { start: minute, end: min(cover.span.end, span.end) },
         role,
-        crew: planned_posts(week.shifts, minute),
+        crew: planned_posts(week, minute),
         filled: filled(cover.posts, role),
       })
     }

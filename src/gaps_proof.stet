@@ -5,13 +5,13 @@ part of gaps
 proof fn cover_settles_gap(week: Week, cover: Cover, role: RoleId) {
   spec start = cover.span.start
 
-  require is_true_cover(week, cover), start >= 0
+  require is_true_cover(week, cover, []), start >= 0
   require week.needed.get(start / 15) is some(needed) and role < needed.size
   require every later in start..cover.span.end {
-    later / 15 == start / 15 and has_same_crew(week.shifts, later, week.shifts, start)
+    later / 15 == start / 15 and crew_at(week, later) == crew_at(week, start)
   }
 
-  spec crew = crew_at(week.shifts, start)
+  spec crew = crew_at(week, start)
   claim is_best_headcount(
     week.staff,
     crew,
@@ -19,13 +19,8 @@ proof fn cover_settles_gap(week: Week, cover: Cover, role: RoleId) {
     role,
     headcount(cover.posts, role),
   )
-  claim every minute in start..cover.span.end { crew_at(week.shifts, minute) == crew }
   claim every minute in start..cover.span.end {
     cover.missing[role] > 0 or has_nothing_to_mend(week, role, minute)
-  }
-
-  prove every minute in start..cover.span.end { crew_at(week.shifts, minute) == crew } by {
-    same_crew_same_plan(week.shifts, minute, week.shifts, start)
   }
 
   if cover.missing[role] <= 0 {
@@ -40,7 +35,7 @@ proof fn full_role_gains_nobody(week: Week, role: RoleId, minute: Int, needed: [
     needed == week.needed[minute / 15],
     role < needed.size
 
-  spec crew = crew_at(week.shifts, minute)
+  spec crew = crew_at(week, minute)
 
   require is_best_headcount(week.staff, crew, needed, role, needed[role])
 

@@ -127,7 +127,7 @@ fn due_break(before: Week, week: Week, id: ShiftId, minutes: u32) -> (Span, Week
     after.is_valid()
       and is_added(id, pause, week, after)
       and is_no_shorter(week, after)
-      and has_best_where_changed(week, after)
+      and has_best_where_changed(week, after, [])
       and is_too_long(week, id)
       and not is_too_long(after, id)
   }

@@ -68,3 +68,17 @@ pub fn Span.next_change(self, minute: Int, limit: Int) -> Int {
     limit
   }
 }
+
+pub spec fn are_steady(spans: [Span], from: Int, to: Int) -> Bool {
+  every span in spans { span.is_steady(from, to) }
+}
+
+// Returns the first end of any of the spans after `minute`, or `limit` if that comes sooner.
+pub fn next_change_in(spans: [Span], minute: Int, limit: Int) -> Int {
+  require minute < limit
+  claim minute < result <= limit and are_steady(spans, minute, result)
+
+  var next = limit
+  for span in spans { next = span.next_change(minute, next) }
+  next
+}

@@ -1,6 +1,8 @@
 // What the caller says about a week, and the test that it makes sense.
 
-import ./span { Minute, Span, day_minutes, is_in_any, quarter_hour, year_minutes }
+import ./span {
+  Minute, Span, are_steady, day_minutes, is_in_any, next_change_in, quarter_hour, year_minutes,
+}
 
 // A column of `Week.needed`. Where the plan doesn't settle someone's role, the earlier gets them.
 pub type RoleId = Size
@@ -35,7 +37,7 @@ pub data Person {
   weekly_limit: u32,
   // When they can work. The spans may meet or overlap.
   available: List<Span>,
-  // When they can't work, whatever `available` says.
+  // When they can't work, whatever `available` says. They're no cover then, even if on shift.
   time_off: List<Span> = [],
 }
 
@@ -133,7 +135,7 @@ pub fn Shift.worked_parts(self) -> List<Span> {
 
 // Its holder neither starts nor stops work strictly between the two minutes.
 pub spec fn Shift.is_steady(self, from: Int, to: Int) -> Bool {
-  @span.is_steady(from, to) and every pause in @breaks { pause.is_steady(from, to) }
+  @span.is_steady(from, to) and are_steady(@breaks, from, to)
 }
 
 // Returns when its holder next starts or stops work after `minute`, or `limit` if that's sooner.
@@ -141,9 +143,7 @@ pub fn Shift.next_change(self, minute: Int, limit: Int) -> Int {
   require minute < limit
   claim minute < result <= limit and @is_steady(minute, result)
 
-  var next = @span.next_change(minute, limit)
-  for pause in @breaks { next = pause.next_change(minute, next) }
-  next
+  next_change_in(@breaks, minute, @span.next_change(minute, limit))
 }
 
 pub fn Shift.has_sound_breaks(self) -> Bool {

@@ -45,7 +45,7 @@ fn cover_a_sick_call() -> Result<(), Box<dyn std::error::Error>> {
     week.staff[ANA].time_off.push(hours(MON, 0, 0));
     let suggestions = Rota::new(&week)?.suggestions(anas_shift)?;
 
-    // Her shift counts toward the coverage until it's taken out of the week.
+    // Her shift is no cover, but it's paid and in breach until it's taken out of the week.
     let gap = week.shifts.remove(anas_shift).span;
     let mut rota = Rota::new(&week)?;
     println!("Another week, Ana is sick for {}.", show_span(&gap));
