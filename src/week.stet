@@ -63,6 +63,8 @@ pub data Week {
   shifts: List<Shift>,
   // When the next week begins, which differs if the clocks change.
   end: Minute = 7 * day_minutes,
+  // Which minute it is. Nobody's work before then alters. If there's none, nothing counts as past.
+  now: Minute? = none,
 } where end > 0, "a week has to end after it starts"
 
 // Why a week makes no sense.

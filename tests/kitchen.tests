@@ -5,7 +5,7 @@ import /src/extra_work { ExtraWork }
 import /src/needed_breaks { AddedBreak, BreakReport }
 import /src/offers { Offer }
 import /src/openings { OfferRequest }
-import /src/samples { able, cook, week_of }
+import /src/samples { able, ann, bo, cook, week_of, works }
 import /src/span { Span }
 import /src/week { Person, PersonId, RestRules, Shift, ShiftId, Week }
 
@@ -26,6 +26,14 @@ pub fn kitchen(staff_size: Size, shifts: [Shift], needs: [Span] = []) -> Week {
     needs.map(span => (Size(cook), span)),
     role_count: 2,
   )
+}
+
+// Ann has booked off her Friday night, and Bo has Monday.
+pub fn friday_off() -> Week {
+  shifts = [works(ann, 4 * 24 + 17, 4 * 24 + 23), works(bo, 9, 15)]
+  var week = kitchen(2, shifts, shifts.map(shift => shift.span))
+  week.staff[ann].time_off = [shifts[0].span]
+  week
 }
 
 pub fn gets(shift: ShiftId, from: Int, to: Int, day: Int = 0) -> AddedBreak {
