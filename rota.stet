@@ -5,7 +5,7 @@ import ./src/breaks {
 }
 import ./src/changes { Change, ChangeRefusal, is_safely_made, is_workable, with_change }
 import ./src/compare { is_no_shorter }
-import ./src/coverage { Cover, covers_of, is_fully_staffed, is_true_coverage }
+import ./src/coverage { Cover, covers_of, is_at_work, is_fully_staffed, is_true_coverage }
 import ./src/extra_work { ExtraWork, ExtraWorkRefusal, is_safely_taken, with_extra_work }
 import ./src/hours { Timesheet, counted_minutes, pay_due, timesheet_of }
 import ./src/needed_breaks {
@@ -16,13 +16,25 @@ import ./src/offers { Offer, OfferRefusal, lists_each_offer, offers_for }
 import ./src/openings { OfferRequest }
 import ./src/rules { Breach, breaches_in, lists_each_breach }
 import ./src/shortages { Shortage, lists_each_gap, no_gaps_is_fully_staffed, shortages_in }
-import ./src/span { Span }
+import ./src/span { Minute, Span }
 import ./src/suggestions { Suggestion, lists_each_workable_change, suggestions_for }
-import ./src/week { Problem, ShiftId, Week }
+import ./src/week { PersonId, Problem, ShiftId, Week }
 
 // A week that's known to make sense.
 pub type Rota { week: Week }
   claim @week.is_valid()
+  claim every method { keeps_the_past((old self).week, @week) }
+
+// It's still the same time, and everyone is at work for just the same minutes before then.
+spec fn keeps_the_past(before: Week, after: Week) -> Bool {
+  after.now == before.now and every person: PersonId {
+    every minute: Minute {
+      if before.now is some(now) and minute < now {
+        is_at_work(after.shifts, person, minute) == is_at_work(before.shifts, person, minute)
+      }
+    }
+  }
+}
 
 // Accepts any week that makes sense, even one that's short of people or breaks someone's rules.
 export fn Rota.new(take week: Week) -> Rota fails Problem {

@@ -105,6 +105,8 @@ pub fn is_this_week(week: Week, id: Int) -> Bool {
   id < week.shifts.size and 0 <= week.shifts[id].span.start < week.end
 }
 
+fn has_started(week: Week, span: Span) -> Bool { week.now is some(now) and now > span.start }
+
 // Follows the holder through all of their shifts with a stopwatch, which a proper break resets.
 // Returns the lengths of the stretches that the shift is part of, longest first.
 fn stretches(week: Week, id: Int) -> List<Int> {
@@ -132,7 +134,7 @@ fn stretches(week: Week, id: Int) -> List<Int> {
 }
 
 pub fn is_safe_break(week: Week, id: Int, pause: Span) -> Bool {
-  if not is_this_week(week, id) { return false }
+  if not is_this_week(week, id) or has_started(week, pause) { return false }
   shift = week.shifts[id]
   if pause.start <= shift.span.start or pause.end >= shift.span.end { return false }
   if any minute in pause.start..pause.end { not is_working(shift, minute) } { return false }
@@ -233,6 +235,7 @@ pub fn is_workable(week: Week, change: Change) -> Bool {
   for at, id in moved {
     holder = if at == 0 { change.from } else { change.to }
     if not is_this_week(week, id) or week.shifts[id].person != holder { return false }
+    if has_started(week, week.shifts[id].span) { return false }
   }
 
   after = changed(week, change)
@@ -306,6 +309,7 @@ fn mended_minutes(before: Week, after: Week, work: ExtraWork) -> List<Int> {
 // Returns the week with the extra work, if that's accepted.
 pub fn with_extra_work(week: Week, work: ExtraWork) -> Week? {
   shift = try resulting_shift(week, work)
+  if has_started(week, work.span) { return none }
   if not 0 <= shift.span.start < week.end or shift.span.end > week.needed.size * 15 { return none }
   var after = copy week
   if work.lengthens is some(id) { after.shifts[id] = shift } else { after.shifts.push(shift) }

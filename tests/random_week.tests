@@ -29,6 +29,7 @@ pub fn random_week(seed: u64) -> Week {
     week.staff[shift.person].time_off.push(off)
   }
 
+  if rng.below(3) == 0 { week.now = random_minutes(edit rng, 240) - 30 }
   week
 }
 
