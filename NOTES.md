@@ -30,10 +30,12 @@
 23. Taking extra work alters nothing else. A refusal alters nothing, and gives a true reason.
 24. When the week's breaks go in at once, nobody is given a break that they don't need, or one that still leaves their shift going too long.
 25. I'm told of every break that was added, and of every shift that still goes too long. Nothing else about the week alters.
+26. Once I've said what time it is, nobody's work before then alters. No change moves a shift that has started, and no new break or added work starts in the past.
 
 ## Other rules that a user would notice
 - For hours, limits and pay, all of a Sunday night shift belongs to the week in which it starts.
 - In judging a break or a change, the shifts that it alters count as worked in spite of time off. So a refusal for a new shortage may name one that the time off has already caused.
+- The time that a week gives can be before its start or after its end.
 - A shortage that moves to another role is a new one. A change that mends a cook's gap by opening a server's is refused, though no more people are missing than before.
 - Someone who is over their weekly limit may swap to a shorter shift only if that brings them within it. Being over doesn't stop them from handing a shift to a substitute.
 - Cost is wages, with an optional overtime rate for each person. Breaks are unpaid, and don't count toward the weekly limit.
@@ -56,7 +58,7 @@
 - A week is refused unless its table of needs takes in every minute up to the week's own end, and up to the end of its last shift. If a week has several problems, any real one may be named.
 - Shortages are reported for all of the table of needs, including any part that runs into next week.
 - A lengthened shift is judged as a whole, so one that's already in breach can't be lengthened.
-- Extra work that's wrong in several ways is refused for the first of its person, its role, the shift that it lengthens, the week's bounds, double booking, its holder's rules and mending nothing.
+- Extra work that's wrong in several ways is refused for the first of its person, its role, the shift that it lengthens, the week's bounds, being in the past, double booking, its holder's rules and mending nothing.
 - A request with an unknown role and a shortest call-in above its longest shift is refused for the role.
 - The shortest call-in and the longest shift can be any number of minutes, even zero. They only limit what's offered, and not what can be taken.
 - The longest shift goes by one shift, breaks included. Someone who needs no rest may be offered a call-in that meets a shift of theirs, however long the two are together, if their longest stretch allows it.

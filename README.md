@@ -94,6 +94,7 @@ fn main() -> Result<(), Box<dyn std::error::Error>> {
 
 - **Ids are positions** in your own lists of roles, staff and shifts.
 - **Times are minutes since the week began,** up to 366 days either way. `clock_span` works them out from the clock. In a week when the clocks change, pass the minutes that really elapse instead, and set `Week::end`.
+- **Set `Week::now` once the week is under way,** or nothing counts as past. No change then moves a shift that started before that minute, and no new break or added work starts before it. Starting at that very minute is allowed, and a shift that's under way can still get a break or end later. Coverage, shortages, timesheets, breaches and the shifts that still go too long take in the past as well. The rota has no clock, so make a new one with the new time before you ask it anything or take a kept answer.
 - **Pass the nearest shifts of the weeks before and after,** or rest can't be checked against them.
 - **Someone on time off is no cover,** for just those minutes, whichever week their shift belongs to. The shift is still paid, and in breach if it's this week's. Someone who is only outside their availability still counts.
 - **Enter a split day as one shift with a long break.** Availability and time off go by the minutes that are worked, so the person needn't be free in between. Rest and double booking go by the whole shift, from its start to its end. So two shifts would need a full rest between them, and nobody can work another shift during a break.
@@ -124,7 +125,6 @@ An `OfferRequest` gives a role, a span, the shortest call-in and the longest shi
 
 - **To cover a sick call,** give the person time off, and try `suggestions`. If there are none, ask for offers for the shortage that the time off leaves. Their shift is paid and in breach until you remove it from the week, as `cover_a_sick_call` does in hosts/rust/src/main.rs.
 - **Ask again after you take an offer.** Each is worked out as if it were the only one, so the others may then mend less, or be refused.
-- **The rota doesn't know the time of day,** so an offer may start at a time that has already passed.
 
 ## Who fills which role
 
@@ -161,6 +161,7 @@ Each person has *five rules*: availability, time off, rest, weekly limit, and lo
 ### The week
 
 - **`Rota::new` accepts exactly the weeks that make sense,** and no later call spoils that. Ids name something, the table of needs has every role and reaches the end of the week and of its shifts, breaks are inside their shifts and don't overlap, and nobody is double booked. The week may still be short of people, or break someone's rules.
+- **Once a week says what time it is, no call alters who is at work before then,** or the time itself.
 - **Coverage** shows everyone who is on duty, and nobody else, for each minute of the table of needs. So no place is shown as filled by someone who has that time off. Nobody counts toward two roles at once, or toward one that they can't do. No role has more people than it needs, and the places that are left are shown as missing.
 - **No other way to share out the people on duty is better,** as "Who fills which role" ranks them. That settles how many people each role gets.
 - **Shortages** are exactly the gaps in that coverage, in order of time and then of role. Each is listed once, for as long as the same number are missing. If there are none, the people on duty can fill every place all week.
@@ -171,12 +172,12 @@ Each person has *five rules*: availability, time off, rest, weekly limit, and lo
 
 ### Substitutes and swaps
 
-- **A change is accepted just when it's workable.** It's between two people, and each gives up only a shift of their own, from this week. Each shift that moves keeps its new holder's five rules, and no role is left shorter than if those shifts had been worked. An accepted change leaves no role shorter in the coverage that you're shown, either.
+- **A change is accepted just when it's workable.** It's between two people, and each gives up only a shift of their own, from this week, that didn't start in the past. Each shift that moves keeps its new holder's five rules, and no role is left shorter than if those shifts had been worked. An accepted change leaves no role shorter in the coverage that you're shown, either.
 - **Suggestions** are exactly the workable changes for the shift, once each, cheapest first. At the same cost, substitutes come first in staff order, and then swaps in shift order.
 
 ### Breaks
 
-- **A break is accepted just when it's safe.** It's inside one of this week's shifts without touching either end, overlaps none of that shift's breaks, and leaves no role shorter with that shift counted as worked. An accepted break leaves no role shorter in the coverage that you're shown, either. A safe break may still leave the shift going too long.
+- **A break is accepted just when it's safe.** It's inside one of this week's shifts without touching either end, doesn't start in the past, overlaps none of that shift's breaks, and leaves no role shorter with that shift counted as worked. An accepted break leaves no role shorter in the coverage that you're shown, either. A safe break may still leave the shift going too long.
 - **Break times** are exactly the safe breaks of your length that start on a quarter hour, once each, with their true `longest_stretch`. The one that leaves the shortest such stretch comes first. A tie goes by the second longest stretch, then the third and so on, with a missing one as zero, and last by the earlier time.
 - **`add_needed_breaks` takes the shifts in order, and only tries the first break time that each had before the call.** A shift gets that break just when, at its turn, it still goes too long, and the break is still safe and puts it right. Together the breaks leave no role shorter.
 - **Nobody should get a break that they don't need, and only part of that is proved.** Each shift that gets one went too long at its turn, and doesn't after the call. But where two of someone's shifts run together, the later one's break may turn out to be enough for both (NOTES.md, question 2).
@@ -187,6 +188,7 @@ Each person has *five rules*: availability, time off, rest, weekly limit, and lo
 - **Extra work is accepted just when all of these hold:**
   - Its person and its role exist.
   - Any shift that it lengthens is theirs and this week's, and the work meets its start or its end.
+  - The time that it adds doesn't start in the past.
   - The whole shift then starts this week, ends within the table of needs, double books nobody and keeps its holder's five rules.
   - It mends a minute: the coverage then shows fewer people missing from its role.
 - **Extra work leaves no role shorter, and puts no shift in breach.**

@@ -117,8 +117,8 @@ export fn Rota.break_times(self, shift: ShiftId, minutes: u32) -> List<BreakTime
   safe_breaks(@week, shift, minutes)
 }
 
-// Adds a break, unless it leaves a role shorter. Two breaks that were each offered may not be safe
-// together, so this tests it again.
+// Adds a break, unless it starts in the past or leaves a role shorter. Two breaks that were each
+// offered may not be safe together, so this tests it again.
 export fn Rota.add_break(edit self, shift: ShiftId, pause: Span) fails BreakRefusal {
   claim succeeds == is_safe_break(old @week, shift, pause)
   claim if fails refusal { refusal.is_true_of(old @week, shift, pause) }
@@ -144,7 +144,8 @@ export fn Rota.add_needed_breaks(edit self, minutes: u32) -> BreakReport {
   report
 }
 
-// Returns every substitute and swap for a shift that `apply` would accept, cheapest first.
+// Returns every substitute and swap for a shift that `apply` would accept, cheapest first. There
+// are none for a shift that has started.
 export fn Rota.suggestions(self, shift: ShiftId) -> List<Suggestion> fails ChangeRefusal {
   claim succeeds == @week.has_own_shift(shift)
   claim if succeeds { lists_each_workable_change(@week, shift, result) }
@@ -176,7 +177,8 @@ export fn Rota.offers(self, request: OfferRequest) -> List<Offer> fails OfferRef
 }
 
 // Has someone come early, stay on or be called in, or says why not. The work can start and end at
-// any minute. Taking one offer can leave another with nothing to mend, so this tests it again.
+// any minute that isn't past. Taking one offer can leave another with nothing to mend, so this
+// tests it again.
 export fn Rota.add_extra_work(edit self, work: ExtraWork) fails ExtraWorkRefusal {
   claim succeeds == work.is_acceptable(old @week)
   claim if fails refusal { refusal.is_true_of(old @week, work) }

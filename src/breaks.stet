@@ -25,6 +25,7 @@ pub type BreakRefusal =
   | not_this_week(shift: ShiftId)
   | outside_shift
   | overlaps_break
+  | in_the_past
   | new_shortage(Shortage)
 
 BreakRefusal is Shown {
@@ -33,6 +34,7 @@ BreakRefusal is Shown {
       :not_this_week(shift) => "this week has no shift {shift}"
       :outside_shift => "a break has to start after its shift does, and end before it"
       :overlaps_break => "the shift already has a break then"
+      :in_the_past => "a break can't start in the past"
       :new_shortage(shortage) => "{shortage}"
     }
   }
@@ -53,18 +55,20 @@ pub spec fn is_added(id: ShiftId, pause: Span, before: Week, after: Week) -> Boo
     and after == Week { ..before, shifts: after.shifts }
 }
 
-// The break is strictly inside one of this week's shifts, is clear of that shift's other breaks,
-// and leaves no role shorter. The shift counts as worked, even in its holder's time off.
+// The break is strictly inside one of this week's shifts, is clear of that shift's other breaks and
+// of the past, and leaves no role shorter. The shift counts as worked, even in its holder's time
+// off.
 pub spec fn is_safe_break(week: Week, id: ShiftId, pause: Span) -> Bool {
   opaque
   shift = week.shifts.get(id) else return false
-  0 <= shift.span.start < week.end and has_room(shift, pause) and any after: Week {
+  0 <= shift.span.start < week.end and has_room(week, shift, pause) and any after: Week {
     is_added(id, pause, week, after) and is_no_shorter_counting(week, after, [shift.person])
   }
 }
 
-spec fn has_room(shift: Shift, pause: Span) -> Bool {
+spec fn has_room(week: Week, shift: Shift, pause: Span) -> Bool {
   shift.span.start < pause.start < pause.end < shift.span.end
+    and not week.is_past(pause.start)
     and every other in shift.breaks { other.end <= pause.start or pause.end <= other.start }
 }
 
@@ -151,6 +155,7 @@ pub spec fn BreakRefusal.is_true_of(self, week: Week, id: ShiftId, pause: Span) 
       and not shift.span.start < pause.start < pause.end < shift.span.end
     :overlaps_break => week.shifts.get(id) is some(shift)
       and any other in shift.breaks { other.overlaps(pause) }
+    :in_the_past => week.is_past(pause.start)
     :new_shortage(shortage) => week.shifts.get(id) is some(shift) and any after: Week {
       is_added(id, pause, week, after) and is_new_shortage(week, after, shortage, [shift.person])
     }
@@ -158,9 +163,10 @@ pub spec fn BreakRefusal.is_true_of(self, week: Week, id: ShiftId, pause: Span) 
 }
 
 // Returns why the shift has no room for the break, if it hasn't.
-fn misfit(shift: Shift, pause: Span) -> BreakRefusal? {
+fn misfit(week: Week, shift: Shift, pause: Span) -> BreakRefusal? {
   if pause.start <= shift.span.start or pause.end >= shift.span.end { return :outside_shift }
   if shift.breaks.any(other => other.overlaps(pause)) { return :overlaps_break }
+  if week.is_past(pause.start) { return :in_the_past }
   none
 }
 
@@ -175,7 +181,7 @@ pub fn with_break(week: Week, id: ShiftId, pause: Span) -> Week fails BreakRefus
 
   claim if succeeds { has_best_where_changed(week, result, []) }
 
-  if misfit(shift_of(week, id), pause) is some(refusal) { fail refusal }
+  if misfit(week, shift_of(week, id), pause) is some(refusal) { fail refusal }
 
   var after = copy week
   after.shifts[id].breaks.push(pause)
@@ -205,8 +211,9 @@ spec fn Choice.sorts_before(self, other: Choice) -> Bool {
     or (@stretches == other.stretches and @time.span.start < other.time.span.start)
 }
 
-spec fn is_candidate(shift: Shift, minutes: Int, pause: Span) -> Bool {
-  pause.end - pause.start == minutes and pause.start % 15 == 0 and has_room(shift, pause)
+spec fn is_candidate(week: Week, id: ShiftId, minutes: Int, pause: Span) -> Bool {
+  shift = week.shifts.get(id) else return false
+  pause.end - pause.start == minutes and pause.start % 15 == 0 and has_room(week, shift, pause)
 }
 
 pub fn safe_breaks(week: Week, id: ShiftId, minutes: u32) -> List<BreakTime> fails BreakRefusal {
@@ -252,7 +259,7 @@ pub fn first_safe_break(week: Week, id: ShiftId, minutes: u32) -> Span? {
 // A week is slow to copy, so each break is put into the one copy, `trial`, and taken out again.
 fn keeps_cover(week: Week, edit trial: Week, id: ShiftId, pause: Span) -> Bool {
   proved require week.is_valid() and week.has_own_shift(id) and trial == week
-  proved require has_room(week.shifts[id], pause)
+  proved require has_room(week, week.shifts[id], pause)
   claim trial == week
   claim result == is_safe_break(week, id, pause)
 
@@ -264,7 +271,7 @@ fn keeps_cover(week: Week, edit trial: Week, id: ShiftId, pause: Span) -> Bool {
 
 fn choice_of(edit trial: Week, id: ShiftId, pause: Span) -> Choice {
   proved require trial.is_valid() and trial.has_own_shift(id)
-  proved require has_room(trial.shifts[id], pause)
+  proved require has_room(trial, trial.shifts[id], pause)
   claim trial == old trial
   claim result.time.span == pause and result.is_true_of(trial, id)
 
@@ -274,17 +281,18 @@ fn choice_of(edit trial: Week, id: ShiftId, pause: Span) -> Choice {
   Choice { time: BreakTime { span: pause, longest_stretch: stretches.first() else 0 }, stretches }
 }
 
-// Returns each break that starts on a quarter hour and fits in the shift, safe or not, best first.
+// Returns each break that starts on a quarter hour and fits in what's left of the shift, safe or
+// not, best first.
 fn ranked_times(edit trial: Week, id: ShiftId, minutes: u32) -> List<BreakTime> {
   require minutes > 0
   proved require trial.is_valid() and trial.has_own_shift(id)
   claim trial == old trial
   claim every time in result {
-    is_candidate(trial.shifts[id], minutes, time.span) and has_true_stretch(trial, id, time)
+    is_candidate(trial, id, minutes, time.span) and has_true_stretch(trial, id, time)
   }
 
   claim every pause: Span {
-    if is_candidate(trial.shifts[id], minutes, pause) {
+    if is_candidate(trial, id, minutes, pause) {
       any time in result { time.span == pause }
     }
   }
@@ -298,18 +306,20 @@ fn ranked_times(edit trial: Week, id: ShiftId, minutes: u32) -> List<BreakTime> 
     invariant trial == week
     invariant every choice in choices {
       choice.time.span.start < start
-        and is_candidate(week.shifts[id], minutes, choice.time.span)
+        and is_candidate(week, id, minutes, choice.time.span)
         and choice.is_true_of(week, id)
     }
 
     invariant every each: Span {
-      if each.start < start and is_candidate(week.shifts[id], minutes, each) {
+      if each.start < start and is_candidate(week, id, minutes, each) {
         any choice in choices { choice.time.span == each }
       }
     }
 
     pause = Span { start, end: start + minutes }
-    if misfit(trial.shifts[id], pause) is none { choices.push(choice_of(edit trial, id, pause)) }
+    if misfit(trial, trial.shifts[id], pause) is none {
+      choices.push(choice_of(edit trial, id, pause))
+    }
   }
 
   ranked = sorted_by_stretches(choices)

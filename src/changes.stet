@@ -23,6 +23,7 @@ pub data Change {
 pub type ChangeRefusal =
   | not_this_week(shift: ShiftId)
   | wrong_holder(shift: ShiftId)
+  | in_the_past(shift: ShiftId)
   | not_a_colleague
   | double_booked(first: ShiftId, second: ShiftId)
   | breach(Breach)
@@ -33,6 +34,7 @@ ChangeRefusal is Shown {
     match self {
       :not_this_week(shift) => "this week has no shift {shift}"
       :wrong_holder(shift) => "shift {shift} belongs to someone else"
+      :in_the_past(shift) => "shift {shift} has already started"
       :not_a_colleague => "the shift has to go to another member of staff"
       :double_booked(first, second) => "one person has shifts {first} and {second} at the same time"
       :breach(breach) => "{breach}"
@@ -81,15 +83,17 @@ pub proof fn new_work_is_in_free_time(change: Change, before: Week, after: Week)
   }
 }
 
-spec fn holds_this_week(week: Week, person: PersonId, id: ShiftId) -> Bool {
-  week.shifts.get(id) is some(shift) and shift.person == person and 0 <= shift.span.start < week.end
+spec fn can_give_up(week: Week, person: PersonId, id: ShiftId) -> Bool {
+  shift = week.shifts.get(id) else return false
+  shift.person == person and 0 <= shift.span.start < week.end and not week.is_past(shift.span.start)
 }
 
-// The change is between two people, and each gives up only a shift of their own, from this week.
+// The change is between two people, and each gives up only a shift of their own, from this week,
+// that hasn't started.
 pub spec fn is_between_holders(week: Week, change: Change) -> Bool {
   change.from != change.to
-    and holds_this_week(week, change.from, change.shift)
-    and if change.in_return is some(other) { holds_this_week(week, change.to, other) } else { true }
+    and can_give_up(week, change.from, change.shift)
+    and if change.in_return is some(other) { can_give_up(week, change.to, other) } else { true }
 }
 
 pub spec fn is_workable(week: Week, change: Change) -> Bool {
@@ -103,6 +107,8 @@ pub spec fn ChangeRefusal.is_true_of(self, week: Week, change: Change) -> Bool {
     :wrong_holder(id) => week.shifts.get(id) is some(shift)
       and ((id == change.shift and shift.person != change.from)
         or (change.in_return == id and shift.person != change.to))
+    :in_the_past(id) =>
+      change.moves(id) and week.shifts.get(id) is some(shift) and week.is_past(shift.span.start)
     :not_a_colleague => change.to == change.from or change.to >= week.staff.size
     :double_booked(first, second) => change.moves(first) and first != second and any after: Week {
       is_made(change, week, after)
@@ -122,9 +128,10 @@ pub spec fn ChangeRefusal.is_true_of(self, week: Week, change: Change) -> Bool {
 
 spec fn Change.moves(self, id: ShiftId) -> Bool { @shift == id or @in_return == id }
 
-fn check_holder(week: Week, id: ShiftId, person: PersonId) fails ChangeRefusal {
+fn check_can_give_up(week: Week, id: ShiftId, person: PersonId) fails ChangeRefusal {
   if not week.has_own_shift(id) { fail :not_this_week(id) }
   if week.shifts[id].person != person { fail :wrong_holder(id) }
+  if week.is_past(week.shifts[id].span.start) { fail :in_the_past(id) }
 }
 
 pub spec fn clashes_with_none(shifts: [Shift], id: ShiftId) -> Bool {
@@ -150,11 +157,11 @@ pub fn with_change(week: Week, change: Change) -> Week fails ChangeRefusal {
   claim if fails refusal { refusal.is_true_of(week, change) }
 
   if change.to == change.from or change.to >= week.staff.size { fail :not_a_colleague }
-  check_holder(week, change.shift, change.from)
+  check_can_give_up(week, change.shift, change.from)
   var after = copy week, moved: List<ShiftId> = [change.shift]
   after.shifts[change.shift].person = change.to
   if change.in_return is some(other) {
-    check_holder(week, other, change.to)
+    check_can_give_up(week, other, change.to)
     after.shifts[other].person = change.from
     moved.push(other)
   }

@@ -36,6 +36,7 @@ pub type ExtraWorkRefusal =
   | does_not_meet(shift: ShiftId)
   | starts_outside_week
   | ends_after_needs
+  | in_the_past
   | double_booked(first: ShiftId, second: ShiftId)
   | breach(Breach)
   | mends_nothing
@@ -50,6 +51,7 @@ ExtraWorkRefusal is Shown {
       :does_not_meet(shift) => "the work has to end as shift {shift} starts, or start as it ends"
       :starts_outside_week => "the shift has to start this week"
       :ends_after_needs => "the table of needs ends before the shift would"
+      :in_the_past => "the work can't start in the past"
       :double_booked(first, second) => "one person has shifts {first} and {second} at the same time"
       :breach(breach) => "{breach}"
       :mends_nothing => "the work mends no shortage in its role"
@@ -95,7 +97,8 @@ spec fn ExtraWork.meets(self, shift: Shift) -> Bool {
 }
 
 // It names a person and a role, and meets any shift that it lengthens, which is theirs and this
-// week's. The resulting shift starts this week, and ends within the table of needs.
+// week's. The resulting shift starts this week, and ends within the table of needs. None of the
+// time that's added is past.
 pub spec fn ExtraWork.fits(self, week: Week) -> Bool {
   if @lengthens is some(id) {
     shift = week.shifts.get(id) else return false
@@ -109,6 +112,7 @@ pub spec fn ExtraWork.fits(self, week: Week) -> Bool {
     and @role < week.role_count
     and 0 <= span.start < week.end
     and span.end <= week.needed.size * 15
+    and not week.is_past(@span.start)
 }
 
 // With the work, its role has fewer people missing at that minute.
@@ -137,6 +141,7 @@ pub spec fn ExtraWorkRefusal.is_true_of(self, week: Week, work: ExtraWork) -> Bo
       work.lengthens == id and week.shifts.get(id) is some(shift) and not work.meets(shift)
     :starts_outside_week => not 0 <= work.shift_in(week).span.start < week.end
     :ends_after_needs => work.shift_in(week).span.end > week.needed.size * 15
+    :in_the_past => week.is_past(work.span.start)
     :double_booked(first, second) => first == work.shift_id(week)
       and first != second
       and week.shifts.get(second) is some(other)
@@ -233,6 +238,7 @@ fn check_fit(week: Week, work: ExtraWork) fails ExtraWorkRefusal {
   shift = shift_with(week, work)
   if not week.owns(shift) { fail :starts_outside_week }
   if shift.span.end > week.horizon() { fail :ends_after_needs }
+  if week.is_past(work.span.start) { fail :in_the_past }
 }
 
 // Who joins the crew during extra work for a role, and the role that they're planned for.

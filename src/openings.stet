@@ -116,6 +116,8 @@ fn choices_for(week: Week, request: OfferRequest, opening: Opening) -> Choices {
   proved require week.is_valid() and opening.is_in(week) and request.role < week.role_count
   claim result.request == request and result.are_all_of(week, opening)
 
+  // No work starts before this, so a shift that ended sooner has no late finish.
+  earliest = max(0, week.now else 0)
   match opening {
     :early_start(id) => {
       Shift { person, span, .. } = week.shifts[id]
@@ -123,7 +125,7 @@ fn choices_for(week: Week, request: OfferRequest, opening: Opening) -> Choices {
         request,
         person,
         lengthens: id,
-        first_start: max(0, span.end - request.longest_shift).round_up(quarter_hour),
+        first_start: max(earliest, span.end - request.longest_shift).round_up(quarter_hour),
         last_start: span.start - 1,
         first_end: span.start,
         last_end: span.start,
@@ -135,7 +137,7 @@ fn choices_for(week: Week, request: OfferRequest, opening: Opening) -> Choices {
         request,
         person,
         lengthens: id,
-        first_start: span.end,
+        first_start: max(earliest, span.end),
         last_start: span.end,
         first_end: (span.end + 1).round_up(quarter_hour),
         last_end: min(span.start + request.longest_shift, week.horizon()),
@@ -145,7 +147,7 @@ fn choices_for(week: Week, request: OfferRequest, opening: Opening) -> Choices {
       request,
       person,
       lengthens: none,
-      first_start: 0,
+      first_start: earliest.round_up(quarter_hour),
       last_start: week.end - 1,
       first_end: 0,
       last_end: min(week.end + request.longest_shift, week.horizon()),

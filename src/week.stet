@@ -102,6 +102,9 @@ pub fn Week.has_own_shift(self, id: ShiftId) -> Bool {
   id < @shifts.size and @owns(@shifts[id])
 }
 
+// The minute that it is now isn't past, so something can still start then.
+pub fn Week.is_past(self, minute: Int) -> Bool { @now is some(now) and minute < now }
+
 // The first minute that the table of needs says nothing about.
 pub fn Week.horizon(self) -> Int { @needed.size * quarter_hour }
 

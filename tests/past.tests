@@ -27,7 +27,7 @@ test "there's no swap for a shift that has started, though there's still a subst
   [swap, substitute] = Rota(friday_off()).suggestions(0) else panic("there are two")
   var rota = rota_at(each(901, thursday + 1200, friday + 1700), friday_off())
   expect rota.suggestions(0) == [substitute]
-  expect rota.apply(swap.change) fails _
+  expect rota.apply(swap.change) fails :in_the_past(1)
   rota.apply(substitute.change)
 }
 
@@ -35,7 +35,7 @@ test "a shift that has started has no suggestions" {
   [_, substitute] = Rota(friday_off()).suggestions(0) else panic("there are two")
   var rota = rota_at(friday + 1701, friday_off())
   expect rota.suggestions(0) == []
-  expect rota.apply(substitute.change) fails _
+  expect rota.apply(substitute.change) fails :in_the_past(0)
 }
 
 fn long_day() -> Week { kitchen(1, [works(ann, 9, 17)]) }
@@ -49,7 +49,7 @@ test "a shift that's under way gets the best of the break times that are left" {
 
 test "a break can start at this very minute, but no sooner" {
   var rota = rota_at(1305, long_day())
-  expect rota.add_break(0, clock(1304, 1334)) fails _
+  expect rota.add_break(0, clock(1304, 1334)) fails :in_the_past
   rota.add_break(0, clock(1305, 1335))
 }
 
@@ -72,7 +72,7 @@ test "extra work can start at this very minute" {
 test "someone who has gone home can't stay on, and a call-in waits for the next quarter hour" {
   var rota = rota_at(1205, empty_afternoon())
   expect rota.offers(about(hours(9, 15))) == [call_in(bo, clock(1215, 1515), 165, 4800)]
-  expect rota.add_extra_work(ann_stays.work) fails _
+  expect rota.add_extra_work(ann_stays.work) fails :in_the_past
   expect rota.shortages() == [Shortage { role: cook, span: hours(12, 15), missing: 1 }]
 }
 
@@ -81,7 +81,7 @@ test "an early start is for the time that's left" {
   expect rota.offers(about(hours(9, 15))) == [longer(ann, 0, clock(1015, 1200), 105, 2625)]
 
   work = ExtraWork { person: ann, role: cook, span: clock(1004, 1200), lengthens: 0 }
-  expect rota.add_extra_work(work) fails _
+  expect rota.add_extra_work(work) fails :in_the_past
   rota.add_extra_work(ExtraWork { ..work, span: clock(1005, 1200) })
 }
 
