@@ -1,0 +1,49 @@
+// A manager keeps a suggestion while someone thinks it over, and the week changes meanwhile.
+
+import /rota { Rota }
+import /src/changes { Change }
+import /src/samples { ann, bo, hours, works }
+import /src/week { Week }
+import ./kitchen { clock, friday_off, kitchen, longer }
+
+fn expect_refused(take week: Week, change: Change) {
+  var rota = Rota(week)
+  expect rota.apply(change) fails _
+  expect rota.to_week() == week
+}
+
+fn three_days() -> Week {
+  kitchen(2, [works(ann, 9, 15), works(ann, 33, 39), works(ann, 57, 63)])
+}
+
+test "Tuesday's substitute isn't given Wednesday once Monday's shift is removed" {
+  var week = three_days()
+  kept = Rota(week).suggestions(1)[0].change
+  _ = week.shifts.remove(0)
+  expect_refused(week, kept)
+}
+
+test "a break that's been added since doesn't spoil a suggestion" {
+  var rota = Rota(three_days())
+  kept = rota.suggestions(1)[0].change
+  lunch = clock(2400 + 1200, 2400 + 1230)
+  rota.add_break(1, lunch)
+  rota.apply(kept)
+  shift = rota.to_week().shifts[1]
+  expect (shift.person, shift.span, shift.breaks) == (bo, hours(33, 39), [lunch])
+}
+
+test "a substitute for three hours isn't given six" {
+  var rota = Rota(kitchen(2, [works(ann, 9, 12)], [hours(9, 15)]))
+  kept = rota.suggestions(0)[0].change
+  rota.add_extra_work(longer(ann, 0, hours(12, 15), 180, 4500).work)
+  expect_refused(rota.to_week(), kept)
+}
+
+test "a swap is refused if the shift that comes back has been edited" {
+  var week = friday_off()
+  kept = Rota(week).suggestions(0)[0].change
+  expect kept.in_return is not none
+  week.shifts[1].span = each(hours(9, 14), hours(10, 15))
+  expect_refused(week, kept)
+}
