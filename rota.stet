@@ -161,6 +161,13 @@ export fn Rota.apply(edit self, change: Change) fails ChangeRefusal {
   claim if succeeds { is_safely_made(change, old @week, @week) } else { @week == old @week }
   claim if succeeds { is_no_shorter(old @week, @week) }
 
+  // Nobody is handed a shift that starts or ends at another time than the change said.
+  claim every id, shift in @week.shifts {
+    shift.person == (old @week).shifts[id].person
+      or (shift.person == change.to and shift.span == change.shift.span)
+      or (shift.person == change.from and shift.span == change.in_return?.span)
+  }
+
   @week = with_change(@week, change)
 }
 

@@ -7,16 +7,21 @@ import ./compare {
 import ./coverage { is_at_work }
 import ./shortages { Shortage }
 import ./rules { Breach, breach_of, is_free, is_true_breach, suits_holder }
-import ./span { Minute }
+import ./span { Minute, Span }
 import ./week { PersonId, Shift, ShiftId, Week }
 
-// A substitution or a swap. It names both people, so that it's refused if a shift has since moved.
+// A shift, with the start and end that were agreed. Its position alone may come to mean other
+// hours.
+pub data NamedShift { id: ShiftId, span: Span }
+
+// A substitution or a swap. It names both people and the hours, so that it's refused if a shift has
+// since changed hands, or starts or ends at another time.
 pub data Change {
-  shift: ShiftId,
+  shift: NamedShift,
   from: PersonId,
   to: PersonId,
   // In a swap, the shift that goes the other way.
-  in_return: ShiftId? = none,
+  in_return: NamedShift? = none,
 }
 
 // Why a change doesn't work. The last three describe the week as it would be after the change.
@@ -44,9 +49,9 @@ ChangeRefusal is Shown {
 }
 
 spec fn Change.holder_after(self, id: Int, shift: Shift) -> PersonId {
-  if id == @shift {
+  if id == @shift.id {
     @to
-  } else if @in_return is some(other) and id == other {
+  } else if @in_return is some(other) and id == other.id {
     @from
   } else {
     shift.person
@@ -66,8 +71,8 @@ pub spec fn is_made(change: Change, before: Week, after: Week) -> Bool {
 // if those shifts had been worked, even in their old holders' time off.
 pub spec fn is_safely_made(change: Change, before: Week, after: Week) -> Bool {
   is_made(change, before, after)
-    and suits_holder(after, change.shift)
-    and (if change.in_return is some(other) { suits_holder(after, other) } else { true })
+    and suits_holder(after, change.shift.id)
+    and (if change.in_return is some(other) { suits_holder(after, other.id) } else { true })
     and is_no_shorter_counting(before, after, [change.from, change.to])
 }
 
@@ -83,13 +88,16 @@ pub proof fn new_work_is_in_free_time(change: Change, before: Week, after: Week)
   }
 }
 
-spec fn can_give_up(week: Week, person: PersonId, id: ShiftId) -> Bool {
-  shift = week.shifts.get(id) else return false
-  shift.person == person and 0 <= shift.span.start < week.end and not week.is_past(shift.span.start)
+spec fn can_give_up(week: Week, person: PersonId, named: NamedShift) -> Bool {
+  shift = week.shifts.get(named.id) else return false
+  shift.person == person
+    and shift.span == named.span
+    and 0 <= shift.span.start < week.end
+    and not week.is_past(shift.span.start)
 }
 
 // The change is between two people, and each gives up only a shift of their own, from this week,
-// that hasn't started.
+// that has the hours named and hasn't started.
 pub spec fn is_between_holders(week: Week, change: Change) -> Bool {
   change.from != change.to
     and can_give_up(week, change.from, change.shift)
@@ -105,8 +113,8 @@ pub spec fn ChangeRefusal.is_true_of(self, week: Week, change: Change) -> Bool {
   match self {
     :not_this_week(id) => change.moves(id) and not week.has_own_shift(id)
     :wrong_holder(id) => week.shifts.get(id) is some(shift)
-      and ((id == change.shift and shift.person != change.from)
-        or (change.in_return == id and shift.person != change.to))
+      and ((id == change.shift.id and shift.person != change.from)
+        or (change.in_return?.id == id and shift.person != change.to))
     :in_the_past(id) =>
       change.moves(id) and week.shifts.get(id) is some(shift) and week.is_past(shift.span.start)
     :not_a_colleague => change.to == change.from or change.to >= week.staff.size
@@ -126,9 +134,10 @@ pub spec fn ChangeRefusal.is_true_of(self, week: Week, change: Change) -> Bool {
   }
 }
 
-spec fn Change.moves(self, id: ShiftId) -> Bool { @shift == id or @in_return == id }
+spec fn Change.moves(self, id: ShiftId) -> Bool { @shift.id == id or @in_return?.id == id }
 
-fn check_can_give_up(week: Week, id: ShiftId, person: PersonId) fails ChangeRefusal {
+fn check_can_give_up(week: Week, named: NamedShift, person: PersonId) fails ChangeRefusal {
+  id = named.id
   if not week.has_own_shift(id) { fail :not_this_week(id) }
   if week.shifts[id].person != person { fail :wrong_holder(id) }
   if week.is_past(week.shifts[id].span.start) { fail :in_the_past(id) }
@@ -158,12 +167,12 @@ pub fn with_change(week: Week, change: Change) -> Week fails ChangeRefusal {
 
   if change.to == change.from or change.to >= week.staff.size { fail :not_a_colleague }
   check_can_give_up(week, change.shift, change.from)
-  var after = copy week, moved: List<ShiftId> = [change.shift]
-  after.shifts[change.shift].person = change.to
+  var after = copy week, moved: List<ShiftId> = [change.shift.id]
+  after.shifts[change.shift.id].person = change.to
   if change.in_return is some(other) {
     check_can_give_up(week, other, change.to)
-    after.shifts[other].person = change.from
-    moved.push(other)
+    after.shifts[other.id].person = change.from
+    moved.push(other.id)
   }
 
   prove is_made(change, week, after)
@@ -192,8 +201,8 @@ pub fn with_change(week: Week, change: Change) -> Week fails ChangeRefusal {
 proof fn stays_valid(change: Change, before: Week, after: Week) {
   require before.is_valid(), is_made(change, before, after)
   require change.from < before.staff.size, change.to < before.staff.size
-  require clashes_with_none(after.shifts, change.shift)
-  require if change.in_return is some(other) { clashes_with_none(after.shifts, other) }
+  require clashes_with_none(after.shifts, change.shift.id)
+  require if change.in_return is some(other) { clashes_with_none(after.shifts, other.id) }
   claim after.is_valid()
 
   // Taking one shift at a time keeps the search short.

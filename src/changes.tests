@@ -1,4 +1,4 @@
-import ./samples { able, ann, bo, cook, cy, hours, server, week_of, works }
+import ./samples { able, ann, bo, cook, cy, hours, named, server, week_of, works }
 import ./week { RestRules }
 
 // Ann serves on the first night, and Bo on the second, for an hour longer.
@@ -10,9 +10,9 @@ fn two_nights() -> Week {
   )
 }
 
-const trade = Change { shift: 0, from: ann, to: bo, in_return: 1 }
+const trade = Change { ..hand_to(bo), in_return: named(1, hours(44, 51)) }
 
-fn hand_to(to: PersonId) -> Change { Change { shift: 0, from: ann, to } }
+fn hand_to(to: PersonId) -> Change { Change { shift: named(0, hours(20, 26)), from: ann, to } }
 
 test "a swap moves both shifts, and can't be made twice" {
   after = with_change(two_nights(), trade)
@@ -68,6 +68,12 @@ test "a change has to name this week's shifts and two members of staff" {
   week.shifts.push(works(bo, -4, 2))
   expect with_change(week, hand_to(each(ann, 3))) fails :not_a_colleague
   expect with_change(week, Change { ..trade, to: cy }) fails :wrong_holder(1)
-  expect with_change(week, Change { ..trade, in_return: 2 }) fails :not_this_week(2)
-  expect with_change(week, Change { ..trade, shift: 3 }) fails :not_this_week(3)
+  expect with_change(week, Change {
+    ..trade,
+    in_return: named(2, hours(-4, 2)),
+  }) fails :not_this_week(2)
+
+  expect with_change(week, Change { ..trade, shift: named(3, hours(20, 26)) }) fails :not_this_week(
+    3
+  )
 }

@@ -1,7 +1,8 @@
 // Short ways to write a week in a test.
 
+import ./changes { NamedShift }
 import ./span { Span }
-import ./week { Person, PersonId, RestRules, RoleId, Shift, Wage, Week }
+import ./week { Person, PersonId, RestRules, RoleId, Shift, ShiftId, Wage, Week }
 
 pub const cook = 0
 pub const server = 1
@@ -35,6 +36,8 @@ pub fn works(
 ) -> Shift {
   Shift { person, span: hours(from, to), breaks, role }
 }
+
+pub fn named(id: ShiftId, span: Span) -> NamedShift { NamedShift { id, span } }
 
 // Each need is for one more person. The table runs a day past the week's end.
 pub fn week_of(

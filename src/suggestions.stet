@@ -2,7 +2,9 @@
 
 part costs_proof
 
-import ./changes { Change, ChangeRefusal, is_between_holders, is_made, is_workable, with_change }
+import ./changes {
+  Change, ChangeRefusal, NamedShift, is_between_holders, is_made, is_workable, with_change,
+}
 import ./hours { pay_due, timesheet_of, wage_bill }
 import ./week { ShiftId, Week }
 
@@ -30,7 +32,7 @@ pub spec fn lists_each_workable_change(week: Week, id: ShiftId, offers: [Suggest
 }
 
 spec fn is_wanted(week: Week, id: ShiftId, change: Change) -> Bool {
-  change.shift == id and is_workable(week, change)
+  change.shift.id == id and is_workable(week, change)
 }
 
 // The cost is how much the change adds to the total of everyone's timesheets.
@@ -48,7 +50,7 @@ spec fn comes_before(a: Suggestion, b: Suggestion) -> Bool {
     (none, none) => a.change.to < b.change.to
     (none, some(_)) => true
     (some(_), none) => false
-    (some(first), some(second)) => first < second
+    (some(first), some(second)) => first.id < second.id
   }
 }
 
@@ -102,20 +104,22 @@ pub fn suggestions_for(week: Week, id: ShiftId) -> List<Suggestion> fails Change
 
 // Where a change is among the candidates.
 spec fn position_of(week: Week, change: Change) -> Int {
-  if change.in_return is some(other) { week.staff.size + other } else { change.to }
+  if change.in_return is some(other) { week.staff.size + other.id } else { change.to }
 }
 
 // Lists each person as a substitute and then each shift as a swap, which is the order for ties.
 fn candidates(week: Week, id: ShiftId) -> List<Change> {
-  claim every at, change in result { change.shift == id and position_of(week, change) == at }
+  claim every at, change in result { change.shift.id == id and position_of(week, change) == at }
   claim every change: Change {
     if is_wanted(week, id, change) { result.get(position_of(week, change)) == change }
   }
 
   from = week.shifts[id].person
-  var changes = List.filled_by(week.staff.size, to => Change { shift: id, from, to })
-  for other, shift in week.shifts {
-    changes.push(Change { shift: id, from, to: shift.person, in_return: other })
+  shift = NamedShift { id, span: week.shifts[id].span }
+  var changes = List.filled_by(week.staff.size, to => Change { shift, from, to })
+  for other_id, other in week.shifts {
+    in_return = NamedShift { id: other_id, span: other.span }
+    changes.push(Change { shift, from, to: other.person, in_return })
   }
 
   changes

@@ -3,7 +3,7 @@ import ./week { Overtime }
 
 fn offers(week: Week) -> List<(Size, Size?, Int)> {
   suggestions_for(week, 0)
-    .map(offer => (offer.change.to, offer.change.in_return, offer.added_cents))
+    .map(offer => (offer.change.to, offer.change.in_return?.id, offer.added_cents))
 }
 
 test "overtime can make the lower wage the dearer choice" {

@@ -8,7 +8,8 @@ import /src/suggestions { Suggestion }
 import /src/week { Week }
 import ./model
 import ./random_week {
-  random_extra_work, random_request, random_rush, random_tiring_week, random_week,
+  random_extra_work, random_named_shift, random_request, random_rush, random_tiring_week,
+  random_week,
 }
 
 fn expect_best_coverage(week: Week) {
@@ -110,9 +111,10 @@ fn accepts_change(edit rota: Rota, change: Change) -> Bool {
 test "any change is answered as the model says, even one that names nobody" (seed: u64) {
   var rng = random.new(seed), week = random_week(seed), rota = Rota(week)
   for _ in 0..200 {
-    (people, shifts) = (week.staff.size + 1, week.shifts.size + 1)
-    var change = Change { shift: rng.below(shifts), from: rng.below(people), to: rng.below(people) }
-    if rng.below(2) == 0 { change.in_return = rng.below(shifts) }
+    people = week.staff.size + 1
+    shift = random_named_shift(edit rng, week)
+    var change = Change { shift, from: rng.below(people), to: rng.below(people) }
+    if rng.below(2) == 0 { change.in_return = random_named_shift(edit rng, week) }
     is_workable = model.is_workable(week, change)
     expect accepts_change(edit rota, change) == is_workable
     if is_workable { week = model.changed(week, change) }

@@ -5,7 +5,7 @@ import /src/changes { Change }
 import /src/extra_work { ExtraWork }
 import /src/offers { Offer }
 import /src/openings { OfferRequest }
-import /src/samples { able, ann, bo, cook, cy, hours, server, week_of, works }
+import /src/samples { able, ann, bo, cook, cy, hours, named, server, week_of, works }
 import /src/span { Span }
 import /src/week { Overtime, Person, RestRules, Week }
 import ./kitchen { about, call_in, clock, longer }
@@ -80,7 +80,7 @@ test "once an offer has filled the gap, the old offers are refused" {
 
 test "an offer is refused if its shift has changed hands" {
   var rota = Rota(afternoon_gap())
-  rota.apply(Change { shift: 0, from: ann, to: cy })
+  rota.apply(Change { shift: named(0, hours(9, 15)), from: ann, to: cy })
   expect rota.add_extra_work(ann_stays.work) fails :wrong_holder(0)
 }
 

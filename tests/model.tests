@@ -1,7 +1,7 @@
 // A slow, plain version of the rules, which looks at every minute and tries every way to share out
 // the roles. It uses the library's records and must never call its functions.
 
-import /src/changes { Change }
+import /src/changes { Change, NamedShift }
 import /src/extra_work { ExtraWork }
 import /src/needed_breaks { AddedBreak, BreakReport }
 import /src/offers { Offer }
@@ -219,28 +219,30 @@ pub fn suits_holder(week: Week, id: Int) -> Bool {
 
 pub fn changed(week: Week, change: Change) -> Week {
   var after = copy week
-  after.shifts[change.shift].person = change.to
-  if change.in_return is some(other) { after.shifts[other].person = change.from }
+  after.shifts[change.shift.id].person = change.to
+  if change.in_return is some(other) { after.shifts[other.id].person = change.from }
   after
 }
 
 pub fn is_workable(week: Week, change: Change) -> Bool {
-  moved: List<Size> = if change.in_return is some(other) {
+  moved: List<NamedShift> = if change.in_return is some(other) {
     [change.shift, other]
   } else {
     [change.shift]
   }
 
   if change.to == change.from or change.to >= week.staff.size { return false }
-  for at, id in moved {
+  for at, named in moved {
+    id = named.id
     holder = if at == 0 { change.from } else { change.to }
     if not is_this_week(week, id) or week.shifts[id].person != holder { return false }
-    if has_started(week, week.shifts[id].span) { return false }
+    if week.shifts[id].span != named.span or has_started(week, named.span) { return false }
   }
 
   after = changed(week, change)
-  moved.all(id => suits_holder(after, id))
-    and not is_shorter(week, after, moved.map(id => week.shifts[id].span), altered: moved)
+  altered = moved.map(named => named.id)
+  altered.all(id => suits_holder(after, id))
+    and not is_shorter(week, after, moved.map(named => named.span), altered)
 }
 
 fn wage_bill(week: Week) -> Int {
@@ -249,13 +251,19 @@ fn wage_bill(week: Week) -> Int {
 
 pub fn suggestions(week: Week, id: Size) -> List<Suggestion> {
   from = week.shifts[id].person
+  given = NamedShift { id, span: week.shifts[id].span }
   var changes = List<Change>(), offers = List<Suggestion>()
   for to in 0..week.staff.size {
     if to == from { continue }
-    changes.push(Change { shift: id, from, to })
+    changes.push(Change { shift: given, from, to })
     for other, shift in week.shifts {
       if shift.person == to and is_this_week(week, other) {
-        changes.push(Change { shift: id, from, to, in_return: other })
+        changes.push(Change {
+          shift: given,
+          from,
+          to,
+          in_return: NamedShift { id: other, span: shift.span },
+        })
       }
     }
   }
@@ -270,7 +278,7 @@ pub fn suggestions(week: Week, id: Size) -> List<Suggestion> {
     (
       offer.added_cents,
       offer.change.in_return is not none,
-      offer.change.in_return else offer.change.to,
+      offer.change.in_return?.id else offer.change.to,
     )
   })
 }

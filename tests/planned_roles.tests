@@ -3,7 +3,7 @@
 import /rota { Rota }
 import /src/changes { Change }
 import /src/shortages { Shortage }
-import /src/samples { able, bar, cook, host, hours, server, week_of }
+import /src/samples { able, bar, cook, host, hours, named, server, week_of }
 import /src/span { Span }
 import /src/suggestions { Suggestion }
 import /src/week { Person, PersonId, RoleId, Shift, Week }
@@ -29,7 +29,7 @@ fn expect_roles(rota: Rota, roles: [RoleId?]) {
 
 fn one_short(role: RoleId, span: Span = night) -> Shortage { Shortage { role, span, missing: 1 } }
 
-fn hand_to(to: PersonId) -> Change { Change { shift: 0, from: 0, to } }
+fn hand_to(to: PersonId) -> Change { Change { shift: named(0, night), from: 0, to } }
 
 test "nobody leaves their planned role just to fill an earlier one" {
   staff = [bo([cook, server]), colleague([server])]
@@ -42,7 +42,7 @@ test "a substitute who could fill an earlier role is offered, and keeps to the s
   staff = [colleague([server]), colleague([server, bar]), bo([cook, server])]
   var rota = Rota(friday(staff, plan: [server, bar], needs: [cook, server, server]))
   expect rota.suggestions(0) == [
-    Suggestion { change: Change { ..hand_to(1), in_return: 1 }, added_cents: 0 },
+    Suggestion { change: Change { ..hand_to(1), in_return: named(1, night) }, added_cents: 0 },
     Suggestion { change: hand_to(2), added_cents: 600 },
   ]
 

@@ -1,6 +1,7 @@
 // Makes small, crowded weeks.
 
 import random
+import /src/changes { NamedShift }
 import /src/extra_work { ExtraWork }
 import /src/openings { OfferRequest }
 import /src/samples { able }
@@ -132,6 +133,19 @@ fn random_shift(edit rng: random.Rng, staff_size: Size) -> Shift {
   }
 
   shift
+}
+
+// It mostly names a shift that exists, with its true start and end, but not always.
+pub fn random_named_shift(edit rng: random.Rng, week: Week) -> NamedShift {
+  id = rng.below(week.shifts.size + 1)
+  var span = week.shifts.get(id)?.span else random_span(edit rng, 0, 300, 120)
+  match rng.below(10) {
+    0 => span.start += 2 * rng.below(2) - 1
+    1 => span.end += 2 * rng.below(2) - 1
+    else => {}
+  }
+
+  NamedShift { id, span }
 }
 
 // It mostly names things that exist and meets its shift, but not always.

@@ -3,7 +3,7 @@
 import /rota { Rota }
 import /src/changes { Change }
 import /src/rules { Breach }
-import /src/samples { able, ann, bo, cook, hours, week_of, works }
+import /src/samples { able, ann, bo, cook, hours, named, week_of, works }
 import /src/span { Span }
 import /src/suggestions { Suggestion }
 import /src/week { Person, RestRules, RoleId, Shift, Week }
@@ -13,8 +13,8 @@ const afternoon = hours(14, 18)
 const dinner = hours(18, 22)
 const wednesday = hours(48 + 11, 48 + 18)
 
-const substitute = Change { shift: 0, from: ann, to: bo }
-const trade = Change { ..substitute, in_return: 1 }
+const substitute = Change { shift: named(0, hours(11, 22)), from: ann, to: bo }
+const trade = Change { ..substitute, in_return: named(1, wednesday) }
 
 fn earning(hourly_cents: u32) -> Person {
   Person { ..able([cook], hourly_cents), rest: RestRules { between_shifts: 11 * 60 } }
@@ -87,7 +87,8 @@ test "a shift inside a split day's break is still a double booking" {
   var week = split_day(bo_works: [hours(15, 17)])
   week.staff[bo].rest.between_shifts = 0
   var rota = Rota(week)
-  expect rota.suggestions(0) == [Suggestion { change: trade, added_cents: 500 }]
+  swap = Change { ..substitute, in_return: named(1, hours(15, 17)) }
+  expect rota.suggestions(0) == [Suggestion { change: swap, added_cents: 500 }]
   expect rota.apply(substitute) fails :double_booked(0, 1)
 }
 

@@ -3,7 +3,7 @@
 import /rota { Rota }
 import /src/changes { Change }
 import /src/rules { Breach }
-import /src/samples { able, ann, bo, cy, hours, week_of, works }
+import /src/samples { able, ann, bo, cy, hours, named, week_of, works }
 import /src/span { Span }
 import /src/week { Person, RestRules, Shift }
 
@@ -17,17 +17,23 @@ fn needs_break(shift: Size) -> Breach { Breach { shift, reason: :needs_break } }
 
 fn offered(rota: Rota) -> List<Change> { rota.suggestions(0).map(offer => offer.change) }
 
-fn hand_to(to: Size) -> Change { Change { shift: 0, from: ann, to } }
+fn hand_to(to: Size) -> Change { Change { shift: named(0, hours(17, 23)), from: ann, to } }
 
 test "nobody is offered a shift that would have them work twelve hours without a break" {
-  var rota = rota_of([works(ann, 17, 23), each(works(bo, 11, 17), works(bo, 23, 29))])
-  expect offered(rota) == [hand_to(cy), Change { ..hand_to(bo), in_return: 1 }]
+  bos = each(works(bo, 11, 17), works(bo, 23, 29))
+  var rota = rota_of([works(ann, 17, 23), bos])
+  expect offered(rota) == [hand_to(cy), Change { ..hand_to(bo), in_return: named(1, bos.span) }]
   expect rota.apply(hand_to(bo)) fails :breach(Breach { shift: 0, reason: :needs_break })
 }
 
 test "a swap can't give the one who asked for it twelve hours without a break" {
   var rota = rota_of([works(ann, 41, 47), works(bo, 17, 23), works(ann, 11, 17)])
-  swap = Change { ..hand_to(bo), in_return: 1 }
+  swap = Change {
+    ..hand_to(bo),
+    shift: named(0, hours(41, 47)),
+    in_return: named(1, hours(17, 23)),
+  }
+
   expect not offered(rota).has(swap)
   expect rota.apply(swap) fails :breach(Breach { shift: 1, reason: :needs_break })
 }
@@ -55,7 +61,9 @@ const second_quarter = Span { start: 13 * 60 + 15, end: 13 * 60 + 30 }
 test "two quarter hours off in a row are half an hour's break" {
   rota = rota_of([works(ann, 9, 17, [second_quarter, first_quarter])])
   expect rota.breaches() == []
-  expect offered(rota) == [hand_to(bo), hand_to(cy)]
+  day = named(0, hours(9, 17))
+  expect offered(rota)
+    == [Change { shift: day, from: ann, to: bo }, Change { shift: day, from: ann, to: cy }]
 }
 
 test "a break that's too short can be made long enough" {

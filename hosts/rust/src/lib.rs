@@ -143,13 +143,13 @@ pub fn show_shortage(shortage: &Shortage) -> String {
     format!("{missing} {}, {}", ROLES[*role], show_span(span))
 }
 
-pub fn show_suggestion(week: &Week, suggestion: &Suggestion) -> String {
+pub fn show_suggestion(suggestion: &Suggestion) -> String {
     let sign = if suggestion.added_cents < 0 { '-' } else { '+' };
     let cents = suggestion.added_cents.abs();
     let name = NAMES[suggestion.change.to];
     let offer = match suggestion.change.in_return {
         None => format!("{name} takes it"),
-        Some(shift) => format!("swap for {name}'s {}", show_span(&week.shifts[shift].span)),
+        Some(shift) => format!("swap for {name}'s {}", show_span(&shift.span)),
     };
     format!("{sign}${}.{:02} {offer}", cents / 100, cents % 100)
 }

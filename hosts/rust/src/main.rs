@@ -31,7 +31,7 @@ fn main() -> Result<(), Box<dyn std::error::Error>> {
         println!("{} can't work {}:", NAMES[shift.person], show_span(&shift.span));
         let suggestions = rota.suggestions(breach.shift)?;
         for suggestion in &suggestions {
-            println!("  {}", show_suggestion(&week, suggestion));
+            println!("  {}", show_suggestion(suggestion));
         }
         rota.apply(&suggestions.first().ok_or("nobody can take that shift")?.change)?;
     }
