@@ -31,6 +31,7 @@
 24. When the week's breaks go in at once, nobody is given a break that they don't need, or one that still leaves their shift going too long.
 25. I'm told of every break that was added, and of every shift that still goes too long. Nothing else about the week alters.
 26. Once I've said what time it is, nobody's work before then alters. No change moves a shift that has started, and no new break or added work starts in the past.
+27. Nobody is handed a shift that starts or ends at another time than the suggestion said.
 
 ## Other rules that a user would notice
 - For hours, limits and pay, all of a Sunday night shift belongs to the week in which it starts.
@@ -41,6 +42,7 @@
 - Cost is wages, with an optional overtime rate for each person. Breaks are unpaid, and don't count toward the weekly limit.
 - A substitute needn't have the shift's planned skill, so long as no role ends up shorter. The cheapest offer may then lack that skill.
 - Only whole shifts that start this week change hands, and they keep their breaks and planned role.
+- A kept change is refused if an edit has moved its shift to another position, even though the shift is still in the week.
 - A swap may offer someone a shift that overlaps the one they give up. Time off is what keeps a night free.
 - Only the shifts that move are judged, so a breach on another of someone's shifts doesn't block a change.
 - A shift that goes too long without a break for someone isn't offered to them until it has its break.

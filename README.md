@@ -93,6 +93,7 @@ fn main() -> Result<(), Box<dyn std::error::Error>> {
 | `to_week()` | The week as it stands. For any other change, edit that and make a new rota |
 
 - **Ids are positions** in your own lists of roles, staff and shifts.
+- **A `Change` names the start and end of each shift that it moves,** as well as the people. So a suggestion that you've kept is refused if either now differs. A break that's been added since makes no difference.
 - **Times are minutes since the week began,** up to 366 days either way. `clock_span` works them out from the clock. In a week when the clocks change, pass the minutes that really elapse instead, and set `Week::end`.
 - **Set `Week::now` once the week is under way,** or nothing counts as past. No change then moves a shift that started before that minute, and no new break or added work starts before it. Starting at that very minute is allowed, and a shift that's under way can still get a break or end later. Coverage, shortages, timesheets, breaches and the shifts that still go too long take in the past as well. The rota has no clock, so make a new one with the new time before you ask it anything or take a kept answer.
 - **Pass the nearest shifts of the weeks before and after,** or rest can't be checked against them.
@@ -172,7 +173,8 @@ Each person has *five rules*: availability, time off, rest, weekly limit, and lo
 
 ### Substitutes and swaps
 
-- **A change is accepted just when it's workable.** It's between two people, and each gives up only a shift of their own, from this week, that didn't start in the past. Each shift that moves keeps its new holder's five rules, and no role is left shorter than if those shifts had been worked. An accepted change leaves no role shorter in the coverage that you're shown, either.
+- **A change is accepted just when it's workable.** It's between two people, and each gives up only a shift of their own, from this week, that has the start and end named and didn't start in the past. Each shift that moves keeps its new holder's five rules, and no role is left shorter than if those shifts had been worked. An accepted change leaves no role shorter in the coverage that you're shown, either.
+- **Nobody is handed a shift that starts or ends at another time than the change said.**
 - **Suggestions** are exactly the workable changes for the shift, once each, cheapest first. At the same cost, substitutes come first in staff order, and then swaps in shift order.
 
 ### Breaks

@@ -28,6 +28,7 @@ pub data Change {
 pub type ChangeRefusal =
   | not_this_week(shift: ShiftId)
   | wrong_holder(shift: ShiftId)
+  | wrong_hours(shift: ShiftId)
   | in_the_past(shift: ShiftId)
   | not_a_colleague
   | double_booked(first: ShiftId, second: ShiftId)
@@ -39,6 +40,7 @@ ChangeRefusal is Shown {
     match self {
       :not_this_week(shift) => "this week has no shift {shift}"
       :wrong_holder(shift) => "shift {shift} belongs to someone else"
+      :wrong_hours(shift) => "shift {shift} starts or ends at another time than the change says"
       :in_the_past(shift) => "shift {shift} has already started"
       :not_a_colleague => "the shift has to go to another member of staff"
       :double_booked(first, second) => "one person has shifts {first} and {second} at the same time"
@@ -115,6 +117,9 @@ pub spec fn ChangeRefusal.is_true_of(self, week: Week, change: Change) -> Bool {
     :wrong_holder(id) => week.shifts.get(id) is some(shift)
       and ((id == change.shift.id and shift.person != change.from)
         or (change.in_return?.id == id and shift.person != change.to))
+    :wrong_hours(id) => week.shifts.get(id) is some(shift)
+      and ((id == change.shift.id and shift.span != change.shift.span)
+        or (change.in_return is some(other) and id == other.id and shift.span != other.span))
     :in_the_past(id) =>
       change.moves(id) and week.shifts.get(id) is some(shift) and week.is_past(shift.span.start)
     :not_a_colleague => change.to == change.from or change.to >= week.staff.size
@@ -140,6 +145,7 @@ fn check_can_give_up(week: Week, named: NamedShift, person: PersonId) fails Chan
   id = named.id
   if not week.has_own_shift(id) { fail :not_this_week(id) }
   if week.shifts[id].person != person { fail :wrong_holder(id) }
+  if week.shifts[id].span != named.span { fail :wrong_hours(id) }
   if week.is_past(week.shifts[id].span.start) { fail :in_the_past(id) }
 }
 

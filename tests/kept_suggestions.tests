@@ -1,14 +1,14 @@
 // A manager keeps a suggestion while someone thinks it over, and the week changes meanwhile.
 
 import /rota { Rota }
-import /src/changes { Change }
+import /src/changes { Change, ChangeRefusal }
 import /src/samples { ann, bo, hours, works }
-import /src/week { Week }
+import /src/week { ShiftId, Week }
 import ./kitchen { clock, friday_off, kitchen, longer }
 
-fn expect_refused(take week: Week, change: Change) {
+fn expect_refused(take week: Week, change: Change, id: ShiftId) {
   var rota = Rota(week)
-  expect rota.apply(change) fails _
+  expect rota.apply(change) fails ChangeRefusal.wrong_hours(id)
   expect rota.to_week() == week
 }
 
@@ -20,7 +20,7 @@ test "Tuesday's substitute isn't given Wednesday once Monday's shift is removed"
   var week = three_days()
   kept = Rota(week).suggestions(1)[0].change
   _ = week.shifts.remove(0)
-  expect_refused(week, kept)
+  expect_refused(week, kept, id: 1)
 }
 
 test "a break that's been added since doesn't spoil a suggestion" {
@@ -37,7 +37,7 @@ test "a substitute for three hours isn't given six" {
   var rota = Rota(kitchen(2, [works(ann, 9, 12)], [hours(9, 15)]))
   kept = rota.suggestions(0)[0].change
   rota.add_extra_work(longer(ann, 0, hours(12, 15), 180, 4500).work)
-  expect_refused(rota.to_week(), kept)
+  expect_refused(rota.to_week(), kept, id: 0)
 }
 
 test "a swap is refused if the shift that comes back has been edited" {
@@ -45,5 +45,5 @@ test "a swap is refused if the shift that comes back has been edited" {
   kept = Rota(week).suggestions(0)[0].change
   expect kept.in_return is not none
   week.shifts[1].span = each(hours(9, 14), hours(10, 15))
-  expect_refused(week, kept)
+  expect_refused(week, kept, id: 1)
 }

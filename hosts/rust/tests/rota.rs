@@ -127,6 +127,20 @@ fn every_suggestion_frees_the_night_at_the_cost_that_it_gives() {
 }
 
 #[test]
+fn a_kept_suggestion_is_a_failure_once_its_shift_has_started_or_has_other_hours() {
+    let kept = ana_wants_friday_off().suggestions(0).unwrap()[0].change.clone();
+    let week = ana_wants_friday_off().to_week().unwrap();
+    let refusal = |week: &Week| Rota::new(week).unwrap().apply(&kept).unwrap_err().to_string();
+
+    let under_way = Week { now: Some(kept.shift.span.start + 1), ..week.clone() };
+    assert_eq!(refusal(&under_way), "shift 0 has already started");
+
+    let mut longer = week;
+    longer.shifts[0].span.end += 1;
+    assert_eq!(refusal(&longer), "shift 0 starts or ends at another time than the change says");
+}
+
+#[test]
 fn when_everyone_says_yes_at_once_only_one_gets_the_shift() {
     let rota = ana_wants_friday_off();
     let suggestions = rota.suggestions(0).unwrap();
