@@ -116,12 +116,14 @@ fn every_suggestion_frees_the_night_at_the_cost_that_it_gives() {
     let suggestions = before.suggestions(0).unwrap();
     let costs: Vec<_> = suggestions.iter().map(|suggestion| suggestion.added_cents).collect();
     assert_eq!(costs, [-600, 100, 1200, 3000]);
+    let shown: Vec<_> = before.shortages().unwrap().iter().map(show_shortage).collect();
+    assert_eq!(shown, ["1 server, Fri 17:00 to Fri 23:00", "1 bartender, Sun 23:00 to Mon 01:00"]);
 
     for suggestion in suggestions {
         let mut after = ana_wants_friday_off();
         after.apply(&suggestion.change).unwrap();
         assert_eq!(after.breaches().unwrap(), []);
-        assert_eq!(after.shortages().unwrap(), before.shortages().unwrap());
+        assert_eq!(after.shortages().unwrap(), sample_rota().shortages().unwrap());
         assert_eq!(wages(&after) - wages(&before), suggestion.added_cents);
     }
 }
