@@ -1,6 +1,7 @@
 // A manager puts in the week's breaks in one go.
 
 import /rota { Rota }
+import /src/needed_breaks { AddedBreak }
 import /src/rules { Breach }
 import /src/samples { ann, bo, cook, cy, hours, works }
 import /src/week { Shift, Week }
@@ -114,6 +115,34 @@ test "two cooks who cover for each other aren't sent on a break together" {
   // Bo's first time is now one at which Ann is there.
   expect_breaks(edit rota, [gets(1, 1215, 1245)])
   expect rota.shortages() == []
+}
+
+test "cooks with the same hours all get their breaks in one call, for as long as any time will do" {
+  count = each(3, 10)
+  shifts = List.filled_by(count, person => works(person, 9, 17))
+  var rota = Rota(kitchen(count, shifts, List.filled(count - 1, hours(9, 17))))
+  turns: List<AddedBreak> = [
+    gets(0, 1245, 1315),
+    gets(1, 1215, 1245),
+    gets(2, 1315, 1345),
+    gets(3, 1145, 1215),
+    gets(4, 1345, 1415),
+    gets(5, 1115, 1145),
+    gets(6, 1415, 1445),
+    gets(7, 1045, 1115),
+    gets(8, 1445, 1515),
+  ]
+  expect_breaks(
+    edit rota,
+    turns.first_items(count),
+    still_too_long: if count == 10 { [9] } else { [] },
+  )
+  expect rota.shortages() == []
+}
+
+test "a double's second break is timed with the first one in" {
+  var rota = Rota(doubles([works(ann, 9, 13, [clock(1245, 1300)]), works(ann, 13, 20)]))
+  expect_breaks(edit rota, [gets(0, 1215, 1245), gets(1, 1615, 1645)])
 }
 
 test "breaks share a time for as long as there are people to spare" {
