@@ -2,7 +2,7 @@
 
 part needed_breaks_proof
 
-import ./breaks { first_safe_break, is_added, is_first_break_time, is_safe_break, with_break }
+import ./breaks { first_safe_break, is_added, is_first_break_time, with_break }
 import ./compare {
   has_best_where_changed, is_no_shorter, no_shorter_in_two_steps, same_week_is_no_shorter,
 }
@@ -80,21 +80,18 @@ spec fn has_had_turn(
     turn == Week { ..before, shifts: turn.shifts }
       and turn.shifts == after.shifts[..id] + before.shifts[id..]
       and every span: Span {
-        added.has(AddedBreak { shift: id, span }) == is_due(before, turn, id, minutes, span)
+        added.has(AddedBreak { shift: id, span }) == is_due(turn, id, minutes, span)
       }
   }
 }
 
-// The break was the shift's first time before the call. At its turn, the shift still goes too long,
-// and the break is still safe and puts it right.
-spec fn is_due(before: Week, turn: Week, id: ShiftId, minutes: Int, pause: Span) -> Bool {
+// At its turn the shift goes too long, and the break is the first time that it then has, and puts
+// it right.
+spec fn is_due(turn: Week, id: ShiftId, minutes: Int, pause: Span) -> Bool {
   opaque
-  is_first_break_time(before, id, minutes, pause)
-    and is_too_long(turn, id)
-    and is_safe_break(turn, id, pause)
-    and any next: Week {
-      is_added(id, pause, turn, next) and not is_too_long(next, id)
-    }
+  is_first_break_time(turn, id, minutes, pause) and is_too_long(turn, id) and any next: Week {
+    is_added(id, pause, turn, next) and not is_too_long(next, id)
+  }
 }
 
 // A breach only shows the first rule that a shift breaks, so this can't go by the breaches.
@@ -119,9 +116,7 @@ fn due_break(before: Week, week: Week, id: ShiftId, minutes: u32) -> (Span, Week
   require minutes > 0
   proved require before.is_valid() and week.is_valid()
   proved require week.has_own_shift(id) == before.has_own_shift(id)
-  claim every pause: Span {
-    is_due(before, week, id, minutes, pause) == (result?.0 == pause)
-  }
+  claim every pause: Span { is_due(week, id, minutes, pause) == (result?.0 == pause) }
 
   claim if result is some((pause, after)) {
     after.is_valid()

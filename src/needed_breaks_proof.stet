@@ -21,7 +21,7 @@ proof fn turn_with_break(
 ) {
   require lists_each_added(before, week, added), is_added(id, pause, week, after)
   require every each in added { each.shift < id }
-  require every span: Span { is_due(before, week, id, minutes, span) == (span == pause) }
+  require every span: Span { is_due(week, id, minutes, span) == (span == pause) }
   require every done in 0..id { has_had_turn(before, week, minutes, added, done) }
 
   spec all_added = added + [AddedBreak { shift: id, span: pause }]

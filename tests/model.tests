@@ -167,23 +167,18 @@ pub fn goes_too_long(week: Week, id: Int) -> Bool {
   is_this_week(week, id) and stretches(week, id).any(length => length > limit)
 }
 
-// Looks up every shift's first break time, and only then starts to add them.
+// Each shift's break times are looked up at its turn, with the earlier shifts' breaks in.
 pub fn with_needed_breaks(before: Week, minutes: Int) -> (Week, BreakReport) {
-  var wanted = List<AddedBreak>()
-  for shift in 0..before.shifts.size {
-    if goes_too_long(before, shift) and break_times(before, shift, minutes) is [(_, start), ..] {
-      wanted.push(AddedBreak { shift, span: Span { start, end: start + minutes } })
-    }
-  }
-
   var week = copy before, report = BreakReport { added: [], still_too_long: [] }
-  for pause in wanted {
+  for shift in 0..before.shifts.size {
+    if not goes_too_long(week, shift) { continue }
+    (_, start) = break_times(week, shift, minutes).first() else continue
+    span = Span { start, end: start + minutes }
     var after = copy week
-    after.shifts[pause.shift].breaks.push(pause.span)
-    if not goes_too_long(week, pause.shift) or goes_too_long(after, pause.shift) { continue }
-    if is_shorter(week, after, [pause.span], altered: [pause.shift]) { continue }
+    after.shifts[shift].breaks.push(span)
+    if goes_too_long(after, shift) { continue }
     week = after
-    report.added.push(pause)
+    report.added.push(AddedBreak { shift, span })
   }
 
   for id in 0..week.shifts.size {

@@ -54,3 +54,16 @@ test "the week's breaks leave no role shorter, and put no shift in breach" (seed
   expect after.shortages() == before.shortages()
   expect in_breach(before).has_all(in_breach(after))
 }
+
+// With one shift each, no break can shorten the stretches of another shift.
+test "the week's breaks skip nobody who could still have one that puts them right" (seed: u64) {
+  var week = random_tiring_week(seed)
+  week.staff = week.shifts.map(shift => week.staff[shift.person])
+  for id in 0..week.shifts.size { week.shifts[id].person = id }
+
+  var rota = Rota(week)
+  for id in rota.add_needed_breaks(30).still_too_long {
+    limit = week.staff[id].rest.longest_stretch else panic("the shift goes too long")
+    expect rota.break_times(id, 30).all(time => time.longest_stretch > limit)
+  }
+}
