@@ -1,9 +1,5 @@
 # Notes
 
-## Open questions
-1. **When the week's breaks go in at once and two of them clash, should the later shift get another time?** The ticket gives each shift the first time that was shown before the call, but two such times may not be safe together. If two cooks work 09:00 to 17:00 and one is needed, both are shown 12:45, and giving it to both would empty the kitchen. Rule 4 forbids that. For now the earlier shift in the list gets its break, and the later is left as it is and listed, like any shift that can't be given its break. Calling again tries its new first time.
-2. **Should a break be held back if a later shift's break would do for both?** The ticket only lets off a shift that an earlier one's break has put right, so a break counts as needed if its shift goes too long at its turn. Someone who works 09:00 to 13:00, with a break already from 12:45 to 13:00, and then 13:00 to 20:00, gets both 12:15 and 14:15, though 14:15 alone would do. It takes two shifts that run together, and a break that's already at the very start or end of one.
-
 ## Rules that must always hold
 1. Nobody counts toward two roles at the same moment, or toward a role that they can't do.
 2. Nobody counts toward any role while they're on a break or off shift. I'm never told that a place is filled by someone who has that time off.
@@ -28,7 +24,7 @@
 21. I never pay for extra work that mends nothing.
 22. Everyone who could help within my limits is offered, and each offer would be accepted, mending and costing exactly what it says.
 23. Taking extra work alters nothing else. A refusal alters nothing, and gives a true reason.
-24. When the week's breaks go in at once, nobody is given a break that they don't need, or one that still leaves their shift going too long.
+24. When the week's breaks go in at once, nobody is given a break that they don't need at their shift's turn, or one that still leaves their shift going too long.
 25. I'm told of every break that was added, and of every shift that still goes too long. Nothing else about the week alters.
 26. Once I've said what time it is, nobody's work before then alters. No change moves a shift that has started, and no new break or added work starts in the past.
 27. Nobody is handed a shift that starts or ends at another time than the suggestion said.
@@ -51,7 +47,7 @@
 - A safe break is one that leaves no role shorter. It may still leave too long a stretch, which its `longest_stretch` shows, since a long shift can need two.
 - Break times are offered on quarter hours, though one can be added at any minute. A new break can't touch either end of its shift.
 - A break that's too short to end a stretch counts toward that stretch's length, though it's still unpaid.
-- When the week's breaks go in at once, the shifts take their turns in order. Whether a shift needs its break, and whether that break is safe and puts it right, go by the week with the earlier shifts' breaks in it.
+- When the week's breaks go in at once, the shifts take their turns in order. Whether a shift needs a break, which time it gets, and whether that puts it right, go by the week with the earlier shifts' breaks in it.
 - A shift that got no break isn't listed as going too long if a later shift's break has put it right.
 - A shift that breaks several rules is reported for the first of availability, time off, rest, the weekly limit and breaks.
 - At the same cost, substitutes come first, in staff order, and then swaps, in shift order.

@@ -110,13 +110,14 @@ With 100 staff and 500 shifts that all need a break, putting them in takes about
 
 ## The week's breaks in one go
 
-A shift *goes too long* if it's this week's, and is part of a stretch that's longer than its holder's longest, even if its breach shows another rule. `add_needed_breaks(minutes)` goes through those shifts in order, and gives each the first of the `break_times` that it had just before the call. It returns the breaks that were `added`, and the shifts that are `still_too_long`, both in shift order. Like `break_times`, it refuses zero minutes.
+A shift *goes too long* if it's this week's, and is part of a stretch that's longer than its holder's longest, even if its breach shows another rule. `add_needed_breaks(minutes)` goes through those shifts in order, and gives each the first of the `break_times` that it has at its turn, with the earlier shifts' breaks in. It returns the breaks that were `added`, and the shifts that are `still_too_long`, both in shift order. Like `break_times`, it refuses zero minutes.
 
 A shift gets no break if:
 
 - **an earlier shift's break has put it right,** as can happen when two shifts meet.
 - **it has no safe time, or would still go too long with its first.** Breaks are unpaid, so it's left for you to see to.
-- **its first time is no longer safe,** because an earlier shift's break has used up the cover. Two cooks with the same hours are shown the same time, and if one is needed, only the first gets it. Call again to give the other their new first time. Where many people have the same hours, keep calling until nothing is added.
+
+**The call doesn't look for the best fit for everyone,** and never goes back to an earlier shift. So one shift may take the only time that would have done for a later one, which is then listed, though other times would have suited both. And where two of someone's shifts run together, the first keeps its break even if the second's turns out to be enough for both.
 
 ## Extra work
 
@@ -181,8 +182,8 @@ Each person has *five rules*: availability, time off, rest, weekly limit, and lo
 
 - **A break is accepted just when it's safe.** It's inside one of this week's shifts without touching either end, doesn't start in the past, overlaps none of that shift's breaks, and leaves no role shorter with that shift counted as worked. An accepted break leaves no role shorter in the coverage that you're shown, either. A safe break may still leave the shift going too long.
 - **Break times** are exactly the safe breaks of your length that start on a quarter hour, once each, with their true `longest_stretch`. The one that leaves the shortest such stretch comes first. A tie goes by the second longest stretch, then the third and so on, with a missing one as zero, and last by the earlier time.
-- **`add_needed_breaks` takes the shifts in order, and only tries the first break time that each had before the call.** A shift gets that break just when, at its turn, it still goes too long, and the break is still safe and puts it right. Together the breaks leave no role shorter.
-- **Nobody should get a break that they don't need, and only part of that is proved.** Each shift that gets one went too long at its turn, and doesn't after the call. But where two of someone's shifts run together, the later one's break may turn out to be enough for both (NOTES.md, question 2).
+- **`add_needed_breaks` takes the shifts in order, and tries the first break time that each has at its turn.** A shift gets that break just when it then goes too long, and the break puts it right. Together the breaks leave no role shorter.
+- **Each shift that gets a break went too long at its turn, and doesn't after the call.** That doesn't make them the fewest breaks, or the best fit for everyone.
 - **The answer lists exactly the breaks that were added, and exactly the shifts that still go too long,** once each and in shift order.
 
 ### Extra work

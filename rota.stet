@@ -128,9 +128,8 @@ export fn Rota.add_break(edit self, shift: ShiftId, pause: Span) fails BreakRefu
   @week = with_break(@week, shift, pause)
 }
 
-// Gives each shift that goes too long the first of the break times that it had before the call, if
-// that puts it right. The shifts go in order, and one gets no break if an earlier shift's break has
-// put it right, or has made its time unsafe.
+// The shifts take their turns in order, with the earlier shifts' breaks in. One that then goes too
+// long gets the first of its break times, if that puts it right.
 export fn Rota.add_needed_breaks(edit self, minutes: u32) -> BreakReport {
   require minutes > 0, "a break has to last at least a minute"
   claim gives_each_its_due(old @week, @week, minutes, result.added)

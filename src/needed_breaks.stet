@@ -112,10 +112,9 @@ fn shifts_going_too_long(week: Week) -> List<ShiftId> {
 }
 
 // Returns the break that the shift gets at its turn, if any, and the week with that break in it.
-fn due_break(before: Week, week: Week, id: ShiftId, minutes: u32) -> (Span, Week)? {
+fn due_break(week: Week, id: ShiftId, minutes: u32) -> (Span, Week)? {
   require minutes > 0
-  proved require before.is_valid() and week.is_valid()
-  proved require week.has_own_shift(id) == before.has_own_shift(id)
+  proved require week.is_valid()
   claim every pause: Span { is_due(week, id, minutes, pause) == (result?.0 == pause) }
 
   claim if result is some((pause, after)) {
@@ -128,10 +127,8 @@ fn due_break(before: Week, week: Week, id: ShiftId, minutes: u32) -> (Span, Week
   }
 
   if not goes_too_long(week, id) { return none }
-  pause = try first_safe_break(before, id, minutes)
-
-  // The time was safe before the call, but an earlier shift's break may have used up its cover.
-  after = with_break(week, id, pause) catch _ { return none }
+  pause = try first_safe_break(week, id, minutes)
+  after = with_break(week, id, pause) catch _ { panic("a break time is always accepted") }
   if goes_too_long(after, id) { return none }
   (pause, after)
 }
@@ -156,7 +153,7 @@ pub fn with_needed_breaks(before: Week, minutes: u32) -> (Week, BreakReport) {
       if is_too_long(week, each) { is_too_long(before, each) }
     }
 
-    (pause, after) = due_break(before, week, id, minutes) else continue
+    (pause, after) = due_break(week, id, minutes) else continue
 
     proof no_shorter_in_two_steps(before, week, after)
     proof break_makes_none_too_long(week, after, id, pause)

@@ -4,6 +4,7 @@ import /rota { Rota }
 import /src/needed_breaks { AddedBreak }
 import /src/rules { Breach }
 import /src/samples { ann, bo, cook, cy, hours, works }
+import /src/span { Span }
 import /src/week { Shift, Week }
 import ./kitchen { clock, expect_breaks, gets, kitchen }
 
@@ -12,8 +13,8 @@ const wednesday = 2 * 24
 const sunday = 6 * 24
 
 // Ann has all of the shifts, and needs no rest between them.
-fn doubles(shifts: [Shift]) -> Week {
-  var week = kitchen(1, shifts)
+fn doubles(shifts: [Shift], needs: [Span] = []) -> Week {
+  var week = kitchen(1, shifts, needs)
   week.staff[ann].rest.between_shifts = 0
   week
 }
@@ -99,9 +100,10 @@ test "a shift that a later shift's break has put right isn't listed" {
   expect_breaks(edit rota, [gets(1, 1445, 1515)])
 }
 
-// This is the second open question in NOTES.md.
+// Ann is needed from a quarter to three, so her second shift's break has to be over by then.
 test "a break that was needed at its turn stays, though a later one would have done for both" {
-  var rota = Rota(doubles([works(ann, 9, 13, [clock(1245, 1300)]), works(ann, 13, 20)]))
+  shifts = [works(ann, 9, 13, [clock(1245, 1300)]), works(ann, 13, 20)]
+  var rota = Rota(doubles(shifts, [clock(1445, 2000)]))
   expect_breaks(edit rota, [gets(0, 1215, 1245), gets(1, 1415, 1445)])
 }
 
@@ -109,11 +111,7 @@ test "two cooks who cover for each other aren't sent on a break together" {
   shifts = [works(ann, 9, 17), works(bo, 9, 17), works(cy, tuesday + 9, tuesday + 17)]
   var rota = Rota(kitchen(3, shifts, [hours(9, 17)]))
   expect rota.break_times(each(0, 1), 30)[0].span == clock(1245, 1315)
-  expect_breaks(edit rota, [gets(0, 1245, 1315), gets(2, 1245, 1315, tuesday)], still_too_long: [1])
-  expect rota.shortages() == []
-
-  // Bo's first time is now one at which Ann is there.
-  expect_breaks(edit rota, [gets(1, 1215, 1245)])
+  expect_breaks(edit rota, [gets(0, 1245, 1315), gets(1, 1215, 1245), gets(2, 1245, 1315, tuesday)])
   expect rota.shortages() == []
 }
 
@@ -140,6 +138,16 @@ test "cooks with the same hours all get their breaks in one call, for as long as
   expect rota.shortages() == []
 }
 
+test "an earlier shift may take the only time that a later one had, though both could have had one" {
+  var week = kitchen(2, [works(ann, 9, 17), works(bo, 9, 17)], [hours(9, 17)])
+  week.staff[bo].rest.longest_stretch = 225
+  var rota = Rota(week)
+  expect_breaks(edit rota, [gets(0, 1245, 1315)], still_too_long: [1])
+
+  rota = Rota(Week { ..week, shifts: week.shifts.reversed() })
+  expect_breaks(edit rota, [gets(0, 1245, 1315), gets(1, 1215, 1245)])
+}
+
 test "a double's second break is timed with the first one in" {
   var rota = Rota(doubles([works(ann, 9, 13, [clock(1245, 1300)]), works(ann, 13, 20)]))
   expect_breaks(edit rota, [gets(0, 1215, 1245), gets(1, 1615, 1645)])
@@ -148,7 +156,7 @@ test "a double's second break is timed with the first one in" {
 test "breaks share a time for as long as there are people to spare" {
   shifts = [works(ann, 9, 17), works(bo, 9, 17), works(cy, 9, 17)]
   var rota = Rota(kitchen(3, shifts, [hours(9, 17)]))
-  expect_breaks(edit rota, [gets(0, 1245, 1315), gets(1, 1245, 1315)], still_too_long: [2])
+  expect_breaks(edit rota, [gets(0, 1245, 1315), gets(1, 1245, 1315), gets(2, 1215, 1245)])
 }
 
 test "a break that isn't given doesn't use up another's cover" {

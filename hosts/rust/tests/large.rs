@@ -137,12 +137,12 @@ fn put_in_breaks(name: &str, mut week: Week) -> usize {
 
 #[test]
 fn breaks_for_a_hundred_staff() {
-    assert_eq!(put_in_breaks("breaks", busy_week(100, 8)), 488);
+    assert_eq!(put_in_breaks("breaks", busy_week(100, 8)), 499);
 }
 
 #[test]
 fn breaks_with_the_longest_table_of_needs() {
-    assert_eq!(put_in_breaks("breaks, with a year's table", busy_week(100, 366)), 488);
+    assert_eq!(put_in_breaks("breaks, with a year's table", busy_week(100, 366)), 499);
 }
 
 #[test]
