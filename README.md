@@ -106,7 +106,7 @@ With 100 staff, 10 roles and 500 shifts, coverage takes about 25 ms, and a shift
 
 With 100 staff, the offers for eight hours, with a longest shift of twelve, take about 0.2 s, or 0.4 s if most of the staff are in at once. Asking about a whole week that's short throughout takes about 2.5 s, or 10 s with no limit on the longest shift.
 
-With 100 staff and 500 shifts that all need a break, putting them in takes about 0.2 s. It's slowest when nobody can be spared, since every time is then tested, and that takes up to about 3 s.
+With 100 staff and 500 shifts that all need a break, putting them in takes about 0.2 s. It's slowest when few or none can be spared, since most of a shift's times are then tested, and that takes up to about 3 s.
 
 ## The week's breaks in one go
 

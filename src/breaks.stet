@@ -9,7 +9,8 @@ import ./compare {
 import ./shortages { Shortage }
 import ./span { Span, quarter_hour }
 import ./stretches {
-  has_longest_stretch, has_stretch_lengths, stretch_lengths, stretch_lengths_agree,
+  has_longest_stretch, has_no_stretch_over, has_stretch_lengths, stretch_lengths,
+  stretch_lengths_agree,
 }
 import ./week { Shift, ShiftId, Week }
 
@@ -234,19 +235,34 @@ pub fn safe_breaks(week: Week, id: ShiftId, minutes: u32) -> List<BreakTime> fai
   safe
 }
 
-// Returns the first of `safe_breaks`, without testing the times that come after it.
-pub fn first_safe_break(week: Week, id: ShiftId, minutes: u32) -> Span? {
+// With the break, the shift would be part of no stretch that's longer than the limit.
+pub spec fn leaves_none_over(week: Week, id: ShiftId, pause: Span, limit: Int) -> Bool {
+  opaque
+  any after: Week {
+    is_added(id, pause, week, after) and has_no_stretch_over(after, id, limit)
+  }
+}
+
+// Returns the first of `safe_breaks`, if it leaves no stretch over the limit. Testing a time for
+// cover is slow, so this tests none that come after that one, or that leave too long a stretch.
+pub fn first_safe_break(week: Week, id: ShiftId, minutes: u32, limit: u32) -> Span? {
   require minutes > 0
   proved require week.is_valid() and week.has_own_shift(id)
   claim every pause: Span {
-    is_first_break_time(week, id, minutes, pause) == (result == pause)
+    (is_first_break_time(week, id, minutes, pause) and leaves_none_over(week, id, pause, limit))
+      == (result == pause)
   }
 
   var trial = copy week
   times = ranked_times(edit trial, id, minutes)
+  prove every time in times {
+    leaves_none_over(week, id, time.span, limit) == (time.longest_stretch <= limit)
+  }
+
   for done, time in times {
     invariant every i in 0..done { not is_safe_break(week, id, times[i].span) }
 
+    if time.longest_stretch > limit { return none }
     if keeps_cover(week, edit trial, id, time.span) {
       proof only_one_is_first(week, id, minutes, time.span)
       return time.span

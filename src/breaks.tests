@@ -48,7 +48,10 @@ test "only this week's shifts get breaks" {
   expect safe_breaks(night(), each(3, 4), 30) fails :not_this_week(_)
 }
 
-test "the first safe break is the first of the list, or none if that's empty" {
+test "the first safe break is the first of the list, unless that's empty or it leaves too long a stretch" {
   (id, minutes) = (each(0, 1, 2), u32(each(15, 90, 121)))
-  expect first_safe_break(night(), id, minutes) == safe_breaks(night(), id, minutes).first()?.span
+  limit = u32(each(194, 195, 480))
+  first = safe_breaks(night(), id, minutes).first()
+  expect first_safe_break(night(), id, minutes, limit)
+    == if first is some(time) and time.longest_stretch <= limit { time.span } else { none }
 }

@@ -127,9 +127,9 @@ fn due_break(week: Week, id: ShiftId, minutes: u32) -> (Span, Week)? {
   }
 
   if not goes_too_long(week, id) { return none }
-  pause = try first_safe_break(week, id, minutes)
+  limit = try week.staff[week.shifts[id].person].rest.longest_stretch
+  pause = try first_safe_break(week, id, minutes, limit)
   after = with_break(week, id, pause) catch _ { panic("a break time is always accepted") }
-  if goes_too_long(after, id) { return none }
   (pause, after)
 }
 

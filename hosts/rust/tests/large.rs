@@ -150,9 +150,8 @@ fn breaks_when_everyone_works_days() {
     assert_eq!(put_in_breaks("breaks, with large crews", everyone_works_days()), 500);
 }
 
-/// Each quarter hour needs all who work the whole of it, so every time is tested and none is safe.
-#[test]
-fn breaks_when_nobody_can_be_spared() {
+/// Each quarter hour needs all who work the whole of it.
+fn nobody_to_spare() -> Week {
     let mut week = everyone_works_days();
     for (quarter, row) in week.needed.iter_mut().enumerate() {
         let start = quarter as i64 * 15;
@@ -161,7 +160,22 @@ fn breaks_when_nobody_can_be_spared() {
             row[person % ROLE_COUNT] += usize::from(span.start <= start && start + 15 <= span.end);
         }
     }
-    assert_eq!(put_in_breaks("breaks, with nobody to spare", week), 0);
+    week
+}
+
+#[test]
+fn breaks_when_nobody_can_be_spared() {
+    assert_eq!(put_in_breaks("breaks, with nobody to spare", nobody_to_spare()), 0);
+}
+
+/// The first shifts use up the cover, so the later ones test many times.
+#[test]
+fn breaks_when_one_person_can_be_spared() {
+    let mut week = nobody_to_spare();
+    for row in &mut week.needed {
+        row[0] = row[0].saturating_sub(1);
+    }
+    assert_eq!(put_in_breaks("breaks, with one to spare", week), 133);
 }
 
 #[test]
