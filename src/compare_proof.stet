@@ -123,7 +123,6 @@ pub proof fn no_shorter_in_two_steps(first: Week, middle: Week, last: Week) {
   claim is_no_shorter(first, last)
 
   prove every minute in 0..first.horizon() { is_no_shorter_at(first, last, minute, []) } by {
-    prove is_no_shorter_at(first, middle, minute, []) and is_no_shorter_at(middle, last, minute, [])
     if has_same_crew(middle, last, minute, []) {
       same_crew_same_plan(middle.staff, middle.shifts, minute, [], last.shifts, minute, [])
     } else {
@@ -192,10 +191,7 @@ pub proof fn counting_hides_no_best(before: Week, after: Week, counted: [PersonI
   prove every minute in 0..before.horizon() {
     has_same_crew(before, after, minute, []) or has_best_at(before, minute, [])
   } by {
-    if are_all_in(before, counted, minute) {
-      counting_adds_nobody(before, counted, minute)
-      prove has_same_crew(before, after, minute, counted) or has_best_at(before, minute, counted)
-    }
+    if are_all_in(before, counted, minute) { counting_adds_nobody(before, counted, minute) }
   }
 }
 
@@ -227,7 +223,6 @@ proof fn gaining_one_is_no_shorter(before: Week, after: Week, id: ShiftId, minut
   )
   spec crew = crew_at(before, minute)
   prove crew == front + back
-  prove crew_at(after, minute) == front + [newcomer] + back
   prove crew_at(after, minute) == crew[..front.size] + [newcomer] + crew[front.size..]
   one_more_is_no_shorter_at(before, after, newcomer, minute)
 }

@@ -78,8 +78,6 @@ proof fn safe_work_is_for_someone_off(work: ExtraWork, week: Week, minute: Minut
     not is_away(week.staff, work.person, minute, [])
       and every post in crew_at(week, minute) { post.person != work.person }
   }
-
-  prove if work.span.has(minute) { work.shift_in(week).is_worked_at(minute) }
 }
 
 proof fn cover_has_best_headcount(week: Week, cover: Cover, role: RoleId, minute: Minute) {

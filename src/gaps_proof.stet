@@ -42,9 +42,6 @@ proof fn full_role_gains_nobody(week: Week, role: RoleId, minute: Int, needed: [
   claim has_nothing_to_mend(week, role, minute)
 
   best_headcounts_agree(week.staff, crew, needed, role)
-  prove every newcomer: Post { not would_mend(week, newcomer, role, minute) } by {
-    best_headcounts_agree(week.staff, crew + [newcomer], needed, role)
-  }
 }
 
 proof fn one_headcount_decides(week: Week, gap: Gap, newcomer: Post, count: Size) {
