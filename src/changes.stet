@@ -142,6 +142,8 @@ pub spec fn ChangeRefusal.is_true_of(self, week: Week, change: Change) -> Bool {
 spec fn Change.moves(self, id: ShiftId) -> Bool { @shift.id == id or @in_return?.id == id }
 
 fn check_can_give_up(week: Week, named: NamedShift, person: PersonId) fails ChangeRefusal {
+  claim succeeds == can_give_up(week, person, named)
+
   id = named.id
   if not week.has_own_shift(id) { fail :not_this_week(id) }
   if week.shifts[id].person != person { fail :wrong_holder(id) }
