@@ -44,7 +44,7 @@
 - A shift that goes too long without a break for someone isn't offered to them until it has its break.
 - Availability and time off go by the minutes that are worked, so a person needn't be free during a break of any length. Someone who lists no availability has none.
 - Rest and double booking go by the whole of each of a person's shifts, from its start to its end, so a split day is entered as one shift with a long break.
-- A safe break is one that leaves no role shorter. It may still leave too long a stretch, which its `longest_stretch` shows, since a long shift can need two.
+- A safe break is one that doesn't start in the past, and leaves no role shorter. It may still leave too long a stretch, which its `longest_stretch` shows, since a long shift can need two.
 - Break times are offered on quarter hours, though one can be added at any minute. A new break can't touch either end of its shift.
 - A break that's too short to end a stretch counts toward that stretch's length, though it's still unpaid.
 - When the week's breaks go in at once, the shifts take their turns in order. Whether a shift needs a break, which time it gets, and whether that puts it right, go by the week with the earlier shifts' breaks in it.

@@ -125,7 +125,7 @@ An `ExtraWork` names a person, the role that it's for, the span that's added, an
 
 An `OfferRequest` gives a role, a span, the shortest call-in and the longest shift. `offers` returns the best early start and late finish for each shift, and the best call-in for each person, with new starts and ends on quarter hours. The best mends the most minutes of your span, and then adds the fewest. A tie goes to the fewest minutes at which nobody is needed, and then to the earliest start.
 
-- **To cover a sick call,** give the person time off, and try `suggestions`. If there are none, ask for offers for the shortage that the time off leaves. Their shift is paid and in breach until you remove it from the week, as `cover_a_sick_call` does in hosts/rust/src/main.rs.
+- **To cover a sick call,** give the person time off, and try `suggestions`. If there are none, ask for offers for the shortage that the time off leaves. Their shift is paid and in breach until you shorten it, or remove it from the week as `cover_a_sick_call` does in hosts/rust/src/main.rs.
 - **Ask again after you take an offer.** Each is worked out as if it were the only one, so the others may then mend less, or be refused.
 
 ## Who fills which role

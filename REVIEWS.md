@@ -1,5 +1,7 @@
 # Reviews
 
+The owner has since decided these. Points 1, 3, 7, 8 and 9 were mended, as README.md now describes, and the others stay as built.
+
 ## 2027-01-08, of 5cd8475: no bug found
 
 ### What I tried
