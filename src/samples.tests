@@ -1,7 +1,7 @@
 // Short ways to write a week in a test.
 
 import ./changes { NamedShift }
-import ./span { Span }
+import ./span { Day, Minute, Span }
 import ./week { Person, PersonId, RestRules, RoleId, Shift, ShiftId, Wage, Week }
 
 pub const cook = 0
@@ -13,8 +13,26 @@ pub const ann = 0
 pub const bo = 1
 pub const cy = 2
 
-// Hours count from the week's start, so 26 is two o'clock on the second morning.
-pub fn hours(from: Int, to: Int) -> Span { Span { start: from * 60, end: to * 60 } }
+pub const monday = 0
+pub const tuesday = 1
+pub const wednesday = 2
+pub const thursday = 3
+pub const friday = 4
+pub const saturday = 5
+pub const sunday = 6
+
+// A time is written as on a 24-hour clock, so 1530 is half past three. It may run outside its day,
+// so 2600 is two o'clock on the next morning.
+pub fn minute_at(time: Int, day: Day = monday) -> Minute {
+  (day * 24 + time / 100) * 60 + time % 100
+}
+
+pub fn clock(from: Int, to: Int, day: Day = monday) -> Span {
+  Span { start: minute_at(from, day), end: minute_at(to, day) }
+}
+
+// The same as `clock`, in whole hours.
+pub fn hours(from: Int, to: Int, day: Day = monday) -> Span { clock(from * 100, to * 100, day) }
 
 // Someone who is always available, and whose rules allow anything.
 pub fn able(take skills: List<RoleId>, hourly_cents: u32 = 1200) -> Person {
@@ -33,8 +51,9 @@ pub fn works(
   to: Int,
   take breaks: List<Span> = [],
   role: RoleId? = none,
+  day: Day = monday,
 ) -> Shift {
-  Shift { person, span: hours(from, to), breaks, role }
+  Shift { person, span: hours(from, to, day), breaks, role }
 }
 
 pub fn named(id: ShiftId, span: Span) -> NamedShift { NamedShift { id, span } }

@@ -3,14 +3,10 @@
 import random
 import /rota { Rota }
 import /src/breaks { BreakTime }
-import /src/samples { able, ann, cook, week_of, works }
+import /src/samples { able, ann, clock, cook, minute_at, week_of, works }
 import /src/span { Span }
 import /src/week { Person, RestRules, Shift, Week }
 import ./model
-
-fn at(hour: Int, minute: Int) -> Int { hour * 60 + minute }
-
-fn half_hour_from(start: Int) -> Span { Span { start, end: start + 30 } }
 
 // Nobody is needed, and it takes half an hour off to end one of Ann's stretches.
 fn quiet_week(take shifts: List<Shift>) -> Week {
@@ -22,37 +18,37 @@ fn times_in(take shifts: List<Shift>, minutes: u32 = 30) -> List<BreakTime> {
   Rota(quiet_week(shifts)).break_times(0, minutes)
 }
 
-fn starts(times: [BreakTime]) -> List<Int> { times.map(time => Int(time.span.start)) }
+fn expect_starts(times: [BreakTime], starts: [Int]) {
+  expect times.map(time => time.span.start) == starts.map(start => minute_at(start))
+}
 
 test "the best second break is in the middle of either half of the day" {
-  times = times_in([works(ann, 9, 21, [half_hour_from(at(14, 45))], role: cook)])
+  times = times_in([works(ann, 9, 21, [clock(1445, 1515)], role: cook)])
   expect times.size == 42 and times.all(time => time.longest_stretch == 345)
-  expect starts(times[..6])
-    == [at(11, 30), at(11, 45), at(17, 45), at(18, 0), at(11, 15), at(12, 0)]
+  expect_starts(times[..6], [1130, 1145, 1745, 1800, 1115, 1200])
 }
 
 test "the best third break goes by the third longest stretch" {
-  breaks: List<Span> = [half_hour_from(at(13, 0)), half_hour_from(at(17, 30))]
+  breaks: List<Span> = [clock(1300, 1330), clock(1730, 1800)]
   times = times_in([works(ann, 9, 21, breaks, role: cook)])
   expect times.size == 39 and times.all(time => time.longest_stretch == 240)
-  expect starts(times[..6])
-    == [at(10, 45), at(15, 15), at(10, 30), at(11, 0), at(15, 0), at(15, 30)]
+  expect_starts(times[..6], [1045, 1515, 1030, 1100, 1500, 1530])
 }
 
 test "a stretch that isn't there counts as zero" {
   // 10:30 leaves stretches of 90 and 15 minutes, 11:15 just one of 105, and 09:15 105 and 15.
-  breaks: List<Span> = [half_hour_from(at(10, 45)), half_hour_from(at(11, 30))]
+  breaks: List<Span> = [clock(1045, 1115), clock(1130, 1200)]
   times = times_in([works(ann, 9, 12, breaks)], minutes: 15)
-  expect starts(times[..3]) == [at(10, 30), at(11, 15), at(9, 15)]
+  expect_starts(times[..3], [1030, 1115, 915])
 }
 
 test "the shorter stretches run on into the next shift too" {
-  times = times_in([works(ann, 9, 19, [half_hour_from(at(14, 45))]), works(ann, 19, 21)])
-  expect starts(times[..4]) == [at(11, 30), at(11, 45), at(17, 45), at(18, 0)]
+  times = times_in([works(ann, 9, 19, [clock(1445, 1515)]), works(ann, 19, 21)])
+  expect_starts(times[..4], [1130, 1145, 1745, 1800])
 }
 
 test "breaks that are too short to end a stretch are in order of time" {
-  expect starts(times_in([works(ann, 9, 10)], minutes: 10)) == [at(9, 15), at(9, 30), at(9, 45)]
+  expect_starts(times_in([works(ann, 9, 10)], minutes: 10), [915, 930, 945])
 }
 
 // The random weeks' shifts are too short to have many stretches.

@@ -5,12 +5,11 @@ import /src/changes { Change }
 import /src/extra_work { ExtraWork }
 import /src/offers { Offer }
 import /src/openings { OfferRequest }
-import /src/samples { able, ann, bo, cook, cy, hours, named, server, week_of, works }
+import /src/samples { able, ann, bo, clock, cook, cy, hours, named, server, sunday, week_of, works }
 import /src/span { Span }
 import /src/week { Overtime, Person, RestRules, Week }
-import ./kitchen { about, call_in, clock, longer }
+import ./kitchen { about, call_in, longer }
 
-const sunday = 6 * 24
 const wages: List<u32> = [1500, 1600, 2000]
 
 // The first few of Ann, Bo and Cy.
@@ -121,23 +120,20 @@ test "work on Sunday night leaves rest before next week's shift, and has to star
   var rota = Rota(
     week_of(
       cooks(2),
-      [
-        works(ann, sunday + 17, sunday + 23, role: cook),
-        works(ann, sunday + 36, sunday + 42, role: cook),
-      ],
-      [(cook, hours(sunday + 17, sunday + 26))],
+      [works(ann, 17, 23, role: cook, day: sunday), works(ann, 36, 42, role: cook, day: sunday)],
+      [(cook, hours(17, 26, sunday))],
       role_count: 2,
     )
   )
 
-  night = hours(sunday + 23, sunday + 26)
-  until_one = longer(ann, 0, hours(sunday + 23, sunday + 25), 120, 3000)
+  night = hours(23, 26, sunday)
+  until_one = longer(ann, 0, hours(23, 25, sunday), 120, 3000)
   expect rota.offers(about(night)) == [call_in(bo, night, 180, 4800), until_one]
   rota.add_extra_work(until_one.work)
   sheet = rota.timesheets()[ann]
   expect (sheet.minutes, sheet.cents) == (480, 12000)
 
-  last_hour = OfferRequest { ..about(hours(sunday + 25, sunday + 26)), shortest_call_in: 60 }
+  last_hour = OfferRequest { ..about(hours(25, 26, sunday)), shortest_call_in: 60 }
   expect rota.offers(last_hour)
     == [call_in(bo, Span { ..night, start: night.start + 45 }, 60, 3600)]
 }

@@ -2,9 +2,9 @@
 
 import /rota { Rota }
 import /src/changes { Change, ChangeRefusal }
-import /src/samples { ann, bo, hours, works }
+import /src/samples { ann, bo, clock, hours, tuesday, wednesday, works }
 import /src/week { ShiftId, Week }
-import ./kitchen { clock, friday_off, kitchen, longer }
+import ./kitchen { friday_off, kitchen, longer }
 
 fn expect_refused(take week: Week, change: Change, id: ShiftId) {
   var rota = Rota(week)
@@ -13,7 +13,11 @@ fn expect_refused(take week: Week, change: Change, id: ShiftId) {
 }
 
 fn three_days() -> Week {
-  kitchen(2, [works(ann, 9, 15), works(ann, 33, 39), works(ann, 57, 63)])
+  kitchen(2, [
+    works(ann, 9, 15),
+    works(ann, 9, 15, day: tuesday),
+    works(ann, 9, 15, day: wednesday),
+  ])
 }
 
 test "Tuesday's substitute isn't given Wednesday once Monday's shift is removed" {
@@ -26,11 +30,11 @@ test "Tuesday's substitute isn't given Wednesday once Monday's shift is removed"
 test "a break that's been added since doesn't spoil a suggestion" {
   var rota = Rota(three_days())
   kept = rota.suggestions(1)[0].change
-  lunch = clock(2400 + 1200, 2400 + 1230)
+  lunch = clock(1200, 1230, tuesday)
   rota.add_break(1, lunch)
   rota.apply(kept)
   shift = rota.to_week().shifts[1]
-  expect (shift.person, shift.span, shift.breaks) == (bo, hours(33, 39), [lunch])
+  expect (shift.person, shift.span, shift.breaks) == (bo, hours(9, 15, tuesday), [lunch])
 }
 
 test "a substitute for three hours isn't given six" {

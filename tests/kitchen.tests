@@ -5,14 +5,9 @@ import /src/extra_work { ExtraWork }
 import /src/needed_breaks { AddedBreak, BreakReport }
 import /src/offers { Offer }
 import /src/openings { OfferRequest }
-import /src/samples { able, ann, bo, cook, week_of, works }
-import /src/span { Span }
+import /src/samples { able, ann, bo, clock, cook, friday, monday, week_of, works }
+import /src/span { Day, Span }
 import /src/week { Person, PersonId, RestRules, Shift, ShiftId, Week }
-
-// Hours and minutes from the week's start, with half past three on Monday as 1530.
-pub fn clock(from: Int, to: Int) -> Span {
-  Span { start: from / 100 * 60 + from % 100, end: to / 100 * 60 + to % 100 }
-}
 
 // Everyone cooks, and needs twenty minutes off after six hours. Ann earns $15 an hour, Bo $16, and
 // so on. Each need is for one more cook.
@@ -30,14 +25,14 @@ pub fn kitchen(staff_size: Size, shifts: [Shift], needs: [Span] = []) -> Week {
 
 // Ann has booked off her Friday night, and Bo has Monday.
 pub fn friday_off() -> Week {
-  shifts = [works(ann, 4 * 24 + 17, 4 * 24 + 23), works(bo, 9, 15)]
+  shifts = [works(ann, 17, 23, day: friday), works(bo, 9, 15)]
   var week = kitchen(2, shifts, shifts.map(shift => shift.span))
   week.staff[ann].time_off = [shifts[0].span]
   week
 }
 
-pub fn gets(shift: ShiftId, from: Int, to: Int, day: Int = 0) -> AddedBreak {
-  AddedBreak { shift, span: clock(day * 100 + from, day * 100 + to) }
+pub fn gets(shift: ShiftId, from: Int, to: Int, day: Day = monday) -> AddedBreak {
+  AddedBreak { shift, span: clock(from, to, day) }
 }
 
 // Checks the answer, and that those breaks are all that's new in the week.

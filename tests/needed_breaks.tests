@@ -3,14 +3,10 @@
 import /rota { Rota }
 import /src/needed_breaks { AddedBreak }
 import /src/rules { Breach }
-import /src/samples { ann, bo, cook, cy, hours, works }
+import /src/samples { ann, bo, clock, cook, cy, hours, sunday, tuesday, wednesday, works }
 import /src/span { Span }
 import /src/week { Shift, Week }
-import ./kitchen { clock, expect_breaks, gets, kitchen }
-
-const tuesday = 24
-const wednesday = 2 * 24
-const sunday = 6 * 24
+import ./kitchen { expect_breaks, gets, kitchen }
 
 // Ann has all of the shifts, and needs no rest between them.
 fn doubles(shifts: [Shift], needs: [Span] = []) -> Week {
@@ -45,10 +41,10 @@ test "a shift is listed if its first time is too late, or it has none" {
 
 test "only the shifts that go too long get breaks, which are listed in shift order" {
   var week = kitchen(3, [
-    works(bo, wednesday + 16, wednesday + 23),
+    works(bo, 16, 23, day: wednesday),
     works(ann, 9, 15),
-    works(cy, tuesday + 9, tuesday + 21),
-    works(ann, tuesday + 9, tuesday + 17),
+    works(cy, 9, 21, day: tuesday),
+    works(ann, 9, 17, day: tuesday),
   ])
   week.staff[cy].rest.longest_stretch = none
   var rota = Rota(week)
@@ -56,7 +52,7 @@ test "only the shifts that go too long get breaks, which are listed in shift ord
 }
 
 test "Sunday night's shift gets a break, and other weeks' shifts are left out" {
-  shifts = [works(bo, -4, 4), works(bo, 177, 185), works(ann, sunday + 20, sunday + 28)]
+  shifts = [works(bo, -4, 4), works(bo, 177, 185), works(ann, 20, 28, day: sunday)]
   var rota = Rota(kitchen(2, shifts))
   expect_breaks(edit rota, [gets(2, 2345, 2415, sunday)])
   expect anns_timesheet(rota) == (450, 11250)
@@ -108,7 +104,7 @@ test "a break that was needed at its turn stays, though a later one would have d
 }
 
 test "two cooks who cover for each other aren't sent on a break together" {
-  shifts = [works(ann, 9, 17), works(bo, 9, 17), works(cy, tuesday + 9, tuesday + 17)]
+  shifts = [works(ann, 9, 17), works(bo, 9, 17), works(cy, 9, 17, day: tuesday)]
   var rota = Rota(kitchen(3, shifts, [hours(9, 17)]))
   expect rota.break_times(each(0, 1), 30)[0].span == clock(1245, 1315)
   expect_breaks(edit rota, [gets(0, 1245, 1315), gets(1, 1215, 1245), gets(2, 1245, 1315, tuesday)])

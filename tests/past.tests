@@ -2,30 +2,25 @@
 
 import /rota { Rota }
 import /src/extra_work { ExtraWork }
-import /src/samples { ann, bo, cook, hours, works }
+import /src/samples { ann, bo, clock, cook, friday, hours, minute_at, thursday, works }
 import /src/shortages { Shortage }
 import /src/span { Minute }
 import /src/week { Week }
-import ./kitchen { about, call_in, clock, expect_breaks, friday_off, gets, kitchen, longer }
+import ./kitchen { about, call_in, expect_breaks, friday_off, gets, kitchen, longer }
 
-const thursday = 3 * 2400
-const friday = 4 * 2400
-
-// The time is written as it is for `clock`.
-fn rota_at(time: Int, week: Week) -> Rota {
-  Rota(Week { ..week, now: clock(time, time + 1).start })
-}
+fn rota_at(now: Minute, week: Week) -> Rota { Rota(Week { ..week, now }) }
 
 test "a swap is suggested until the minute that its earlier shift starts" {
   untimed = Rota(friday_off()).suggestions(0)
   expect untimed.map(offer => (offer.change.in_return is none, offer.added_cents))
     == [(false, 0), (true, 600)]
-  expect rota_at(900, friday_off()).suggestions(0) == untimed
+  expect rota_at(minute_at(900), friday_off()).suggestions(0) == untimed
 }
 
 test "there's no swap for a shift that has started, though there's still a substitute" {
   [swap, substitute] = Rota(friday_off()).suggestions(0) else panic("there are two")
-  var rota = rota_at(each(901, thursday + 1200, friday + 1700), friday_off())
+  now = each(minute_at(901), minute_at(1200, thursday), minute_at(1700, friday))
+  var rota = rota_at(now, friday_off())
   expect rota.suggestions(0) == [substitute]
   expect rota.apply(swap.change) fails :in_the_past(1)
   rota.apply(substitute.change)
@@ -33,7 +28,7 @@ test "there's no swap for a shift that has started, though there's still a subst
 
 test "a shift that has started has no suggestions" {
   [_, substitute] = Rota(friday_off()).suggestions(0) else panic("there are two")
-  var rota = rota_at(friday + 1701, friday_off())
+  var rota = rota_at(minute_at(1701, friday), friday_off())
   expect rota.suggestions(0) == []
   expect rota.apply(substitute.change) fails :in_the_past(0)
 }
@@ -42,19 +37,19 @@ fn long_day() -> Week { kitchen(1, [works(ann, 9, 17)]) }
 
 test "a shift that's under way gets the best of the break times that are left" {
   (time, from, to) = each((1305, 1315, 1345), (1500, 1500, 1530))
-  var rota = rota_at(time, long_day())
+  var rota = rota_at(minute_at(time), long_day())
   expect rota.break_times(0, 30)[0].span == clock(from, to)
   expect_breaks(edit rota, [gets(0, from, to)])
 }
 
 test "a break can start at this very minute, but no sooner" {
-  var rota = rota_at(1305, long_day())
+  var rota = rota_at(minute_at(1305), long_day())
   expect rota.add_break(0, clock(1304, 1334)) fails :in_the_past
   rota.add_break(0, clock(1305, 1335))
 }
 
 test "once it's too late for a break, the shift is listed and keeps its pay" {
-  var rota = rota_at(each(1501, thursday + 1200), long_day())
+  var rota = rota_at(each(minute_at(1501), minute_at(1200, thursday)), long_day())
   expect_breaks(edit rota, [], still_too_long: [0])
   expect rota.timesheets()[ann].cents == 12000
 }
@@ -64,20 +59,20 @@ fn empty_afternoon() -> Week { kitchen(2, [works(ann, 9, 12)], [hours(9, 15)]) }
 const ann_stays = longer(ann, 0, hours(12, 15), 180, 4500)
 
 test "extra work can start at this very minute" {
-  var rota = rota_at(1200, empty_afternoon())
+  var rota = rota_at(minute_at(1200), empty_afternoon())
   expect rota.offers(about(hours(9, 15))) == [ann_stays, call_in(bo, hours(12, 15), 180, 4800)]
   rota.add_extra_work(ann_stays.work)
 }
 
 test "someone who has gone home can't stay on, and a call-in waits for the next quarter hour" {
-  var rota = rota_at(1205, empty_afternoon())
+  var rota = rota_at(minute_at(1205), empty_afternoon())
   expect rota.offers(about(hours(9, 15))) == [call_in(bo, clock(1215, 1515), 165, 4800)]
   expect rota.add_extra_work(ann_stays.work) fails :in_the_past
   expect rota.shortages() == [Shortage { role: cook, span: hours(12, 15), missing: 1 }]
 }
 
 test "an early start is for the time that's left" {
-  var rota = rota_at(1005, kitchen(1, [works(ann, 12, 15)], [hours(9, 15)]))
+  var rota = rota_at(minute_at(1005), kitchen(1, [works(ann, 12, 15)], [hours(9, 15)]))
   expect rota.offers(about(hours(9, 15))) == [longer(ann, 0, clock(1015, 1200), 105, 2625)]
 
   work = ExtraWork { person: ann, role: cook, span: clock(1004, 1200), lengthens: 0 }
@@ -89,9 +84,9 @@ test "before the week begins none of it is past, and long after it all of it is"
   week = empty_afternoon()
   request = about(hours(9, 15))
   year = 366 * 24 * 60
-  early = Rota(Week { ..week, now: Minute(each(-year, -7, 0)) })
+  early = rota_at(each(-year, -7, 0), week)
   expect early.offers(request) == Rota(week).offers(request)
 
-  late = Rota(Week { ..week, now: Minute(each(week.end, year)) })
+  late = rota_at(each(week.end, year), week)
   expect late.offers(request) == [] and late.suggestions(0) == [] and late.break_times(0, 30) == []
 }

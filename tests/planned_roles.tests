@@ -3,12 +3,12 @@
 import /rota { Rota }
 import /src/changes { Change }
 import /src/shortages { Shortage }
-import /src/samples { able, bar, cook, host, hours, named, server, week_of }
+import /src/samples { able, bar, cook, friday, host, hours, named, server, week_of }
 import /src/span { Span }
 import /src/suggestions { Suggestion }
 import /src/week { Person, PersonId, RoleId, Shift, Week }
 
-const night = hours(4 * 24 + 17, 4 * 24 + 23)
+const night = hours(17, 23, friday)
 
 // Bo earns a dollar an hour more than the others.
 fn bo(take skills: List<RoleId>) -> Person { able(skills, 1600) }
@@ -16,7 +16,7 @@ fn bo(take skills: List<RoleId>) -> Person { able(skills, 1600) }
 fn colleague(take skills: List<RoleId>) -> Person { able(skills, 1500) }
 
 // The first of the staff each have a shift, with the role in `plan`. Each need is for one person.
-fn friday(take staff: List<Person>, plan: [RoleId?], needs: [RoleId]) -> Week {
+fn friday_night(take staff: List<Person>, plan: [RoleId?], needs: [RoleId]) -> Week {
   shifts = List.filled_by(plan.size, person => Shift { person, span: night, role: plan[person] })
   week_of(staff, shifts, needs.map(role => (role, night)), role_count: 4)
 }
@@ -33,14 +33,14 @@ fn hand_to(to: PersonId) -> Change { Change { shift: named(0, night), from: 0, t
 
 test "nobody leaves their planned role just to fill an earlier one" {
   staff = [bo([cook, server]), colleague([server])]
-  rota = Rota(friday(staff, plan: [server, none], needs: [cook, server, server]))
+  rota = Rota(friday_night(staff, plan: [server, none], needs: [cook, server, server]))
   expect_roles(rota, [server, server])
   expect rota.shortages() == [one_short(cook)]
 }
 
 test "a substitute who could fill an earlier role is offered, and keeps to the shift's plan" {
   staff = [colleague([server]), colleague([server, bar]), bo([cook, server])]
-  var rota = Rota(friday(staff, plan: [server, bar], needs: [cook, server, server]))
+  var rota = Rota(friday_night(staff, plan: [server, bar], needs: [cook, server, server]))
   expect rota.suggestions(0) == [
     Suggestion { change: Change { ..hand_to(1), in_return: named(1, night) }, added_cents: 0 },
     Suggestion { change: hand_to(2), added_cents: 600 },
@@ -52,36 +52,36 @@ test "a substitute who could fill an earlier role is offered, and keeps to the s
 
 test "someone leaves their planned role if that fills another place" {
   staff = [bo([cook, server]), colleague([server])]
-  rota = Rota(friday(staff, plan: [server, none], needs: [cook, server]))
+  rota = Rota(friday_night(staff, plan: [server, none], needs: [cook, server]))
   expect_roles(rota, [cook, server])
   expect rota.shortages() == []
 }
 
 test "with no plan, the earlier role is filled first" {
   staff = [bo([cook, server]), colleague([server])]
-  rota = Rota(friday(staff, plan: [none, none], needs: [cook, server, server]))
+  rota = Rota(friday_night(staff, plan: [none, none], needs: [cook, server, server]))
   expect_roles(rota, [cook, server])
   expect rota.shortages() == [one_short(server)]
 }
 
 test "two people aren't moved when moving one fills as many places" {
   staff = [bo([cook, server]), colleague([server, bar, host]), colleague([host])]
-  rota = Rota(friday(staff, plan: [server, host, none], needs: [cook, server, bar, host]))
+  rota = Rota(friday_night(staff, plan: [server, host, none], needs: [cook, server, bar, host]))
   expect_roles(rota, [server, bar, host])
   expect rota.shortages() == [one_short(cook)]
 }
 
 test "those with no planned role move before anyone who has one" {
   staff = [bo([server, bar]), colleague([cook, server]), colleague([cook]), colleague([bar])]
-  rota = Rota(friday(staff, plan: [bar, none, none, none], needs: [cook, server, bar]))
+  rota = Rota(friday_night(staff, plan: [bar, none, none, none], needs: [cook, server, bar]))
   expect_roles(rota, [bar, server, cook, none])
   expect rota.shortages() == []
 }
 
 test "a substitute is refused if a shift has no plan, and they'd be drawn to an earlier role" {
   staff = [colleague([server]), bo([cook, server])]
-  expect Rota(friday(staff, plan: [none], needs: [cook, server])).suggestions(0) == []
-  expect Rota(friday(staff, plan: [server], needs: [cook, server])).suggestions(0)
+  expect Rota(friday_night(staff, plan: [none], needs: [cook, server])).suggestions(0) == []
+  expect Rota(friday_night(staff, plan: [server], needs: [cook, server])).suggestions(0)
     == [Suggestion { change: hand_to(1), added_cents: 600 }]
 }
 
@@ -97,7 +97,7 @@ fn expect_moved_shortage(week: Week, substitute: PersonId, role: RoleId, from: I
 
 test "a substitute can move a shortage while the planned role isn't needed" {
   staff = [colleague([server, bar]), bo([cook, server, bar])]
-  var week = friday(staff, plan: [bar], needs: [cook, server, bar])
+  var week = friday_night(staff, plan: [bar], needs: [cook, server, bar])
   expect Rota(week).suggestions(0) == [Suggestion { change: hand_to(1), added_cents: 600 }]
 
   bar_closes = night.end - 60
@@ -107,12 +107,12 @@ test "a substitute can move a shortage while the planned role isn't needed" {
 
 test "a substitute can move a shortage while a colleague can fill the planned role" {
   staff = [colleague([server, bar]), colleague([bar]), bo([cook, server, bar])]
-  week = friday(staff, plan: [bar, bar], needs: [cook, server, bar])
+  week = friday_night(staff, plan: [bar, bar], needs: [cook, server, bar])
   expect_moved_shortage(week, substitute: 2, role: server, from: night.start)
 }
 
 test "a colleague doesn't leave their planned role just to keep a shortage where it was" {
   staff = [colleague([cook]), bo([cook, server]), colleague([server])]
-  week = friday(staff, plan: [cook, server], needs: [cook, server, server])
+  week = friday_night(staff, plan: [cook, server], needs: [cook, server, server])
   expect_moved_shortage(week, substitute: 2, role: cook, from: night.start)
 }

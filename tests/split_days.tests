@@ -3,7 +3,7 @@
 import /rota { Rota }
 import /src/changes { Change }
 import /src/rules { Breach }
-import /src/samples { able, ann, bo, cook, hours, named, week_of, works }
+import /src/samples { able, ann, bo, cook, hours, named, tuesday, wednesday, week_of, works }
 import /src/span { Span }
 import /src/suggestions { Suggestion }
 import /src/week { Person, RestRules, RoleId, Shift, Week }
@@ -11,10 +11,10 @@ import /src/week { Person, RestRules, RoleId, Shift, Week }
 const lunch = hours(11, 14)
 const afternoon = hours(14, 18)
 const dinner = hours(18, 22)
-const wednesday = hours(48 + 11, 48 + 18)
+const midweek = hours(11, 18, wednesday)
 
 const substitute = Change { shift: named(0, hours(11, 22)), from: ann, to: bo }
-const trade = Change { ..substitute, in_return: named(1, wednesday) }
+const trade = Change { ..substitute, in_return: named(1, midweek) }
 
 fn earning(hourly_cents: u32) -> Person {
   Person { ..able([cook], hourly_cents), rest: RestRules { between_shifts: 11 * 60 } }
@@ -51,8 +51,8 @@ test "time off is no breach if all of it is in a break" {
 }
 
 test "a split day is offered to someone who isn't free in between" {
-  var week = split_day(bo_works: [wednesday])
-  week.staff[bo].available = [lunch, dinner, wednesday]
+  var week = split_day(bo_works: [midweek])
+  week.staff[bo].available = [lunch, dinner, midweek]
   var rota = Rota(week)
   expect rota.suggestions(0) == [
     Suggestion { change: trade, added_cents: 0 },
@@ -93,7 +93,7 @@ test "a shift inside a split day's break is still a double booking" {
 }
 
 test "rest runs from the end of a shift, even one that ends in a break" {
-  var week = split_day(bo_works: [hours(24 + 8, 24 + 12)])
+  var week = split_day(bo_works: [hours(8, 12, tuesday)])
   week.shifts[0].breaks.push(hours(21, 22))
   var rota = Rota(week)
   expect rota.apply(substitute) fails :breach(Breach { shift: 0, reason: :short_rest(1) })

@@ -3,7 +3,7 @@
 import /rota { Rota }
 import /src/changes { Change }
 import /src/rules { Breach }
-import /src/samples { able, ann, bo, cy, hours, named, week_of, works }
+import /src/samples { able, ann, bo, clock, cy, hours, minute_at, named, week_of, works }
 import /src/span { Span }
 import /src/week { Person, RestRules, Shift }
 
@@ -40,7 +40,7 @@ test "a swap can't give the one who asked for it twelve hours without a break" {
 
 test "the time between two shifts is a break only if it's long enough" {
   gap = each(0, 29, 30)
-  dinner = Shift { person: ann, span: Span { start: 17 * 60 + gap, end: 23 * 60 } }
+  dinner = Shift { person: ann, span: clock(1700 + gap, 2300) }
   breaches = rota_of([works(ann, 11, 17), dinner]).breaches()
   expect breaches == if gap < 30 { [needs_break(0), needs_break(1)] } else { [] }
 }
@@ -52,11 +52,11 @@ test "a stretch runs on from last week, and into the next" {
 
 test "the best break in a double is in the middle of both shifts" {
   best = rota_of([works(ann, 15, 23), works(ann, 11, 15)]).break_times(0, 30)[0]
-  expect (best.span.start, best.longest_stretch) == (16 * 60 + 45, 345)
+  expect (best.span.start, best.longest_stretch) == (minute_at(1645), 345)
 }
 
-const first_quarter = Span { start: 13 * 60, end: 13 * 60 + 15 }
-const second_quarter = Span { start: 13 * 60 + 15, end: 13 * 60 + 30 }
+const first_quarter = clock(1300, 1315)
+const second_quarter = clock(1315, 1330)
 
 test "two quarter hours off in a row are half an hour's break" {
   rota = rota_of([works(ann, 9, 17, [second_quarter, first_quarter])])
@@ -81,7 +81,7 @@ test "two short breaks with a minute's work between them aren't a long one" {
 }
 
 test "a break at the end of one shift runs on into the time before the next" {
-  lunch = Shift { person: ann, span: Span { start: 9 * 60, end: 795 }, breaks: [first_quarter] }
+  lunch = Shift { person: ann, span: clock(900, 1315), breaks: [first_quarter] }
   dinner = Shift { person: ann, span: Span { start: second_quarter.end, end: 19 * 60 } }
   expect rota_of([lunch, dinner]).breaches() == []
 }

@@ -3,13 +3,13 @@
 import /rota { Rota }
 import /src/posts { Post }
 import /src/rules { Breach }
-import /src/samples { ann, bo, cook, cy, hours, server, works }
+import /src/samples { ann, bo, clock, cook, cy, hours, minute_at, server, tuesday, works }
 import /src/shortages { Shortage }
 import /src/span { Span }
 import /src/week { Week }
-import ./kitchen { about, call_in, clock, expect_breaks, gets, kitchen }
+import ./kitchen { about, call_in, expect_breaks, gets, kitchen }
 
-const monday = hours(0, 24)
+const all_monday = hours(0, 24)
 
 fn one_cook_short(span: Span) -> Shortage { Shortage { role: cook, span, missing: 1 } }
 
@@ -22,7 +22,7 @@ fn two_cooks(take bos_time_off: List<Span>) -> Week {
 }
 
 test "a cook who is off doesn't cover a break, but is still paid and in breach" {
-  var rota = Rota(two_cooks([monday]))
+  var rota = Rota(two_cooks([all_monday]))
   for cover in rota.coverage() {
     expect cover.posts
       == if hours(9, 17).contains(cover.span) { [Post { person: ann, role: cook }] } else { [] }
@@ -66,7 +66,7 @@ test "a cook who goes home leaves a shortage, which extra work can mend" {
 
 test "a sick cook's own shift counts as worked in judging its breaks and its substitutes" {
   var week = gone_home_sick()
-  week.staff[ann].time_off = [each(clock(1210, 2400), monday)]
+  week.staff[ann].time_off = [each(clock(1210, 2400), all_monday)]
   rota = Rota(week)
   expect rota.break_times(0, 30) == []
   expect rota.suggestions(0).map(offer => (offer.change.to, offer.added_cents)) == [(bo, 600)]
@@ -75,22 +75,23 @@ test "a sick cook's own shift counts as worked in judging its breaks and its sub
 test "a second sick cook doesn't cover for the first" {
   var week = gone_home_sick()
   week.shifts.push(works(bo, 9, 15, role: cook))
-  week.staff[bo].time_off = [monday]
+  week.staff[bo].time_off = [all_monday]
   rota = Rota(week)
   expect rota.shortages() == [one_cook_short(clock(1210, 1500))]
   expect rota.suggestions(0) == []
 }
 
 test "both shifts of a swap count as worked, so neither can go to someone who can't cook" {
-  var week = kitchen(2, [works(ann, 9, 15), works(bo, 33, 39)], [hours(33, 39)])
+  var week =
+    kitchen(2, [works(ann, 9, 15), works(bo, 9, 15, day: tuesday)], [hours(9, 15, tuesday)])
   week.staff[ann].skills = [server]
-  week.staff[bo].time_off = [hours(24, 48)]
+  week.staff[bo].time_off = [hours(0, 24, tuesday)]
   expect Rota(week).suggestions(0).map(offer => offer.change.in_return is none) == [true]
 }
 
 test "last week's shift is no cover while its holder is off" {
   var week = kitchen(2, [works(ann, -2, 6)], [hours(0, 6)])
-  week.staff[ann].time_off = [monday]
+  week.staff[ann].time_off = [all_monday]
   rota = Rota(week)
   expect rota.shortages() == [one_cook_short(hours(0, 6))] and rota.breaches() == []
   expect rota.offers(about(hours(0, 6))) == [call_in(bo, hours(0, 6), 360, 9600)]
@@ -107,5 +108,5 @@ test "time off only splits a quarter hour if it starts or ends during that perso
   var week = gone_home_sick()
   week.staff[bo].time_off = [clock(1005, 1105)]
   starts = Rota(week).coverage().map(cover => cover.span.start)
-  expect starts.filter(start => start % 15 != 0) == [12 * 60 + 10]
+  expect starts.filter(start => start % 15 != 0) == [minute_at(1210)]
 }
