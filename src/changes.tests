@@ -1,5 +1,8 @@
-import ./samples { able, ann, bo, cook, cy, hours, named, server, week_of, works }
+import ./samples { able, ann, bo, cook, cy, hand_to, hours, named, server, week_of, works }
 import ./week { RestRules }
+
+const first_night = hours(20, 26)
+const trade = hand_to(bo, first_night, in_return: named(1, hours(44, 51)))
 
 // Ann serves on the first night, and Bo on the second, for an hour longer.
 fn two_nights() -> Week {
@@ -10,10 +13,6 @@ fn two_nights() -> Week {
   )
 }
 
-const trade = Change { ..hand_to(bo), in_return: named(1, hours(44, 51)) }
-
-fn hand_to(to: PersonId) -> Change { Change { shift: named(0, hours(20, 26)), from: ann, to } }
-
 test "a swap moves both shifts, and can't be made twice" {
   after = with_change(two_nights(), trade)
   expect after.shifts.map(shift => shift.person) == [bo, ann]
@@ -21,11 +20,11 @@ test "a swap moves both shifts, and can't be made twice" {
 }
 
 test "a swap has to suit each of the two people" {
-  (person, gets) = each((bo, 0), (ann, 1))
+  (person, received) = each((bo, 0), (ann, 1))
   var week = two_nights()
   week.staff[person].weekly_limit = 5 * 60
   expect with_change(week, trade) fails :breach(Breach { reason: :over_weekly_limit(_), .. })
-  week.staff[person].time_off = [week.shifts[gets].span]
+  week.staff[person].time_off = [week.shifts[received].span]
   expect with_change(week, trade) fails :breach(Breach { reason: :time_off, .. })
 }
 
@@ -33,47 +32,52 @@ test "the shift that someone gives up no longer counts against their rest or the
   var week = two_nights()
   week.staff[bo].rest = RestRules { between_shifts: 24 * 60 }
   week.staff[bo].weekly_limit = 7 * 60
-  expect with_change(week, hand_to(bo)) fails :breach(Breach { shift: 0, reason: :short_rest(1) })
+  expect with_change(week, hand_to(bo, first_night)) fails :breach(Breach {
+    shift: 0,
+    reason: :short_rest(1),
+  })
+
   expect with_change(week, trade).shifts[0].person == bo
 }
 
 test "someone who is already at work can't stand in" {
   var week = two_nights()
   week.shifts.push(works(bo, 25, 30))
-  expect with_change(week, hand_to(bo)) fails :double_booked(0, 2)
+  expect with_change(week, hand_to(bo, first_night)) fails :double_booked(0, 2)
 }
 
 test "a cook can replace a server only if a colleague can move over" {
   var week = two_nights()
-  expect with_change(week, hand_to(cy)) fails :new_shortage(Shortage { role: 1, missing: 1, .. })
+  expect with_change(week, hand_to(cy, first_night)) fails :new_shortage(Shortage {
+    role: 1,
+    missing: 1,
+    ..,
+  })
 
   week.staff.push(able([cook, server]))
   week.shifts.push(works(3, 20, 26, role: cook))
   for quarter in 20 * 4..26 * 4 { week.needed[quarter][cook] = 1 }
-  expect with_change(week, hand_to(cy)).shifts[0].person == cy
+  expect with_change(week, hand_to(cy, first_night)).shifts[0].person == cy
 }
 
 test "a shortage may stay where it is, but can't move to another role" {
   var week = two_nights()
   week.needed[22 * 4][cook] = 1
   week.staff[bo].skills.push(cook)
-  expect with_change(week, hand_to(bo)).shifts[0].person == bo
+  expect with_change(week, hand_to(bo, first_night)).shifts[0].person == bo
 
   for quarter in 20 * 4..26 * 4 { week.needed[quarter][cook] = 1 }
-  expect with_change(week, hand_to(cy)) fails :new_shortage(Shortage { role: 1, .. })
+  expect with_change(week, hand_to(cy, first_night)) fails :new_shortage(Shortage { role: 1, .. })
 }
 
 test "a change has to name this week's shifts and two members of staff" {
   var week = two_nights()
   week.shifts.push(works(bo, -4, 2))
-  expect with_change(week, hand_to(each(ann, 3))) fails :not_a_colleague
+  expect with_change(week, hand_to(each(ann, 3), first_night)) fails :not_a_colleague
   expect with_change(week, Change { ..trade, to: cy }) fails :wrong_holder(1)
-  expect with_change(week, Change {
-    ..trade,
-    in_return: named(2, hours(-4, 2)),
-  }) fails :not_this_week(2)
 
-  expect with_change(week, Change { ..trade, shift: named(3, hours(20, 26)) }) fails :not_this_week(
-    3
-  )
+  for_last_weeks = Change { ..trade, in_return: named(2, hours(-4, 2)) }
+  expect with_change(week, for_last_weeks) fails :not_this_week(2)
+  of_no_shift = Change { ..trade, shift: named(3, first_night) }
+  expect with_change(week, of_no_shift) fails :not_this_week(3)
 }

@@ -1,4 +1,4 @@
-import ./samples { able, ann, bo, cook, cy, hours, server, week_of, works }
+import ./samples { able, ann, bo, call_in, cook, cy, hours, lengthen, server, week_of, works }
 import ./week { RestRules }
 
 // A cook is needed from 08:00 to 20:00, and Ann cooks from 10:00 to 16:00, with an hour off.
@@ -10,15 +10,11 @@ fn short_day() -> Week {
   )
 }
 
-fn lengthen(span: Span) -> ExtraWork { ExtraWork { person: ann, role: cook, span, lengthens: 0 } }
-
-fn call_in(person: PersonId, span: Span) -> ExtraWork { ExtraWork { person, role: cook, span } }
-
 test "a lengthened shift keeps its position, breaks and planned role" {
   var week = short_day()
   week.shifts.push(works(cy, 30, 32))
   (added, whole) = each((hours(8, 10), hours(8, 16)), (hours(16, 22), hours(10, 22)))
-  after = with_extra_work(week, lengthen(added))
+  after = with_extra_work(week, lengthen(ann, 0, added))
   week.shifts[0].span = whole
   expect after == week
 }
@@ -39,7 +35,7 @@ test "mending another role doesn't count" {
 test "someone who stays on keeps to their planned role, if that's short too" {
   var week = short_day()
   for quarter in 16 * 4..21 * 4 { week.needed[quarter][server] = 1 }
-  to_serve = ExtraWork { ..lengthen(hours(16, 20)), role: server }
+  to_serve = ExtraWork { ..lengthen(ann, 0, hours(16, 20)), role: server }
   expect with_extra_work(week, to_serve) fails :mends_nothing
   after = with_extra_work(week, ExtraWork { ..to_serve, span: hours(16, 21) })
   expect after.shifts[0].role == cook
@@ -48,7 +44,7 @@ test "someone who stays on keeps to their planned role, if that's short too" {
 test "extra work has to name a person, a role and a shift of theirs from this week" {
   var week = short_day()
   week.shifts.push(works(ann, -4, 8))
-  work = lengthen(hours(8, 9))
+  work = lengthen(ann, 0, hours(8, 9))
   expect with_extra_work(week, ExtraWork { ..work, person: 3 }) fails :unknown_person
   expect with_extra_work(week, ExtraWork { ..work, role: 3 }) fails :unknown_role
   expect with_extra_work(week, ExtraWork { ..work, lengthens: 1 }) fails :not_this_week(1)
@@ -59,14 +55,16 @@ test "extra work has to name a person, a role and a shift of theirs from this we
 test "the added span has to meet the shift without overlapping it" {
   miss = each(-1, 1)
   span = each(Span { start: 480, end: 600 + miss }, Span { start: 960 + miss, end: 1200 })
-  expect with_extra_work(short_day(), lengthen(span)) fails :does_not_meet(0)
+  expect with_extra_work(short_day(), lengthen(ann, 0, span)) fails :does_not_meet(0)
 }
 
 test "the shift has to start this week, and end within the table of needs" {
-  work = each(lengthen(hours(-1, 10)), call_in(bo, hours(-1, 10)), call_in(bo, hours(168, 170)))
+  work =
+    each(lengthen(ann, 0, hours(-1, 10)), call_in(bo, hours(-1, 10)), call_in(bo, hours(168, 170)))
   expect with_extra_work(short_day(), work) fails :starts_outside_week
-  expect with_extra_work(short_day(), lengthen(hours(16, 193))) fails :ends_after_needs
-  expect with_extra_work(short_day(), lengthen(hours(16, 192))).shifts[0].span == hours(10, 192)
+  expect with_extra_work(short_day(), lengthen(ann, 0, hours(16, 193))) fails :ends_after_needs
+  expect with_extra_work(short_day(), lengthen(ann, 0, hours(16, 192))).shifts[0].span
+    == hours(10, 192)
 }
 
 test "nobody is called in during their own break" {
@@ -76,7 +74,7 @@ test "nobody is called in during their own break" {
 test "the whole shift has to keep all five of its holder's rules" {
   var week = short_day()
   week.shifts.push(works(ann, 30, 31))
-  work = lengthen(hours(16, 20))
+  work = lengthen(ann, 0, hours(16, 20))
   week.staff[ann].rest = RestRules { between_shifts: 0, longest_stretch: 6 * 60 }
   expect with_extra_work(week, work) fails :breach(Breach { shift: 0, reason: :needs_break })
   week.staff[ann].weekly_limit = 9 * 60

@@ -1,6 +1,8 @@
-// Short ways to write a week in a test.
+// Short ways to write a week in a test, and what might be done to it.
 
-import ./changes { NamedShift }
+import ./changes { Change, NamedShift }
+import ./extra_work { ExtraWork }
+import ./shortages { Shortage }
 import ./span { Day, Minute, Span }
 import ./week { Person, PersonId, RestRules, RoleId, Shift, ShiftId, Wage, Week }
 
@@ -56,8 +58,6 @@ pub fn works(
   Shift { person, span: hours(from, to, day), breaks, role }
 }
 
-pub fn named(id: ShiftId, span: Span) -> NamedShift { NamedShift { id, span } }
-
 // Each need is for one more person. The table runs a day past the week's end.
 pub fn week_of(
   take staff: List<Person>,
@@ -71,4 +71,22 @@ pub fn week_of(
   }
 
   Week { role_count, needed, staff, shifts }
+}
+
+pub fn short(role: RoleId, span: Span, missing: Int = 1) -> Shortage {
+  Shortage { role, span, missing }
+}
+
+pub fn named(id: ShiftId, span: Span) -> NamedShift { NamedShift { id, span } }
+
+// Ann gives up shift 0, which has that span.
+pub fn hand_to(to: PersonId, span: Span, in_return: NamedShift? = none) -> Change {
+  Change { shift: named(0, span), from: ann, to, in_return }
+}
+
+// Both kinds of extra work are for a cook.
+pub fn call_in(person: PersonId, span: Span) -> ExtraWork { ExtraWork { person, role: cook, span } }
+
+pub fn lengthen(person: PersonId, id: ShiftId, span: Span) -> ExtraWork {
+  ExtraWork { person, role: cook, span, lengthens: id }
 }

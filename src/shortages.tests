@@ -1,14 +1,10 @@
 import ./coverage { covers_of }
-import ./samples { able, ann, bo, cook, hours, server, week_of, works }
+import ./samples { able, ann, bo, cook, hours, server, short, week_of, works }
 import ./week { Shift, Week }
 
 fn shortages_of(week: Week) -> List<Shortage> {
   week.validate() catch problem { panic("{problem}") }
   shortages_in(covers_of(week))
-}
-
-fn short(role: RoleId, span: Span, missing: Int = 1) -> Shortage {
-  Shortage { role, span, missing }
 }
 
 test "someone who can cook and serve covers only one of them" {

@@ -1,14 +1,15 @@
 // A manager asks who could fill a gap, and takes the offers.
 
 import /rota { Rota }
-import /src/changes { Change }
 import /src/extra_work { ExtraWork }
 import /src/offers { Offer }
 import /src/openings { OfferRequest }
-import /src/samples { able, ann, bo, clock, cook, cy, hours, named, server, sunday, week_of, works }
+import /src/samples {
+  able, ann, bo, call_in, clock, cook, cy, hand_to, hours, lengthen, server, sunday, week_of, works,
+}
 import /src/span { Span }
 import /src/week { Overtime, Person, RestRules, Week }
-import ./kitchen { about, call_in, longer }
+import ./kitchen { about, minutes_and_cents, offer_of }
 
 const wages: List<u32> = [1500, 1600, 2000]
 
@@ -22,9 +23,9 @@ fn cooks(count: Size) -> List<Person> {
 }
 
 const afternoon = about(hours(15, 17))
-const ann_stays = longer(ann, 0, hours(15, 17), 120, 3000)
-const bo_comes_early = longer(bo, 1, hours(15, 17), 120, 3200)
-const cy_comes_in = call_in(cy, hours(14, 17), 120, 6000)
+const ann_stays = offer_of(lengthen(ann, 0, hours(15, 17)), 120, 3000)
+const bo_comes_early = offer_of(lengthen(bo, 1, hours(15, 17)), 120, 3200)
+const cy_comes_in = offer_of(call_in(cy, hours(14, 17)), 120, 6000)
 
 fn afternoon_gap() -> Week {
   week_of(
@@ -50,17 +51,17 @@ test "each person is offered as much of the gap as their rules allow" {
   week.staff[bo].weekly_limit = 450
   week.staff[cy].time_off = [clock(0, 1630)]
   expect Rota(week).offers(afternoon) == [
-    longer(bo, 1, clock(1530, 1700), 90, 2400),
-    longer(ann, 0, hours(15, 16), 60, 1500),
-    call_in(cy, clock(1630, 1930), 30, 6000),
+    offer_of(lengthen(bo, 1, clock(1530, 1700)), 90, 2400),
+    offer_of(lengthen(ann, 0, hours(15, 16)), 60, 1500),
+    offer_of(call_in(cy, clock(1630, 1930)), 30, 6000),
   ]
 }
 
 test "the longest shift limits the whole of a lengthened one" {
   expect Rota(afternoon_gap()).offers(OfferRequest { ..afternoon, longest_shift: 390 }) == [
     cy_comes_in,
-    longer(ann, 0, clock(1500, 1530), 30, 750),
-    longer(bo, 1, clock(1630, 1700), 30, 800),
+    offer_of(lengthen(ann, 0, clock(1500, 1530)), 30, 750),
+    offer_of(lengthen(bo, 1, clock(1630, 1700)), 30, 800),
   ]
 }
 
@@ -68,8 +69,7 @@ test "once an offer has filled the gap, the old offers are refused" {
   var rota = Rota(afternoon_gap())
   rota.add_extra_work(ann_stays.work)
   expect rota.to_week().shifts[0] == works(ann, 9, 17, role: cook)
-  sheet = rota.timesheets()[ann]
-  expect (sheet.minutes, sheet.cents) == (480, 12000)
+  expect minutes_and_cents(rota, ann) == (480, 12000)
   expect rota.shortages() == [] and rota.offers(afternoon) == []
 
   expect rota.add_extra_work(bo_comes_early.work) fails :mends_nothing
@@ -79,20 +79,22 @@ test "once an offer has filled the gap, the old offers are refused" {
 
 test "an offer is refused if its shift has changed hands" {
   var rota = Rota(afternoon_gap())
-  rota.apply(Change { shift: named(0, hours(9, 15)), from: ann, to: cy })
+  rota.apply(hand_to(cy, hours(9, 15)))
   expect rota.add_extra_work(ann_stays.work) fails :wrong_holder(0)
 }
 
 test "someone who has stayed a few minutes is offered the rest of the gap" {
   var rota = Rota(afternoon_gap())
   rota.add_extra_work(ExtraWork { ..ann_stays.work, span: clock(1500, 1510) })
-  expect rota.offers(afternoon)[0] == longer(ann, 0, clock(1510, 1700), 110, 2750)
+  expect rota.offers(afternoon)[0] == offer_of(lengthen(ann, 0, clock(1510, 1700)), 110, 2750)
 }
 
 test "nobody is called in while we're shut, if they can come while we're open" {
   week = week_of(cooks(2), [works(ann, 10, 17, role: cook)], [(cook, hours(9, 17))], role_count: 2)
-  expect Rota(week).offers(about(hours(9, 10)))
-    == [longer(ann, 0, hours(9, 10), 60, 1500), call_in(bo, hours(9, 12), 60, 4800)]
+  expect Rota(week).offers(about(hours(9, 10))) == [
+    offer_of(lengthen(ann, 0, hours(9, 10)), 60, 1500),
+    offer_of(call_in(bo, hours(9, 12)), 60, 4800),
+  ]
 }
 
 test "a server is called in so that a colleague can cook" {
@@ -106,7 +108,7 @@ test "a server is called in so that a colleague can cook" {
   week.staff[ann].skills = [cook, server]
   week.staff[bo].skills = [server]
   var rota = Rota(week)
-  (request, offer) = (about(hours(18, 21)), call_in(bo, hours(18, 21), 180, 4800))
+  (request, offer) = (about(hours(18, 21)), offer_of(call_in(bo, hours(18, 21)), 180, 4800))
   expect rota.offers(request) == [offer]
   expect rota.offers(OfferRequest { ..request, role: server }) == []
   expect rota.offers(OfferRequest { ..request, role: 2 }) fails :unknown_role
@@ -127,15 +129,14 @@ test "work on Sunday night leaves rest before next week's shift, and has to star
   )
 
   night = hours(23, 26, sunday)
-  until_one = longer(ann, 0, hours(23, 25, sunday), 120, 3000)
-  expect rota.offers(about(night)) == [call_in(bo, night, 180, 4800), until_one]
+  until_one = offer_of(lengthen(ann, 0, hours(23, 25, sunday)), 120, 3000)
+  expect rota.offers(about(night)) == [offer_of(call_in(bo, night), 180, 4800), until_one]
   rota.add_extra_work(until_one.work)
-  sheet = rota.timesheets()[ann]
-  expect (sheet.minutes, sheet.cents) == (480, 12000)
+  expect minutes_and_cents(rota, ann) == (480, 12000)
 
   last_hour = OfferRequest { ..about(hours(25, 26, sunday)), shortest_call_in: 60 }
   expect rota.offers(last_hour)
-    == [call_in(bo, Span { ..night, start: night.start + 45 }, 60, 3600)]
+    == [offer_of(call_in(bo, Span { ..night, start: night.start + 45 }), 60, 3600)]
 }
 
 test "last week's shift isn't lengthened, and no work starts before the week does" {
@@ -146,8 +147,10 @@ test "last week's shift isn't lengthened, and no work starts before the week doe
     role_count: 2,
   )
 
-  expect Rota(week).offers(about(hours(-1, 2)))
-    == [longer(bo, 1, hours(0, 2), 120, 3200), call_in(cy, hours(0, 3), 120, 6000)]
+  expect Rota(week).offers(about(hours(-1, 2))) == [
+    offer_of(lengthen(bo, 1, hours(0, 2)), 120, 3200),
+    offer_of(call_in(cy, hours(0, 3)), 120, 6000),
+  ]
 }
 
 test "two call-ins cover a sick call that nobody can take whole" {
@@ -159,8 +162,9 @@ test "two call-ins cover a sick call that nobody can take whole" {
 
   week.shifts.clear()
   var rota = Rota(week)
-  (first, second) = (call_in(bo, hours(15, 21), 360, 9600), call_in(cy, hours(20, 23), 120, 6000))
-  expect rota.offers(about(evening)) == [first, call_in(cy, hours(15, 21), 360, 12000)]
+  first = offer_of(call_in(bo, hours(15, 21)), 360, 9600)
+  second = offer_of(call_in(cy, hours(20, 23)), 120, 6000)
+  expect rota.offers(about(evening)) == [first, offer_of(call_in(cy, hours(15, 21)), 360, 12000)]
   rota.add_extra_work(first.work)
   expect rota.offers(about(evening)) == [second]
   rota.add_extra_work(second.work)

@@ -2,9 +2,9 @@
 
 import /rota { Rota }
 import /src/changes { Change, ChangeRefusal }
-import /src/samples { ann, bo, clock, hours, tuesday, wednesday, works }
+import /src/samples { ann, bo, clock, hours, lengthen, tuesday, wednesday, works }
 import /src/week { ShiftId, Week }
-import ./kitchen { friday_off, kitchen, longer }
+import ./kitchen { friday_off, kitchen }
 
 fn expect_refused(take week: Week, change: Change, id: ShiftId) {
   var rota = Rota(week)
@@ -40,7 +40,7 @@ test "a break that's been added since doesn't spoil a suggestion" {
 test "a substitute for three hours isn't given six" {
   var rota = Rota(kitchen(2, [works(ann, 9, 12)], [hours(9, 15)]))
   kept = rota.suggestions(0)[0].change
-  rota.add_extra_work(longer(ann, 0, hours(12, 15), 180, 4500).work)
+  rota.add_extra_work(lengthen(ann, 0, hours(12, 15)))
   expect_refused(rota.to_week(), kept, id: 0)
 }
 

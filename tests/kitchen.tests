@@ -52,12 +52,11 @@ pub fn about(span: Span) -> OfferRequest {
   OfferRequest { role: cook, span, shortest_call_in: 180, longest_shift: 720 }
 }
 
-pub fn longer(person: PersonId, id: ShiftId, span: Span, minutes: Int, cents: Int) -> Offer {
-  work = ExtraWork { person, role: cook, span, lengthens: id }
+pub fn offer_of(work: ExtraWork, minutes: Int, cents: Int) -> Offer {
   Offer { work, mended_minutes: minutes, added_cents: cents }
 }
 
-pub fn call_in(person: PersonId, span: Span, minutes: Int, cents: Int) -> Offer {
-  work = ExtraWork { person, role: cook, span }
-  Offer { work, mended_minutes: minutes, added_cents: cents }
+pub fn minutes_and_cents(rota: Rota, person: PersonId) -> (Int, Int) {
+  sheet = rota.timesheets()[person]
+  (sheet.minutes, sheet.cents)
 }

@@ -3,10 +3,10 @@
 import /rota { Rota }
 import /src/needed_breaks { AddedBreak }
 import /src/rules { Breach }
-import /src/samples { ann, bo, clock, cook, cy, hours, sunday, tuesday, wednesday, works }
+import /src/samples { ann, bo, clock, cy, hours, sunday, tuesday, wednesday, works }
 import /src/span { Span }
 import /src/week { Shift, Week }
-import ./kitchen { expect_breaks, gets, kitchen }
+import ./kitchen { expect_breaks, gets, kitchen, minutes_and_cents }
 
 // Ann has all of the shifts, and needs no rest between them.
 fn doubles(shifts: [Shift], needs: [Span] = []) -> Week {
@@ -15,15 +15,10 @@ fn doubles(shifts: [Shift], needs: [Span] = []) -> Week {
   week
 }
 
-fn anns_timesheet(rota: Rota) -> (Int, Int) {
-  sheet = rota.timesheets()[ann]
-  (sheet.minutes, sheet.cents)
-}
-
 test "a shift that goes too long gets its first break time, and only once" {
   var rota = Rota(kitchen(1, [works(ann, 9, 17)], [hours(9, 11), hours(15, 17)]))
   expect_breaks(edit rota, [gets(0, 1245, 1315)])
-  expect anns_timesheet(rota) == (450, 11250)
+  expect minutes_and_cents(rota, ann) == (450, 11250)
   expect rota.breaches() == []
   expect_breaks(edit rota, [])
 }
@@ -55,7 +50,7 @@ test "Sunday night's shift gets a break, and other weeks' shifts are left out" {
   shifts = [works(bo, -4, 4), works(bo, 177, 185), works(ann, 20, 28, day: sunday)]
   var rota = Rota(kitchen(2, shifts))
   expect_breaks(edit rota, [gets(2, 2345, 2415, sunday)])
-  expect anns_timesheet(rota) == (450, 11250)
+  expect minutes_and_cents(rota, ann) == (450, 11250)
 }
 
 test "a shift gets its break even if its breach shows another rule" {
@@ -78,7 +73,7 @@ test "a shift that needs two breaks gets none, unless it already has one" {
 test "a break that's too short to end a stretch isn't given" {
   var rota = Rota(kitchen(1, [works(ann, 9, 17)]))
   expect_breaks(edit rota, [], still_too_long: [0], minutes: 15)
-  expect anns_timesheet(rota) == (480, 12000)
+  expect minutes_and_cents(rota, ann) == (480, 12000)
 }
 
 test "a break that's longer than the shift isn't given" {

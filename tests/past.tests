@@ -2,11 +2,12 @@
 
 import /rota { Rota }
 import /src/extra_work { ExtraWork }
-import /src/samples { ann, bo, clock, cook, friday, hours, minute_at, thursday, works }
-import /src/shortages { Shortage }
+import /src/samples {
+  ann, bo, call_in, clock, cook, friday, hours, lengthen, minute_at, short, thursday, works,
+}
 import /src/span { Minute }
 import /src/week { Week }
-import ./kitchen { about, call_in, expect_breaks, friday_off, gets, kitchen, longer }
+import ./kitchen { about, expect_breaks, friday_off, gets, kitchen, offer_of }
 
 fn rota_at(now: Minute, week: Week) -> Rota { Rota(Week { ..week, now }) }
 
@@ -56,26 +57,28 @@ test "once it's too late for a break, the shift is listed and keeps its pay" {
 
 fn empty_afternoon() -> Week { kitchen(2, [works(ann, 9, 12)], [hours(9, 15)]) }
 
-const ann_stays = longer(ann, 0, hours(12, 15), 180, 4500)
+const ann_stays = offer_of(lengthen(ann, 0, hours(12, 15)), 180, 4500)
 
 test "extra work can start at this very minute" {
   var rota = rota_at(minute_at(1200), empty_afternoon())
-  expect rota.offers(about(hours(9, 15))) == [ann_stays, call_in(bo, hours(12, 15), 180, 4800)]
+  expect rota.offers(about(hours(9, 15)))
+    == [ann_stays, offer_of(call_in(bo, hours(12, 15)), 180, 4800)]
   rota.add_extra_work(ann_stays.work)
 }
 
 test "someone who has gone home can't stay on, and a call-in waits for the next quarter hour" {
   var rota = rota_at(minute_at(1205), empty_afternoon())
-  expect rota.offers(about(hours(9, 15))) == [call_in(bo, clock(1215, 1515), 165, 4800)]
+  expect rota.offers(about(hours(9, 15))) == [offer_of(call_in(bo, clock(1215, 1515)), 165, 4800)]
   expect rota.add_extra_work(ann_stays.work) fails :in_the_past
-  expect rota.shortages() == [Shortage { role: cook, span: hours(12, 15), missing: 1 }]
+  expect rota.shortages() == [short(cook, hours(12, 15))]
 }
 
 test "an early start is for the time that's left" {
   var rota = rota_at(minute_at(1005), kitchen(1, [works(ann, 12, 15)], [hours(9, 15)]))
-  expect rota.offers(about(hours(9, 15))) == [longer(ann, 0, clock(1015, 1200), 105, 2625)]
+  expect rota.offers(about(hours(9, 15)))
+    == [offer_of(lengthen(ann, 0, clock(1015, 1200)), 105, 2625)]
 
-  work = ExtraWork { person: ann, role: cook, span: clock(1004, 1200), lengthens: 0 }
+  work = lengthen(ann, 0, clock(1004, 1200))
   expect rota.add_extra_work(work) fails :in_the_past
   rota.add_extra_work(ExtraWork { ..work, span: clock(1005, 1200) })
 }

@@ -3,7 +3,9 @@
 import /rota { Rota }
 import /src/changes { Change }
 import /src/rules { Breach }
-import /src/samples { able, ann, bo, cook, hours, named, tuesday, wednesday, week_of, works }
+import /src/samples {
+  able, ann, bo, cook, hand_to, hours, named, tuesday, wednesday, week_of, works,
+}
 import /src/span { Span }
 import /src/suggestions { Suggestion }
 import /src/week { Person, RestRules, RoleId, Shift, Week }
@@ -13,7 +15,7 @@ const afternoon = hours(14, 18)
 const dinner = hours(18, 22)
 const midweek = hours(11, 18, wednesday)
 
-const substitute = Change { shift: named(0, hours(11, 22)), from: ann, to: bo }
+const substitute = hand_to(bo, hours(11, 22))
 const trade = Change { ..substitute, in_return: named(1, midweek) }
 
 fn earning(hourly_cents: u32) -> Person {

@@ -3,18 +3,17 @@
 import /rota { Rota }
 import /src/posts { Post }
 import /src/rules { Breach }
-import /src/samples { ann, bo, clock, cook, cy, hours, minute_at, server, tuesday, works }
-import /src/shortages { Shortage }
+import /src/samples {
+  ann, bo, call_in, clock, cook, cy, hours, minute_at, server, short, tuesday, works,
+}
 import /src/span { Span }
 import /src/week { Week }
-import ./kitchen { about, call_in, expect_breaks, gets, kitchen }
+import ./kitchen { about, expect_breaks, gets, kitchen, minutes_and_cents, offer_of }
 
 const all_monday = hours(0, 24)
 
-fn one_cook_short(span: Span) -> Shortage { Shortage { role: cook, span, missing: 1 } }
-
 // One cook is needed, and Bo never needs a break.
-fn two_cooks(take bos_time_off: List<Span>) -> Week {
+fn side_by_side(take bos_time_off: List<Span>) -> Week {
   var week = kitchen(2, [works(ann, 9, 17), works(bo, 9, 17)], [hours(9, 17)])
   week.staff[bo].rest.longest_stretch = none
   week.staff[bo].time_off = bos_time_off
@@ -22,7 +21,7 @@ fn two_cooks(take bos_time_off: List<Span>) -> Week {
 }
 
 test "a cook who is off doesn't cover a break, but is still paid and in breach" {
-  var rota = Rota(two_cooks([all_monday]))
+  var rota = Rota(side_by_side([all_monday]))
   for cover in rota.coverage() {
     expect cover.posts
       == if hours(9, 17).contains(cover.span) { [Post { person: ann, role: cook }] } else { [] }
@@ -32,19 +31,18 @@ test "a cook who is off doesn't cover a break, but is still paid and in breach" 
   expect_breaks(edit rota, [], still_too_long: [0])
   expect rota.breaches()
     == [Breach { shift: 0, reason: :needs_break }, Breach { shift: 1, reason: :time_off }]
-  sheet = rota.timesheets()[bo]
-  expect (sheet.minutes, sheet.cents) == (480, 12800)
+  expect minutes_and_cents(rota, bo) == (480, 12800)
 }
 
 test "a cook counts again from the minute that their time off ends" {
-  var rota = Rota(two_cooks([clock(0, 1310)]))
+  var rota = Rota(side_by_side([clock(0, 1310)]))
   expect_breaks(edit rota, [gets(0, 1315, 1345)])
   expect rota.add_break(0, clock(1309, 1315)) fails :new_shortage(_)
   rota.add_break(0, clock(1310, 1315))
 }
 
 test "a cook who is only outside their availability still counts" {
-  var week = two_cooks([])
+  var week = side_by_side([])
   week.staff[bo].available = []
   var rota = Rota(week)
   expect_breaks(edit rota, [gets(0, 1245, 1315)])
@@ -60,8 +58,8 @@ fn gone_home_sick() -> Week {
 
 test "a cook who goes home leaves a shortage, which extra work can mend" {
   rota = Rota(gone_home_sick())
-  expect rota.shortages() == [one_cook_short(clock(1210, 1500))]
-  expect rota.offers(about(hours(9, 15))) == [call_in(bo, hours(12, 15), 170, 4800)]
+  expect rota.shortages() == [short(cook, clock(1210, 1500))]
+  expect rota.offers(about(hours(9, 15))) == [offer_of(call_in(bo, hours(12, 15)), 170, 4800)]
 }
 
 test "a sick cook's own shift counts as worked in judging its breaks and its substitutes" {
@@ -77,7 +75,7 @@ test "a second sick cook doesn't cover for the first" {
   week.shifts.push(works(bo, 9, 15, role: cook))
   week.staff[bo].time_off = [all_monday]
   rota = Rota(week)
-  expect rota.shortages() == [one_cook_short(clock(1210, 1500))]
+  expect rota.shortages() == [short(cook, clock(1210, 1500))]
   expect rota.suggestions(0) == []
 }
 
@@ -93,8 +91,8 @@ test "last week's shift is no cover while its holder is off" {
   var week = kitchen(2, [works(ann, -2, 6)], [hours(0, 6)])
   week.staff[ann].time_off = [all_monday]
   rota = Rota(week)
-  expect rota.shortages() == [one_cook_short(hours(0, 6))] and rota.breaches() == []
-  expect rota.offers(about(hours(0, 6))) == [call_in(bo, hours(0, 6), 360, 9600)]
+  expect rota.shortages() == [short(cook, hours(0, 6))] and rota.breaches() == []
+  expect rota.offers(about(hours(0, 6))) == [offer_of(call_in(bo, hours(0, 6)), 360, 9600)]
 }
 
 test "next week's shift is no cover while its holder is off" {
