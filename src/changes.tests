@@ -1,4 +1,6 @@
-import ./samples { able, ann, bo, cook, cy, hand_to, hours, named, server, week_of, works }
+import ./samples {
+  able, add_need, ann, bo, cook, cy, hand_to, hours, named, server, week_of, works,
+}
 import ./week { RestRules }
 
 const first_night = hours(20, 26)
@@ -56,7 +58,7 @@ test "a cook can replace a server only if a colleague can move over" {
 
   week.staff.push(able([cook, server]))
   week.shifts.push(works(3, 20, 26, role: cook))
-  for quarter in 20 * 4..26 * 4 { week.needed[quarter][cook] = 1 }
+  add_need(edit week, cook, first_night)
   expect with_change(week, hand_to(cy, first_night)).shifts[0].person == cy
 }
 

@@ -1,4 +1,6 @@
-import ./samples { able, ann, bo, call_in, cook, cy, hours, lengthen, server, week_of, works }
+import ./samples {
+  able, add_need, ann, bo, call_in, cook, cy, hours, lengthen, server, week_of, works,
+}
 import ./week { RestRules }
 
 // A cook is needed from 08:00 to 20:00, and Ann cooks from 10:00 to 16:00, with an hour off.
@@ -34,7 +36,7 @@ test "mending another role doesn't count" {
 
 test "someone who stays on keeps to their planned role, if that's short too" {
   var week = short_day()
-  for quarter in 16 * 4..21 * 4 { week.needed[quarter][server] = 1 }
+  add_need(edit week, server, hours(16, 21))
   to_serve = ExtraWork { ..lengthen(ann, 0, hours(16, 20)), role: server }
   expect with_extra_work(week, to_serve) fails :mends_nothing
   after = with_extra_work(week, ExtraWork { ..to_serve, span: hours(16, 21) })

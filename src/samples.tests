@@ -65,12 +65,14 @@ pub fn week_of(
   needs: [(RoleId, Span)] = [],
   role_count: Size = 3,
 ) -> Week {
-  var needed = List.filled(8 * 96, List.filled(role_count, Size(0)))
-  for (role, span) in needs {
-    for quarter in span.start / 15..span.end / 15 { needed[quarter][role] += 1 }
-  }
+  needed = List.filled(8 * 96, List.filled(role_count, Size(0)))
+  var week = Week { role_count, needed, staff, shifts }
+  for (role, span) in needs { add_need(edit week, role, span) }
+  week
+}
 
-  Week { role_count, needed, staff, shifts }
+pub fn add_need(edit week: Week, role: RoleId, span: Span) {
+  for quarter in span.start / 15..span.end / 15 { week.needed[quarter][role] += 1 }
 }
 
 pub fn short(role: RoleId, span: Span, missing: Int = 1) -> Shortage {

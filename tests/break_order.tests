@@ -3,19 +3,17 @@
 import random
 import /rota { Rota }
 import /src/breaks { BreakTime }
-import /src/samples { able, ann, clock, cook, minute_at, week_of, works }
+import /src/samples { ann, clock, minute_at, works }
 import /src/span { Span }
-import /src/week { Person, RestRules, Shift, Week }
+import /src/week { RestRules, Shift }
+import ./kitchen { kitchen, tireless }
 import ./model
 
-// Nobody is needed, and it takes half an hour off to end one of Ann's stretches.
-fn quiet_week(take shifts: List<Shift>) -> Week {
-  rest = RestRules { between_shifts: 11 * 60, shortest_break: 30 }
-  week_of([Person { ..able([cook], 1500), rest }], shifts, role_count: 1)
-}
+// Nobody is needed in these weeks, and it takes half an hour off to end one of Ann's stretches.
+const half_hour_breaks = RestRules { ..tireless, shortest_break: 30 }
 
-fn times_in(take shifts: List<Shift>, minutes: u32 = 30) -> List<BreakTime> {
-  Rota(quiet_week(shifts)).break_times(0, minutes)
+fn times_in(shifts: [Shift], minutes: u32 = 30) -> List<BreakTime> {
+  Rota(kitchen(1, shifts, rest: half_hour_breaks)).break_times(0, minutes)
 }
 
 fn expect_starts(times: [BreakTime], starts: [Int]) {
@@ -23,14 +21,14 @@ fn expect_starts(times: [BreakTime], starts: [Int]) {
 }
 
 test "the best second break is in the middle of either half of the day" {
-  times = times_in([works(ann, 9, 21, [clock(1445, 1515)], role: cook)])
+  times = times_in([works(ann, 9, 21, [clock(1445, 1515)])])
   expect times.size == 42 and times.all(time => time.longest_stretch == 345)
   expect_starts(times[..6], [1130, 1145, 1745, 1800, 1115, 1200])
 }
 
 test "the best third break goes by the third longest stretch" {
   breaks: List<Span> = [clock(1300, 1330), clock(1730, 1800)]
-  times = times_in([works(ann, 9, 21, breaks, role: cook)])
+  times = times_in([works(ann, 9, 21, breaks)])
   expect times.size == 39 and times.all(time => time.longest_stretch == 240)
   expect_starts(times[..6], [1045, 1515, 1030, 1100, 1500, 1530])
 }
@@ -64,5 +62,5 @@ test "the times in a long day with many breaks are in the model's order" (seed: 
 
   minutes = u32(15 + rng.below(3) * 15)
   expect times_in(shifts, minutes).map(time => (time.longest_stretch, Int(time.span.start)))
-    == model.break_times(quiet_week(shifts), 0, minutes)
+    == model.break_times(kitchen(1, shifts, rest: half_hour_breaks), 0, minutes)
 }

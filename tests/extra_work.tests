@@ -5,22 +5,12 @@ import /src/extra_work { ExtraWork }
 import /src/offers { Offer }
 import /src/openings { OfferRequest }
 import /src/samples {
-  able, ann, bo, call_in, clock, cook, cy, hand_to, hours, lengthen, server, sunday, week_of, works,
+  able, add_need, ann, bo, call_in, clock, cook, cy, hand_to, hours, lengthen, server, sunday,
+  week_of, works,
 }
 import /src/span { Span }
-import /src/week { Overtime, Person, RestRules, Week }
-import ./kitchen { about, minutes_and_cents, offer_of }
-
-const wages: List<u32> = [1500, 1600, 2000]
-
-// The first few of Ann, Bo and Cy.
-fn cooks(count: Size) -> List<Person> {
-  wages[..count].map(wage => Person {
-    ..able([cook], wage),
-    rest: RestRules { between_shifts: 11 * 60 },
-    weekly_limit: 48 * 60,
-  })
-}
+import /src/week { Overtime, Week }
+import ./kitchen { about, kitchen, minutes_and_cents, offer_of, tireless }
 
 const afternoon = about(hours(15, 17))
 const ann_stays = offer_of(lengthen(ann, 0, hours(15, 17)), 120, 3000)
@@ -28,12 +18,9 @@ const bo_comes_early = offer_of(lengthen(bo, 1, hours(15, 17)), 120, 3200)
 const cy_comes_in = offer_of(call_in(cy, hours(14, 17)), 120, 6000)
 
 fn afternoon_gap() -> Week {
-  week_of(
-    cooks(3),
-    [works(ann, 9, 15, role: cook), works(bo, 17, 23, role: cook)],
-    [(cook, hours(9, 23))],
-    role_count: 2,
-  )
+  var week = kitchen(3, [works(ann, 9, 15), works(bo, 17, 23)], [hours(9, 23)], rest: tireless)
+  week.staff[cy].wage.hourly_cents = 2000
+  week
 }
 
 test "a gap can be filled by staying on, coming early or a call-in, and overtime counts" {
@@ -90,7 +77,7 @@ test "someone who has stayed a few minutes is offered the rest of the gap" {
 }
 
 test "nobody is called in while we're shut, if they can come while we're open" {
-  week = week_of(cooks(2), [works(ann, 10, 17, role: cook)], [(cook, hours(9, 17))], role_count: 2)
+  week = kitchen(2, [works(ann, 10, 17)], [hours(9, 17)], rest: tireless)
   expect Rota(week).offers(about(hours(9, 10))) == [
     offer_of(lengthen(ann, 0, hours(9, 10)), 60, 1500),
     offer_of(call_in(bo, hours(9, 12)), 60, 4800),
@@ -98,13 +85,9 @@ test "nobody is called in while we're shut, if they can come while we're open" {
 }
 
 test "a server is called in so that a colleague can cook" {
-  var week = week_of(
-    cooks(2),
-    [works(ann, 17, 23, role: server)],
-    [(server, hours(17, 23)), (cook, hours(18, 21))],
-    role_count: 2,
-  )
-
+  var week = kitchen(2, [], [hours(18, 21)], rest: tireless)
+  add_need(edit week, server, hours(17, 23))
+  week.shifts.push(works(ann, 17, 23, role: server))
   week.staff[ann].skills = [cook, server]
   week.staff[bo].skills = [server]
   var rota = Rota(week)
@@ -119,15 +102,8 @@ test "a server is called in so that a colleague can cook" {
 }
 
 test "work on Sunday night leaves rest before next week's shift, and has to start this week" {
-  var rota = Rota(
-    week_of(
-      cooks(2),
-      [works(ann, 17, 23, role: cook, day: sunday), works(ann, 36, 42, role: cook, day: sunday)],
-      [(cook, hours(17, 26, sunday))],
-      role_count: 2,
-    )
-  )
-
+  shifts = [works(ann, 17, 23, day: sunday), works(ann, 36, 42, day: sunday)]
+  var rota = Rota(kitchen(2, shifts, [hours(17, 26, sunday)], rest: tireless))
   night = hours(23, 26, sunday)
   until_one = offer_of(lengthen(ann, 0, hours(23, 25, sunday)), 120, 3000)
   expect rota.offers(about(night)) == [offer_of(call_in(bo, night), 180, 4800), until_one]
@@ -140,13 +116,8 @@ test "work on Sunday night leaves rest before next week's shift, and has to star
 }
 
 test "last week's shift isn't lengthened, and no work starts before the week does" {
-  week = week_of(
-    cooks(3),
-    [works(ann, -6, 0, role: cook), works(bo, 2, 8, role: cook)],
-    [(cook, hours(0, 8))],
-    role_count: 2,
-  )
-
+  var week = kitchen(3, [works(ann, -6, 0), works(bo, 2, 8)], [hours(0, 8)], rest: tireless)
+  week.staff[cy].wage.hourly_cents = 2000
   expect Rota(week).offers(about(hours(-1, 2))) == [
     offer_of(lengthen(bo, 1, hours(0, 2)), 120, 3200),
     offer_of(call_in(cy, hours(0, 3)), 120, 6000),
@@ -155,7 +126,8 @@ test "last week's shift isn't lengthened, and no work starts before the week doe
 
 test "two call-ins cover a sick call that nobody can take whole" {
   evening = hours(15, 23)
-  var week = week_of(cooks(3), [works(ann, 15, 23, role: cook)], [(cook, evening)], role_count: 2)
+  var week = kitchen(3, [works(ann, 15, 23)], [evening], rest: tireless)
+  week.staff[cy].wage.hourly_cents = 2000
   week.staff[ann].time_off = [hours(0, 24)]
   for person in [bo, cy] { week.staff[person].rest.longest_stretch = 360 }
   expect Rota(week).suggestions(0) == []

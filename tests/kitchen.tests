@@ -6,13 +6,21 @@ import /src/needed_breaks { AddedBreak, BreakReport }
 import /src/offers { Offer }
 import /src/openings { OfferRequest }
 import /src/samples { able, ann, bo, clock, cook, friday, monday, week_of, works }
-import /src/span { Day, Span }
+import /src/span { Day, Minute, Span }
 import /src/week { Person, PersonId, RestRules, Shift, ShiftId, Week }
 
-// Everyone cooks, and needs twenty minutes off after six hours. Ann earns $15 an hour, Bo $16, and
-// so on. Each need is for one more cook.
-pub fn kitchen(staff_size: Size, shifts: [Shift], needs: [Span] = []) -> Week {
-  rest = RestRules { between_shifts: 11 * 60, longest_stretch: 360, shortest_break: 20 }
+// Both need eleven hours between shifts. The usual rules add twenty minutes off after six hours.
+pub const tireless = RestRules { between_shifts: 11 * 60 }
+const usual_rest = RestRules { ..tireless, longest_stretch: 360, shortest_break: 20 }
+
+// Everyone cooks, and each shift is planned for that. Ann earns $15 an hour, Bo $16, and so on.
+// Each need is for one more cook.
+pub fn kitchen(
+  staff_size: Size,
+  shifts: [Shift],
+  needs: [Span] = [],
+  rest: RestRules = usual_rest,
+) -> Week {
   week_of(
     List.filled_by(staff_size, id => {
       Person { ..able([cook], u32(1500 + 100 * id)), rest, weekly_limit: 48 * 60 }
@@ -22,6 +30,8 @@ pub fn kitchen(staff_size: Size, shifts: [Shift], needs: [Span] = []) -> Week {
     role_count: 2,
   )
 }
+
+pub fn rota_at(now: Minute, week: Week) -> Rota { Rota(Week { ..week, now }) }
 
 // Ann has booked off her Friday night, and Bo has Monday.
 pub fn friday_off() -> Week {

@@ -5,11 +5,8 @@ import /src/extra_work { ExtraWork }
 import /src/samples {
   ann, bo, call_in, clock, cook, friday, hours, lengthen, minute_at, short, thursday, works,
 }
-import /src/span { Minute }
 import /src/week { Week }
-import ./kitchen { about, expect_breaks, friday_off, gets, kitchen, offer_of }
-
-fn rota_at(now: Minute, week: Week) -> Rota { Rota(Week { ..week, now }) }
+import ./kitchen { about, expect_breaks, friday_off, gets, kitchen, offer_of, rota_at }
 
 test "a swap is suggested until the minute that its earlier shift starts" {
   untimed = Rota(friday_off()).suggestions(0)

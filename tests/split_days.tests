@@ -3,12 +3,11 @@
 import /rota { Rota }
 import /src/changes { Change }
 import /src/rules { Breach }
-import /src/samples {
-  able, ann, bo, cook, hand_to, hours, named, tuesday, wednesday, week_of, works,
-}
+import /src/samples { ann, bo, hand_to, hours, named, tuesday, wednesday, works }
 import /src/span { Span }
 import /src/suggestions { Suggestion }
-import /src/week { Person, RestRules, RoleId, Shift, Week }
+import /src/week { Shift, Week }
+import ./kitchen { kitchen, tireless }
 
 const lunch = hours(11, 14)
 const afternoon = hours(14, 18)
@@ -18,20 +17,11 @@ const midweek = hours(11, 18, wednesday)
 const substitute = hand_to(bo, hours(11, 22))
 const trade = Change { ..substitute, in_return: named(1, midweek) }
 
-fn earning(hourly_cents: u32) -> Person {
-  Person { ..able([cook], hourly_cents), rest: RestRules { between_shifts: 11 * 60 } }
-}
-
 // Ann works lunch and dinner, and Bo may have shifts too. One cook is needed whenever either works.
 fn split_day(bo_works: [Span] = []) -> Week {
-  var shifts: List<Shift> = [works(ann, 11, 22, [afternoon], role: cook)]
-  var needs: List<(RoleId, Span)> = [(cook, lunch), (cook, dinner)]
-  for span in bo_works {
-    shifts.push(Shift { person: bo, span, role: cook })
-    needs.push((cook, span))
-  }
-
-  week_of([earning(1500), earning(1600)], shifts, needs, role_count: 1)
+  var shifts = bo_works.map(span => Shift { person: bo, span })
+  shifts.insert(0, works(ann, 11, 22, [afternoon]))
+  kitchen(2, shifts, bo_works + [lunch, dinner], rest: tireless)
 }
 
 test "someone has to be available for each minute of lunch and dinner, and not in between" {
@@ -75,7 +65,7 @@ test "a refusal doesn't blame someone for being away during the break" {
 }
 
 test "breaks can make room for time off, even if they're too short to end a stretch" {
-  var week = week_of([earning(1500)], [works(ann, 9, 17)])
+  var week = kitchen(1, [works(ann, 9, 17)], rest: tireless)
   week.staff[ann].rest.shortest_break = 30
   week.staff[ann].time_off = [Span { start: 720, end: 722 }]
   var rota = Rota(week)

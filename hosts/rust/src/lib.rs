@@ -48,17 +48,27 @@ pub fn person(skills: &[usize], hourly_cents: u32) -> Person {
     }
 }
 
-/// A bistro that opens on three nights, the last of which runs into next week.
-pub fn sample_week() -> Week {
+/// Eight days in which each role needs one more person for each of its spans.
+fn table_of_needs(needs: &[(usize, Span)]) -> Vec<Vec<usize>> {
     let mut needed = vec![vec![0; ROLES.len()]; 8 * 96];
-    for day in [FRI, SAT, SUN] {
-        for (role, from, to) in [(COOK, 17, 23), (SERVER, 17, 23), (BAR, 19, 1)] {
-            let span = hours(day, from, to);
-            for quarter in span.start / 15..span.end / 15 {
-                needed[quarter as usize][role] += 1;
-            }
+    for (role, span) in needs {
+        for quarter in span.start / 15..span.end / 15 {
+            needed[quarter as usize][*role] += 1;
         }
     }
+    needed
+}
+
+fn shift(person: usize, role: usize, span: Span) -> Shift {
+    Shift { person, span, role: Some(role), breaks: vec![] }
+}
+
+/// A bistro that opens on three nights, the last of which runs into next week.
+pub fn sample_week() -> Week {
+    let needs = [FRI, SAT, SUN].map(|day| {
+        [(COOK, hours(day, 17, 23)), (SERVER, hours(day, 17, 23)), (BAR, hours(day, 19, 1))]
+    });
+    let needed = table_of_needs(&needs.concat());
 
     let staff = vec![
         person(&[SERVER], 1500),
@@ -69,7 +79,6 @@ pub fn sample_week() -> Week {
         person(&[SERVER, BAR], 1700),
     ];
 
-    let shift = |person, role, span| Shift { person, span, role: Some(role), breaks: vec![] };
     let shifts = vec![
         shift(ANA, SERVER, hours(FRI, 17, 23)),
         shift(BEN, COOK, hours(FRI, 17, 23)),
@@ -89,10 +98,7 @@ pub fn sample_week() -> Week {
 /// A week with three cooks and one long shift, which only Ana may work without a break.
 pub fn kitchen_week() -> Week {
     let evening = hours(MON, 15, 23);
-    let mut needed = vec![vec![0; ROLES.len()]; 8 * 96];
-    for quarter in evening.start / 15..evening.end / 15 {
-        needed[quarter as usize][COOK] = 1;
-    }
+    let needed = table_of_needs(&[(COOK, evening)]);
 
     let cook = |hourly_cents, longest_stretch| Person {
         skills: vec![COOK],
@@ -104,23 +110,22 @@ pub fn kitchen_week() -> Week {
     };
 
     let staff = vec![cook(1500, None), cook(1600, Some(6 * 60)), cook(2000, Some(6 * 60))];
-    let shifts = vec![Shift { person: ANA, span: evening, role: Some(COOK), breaks: vec![] }];
+    let shifts = vec![shift(ANA, COOK, evening)];
     Week::with_defaults(ROLES.len(), needed, staff, shifts)
 }
 
 /// The same cooks, on shifts that go too long. Ben and Cleo cover for each other on Monday, but
 /// Ben is alone on Friday.
 pub fn tiring_week() -> Week {
-    let mut week = kitchen_week();
-    let friday = hours(FRI, 15, 23);
-    for quarter in friday.start / 15..friday.end / 15 {
-        week.needed[quarter as usize][COOK] = 1;
-    }
+    let (monday, friday) = (hours(MON, 15, 23), hours(FRI, 15, 23));
+    let needed = table_of_needs(&[(COOK, monday), (COOK, friday)]);
+    let shifts = vec![
+        shift(BEN, COOK, hours(MON, 13, 21)),
+        shift(CLEO, COOK, monday),
+        shift(BEN, COOK, friday),
+    ];
 
-    let shift = |person, span| Shift { person, span, role: Some(COOK), breaks: vec![] };
-    week.shifts =
-        vec![shift(BEN, hours(MON, 13, 21)), shift(CLEO, hours(MON, 15, 23)), shift(BEN, friday)];
-    week
+    Week { needed, shifts, ..kitchen_week() }
 }
 
 /// The bistro calls nobody in for under three hours, and has no shift of over twelve.
