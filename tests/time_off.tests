@@ -1,6 +1,7 @@
 // Someone is off sick, and their shift is still in the week.
 
 import /rota { Rota }
+import /src/breaks { BreakRefusal }
 import /src/posts { Post }
 import /src/rules { Breach }
 import /src/samples {
@@ -68,6 +69,12 @@ test "a sick cook's own shift counts as worked in judging its breaks and its sub
   rota = Rota(week)
   expect rota.break_times(0, 30) == []
   expect rota.suggestions(0).map(offer => (offer.change.to, offer.added_cents)) == [(bo, 600)]
+}
+
+test "the shortage in a refusal still ends where the sick cook's time off starts" {
+  var rota = Rota(gone_home_sick())
+  expected = short(cook, clock(1200, 1210))
+  expect rota.add_break(0, clock(1200, 1230)) fails BreakRefusal.new_shortage(expected)
 }
 
 test "a second sick cook doesn't cover for the first" {
