@@ -100,6 +100,16 @@ pub spec fn is_first_break_time(week: Week, id: ShiftId, minutes: Int, pause: Sp
   }
 }
 
+// Rule: the first break time is the one that `Rota.break_times` shows first, if it shows any.
+pub proof fn first_time_is_shown_first(week: Week, id: ShiftId, minutes: Int, times: [BreakTime]) {
+  require lists_each_safe_break(week, id, minutes, times)
+  claim every pause: Span {
+    is_first_break_time(week, id, minutes, pause) == (times.first()?.span == pause)
+  }
+
+  if times.first() is some(first) { only_one_is_first(week, id, minutes, first.span) }
+}
+
 spec fn are_best_first(week: Week, id: ShiftId, times: [BreakTime]) -> Bool {
   opaque
   every i, later in times {
@@ -236,7 +246,7 @@ pub fn safe_breaks(week: Week, id: ShiftId, minutes: u32) -> List<BreakTime> fai
 }
 
 // With the break, the shift would be part of no stretch that's longer than the limit.
-pub spec fn leaves_none_over(week: Week, id: ShiftId, pause: Span, limit: Int) -> Bool {
+spec fn leaves_none_over(week: Week, id: ShiftId, pause: Span, limit: Int) -> Bool {
   opaque
   any after: Week {
     is_added(id, pause, week, after) and has_no_stretch_over(after, id, limit)

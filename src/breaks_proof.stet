@@ -31,16 +31,6 @@ proof fn sorts_before_is_better(week: Week, id: ShiftId, a: Choice, b: Choice) {
   prove a.stretches == b.stretches or are_shorter(a.stretches, b.stretches)
 }
 
-// The first break time is the one that `Rota.break_times` shows first, if it shows any.
-pub proof fn first_time_is_shown_first(week: Week, id: ShiftId, minutes: Int, times: [BreakTime]) {
-  require lists_each_safe_break(week, id, minutes, times)
-  claim every pause: Span {
-    is_first_break_time(week, id, minutes, pause) == (times.first()?.span == pause)
-  }
-
-  if times.first() is some(first) { only_one_is_first(week, id, minutes, first.span) }
-}
-
 proof fn only_one_is_first(week: Week, id: ShiftId, minutes: Int, first: Span) {
   require is_first_break_time(week, id, minutes, first)
   claim every other: Span {

@@ -1,5 +1,7 @@
 // Hands a shift to someone else, if that works for both people and for the restaurant.
 
+part changes_proof
+
 import ./compare {
   counting_hides_no_shortage, first_new_shortage, is_new_shortage, is_no_shorter,
   is_no_shorter_counting,
@@ -78,7 +80,7 @@ pub spec fn is_safely_made(change: Change, before: Week, after: Week) -> Bool {
     and is_no_shorter_counting(before, after, [change.from, change.to])
 }
 
-// No change gives anyone a minute of work for which they aren't free.
+// Rule: no change gives anyone a minute of work for which they aren't free.
 pub proof fn new_work_is_in_free_time(change: Change, before: Week, after: Week) {
   require before.is_valid(), is_safely_made(change, before, after)
   claim every id, person in before.staff {
@@ -203,16 +205,4 @@ pub fn with_change(week: Week, change: Change) -> Week fails ChangeRefusal {
 
   proof counting_hides_no_shortage(week, after, [change.from, change.to], moved)
   after
-}
-
-// Only a shift that moved could have come to clash with another.
-proof fn stays_valid(change: Change, before: Week, after: Week) {
-  require before.is_valid(), is_made(change, before, after)
-  require change.from < before.staff.size, change.to < before.staff.size
-  require clashes_with_none(after.shifts, change.shift.id)
-  require if change.in_return is some(other) { clashes_with_none(after.shifts, other.id) }
-  claim after.is_valid()
-
-  // Taking one shift at a time keeps the search short.
-  prove every id in 0..after.shifts.size { after.is_valid_shift(id) }
 }

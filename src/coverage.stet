@@ -3,6 +3,8 @@
 // Nobody counts during their time off, except for any people in `counted`. That's only for judging
 // a break or a change, in which the shifts that it alters count as worked.
 
+part coverage_proof
+
 import ./posts { Post, assign, filled, headcount, is_best, is_qualified, is_sharing }
 import ./span { Minute, Span, are_steady, is_in_any, next_change_in, quarter_hour }
 import ./week { Person, PersonId, Shift, Week }
@@ -37,7 +39,7 @@ spec fn is_on_duty(week: Week, person: PersonId, minute: Int, counted: [PersonId
 }
 
 // Nobody has two posts, a role that they can't do, or any post while they aren't on duty.
-pub spec fn are_sound(week: Week, posts: [Post], minute: Int, counted: [PersonId]) -> Bool {
+spec fn are_sound(week: Week, posts: [Post], minute: Int, counted: [PersonId]) -> Bool {
   (every i, post in posts {
     every j in 0..i { posts[j].person != post.person }
   })
@@ -209,51 +211,4 @@ pub fn covers_of(week: Week) -> List<Cover> {
   }
 
   covers
-}
-
-// What the shift adds to the crew at that minute.
-pub spec fn post_at(staff: [Person], shift: Shift, minute: Int, counted: [PersonId]) -> Post? {
-  if not is_in_crew(staff, shift, minute, counted) { return none }
-  Post { person: shift.person, role: shift.role }
-}
-
-pub proof fn same_crew_same_plan(
-  staff: [Person],
-  a: [Shift],
-  in_a: Minute,
-  counted_in_a: [PersonId],
-  b: [Shift],
-  in_b: Minute,
-  counted_in_b: [PersonId],
-) {
-  require a.size == b.size and every id, shift in a {
-    post_at(staff, shift, in_a, counted_in_a) == post_at(staff, b[id], in_b, counted_in_b)
-  }
-
-  claim crew_of(staff, a, in_a, counted_in_a) == crew_of(staff, b, in_b, counted_in_b)
-
-  if a.size > 0 {
-    same_crew_same_plan(
-      staff,
-      a[..a.size - 1],
-      in_a,
-      counted_in_a,
-      b[..b.size - 1],
-      in_b,
-      counted_in_b,
-    )
-  }
-}
-
-proof fn crew_is_everyone_on_duty(
-  week: Week,
-  minute: Minute,
-  needed: [Size],
-  posts: [Post],
-  counted: [PersonId],
-) {
-  require week.is_valid(),
-    is_sharing(week.staff, crew_of(week.staff, week.shifts, minute, counted), needed, posts)
-  claim are_sound(week, posts, minute, counted)
-  claim leaves_nobody_out(week, posts, minute, counted)
 }

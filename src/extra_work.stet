@@ -153,8 +153,8 @@ pub spec fn ExtraWorkRefusal.is_true_of(self, week: Week, work: ExtraWork) -> Bo
   }
 }
 
-// Nobody is paid for work that mends nothing: a minute counts as mended just when the coverage that
-// the manager is shown has fewer people missing than it had.
+// Rule: nobody is paid for work that mends nothing. A minute counts as mended just when the
+// coverage that the manager is shown has fewer people missing than it had.
 pub proof fn mending_shows_in_coverage(
   work: ExtraWork,
   before: Week,
@@ -172,8 +172,8 @@ pub proof fn mending_shows_in_coverage(
   cover_has_best_headcount(after, now, work.role, minute)
 }
 
-// Extra work changes nobody else's hours, and gives its person no minute for which they aren't
-// free.
+// Rule: extra work changes nobody else's hours, and gives its person no minute for which they
+// aren't free.
 pub proof fn extra_work_is_in_free_time(work: ExtraWork, before: Week, after: Week) {
   require before.is_valid(), work.fits(before), is_safely_taken(work, before, after)
   claim every id, person in before.staff {
@@ -185,7 +185,7 @@ pub proof fn extra_work_is_in_free_time(work: ExtraWork, before: Week, after: We
   }
 }
 
-// Only one shift is judged, but extra work puts no other shift in breach either.
+// Rule: extra work puts no shift in breach, though only one shift is judged.
 pub proof fn extra_work_breaches_no_shift(work: ExtraWork, before: Week, after: Week, id: ShiftId) {
   require before.is_valid(), work.fits(before), is_safely_taken(work, before, after)
   require suits_holder(before, id)

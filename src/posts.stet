@@ -1,6 +1,6 @@
 // Shares the people who are on duty at one moment among the roles.
 
-part chains_proof, newcomer_proof, order_proof, places_proof, prices_proof
+part chains_proof, newcomer_proof, order_proof, places_proof, prices_proof, ties_proof
 
 import ./week { Person, PersonId, RoleId }
 
@@ -74,62 +74,11 @@ pub spec fn is_best_headcount(
   }
 }
 
-pub proof fn best_headcounts_agree(staff: [Person], planned: [Post], needed: [Size], role: RoleId) {
-  require role < needed.size
-  claim every a: Int {
-    every b: Int {
-      if is_best_headcount(staff, planned, needed, role, a)
-          and is_best_headcount(staff, planned, needed, role, b) {
-        a == b <= needed[role]
-      }
-    }
-  }
-
-  prove every first: List<Post> {
-    every second: List<Post> {
-      if is_best(staff, planned, needed, first) and is_best(staff, planned, needed, second) {
-        headcount(first, role) == headcount(second, role) <= needed[role]
-      }
-    }
-  } by {
-    best_ways_agree(staff, planned, needed, first, second)
-  }
-}
-
 // The second crew is the first with the newcomer somewhere in it.
 pub spec fn has_joined(newcomer: Post, before: [Post], after: [Post]) -> Bool {
   opaque
   before.size < Size.max_items()
     and any at in 0..before.size + 1 { after == before[..at] + [newcomer] + before[at..] }
-}
-
-// However the last ties are broken, each role gets the same number of people.
-pub proof fn best_ways_agree(
-  staff: [Person],
-  planned: [Post],
-  needed: [Size],
-  a: List<Post>,
-  b: List<Post>,
-) {
-  require is_best(staff, planned, needed, a), is_best(staff, planned, needed, b)
-  require a.size <= Size.max_items(), b.size <= Size.max_items()
-  claim every role in 0..needed.size { headcount(a, role) == headcount(b, role) }
-
-  // Each is one of the other's rivals.
-  best_is_as_good(staff, planned, needed, a, b)
-  best_is_as_good(staff, planned, needed, b, a)
-}
-
-proof fn best_is_as_good(
-  staff: [Person],
-  planned: [Post],
-  needed: [Size],
-  best: [Post],
-  rival: List<Post>,
-) {
-  require is_best(staff, planned, needed, best), is_sharing(staff, planned, needed, rival)
-  require rival.size <= Size.max_items()
-  claim is_as_good(planned, needed.size, best, rival)
 }
 
 // Returns posts that fill as many places as possible. Of the ways to do that, they keep the most

@@ -1,5 +1,7 @@
 // Whether a shift suits the person who has it.
 
+part rules_proof
+
 import ./coverage { is_at_work }
 import ./hours { counted_minutes, minutes_worked }
 import ./span { Minute, Span, is_in_any }
@@ -78,8 +80,8 @@ pub spec fn is_free(person: Person, minute: Int) -> Bool {
   is_in_any(person.available, minute) and not is_in_any(person.time_off, minute)
 }
 
-// Nobody is blamed for being away during a break. If a breach or a refusal says that someone isn't
-// free, there's a minute at which they're at work and aren't.
+// Rule: nobody is blamed for being away during a break. If a breach or a refusal says that someone
+// isn't free, there's a minute at which they're at work and aren't.
 pub proof fn only_work_needs_free_time(week: Week, breach: Breach) {
   require week.is_valid(), is_true_breach(week, breach)
   require breach.reason is :unavailable | :time_off
@@ -87,17 +89,6 @@ pub proof fn only_work_needs_free_time(week: Week, breach: Breach) {
   spec shift = week.shifts[breach.shift]
   claim any minute in shift.span.start..shift.span.end {
     is_at_work(week.shifts, shift.person, minute) and not is_free(week.staff[shift.person], minute)
-  }
-}
-
-// A shift that suits its holder would still suit them if it ended sooner.
-pub proof fn shorter_shift_suits(short: Week, long: Week, id: ShiftId) {
-  require short.ends_sooner(long, id), suits_holder(long, id)
-  claim suits_holder(short, id)
-
-  spec holder = long.shifts[id].person
-  if long.staff[holder].rest.longest_stretch is some(limit) {
-    shorter_shift_stretches_no_more(short, long, id, limit)
   }
 }
 

@@ -1,5 +1,7 @@
 // Counts the marked minutes between any two times, without going through them.
 
+part tally_proof
+
 // `totals[n]` is how many of the n minutes from `start` are marked.
 pub type Tally { start: Int, totals: List<Int> } where totals.size > 0
   claim every n in 1..@totals.size { 0 <= @totals[n] - @totals[n - 1] <= 1 }
@@ -36,15 +38,3 @@ pub fn Tally.between(self, from: Int, to: Int) -> Int {
 }
 
 fn Tally.before(self, minute: Int) -> Int { @totals[(minute - @start).clamp(0, @totals.size - 1)] }
-
-proof fn totals_count_marks(tally: Tally, from: Int, to: Int) {
-  require from <= to
-  decreases to - from
-
-  spec last = tally.totals.size - 1
-  claim range_list(from, to).count(minute => tally.has(minute))
-    == tally.totals[max(0, min(to - tally.start, last))]
-      - tally.totals[max(0, min(from - tally.start, last))]
-
-  if from < to { totals_count_marks(tally, from, to - 1) }
-}

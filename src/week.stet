@@ -157,8 +157,8 @@ pub fn Shift.has_sound_breaks(self) -> Bool {
   }
 }
 
-// `is_valid` shares that test with the code, so this says what it means: no minute is in two
-// breaks, or in a break and outside the shift.
+// Rule: no minute is in two breaks, or in a break and outside its shift. `is_valid` shares the test
+// above with the code, so this says what it means.
 pub proof fn sound_breaks_fit_their_shift(shift: Shift) {
   claim shift.has_sound_breaks() == every minute: Minute {
     shift.breaks.count(pause => pause.start <= minute < pause.end)
