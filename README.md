@@ -70,9 +70,9 @@ fn main() -> Result<(), Box<dyn std::error::Error>> {
     let shifts = vec![Shift { person: 0, span: friday_night, role: Some(0), breaks: vec![] }];
     let mut rota = Rota::new(&Week::with_defaults(1, needed, staff, shifts))?;
 
-    let offers = rota.suggestions(0)?;
-    assert_eq!((offers[0].change.to, offers[0].added_cents), (1, 600));
-    rota.apply(&offers[0].change)?;
+    let suggestions = rota.suggestions(0)?;
+    assert_eq!((suggestions[0].change.to, suggestions[0].added_cents), (1, 600));
+    rota.apply(&suggestions[0].change)?;
     assert!(rota.breaches()?.is_empty() && rota.shortages()?.is_empty());
     Ok(())
 }
@@ -140,7 +140,7 @@ A tie that's left may go either way, but the same week always gives the same ans
 
 **In judging a break or a change, the shifts that it alters count as worked,** even in their holders' time off. So a sick cook's substitute still has to keep the kitchen covered.
 
-**The cheapest offer may be someone who lacks the shift's planned skill.** A substitute needn't have it, so long as no role ends up shorter, as when a colleague can move over or the shift is spare. The same goes for a swap. If the skill matters anyway, look at the person's `skills` before you take an offer.
+**The cheapest suggestion may be someone who lacks the shift's planned skill.** A substitute needn't have it, so long as no role ends up shorter, as when a colleague can move over or the shift is spare. The same goes for a swap. If the skill matters anyway, look at the person's `skills` before you take a suggestion.
 
 **A substitute is refused if a shortage would move to another role,** even when they can do all that the shift's holder can. Where the plan doesn't settle their role, an earlier role that's already short gets them, which can leave the holder's place empty. Giving every shift a planned role doesn't always prevent that. It can happen when:
 

@@ -7,7 +7,7 @@ import ./src/changes { Change, ChangeRefusal, is_safely_made, is_workable, with_
 import ./src/compare { is_no_shorter }
 import ./src/coverage { Cover, covers_of, is_at_work, is_fully_staffed, is_true_coverage }
 import ./src/extra_work { ExtraWork, ExtraWorkRefusal, is_safely_taken, with_extra_work }
-import ./src/hours { Timesheet, counted_minutes, pay_due, timesheet_of }
+import ./src/hours { Timesheet, paid_minutes, pay_due, timesheet_of }
 import ./src/needed_breaks {
   BreakReport, gives_each_its_due, lists_each_added, lists_each_too_long, puts_each_right,
   with_needed_breaks,
@@ -90,7 +90,7 @@ export fn Rota.shortages(self) -> List<Shortage> {
 export fn Rota.timesheets(self) -> List<Timesheet> {
   claim result.size == @week.staff.size
   claim every person, sheet in result {
-    sheet.minutes == counted_minutes(@week, person, @week.horizon())
+    sheet.minutes == paid_minutes(@week, person, @week.horizon())
       and sheet.cents == pay_due(@week, person)
   }
 
@@ -118,7 +118,7 @@ export fn Rota.break_times(self, shift: ShiftId, minutes: u32) -> List<BreakTime
 }
 
 // Adds a break, unless it starts in the past or leaves a role shorter. Two breaks that were each
-// offered may not be safe together, so this tests it again.
+// listed may not be safe together, so this tests it again.
 export fn Rota.add_break(edit self, shift: ShiftId, pause: Span) fails BreakRefusal {
   claim succeeds == is_safe_break(old @week, shift, pause)
   claim if fails refusal { refusal.is_true_of(old @week, shift, pause) }

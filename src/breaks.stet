@@ -48,11 +48,11 @@ fn shift_of(week: Week, id: ShiftId) -> Shift fails BreakRefusal {
 
 // The shift has the break, and nothing else is different.
 pub spec fn is_added(id: ShiftId, pause: Span, before: Week, after: Week) -> Bool {
-  was = before.shifts.get(id) else return false
-  now = after.shifts.get(id) else return false
-  now.breaks == was.breaks + [pause]
-    and now == Shift { ..was, breaks: now.breaks }
-    and after.shifts == before.shifts.with_item_at(id, now)
+  old_shift = before.shifts.get(id) else return false
+  new_shift = after.shifts.get(id) else return false
+  new_shift.breaks == old_shift.breaks + [pause]
+    and new_shift == Shift { ..old_shift, breaks: new_shift.breaks }
+    and after.shifts == before.shifts.with_item_at(id, new_shift)
     and after == Week { ..before, shifts: after.shifts }
 }
 

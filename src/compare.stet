@@ -15,10 +15,11 @@ import ./week { PersonId, ShiftId, Week }
 // The best way to share out the crew has as many people in each role as the best way had before.
 spec fn is_no_shorter_at(before: Week, after: Week, minute: Minute, counted: [PersonId]) -> Bool {
   opaque
-  every was: List<Post> {
-    every now: List<Post> {
-      if is_best_at(before, minute, was, counted) and is_best_at(after, minute, now, counted) {
-        every role in 0..before.role_count { headcount(now, role) >= headcount(was, role) }
+  every old_way: List<Post> {
+    every new_way: List<Post> {
+      if is_best_at(before, minute, old_way, counted)
+          and is_best_at(after, minute, new_way, counted) {
+        every role in 0..before.role_count { headcount(new_way, role) >= headcount(old_way, role) }
       }
     }
   }
@@ -63,9 +64,11 @@ pub spec fn is_new_shortage(
   counted: [PersonId],
 ) -> Bool {
   opaque
-  (any now: Cover { gap_in(after, now, shortage, counted) == shortage.missing })
-    and any was: Cover {
-      gap_in(before, was, shortage, counted) is some(gap) and gap < shortage.missing
+  (any new_cover: Cover {
+    gap_in(after, new_cover, shortage, counted) == shortage.missing
+  })
+    and any old_cover: Cover {
+      gap_in(before, old_cover, shortage, counted) is some(gap) and gap < shortage.missing
     }
 }
 
@@ -128,17 +131,18 @@ fn new_shortage_in(before: Week, after: Week, span: Span, counted: [PersonId]) -
 
   var minute = span.start
   while minute < span.end {
-    was = cover_from(before, minute, counted)
-    now = cover_from(after, minute, counted)
-    both = Span { start: minute, end: min(was.span.end, now.span.end) }
+    old_cover = cover_from(before, minute, counted)
+    new_cover = cover_from(after, minute, counted)
+    both = Span { start: minute, end: min(old_cover.span.end, new_cover.span.end) }
     prove every each in minute..both.end {
-      is_no_shorter_at(before, after, each, counted) == are_within(now.missing, was.missing)
+      is_no_shorter_at(before, after, each, counted)
+        == are_within(new_cover.missing, old_cover.missing)
     } by {
-      covers_decide(before, after, was, now, each, counted)
+      covers_decide(before, after, old_cover, new_cover, each, counted)
     }
 
-    for role, missing in now.missing {
-      if missing > was.missing[role] { return Shortage { role, span: both, missing } }
+    for role, missing in new_cover.missing {
+      if missing > old_cover.missing[role] { return Shortage { role, span: both, missing } }
     }
 
     minute = both.end

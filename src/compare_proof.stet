@@ -11,29 +11,32 @@ proof fn same_crew_is_no_shorter(before: Week, after: Week, minute: Minute, coun
   require has_same_crew(before, after, minute, counted)
   claim is_no_shorter_at(before, after, minute, counted)
 
-  prove every was: List<Post> {
-    if is_best_at(before, minute, was, counted) { has_headcounts(after, minute, was, counted) }
+  prove every old_way: List<Post> {
+    if is_best_at(before, minute, old_way, counted) {
+      has_headcounts(after, minute, old_way, counted)
+    }
   } by {
     same_crew_same_plan(before.staff, before.shifts, minute, counted, after.shifts, minute, counted)
-    one_best_way_decides(after, minute, was, counted)
+    one_best_way_decides(after, minute, old_way, counted)
   }
 }
 
 proof fn covers_decide(
   before: Week,
   after: Week,
-  was: Cover,
-  now: Cover,
+  old_cover: Cover,
+  new_cover: Cover,
   minute: Minute,
   counted: [PersonId],
 ) {
   require before.is_valid(), after.is_valid(), after == Week { ..before, shifts: after.shifts }
-  require is_true_cover(before, was, counted), was.span.has(minute)
-  require is_true_cover(after, now, counted), now.span.has(minute)
-  claim is_no_shorter_at(before, after, minute, counted) == are_within(now.missing, was.missing)
+  require is_true_cover(before, old_cover, counted), old_cover.span.has(minute)
+  require is_true_cover(after, new_cover, counted), new_cover.span.has(minute)
+  claim is_no_shorter_at(before, after, minute, counted)
+    == are_within(new_cover.missing, old_cover.missing)
 
-  one_best_way_decides(before, minute, was.posts, counted)
-  one_best_way_decides(after, minute, now.posts, counted)
+  one_best_way_decides(before, minute, old_cover.posts, counted)
+  one_best_way_decides(after, minute, new_cover.posts, counted)
 }
 
 // Every best way to share out the crew has as many people in each role as these posts do.
@@ -89,18 +92,22 @@ proof fn one_more_is_no_shorter_at(before: Week, after: Week, newcomer: Post, mi
   claim is_no_shorter_at(before, after, minute, [])
 
   spec needed = before.needed[minute / 15]
-  prove every was: List<Post> {
-    every now: List<Post> {
-      if is_best_at(before, minute, was, []) and is_best_at(after, minute, now, []) {
-        every role in 0..before.role_count { headcount(now, role) >= headcount(was, role) }
+  prove every old_way: List<Post> {
+    every new_way: List<Post> {
+      if is_best_at(before, minute, old_way, []) and is_best_at(after, minute, new_way, []) {
+        every role in 0..before.role_count { headcount(new_way, role) >= headcount(old_way, role) }
       }
     }
   } by {
     if new_crew == crew {
-      best_ways_agree(before.staff, crew, needed, was, now)
+      best_ways_agree(before.staff, crew, needed, old_way, new_way)
     } else {
-      prove every role in 0..before.role_count { headcount(now, role) >= headcount(was, role) } by {
-        joining_empties_no_place(before.staff, newcomer, crew, new_crew, needed, was, now, role)
+      prove every role in 0..before.role_count {
+        headcount(new_way, role) >= headcount(old_way, role)
+      } by {
+        joining_empties_no_place(
+          before.staff, newcomer, crew, new_crew, needed, old_way, new_way, role,
+        )
       }
     }
   }
@@ -138,9 +145,9 @@ spec fn are_all_in(week: Week, people: [PersonId], minute: Minute) -> Bool {
 // The one shift adds someone to the crew at that minute, and the others give it what they did.
 spec fn gains_one(before: Week, after: Week, id: ShiftId, minute: Minute) -> Bool {
   id < before.shifts.size == after.shifts.size and every other, shift in before.shifts {
-    was = post_at(before.staff, shift, minute, [])
-    now = post_at(before.staff, after.shifts[other], minute, [])
-    if other == id { was is none and now is not none } else { was == now }
+    old_post = post_at(before.staff, shift, minute, [])
+    new_post = post_at(before.staff, after.shifts[other], minute, [])
+    if other == id { old_post is none and new_post is not none } else { old_post == new_post }
   }
 }
 

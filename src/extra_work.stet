@@ -6,7 +6,7 @@ import ./changes { clashes_with_none }
 import ./compare { is_no_shorter, one_more_is_no_shorter }
 import ./coverage { Cover, crew_at, crew_of, is_at_work, is_away, is_best_at, is_true_cover }
 import ./gaps { fills_more, gaps_in, would_mend }
-import ./hours { counted_minutes }
+import ./hours { paid_minutes }
 import ./posts {
   Post, best_headcounts_agree, has_joined, headcount, is_best_headcount, joins_as_if_last,
 }
@@ -159,17 +159,17 @@ pub proof fn mending_shows_in_coverage(
   work: ExtraWork,
   before: Week,
   after: Week,
-  was: Cover,
-  now: Cover,
+  old_cover: Cover,
+  new_cover: Cover,
   minute: Minute,
 ) {
   require before.is_valid(), work.fits(before), is_taken(work, before, after), minute >= 0
-  require is_true_cover(before, was, []), was.span.has(minute)
-  require is_true_cover(after, now, []), now.span.has(minute)
-  claim work.mends(before, minute) == (now.missing[work.role] < was.missing[work.role])
+  require is_true_cover(before, old_cover, []), old_cover.span.has(minute)
+  require is_true_cover(after, new_cover, []), new_cover.span.has(minute)
+  claim work.mends(before, minute) == (new_cover.missing[work.role] < old_cover.missing[work.role])
 
-  cover_has_best_headcount(before, was, work.role, minute)
-  cover_has_best_headcount(after, now, work.role, minute)
+  cover_has_best_headcount(before, old_cover, work.role, minute)
+  cover_has_best_headcount(after, new_cover, work.role, minute)
 }
 
 // Rule: extra work changes nobody else's hours, and gives its person no minute for which they
@@ -193,8 +193,8 @@ pub proof fn extra_work_breaches_no_shift(work: ExtraWork, before: Week, after: 
 
   spec holder = before.shifts[id].person
   prove holder == work.person
-    or counted_minutes(after, holder, after.horizon())
-      == counted_minutes(before, holder, before.horizon())
+    or paid_minutes(after, holder, after.horizon())
+      == paid_minutes(before, holder, before.horizon())
   if id != work.shift_id(before) and before.staff[holder].rest.longest_stretch is some(limit) {
     new_stretches_touch_the_change(before, after, work.shift_id(before), id, limit)
   }

@@ -60,7 +60,7 @@ proof fn mends_a_minute_by_joining(work: ExtraWork, week: Week, minute: Minute) 
 
   spec crew = crew_at(week, minute)
   spec new_crew = crew_of(week.staff, work.shifts_after(week), minute, [])
-  safe_work_is_for_someone_off(work, week, minute)
+  safe_work_brings_someone_on_duty(work, week, minute)
   work_adds_one_person(work, week, minute)
   if week.needed.get(minute / 15) is some(needed) {
     if work.span.has(minute) {
@@ -71,7 +71,7 @@ proof fn mends_a_minute_by_joining(work: ExtraWork, week: Week, minute: Minute) 
   }
 }
 
-proof fn safe_work_is_for_someone_off(work: ExtraWork, week: Week, minute: Minute) {
+proof fn safe_work_brings_someone_on_duty(work: ExtraWork, week: Week, minute: Minute) {
   require week.is_valid(), work.fits(week), work.is_safe(week)
   claim work.shifts_after(week).size <= Size.max_items()
   claim if work.span.has(minute) {

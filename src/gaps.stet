@@ -15,11 +15,11 @@ pub type Gap { pub readonly span: Span, role: RoleId, crew: List<Post>, filled: 
 pub spec fn fills_more(week: Week, crew: [Post], role: RoleId, minute: Int) -> Bool {
   opaque
   needed = week.needed.get(minute / 15) else return false
-  minute >= 0 and any was: Int {
-    any now: Int {
-      is_best_headcount(week.staff, crew_at(week, minute), needed, role, was)
-        and is_best_headcount(week.staff, crew, needed, role, now)
-        and now > was
+  minute >= 0 and any old_count: Int {
+    any new_count: Int {
+      is_best_headcount(week.staff, crew_at(week, minute), needed, role, old_count)
+        and is_best_headcount(week.staff, crew, needed, role, new_count)
+        and new_count > old_count
     }
   }
 }

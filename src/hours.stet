@@ -13,17 +13,17 @@ spec fn is_paid(week: Week, person: PersonId, shift: Shift, minute: Minute) -> B
 }
 
 // Goes through the minutes before `end` one at a time, and counts those that the person works.
-pub spec fn counted_minutes(week: Week, person: PersonId, end: Minute) -> Int {
+pub spec fn paid_minutes(week: Week, person: PersonId, end: Minute) -> Int {
   claim result >= 0
 
   if end <= 0 { return 0 }
-  counted_minutes(week, person, end - 1)
+  paid_minutes(week, person, end - 1)
     + Int(any shift in week.shifts { is_paid(week, person, shift, end - 1) })
 }
 
 pub fn minutes_worked(week: Week, person: PersonId) -> Int {
   proved require week.is_valid()
-  claim result == counted_minutes(week, person, week.horizon())
+  claim result == paid_minutes(week, person, week.horizon())
 
   proof lengths_count_each_minute(week, person, week.horizon())
   week.shifts.sum(shift => {
@@ -49,7 +49,7 @@ spec fn cents_earned(wage: Wage, minutes: Int) -> Int {
 pub spec fn pay_due(week: Week, person: Int) -> Int {
   opaque
   if not 0 <= person < week.staff.size { return 0 }
-  cents_earned(week.staff[person].wage, counted_minutes(week, person, week.horizon()))
+  cents_earned(week.staff[person].wage, paid_minutes(week, person, week.horizon()))
 }
 
 // What all of the timesheets come to.
@@ -74,7 +74,7 @@ fn cents_for(wage: Wage, minutes: Int) -> Int {
 
 pub fn timesheet_of(week: Week, person: PersonId) -> Timesheet {
   proved require week.is_valid()
-  claim result.minutes == counted_minutes(week, person, week.horizon())
+  claim result.minutes == paid_minutes(week, person, week.horizon())
   claim result.cents == pay_due(week, person)
 
   minutes = minutes_worked(week, person)

@@ -19,7 +19,7 @@ proof fn one_more_minute(week: Week, person: PersonId, shift: Shift, minute: Min
 // A person's shifts don't overlap, so no minute is added twice.
 proof fn lengths_count_each_minute(week: Week, person: PersonId, end: Minute) {
   require week.is_valid(), end >= 0
-  claim counted_minutes(week, person, end)
+  claim paid_minutes(week, person, end)
     == week.shifts.sum(shift => paid_before(week, person, shift, end))
 
   if end > 0 {

@@ -40,8 +40,9 @@ pub spec fn lists_each_added(before: Week, after: Week, added: [AddedBreak]) -> 
     }
 }
 
-spec fn has_gained(was: Shift, now: Shift, pause: Span) -> Bool {
-  now.breaks == was.breaks + [pause] and now == Shift { ..was, breaks: now.breaks }
+spec fn has_gained(old_shift: Shift, new_shift: Shift, pause: Span) -> Bool {
+  new_shift.breaks == old_shift.breaks + [pause]
+    and new_shift == Shift { ..old_shift, breaks: new_shift.breaks }
 }
 
 // Each shift that goes too long is listed once, in order, and no other is.

@@ -1,4 +1,4 @@
-// Why the openings take in all of the work, and one person's pay is all that it costs.
+// Why one person's pay is all that extra work does to the wage bill.
 
 part of offers
 

@@ -3,7 +3,7 @@
 part rules_proof
 
 import ./coverage { is_at_work }
-import ./hours { counted_minutes, minutes_worked }
+import ./hours { paid_minutes, minutes_worked }
 import ./span { Minute, Span, is_in_any }
 import ./stretches { has_no_stretch_over, longest_stretch, shorter_shift_stretches_no_more }
 import ./week { Person, RestRules, Shift, ShiftId, Week }
@@ -39,7 +39,7 @@ pub spec fn suits_holder(week: Week, id: ShiftId) -> Bool {
   is_available_for(shift, person.available)
     and is_clear_of(shift, person.time_off)
     and is_rested(week.shifts, id, shift, person.rest)
-    and counted_minutes(week, shift.person, week.horizon()) <= person.weekly_limit
+    and paid_minutes(week, shift.person, week.horizon()) <= person.weekly_limit
     and has_enough_breaks(week, id, person.rest)
 }
 
@@ -48,7 +48,7 @@ pub spec fn is_true_breach(week: Week, breach: Breach) -> Bool {
   Breach { shift: id, reason } = breach
   shift = week.shifts.get(id) else return false
   person = week.staff.get(shift.person) else return false
-  excess = counted_minutes(week, shift.person, week.horizon()) - person.weekly_limit
+  excess = paid_minutes(week, shift.person, week.horizon()) - person.weekly_limit
   if not is_available_for(shift, person.available) { return reason is :unavailable }
   if not is_clear_of(shift, person.time_off) { return reason is :time_off }
   if not is_rested(week.shifts, id, shift, person.rest) {

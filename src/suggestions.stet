@@ -14,19 +14,19 @@ pub data Suggestion {
   added_cents: Int,
 }
 
-// The offers are exactly the workable changes for the shift, once each and with their true costs.
-pub spec fn lists_each_workable_change(week: Week, id: ShiftId, offers: [Suggestion]) -> Bool {
-  (every offer in offers {
-    is_wanted(week, id, offer.change) and has_true_cost(week, offer)
+// These are exactly the workable changes for the shift, once each and with their true costs.
+pub spec fn lists_each_workable_change(week: Week, id: ShiftId, suggestions: [Suggestion]) -> Bool {
+  (every suggestion in suggestions {
+    is_wanted(week, id, suggestion.change) and has_true_cost(week, suggestion)
   })
     and (every change: Change {
       if is_wanted(week, id, change) {
-        any offer in offers { offer.change == change }
+        any suggestion in suggestions { suggestion.change == change }
       }
     })
-    and every i, later in offers {
+    and every i, later in suggestions {
       every j in 0..i {
-        offers[j].change != later.change and comes_before(offers[j], later)
+        suggestions[j].change != later.change and comes_before(suggestions[j], later)
       }
     }
 }
@@ -36,10 +36,11 @@ spec fn is_wanted(week: Week, id: ShiftId, change: Change) -> Bool {
 }
 
 // The cost is how much the change adds to the total of everyone's timesheets.
-spec fn has_true_cost(week: Week, offer: Suggestion) -> Bool {
+spec fn has_true_cost(week: Week, suggestion: Suggestion) -> Bool {
   opaque
   any after: Week {
-    is_made(offer.change, week, after) and offer.added_cents == wage_bill(after) - wage_bill(week)
+    is_made(suggestion.change, week, after)
+      and suggestion.added_cents == wage_bill(after) - wage_bill(week)
   }
 }
 
@@ -61,45 +62,45 @@ pub fn suggestions_for(week: Week, id: ShiftId) -> List<Suggestion> fails Change
 
   if not week.has_own_shift(id) { fail :not_this_week(id) }
 
-  var offers = List<Suggestion>()
+  var suggestions = List<Suggestion>()
   for tried, change in candidates(week, id) {
-    invariant every offer in offers {
-      position_of(week, offer.change) < tried
-        and is_wanted(week, id, offer.change)
-        and has_true_cost(week, offer)
+    invariant every suggestion in suggestions {
+      position_of(week, suggestion.change) < tried
+        and is_wanted(week, id, suggestion.change)
+        and has_true_cost(week, suggestion)
     }
 
-    invariant every i, later in offers {
+    invariant every i, later in suggestions {
       every j in 0..i {
-        position_of(week, offers[j].change) < position_of(week, later.change)
+        position_of(week, suggestions[j].change) < position_of(week, later.change)
       }
     }
 
     invariant every each: Change {
       if position_of(week, each) < tried and is_wanted(week, id, each) {
-        any offer in offers { offer.change == each }
+        any suggestion in suggestions { suggestion.change == each }
       }
     }
 
     after = with_change(week, change) catch _ { continue }
     proof only_two_wages_change(change, week, after)
-    offers.push(Suggestion {
+    suggestions.push(Suggestion {
       change,
       added_cents: pay_of_both(after, change) - pay_of_both(week, change),
     })
   }
 
-  offers.sort_by_int(offer => offer.added_cents)
+  suggestions.sort_by_int(suggestion => suggestion.added_cents)
 
   // The sort is stable. Saying so here keeps the search short.
-  prove every i, later in offers {
+  prove every i, later in suggestions {
     every j in 0..i {
-      offers[j].added_cents != later.added_cents
-        or position_of(week, offers[j].change) < position_of(week, later.change)
+      suggestions[j].added_cents != later.added_cents
+        or position_of(week, suggestions[j].change) < position_of(week, later.change)
     }
   }
 
-  offers
+  suggestions
 }
 
 // Where a change is among the candidates.

@@ -73,23 +73,23 @@ test "the shifts that break a rule are the model's" (seed: u64) {
   }
 }
 
-// Asks about each shift in turn and takes one of the offers. Returns all that were offered.
+// Asks about each shift in turn and takes one of its suggestions. Returns them all.
 fn rearrange(seed: u64) -> List<Suggestion> {
-  var week = random_week(seed), rota = Rota(week), offered = List<Suggestion>()
+  var week = random_week(seed), rota = Rota(week), suggested = List<Suggestion>()
   for id in 0..week.shifts.size {
     if not model.is_this_week(week, id) { continue }
-    offers = rota.suggestions(id)
-    expect offers == model.suggestions(week, id)
-    if offers.is_empty() { continue }
+    suggestions = rota.suggestions(id)
+    expect suggestions == model.suggestions(week, id)
+    if suggestions.is_empty() { continue }
 
-    change = offers[id % offers.size].change
+    change = suggestions[id % suggestions.size].change
     rota.apply(change)
     week = model.changed(week, change)
     expect rota.to_week() == week
-    offered.extend(offers)
+    suggested.extend(suggestions)
   }
 
-  offered
+  suggested
 }
 
 test "the suggestions are the model's, as one change follows another" (seed: u64) {
@@ -97,10 +97,10 @@ test "the suggestions are the model's, as one change follows another" (seed: u64
 }
 
 test "the random weeks have plenty of workable substitutes and swaps to compare" {
-  var offered = List<Suggestion>()
-  for seed in 0..60 { offered.extend(rearrange(u64(seed))) }
-  expect offered.count(offer => offer.change.in_return is none) >= 30
-  expect offered.count(offer => offer.change.in_return is not none) >= 30
+  var suggested = List<Suggestion>()
+  for seed in 0..60 { suggested.extend(rearrange(u64(seed))) }
+  expect suggested.count(each => each.change.in_return is none) >= 30
+  expect suggested.count(each => each.change.in_return is not none) >= 30
 }
 
 fn accepts_change(edit rota: Rota, change: Change) -> Bool {

@@ -59,11 +59,11 @@ pub fn missing_at(week: Week, minute: Int, altered: [Size] = []) -> List<Int> {
 }
 
 pub fn outcome_of(week: Week, minute: Int, posts: [Post]) -> Outcome {
-  counted = posts.filter(post => post.role is not none)
+  filled = posts.filter(post => post.role is not none)
   worked = week.shifts.filter(shift => is_working(shift, minute))
   Outcome {
-    places: counted.size,
-    in_planned_role: counted.count(post => {
+    places: filled.size,
+    in_planned_role: filled.count(post => {
       worked.any(shift => shift.person == post.person and shift.role == post.role)
     }),
     places_by_role: List.filled_by(week.role_count, role => posts.count(post => post.role == role)),
@@ -247,7 +247,7 @@ fn wage_bill(week: Week) -> Int {
 pub fn suggestions(week: Week, id: Size) -> List<Suggestion> {
   from = week.shifts[id].person
   given = NamedShift { id, span: week.shifts[id].span }
-  var changes = List<Change>(), offers = List<Suggestion>()
+  var changes = List<Change>(), workable = List<Suggestion>()
   for to in 0..week.staff.size {
     if to == from { continue }
     changes.push(Change { shift: given, from, to })
@@ -266,14 +266,14 @@ pub fn suggestions(week: Week, id: Size) -> List<Suggestion> {
   for change in changes {
     if not is_workable(week, change) { continue }
     after = changed(week, change)
-    offers.push(Suggestion { change, added_cents: wage_bill(after) - wage_bill(week) })
+    workable.push(Suggestion { change, added_cents: wage_bill(after) - wage_bill(week) })
   }
 
-  offers.sorted_by(offer => {
+  workable.sorted_by(each => {
     (
-      offer.added_cents,
-      offer.change.in_return is not none,
-      offer.change.in_return?.id else offer.change.to,
+      each.added_cents,
+      each.change.in_return is not none,
+      each.change.in_return?.id else each.change.to,
     )
   })
 }

@@ -9,7 +9,7 @@ import ./random_week { random_request, random_tiring_week, random_week }
 
 fn in_breach(rota: Rota) -> Set<ShiftId> { Set.of(rota.breaches().map(breach => breach.shift)) }
 
-test "no offer puts any shift in breach, as changes and breaks follow one another" (seed: u64) {
+test "no suggestion or break puts any shift in breach, as one follows another" (seed: u64) {
   var rng = random.new(seed), week = random_week(seed)
 
   // Doubles are allowed, so that one shift often runs on into another.
@@ -22,7 +22,7 @@ test "no offer puts any shift in breach, as changes and breaks follow one anothe
   for id in 0..week.shifts.size {
     if not model.is_this_week(week, id) { continue }
     before_change = in_breach(rota)
-    if rng.choice(rota.suggestions(id)) is some(offer) { rota.apply(offer.change) }
+    if rng.choice(rota.suggestions(id)) is some(chosen) { rota.apply(chosen.change) }
     before_break = in_breach(rota)
     expect before_change.has_all(before_break)
 

@@ -10,7 +10,7 @@ import ./kitchen { about, expect_breaks, friday_off, gets, kitchen, offer_of, ro
 
 test "a swap is suggested until the minute that its earlier shift starts" {
   untimed = Rota(friday_off()).suggestions(0)
-  expect untimed.map(offer => (offer.change.in_return is none, offer.added_cents))
+  expect untimed.map(each => (each.change.in_return is none, each.added_cents))
     == [(false, 0), (true, 600)]
   expect rota_at(minute_at(900), friday_off()).suggestions(0) == untimed
 }

@@ -32,7 +32,7 @@ test "nobody leaves their planned role just to fill an earlier one" {
   expect rota.shortages() == [short(cook, night)]
 }
 
-test "a substitute who could fill an earlier role is offered, and keeps to the shift's plan" {
+test "a substitute who could fill an earlier role is suggested, and keeps to the shift's plan" {
   staff = [colleague([server]), colleague([server, bar]), senior([cook, server])]
   var rota = Rota(friday_night(staff, plan: [server, bar], needs: [cook, server, server]))
   expect rota.suggestions(0) == [
@@ -81,7 +81,7 @@ test "a substitute is refused if a shift has no plan, and they'd be drawn to an 
 
 fn expect_moved_shortage(week: Week, substitute: PersonId, role: RoleId, from: Int) {
   var rota = Rota(week)
-  expect not rota.suggestions(0).any(offer => offer.change == hand_to(substitute, night))
+  expect not rota.suggestions(0).any(each => each.change == hand_to(substitute, night))
   rota.apply(hand_to(substitute, night)) catch refusal {
     expect refusal == :new_shortage(short(role, Span { start: from, end: from + 15 }))
   }

@@ -42,7 +42,7 @@ test "time off is no breach if all of it is in a break" {
   expect Rota(week).breaches() == [Breach { shift: 0, reason: :time_off }]
 }
 
-test "a split day is offered to someone who isn't free in between" {
+test "a split day is suggested for someone who isn't free in between" {
   var week = split_day(bo_works: [midweek])
   week.staff[bo].available = [lunch, dinner, midweek]
   var rota = Rota(week)

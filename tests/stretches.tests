@@ -15,14 +15,14 @@ fn rota_of(take shifts: List<Shift>) -> Rota {
 
 fn needs_break(shift: Size) -> Breach { Breach { shift, reason: :needs_break } }
 
-fn offered(rota: Rota) -> List<Change> { rota.suggestions(0).map(offer => offer.change) }
+fn suggested(rota: Rota) -> List<Change> { rota.suggestions(0).map(each => each.change) }
 
 const evening = hours(17, 23)
 
-test "nobody is offered a shift that would have them work twelve hours without a break" {
+test "nobody is suggested for a shift that would have them work twelve hours without a break" {
   bos = each(works(bo, 11, 17), works(bo, 23, 29))
   var rota = rota_of([works(ann, 17, 23), bos])
-  expect offered(rota)
+  expect suggested(rota)
     == [hand_to(cy, evening), hand_to(bo, evening, in_return: named(1, bos.span))]
   expect rota.apply(hand_to(bo, evening)) fails :breach(Breach { shift: 0, reason: :needs_break })
 }
@@ -30,7 +30,7 @@ test "nobody is offered a shift that would have them work twelve hours without a
 test "a swap can't give the one who asked for it twelve hours without a break" {
   var rota = rota_of([works(ann, 41, 47), works(bo, 17, 23), works(ann, 11, 17)])
   swap = hand_to(bo, hours(41, 47), in_return: named(1, evening))
-  expect not offered(rota).has(swap)
+  expect not suggested(rota).has(swap)
   expect rota.apply(swap) fails :breach(Breach { shift: 1, reason: :needs_break })
 }
 
@@ -57,7 +57,7 @@ const second_quarter = clock(1315, 1330)
 test "two quarter hours off in a row are half an hour's break" {
   rota = rota_of([works(ann, 9, 17, [second_quarter, first_quarter])])
   expect rota.breaches() == []
-  expect offered(rota) == [hand_to(bo, hours(9, 17)), hand_to(cy, hours(9, 17))]
+  expect suggested(rota) == [hand_to(bo, hours(9, 17)), hand_to(cy, hours(9, 17))]
 }
 
 test "a break that's too short can be made long enough" {

@@ -68,7 +68,7 @@ test "a sick cook's own shift counts as worked in judging its breaks and its sub
   week.staff[ann].time_off = [each(clock(1210, 2400), all_monday)]
   rota = Rota(week)
   expect rota.break_times(0, 30) == []
-  expect rota.suggestions(0).map(offer => (offer.change.to, offer.added_cents)) == [(bo, 600)]
+  expect rota.suggestions(0).map(each => (each.change.to, each.added_cents)) == [(bo, 600)]
 }
 
 test "the shortage in a refusal still ends where the sick cook's time off starts" {
@@ -91,7 +91,7 @@ test "both shifts of a swap count as worked, so neither can go to someone who ca
     kitchen(2, [works(ann, 9, 15), works(bo, 9, 15, day: tuesday)], [hours(9, 15, tuesday)])
   week.staff[ann].skills = [server]
   week.staff[bo].time_off = [hours(0, 24, tuesday)]
-  expect Rota(week).suggestions(0).map(offer => offer.change.in_return is none) == [true]
+  expect Rota(week).suggestions(0).map(each => each.change.in_return is none) == [true]
 }
 
 test "last week's shift is no cover while its holder is off" {

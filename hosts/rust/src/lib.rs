@@ -152,11 +152,11 @@ pub fn show_suggestion(suggestion: &Suggestion) -> String {
     let sign = if suggestion.added_cents < 0 { '-' } else { '+' };
     let cents = suggestion.added_cents.abs();
     let name = NAMES[suggestion.change.to];
-    let offer = match suggestion.change.in_return {
+    let what = match suggestion.change.in_return {
         None => format!("{name} takes it"),
         Some(shift) => format!("swap for {name}'s {}", show_span(&shift.span)),
     };
-    format!("{sign}${}.{:02} {offer}", cents / 100, cents % 100)
+    format!("{sign}${}.{:02} {what}", cents / 100, cents % 100)
 }
 
 pub fn show_offer(week: &Week, offer: &Offer) -> String {

@@ -150,8 +150,8 @@ fn when_everyone_says_yes_at_once_only_one_gets_the_shift() {
     let accepted: Vec<_> = std::thread::scope(|scope| {
         let replies: Vec<_> = suggestions
             .iter()
-            .map(|offer| {
-                scope.spawn(|| rota.lock().unwrap().apply(&offer.change).map(|_| offer.change.to))
+            .map(|Suggestion { change, .. }| {
+                scope.spawn(|| rota.lock().unwrap().apply(change).map(|_| change.to))
             })
             .collect();
         replies.into_iter().filter_map(|reply| reply.join().unwrap().ok()).collect()
