@@ -13,6 +13,7 @@ import ./stretches {
   stretch_lengths_agree,
 }
 import ./week { Shift, ShiftId, Week }
+import ./wording
 
 pub data BreakTime {
   span: Span,
@@ -32,7 +33,7 @@ pub type BreakRefusal =
 BreakRefusal is Shown {
   fn text(self) -> Text {
     match self {
-      :not_this_week(shift) => "this week has no shift {shift}"
+      :not_this_week(shift) => wording.not_this_week(shift)
       :outside_shift => "a break has to start after its shift does, and end before it"
       :overlaps_break => "the shift already has a break then"
       :in_the_past => "a break can't start in the past"

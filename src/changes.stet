@@ -10,7 +10,8 @@ import ./coverage { is_at_work }
 import ./shortages { Shortage }
 import ./rules { Breach, breach_of, is_free, is_true_breach, suits_holder }
 import ./span { Minute, Span }
-import ./week { PersonId, Shift, ShiftId, Week }
+import ./week { PersonId, Shift, ShiftId, Week, clashes_with_none, first_clash }
+import ./wording
 
 // A shift, with the start and end that were agreed. Its position alone may come to mean other
 // hours.
@@ -40,12 +41,12 @@ pub type ChangeRefusal =
 ChangeRefusal is Shown {
   fn text(self) -> Text {
     match self {
-      :not_this_week(shift) => "this week has no shift {shift}"
-      :wrong_holder(shift) => "shift {shift} belongs to someone else"
+      :not_this_week(shift) => wording.not_this_week(shift)
+      :wrong_holder(shift) => wording.wrong_holder(shift)
       :wrong_hours(shift) => "shift {shift} starts or ends at another time than the change says"
       :in_the_past(shift) => "shift {shift} has already started"
       :not_a_colleague => "the shift has to go to another member of staff"
-      :double_booked(first, second) => "one person has shifts {first} and {second} at the same time"
+      :double_booked(first, second) => wording.double_booked(first, second)
       :breach(breach) => "{breach}"
       :new_shortage(shortage) => "{shortage}"
     }
@@ -153,20 +154,6 @@ fn check_can_give_up(week: Week, named: NamedShift, person: PersonId) fails Chan
   if week.is_past(week.shifts[id].span.start) { fail :in_the_past(id) }
 }
 
-pub spec fn clashes_with_none(shifts: [Shift], id: ShiftId) -> Bool {
-  id < shifts.size
-    and every other, shift in shifts { other == id or not shift.clashes_with(shifts[id]) }
-}
-
-fn check_not_double_booked(shifts: [Shift], id: ShiftId) fails ChangeRefusal {
-  require id < shifts.size
-  claim succeeds == clashes_with_none(shifts, id)
-
-  for other, shift in shifts {
-    if other != id and shift.clashes_with(shifts[id]) { fail :double_booked(id, other) }
-  }
-}
-
 // Returns the week as it is after the change, if that works.
 pub fn with_change(week: Week, change: Change) -> Week fails ChangeRefusal {
   proved require week.is_valid()
@@ -190,7 +177,10 @@ pub fn with_change(week: Week, change: Change) -> Week fails ChangeRefusal {
     if is_made(change, week, other) { other == after }
   }
 
-  for id in moved { check_not_double_booked(after.shifts, id) }
+  for id in moved {
+    if first_clash(after.shifts, id) is some(other) { fail :double_booked(id, other) }
+  }
+
   proof stays_valid(change, week, after)
 
   for id in moved {

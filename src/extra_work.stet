@@ -2,7 +2,6 @@
 
 part extra_work_proof
 
-import ./changes { clashes_with_none }
 import ./compare { is_no_shorter, one_more_is_no_shorter }
 import ./coverage { Cover, crew_at, crew_of, is_at_work, is_away, is_best_at, is_true_cover }
 import ./gaps { fills_more, gaps_in, would_mend }
@@ -13,7 +12,8 @@ import ./posts {
 import ./rules { Breach, breach_of, is_free, is_true_breach, shorter_shift_suits, suits_holder }
 import ./span { Minute, Span }
 import ./stretches { new_stretches_touch_the_change }
-import ./week { PersonId, RoleId, Shift, ShiftId, Week }
+import ./week { PersonId, RoleId, Shift, ShiftId, Week, clashes_with_none, first_clash }
+import ./wording
 
 // It names the person even if it names a shift, so that it's refused if the shift has since moved.
 pub data ExtraWork {
@@ -46,13 +46,13 @@ ExtraWorkRefusal is Shown {
     match self {
       :unknown_person => "the work is for nobody on the staff"
       :unknown_role => "the work is for a role that doesn't exist"
-      :not_this_week(shift) => "this week has no shift {shift}"
-      :wrong_holder(shift) => "shift {shift} belongs to someone else"
+      :not_this_week(shift) => wording.not_this_week(shift)
+      :wrong_holder(shift) => wording.wrong_holder(shift)
       :does_not_meet(shift) => "the work has to end as shift {shift} starts, or start as it ends"
       :starts_outside_week => "the shift has to start this week"
       :ends_after_needs => "the table of needs ends before the shift would"
       :in_the_past => "the work can't start in the past"
-      :double_booked(first, second) => "one person has shifts {first} and {second} at the same time"
+      :double_booked(first, second) => wording.double_booked(first, second)
       :breach(breach) => "{breach}"
       :mends_nothing => "the work mends no shortage in its role"
     }
@@ -277,10 +277,7 @@ fn check_rules(after: Week, id: ShiftId) fails ExtraWorkRefusal {
   proved require id < after.shifts.size and after.is_valid() == clashes_with_none(after.shifts, id)
   claim succeeds == (after.is_valid() and suits_holder(after, id))
 
-  for other, shift in after.shifts {
-    if other != id and shift.clashes_with(after.shifts[id]) { fail :double_booked(id, other) }
-  }
-
+  if first_clash(after.shifts, id) is some(other) { fail :double_booked(id, other) }
   if breach_of(after, id) is some(breach) { fail :breach(breach) }
 }
 

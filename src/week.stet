@@ -3,6 +3,7 @@
 import ./span {
   Minute, Span, are_steady, day_minutes, is_in_any, next_change_in, quarter_hour, year_minutes,
 }
+import ./wording
 
 // A column of `Week.needed`. Where the plan doesn't settle someone's role, the earlier gets them.
 pub type RoleId = Size
@@ -87,7 +88,7 @@ Problem is Shown {
       :unknown_role(shift) => "shift {shift} is planned for a role that doesn't exist"
       :needs_end_early(shift) => "the table of needs ends before shift {shift} does"
       :misplaced_break(shift) => "a break is outside shift {shift}, or overlaps another"
-      :double_booked(first, second) => "one person has shifts {first} and {second} at the same time"
+      :double_booked(first, second) => wording.double_booked(first, second)
       :needs_end_before_week => "the table of needs ends before the week does"
     }
   }
@@ -168,6 +169,26 @@ pub proof fn sound_breaks_fit_their_shift(shift: Shift) {
 
 pub fn Shift.clashes_with(self, other: Shift) -> Bool {
   @person == other.person and @span.overlaps(other.span)
+}
+
+pub spec fn clashes_with_none(shifts: [Shift], id: ShiftId) -> Bool {
+  id < shifts.size
+    and every other, shift in shifts { other == id or not shift.clashes_with(shifts[id]) }
+}
+
+// Returns the first other shift that this one's holder has at the same time.
+pub fn first_clash(shifts: [Shift], id: ShiftId) -> ShiftId? {
+  require id < shifts.size
+  claim (result is none) == clashes_with_none(shifts, id)
+  claim if result is some(other) {
+    other != id and shifts.get(other) is some(shift) and shift.clashes_with(shifts[id])
+  }
+
+  for other, shift in shifts {
+    if other != id and shift.clashes_with(shifts[id]) { return other }
+  }
+
+  none
 }
 
 // The weeks are the same, except that one shift may end sooner in this one.
