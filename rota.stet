@@ -1,8 +1,7 @@
 // A restaurant's week: who covers which role, where it's short, and how it can safely change.
 
-import ./src/breaks {
-  BreakRefusal, BreakTime, is_added, is_safe_break, lists_each_safe_break, safe_breaks, with_break,
-}
+import ./src/break_times { BreakTime, lists_each_safe_break, safe_breaks }
+import ./src/breaks { BreakRefusal, is_added, is_safe_break, with_break }
 import ./src/changes { Change, ChangeRefusal, is_safely_made, is_workable, with_change }
 import ./src/compare { is_no_shorter }
 import ./src/coverage { Cover, covers_of, is_at_work, is_fully_staffed, is_true_coverage }

@@ -2,7 +2,8 @@
 
 part needed_breaks_proof
 
-import ./breaks { first_safe_break, is_added, is_first_break_time, with_break }
+import ./break_times { is_first_break_time, only_one_is_first, ranked_times }
+import ./breaks { is_added, is_safe_break, keeps_cover, with_break }
 import ./compare {
   has_best_where_changed, is_no_shorter, no_shorter_in_two_steps, same_week_is_no_shorter,
 }
@@ -95,6 +96,14 @@ spec fn is_due(turn: Week, id: ShiftId, minutes: Int, pause: Span) -> Bool {
   }
 }
 
+// With the break, the shift would be part of no stretch that's longer than the limit.
+spec fn leaves_none_over(week: Week, id: ShiftId, pause: Span, limit: Int) -> Bool {
+  opaque
+  any after: Week {
+    is_added(id, pause, week, after) and has_no_stretch_over(after, id, limit)
+  }
+}
+
 // A breach only shows the first rule that a shift breaks, so this can't go by the breaches.
 fn goes_too_long(week: Week, id: ShiftId) -> Bool {
   proved require week.is_valid()
@@ -110,6 +119,35 @@ fn shifts_going_too_long(week: Week) -> List<ShiftId> {
   claim lists_each_too_long(week, result)
 
   List.filled_by(week.shifts.size, id => ShiftId(id)).filter(id => goes_too_long(week, id))
+}
+
+// Returns the shift's first break time, unless that leaves a stretch over the limit. Testing a time
+// for cover is slow, so this tests none that come after that one, or that leave too long a stretch.
+pub fn first_break_within_limit(week: Week, id: ShiftId, minutes: u32, limit: u32) -> Span? {
+  require minutes > 0
+  proved require week.is_valid() and week.has_own_shift(id)
+  claim every pause: Span {
+    (is_first_break_time(week, id, minutes, pause) and leaves_none_over(week, id, pause, limit))
+      == (result == pause)
+  }
+
+  var trial = copy week
+  times = ranked_times(edit trial, id, minutes)
+  prove every time in times {
+    leaves_none_over(week, id, time.span, limit) == (time.longest_stretch <= limit)
+  }
+
+  for done, time in times {
+    invariant every i in 0..done { not is_safe_break(week, id, times[i].span) }
+
+    if time.longest_stretch > limit { return none }
+    if keeps_cover(week, edit trial, id, time.span) {
+      proof only_one_is_first(week, id, minutes, time.span)
+      return time.span
+    }
+  }
+
+  none
 }
 
 // Returns the break that the shift gets at its turn, if any, and the week with that break in it.
@@ -129,7 +167,7 @@ fn due_break(week: Week, id: ShiftId, minutes: u32) -> (Span, Week)? {
 
   if not goes_too_long(week, id) { return none }
   limit = try week.staff[week.shifts[id].person].rest.longest_stretch
-  pause = try first_safe_break(week, id, minutes, limit)
+  pause = try first_break_within_limit(week, id, minutes, limit)
   after = with_break(week, id, pause) catch _ { panic("a break time is always accepted") }
   (pause, after)
 }

@@ -75,6 +75,15 @@ pub fn add_need(edit week: Week, role: RoleId, span: Span) {
   for quarter in span.start / 15..span.end / 15 { week.needed[quarter][role] += 1 }
 }
 
+// Ann cooks overnight. Bo can take over from her, but only while Cy is there to serve.
+pub fn night_cover() -> Week {
+  week_of(
+    [able([cook]), able([cook, server]), able([server])],
+    [works(ann, 20, 28), works(bo, 20, 28), works(cy, 23, 25), works(ann, -4, 4)],
+    [(cook, hours(20, 28)), (server, hours(20, 28))],
+  )
+}
+
 pub fn short(role: RoleId, span: Span, missing: Int = 1) -> Shortage {
   Shortage { role, span, missing }
 }

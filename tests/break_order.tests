@@ -2,7 +2,7 @@
 
 import random
 import /rota { Rota }
-import /src/breaks { BreakTime }
+import /src/break_times { BreakTime }
 import /src/samples { ann, clock, minute_at, works }
 import /src/span { Span }
 import /src/week { RestRules, Shift }

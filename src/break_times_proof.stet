@@ -1,29 +1,29 @@
 // Why sorting by the lists of stretches puts the best break first.
 
-part of breaks
+part of break_times
 
-proof fn sorted_is_best_first(week: Week, id: ShiftId, choices: [Choice]) {
-  require every choice in choices { choice.is_true_of(week, id) }
-  require every i, later in choices {
+proof fn sorted_is_best_first(week: Week, id: ShiftId, splits: [Split]) {
+  require every split in splits { split.is_true_of(week, id) }
+  require every i, later in splits {
     every j in 0..i {
-      choices[j].sorts_before(later) and choices[j].time.span != later.time.span
+      splits[j].sorts_before(later) and splits[j].time.span != later.time.span
     }
   }
 
-  claim are_best_first(week, id, choices.map(choice => choice.time))
+  claim are_best_first(week, id, splits.map(split => split.time))
 
-  prove every i, later in choices {
+  prove every i, later in splits {
     every j in 0..i {
-      choices[j].time.longest_stretch <= later.time.longest_stretch
-        and is_better(week, id, choices[j].time.span, later.time.span)
+      splits[j].time.longest_stretch <= later.time.longest_stretch
+        and is_better(week, id, splits[j].time.span, later.time.span)
     }
   } by {
-    sorts_before_is_better(week, id, choices[j], later)
+    sorts_before_is_better(week, id, splits[j], later)
   }
 }
 
 // No stretch is empty, so a list that runs out first is less, just as if it went on with zeros.
-proof fn sorts_before_is_better(week: Week, id: ShiftId, a: Choice, b: Choice) {
+proof fn sorts_before_is_better(week: Week, id: ShiftId, a: Split, b: Split) {
   require a.is_true_of(week, id), b.is_true_of(week, id), a.sorts_before(b)
   claim a.time.longest_stretch <= b.time.longest_stretch
   claim is_better(week, id, a.time.span, b.time.span)
@@ -31,7 +31,7 @@ proof fn sorts_before_is_better(week: Week, id: ShiftId, a: Choice, b: Choice) {
   prove a.stretches == b.stretches or are_shorter(a.stretches, b.stretches)
 }
 
-proof fn only_one_is_first(week: Week, id: ShiftId, minutes: Int, first: Span) {
+pub proof fn only_one_is_first(week: Week, id: ShiftId, minutes: Int, first: Span) {
   require is_first_break_time(week, id, minutes, first)
   claim every other: Span {
     if is_first_break_time(week, id, minutes, other) { other == first }
