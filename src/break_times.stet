@@ -3,7 +3,7 @@
 part break_times_proof
 
 import ./breaks {
-  BreakRefusal, check_is_this_weeks, has_room, is_added, is_safe_break, keeps_cover, misfit,
+  BreakRefusal, check_is_this_weeks, has_room, is_added, is_safe_break, misfit, try_break,
 }
 import ./span { Span, quarter_hour }
 import ./stretches {
@@ -121,7 +121,10 @@ pub fn safe_breaks(week: Week, id: ShiftId, minutes: u32) -> List<BreakTime> fai
   for done, time in times {
     invariant safe == times[..done].filter(each => is_safe_break(week, id, each.span))
 
-    if keeps_cover(week, edit trial, id, time.span) { safe.push(time) }
+    if try_break(week, edit trial, id, time.span) is none {
+      safe.push(time)
+      _ = trial.shifts[id].breaks.pop()
+    }
   }
 
   safe

@@ -56,6 +56,15 @@ pub spec fn has_room(week: Week, shift: Shift, pause: Span) -> Bool {
     and every other in shift.breaks { other.end <= pause.start or pause.end <= other.start }
 }
 
+// The break has been added, the week still makes sense, and no role is shorter in its coverage. The
+// last part lets a proof go on to another break.
+pub spec fn is_safely_added(id: ShiftId, pause: Span, before: Week, after: Week) -> Bool {
+  is_added(id, pause, before, after)
+    and after.is_valid()
+    and is_no_shorter(before, after)
+    and has_best_where_changed(before, after, [])
+}
+
 pub spec fn BreakRefusal.is_true_of(self, week: Week, id: ShiftId, pause: Span) -> Bool {
   match self {
     :not_this_week(named) => named == id and not week.has_own_shift(id)
@@ -87,37 +96,36 @@ pub fn with_break(week: Week, id: ShiftId, pause: Span) -> Week fails BreakRefus
   proved require week.is_valid()
   claim succeeds == is_safe_break(week, id, pause)
   claim if fails refusal { refusal.is_true_of(week, id, pause) }
-  claim if succeeds {
-    result.is_valid() and is_added(id, pause, week, result) and is_no_shorter(week, result)
-  }
-
-  claim if succeeds { has_best_where_changed(week, result, []) }
+  claim if succeeds { is_safely_added(id, pause, week, result) }
 
   check_is_this_weeks(week, id)
   if misfit(week, week.shifts[id], pause) is some(refusal) { fail refusal }
 
   var after = copy week
-  after.shifts[id].breaks.push(pause)
-
-  holder = week.shifts[id].person
-  if first_new_shortage(week, after, [pause], counted: [holder]) is some(shortage) {
-    fail :new_shortage(shortage)
-  }
-
-  proof counting_hides_no_shortage(week, after, [holder], [id])
-  proof counting_hides_no_best(week, after, [holder])
+  if try_break(week, edit after, id, pause) is some(shortage) { fail :new_shortage(shortage) }
   after
 }
 
-// A week is slow to copy, so each break is put into the one copy, `trial`, and taken out again.
-pub fn keeps_cover(week: Week, edit trial: Week, id: ShiftId, pause: Span) -> Bool {
+// Adds the break to `trial`, or else returns the shortage that it would cause. A week is slow to
+// copy, so the caller makes that one copy, and can try many breaks on it.
+pub fn try_break(week: Week, edit trial: Week, id: ShiftId, pause: Span) -> Shortage? {
   proved require week.is_valid() and week.has_own_shift(id) and trial == week
   proved require has_room(week, week.shifts[id], pause)
-  claim trial == week
-  claim result == is_safe_break(week, id, pause)
+  claim (result is none) == is_safe_break(week, id, pause)
+  claim if result is some(shortage) {
+    trial == week and BreakRefusal.new_shortage(shortage).is_true_of(week, id, pause)
+  } else {
+    is_safely_added(id, pause, week, trial)
+  }
 
+  holder = week.shifts[id].person
   trial.shifts[id].breaks.push(pause)
-  shortage = first_new_shortage(week, trial, [pause], counted: [week.shifts[id].person])
-  _ = trial.shifts[id].breaks.pop()
-  shortage is none
+  if first_new_shortage(week, trial, [pause], counted: [holder]) is some(shortage) {
+    _ = trial.shifts[id].breaks.pop()
+    return shortage
+  }
+
+  proof counting_hides_no_shortage(week, trial, [holder], [id])
+  proof counting_hides_no_best(week, trial, [holder])
+  none
 }

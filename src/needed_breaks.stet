@@ -3,10 +3,8 @@
 part needed_breaks_proof
 
 import ./break_times { is_first_break_time, only_one_is_first, ranked_times }
-import ./breaks { is_added, is_safe_break, keeps_cover, with_break }
-import ./compare {
-  has_best_where_changed, is_no_shorter, no_shorter_in_two_steps, same_week_is_no_shorter,
-}
+import ./breaks { is_added, is_safe_break, is_safely_added, try_break }
+import ./compare { is_no_shorter, no_shorter_in_two_steps, same_week_is_no_shorter }
 import ./span { Span }
 import ./stretches { has_no_stretch_over, longest_stretch }
 import ./week { Shift, ShiftId, Week }
@@ -121,15 +119,23 @@ fn shifts_going_too_long(week: Week) -> List<ShiftId> {
   List.filled_by(week.shifts.size, id => ShiftId(id)).filter(id => goes_too_long(week, id))
 }
 
-// Returns the shift's first break time, unless that leaves a stretch over the limit. Testing a time
-// for cover is slow, so this tests none that come after that one, or that leave too long a stretch.
-pub fn first_break_within_limit(week: Week, id: ShiftId, minutes: u32, limit: u32) -> Span? {
+// Returns the shift's first break time and the week with that break in it, unless it leaves a
+// stretch over the limit. Testing a time for cover is slow, so this tests none that come after that
+// one, or that leave too long a stretch.
+pub fn first_break_within_limit(
+  week: Week,
+  id: ShiftId,
+  minutes: u32,
+  limit: u32,
+) -> (Span, Week)? {
   require minutes > 0
   proved require week.is_valid() and week.has_own_shift(id)
   claim every pause: Span {
     (is_first_break_time(week, id, minutes, pause) and leaves_none_over(week, id, pause, limit))
-      == (result == pause)
+      == (result?.0 == pause)
   }
+
+  claim if result is some((pause, after)) { is_safely_added(id, pause, week, after) }
 
   var trial = copy week
   times = ranked_times(edit trial, id, minutes)
@@ -141,9 +147,9 @@ pub fn first_break_within_limit(week: Week, id: ShiftId, minutes: u32, limit: u3
     invariant every i in 0..done { not is_safe_break(week, id, times[i].span) }
 
     if time.longest_stretch > limit { return none }
-    if keeps_cover(week, edit trial, id, time.span) {
+    if try_break(week, edit trial, id, time.span) is none {
       proof only_one_is_first(week, id, minutes, time.span)
-      return time.span
+      return (time.span, trial)
     }
   }
 
@@ -157,19 +163,12 @@ fn due_break(week: Week, id: ShiftId, minutes: u32) -> (Span, Week)? {
   claim every pause: Span { is_due(week, id, minutes, pause) == (result?.0 == pause) }
 
   claim if result is some((pause, after)) {
-    after.is_valid()
-      and is_added(id, pause, week, after)
-      and is_no_shorter(week, after)
-      and has_best_where_changed(week, after, [])
-      and is_too_long(week, id)
-      and not is_too_long(after, id)
+    is_safely_added(id, pause, week, after) and is_too_long(week, id) and not is_too_long(after, id)
   }
 
   if not goes_too_long(week, id) { return none }
   limit = try week.staff[week.shifts[id].person].rest.longest_stretch
-  pause = try first_break_within_limit(week, id, minutes, limit)
-  after = with_break(week, id, pause) catch _ { panic("a break time is always accepted") }
-  (pause, after)
+  first_break_within_limit(week, id, minutes, limit)
 }
 
 // Returns the week with the breaks, and what was done.
