@@ -1,8 +1,8 @@
 // Adds one break to a shift, if that leaves the restaurant no shorter than it was.
 
 import ./compare {
-  counting_hides_no_best, counting_hides_no_shortage, first_new_shortage, has_best_where_changed,
-  is_new_shortage, is_no_shorter, is_no_shorter_counting,
+  first_new_shortage, has_best_where_changed, is_new_shortage, is_no_shorter, waiver_hides_no_best,
+  waiver_hides_no_shortage,
 }
 import ./shortages { Shortage }
 import ./span { Span }
@@ -40,13 +40,16 @@ pub spec fn is_added(id: ShiftId, pause: Span, before: Week, after: Week) -> Boo
 }
 
 // The break is strictly inside one of this week's shifts, is clear of that shift's other breaks and
-// of the past, and leaves no role shorter. The shift counts as worked, even in its holder's time
-// off.
+// of the past, and leaves no role shorter. That's judged with its holder's time off waived.
 pub spec fn is_safe_break(week: Week, id: ShiftId, pause: Span) -> Bool {
   opaque
   shift = week.shifts.get(id) else return false
   0 <= shift.span.start < week.end and has_room(week, shift, pause) and any after: Week {
-    is_added(id, pause, week, after) and is_no_shorter_counting(week, after, [shift.person])
+    is_added(id, pause, week, after)
+      and is_no_shorter(
+        week.waiving_time_off([shift.person]),
+        after.waiving_time_off([shift.person]),
+      )
   }
 }
 
@@ -62,7 +65,7 @@ pub spec fn is_safely_added(id: ShiftId, pause: Span, before: Week, after: Week)
   is_added(id, pause, before, after)
     and after.is_valid()
     and is_no_shorter(before, after)
-    and has_best_where_changed(before, after, [])
+    and has_best_where_changed(before, after)
 }
 
 pub spec fn BreakRefusal.is_true_of(self, week: Week, id: ShiftId, pause: Span) -> Bool {
@@ -74,7 +77,12 @@ pub spec fn BreakRefusal.is_true_of(self, week: Week, id: ShiftId, pause: Span) 
       and any other in shift.breaks { other.overlaps(pause) }
     :in_the_past => week.is_past(pause.start)
     :new_shortage(shortage) => week.shifts.get(id) is some(shift) and any after: Week {
-      is_added(id, pause, week, after) and is_new_shortage(week, after, shortage, [shift.person])
+      is_added(id, pause, week, after)
+        and is_new_shortage(
+          week.waiving_time_off([shift.person]),
+          after.waiving_time_off([shift.person]),
+          shortage,
+        )
     }
   }
 }
@@ -120,12 +128,12 @@ pub fn try_break(week: Week, edit trial: Week, id: ShiftId, pause: Span) -> Shor
 
   holder = week.shifts[id].person
   trial.shifts[id].breaks.push(pause)
-  if first_new_shortage(week, trial, [pause], counted: [holder]) is some(shortage) {
+  if first_new_shortage(week, trial, [pause], waived: [holder]) is some(shortage) {
     _ = trial.shifts[id].breaks.pop()
     return shortage
   }
 
-  proof counting_hides_no_shortage(week, trial, [holder], [id])
-  proof counting_hides_no_best(week, trial, [holder])
+  proof waiver_hides_no_shortage(week, trial, [holder], [id])
+  proof waiver_hides_no_best(week, trial, [holder])
   none
 }

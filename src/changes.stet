@@ -2,10 +2,7 @@
 
 part changes_proof
 
-import ./compare {
-  counting_hides_no_shortage, first_new_shortage, is_new_shortage, is_no_shorter,
-  is_no_shorter_counting,
-}
+import ./compare { first_new_shortage, is_new_shortage, is_no_shorter, waiver_hides_no_shortage }
 import ./coverage { is_at_work }
 import ./shortages { Shortage }
 import ./rules { Breach, breach_of, is_free, is_true_breach, suits_holder }
@@ -72,13 +69,16 @@ pub spec fn is_made(change: Change, before: Week, after: Week) -> Bool {
     }
 }
 
+// A change is judged with both people's time off waived.
+spec fn Change.judged_in(self, week: Week) -> Week { week.waiving_time_off([@from, @to]) }
+
 // The change has been made, each shift that moved suits its new holder, and no role is shorter than
 // if those shifts had been worked, even in their old holders' time off.
 pub spec fn is_safely_made(change: Change, before: Week, after: Week) -> Bool {
   is_made(change, before, after)
     and suits_holder(after, change.shift.id)
     and (if change.in_return is some(other) { suits_holder(after, other.id) } else { true })
-    and is_no_shorter_counting(before, after, [change.from, change.to])
+    and is_no_shorter(change.judged_in(before), change.judged_in(after))
 }
 
 // Rule: no change gives anyone a minute of work for which they aren't free.
@@ -137,7 +137,7 @@ pub spec fn ChangeRefusal.is_true_of(self, week: Week, change: Change) -> Bool {
     }
     :new_shortage(shortage) => any after: Week {
       is_made(change, week, after)
-        and is_new_shortage(week, after, shortage, [change.from, change.to])
+        and is_new_shortage(change.judged_in(week), change.judged_in(after), shortage)
     }
   }
 }
@@ -187,12 +187,12 @@ pub fn with_change(week: Week, change: Change) -> Week fails ChangeRefusal {
     if breach_of(after, id) is some(breach) { fail :breach(breach) }
   }
 
-  // Neither person is double booked, so counting them at these times only counts these shifts.
+  // Neither person is double booked, so at these times the waiver only affects these shifts.
   changed = moved.map(id => week.shifts[id].span)
-  if first_new_shortage(week, after, changed, counted: [change.from, change.to]) is some(shortage) {
+  if first_new_shortage(week, after, changed, waived: [change.from, change.to]) is some(shortage) {
     fail :new_shortage(shortage)
   }
 
-  proof counting_hides_no_shortage(week, after, [change.from, change.to], moved)
+  proof waiver_hides_no_shortage(week, after, [change.from, change.to], moved)
   after
 }

@@ -6,18 +6,16 @@ spec fn are_within(counts: [Int], limits: [Int]) -> Bool {
   counts.size == limits.size and every role, count in counts { count <= limits[role] }
 }
 
-proof fn same_crew_is_no_shorter(before: Week, after: Week, minute: Minute, counted: [PersonId]) {
+proof fn same_crew_is_no_shorter(before: Week, after: Week, minute: Minute) {
   require before.is_valid(), after == Week { ..before, shifts: after.shifts }
-  require has_same_crew(before, after, minute, counted)
-  claim is_no_shorter_at(before, after, minute, counted)
+  require has_same_crew(before, after, minute)
+  claim is_no_shorter_at(before, after, minute)
 
   prove every old_way: List<Post> {
-    if is_best_at(before, minute, old_way, counted) {
-      has_headcounts(after, minute, old_way, counted)
-    }
+    if is_best_at(before, minute, old_way) { has_headcounts(after, minute, old_way) }
   } by {
-    same_crew_same_plan(before.staff, before.shifts, minute, counted, after.shifts, minute, counted)
-    one_best_way_decides(after, minute, old_way, counted)
+    same_crew_same_plan(before.staff, before.shifts, minute, after.shifts, minute)
+    one_best_way_decides(after, minute, old_way)
   }
 }
 
@@ -27,40 +25,38 @@ proof fn covers_decide(
   old_cover: Cover,
   new_cover: Cover,
   minute: Minute,
-  counted: [PersonId],
 ) {
   require before.is_valid(), after.is_valid(), after == Week { ..before, shifts: after.shifts }
-  require is_true_cover(before, old_cover, counted), old_cover.span.has(minute)
-  require is_true_cover(after, new_cover, counted), new_cover.span.has(minute)
-  claim is_no_shorter_at(before, after, minute, counted)
-    == are_within(new_cover.missing, old_cover.missing)
+  require is_true_cover(before, old_cover), old_cover.span.has(minute)
+  require is_true_cover(after, new_cover), new_cover.span.has(minute)
+  claim is_no_shorter_at(before, after, minute) == are_within(new_cover.missing, old_cover.missing)
 
-  one_best_way_decides(before, minute, old_cover.posts, counted)
-  one_best_way_decides(after, minute, new_cover.posts, counted)
+  one_best_way_decides(before, minute, old_cover.posts)
+  one_best_way_decides(after, minute, new_cover.posts)
 }
 
 // Every best way to share out the crew has as many people in each role as these posts do.
-spec fn has_headcounts(week: Week, minute: Minute, posts: [Post], counted: [PersonId]) -> Bool {
+spec fn has_headcounts(week: Week, minute: Minute, posts: [Post]) -> Bool {
   every best: List<Post> {
-    if is_best_at(week, minute, best, counted) {
+    if is_best_at(week, minute, best) {
       every role in 0..week.role_count { headcount(best, role) == headcount(posts, role) }
     }
   }
 }
 
-proof fn one_best_way_decides(week: Week, minute: Minute, posts: [Post], counted: [PersonId]) {
+proof fn one_best_way_decides(week: Week, minute: Minute, posts: [Post]) {
   require every row in week.needed { row.size == week.role_count }
-  require is_best_at(week, minute, posts, counted), posts.size <= Size.max_items()
-  claim has_headcounts(week, minute, posts, counted)
+  require is_best_at(week, minute, posts), posts.size <= Size.max_items()
+  claim has_headcounts(week, minute, posts)
 
   prove every best: List<Post> {
-    if is_best_at(week, minute, best, counted) {
+    if is_best_at(week, minute, best) {
       every role in 0..week.role_count { headcount(best, role) == headcount(posts, role) }
     }
   } by {
     best_ways_agree(
       week.staff,
-      crew_of(week.staff, week.shifts, minute, counted),
+      crew_of(week.staff, week.shifts, minute),
       week.needed[minute / 15],
       best,
       posts,
@@ -77,7 +73,7 @@ pub proof fn one_more_is_no_shorter(before: Week, after: Week, newcomer: Post) {
 
   claim is_no_shorter(before, after)
 
-  prove every minute in 0..before.horizon() { is_no_shorter_at(before, after, minute, []) } by {
+  prove every minute in 0..before.horizon() { is_no_shorter_at(before, after, minute) } by {
     one_more_is_no_shorter_at(before, after, newcomer, minute)
   }
 }
@@ -89,12 +85,12 @@ proof fn one_more_is_no_shorter_at(before: Week, after: Week, newcomer: Post, mi
   require before.is_valid(), after == Week { ..before, shifts: after.shifts }
   require 0 <= minute < before.horizon(), new_crew == crew or has_joined(newcomer, crew, new_crew)
 
-  claim is_no_shorter_at(before, after, minute, [])
+  claim is_no_shorter_at(before, after, minute)
 
   spec needed = before.needed[minute / 15]
   prove every old_way: List<Post> {
     every new_way: List<Post> {
-      if is_best_at(before, minute, old_way, []) and is_best_at(after, minute, new_way, []) {
+      if is_best_at(before, minute, old_way) and is_best_at(after, minute, new_way) {
         every role in 0..before.role_count { headcount(new_way, role) >= headcount(old_way, role) }
       }
     }
@@ -117,8 +113,8 @@ pub proof fn same_week_is_no_shorter(week: Week) {
   require week.is_valid()
   claim is_no_shorter(week, week)
 
-  prove every minute in 0..week.horizon() { is_no_shorter_at(week, week, minute, []) } by {
-    same_crew_is_no_shorter(week, week, minute, [])
+  prove every minute in 0..week.horizon() { is_no_shorter_at(week, week, minute) } by {
+    same_crew_is_no_shorter(week, week, minute)
   }
 }
 
@@ -126,108 +122,38 @@ pub proof fn no_shorter_in_two_steps(first: Week, middle: Week, last: Week) {
   require middle == Week { ..first, shifts: middle.shifts }
   require last == Week { ..first, shifts: last.shifts }
   require is_no_shorter(first, middle), is_no_shorter(middle, last)
-  require has_best_where_changed(middle, last, [])
+  require has_best_where_changed(middle, last)
   claim is_no_shorter(first, last)
 
-  prove every minute in 0..first.horizon() { is_no_shorter_at(first, last, minute, []) } by {
-    if has_same_crew(middle, last, minute, []) {
-      same_crew_same_plan(middle.staff, middle.shifts, minute, [], last.shifts, minute, [])
+  prove every minute in 0..first.horizon() { is_no_shorter_at(first, last, minute) } by {
+    if has_same_crew(middle, last, minute) {
+      same_crew_same_plan(middle.staff, middle.shifts, minute, last.shifts, minute)
     } else {
-      prove has_best_at(middle, minute, [])
+      prove has_best_at(middle, minute)
     }
   }
-}
-
-spec fn are_all_in(week: Week, people: [PersonId], minute: Minute) -> Bool {
-  every person in people { not is_away(week.staff, person, minute, []) }
 }
 
 // The one shift adds someone to the crew at that minute, and the others give it what they did.
 spec fn gains_one(before: Week, after: Week, id: ShiftId, minute: Minute) -> Bool {
   id < before.shifts.size == after.shifts.size and every other, shift in before.shifts {
-    old_post = post_at(before.staff, shift, minute, [])
-    new_post = post_at(before.staff, after.shifts[other], minute, [])
+    old_post = post_at(before.staff, shift, minute)
+    new_post = post_at(before.staff, after.shifts[other], minute)
     if other == id { old_post is none and new_post is not none } else { old_post == new_post }
   }
-}
-
-// Counting people in spite of their time off hides no shortage, so long as the real crew loses
-// nobody while any of them is away.
-pub proof fn counting_hides_no_shortage(
-  before: Week,
-  after: Week,
-  counted: [PersonId],
-  altered: [ShiftId],
-) {
-  require before.is_valid(), after == Week { ..before, shifts: after.shifts }
-  require is_no_shorter_counting(before, after, counted)
-  require every minute in 0..before.horizon() {
-    are_all_in(before, counted, minute)
-      or has_same_crew(before, after, minute, [])
-      or any id in altered { gains_one(before, after, id, minute) }
-  }
-
-  claim is_no_shorter(before, after)
-
-  prove every minute in 0..before.horizon() { is_no_shorter_at(before, after, minute, []) } by {
-    if are_all_in(before, counted, minute) {
-      counting_adds_nobody(before, counted, minute)
-      counting_adds_nobody(after, counted, minute)
-      prove is_no_shorter_at(before, after, minute, counted)
-    } else if has_same_crew(before, after, minute, []) {
-      same_crew_is_no_shorter(before, after, minute, [])
-    } else {
-      prove every id in altered {
-        if gains_one(before, after, id, minute) { is_no_shorter_at(before, after, minute, []) }
-      } by {
-        gaining_one_is_no_shorter(before, after, id, minute)
-      }
-    }
-  }
-}
-
-pub proof fn counting_hides_no_best(before: Week, after: Week, counted: [PersonId]) {
-  require after == Week { ..before, shifts: after.shifts }
-  require has_best_where_changed(before, after, counted)
-  require every minute in 0..before.horizon() {
-    are_all_in(before, counted, minute) or has_same_crew(before, after, minute, [])
-  }
-
-  claim has_best_where_changed(before, after, [])
-
-  prove every minute in 0..before.horizon() {
-    has_same_crew(before, after, minute, []) or has_best_at(before, minute, [])
-  } by {
-    if are_all_in(before, counted, minute) { counting_adds_nobody(before, counted, minute) }
-  }
-}
-
-proof fn counting_adds_nobody(week: Week, counted: [PersonId], minute: Minute) {
-  require are_all_in(week, counted, minute)
-  claim crew_of(week.staff, week.shifts, minute, counted) == crew_at(week, minute)
-
-  same_crew_same_plan(week.staff, week.shifts, minute, counted, week.shifts, minute, [])
 }
 
 proof fn gaining_one_is_no_shorter(before: Week, after: Week, id: ShiftId, minute: Minute) {
   require before.is_valid(), after == Week { ..before, shifts: after.shifts }
   require 0 <= minute < before.horizon(), gains_one(before, after, id, minute)
-  claim is_no_shorter_at(before, after, minute, [])
+  claim is_no_shorter_at(before, after, minute)
 
   spec staff = before.staff
   spec newcomer = Post { person: after.shifts[id].person, role: after.shifts[id].role }
-  spec front = crew_of(staff, before.shifts[..id], minute, [])
-  spec back = crew_of(staff, before.shifts[id + 1..], minute, [])
-  same_crew_same_plan(staff, before.shifts[..id], minute, [], after.shifts[..id], minute, [])
-  same_crew_same_plan(
-    staff,
-    before.shifts[id + 1..],
-    minute,
-    [],
-    after.shifts[id + 1..],
-    minute,
-    [],
-  )
+  spec front = crew_of(staff, before.shifts[..id], minute)
+  spec back = crew_of(staff, before.shifts[id + 1..], minute)
+  same_crew_same_plan(staff, before.shifts[..id], minute, after.shifts[..id], minute)
+  same_crew_same_plan(staff, before.shifts[id + 1..], minute, after.shifts[id + 1..], minute)
   spec crew = crew_at(before, minute)
   prove crew == front + back
   prove crew_at(after, minute) == crew[..front.size] + [newcomer] + crew[front.size..]

@@ -1,11 +1,10 @@
 // Who counts toward which role at each minute, and where that leaves the restaurant short.
-//
-// Nobody counts during their time off, except for any people in `counted`. That's only for judging
-// a break or a change, in which the shifts that it alters count as worked.
 
 part coverage_proof
 
-import ./posts { Post, assign, filled, headcount, is_best, is_qualified, is_sharing }
+import ./posts {
+  Post, assign, filled, headcount, is_best, is_qualified, is_sharing, only_skills_matter,
+}
 import ./span { Minute, Span, are_steady, is_in_any, next_change_in, quarter_hour }
 import ./week { Person, PersonId, Shift, Week }
 
@@ -30,21 +29,21 @@ pub spec fn is_at_work(shifts: [Shift], person: PersonId, minute: Int) -> Bool {
 }
 
 // The person has that minute off, and so is left out of the coverage.
-pub spec fn is_away(staff: [Person], id: PersonId, minute: Int, counted: [PersonId]) -> Bool {
-  staff.get(id) is some(person) and is_in_any(person.time_off, minute) and not counted.has(id)
+pub spec fn is_away(staff: [Person], id: PersonId, minute: Int) -> Bool {
+  staff.get(id) is some(person) and is_in_any(person.time_off, minute)
 }
 
-spec fn is_on_duty(week: Week, person: PersonId, minute: Int, counted: [PersonId]) -> Bool {
-  is_at_work(week.shifts, person, minute) and not is_away(week.staff, person, minute, counted)
+spec fn is_on_duty(week: Week, person: PersonId, minute: Int) -> Bool {
+  is_at_work(week.shifts, person, minute) and not is_away(week.staff, person, minute)
 }
 
 // Nobody has two posts, a role that they can't do, or any post while they aren't on duty.
-spec fn are_sound(week: Week, posts: [Post], minute: Int, counted: [PersonId]) -> Bool {
+spec fn are_sound(week: Week, posts: [Post], minute: Int) -> Bool {
   (every i, post in posts {
     every j in 0..i { posts[j].person != post.person }
   })
     and every post in posts {
-      is_qualified(week.staff, post) and is_on_duty(week, post.person, minute, counted)
+      is_qualified(week.staff, post) and is_on_duty(week, post.person, minute)
     }
 }
 
@@ -52,48 +51,46 @@ spec fn are_sound(week: Week, posts: [Post], minute: Int, counted: [PersonId]) -
 pub spec fn is_fully_staffed(week: Week, minute: Int) -> Bool {
   needed = week.needed.get(minute / 15) else return false
   any posts: List<Post> {
-    are_sound(week, posts, minute, [])
+    are_sound(week, posts, minute)
       and every role, places in needed { headcount(posts, role) == places }
   }
 }
 
-spec fn leaves_nobody_out(week: Week, posts: [Post], minute: Int, counted: [PersonId]) -> Bool {
+spec fn leaves_nobody_out(week: Week, posts: [Post], minute: Int) -> Bool {
   every person: PersonId {
-    if is_on_duty(week, person, minute, counted) {
+    if is_on_duty(week, person, minute) {
       any post in posts { post.person == person }
     }
   }
 }
 
 // Who is on duty, each with their shift's planned role. The code works this out separately.
-pub spec fn crew_at(week: Week, minute: Int) -> [Post] {
-  crew_of(week.staff, week.shifts, minute, [])
-}
+pub spec fn crew_at(week: Week, minute: Int) -> [Post] { crew_of(week.staff, week.shifts, minute) }
 
-pub spec fn crew_of(staff: [Person], shifts: [Shift], minute: Int, counted: [PersonId]) -> [Post] {
+pub spec fn crew_of(staff: [Person], shifts: [Shift], minute: Int) -> [Post] {
   shifts
-    .filter(shift => is_in_crew(staff, shift, minute, counted))
+    .filter(shift => is_in_crew(staff, shift, minute))
     .map(shift => Post { person: shift.person, role: shift.role })
 }
 
-spec fn is_in_crew(staff: [Person], shift: Shift, minute: Int, counted: [PersonId]) -> Bool {
+spec fn is_in_crew(staff: [Person], shift: Shift, minute: Int) -> Bool {
   shift.span.start <= minute < shift.span.end
     and (every pause in shift.breaks { minute < pause.start or pause.end <= minute })
-    and not is_away(staff, shift.person, minute, counted)
+    and not is_away(staff, shift.person, minute)
 }
 
-pub spec fn is_best_at(week: Week, minute: Int, posts: [Post], counted: [PersonId]) -> Bool {
+pub spec fn is_best_at(week: Week, minute: Int, posts: [Post]) -> Bool {
   week.needed.get(minute / 15) is some(needed)
-    and is_best(week.staff, crew_of(week.staff, week.shifts, minute, counted), needed, posts)
+    and is_best(week.staff, crew_of(week.staff, week.shifts, minute), needed, posts)
 }
 
 // At each of its minutes the cover has a sound post for everyone on duty, and no way to share them
 // out is better. No role has more people than it needs, and what's left unfilled is missing.
-pub spec fn is_true_cover(week: Week, cover: Cover, counted: [PersonId]) -> Bool {
+pub spec fn is_true_cover(week: Week, cover: Cover) -> Bool {
   every minute in cover.span.start..cover.span.end {
-    are_sound(week, cover.posts, minute, counted)
-      and leaves_nobody_out(week, cover.posts, minute, counted)
-      and is_best_at(week, minute, cover.posts, counted)
+    are_sound(week, cover.posts, minute)
+      and leaves_nobody_out(week, cover.posts, minute)
+      and is_best_at(week, minute, cover.posts)
       and week.needed.get(minute / 15) is some(needed)
       and is_unfilled(cover.missing, needed, cover.posts)
   }
@@ -107,18 +104,18 @@ spec fn is_unfilled(missing: [Int], needed: [Size], posts: [Post]) -> Bool {
 
 fn planned_post(shift: Shift) -> Post { Post { person: shift.person, role: shift.role } }
 
-fn gives_cover(staff: [Person], shift: Shift, minute: Int, counted: [PersonId]) -> Bool {
-  claim result == is_in_crew(staff, shift, minute, counted)
+fn gives_cover(week: Week, shift: Shift, minute: Int, waived: [PersonId]) -> Bool {
+  claim result == is_in_crew(week.waiving_time_off(waived).staff, shift, minute)
 
-  shift.is_worked_at(minute)
-    and (counted.has(shift.person) or not staff[shift.person].time_off.any(off => off.has(minute)))
+  if not shift.is_worked_at(minute) { return false }
+  waived.has(shift.person) or not week.staff[shift.person].time_off.any(off => off.has(minute))
 }
 
-pub fn planned_posts(week: Week, minute: Int, counted: [PersonId] = []) -> List<Post> {
+pub fn planned_posts(week: Week, minute: Int, waived: [PersonId] = []) -> List<Post> {
   proved require week.is_valid()
-  claim result == crew_of(week.staff, week.shifts, minute, counted)
+  claim result == crew_at(week.waiving_time_off(waived), minute)
 
-  week.shifts.filter(shift => gives_cover(week.staff, shift, minute, counted)).map(planned_post)
+  week.shifts.filter(shift => gives_cover(week, shift, minute, waived)).map(planned_post)
 }
 
 fn unfilled(needed: [Size], posts: [Post]) -> List<Int> {
@@ -152,32 +149,33 @@ fn next_change(week: Week, minute: Minute) -> Int {
   next
 }
 
-// Returns the cover from this minute until the next change.
-pub fn cover_from(week: Week, minute: Minute, counted: [PersonId] = []) -> Cover {
+// Returns the cover from this minute until the next change. A week is slow to copy, so this takes
+// the people whose time off is waived, and not a week without it.
+pub fn cover_from(week: Week, minute: Minute, waived: [PersonId] = []) -> Cover {
+  spec judged = week.waiving_time_off(waived)
+
   require 0 <= minute < week.horizon()
   proved require week.is_valid()
   claim result.span.start == minute and result.span.end <= week.horizon()
-  claim is_true_cover(week, result, counted)
+  claim is_true_cover(judged, result)
   claim every later in minute..result.span.end {
-    later / 15 == minute / 15
-      and crew_of(week.staff, week.shifts, later, counted)
-        == crew_of(week.staff, week.shifts, minute, counted)
+    later / 15 == minute / 15 and crew_at(judged, later) == crew_at(judged, minute)
   }
 
   needed = week.needed[minute / quarter_hour]
-  posts = assign(week.staff, planned_posts(week, minute, counted), needed)
+  posts = assign(week.staff, planned_posts(week, minute, waived), needed)
   span = Span { start: minute, end: next_change(week, minute) }
+  proof only_skills_matter(week.staff, judged.staff, crew_at(judged, minute), needed, posts)
 
   // The same people are on duty all through the span, so the same posts are right for all of it.
   prove every later in minute..span.end {
-    crew_of(week.staff, week.shifts, later, counted)
-        == crew_of(week.staff, week.shifts, minute, counted)
-      and is_best_at(week, later, posts, counted)
-      and are_sound(week, posts, later, counted)
-      and leaves_nobody_out(week, posts, later, counted)
+    crew_at(judged, later) == crew_at(judged, minute)
+      and is_best_at(judged, later, posts)
+      and are_sound(judged, posts, later)
+      and leaves_nobody_out(judged, posts, later)
   } by {
-    same_crew_same_plan(week.staff, week.shifts, later, counted, week.shifts, minute, counted)
-    crew_is_everyone_on_duty(week, later, needed, posts, counted)
+    same_crew_same_plan(judged.staff, judged.shifts, later, judged.shifts, minute)
+    crew_is_everyone_on_duty(judged, later, needed, posts)
   }
 
   Cover { span, missing: unfilled(needed, posts), posts }
@@ -195,8 +193,7 @@ pub spec fn end_of(covers: [Cover]) -> Int {
 }
 
 pub spec fn is_true_coverage(week: Week, covers: [Cover]) -> Bool {
-  run_until(covers, week.needed.size * 15)
-    and every cover in covers { is_true_cover(week, cover, []) }
+  run_until(covers, week.needed.size * 15) and every cover in covers { is_true_cover(week, cover) }
 }
 
 pub fn covers_of(week: Week) -> List<Cover> {

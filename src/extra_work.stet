@@ -118,7 +118,7 @@ pub spec fn ExtraWork.fits(self, week: Week) -> Bool {
 // With the work, its role has fewer people missing at that minute.
 pub spec fn ExtraWork.mends(self, week: Week, minute: Int) -> Bool {
   opaque
-  fills_more(week, crew_of(week.staff, @shifts_after(week), minute, []), @role, minute)
+  fills_more(week, crew_of(week.staff, @shifts_after(week), minute), @role, minute)
 }
 
 pub spec fn ExtraWork.is_safe(self, week: Week) -> Bool {
@@ -164,8 +164,8 @@ pub proof fn mending_shows_in_coverage(
   minute: Minute,
 ) {
   require before.is_valid(), work.fits(before), is_taken(work, before, after), minute >= 0
-  require is_true_cover(before, old_cover, []), old_cover.span.has(minute)
-  require is_true_cover(after, new_cover, []), new_cover.span.has(minute)
+  require is_true_cover(before, old_cover), old_cover.span.has(minute)
+  require is_true_cover(after, new_cover), new_cover.span.has(minute)
   claim work.mends(before, minute) == (new_cover.missing[work.role] < old_cover.missing[work.role])
 
   cover_has_best_headcount(before, old_cover, work.role, minute)

@@ -29,12 +29,12 @@ proof fn work_adds_one_person(work: ExtraWork, week: Week, minute: Minute) {
   require week.is_valid(), work.fits(week), work.shifts_after(week).size <= Size.max_items()
 
   spec crew = crew_at(week, minute)
-  spec new_crew = crew_of(week.staff, work.shifts_after(week), minute, [])
-  spec joins = work.span.has(minute) and not is_away(week.staff, work.person, minute, [])
+  spec new_crew = crew_of(week.staff, work.shifts_after(week), minute)
+  spec joins = work.span.has(minute) and not is_away(week.staff, work.person, minute)
   claim if joins { has_joined(work.newcomer(week), crew, new_crew) } else { new_crew == crew }
 
   if work.lengthens is some(id) {
-    spec front = crew_of(week.staff, week.shifts[..id], minute, [])
+    spec front = crew_of(week.staff, week.shifts[..id], minute)
     if joins {
       prove new_crew == crew[..front.size] + [work.newcomer(week)] + crew[front.size..]
     }
@@ -59,7 +59,7 @@ proof fn mends_a_minute_by_joining(work: ExtraWork, week: Week, minute: Minute) 
     == (work.span.has(minute) and would_mend(week, work.newcomer(week), work.role, minute))
 
   spec crew = crew_at(week, minute)
-  spec new_crew = crew_of(week.staff, work.shifts_after(week), minute, [])
+  spec new_crew = crew_of(week.staff, work.shifts_after(week), minute)
   safe_work_brings_someone_on_duty(work, week, minute)
   work_adds_one_person(work, week, minute)
   if week.needed.get(minute / 15) is some(needed) {
@@ -75,13 +75,13 @@ proof fn safe_work_brings_someone_on_duty(work: ExtraWork, week: Week, minute: M
   require week.is_valid(), work.fits(week), work.is_safe(week)
   claim work.shifts_after(week).size <= Size.max_items()
   claim if work.span.has(minute) {
-    not is_away(week.staff, work.person, minute, [])
+    not is_away(week.staff, work.person, minute)
       and every post in crew_at(week, minute) { post.person != work.person }
   }
 }
 
 proof fn cover_has_best_headcount(week: Week, cover: Cover, role: RoleId, minute: Minute) {
-  require is_true_cover(week, cover, []), cover.span.has(minute)
+  require is_true_cover(week, cover), cover.span.has(minute)
   require week.needed.get(minute / 15) is some(row) and role < row.size
 
   spec needed = week.needed[minute / 15]

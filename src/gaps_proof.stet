@@ -5,7 +5,7 @@ part of gaps
 proof fn cover_settles_gap(week: Week, cover: Cover, role: RoleId) {
   spec start = cover.span.start
 
-  require is_true_cover(week, cover, []), start >= 0
+  require is_true_cover(week, cover), start >= 0
   require week.needed.get(start / 15) is some(needed) and role < needed.size
   require every later in start..cover.span.end {
     later / 15 == start / 15 and crew_at(week, later) == crew_at(week, start)

@@ -1,4 +1,4 @@
-// Why it makes no difference to any role how a tie between the best ways is broken.
+// Why no role's headcount depends on how a tie is broken, or on anything but people's skills.
 
 part of posts
 
@@ -51,4 +51,16 @@ proof fn best_is_as_good(
   require is_best(staff, planned, needed, best), is_sharing(staff, planned, needed, rival)
   require rival.size <= Size.max_items()
   claim is_as_good(planned, needed.size, best, rival)
+}
+
+pub proof fn only_skills_matter(
+  a: [Person],
+  b: [Person],
+  planned: [Post],
+  needed: [Size],
+  posts: [Post],
+) {
+  require a.size == b.size and every id, person in a { person.skills == b[id].skills }
+  claim is_best(a, planned, needed, posts) == is_best(b, planned, needed, posts)
+  claim is_sharing(a, planned, needed, posts) == is_sharing(b, planned, needed, posts)
 }

@@ -191,6 +191,27 @@ pub fn first_clash(shifts: [Shift], id: ShiftId) -> ShiftId? {
   none
 }
 
+// Someone on time off is no cover, with one exception. A break or a change is judged in this week,
+// in which the people whose shifts it alters have no time off. Otherwise a sick cook's shift would
+// cover nothing, and could go to someone who can't cook.
+pub spec fn Week.waiving_time_off(self, people: [PersonId]) -> Week {
+  Week { ..self, staff: staff_waiving_time_off(@staff, people) }
+}
+
+spec fn staff_waiving_time_off(staff: List<Person>, people: [PersonId]) -> List<Person> {
+  opaque
+
+  claim result.size == staff.size and every id, person in staff {
+    result[id] == if people.has(id) { Person { ..person, time_off: [] } } else { person }
+  }
+
+  claim if people.is_empty() { result == staff }
+
+  range_list(0, staff.size).map(id => {
+    if people.has(id) { Person { ..staff[id], time_off: [] } } else { staff[id] }
+  })
+}
+
 // The weeks are the same, except that one shift may end sooner in this one.
 pub spec fn Week.ends_sooner(self, other: Week, id: ShiftId) -> Bool {
   short = @shifts.get(id) else return false
