@@ -3,8 +3,8 @@
 part compare_proof, waiver_proof
 
 import ./coverage {
-  Cover, cover_from, crew_at, crew_of, is_away, is_best_at, is_true_cover, post_at,
-  same_crew_same_plan,
+  Cover, cover_from, crew_at, gained_post_joins_crew, gains_one, is_away, is_best_at, is_true_cover,
+  post_at, same_posts_same_crew,
 }
 import ./posts {
   Post, best_ways_agree, has_joined, headcount, joining_empties_no_place, only_skills_matter,
@@ -33,7 +33,7 @@ pub spec fn is_no_shorter(before: Week, after: Week) -> Bool {
 // Each shift gives both weeks' crews the same post at that minute, or gives neither one.
 spec fn has_same_crew(before: Week, after: Week, minute: Minute) -> Bool {
   before.shifts.size == after.shifts.size and every id, shift in before.shifts {
-    post_at(before.staff, shift, minute) == post_at(before.staff, after.shifts[id], minute)
+    post_at(before, shift, minute) == post_at(after, after.shifts[id], minute)
   }
 }
 

@@ -14,7 +14,7 @@ proof fn same_crew_is_no_shorter(before: Week, after: Week, minute: Minute) {
   prove every old_way: List<Post> {
     if is_best_at(before, minute, old_way) { has_headcounts(after, minute, old_way) }
   } by {
-    same_crew_same_plan(before.staff, before.shifts, minute, after.shifts, minute)
+    same_posts_same_crew(before, minute, after, minute)
     one_best_way_decides(after, minute, old_way)
   }
 }
@@ -54,13 +54,7 @@ proof fn one_best_way_decides(week: Week, minute: Minute, posts: [Post]) {
       every role in 0..week.role_count { headcount(best, role) == headcount(posts, role) }
     }
   } by {
-    best_ways_agree(
-      week.staff,
-      crew_of(week.staff, week.shifts, minute),
-      week.needed[minute / 15],
-      best,
-      posts,
-    )
+    best_ways_agree(week.staff, crew_at(week, minute), week.needed[minute / 15], best, posts)
   }
 }
 
@@ -127,35 +121,9 @@ pub proof fn no_shorter_in_two_steps(first: Week, middle: Week, last: Week) {
 
   prove every minute in 0..first.horizon() { is_no_shorter_at(first, last, minute) } by {
     if has_same_crew(middle, last, minute) {
-      same_crew_same_plan(middle.staff, middle.shifts, minute, last.shifts, minute)
+      same_posts_same_crew(middle, minute, last, minute)
     } else {
       prove has_best_at(middle, minute)
     }
   }
-}
-
-// The one shift adds someone to the crew at that minute, and the others give it what they did.
-spec fn gains_one(before: Week, after: Week, id: ShiftId, minute: Minute) -> Bool {
-  id < before.shifts.size == after.shifts.size and every other, shift in before.shifts {
-    old_post = post_at(before.staff, shift, minute)
-    new_post = post_at(before.staff, after.shifts[other], minute)
-    if other == id { old_post is none and new_post is not none } else { old_post == new_post }
-  }
-}
-
-proof fn gaining_one_is_no_shorter(before: Week, after: Week, id: ShiftId, minute: Minute) {
-  require before.is_valid(), after == Week { ..before, shifts: after.shifts }
-  require 0 <= minute < before.horizon(), gains_one(before, after, id, minute)
-  claim is_no_shorter_at(before, after, minute)
-
-  spec staff = before.staff
-  spec newcomer = Post { person: after.shifts[id].person, role: after.shifts[id].role }
-  spec front = crew_of(staff, before.shifts[..id], minute)
-  spec back = crew_of(staff, before.shifts[id + 1..], minute)
-  same_crew_same_plan(staff, before.shifts[..id], minute, after.shifts[..id], minute)
-  same_crew_same_plan(staff, before.shifts[id + 1..], minute, after.shifts[id + 1..], minute)
-  spec crew = crew_at(before, minute)
-  prove crew == front + back
-  prove crew_at(after, minute) == crew[..front.size] + [newcomer] + crew[front.size..]
-  one_more_is_no_shorter_at(before, after, newcomer, minute)
 }

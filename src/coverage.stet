@@ -3,10 +3,11 @@
 part coverage_proof
 
 import ./posts {
-  Post, assign, filled, headcount, is_best, is_qualified, is_sharing, only_skills_matter,
+  Post, assign, filled, has_joined, headcount, is_best, is_qualified, is_sharing,
+  only_skills_matter,
 }
 import ./span { Minute, Span, are_steady, is_in_any, next_change_in, quarter_hour }
-import ./week { Person, PersonId, Shift, Week }
+import ./week { Person, PersonId, Shift, ShiftId, Week }
 
 // A quarter hour, or a part of one, during which nobody starts or stops work.
 pub data Cover {
@@ -29,12 +30,12 @@ pub spec fn is_at_work(shifts: [Shift], person: PersonId, minute: Int) -> Bool {
 }
 
 // The person has that minute off, and so is left out of the coverage.
-pub spec fn is_away(staff: [Person], id: PersonId, minute: Int) -> Bool {
-  staff.get(id) is some(person) and is_in_any(person.time_off, minute)
+pub spec fn is_away(week: Week, id: PersonId, minute: Int) -> Bool {
+  week.staff.get(id) is some(person) and is_in_any(person.time_off, minute)
 }
 
 spec fn is_on_duty(week: Week, person: PersonId, minute: Int) -> Bool {
-  is_at_work(week.shifts, person, minute) and not is_away(week.staff, person, minute)
+  is_at_work(week.shifts, person, minute) and not is_away(week, person, minute)
 }
 
 // Nobody has two posts, a role that they can't do, or any post while they aren't on duty.
@@ -65,23 +66,21 @@ spec fn leaves_nobody_out(week: Week, posts: [Post], minute: Int) -> Bool {
 }
 
 // Who is on duty, each with their shift's planned role. The code works this out separately.
-pub spec fn crew_at(week: Week, minute: Int) -> [Post] { crew_of(week.staff, week.shifts, minute) }
-
-pub spec fn crew_of(staff: [Person], shifts: [Shift], minute: Int) -> [Post] {
-  shifts
-    .filter(shift => is_in_crew(staff, shift, minute))
-    .map(shift => Post { person: shift.person, role: shift.role })
+pub spec fn crew_at(week: Week, minute: Int) -> [Post] {
+  week.shifts.filter_map(shift => post_at(week, shift, minute))
 }
 
-spec fn is_in_crew(staff: [Person], shift: Shift, minute: Int) -> Bool {
-  shift.span.start <= minute < shift.span.end
-    and (every pause in shift.breaks { minute < pause.start or pause.end <= minute })
-    and not is_away(staff, shift.person, minute)
+// What the shift adds to the crew at that minute.
+pub spec fn post_at(week: Week, shift: Shift, minute: Int) -> Post? {
+  is_worked = shift.span.start <= minute < shift.span.end
+    and every pause in shift.breaks { minute < pause.start or pause.end <= minute }
+  if not is_worked or is_away(week, shift.person, minute) { return none }
+  Post { person: shift.person, role: shift.role }
 }
 
 pub spec fn is_best_at(week: Week, minute: Int, posts: [Post]) -> Bool {
   week.needed.get(minute / 15) is some(needed)
-    and is_best(week.staff, crew_of(week.staff, week.shifts, minute), needed, posts)
+    and is_best(week.staff, crew_at(week, minute), needed, posts)
 }
 
 // At each of its minutes the cover has a sound post for everyone on duty, and no way to share them
@@ -102,20 +101,20 @@ spec fn is_unfilled(missing: [Int], needed: [Size], posts: [Post]) -> Bool {
   }
 }
 
-fn planned_post(shift: Shift) -> Post { Post { person: shift.person, role: shift.role } }
+fn planned_post(week: Week, shift: Shift, minute: Int, waived: [PersonId]) -> Post? {
+  claim result == post_at(week.waiving_time_off(waived), shift, minute)
 
-fn gives_cover(week: Week, shift: Shift, minute: Int, waived: [PersonId]) -> Bool {
-  claim result == is_in_crew(week.waiving_time_off(waived).staff, shift, minute)
-
-  if not shift.is_worked_at(minute) { return false }
-  waived.has(shift.person) or not week.staff[shift.person].time_off.any(off => off.has(minute))
+  if not shift.is_worked_at(minute) { return none }
+  is_off = week.staff[shift.person].time_off.any(off => off.has(minute))
+  if is_off and not waived.has(shift.person) { return none }
+  Post { person: shift.person, role: shift.role }
 }
 
 pub fn planned_posts(week: Week, minute: Int, waived: [PersonId] = []) -> List<Post> {
   proved require week.is_valid()
   claim result == crew_at(week.waiving_time_off(waived), minute)
 
-  week.shifts.filter(shift => gives_cover(week, shift, minute, waived)).map(planned_post)
+  week.shifts.filter_map(shift => planned_post(week, shift, minute, waived))
 }
 
 fn unfilled(needed: [Size], posts: [Post]) -> List<Int> {
@@ -174,7 +173,7 @@ pub fn cover_from(week: Week, minute: Minute, waived: [PersonId] = []) -> Cover 
       and are_sound(judged, posts, later)
       and leaves_nobody_out(judged, posts, later)
   } by {
-    same_crew_same_plan(judged.staff, judged.shifts, later, judged.shifts, minute)
+    same_posts_same_crew(judged, later, judged, minute)
     crew_is_everyone_on_duty(judged, later, needed, posts)
   }
 

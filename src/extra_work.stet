@@ -3,7 +3,10 @@
 part extra_work_proof
 
 import ./compare { is_no_shorter, one_more_is_no_shorter }
-import ./coverage { Cover, crew_at, crew_of, is_at_work, is_away, is_best_at, is_true_cover }
+import ./coverage {
+  Cover, crew_at, gained_post_joins_crew, is_at_work, is_away, is_best_at, is_true_cover,
+  same_posts_same_crew,
+}
 import ./gaps { fills_more, gaps_in, would_mend }
 import ./hours { paid_minutes }
 import ./posts {
@@ -118,7 +121,9 @@ pub spec fn ExtraWork.fits(self, week: Week) -> Bool {
 // With the work, its role has fewer people missing at that minute.
 pub spec fn ExtraWork.mends(self, week: Week, minute: Int) -> Bool {
   opaque
-  fills_more(week, crew_of(week.staff, @shifts_after(week), minute), @role, minute)
+  any after: Week {
+    is_taken(self, week, after) and fills_more(week, crew_at(after, minute), @role, minute)
+  }
 }
 
 pub spec fn ExtraWork.is_safe(self, week: Week) -> Bool {

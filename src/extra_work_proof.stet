@@ -19,27 +19,28 @@ proof fn rules_decide_safety(work: ExtraWork, before: Week, after: Week) {
     crew_at(after, minute) == crew_at(before, minute)
       or has_joined(work.newcomer(before), crew_at(before, minute), crew_at(after, minute))
   } by {
-    work_adds_one_person(work, before, minute)
+    work_adds_one_person(work, before, after, minute)
   }
 
   one_more_is_no_shorter(before, after, work.newcomer(before))
 }
 
-proof fn work_adds_one_person(work: ExtraWork, week: Week, minute: Minute) {
-  require week.is_valid(), work.fits(week), work.shifts_after(week).size <= Size.max_items()
+proof fn work_adds_one_person(work: ExtraWork, before: Week, after: Week, minute: Minute) {
+  require before.is_valid(), work.fits(before), is_taken(work, before, after)
 
-  spec crew = crew_at(week, minute)
-  spec new_crew = crew_of(week.staff, work.shifts_after(week), minute)
-  spec joins = work.span.has(minute) and not is_away(week.staff, work.person, minute)
-  claim if joins { has_joined(work.newcomer(week), crew, new_crew) } else { new_crew == crew }
+  spec crew = crew_at(before, minute)
+  spec new_crew = crew_at(after, minute)
+  spec joins = work.span.has(minute) and not is_away(before, work.person, minute)
+  claim if joins { has_joined(work.newcomer(before), crew, new_crew) } else { new_crew == crew }
 
   if work.lengthens is some(id) {
-    spec front = crew_of(week.staff, week.shifts[..id], minute)
     if joins {
-      prove new_crew == crew[..front.size] + [work.newcomer(week)] + crew[front.size..]
+      gained_post_joins_crew(before, after, id, minute)
+    } else {
+      same_posts_same_crew(before, minute, after, minute)
     }
   } else if joins {
-    prove new_crew == crew[..crew.size] + [work.newcomer(week)] + crew[crew.size..]
+    prove new_crew == crew[..crew.size] + [work.newcomer(before)] + crew[crew.size..]
   }
 }
 
@@ -49,19 +50,26 @@ pub proof fn mends_by_joining(work: ExtraWork, week: Week) {
     work.mends(week, minute)
       == (work.span.has(minute) and would_mend(week, work.newcomer(week), work.role, minute))
   } by {
-    mends_a_minute_by_joining(work, week, minute)
+    prove every after: Week {
+      if is_taken(work, week, after) {
+        fills_more(week, crew_at(after, minute), work.role, minute)
+          == (work.span.has(minute) and would_mend(week, work.newcomer(week), work.role, minute))
+      }
+    } by {
+      mends_a_minute_by_joining(work, week, after, minute)
+    }
   }
 }
 
-proof fn mends_a_minute_by_joining(work: ExtraWork, week: Week, minute: Minute) {
-  require week.is_valid(), work.fits(week), work.is_safe(week)
-  claim work.mends(week, minute)
+proof fn mends_a_minute_by_joining(work: ExtraWork, week: Week, after: Week, minute: Minute) {
+  require week.is_valid(), work.fits(week), work.is_safe(week), is_taken(work, week, after)
+  claim fills_more(week, crew_at(after, minute), work.role, minute)
     == (work.span.has(minute) and would_mend(week, work.newcomer(week), work.role, minute))
 
   spec crew = crew_at(week, minute)
-  spec new_crew = crew_of(week.staff, work.shifts_after(week), minute)
+  spec new_crew = crew_at(after, minute)
   safe_work_brings_someone_on_duty(work, week, minute)
-  work_adds_one_person(work, week, minute)
+  work_adds_one_person(work, week, after, minute)
   if week.needed.get(minute / 15) is some(needed) {
     if work.span.has(minute) {
       joins_as_if_last(week.staff, work.newcomer(week), crew, new_crew, needed, work.role)
@@ -73,9 +81,8 @@ proof fn mends_a_minute_by_joining(work: ExtraWork, week: Week, minute: Minute) 
 
 proof fn safe_work_brings_someone_on_duty(work: ExtraWork, week: Week, minute: Minute) {
   require week.is_valid(), work.fits(week), work.is_safe(week)
-  claim work.shifts_after(week).size <= Size.max_items()
   claim if work.span.has(minute) {
-    not is_away(week.staff, work.person, minute)
+    not is_away(week, work.person, minute)
       and every post in crew_at(week, minute) { post.person != work.person }
   }
 }

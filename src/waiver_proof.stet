@@ -3,7 +3,7 @@
 part of compare
 
 spec fn are_none_away(week: Week, people: [PersonId], minute: Minute) -> Bool {
-  every person in people { not is_away(week.staff, person, minute) }
+  every person in people { not is_away(week, person, minute) }
 }
 
 // The real crew loses nobody while any of those people is away, so no shortage can hide then.
@@ -37,7 +37,14 @@ pub proof fn waiver_hides_no_shortage(
       prove every id in altered {
         if gains_one(before, after, id, minute) { is_no_shorter_at(before, after, minute) }
       } by {
-        gaining_one_is_no_shorter(before, after, id, minute)
+        spec shift = after.shifts[id]
+        gained_post_joins_crew(before, after, id, minute)
+        one_more_is_no_shorter_at(
+          before,
+          after,
+          Post { person: shift.person, role: shift.role },
+          minute,
+        )
       }
     }
   }
@@ -67,7 +74,7 @@ proof fn waiver_changes_nothing(week: Week, waived: [PersonId], minute: Minute) 
   claim every posts: List<Post> {
     is_best_at(judged, minute, posts) == is_best_at(week, minute, posts)
   } by {
-    prove crew_at(judged, minute) == crew_at(week, minute)
+    same_posts_same_crew(judged, minute, week, minute)
     if week.needed.get(minute / 15) is some(needed) {
       only_skills_matter(week.staff, judged.staff, crew_at(week, minute), needed, posts)
     }
