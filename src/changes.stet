@@ -181,6 +181,7 @@ pub fn with_change(week: Week, change: Change) -> Week fails ChangeRefusal {
     if first_clash(after.shifts, id) is some(other) { fail :double_booked(id, other) }
   }
 
+  // The checks below need a week that makes sense.
   proof stays_valid(change, week, after)
 
   for id in moved {

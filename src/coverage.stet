@@ -7,7 +7,7 @@ import ./posts {
   only_skills_matter,
 }
 import ./span { Minute, Span, are_steady, is_in_any, next_change_in, quarter_hour }
-import ./week { Person, PersonId, Shift, ShiftId, Week }
+import ./week { PersonId, Shift, ShiftId, Week }
 
 // A quarter hour, or a part of one, during which nobody starts or stops work.
 pub data Cover {

@@ -39,7 +39,6 @@ pub proof fn gained_post_joins_crew(before: Week, after: Week, id: ShiftId, minu
 
   spec end = before.shifts.size
   spec front = crew_at(with_only(before, 0, id), minute)
-  spec back = crew_at(with_only(before, id + 1, end), minute)
   same_posts_same_crew(with_only(before, 0, id), minute, with_only(after, 0, id), minute)
   same_posts_same_crew(
     with_only(before, id + 1, end),
@@ -48,7 +47,6 @@ pub proof fn gained_post_joins_crew(before: Week, after: Week, id: ShiftId, minu
     minute,
   )
   spec crew = crew_at(before, minute)
-  prove crew == front + back
   prove crew_at(after, minute) == crew[..front.size] + [newcomer] + crew[front.size..]
 }
 

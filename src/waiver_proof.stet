@@ -30,7 +30,6 @@ pub proof fn waiver_hides_no_shortage(
     if are_none_away(before, waived, minute) {
       waiver_changes_nothing(before, waived, minute)
       waiver_changes_nothing(after, waived, minute)
-      prove is_no_shorter_at(judged_before, judged_after, minute)
     } else if has_same_crew(before, after, minute) {
       same_crew_is_no_shorter(before, after, minute)
     } else {
