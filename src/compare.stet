@@ -67,8 +67,8 @@ spec fn gap_in(week: Week, cover: Cover, shortage: Shortage) -> Int? {
   cover.missing.get(shortage.role)
 }
 
-// Finds a role that's shorter after a change, which only affects the times in `changed`. Both weeks
-// are judged with the time off of the people in `waived` left out.
+// Finds a role that's shorter after a change, which only affects the times in `changed`. The people
+// in `waived` have their time off waived in both weeks, as `Week.waiving_time_off` explains.
 pub fn first_new_shortage(
   before: Week,
   after: Week,

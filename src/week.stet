@@ -191,9 +191,9 @@ pub fn first_clash(shifts: [Shift], id: ShiftId) -> ShiftId? {
   none
 }
 
-// Someone on time off is no cover, with one exception. A break or a change is judged in this week,
-// in which the people whose shifts it alters have no time off. Otherwise a sick cook's shift would
-// cover nothing, and could go to someone who can't cook.
+// Someone on time off is no cover, with one exception. A break or a change is judged as if the
+// people whose shifts it alters had no time off. Otherwise a sick cook's shift would cover nothing,
+// and could go to someone who can't cook.
 pub spec fn Week.waiving_time_off(self, people: [PersonId]) -> Week {
   Week { ..self, staff: staff_waiving_time_off(@staff, people) }
 }
