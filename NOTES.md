@@ -19,14 +19,10 @@
 16. Once I've said what time it is, nobody's work before then alters. No change moves a shift that has started, and no new break or added work starts in the past.
 
 ## Other rules that a user would notice
-- For hours, limits and pay, all of a Sunday night shift belongs to the week in which it starts.
-- Shortages are reported for all of the table of needs, including any part that runs into next week.
 - The time that a week gives can be before its start or after its end.
 - Someone who lists no availability has none.
 - Breaks don't count toward the weekly limit. One that's too short to end a stretch counts toward that stretch's length, though it's still unpaid.
 - A break can be added at any minute, though break times are on quarter hours.
-- Only whole shifts change hands, and they keep their breaks and planned role.
-- A swap may give someone a shift that overlaps the one that they give up.
 - Only the shifts that move are judged, so a breach on another of someone's shifts doesn't block a change. Someone who is over their weekly limit can hand a shift to a substitute, but can only swap to a shorter one if that brings them within it.
 - A shift that would go too long for someone isn't suggested for them until it has its break.
 - A kept change is refused if an edit has moved its shift to another position, even though the shift is still in the week.
@@ -35,6 +31,7 @@
 - The longest shift goes by one shift, breaks included. Someone who needs no rest may be offered a call-in that meets a shift of theirs, however long the two are together, if their longest stretch allows it.
 - A refusal for a new shortage shows one piece of it, of a quarter hour at most, with all who would then be missing. It may be one that the time off of an altered shift's holder has already caused.
 - If a week has several problems, any real one may be named.
+- A break that's wrong in several ways is refused for the first of its shift's ends, that shift's other breaks, being in the past and a new shortage. A shift in a change is refused for the first of its holder, its hours and being in the past.
 - Extra work that's wrong in several ways is refused for the first of its person, its role, the shift that it lengthens, the week's bounds, being in the past, double booking, its holder's rules and mending nothing.
 - A request with an unknown role and a shortest call-in above its longest shift is refused for the role.
 - With up to about 100 staff, suggestions and offers have to stay about as quick as README.md says. They needn't be quick beyond that.
