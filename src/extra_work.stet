@@ -4,14 +4,11 @@ part extra_work_proof
 
 import ./compare { is_no_shorter, one_more_is_no_shorter }
 import ./coverage {
-  Cover, crew_at, gained_post_joins_crew, is_at_work, is_away, is_best_at, is_true_cover,
-  same_posts_same_crew,
+  Cover, crew_at, gained_post_joins_crew, is_at_work, is_away, is_true_cover, same_posts_same_crew,
 }
 import ./gaps { fills_more, gaps_in, would_mend }
 import ./hours { paid_minutes }
-import ./posts {
-  Post, best_headcounts_agree, has_joined, headcount, is_best_headcount, joins_as_if_last,
-}
+import ./posts { Post, best_headcounts_agree, has_joined, is_best_headcount, joins_as_if_last }
 import ./rules { Breach, breach_of, is_free, is_true_breach, shorter_shift_suits, suits_holder }
 import ./span { Minute, Span }
 import ./stretches { new_stretches_touch_the_change }

@@ -2,9 +2,9 @@
 
 part gaps_proof
 
-import ./coverage { Cover, cover_from, crew_at, is_best_at, is_true_cover, planned_posts }
+import ./coverage { Cover, cover_from, crew_at, is_true_cover, planned_posts }
 import ./posts { Post, assign, best_headcounts_agree, filled, headcount, is_best_headcount }
-import ./span { Minute, Span, quarter_hour }
+import ./span { Span, quarter_hour }
 import ./tally { Tally }
 import ./week { RoleId, Week }
 

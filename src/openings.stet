@@ -3,7 +3,7 @@
 part openings_proof
 
 import ./extra_work { ExtraWork, keeps_rules, mends_by_joining, newcomer_for, shorter_work_is_safe }
-import ./gaps { Gap, are_all_gaps, gaps_in, is_mended_in, mendable_minutes, would_mend }
+import ./gaps { Gap, are_all_gaps, gaps_in, is_mended_in, mendable_minutes }
 import ./posts { Post }
 import ./span { Span, quarter_hour }
 import ./tally { Tally }
